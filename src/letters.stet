@@ -1,0 +1,93 @@
+// Reduces text to the form in which it's compared. That form is never shown in place of a headline.
+import unicode
+
+// The table of letter variants, which maps each variant to the letter that it's compared as.
+pub type Letters { variants: Map<Char, Char> }
+
+pub table Problem | message: Str {
+  not_one_letter  | "expected single letters with spaces between them"
+  no_variants     | "expected a letter and then its variants"
+  listed_twice    | "a letter can only be listed once"
+  never_compared  | "a capital or a presentation form is replaced before the table is used"
+}
+
+pub data BadLine { line_number: Int, problem: Problem }
+
+const standard_table: [u8] = embed "letters.txt"
+
+pub fn Letters.standard() -> Letters {
+  Letters.parse(standard_table.utf8_lossy()) catch _ { panic("the standard table is valid") }
+}
+
+// Reads a table in the format of letters.txt. No letter may appear twice, which also rules out a
+// chain of variants, so one lookup always gives the final letter.
+pub fn Letters.parse(text: Str) -> Letters {
+  var variants = Map<Char, Char>(), listed = Set<Char>()
+  for index, line in text.lines() {
+    line_number = index + 1
+    var row = List<Char>()
+
+    // An editor may have added direction marks, or a byte-order mark.
+    for cell in without(line.cut('#').0, c => unicode.is_default_ignorable(c)).words() {
+      letter = parse_letter(cell) catch problem { fail BadLine { line_number, problem } }
+      if listed.has(letter) { fail BadLine { line_number, problem: :listed_twice } }
+      listed.add(letter)
+      row.push(letter)
+    }
+
+    if row.size == 1 { fail BadLine { line_number, problem: :no_variants } }
+    for at in 1..row.size { variants[row[at]] = row[0] }
+  }
+
+  Letters { variants }
+}
+
+fn parse_letter(cell: Str) -> Char {
+  [letter] = cell.char_list() else fail Problem.not_one_letter
+  if not unicode.is_letter(letter) or is_decoration(letter) { fail Problem.not_one_letter }
+  if unicode.fold_simple(unicode.nfkc(cell)) != cell { fail Problem.never_compared }
+  letter
+}
+
+// Removes vowel marks, stretching and invisible characters, and unifies letter variants,
+// presentation forms, digits and Latin case.
+pub fn Letters.normalize(self, text: Str) -> Text {
+  var normal = ""
+
+  // Decorations go first, since NFKC turns the stand-alone forms of vowel marks into spaces.
+  for c in unicode.nfkc(without(text, c => is_decoration(c))).chars {
+    // These are the marks that NFKC took out of a ligature, or couldn't join to a letter.
+    if unicode.category(c) is :nonspacing_mark { continue }
+    normal.push_char(@unify(c))
+  }
+
+  normal
+}
+
+fn Letters.unify(self, c: Char) -> Char {
+  if unicode.digit_value(c) is some(digit) { return Char(u8('0' + digit)) }
+  folded = unicode.fold_char(c)
+  @variants.get(folded) else folded
+}
+
+// The combining hamza and madda (U+0653 to U+0655) aren't here. They make another letter of the one
+// before them, and the table decides what becomes of that.
+fn is_decoration(c: Char) -> Bool {
+  match c {
+    '\u{640}' => true  // tatweel, the stretching character
+    '\u{64b}'..='\u{652}' | '\u{656}'..='\u{65f}' | '\u{670}' => true  // vowel marks
+    '\u{6e5}' | '\u{6e6}' => true  // the small vowel letters of Quranic text
+    // their forms
+    '\u{fc5e}'..='\u{fc63}' | '\u{fcf2}'..='\u{fcf4}' | '\u{fe70}'..='\u{fe7f}' => true
+    else => unicode.is_default_ignorable(c)
+  }
+}
+
+fn without(text: Str, is_unwanted: fn(Char) -> Bool) -> Text {
+  var kept = ""
+  for c in text.chars {
+    if not is_unwanted(c) { kept.push_char(c) }
+  }
+
+  kept
+}

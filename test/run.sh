@@ -1,0 +1,5 @@
+#!/bin/sh
+# Runs the built program, $PROGRAM, in an empty folder.
+set -eu
+
+[ "$(echo 'الإمـــاراتُ' | "$PROGRAM" normalize)" = 'الامارات' ]
