@@ -1,0 +1,143 @@
+// The record of which article belongs to which story. It doesn't judge what belongs together, but
+// its claims hold whatever it's told to file or merge.
+import bytes { Bytes }
+
+// Articles, stories and runs are numbered from 0 in the order that they came, and never removed.
+pub type ArticleNumber = Size
+pub type StoryNumber = Size
+pub type RunNumber = Size
+
+pub data Article {
+  id: Text,
+  outlet: Text,
+  source: Text,  // the outlet's name, normalized so that all of its spellings are one
+  headline: Text,
+  published: Moment,
+  digest: u64,  // of the headline and the body, to tell a revision from a repeat
+}
+
+pub data Entry {
+  article: Article,
+  run: RunNumber,
+  filed_under: StoryNumber,  // which may have been merged since
+  reprint_of: ArticleNumber?,
+}
+
+pub data Story {
+  leads_to: StoryNumber,  // itself, until it's merged
+  first_article: ArticleNumber,
+  merged_in: RunNumber?,
+}
+
+pub type Ledger { pub readonly entries: List<Entry> = [], pub readonly stories: List<Story> = [] }
+  // Every article has a story.
+  claim every entry in @entries { entry.filed_under < @stories.size }
+  // Every identifier leads in one step to a story that hasn't been merged.
+  claim every number in 0..@stories.size {
+    @stories[number].leads_to <= number
+      and @stories[@stories[number].leads_to].leads_to == @stories[number].leads_to
+  }
+  // No story is empty.
+  claim every number in 0..@stories.size {
+    @stories[number].first_article < @entries.size
+      and @entries[@stories[number].first_article].filed_under == number
+  }
+  // A filed article is never changed or removed.
+  claim every method {
+    @entries.size >= (old @entries).size
+      and every at in 0..(old @entries).size { @entries[at] == (old @entries)[at] }
+  }
+  // An identifier is never withdrawn, and always leads to the same story as its successor does.
+  claim every method {
+    @stories.size >= (old @stories).size and every number in 0..(old @stories).size {
+      @stories[number].leads_to == @stories[(old @stories)[number].leads_to].leads_to
+    }
+  }
+
+pub Ledger is Bytes
+
+pub fn Ledger.new() -> Ledger { Ledger {} }
+
+pub fn Ledger.successor(self, story: StoryNumber) -> StoryNumber {
+  require story < @stories.size
+
+  @stories[story].leads_to
+}
+
+pub fn Ledger.story_of(self, article: ArticleNumber) -> StoryNumber {
+  require article < @entries.size
+  claim result == @stories[@entries[article].filed_under].leads_to
+
+  @successor(@entries[article].filed_under)
+}
+
+pub fn Ledger.start_story(edit self, take article: Article, run: RunNumber) -> StoryNumber {
+  // The identifier has never been used, and no other story changes.
+  claim result == (old @stories).size and @stories.size == result + 1
+  claim @stories[..result] == old @stories and @stories[result].leads_to == result
+  claim @entries
+    == old @entries + [Entry { article: old article, run, filed_under: result, reprint_of: none }]
+
+  story = @stories.size
+  @stories.push(Story { leads_to: story, first_article: @entries.size, merged_in: none })
+  @entries.push(Entry { article, run, filed_under: story, reprint_of: none })
+  story
+}
+
+pub fn Ledger.join_story(edit self, take article: Article, run: RunNumber, story: StoryNumber) {
+  require story < @stories.size
+  claim @stories == old @stories
+  claim @entries
+    == old @entries + [Entry { article: old article, run, filed_under: story, reprint_of: none }]
+
+  @entries.push(Entry { article, run, filed_under: story, reprint_of: none })
+}
+
+// The older story keeps its identifier, since editors have known it for longer. Returns that one.
+pub fn Ledger.merge(
+  edit self,
+  one: StoryNumber,
+  other: StoryNumber,
+  run: RunNumber,
+) -> StoryNumber {
+  require one < @stories.size, other < @stories.size, one != other
+  require @stories[one].leads_to == one, @stories[other].leads_to == other
+  claim result == min(one, other)
+  claim @entries == old @entries and @stories.size == (old @stories).size
+
+  // Whatever led to either story leads to the survivor, and nothing else moves.
+  claim every number in 0..@stories.size {
+    spec before = (old @stories)[number].leads_to
+    @stories[number].leads_to == if before == one or before == other { result } else { before }
+  }
+
+  survivor = min(one, other)
+  absorbed = max(one, other)
+  @stories[absorbed].merged_in = run
+  for edit story in @stories[absorbed..] {
+    if story.leads_to == absorbed { story.leads_to = survivor }
+  }
+
+  survivor
+}
+
+// Returns the articles of each story, in the order that they were filed. A merged story has none.
+pub fn Ledger.members(self) -> List<List<ArticleNumber>> {
+  claim result.size == @stories.size
+
+  // Every article is listed under its own story, and under no other.
+  claim every story in 0..result.size {
+    every article in 0..@entries.size {
+      result[story].has(article) == (@story_of(article) == story)
+    }
+  }
+
+  // It's listed there only once.
+  claim every articles in result {
+    every at in 1..articles.size { articles[at - 1] < articles[at] }
+  }
+
+  var members = List.filled(@stories.size, List<ArticleNumber>())
+  for article in 0..@entries.size { members[@story_of(article)].push(article) }
+  members
+}
