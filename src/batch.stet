@@ -1,0 +1,28 @@
+// Reads a batch of articles, which is JSON Lines.
+import json { Json }
+import unicode
+
+type Filled = Text where not unicode.trim(it).is_empty(), "can't be blank"
+
+pub data Incoming { id: Filled, outlet: Filled, published: Moment, headline: Filled, body: Text? }
+pub Incoming is Json
+
+// Has a message for every line that's wrong, so that a feed can be mended in one go.
+pub data BadLines { messages: List<Text> }
+
+pub fn parse(input: [u8]) -> List<Incoming> {
+  var articles = List<Incoming>(), messages = List<Text>(), line_number = 0
+  for line in input.split('\n') {
+    line_number += 1
+    if line.trim().is_empty() { continue }
+    article = json.decode<Incoming>(line) catch e {
+      messages.push("line {line_number}: {e}")
+      continue
+    }
+
+    articles.push(article)
+  }
+
+  if not messages.is_empty() { fail BadLines { messages } }
+  articles
+}

@@ -1,0 +1,48 @@
+import tasks
+
+const line =
+  `{"id":"1","outlet":"المرفأ","published":"1970-01-01T04:00:00+04:00","headline":" خَبَـر "}`
+
+fn problems(input: [u8]) -> List<Text> {
+  _ = parse(input) catch e { return e.messages }
+  []
+}
+
+test "an article is read exactly as it was sent" {
+  expect parse(line) == [
+    Incoming {
+      id: "1",
+      outlet: "المرفأ",
+      published: Moment.epoch(),
+      headline: " خَبَـر ",
+      body: none,
+    },
+  ]
+}
+
+test "blank lines, a byte-order mark and other fields are skipped" {
+  with_url = line.replace(`"id"`, `"url":"x","body":null,"id"`)
+  expect parse("\u{feff}{line}\r\n\r\n{with_url}\n").size == 2
+  expect parse("").is_empty()
+}
+
+test "every bad line is named" {
+  lines = [
+    line.replace(" خَبَـر ", "\u{a0}"),
+    copy line,
+    line.replace("+04:00", ""),
+    line.replace(`"id":"1",`, ""),
+  ]
+  expect problems(lines.join("\n")) == [
+    `line 1: "headline": can't be blank`,
+    `line 3: "published": must be a date and time, such as 2026-01-02T03:04:05Z`,
+    `line 4: "id": is needed`,
+  ]
+}
+
+test "damaged input is read or refused" (position: u16, new_byte: u8?) {
+  var input = copy line.bytes
+  at = Int(position) % input.size
+  if new_byte is some(byte) { input[at] = byte } else { input.truncate(at) }
+  _ = tasks.isolated(limits: tasks.Limits { cpu: :total(1s) }, () => problems(input).size)
+}
