@@ -42,6 +42,14 @@ pub type Ledger { pub readonly entries: List<Entry> = [], pub readonly stories: 
     @stories[number].first_article < @entries.size
       and @entries[@stories[number].first_article].filed_under == number
   }
+  // A reprint is in the same story as its original, which isn't a reprint itself.
+  claim every at in 0..@entries.size {
+    if @entries[at].reprint_of is some(original) {
+      original < at
+        and @entries[original].reprint_of is none
+        and @entries[original].filed_under == @entries[at].filed_under
+    }
+  }
   // A filed article is never changed or removed.
   claim every method {
     @entries.size >= (old @entries).size
@@ -93,6 +101,31 @@ pub fn Ledger.join_story(edit self, take article: Article, run: RunNumber, story
   @entries.push(Entry { article, run, filed_under: story, reprint_of: none })
 }
 
+// `copied` may be a reprint itself, in which case this is a reprint of the same original.
+pub fn Ledger.add_reprint(
+  edit self,
+  take article: Article,
+  run: RunNumber,
+  copied: ArticleNumber,
+) -> StoryNumber {
+  require copied < @entries.size
+  claim @stories == old @stories and @entries.size == (old @entries).size + 1
+  claim @entries[@entries.size - 1].article == old article
+  claim result == @story_of(copied) and result == @story_of(@entries.size - 1)
+
+  // No story gains or loses a source.
+  claim every story in 0..@stories.size {
+    every source: Text {
+      @has_source(story, source) == (old self).has_source(story, source)
+    }
+  }
+
+  original = @entries[copied].reprint_of else copied
+  filed_under = @entries[original].filed_under
+  @entries.push(Entry { article, run, filed_under, reprint_of: original })
+  @successor(filed_under)
+}
+
 // The older story keeps its identifier, since editors have known it for longer. Returns that one.
 pub fn Ledger.merge(
   edit self,
@@ -140,4 +173,39 @@ pub fn Ledger.members(self) -> List<List<ArticleNumber>> {
   var members = List.filled(@stories.size, List<ArticleNumber>())
   for article in 0..@entries.size { members[@story_of(article)].push(article) }
   members
+}
+
+// An outlet is a source of a story if one of its articles there isn't a reprint.
+spec fn Ledger.has_source(self, story: Int, source: Text) -> Bool {
+  any at in 0..@entries.size { @is_from(@entries[at], story, source) }
+}
+
+spec fn Ledger.is_from(self, entry: Entry, story: Int, source: Text) -> Bool {
+  @stories[entry.filed_under].leads_to == story
+    and entry.reprint_of is none
+    and entry.article.source == source
+}
+
+// Returns the independent sources of each story.
+pub fn Ledger.sources(self) -> List<Set<Text>> {
+  claim result.size == @stories.size
+  claim every story in 0..result.size {
+    every source: Text { result[story].has(source) == @has_source(story, source) }
+  }
+
+  var sources = List.filled(@stories.size, Set<Text>())
+  for at, entry in @entries {
+    invariant sources.size == @stories.size
+    invariant every story in 0..sources.size {
+      every source: Text {
+        sources[story].has(source) == any done in 0..at { @is_from(@entries[done], story, source) }
+      }
+    }
+
+    if entry.reprint_of is none {
+      sources[@successor(entry.filed_under)].add(entry.article.source)
+    }
+  }
+
+  sources
 }
