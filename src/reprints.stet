@@ -1,0 +1,94 @@
+// Spots reprinted copy, by the three-word phrases that two texts share.
+import xxh
+import ./ledger { ArticleNumber }
+import ./tally { Tally }
+
+const phrase_words = 3
+const sample_size = 128
+
+// With fewer phrases than this, one changed word can make it other news, as in "an earthquake
+// strikes southern Iran". So a shorter text is only a reprint if it's the same.
+const fewest_phrases = 20
+
+// `sample` has the smallest hashes of the text's phrases, in order. Two texts that share phrases
+// keep the same ones, so their samples show how much they share.
+pub data Fingerprint { phrases: Size, sample: List<u32> }
+
+// Outlets write their own headlines for agency copy, so the headline only counts where the body is
+// too short to go by.
+pub fn Fingerprint.of(headline: [Text], body: [Text]) -> Fingerprint {
+  var hashes = phrase_hashes(body)
+  if hashes.size < fewest_phrases {
+    hashes = phrase_hashes(headline.map(word => copy word) + body)
+  }
+
+  Fingerprint { phrases: hashes.size, sample: copy hashes.first_items(sample_size) }
+}
+
+fn phrase_hashes(words: [Text]) -> List<u32> {
+  if words.is_empty() { return [] }
+
+  length = min(phrase_words, words.size)
+  var hashes = List<u32>()
+  for at in 0..=words.size - length { hashes.push(xxh.xxh32(words[at..at + length].join(" "))) }
+  hashes.sort()
+  hashes.dedup()
+  hashes
+}
+
+// A reprint may be trimmed, credited and lightly edited. So two thirds of the shorter text's
+// phrases have to be in the longer one, which is at most three times as long. `shared` is the
+// number of hashes that are in both samples.
+fn is_same_copy(one: Fingerprint, other: Fingerprint, shared: Int) -> Bool {
+  if one.phrases > other.phrases { return is_same_copy(other, one, shared) }
+  if one.phrases < fewest_phrases { return one == other }
+  if other.phrases > 3 * one.phrases { return false }
+
+  // The longer text's sample says nothing about hashes above those that it kept.
+  comparable = if other.phrases > other.sample.size and other.sample.last() is some(highest) {
+    one.sample.partition_point(hash => hash <= highest)
+  } else {
+    one.sample.size
+  }
+
+  3 * shared >= 2 * comparable
+}
+
+// Finds earlier texts for one batch. It only indexes the phrases that the batch has.
+pub type Finder { articles_with: Map<u32, List<ArticleNumber>> = Map(), tally: Tally = Tally.new() }
+
+pub fn Finder.new(batch: [Fingerprint], filed: [Fingerprint]) -> Finder {
+  var finder = Finder {}
+  for fingerprint in batch {
+    for hash in fingerprint.sample { finder.articles_with[hash] = [] }
+  }
+
+  for number, fingerprint in filed { finder.remember(number, fingerprint) }
+  finder
+}
+
+pub fn Finder.remember(edit self, number: ArticleNumber, fingerprint: Fingerprint) {
+  for hash in fingerprint.sample {
+    if edit @articles_with.get(hash) is some(articles) { articles.push(number) }
+  }
+}
+
+// Returns the remembered articles that have the same copy, earliest first.
+pub fn Finder.copies(
+  edit self,
+  fingerprint: Fingerprint,
+  filed: [Fingerprint],
+) -> List<ArticleNumber> {
+  for hash in fingerprint.sample {
+    articles = @articles_with.get(hash) else panic("the fingerprint is one of the batch's")
+    for number in articles { @tally.add(number) }
+  }
+
+  // Stock phrases are everywhere, and a copy shares many more than that.
+  var copies = List<ArticleNumber>()
+  for score in @tally.drain(min(fingerprint.sample.size, fewest_phrases / 2)) {
+    if is_same_copy(fingerprint, filed[score.number], score.hits) { copies.push(score.number) }
+  }
+
+  copies
+}

@@ -1,0 +1,60 @@
+// Stands for the words `first` to `end` of a text in which no word is repeated.
+fn passage(first: Int, end: Int) -> List<Text> {
+  List.filled_by(end - first, at => "w{first + at}")
+}
+
+fn body(words: [Text]) -> Fingerprint { Fingerprint.of([], words) }
+
+fn is_reprint(earlier: Fingerprint, later: Fingerprint) -> Bool {
+  var finder = Finder.new([later], [earlier])
+  finder.copies(later, [earlier]) == [0]
+}
+
+test "copy is spotted under another headline, with a credit and a footer" {
+  length = each(30, 120, 500, 5000)
+  edited = passage(9000, 9003) + passage(0, length) + passage(9100, 9108)
+  expect is_reprint(Fingerprint.of(["a"], passage(0, length)), Fingerprint.of(["b"], edited))
+}
+
+test "copy is spotted when it's cut by half, whichever comes first" {
+  length = each(60, 300, 5000)
+  expect is_reprint(body(passage(0, length)), body(passage(0, length / 2)))
+  expect is_reprint(body(passage(0, length / 2)), body(passage(0, length)))
+}
+
+test "copy is spotted when one word in twenty is changed" {
+  length = each(60, 300, 5000)
+  var edited = passage(0, length)
+  for at in 0..length by 20 { edited[at] = "changed{at}" }
+  expect is_reprint(body(passage(0, length)), body(edited))
+}
+
+test "a quotation doesn't make a reprint" {
+  length = each(90, 300, 3000)
+  expect not is_reprint(body(passage(0, length)), body(passage(length * 2 / 3, length * 5 / 3)))
+  expect not is_reprint(body(passage(0, length)), body(passage(0, length * 4)))
+}
+
+test "a short text is only a reprint if it's the same, headline and all" {
+  flash = Fingerprint.of(passage(0, 12), [])
+  expect is_reprint(flash, flash)
+  expect not is_reprint(flash, Fingerprint.of(passage(0, 11) + passage(50, 51), []))
+  expect not is_reprint(Fingerprint.of(["a"], passage(0, 9)), Fingerprint.of(["b"], passage(0, 9)))
+  expect is_reprint(Fingerprint.of(["a"], []), Fingerprint.of(["a"], []))
+  expect not is_reprint(body([]), body([]))
+}
+
+type Place = Int where 0 <= it <= 65
+
+// The model counts by position, where the code counts hashes.
+test "for texts that fit in the sample, the rule is exact" (
+  start: Place,
+  one: Place,
+  other: Place,
+) {
+  (one_length, other_length) = (22 + one, 22 + other)
+  shared = max(min(one_length, start + other_length) - start - 2, 0)
+  (shorter, longer) = (min(one_length, other_length) - 2, max(one_length, other_length) - 2)
+  expect is_reprint(body(passage(0, one_length)), body(passage(start, start + other_length)))
+    == (3 * shared >= 2 * shorter and longer <= 3 * shorter)
+}
