@@ -1,0 +1,70 @@
+import ./keywords { Vocabulary }
+
+const start = Moment.epoch()
+
+// Each letter of a text stands for a word.
+fn weighed(texts: [Str]) -> List<Keywords> {
+  var vocabulary = Vocabulary.new()
+  mentions = texts.map(text => vocabulary.learn([], text.char_list().map(c => "{c}")))
+  mentions.map(each_one => vocabulary.weigh(each_one))
+}
+
+// Every article but the last starts a story.
+fn matches_of_last(texts: [Str], after: Duration = 1h) -> List<StoryNumber> {
+  articles = weighed(texts)
+  var matcher = Matcher.new([], articles)
+  for article in articles[..articles.size - 1] { matcher.start(article, start) }
+  matcher.matches(articles[articles.size - 1], start + after)
+}
+
+test "an article matches the stories that it shares enough with, best first" {
+  expect matches_of_last(["abcxyz", "mnopqr", "abcdeq", "abcdef"]) == [2, 0]
+  expect matches_of_last(["abc", "abc", "abc"]) == [0, 1]
+}
+
+test "two shared words aren't enough, and nor are three among many" {
+  expect matches_of_last(["abx", "aby"]).is_empty()
+  expect matches_of_last(["abcdefghijklmnopq", "abcDEFGHIJKLMNOPQ"]).is_empty()
+}
+
+test "a story that has been quiet for over three days needs a closer match" {
+  loose = ["abcdefghijk", "abcDEFGHIJK"]
+  expect matches_of_last(loose, after: 72h) == [0]
+  expect matches_of_last(loose, after: 72h + 1s).is_empty()
+  expect matches_of_last(["abcdefghijk", "abcdefGHIJK"], after: 9000h) == [0]
+}
+
+test "one roundup can't make two unrelated stories converge" {
+  articles = weighed(["abcdef", "uvwxyz", "abcdefuvwxyz"])
+  var matcher = Matcher.new([], articles)
+  for article in articles[..2] { matcher.start(article, start) }
+  matcher.grow(0, articles[2], start)
+  expect not matcher.have_converged(0, 1)
+}
+
+type Word = a | b | c | d | e | f | g | h | i | j | k | l
+data Step { words: List<Word>, hours_later: u8, merges: Bool }
+
+test "the index finds what comparing with every story finds" (steps: List<Step>) {
+  texts = steps.map(step => step.words.map(word => word.name).join(""))
+  articles = weighed(texts.map(text => text[..]))
+  var matcher = Matcher.new([], articles), now = start
+  for at, article in articles {
+    now += 1h * Int(steps[at].hours_later)
+    found = matcher.matches(article, now)
+    for story, topic in matcher.topics {
+      shared = article.words.count(mine => topic.keywords.words.any(it => it.word == mine.word))
+      margin = article.likeness(topic.keywords)
+        - if now - topic.last_seen > 72h { 0.3 } else { 0.2 }
+
+      // The two round differently, so either answer is right on the line itself.
+      if margin.abs() > 0.00001 { expect found.has(story) == (shared >= 3 and margin > 0.0) }
+    }
+
+    match found {
+      [one, other, ..] if steps[at].merges => matcher.merge(one, other)
+      [best, ..] => matcher.grow(best, article, now)
+      [] => matcher.start(article, now)
+    }
+  }
+}
