@@ -13,7 +13,8 @@ pub data Article {
   source: Text,  // the outlet's name, normalized so that all of its spellings are one
   headline: Text,
   published: Moment,
-  digest: u64,  // of the headline and the body, to tell a revision from a repeat
+  seen: Moment,  // the same, unless the outlet's date was still in the future when it was filed
+  digest: u64,   // of the headline and the body, to tell a revision from a repeat
 }
 
 pub data Entry {

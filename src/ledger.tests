@@ -1,5 +1,14 @@
 fn article(source: Str) -> Article {
-  Article { id: "1", outlet: source, source, headline: "خبر", published: Moment.epoch(), digest: 0 }
+  published = Moment.epoch()
+  Article {
+    id: "1",
+    outlet: source,
+    source,
+    headline: "خبر",
+    published,
+    seen: published,
+    digest: 0,
+  }
 }
 
 fn ledger_with_stories(count: Int) -> Ledger {

@@ -1,8 +1,11 @@
 // Reduces text to the form in which it's compared. That form is never shown in place of a headline.
+import bytes { Bytes }
 import unicode
 
 // The table of letter variants, which maps each variant to the letter that it's compared as.
 pub type Letters { variants: Map<Char, Char> }
+
+pub Letters is Bytes
 
 pub table Problem | message: Str {
   not_one_letter  | "expected single letters with spaces between them"

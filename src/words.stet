@@ -41,8 +41,17 @@ pub fn Stemmer.new(letters: Letters) -> Stemmer {
   }
 }
 
+pub fn Stemmer.stems(self, words: [Text]) -> List<Text> {
+  var stems = List<Text>()
+  for word in words {
+    if @stem(word) is some(stem) { stems.push(stem) }
+  }
+
+  stems
+}
+
 // Returns none for a word that says nothing about a topic.
-pub fn Stemmer.stem(self, word: Str) -> Str? {
+fn Stemmer.stem(self, word: Str) -> Str? {
   if word.char_count() < 2 or @is_stop_word(word) { return none }
 
   // A word's own first letter may look like a prefix, as in وزير. Stripping until none is left

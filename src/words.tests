@@ -1,12 +1,6 @@
 fn stems(text: Str) -> List<Text> {
   letters = Letters.standard()
-  stemmer = Stemmer.new(letters)
-  var found = List<Text>()
-  for word in split(letters, text) {
-    if stemmer.stem(word) is some(stem) { found.push(stem) }
-  }
-
-  found
+  Stemmer.new(letters).stems(split(letters, text))
 }
 
 test "punctuation separates words, and marks don't" {

@@ -1,0 +1,152 @@
+// All that's remembered from one run to the next, and how a batch is filed in it.
+import bytes { Bytes }
+import unicode
+import xxh
+import ./batch { Incoming }
+import ./keywords { Keywords, Mentions, Vocabulary }
+import ./ledger { Article, ArticleNumber, Ledger, RunNumber }
+import ./letters { Letters }
+import ./reprints { Finder, Fingerprint }
+import ./topics { Matcher, Topic }
+import ./words { Stemmer }
+
+// Bodies aren't kept, only what's needed to compare later articles with them. That was made with
+// `letters`, so an archive's table never changes.
+pub type Archive {
+  pub readonly letters: Letters,
+  pub readonly ledger: Ledger = Ledger.new(),
+  vocabulary: Vocabulary = Vocabulary.new(),
+  fingerprints: List<Fingerprint> = [],  // one for each article
+  topics: List<Topic> = [],              // one for each story
+}
+
+pub Archive is Bytes { is_saved = true }
+
+pub fn Archive.new(take letters: Letters) -> Archive { Archive { letters } }
+
+// A batch with nothing new isn't counted as a run.
+pub fn Archive.runs(self) -> RunNumber {
+  if @ledger.entries.last() is some(entry) { entry.run + 1 } else { 0 }
+}
+
+// What became of a batch. `revisions` came with a known id and another text, and weren't filed.
+pub data Receipt { filed: Int = 0, repeats: Int = 0, revisions: List<Article> = [] }
+
+data Draft { article: Article, body: Str }
+
+pub fn Archive.file(edit self, batch: [Incoming], now: Moment) -> Receipt {
+  var receipt = Receipt {}, drafts = List<Draft>()
+  var digests = Map.of(@ledger.entries, entry => (key_of(entry.article), entry.article.digest))
+  for incoming in batch {
+    draft = draft_of(incoming, @letters, now)
+    match digests.get(key_of(draft.article)) {
+      some(digest) if digest == draft.article.digest => receipt.repeats += 1
+      some(_) => receipt.revisions.push(draft.article)
+      none => {
+        digests[key_of(draft.article)] = draft.article.digest
+        drafts.push(draft)
+      }
+    }
+  }
+
+  // The earliest carrier of a text is its source, whatever order the feed lists them in.
+  drafts.sort_by(draft => (draft.article.published, draft.article.source[..], draft.article.id[..]))
+  @file_drafts(drafts)
+  Receipt { ..receipt, filed: drafts.size }
+}
+
+// Outlets number their own articles, so an id alone may not be unique.
+fn key_of(article: Article) -> (Text, Text) { (article.source, article.id) }
+
+fn draft_of(incoming: Incoming, letters: Letters, now: Moment) -> Draft {
+  body = if incoming.body is some(text) { text[..] } else { "" }
+  article = Article {
+    id: incoming.id,
+    outlet: incoming.outlet,
+    source: unicode.words(letters.normalize(incoming.outlet)).join(" "),
+    headline: incoming.headline,
+    published: incoming.published,
+    seen: min(incoming.published, now),
+    digest: xxh.xxh64(body, xxh.xxh64(incoming.headline)),
+  }
+
+  Draft { article, body }
+}
+
+fn Archive.file_drafts(edit self, drafts: [Draft]) {
+  run = @runs()
+  copied = @find_reprints(drafts)
+  keywords = @weigh(drafts, copied)
+  var matcher = Matcher.new(replace(edit @topics, []), keywords)
+  for at, draft in drafts {
+    if copied[at] is some(earlier) {
+      matcher.touch(@ledger.add_reprint(draft.article, run, earlier), draft.article.seen)
+    } else {
+      place(edit @ledger, edit matcher, draft.article, keywords[at], run)
+    }
+  }
+
+  @topics = matcher.into_topics()
+}
+
+// Returns the earlier article that each draft reprints, if any. Only another outlet's counts, since
+// one outlet's articles may share a long notice or a template and still be about different things.
+fn Archive.find_reprints(edit self, drafts: [Draft]) -> List<ArticleNumber?> {
+  first = @ledger.entries.size
+  for draft in drafts {
+    headline = words.split(@letters, draft.article.headline)
+    @fingerprints.push(Fingerprint.of(headline, words.split(@letters, draft.body)))
+  }
+
+  sources = @ledger.entries.map(entry => entry.article.source[..])
+    + drafts.map(draft => draft.article.source[..])
+  var finder = Finder.new(@fingerprints[first..], @fingerprints[..first])
+  var copied = List<ArticleNumber?>()
+  for number in first..@fingerprints.size {
+    copies = finder.copies(@fingerprints[number], @fingerprints)
+    copied.push(copies.first_where(earlier => sources[earlier] != sources[number]))
+    finder.remember(number, @fingerprints[number])
+  }
+
+  copied
+}
+
+// The whole batch is counted before any of it is weighed. Reprints aren't counted and get no
+// keywords, or a widely carried dispatch would make its own rare words look common.
+fn Archive.weigh(edit self, drafts: [Draft], copied: [ArticleNumber?]) -> List<Keywords> {
+  stemmer = Stemmer.new(@letters)
+  var mentions = List.filled(drafts.size, Mentions())
+  for at, draft in drafts {
+    if copied[at] is not none { continue }
+    headline = stemmer.stems(words.split(@letters, draft.article.headline))
+    mentions[at] = @vocabulary.learn(headline, stemmer.stems(words.split(@letters, draft.body)))
+  }
+
+  mentions.map(counts => @vocabulary.weigh(counts))
+}
+
+// Files an article in the story that it matches best. Any other story that it matches is merged
+// with that one, if the two have become alike.
+fn place(
+  edit ledger: Ledger,
+  edit matcher: Matcher,
+  article: Article,
+  keywords: Keywords,
+  run: RunNumber,
+) {
+  matches = matcher.matches(keywords, article.seen)
+  if matches.is_empty() {
+    _ = ledger.start_story(article, run)
+    return matcher.start(keywords, article.seen)
+  }
+
+  var story = matches[0]
+  ledger.join_story(article, run, story)
+  matcher.grow(story, keywords, article.seen)
+  for other in matches[1..] {
+    if not matcher.have_converged(story, other) { continue }
+    survivor = ledger.merge(story, other, run)
+    matcher.merge(survivor, absorbed: if survivor == story { other } else { story })
+    story = survivor
+  }
+}

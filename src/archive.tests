@@ -1,0 +1,72 @@
+const now = Moment.from_seconds(1_800_000_000)
+
+// Each letter of `text` stands for a word. The article is published `hour` hours into the month.
+fn article(outlet: Str, hour: Int, text: Str) -> Incoming {
+  Incoming {
+    id: "{hour}",
+    outlet,
+    published: now - 720h + 1h * hour,
+    headline: text.char_list().map(c => "x{Int(c)}").join(" "),
+    body: none,
+  }
+}
+
+fn filed(batch: [Incoming]) -> Archive {
+  var archive = Archive.new(Letters.standard())
+  _ = archive.file(batch, now)
+  archive
+}
+
+fn Archive.stories(self) -> List<Size> {
+  List.filled_by(@ledger.entries.size, at => @ledger.story_of(at))
+}
+
+test "articles join the stories of earlier runs, or start their own" {
+  var archive = filed([article("a", 0, "abcde"), article("a", 1, "vwxyz")])
+  _ = archive.file(
+    [article("b", 2, "wxyzq"), article("b", 3, "klmno"), article("b", 4, "abcdf")],
+    now,
+  )
+  expect archive.stories() == [0, 1, 1, 2, 0] and archive.runs() == 2
+}
+
+test "stories merge once articles show that they're one, and the older identifier stays" {
+  var archive = filed([article("a", 0, "abcdef"), article("b", 1, "uvwxyz")])
+  _ = archive.file([article("c", 2, "abcuvwxy")], now)
+  expect archive.stories() == [0, 1, 1]
+  _ = archive.file([article("d", 3, "abcdeuvwxyz"), article("e", 4, "abcdefuvwxyz")], now)
+  expect archive.stories() == [0, 0, 0, 0, 0]
+  _ = archive.file([article("f", 5, "zyxwvu")], now)
+  expect archive.ledger.entries[5].filed_under == 0
+}
+
+test "a faded story returns under its identifier" {
+  var archive = filed([article("a", 0, "abcdef")])
+  _ = archive.file([article("b", 600, "abcdeq")], now)
+  expect archive.stories() == [0, 0]
+}
+
+test "a date in the future doesn't keep a story from fading" {
+  var archive = filed([article("a", 90_000, "abcdefghijk")])
+  _ = archive.file([article("b", 800, "abcDEFGHIJK")], now + 80h)
+  expect archive.stories() == [0, 1]
+}
+
+test "the earliest carrier is the source of a text, whatever the order of the batch" {
+  archive = filed([article("c", 2, "abcde"), article("b", 1, "abcde"), article("a", 3, "abcde")])
+  expect archive.ledger.entries.map(entry => entry.reprint_of) == [none, 0, 0]
+  expect archive.ledger.sources()[0].keys() == ["b"]
+}
+
+test "an outlet is one source, however its name is spelled" {
+  archive = filed([article("الإمارة  TV", 0, "abcde"), article(" الاماره tv", 1, "abcdf")])
+  expect archive.ledger.sources()[0].size == 1
+}
+
+test "a repeat or a revision isn't filed again, but another outlet's article with its id is" {
+  first = article("a", 0, "abcde")
+  var archive = filed([first, first])
+  receipt = archive.file([first, Incoming { ..first, body: "more" }, article("b", 0, "vwxyz")], now)
+  expect receipt.filed == 1 and receipt.repeats == 1 and receipt.revisions.size == 1
+  expect archive.stories() == [0, 1]
+}
