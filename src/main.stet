@@ -2,28 +2,71 @@
 import cli
 import io
 import system
+import ./archive { Archive }
+import ./batch
 import ./letters { Letters }
+import ./store
 
 // Attaches batches of Arabic articles to continuing stories.
 type Command =
-  | normalize(file: cli.File?)  // print a text in the form in which it's compared
+  | init(archive: cli.File, Table)            // make an empty archive
+  | add(archive: cli.File, batch: cli.File?)  // file a batch of articles, given as JSON Lines
+  | normalize(file: cli.File?, Table)         // print a text in the form in which it's compared
+
+data Table {
+  letters: cli.File?,  // a table of letter variants, in place of the standard one
+}
 
 Command is cli.Cli
-
-fn read_input(file: cli.File?) -> List<u8> { io.reader_or_stdin(file?.path()).read_all() }
+Table is cli.Cli { letters as "--letters FILE" }
 
 // The input was read, but can't be accepted.
 data Refused { message: Text }
 
+fn read_input(file: cli.File?) -> List<u8> { io.reader_or_stdin(file?.path()).read_all() }
+
+fn read_letters(table: Table) -> Letters {
+  file = table.letters else return Letters.standard()
+  Letters.parse(io.read_text(file.path())) catch letters.BadLine(bad) {
+    fail Refused { message: "{file.text()}: line {bad.line_number}: {bad.problem.message}" }
+  }
+}
+
+fn add(path: Path, file: cli.File?) -> Text {
+  articles = batch.parse(read_input(file)) catch batch.BadLines(bad) {
+    for message in bad.messages { warn(message) }
+    fail Refused { message: "nothing was filed" }
+  }
+
+  now = Clock.now()
+  receipt = store.change(path, (edit archive) => archive.file(articles, now))
+  if receipt.repeats > 0 {
+    warn("skipped {receipt.repeats.with_noun("article", "articles")} already filed")
+  }
+
+  for article in receipt.revisions {
+    warn("kept the first version of revised article {article.id} from {article.outlet}")
+  }
+
+  "{receipt.filed.with_noun("article", "articles")} filed\n"
+}
+
 // Returns what to print.
 fn run(command: Command) -> Text {
   match command {
-    :normalize(file) => {
+    :init(path, table) => {
+      store.create(path.path(), Archive.new(read_letters(table)))
+      ""
+    }
+    :add(path, file) => add(path.path(), file)
+    :normalize(file, table) => {
       text = read_input(file).into_text() else fail Refused { message: "the text isn't UTF-8" }
-      Letters.standard().normalize(text)
+      read_letters(table).normalize(text)
     }
   }
 }
+
+fn warn(message: Str) { _ = report_error(0, message) }
 
 fn report_error(exit_code: u8, message: Str) -> u8 {
   io.report(exit_code, "threads: {system.unquoted_line(message)}")
@@ -34,10 +77,11 @@ fn main() -> u8 {
   output = run(command) catch e {
     return match e {
       Refused(refused) => report_error(1, refused.message)
+      store.Unreadable(reason) => report_error(2, reason.message)
       io.Error(failure) => report_error(2, "{failure}")
     }
   }
 
-  io.with_stdout(add => add(output)) catch e { return report_error(3, "output was lost: {e}") }
+  io.with_stdout(print => print(output)) catch e { return report_error(3, "output was lost: {e}") }
   0
 }

@@ -1,7 +1,21 @@
 // These tests run the real main on a simulated machine.
-import server/scenarios { CommandResult, run_command }
+import json
+import server/scenarios { CommandResult, read_file_bytes, run_command, write_file }
 
 fn with_tool(scene: fn()) { scenarios.run(main, autostart: false, scene) }
+
+fn with_archive(scene: fn()) {
+  with_tool(() => {
+    expect run_command("init news") == CommandResult {}
+    scene()
+  })
+}
+
+// A line of a batch. The simulated clock is later than its date.
+fn line(id: Str, outlet: Str, headline: Str, published: Str = "2020-01-05T08:00:00+04:00") -> Text {
+  fields = json.object().put("id", id).put("outlet", outlet).put("published", published)
+  "{fields.put("headline", headline).finish()}\n"
+}
 
 fn refusal(exit_code: u8, message: Str) -> CommandResult {
   CommandResult { exit_code, stderr: "threads: {message}\n" }
@@ -13,5 +27,54 @@ test "normalize prints the form that's compared" with scenarios {
       == CommandResult { stdout: "الامارات\n" }
     expect run_command("normalize", input: [0xff]) == refusal(1, "the text isn't UTF-8")
     expect run_command("normalize x") == refusal(2, "\"x\": no such file or folder")
+  })
+}
+
+test "a batch that's sent again changes nothing" with scenarios {
+  with_archive(() => {
+    write_file("batch", line("1", "a", "حريق ناقلة نفط"))
+    expect run_command("add news batch").exit_code == 0
+    saved = read_file_bytes("news")
+
+    expect run_command("add news batch").stderr == "threads: skipped 1 article already filed\n"
+    expect run_command("add news", input: line("1", "a", "غرق ناقلة نفط")).stderr
+      == "threads: kept the first version of revised article 1 from a\n"
+    expect read_file_bytes("news") == saved
+  })
+}
+
+test "one bad line stops the whole batch" with scenarios {
+  with_archive(() => {
+    saved = read_file_bytes("news")
+    expect run_command("add news", input: line("1", "a", "خبر") + line("2", "a", " "))
+      == refusal(1, "line 2: \"headline\": can't be blank\nthreads: nothing was filed")
+    expect read_file_bytes("news") == saved
+  })
+}
+
+test "an archive is never started by accident, or overwritten" with scenarios {
+  with_archive(() => {
+    expect run_command("add typo")
+      == refusal(2, "there's no such archive, so make one with `threads init`")
+    expect run_command("init news").exit_code == 2
+
+    write_file("notes", "hello")
+    expect run_command("add notes") == refusal(2, "the file isn't an archive")
+
+    var saved = read_file_bytes("news") else panic("it was made")
+    saved[30] ^= 1
+    write_file("news", saved)
+    expect run_command("add news") == refusal(2, "the archive is damaged")
+    expect read_file_bytes("news") == saved
+  })
+}
+
+test "a table of letters can be given, and is checked" with scenarios {
+  with_tool(() => {
+    write_file("alef", "ا إ\n")
+    expect run_command("normalize --letters alef", input: "إمارة").stdout == "امارة"
+    write_file("bad", "ا إ\nه\n")
+    expect run_command("init news --letters bad")
+      == refusal(1, "bad: line 2: expected a letter and then its variants")
   })
 }
