@@ -24,11 +24,6 @@ pub Archive is Bytes { is_saved = true }
 
 pub fn Archive.new(take letters: Letters) -> Archive { Archive { letters } }
 
-// A batch with nothing new isn't counted as a run.
-pub fn Archive.runs(self) -> RunNumber {
-  if @ledger.entries.last() is some(entry) { entry.run + 1 } else { 0 }
-}
-
 // What became of a batch. `revisions` came with a known id and another text, and weren't filed.
 pub data Receipt { filed: Int = 0, repeats: Int = 0, revisions: List<Article> = [] }
 
@@ -74,7 +69,7 @@ fn draft_of(incoming: Incoming, letters: Letters, now: Moment) -> Draft {
 }
 
 fn Archive.file_drafts(edit self, drafts: [Draft]) {
-  run = @runs()
+  run = @ledger.runs()
   copied = @find_reprints(drafts)
   keywords = @weigh(drafts, copied)
   var matcher = Matcher.new(replace(edit @topics, []), keywords)

@@ -27,7 +27,7 @@ test "articles join the stories of earlier runs, or start their own" {
     [article("b", 2, "wxyzq"), article("b", 3, "klmno"), article("b", 4, "abcdf")],
     now,
   )
-  expect archive.stories() == [0, 1, 1, 2, 0] and archive.runs() == 2
+  expect archive.stories() == [0, 1, 1, 2, 0] and archive.ledger.runs() == 2
 }
 
 test "stories merge once articles show that they're one, and the older identifier stays" {

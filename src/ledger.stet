@@ -67,6 +67,11 @@ pub Ledger is Bytes
 
 pub fn Ledger.new() -> Ledger { Ledger {} }
 
+// A run that files nothing isn't counted.
+pub fn Ledger.runs(self) -> Size {
+  if @entries.last() is some(entry) { entry.run + 1 } else { 0 }
+}
+
 pub fn Ledger.successor(self, story: StoryNumber) -> StoryNumber {
   require story < @stories.size
 
