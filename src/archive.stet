@@ -24,8 +24,8 @@ pub Archive is Bytes { is_saved = true }
 
 pub fn Archive.new(take letters: Letters) -> Archive { Archive { letters } }
 
-// What became of a batch. `revisions` came with a known id and another text, and weren't filed.
-pub data Receipt { filed: Int = 0, repeats: Int = 0, revisions: List<Article> = [] }
+// The articles of a batch that weren't filed. `revisions` came with a known id and another text.
+pub data Receipt { repeats: Int = 0, revisions: List<Article> = [] }
 
 data Draft { article: Article, body: Str }
 
@@ -47,7 +47,7 @@ pub fn Archive.file(edit self, batch: [Incoming], now: Moment) -> Receipt {
   // The earliest carrier of a text is its source, whatever order the feed lists them in.
   drafts.sort_by(draft => (draft.article.published, draft.article.source[..], draft.article.id[..]))
   @file_drafts(drafts)
-  Receipt { ..receipt, filed: drafts.size }
+  receipt
 }
 
 // Outlets number their own articles, so an id alone may not be unique.

@@ -4,20 +4,30 @@ import io
 import system
 import ./archive { Archive }
 import ./batch
+import ./layout
 import ./letters { Letters }
+import ./report { Overview }
 import ./store
 
 // Attaches batches of Arabic articles to continuing stories.
 type Command =
   | init(archive: cli.File, Table)            // make an empty archive
   | add(archive: cli.File, batch: cli.File?)  // file a batch of articles, given as JSON Lines
+  | report(archive: cli.File, Since)          // print the latest run's report again
   | normalize(file: cli.File?, Table)         // print a text in the form in which it's compared
 
 data Table {
   letters: cli.File?,  // a table of letter variants, in place of the standard one
 }
 
+data Since {
+  since: Run?,  // cover this run and all those after it
+}
+
+type Run = Int where it >= 1
+
 Command is cli.Cli
+Since is cli.Cli { since as "--since RUN" }
 Table is cli.Cli { letters as "--letters FILE" }
 
 // The input was read, but can't be accepted.
@@ -39,7 +49,11 @@ fn add(path: Path, file: cli.File?) -> Text {
   }
 
   now = Clock.now()
-  receipt = store.change(path, (edit archive) => archive.file(articles, now))
+  (receipt, changes) = store.change(path, (edit archive) => {
+    this_run = archive.ledger.runs()
+    (archive.file(articles, now), Overview.of(archive.ledger).changes(this_run))
+  })
+
   if receipt.repeats > 0 {
     warn("skipped {receipt.repeats.with_noun("article", "articles")} already filed")
   }
@@ -48,7 +62,19 @@ fn add(path: Path, file: cli.File?) -> Text {
     warn("kept the first version of revised article {article.id} from {article.outlet}")
   }
 
-  "{receipt.filed.with_noun("article", "articles")} filed\n"
+  layout.changes(changes)
+}
+
+// People count runs from 1.
+fn report_since(path: Path, since: Run?) -> Text {
+  archive = store.load(path)
+  runs = archive.ledger.runs()
+  first = since else max(runs, 1)
+  if first > runs + 1 {
+    fail Refused { message: "the archive has only {runs.with_noun("run", "runs")}" }
+  }
+
+  layout.changes(Overview.of(archive.ledger).changes(first - 1))
 }
 
 // Returns what to print.
@@ -59,6 +85,7 @@ fn run(command: Command) -> Text {
       ""
     }
     :add(path, file) => add(path.path(), file)
+    :report(path, options) => report_since(path.path(), options.since)
     :normalize(file, table) => {
       text = read_input(file).into_text() else fail Refused { message: "the text isn't UTF-8" }
       read_letters(table).normalize(text)

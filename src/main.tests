@@ -78,3 +78,35 @@ test "a table of letters can be given, and is checked" with scenarios {
       == refusal(1, "bad: line 2: expected a letter and then its variants")
   })
 }
+
+test "add prints a report, and report prints it again" with scenarios {
+  with_archive(() => {
+    expect run_command("report news") == CommandResult { stdout: "Nothing new.\n" }
+    _ = run_command("add news", input: line("1", "المرفأ", "حريق في ناقلة نفط"))
+    expected = """
+      Up to run 2
+
+      NEW
+      S2: 1 article, 1 independent source
+        2020-01-05 08:00 from الساحل
+          أمطار غزيرة
+
+      GROWING
+      S1: 2 articles, 1 independent source
+        began as
+          حريق في ناقلة نفط
+        2020-01-06 01:30 reprint in الساحل
+          حَريـــق فى ناقله نفط
+
+      """
+    second = line("1", "الساحل", "أمطار غزيرة")
+      + line("2", "الساحل", "حَريـــق فى ناقله نفط", "2020-01-05T21:30:00Z")
+    expect run_command("add news", input: second) == CommandResult { stdout: expected }
+    expect run_command("add news", input: second).stdout == "Nothing new.\n"
+    expect run_command("report news") == CommandResult { stdout: expected }
+
+    expect not run_command("report news --since 1").stdout.contains("GROWING")
+    expect run_command("report news --since 3").stdout == "Nothing new.\n"
+    expect run_command("report news --since 4") == refusal(1, "the archive has only 2 runs")
+  })
+}
