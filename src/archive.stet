@@ -53,12 +53,21 @@ pub fn Archive.file(edit self, batch: [Incoming], now: Moment) -> Receipt {
 // Outlets number their own articles, so an id alone may not be unique.
 fn key_of(article: Article) -> (Text, Text) { (article.source, article.id) }
 
+fn source_of(outlet: Str, letters: Letters) -> Text {
+  unicode.words(letters.normalize(outlet)).join(" ")
+}
+
+pub fn Archive.find(self, outlet: Str, id: Str) -> ArticleNumber? {
+  source = source_of(outlet, @letters)
+  @ledger.entries.find_where(entry => entry.article.id == id and entry.article.source == source)
+}
+
 fn draft_of(incoming: Incoming, letters: Letters, now: Moment) -> Draft {
   body = if incoming.body is some(text) { text[..] } else { "" }
   article = Article {
     id: incoming.id,
     outlet: incoming.outlet,
-    source: unicode.words(letters.normalize(incoming.outlet)).join(" "),
+    source: source_of(incoming.outlet, letters),
     headline: incoming.headline,
     published: incoming.published,
     seen: min(incoming.published, now),

@@ -14,6 +14,20 @@ pub fn changes(report: Changes) -> Text {
   "Up to run {report.latest_run}\n{out}"
 }
 
+pub fn stories(summaries: [Summary]) -> Text {
+  if summaries.is_empty() { return "No stories.\n" }
+
+  var out = ""
+  for summary in summaries { add_summary(edit out, summary) }
+  out
+}
+
+pub fn story(summary: Summary) -> Text {
+  var out = ""
+  add_summary(edit out, summary)
+  out
+}
+
 fn add_section(edit out: Text, title: Str, summaries: [Summary]) {
   if summaries.is_empty() { return }
   out.add("\n{title}\n")
@@ -23,7 +37,9 @@ fn add_section(edit out: Text, title: Str, summaries: [Summary]) {
 fn add_summary(edit out: Text, summary: Summary) {
   out.add("{summary.story}: {summary.articles.with_noun("article", "articles")}, ")
   out.add(summary.sources.with_noun("independent source", "independent sources"))
-  out.add(if summary.returned { ", returned\n" } else { "\n" })
+  if summary.returned { out.add(", returned") }
+  if summary.faded { out.add(", faded") }
+  out.add("\n")
   if summary.items.size < summary.articles {
     add_headline(edit out, "began as", summary.first_headline)
   }

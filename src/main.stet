@@ -6,15 +6,18 @@ import ./archive { Archive }
 import ./batch
 import ./layout
 import ./letters { Letters }
-import ./report { Overview }
+import ./report { Overview, Summary }
 import ./store
 
 // Attaches batches of Arabic articles to continuing stories.
 type Command =
-  | init(archive: cli.File, Table)            // make an empty archive
+  | init(archive: cli.File, Table)  // make an empty archive
   | add(archive: cli.File, batch: cli.File?)  // file a batch of articles, given as JSON Lines
-  | report(archive: cli.File, Since)          // print the latest run's report again
-  | normalize(file: cli.File?, Table)         // print a text in the form in which it's compared
+  | report(archive: cli.File, Since)  // print the latest run's report again
+  | stories(archive: cli.File, Listing)  // list the running stories
+  | story(archive: cli.File, identifier: Text)  // print the story that an identifier leads to
+  | article(archive: cli.File, outlet: Text, id: Text)  // print the story that an article is in
+  | normalize(file: cli.File?, Table)  // print a text in the form in which it's compared
 
 data Table {
   letters: cli.File?,  // a table of letter variants, in place of the standard one
@@ -24,9 +27,14 @@ data Since {
   since: Run?,  // cover this run and all those after it
 }
 
+data Listing {
+  all: Bool,  // include the stories that have faded
+}
+
 type Run = Int where it >= 1
 
 Command is cli.Cli
+Listing is cli.Cli
 Since is cli.Cli { since as "--since RUN" }
 Table is cli.Cli { letters as "--letters FILE" }
 
@@ -77,6 +85,20 @@ fn report_since(path: Path, since: Run?) -> Text {
   layout.changes(Overview.of(archive.ledger).changes(first - 1))
 }
 
+fn find_story(archive: Archive, identifier: Str) -> Summary {
+  number = report.parse_identifier(identifier)
+    else fail Refused { message: "a story's identifier looks like S12" }
+  Overview.of(archive.ledger).story(number)
+    else fail Refused { message: "there's no story {identifier}" }
+}
+
+fn find_article(archive: Archive, outlet: Str, id: Str) -> Summary {
+  article = archive.find(outlet, id)
+    else fail Refused { message: "there's no article {id} from {outlet}" }
+  Overview.of(archive.ledger).story(archive.ledger.story_of(article))
+    else panic("every article has a story")
+}
+
 // Returns what to print.
 fn run(command: Command) -> Text {
   match command {
@@ -86,6 +108,12 @@ fn run(command: Command) -> Text {
     }
     :add(path, file) => add(path.path(), file)
     :report(path, options) => report_since(path.path(), options.since)
+    :stories(path, options) => {
+      archive = store.load(path.path())
+      layout.stories(Overview.of(archive.ledger).stories(options.all))
+    }
+    :story(path, identifier) => layout.story(find_story(store.load(path.path()), identifier))
+    :article(path, outlet, id) => layout.story(find_article(store.load(path.path()), outlet, id))
     :normalize(file, table) => {
       text = read_input(file).into_text() else fail Refused { message: "the text isn't UTF-8" }
       read_letters(table).normalize(text)

@@ -110,3 +110,60 @@ test "add prints a report, and report prints it again" with scenarios {
     expect run_command("report news --since 4") == refusal(1, "the archive has only 2 runs")
   })
 }
+
+test "a merged story's identifier and its articles lead to the successor" with scenarios {
+  with_archive(() => {
+    _ = run_command(
+      "add news",
+      input: line("1", "a", "حريق ناقلة ميناء") + line("1", "b", "بقعة زيت شاطئ"),
+    )
+    merging = line("2", "c", "حريق ناقلة ميناء بقعة زيت شاطئ")
+    expect run_command("add news", input: merging).stdout.contains("GROWING\nS1")
+    merging_too = line("2", "d", "شاطئ زيت بقعة ميناء ناقلة حريق")
+    expect run_command("add news", input: merging_too).stdout.contains("MERGED\nS1")
+
+    expected = """
+      S1: 4 articles, 4 independent sources
+        absorbed S2, which began as
+          بقعة زيت شاطئ
+        2020-01-05 08:00 from a
+          حريق ناقلة ميناء
+        2020-01-05 08:00 from b
+          بقعة زيت شاطئ
+        2020-01-05 08:00 from c
+          حريق ناقلة ميناء بقعة زيت شاطئ
+        2020-01-05 08:00 from d
+          شاطئ زيت بقعة ميناء ناقلة حريق
+
+      """
+    for command in ["story news S1", "story news s2", "article news B 1"] {
+      expect run_command(command) == CommandResult { stdout: expected }
+    }
+
+    expect run_command("story news S3") == refusal(1, "there's no story S3")
+    for bad in ["S0", "1", "S", "S99999999999999999999"] {
+      expect run_command("story news {bad}") == refusal(1, "a story's identifier looks like S12")
+    }
+
+    expect run_command("article news b 2") == refusal(1, "there's no article 2 from b")
+  })
+}
+
+test "a story leaves the list when it fades, and is back when it returns" with scenarios {
+  with_archive(() => {
+    expect run_command("stories news").stdout == "No stories.\n"
+    later = "2020-01-09T08:00:00+04:00"
+    _ = run_command(
+      "add news",
+      input: line("1", "a", "حريق ناقلة نفط") + line("2", "a", "أمطار", later),
+    )
+    running = "S2: 1 article, 1 independent source\n  began as\n    أمطار\n"
+    faded = "S1: 1 article, 1 independent source, faded\n  began as\n    حريق ناقلة نفط\n"
+    expect run_command("stories news").stdout == running
+    expect run_command("stories news --all").stdout == "{faded}{running}"
+
+    back = run_command("add news", input: line("3", "b", "تحقيق في حريق ناقلة النفط", later))
+    expect back.stdout.contains("S1: 2 articles, 2 independent sources, returned\n")
+    expect run_command("stories news").stdout.starts_with("S1: 2 articles, 2 independent sources\n")
+  })
+}

@@ -16,6 +16,7 @@ pub data Summary {
   first_headline: Text,
   articles: Int,
   sources: Int,
+  faded: Bool,
   returned: Bool = false,
   absorbed: List<Absorbed> = [],
   items: List<Item> = [],
@@ -31,12 +32,19 @@ pub data Changes {
 
 pub fn identifier(story: StoryNumber) -> Text { "S{story + 1}" }
 
+pub fn parse_identifier(text: Str) -> StoryNumber? {
+  number = try (try text.upper_ascii().strip_prefix("S")).parse_digits(10)
+  StoryNumber.of(number - 1)
+}
+
 // A ledger with its articles and merges grouped by story.
 pub type Overview {
   ledger: read Ledger,
   members: List<List<ArticleNumber>>,
   sources: List<Set<Text>>,
   absorbed: List<List<StoryNumber>>,
+  // Stories fade by the news and not by the clock, so an old archive reads as it did.
+  newest: Moment,
 }
 
 pub fn Overview.of(ledger: Ledger) -> Overview {
@@ -45,7 +53,28 @@ pub fn Overview.of(ledger: Ledger) -> Overview {
     if story.leads_to != number { absorbed[story.leads_to].push(number) }
   }
 
-  Overview { ledger, members: ledger.members(), sources: ledger.sources(), absorbed }
+  newest = ledger.entries.map(entry => entry.article.seen).max() else Moment.epoch()
+  Overview { ledger, members: ledger.members(), sources: ledger.sources(), absorbed, newest }
+}
+
+// Returns the whole of the story that an identifier leads to, or none if it was never given out.
+pub fn Overview.story(self, number: StoryNumber) -> Summary? {
+  if number >= @ledger.stories.size { return none }
+  story = @ledger.successor(number)
+  @summary(story, @absorbed[story], @members[story])
+}
+
+// Lists the stories without their articles, those with the most sources first.
+pub fn Overview.stories(self, with_faded: Bool) -> List<Summary> {
+  var summaries = List<Summary>()
+  for story, members in @members {
+    if members.is_empty() { continue }
+    summary = @summary(story, @absorbed[story], [])
+    if with_faded or not summary.faded { summaries.push(summary) }
+  }
+
+  rank(edit summaries)
+  summaries
 }
 
 // Returns what has happened in run `since` and those after it.
@@ -106,6 +135,7 @@ fn Overview.summary(
     first_headline: @first_headline(story),
     articles: @members[story].size,
     sources: @sources[story].size,
+    faded: @times(@members[story]).all(seen => topics.has_faded(seen, @newest)),
     absorbed: absorbed.map(other => Absorbed {
       story: identifier(other),
       first_headline: @first_headline(other),
