@@ -1,15 +1,21 @@
 // The command line: it reads the arguments and the input, and prints what the other modules make.
 import cli
 import io
+import json { Json }
 import system
 import ./archive { Archive }
 import ./batch
 import ./layout
 import ./letters { Letters }
-import ./report { Overview, Summary }
+import ./report { Changes, Overview, Summary }
 import ./store
 
 // Attaches batches of Arabic articles to continuing stories.
+data Options {
+  json: Bool,  // print reports and stories as JSON
+  command: Command,
+}
+
 type Command =
   | init(archive: cli.File, Table)  // make an empty archive
   | add(archive: cli.File, batch: cli.File?)  // file a batch of articles, given as JSON Lines
@@ -33,7 +39,7 @@ data Listing {
 
 type Run = Int where it >= 1
 
-Command is cli.Cli
+Options is cli.Cli { command as "COMMAND" }
 Listing is cli.Cli
 Since is cli.Cli { since as "--since RUN" }
 Table is cli.Cli { letters as "--letters FILE" }
@@ -50,7 +56,7 @@ fn read_letters(table: Table) -> Letters {
   }
 }
 
-fn add(path: Path, file: cli.File?) -> Text {
+fn add(path: Path, file: cli.File?) -> Changes {
   articles = batch.parse(read_input(file)) catch batch.BadLines(bad) {
     for message in bad.messages { warn(message) }
     fail Refused { message: "nothing was filed" }
@@ -70,11 +76,11 @@ fn add(path: Path, file: cli.File?) -> Text {
     warn("kept the first version of revised article {article.id} from {article.outlet}")
   }
 
-  layout.changes(changes)
+  changes
 }
 
 // People count runs from 1.
-fn report_since(path: Path, since: Run?) -> Text {
+fn report_since(path: Path, since: Run?) -> Changes {
   archive = store.load(path)
   runs = archive.ledger.runs()
   first = since else max(runs, 1)
@@ -82,7 +88,7 @@ fn report_since(path: Path, since: Run?) -> Text {
     fail Refused { message: "the archive has only {runs.with_noun("run", "runs")}" }
   }
 
-  layout.changes(Overview.of(archive.ledger).changes(first - 1))
+  Overview.of(archive.ledger).changes(first - 1)
 }
 
 fn find_story(archive: Archive, identifier: Str) -> Summary {
@@ -99,21 +105,30 @@ fn find_article(archive: Archive, outlet: Str, id: Str) -> Summary {
     else panic("every article has a story")
 }
 
+fn list_stories(archive: Archive, listing: Listing) -> List<Summary> {
+  Overview.of(archive.ledger).stories(listing.all)
+}
+
+fn show<T: Json>(value: T, as_json: Bool, lay_out: fn(T) -> Text) -> Text {
+  if as_json { "{json.encode(value)}\n" } else { lay_out(value) }
+}
+
 // Returns what to print.
-fn run(command: Command) -> Text {
+fn run(command: Command, as_json: Bool) -> Text {
   match command {
     :init(path, table) => {
       store.create(path.path(), Archive.new(read_letters(table)))
       ""
     }
-    :add(path, file) => add(path.path(), file)
-    :report(path, options) => report_since(path.path(), options.since)
-    :stories(path, options) => {
-      archive = store.load(path.path())
-      layout.stories(Overview.of(archive.ledger).stories(options.all))
-    }
-    :story(path, identifier) => layout.story(find_story(store.load(path.path()), identifier))
-    :article(path, outlet, id) => layout.story(find_article(store.load(path.path()), outlet, id))
+    :add(path, file) => show(add(path.path(), file), as_json, layout.changes)
+    :report(path, options) =>
+      show(report_since(path.path(), options.since), as_json, layout.changes)
+    :stories(path, listing) =>
+      show(list_stories(store.load(path.path()), listing), as_json, list => layout.stories(list))
+    :story(path, identifier) =>
+      show(find_story(store.load(path.path()), identifier), as_json, layout.story)
+    :article(path, outlet, id) =>
+      show(find_article(store.load(path.path()), outlet, id), as_json, layout.story)
     :normalize(file, table) => {
       text = read_input(file).into_text() else fail Refused { message: "the text isn't UTF-8" }
       read_letters(table).normalize(text)
@@ -128,8 +143,8 @@ fn report_error(exit_code: u8, message: Str) -> u8 {
 }
 
 fn main() -> u8 {
-  command = cli.read<Command>("threads") catch e { return cli.report(e) }
-  output = run(command) catch e {
+  options = cli.read<Options>("threads") catch e { return cli.report(e) }
+  output = run(options.command, options.json) catch e {
     return match e {
       Refused(refused) => report_error(1, refused.message)
       store.Unreadable(reason) => report_error(2, reason.message)

@@ -1,5 +1,5 @@
 // These tests run the real main on a simulated machine.
-import json
+import unicode
 import server/scenarios { CommandResult, read_file_bytes, run_command, write_file }
 
 fn with_tool(scene: fn()) { scenarios.run(main, autostart: false, scene) }
@@ -165,5 +165,39 @@ test "a story leaves the list when it fades, and is back when it returns" with s
     back = run_command("add news", input: line("3", "b", "تحقيق في حريق ناقلة النفط", later))
     expect back.stdout.contains("S1: 2 articles, 2 independent sources, returned\n")
     expect run_command("stories news").stdout.starts_with("S1: 2 articles, 2 independent sources\n")
+  })
+}
+
+test "--json prints the same reports for other programs" with scenarios {
+  with_archive(() => {
+    added = run_command("add news --json", input: line("1", "a", "خبر") + line("2", "b", "خَبر"))
+    time = `"published":"2020-01-05T04:00:00.000Z"`
+    story = `{"story":"S1","first_headline":"خبر","articles":2,"sources":1,"faded":false,`
+      + `"returned":false,"absorbed":[],"items":[{"id":"1","outlet":"a",`
+      + time
+      + `,"headline":"خبر"},{"id":"2","outlet":"b",`
+      + time
+      + `,"headline":"خَبر","reprint_of":{"outlet":"a","id":"1"}}]}`
+    expect added.stdout == `{"latest_run":1,"new":[` + story + `],"growing":[],"merged":[]}` + "\n"
+    expect run_command("--json report news") == added
+    expect run_command("story news S1 --json").stdout == "{story}\n"
+    expect json.decode<List<Summary>>(run_command("stories news --json").stdout).size == 1
+  })
+}
+
+test "a headline comes back with every character" (middle: Text) with scenarios {
+  headline = " عــاجِل{middle}\u{200f} "
+  with_archive(() => {
+    _ = run_command("add news", input: line("1", "a", headline))
+    story = json.decode<Summary>(run_command("story news S1 --json").stdout)
+    expect story.first_headline == headline and story.items[0].headline == headline
+
+    var shown = ""
+    for c in headline.chars {
+      is_obeyed = unicode.category(c) is :control and c != '\t'
+      shown.add(if is_obeyed { "<U+{Int(c).hex(4).upper_ascii()}>" } else { "{c}" })
+    }
+
+    expect run_command("story news S1").stdout.ends_with("\n    {shown}\n")
   })
 }

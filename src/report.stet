@@ -1,4 +1,5 @@
-// What editors are told about stories. src/layout.stet turns it into text.
+// What editors are told about stories. It's written as JSON, or as text by src/layout.stet.
+import json { Json }
 import ./ledger { ArticleNumber, Ledger, RunNumber, StoryNumber }
 import ./topics
 
@@ -29,6 +30,9 @@ pub data Changes {
   growing: List<Summary> = [],
   merged: List<Summary> = [],
 }
+
+pub Summary is Json
+pub Changes is Json
 
 pub fn identifier(story: StoryNumber) -> Text { "S{story + 1}" }
 
