@@ -130,7 +130,8 @@ fn Archive.weigh(edit self, drafts: [Draft], copied: [ArticleNumber?]) -> List<K
 }
 
 // Files an article in the story that it matches best. Any other story that it matches is merged
-// with that one, if the two have become alike.
+// with that one, if the two were already alike. A merge can't be undone, so the article itself
+// isn't counted as evidence: it may be a roundup of unrelated news.
 fn place(
   edit ledger: Ledger,
   edit matcher: Matcher,
@@ -145,10 +146,10 @@ fn place(
   }
 
   var story = matches[0]
+  converged = matches[1..].filter(other => matcher.have_converged(story, other))
   ledger.join_story(article, run, story)
   matcher.grow(story, keywords, article.seen)
-  for other in matches[1..] {
-    if not matcher.have_converged(story, other) { continue }
+  for other in converged {
     survivor = ledger.merge(story, other, run)
     matcher.merge(survivor, absorbed: if survivor == story { other } else { story })
     story = survivor

@@ -40,6 +40,12 @@ test "stories merge once articles show that they're one, and the older identifie
   expect archive.ledger.entries[5].filed_under == 0
 }
 
+test "one roundup can't merge two unrelated stories, however widely it's reprinted" {
+  roundups = List.filled_by(5, at => article("outlet {at}", 2, "abcdefuvwxyz"))
+  archive = filed([article("a", 0, "abcdef"), article("b", 1, "uvwxyz")] + roundups)
+  expect archive.stories()[..2] == [0, 1]
+}
+
 test "a faded story returns under its identifier" {
   var archive = filed([article("a", 0, "abcdef")])
   _ = archive.file([article("b", 600, "abcdeq")], now)
@@ -47,8 +53,8 @@ test "a faded story returns under its identifier" {
 }
 
 test "a date in the future doesn't keep a story from fading" {
-  var archive = filed([article("a", 90_000, "abcdefghijk")])
-  _ = archive.file([article("b", 800, "abcDEFGHIJK")], now + 80h)
+  var archive = filed([article("a", 90_000, "abcdefghi")])
+  _ = archive.file([article("b", 800, "abcDEFGHI")], now + 80h)
   expect archive.stories() == [0, 1]
 }
 

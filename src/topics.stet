@@ -6,11 +6,10 @@ import ./tally { Tally }
 const quiet_limit = 72h
 const fewest_shared_words = 3
 
-// How alike two sets of keywords have to be. A merge can't be undone, so its bar is above the 0.39
-// that one roundup can give two stories with nothing else in common.
-const likeness_to_join = 0.2
-const likeness_to_return = 0.3
-const likeness_to_merge = 0.4
+// How alike two sets of keywords have to be.
+const likeness_to_join = 0.25
+const likeness_to_return = 0.35
+const likeness_to_merge = 0.25
 
 // What's remembered of a story. One that has been merged has no keywords, so nothing matches it.
 pub data Topic { keywords: Keywords, last_seen: Moment }

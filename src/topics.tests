@@ -28,18 +28,10 @@ test "two shared words aren't enough, and nor are three among many" {
 }
 
 test "a story that has been quiet for over three days needs a closer match" {
-  loose = ["abcdefghijk", "abcDEFGHIJK"]
+  loose = ["abcdefghi", "abcDEFGHI"]
   expect matches_of_last(loose, after: 72h) == [0]
   expect matches_of_last(loose, after: 72h + 1s).is_empty()
   expect matches_of_last(["abcdefghijk", "abcdefGHIJK"], after: 9000h) == [0]
-}
-
-test "one roundup can't make two unrelated stories converge" {
-  articles = weighed(["abcdef", "uvwxyz", "abcdefuvwxyz"])
-  var matcher = Matcher.new([], articles)
-  for article in articles[..2] { matcher.start(article, start) }
-  matcher.grow(0, articles[2], start)
-  expect not matcher.have_converged(0, 1)
 }
 
 type Word = a | b | c | d | e | f | g | h | i | j | k | l
@@ -55,7 +47,7 @@ test "the index finds what comparing with every story finds" (steps: List<Step>)
     for story, topic in matcher.topics {
       shared = article.words.count(mine => topic.keywords.words.any(it => it.word == mine.word))
       margin = article.likeness(topic.keywords)
-        - if now - topic.last_seen > 72h { 0.3 } else { 0.2 }
+        - if now - topic.last_seen > 72h { 0.35 } else { 0.25 }
 
       // The two round differently, so either answer is right on the line itself.
       if margin.abs() > 0.00001 { expect found.has(story) == (shared >= 3 and margin > 0.0) }
