@@ -76,3 +76,47 @@ test "a repeat or a revision isn't filed again, but another outlet's article wit
   expect receipt.repeats == 1 and receipt.revisions.size == 1
   expect archive.stories() == [0, 1]
 }
+
+type Word = a | b | c | d | e | f | g | h | i | j | k | l | m | n
+type Outlet = one | two | three
+type Step = write(Outlet, List<Word>) | reprint(Outlet, of: u8) | resend(u8) | wait(hours: u8) | run
+
+test "no history loses an article, splits a story or lets a reprint add a source" (
+  steps: List<Step>,
+) {
+  var archive = Archive.new(Letters.standard()), sent = List<Incoming>(), batch = List<Incoming>()
+  var hour = 0
+  for step in steps + [Step.run] {
+    match step {
+      :write(outlet, text) => {
+        written = article(outlet.name, hour, "z" + text.map(word => word.name).join(""))
+        sent.push(Incoming { ..written, id: "{sent.size}" })
+        batch.push(sent[sent.size - 1])
+      }
+      :reprint(outlet, of) => if not sent.is_empty() {
+        sent.push(Incoming { ..sent[Int(of) % sent.size], outlet: outlet.name, id: "{sent.size}" })
+        batch.push(sent[sent.size - 1])
+      }
+      :resend(which) => if not sent.is_empty() { batch.push(sent[Int(which) % sent.size]) }
+      :wait(hours) => hour += Int(hours)
+      :run => {
+        before = archive.stories()
+        _ = archive.file(replace(edit batch, []), now)
+        for at, story in before {
+          expect archive.ledger.successor(story) == archive.ledger.story_of(at)
+        }
+      }
+    }
+  }
+
+  entries = archive.ledger.entries
+  expect entries.map(entry => (entry.article.id, entry.article.headline)).sorted()
+    == sent.map(incoming => ("{incoming.id}", "{incoming.headline}")).sorted()
+  for story, members in archive.ledger.members() {
+    texts = Set.of(members.map(at => entries[at].article.headline))
+    outlets = Set.of(members.map(at => entries[at].article.outlet))
+    expect min(members.size, 1)
+      <= archive.ledger.sources()[story].size
+      <= min(texts.size, outlets.size)
+  }
+}

@@ -1,6 +1,8 @@
 // These tests run the real main on a simulated machine.
 import unicode
-import server/scenarios { CommandResult, read_file_bytes, run_command, write_file }
+import server/scenarios {
+  CommandResult, check_all_or_nothing, check_concurrent, read_file_bytes, run_command, write_file,
+}
 
 fn with_tool(scene: fn()) { scenarios.run(main, autostart: false, scene) }
 
@@ -200,4 +202,32 @@ test "a headline comes back with every character" (middle: Text) with scenarios 
 
     expect run_command("story news S1").stdout.ends_with("\n    {shown}\n")
   })
+}
+
+fn with_two_batches(scene: fn()) {
+  with_archive(() => {
+    write_file("first", line("1", "a", "حريق ناقلة نفط") + line("2", "a", "أمطار غزيرة"))
+    write_file("second", line("1", "b", "حريق ناقلة نفط") + line("2", "b", "معرض كتاب"))
+    scene()
+  })
+}
+
+test "whatever fails, a batch is filed whole or not at all" with scenarios {
+  with_two_batches(() => {
+    _ = run_command("add news first")
+    check_all_or_nothing("add news second", reads: ["report news --since 1"])
+  })
+}
+
+table Concurrent | arguments: Str {
+  add_first      | "add news first"
+  add_second     | "add news second"
+  read           | "stories news"
+}
+
+test "two commands at once act as if one ran after the other" with scenarios {
+  (first, second) = (each(Concurrent.all), each(Concurrent.all))
+  with_two_batches(() => check_concurrent(first.arguments, second.arguments, reads: [
+    "report news --since 1",
+  ]))
 }
