@@ -63,6 +63,8 @@ pub fn Archive.find(self, outlet: Str, id: Str) -> ArticleNumber? {
 }
 
 fn draft_of(incoming: Incoming, letters: Letters, now: Moment) -> Draft {
+  claim result.article.headline == incoming.headline
+
   body = if incoming.body is some(text) { text[..] } else { "" }
   article = Article {
     id: incoming.id,
@@ -77,12 +79,26 @@ fn draft_of(incoming: Incoming, letters: Letters, now: Moment) -> Draft {
   Draft { article, body }
 }
 
+spec fn has_added(before: Ledger, after: Ledger, drafts: [Draft]) -> Bool {
+  after.entries.size == before.entries.size + drafts.size
+    and every at in 0..before.entries.size { after.entries[at] == before.entries[at] }
+    and every at in 0..drafts.size {
+      after.entries[before.entries.size + at].article == drafts[at].article
+    }
+}
+
 fn Archive.file_drafts(edit self, drafts: [Draft]) {
+  // Whatever the matching decides, each article is filed once, just as it came.
+  claim has_added(old @ledger, @ledger, drafts)
+
+  spec before = @ledger
   run = @ledger.runs()
   copied = @find_reprints(drafts)
   keywords = @weigh(drafts, copied)
   var matcher = Matcher.new(replace(edit @topics, []), keywords)
   for at, draft in drafts {
+    invariant has_added(before, @ledger, drafts[..at])
+
     if copied[at] is some(earlier) {
       matcher.touch(@ledger.add_reprint(draft.article, run, earlier), draft.article.seen)
     } else {
@@ -139,6 +155,10 @@ fn place(
   keywords: Keywords,
   run: RunNumber,
 ) {
+  claim ledger.entries.size == (old ledger).entries.size + 1
+  claim ledger.entries[..(old ledger).entries.size] == (old ledger).entries
+  claim ledger.entries[(old ledger).entries.size].article == article
+
   matches = matcher.matches(keywords, article.seen)
   if matches.is_empty() {
     _ = ledger.start_story(article, run)
