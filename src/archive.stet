@@ -30,9 +30,58 @@ pub data Receipt { repeats: Int = 0, revisions: List<Article> = [] }
 data Draft { article: Article, body: Str }
 
 pub fn Archive.file(edit self, batch: [Incoming], now: Moment) -> Receipt {
-  var receipt = Receipt {}, drafts = List<Draft>()
+  // Every article of the batch is in the ledger afterward.
+  claim every incoming in batch {
+    spec key = (source_of(incoming.outlet, @letters), incoming.id)
+    any entry in @ledger.entries { key_of(entry.article) == key }
+  }
+
+  // Whatever was added came from the batch, with its headline untouched.
+  claim every at in (old @ledger).entries.size..@ledger.entries.size {
+    any incoming in batch { is_as_sent(@ledger.entries[at].article, incoming) }
+  }
+
+  var receipt = Receipt {}
+  var drafts = @sift(batch, now, edit receipt)
+
+  // The earliest carrier of a text is its source, whatever order the feed lists them in.
+  drafts.sort_by(draft => (draft.article.published, draft.article.source[..], draft.article.id[..]))
+  @file_drafts(drafts)
+  receipt
+}
+
+spec fn is_as_sent(article: Article, incoming: Incoming) -> Bool {
+  article.id == incoming.id
+    and article.outlet == incoming.outlet
+    and article.headline == incoming.headline
+}
+
+// Returns the articles that haven't been seen before, and notes the others on the receipt.
+fn Archive.sift(self, batch: [Incoming], now: Moment, edit receipt: Receipt) -> List<Draft> {
+  from batch
+  claim every incoming in batch {
+    spec key = (source_of(incoming.outlet, @letters), incoming.id)
+    (any entry in @ledger.entries { key_of(entry.article) == key })
+      or any draft in result { key_of(draft.article) == key }
+  }
+
+  claim every draft in result {
+    any incoming in batch { is_as_sent(draft.article, incoming) }
+  }
+
+  var drafts = List<Draft>()
   var digests = Map.of(@ledger.entries, entry => (key_of(entry.article), entry.article.digest))
-  for incoming in batch {
+  for at, incoming in batch {
+    invariant every key, _ in digests {
+      (any entry in @ledger.entries { key_of(entry.article) == key })
+        or any draft in drafts { key_of(draft.article) == key }
+    }
+
+    invariant every done in batch[..at] { digests.has((source_of(done.outlet, @letters), done.id)) }
+    invariant every draft in drafts {
+      any sent in batch { is_as_sent(draft.article, sent) }
+    }
+
     draft = draft_of(incoming, @letters, now)
     match digests.get(key_of(draft.article)) {
       some(digest) if digest == draft.article.digest => receipt.repeats += 1
@@ -44,10 +93,7 @@ pub fn Archive.file(edit self, batch: [Incoming], now: Moment) -> Receipt {
     }
   }
 
-  // The earliest carrier of a text is its source, whatever order the feed lists them in.
-  drafts.sort_by(draft => (draft.article.published, draft.article.source[..], draft.article.id[..]))
-  @file_drafts(drafts)
-  receipt
+  drafts
 }
 
 // Outlets number their own articles, so an id alone may not be unique.
@@ -63,7 +109,9 @@ pub fn Archive.find(self, outlet: Str, id: Str) -> ArticleNumber? {
 }
 
 fn draft_of(incoming: Incoming, letters: Letters, now: Moment) -> Draft {
-  claim result.article.headline == incoming.headline
+  from incoming
+  claim is_as_sent(result.article, incoming)
+    and result.article.source == source_of(incoming.outlet, letters)
 
   body = if incoming.body is some(text) { text[..] } else { "" }
   article = Article {
