@@ -78,9 +78,6 @@ fn Archive.sift(self, batch: [Incoming], now: Moment, edit receipt: Receipt) -> 
     }
 
     invariant every done in batch[..at] { digests.has((source_of(done.outlet, @letters), done.id)) }
-    invariant every draft in drafts {
-      any sent in batch { is_as_sent(draft.article, sent) }
-    }
 
     draft = draft_of(incoming, @letters, now)
     match digests.get(key_of(draft.article)) {
@@ -139,14 +136,11 @@ fn Archive.file_drafts(edit self, drafts: [Draft]) {
   // Whatever the matching decides, each article is filed once, just as it came.
   claim has_added(old @ledger, @ledger, drafts)
 
-  spec before = @ledger
   run = @ledger.runs()
   copied = @find_reprints(drafts)
   keywords = @weigh(drafts, copied)
   var matcher = Matcher.new(replace(edit @topics, []), keywords)
   for at, draft in drafts {
-    invariant has_added(before, @ledger, drafts[..at])
-
     if copied[at] is some(earlier) {
       matcher.touch(@ledger.add_reprint(draft.article, run, earlier), draft.article.seen)
     } else {

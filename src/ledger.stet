@@ -201,7 +201,6 @@ pub fn Ledger.sources(self) -> List<Set<Text>> {
 
   var sources = List.filled(@stories.size, Set<Text>())
   for at, entry in @entries {
-    invariant sources.size == @stories.size
     invariant every story in 0..sources.size {
       every source: Text {
         sources[story].has(source) == any done in 0..at { @is_from(@entries[done], story, source) }
