@@ -231,3 +231,13 @@ test "two commands at once act as if one ran after the other" with scenarios {
     "report news --since 1",
   ]))
 }
+
+test "an archive goes on using the table that it was made with" with scenarios {
+  with_archive(() => {
+    write_file("alef", "ا إ\n")
+    _ = run_command("init strict --letters alef")
+    write_file("batch", line("1", "a", "إمارة") + line("1", "b", "امارة") + line("1", "c", "اماره"))
+    expect run_command("add news batch").stdout.contains("S1: 3 articles")
+    expect run_command("add strict batch").stdout.contains("S1: 2 articles")
+  })
+}
