@@ -45,8 +45,9 @@ Each run reads and saves the whole archive, which grows by about 0.8 KB an artic
 articles in it, a batch of 5,000 took 2 seconds and 620 MB of memory.
 
 ## What's proved
-- Every article of a batch is in the archive once it's filed, and each one that's added has the
-  headline that was read for it. A filed article is never changed or removed.
+- Once a batch is filed, the archive has every article in it, or an earlier version with the same
+  outlet and id. Each one that's added has the headline that was read for it, and a filed article is
+  never changed or removed.
 - Every article belongs to exactly one story.
 - An identifier is never withdrawn or given out again, and always leads to a story that hasn't been
   merged. A merge keeps the older identifier, brings along all of the other story's articles, and
