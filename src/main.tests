@@ -14,8 +14,15 @@ fn with_archive(scene: fn()) {
 }
 
 // A line of a batch. The simulated clock is later than its date.
-fn line(id: Str, outlet: Str, headline: Str, published: Str = "2020-01-05T08:00:00+04:00") -> Text {
-  fields = json.object().put("id", id).put("outlet", outlet).put("published", published)
+fn line(
+  id: Str,
+  outlet: Str,
+  headline: Str,
+  published: Str = "2020-01-05T08:00:00+04:00",
+  body: Str? = none,
+) -> Text {
+  var fields = json.object().put("id", id).put("outlet", outlet).put("published", published)
+  if body is some(text) { fields = fields.put("body", text) }
   "{fields.put("headline", headline).finish()}\n"
 }
 
@@ -239,5 +246,102 @@ test "an archive goes on using the table that it was made with" with scenarios {
     write_file("batch", line("1", "a", "إمارة") + line("1", "b", "امارة") + line("1", "c", "اماره"))
     expect run_command("add news batch").stdout.contains("S1: 3 articles")
     expect run_command("add strict batch").stdout.contains("S1: 2 articles")
+  })
+}
+
+// Files the lines as one batch, and returns the report.
+fn added(lines: [Text]) -> Text {
+  outcome = run_command("add news", input: lines.join(""))
+  expect outcome.exit_code == 0 and outcome.stderr == ""
+  outcome.stdout
+}
+
+const iran = """
+  سجلت محطات الشبكة الوطنية لرصد الزلازل التابعة للمركز الوطني للأرصاد زلزالا بقوة 5 درجات
+  على مقياس ريختر في جنوب إيران عند الساعة 08:10 حسب التوقيت المحلي لدولة الإمارات. وأكد
+  المركز أن الزلزال لم يشعر به السكان وليس له أي تأثير في الدولة.
+  """
+
+const japan = """
+  سجلت محطات الشبكة الوطنية لرصد الزلازل التابعة للمركز الوطني للأرصاد زلزالا بقوة 7 درجات
+  على مقياس ريختر في اليابان عند الساعة 18:22 حسب التوقيت المحلي لدولة الإمارات. وأكد المركز
+  أن الزلزال لم يشعر به السكان وليس له أي تأثير في الدولة.
+  """
+
+const ghana = """
+  بعث صاحب السمو رئيس الدولة حفظه الله برقية تهنئة إلى رئيس غانا بمناسبة ذكرى استقلال بلاده.
+  كما بعث صاحب السمو نائب رئيس الدولة رئيس مجلس الوزراء حاكم دبي رعاه الله وسمو نائب رئيس
+  الدولة نائب رئيس مجلس الوزراء رئيس ديوان الرئاسة برقيتي تهنئة مماثلتين إلى رئيس غانا.
+  """
+
+const nepal = """
+  بعث صاحب السمو رئيس الدولة حفظه الله برقية تعزية إلى رئيس نيبال في ضحايا الفيضانات. كما
+  بعث صاحب السمو نائب رئيس الدولة رئيس مجلس الوزراء حاكم دبي رعاه الله وسمو نائب رئيس الدولة
+  نائب رئيس مجلس الوزراء رئيس ديوان الرئاسة برقيتي تعزية مماثلتين إلى رئيس نيبال.
+  """
+
+test "other news in an old form is new, and a late reprint still returns" with scenarios {
+  with_archive(() => {
+    expect added([
+      line("1", "البيان", "زلزال بقوة 5 درجات يضرب جنوب إيران", "2025-02-01T09:00:00+04:00", iran),
+      line(
+        "2",
+        "وام",
+        "رئيس الدولة ونائباه يهنئون رئيس غانا بذكرى الاستقلال",
+        "2025-02-01T10:00:00+04:00",
+        ghana,
+      ),
+    ]) == """
+      Up to run 1
+
+      NEW
+      S1: 1 article, 1 independent source
+        2025-02-01 09:00 from البيان
+          زلزال بقوة 5 درجات يضرب جنوب إيران
+      S2: 1 article, 1 independent source
+        2025-02-01 10:00 from وام
+          رئيس الدولة ونائباه يهنئون رئيس غانا بذكرى الاستقلال
+
+      """
+
+    expect added([
+      line("3", "الخليج", "زلزال بقوة 7 درجات يضرب اليابان", "2025-08-11T19:00:00+04:00", japan),
+      line("4", "الاتحاد", "هزة قوية في اليابان", "2025-08-11T19:10:00+04:00", japan),
+      line(
+        "5",
+        "وام",
+        "رئيس الدولة ونائباه يعزون رئيس نيبال في ضحايا الفيضانات",
+        "2025-08-11T20:00:00+04:00",
+        nepal,
+      ),
+    ]) == """
+      Up to run 2
+
+      NEW
+      S3: 2 articles, 1 independent source
+        2025-08-11 19:00 from الخليج
+          زلزال بقوة 7 درجات يضرب اليابان
+        2025-08-11 19:10 reprint in الاتحاد
+          هزة قوية في اليابان
+      S4: 1 article, 1 independent source
+        2025-08-11 20:00 from وام
+          رئيس الدولة ونائباه يعزون رئيس نيبال في ضحايا الفيضانات
+
+      """
+
+    credited = "أبوظبي (وام) {ghana} تابعونا لمعرفة المزيد."
+    expect added([
+      line("6", "الرؤية", "من الأرشيف: تهنئة إلى غانا", "2025-08-12T09:00:00+04:00", credited),
+    ]) == """
+      Up to run 3
+
+      GROWING
+      S2: 2 articles, 1 independent source, returned
+        began as
+          رئيس الدولة ونائباه يهنئون رئيس غانا بذكرى الاستقلال
+        2025-08-12 09:00 reprint in الرؤية
+          من الأرشيف: تهنئة إلى غانا
+
+      """
   })
 }
