@@ -44,6 +44,11 @@ the same format. NOTES.md has the rules for matching.
 Each run reads and saves the whole archive, which grows by about 0.8 KB an article. With 150,000
 articles in it, a batch of 5,000 took 2 seconds and 620 MB of memory.
 
+## Limits of spotting reprints
+- Over 72 hours apart, a reprint has to share nine tenths of the shorter text's phrases, so that the
+  next earthquake notice or official cable isn't taken for the last. Within 72 hours two thirds is
+  enough, so news that's written to a formula can still be taken for a reprint.
+
 ## What's proved
 - Once a batch is filed, the archive has every article in it, or an earlier version with the same
   outlet and id. Each one that's added has the headline that was read for it, and a filed article is
@@ -54,6 +59,9 @@ articles in it, a batch of 5,000 took 2 seconds and 620 MB of memory.
   moves no others.
 - An article that's taken for a reprint stays in its original's story, and adds no source to any
   story. Spotting reprints is only tested.
+- An article that's taken for other news in an old article's form isn't filed under that article's
+  story if it has faded, and doesn't merge it with another. Spotting such news, and keeping track of
+  when a story fades, are only tested.
 
 ## What's only tested
 - Normalizing, and which articles and stories are judged to belong together.

@@ -6,7 +6,7 @@ import ./batch { Incoming }
 import ./keywords { Keywords, Mentions, Vocabulary }
 import ./ledger { Article, ArticleNumber, Ledger, RunNumber }
 import ./letters { Letters }
-import ./reprints { Finder, Fingerprint }
+import ./reprints { Finder, Fingerprint, Lookalike }
 import ./topics { Matcher, Topic }
 import ./words { Stemmer }
 
@@ -28,6 +28,9 @@ pub fn Archive.new(take letters: Letters) -> Archive { Archive { letters } }
 pub data Receipt { repeats: Int = 0, revisions: List<Article> = [] }
 
 data Draft { article: Article, body: Str }
+
+// An original may still be other news in the same form as some earlier articles.
+type Kind = reprint(copied: ArticleNumber) | original(same_form: List<ArticleNumber>)
 
 pub fn Archive.file(edit self, batch: [Incoming], now: Moment) -> Receipt {
   // Every article of the batch is in the ledger afterward.
@@ -137,49 +140,71 @@ fn Archive.file_drafts(edit self, drafts: [Draft]) {
   claim has_added(old @ledger, @ledger, drafts)
 
   run = @ledger.runs()
-  copied = @find_reprints(drafts)
-  keywords = @weigh(drafts, copied)
+  kinds = @find_reprints(drafts)
+  keywords = @weigh(drafts, kinds)
   var matcher = Matcher.new(replace(edit @topics, []), keywords)
   for at, draft in drafts {
-    if copied[at] is some(earlier) {
-      matcher.touch(@ledger.add_reprint(draft.article, run, earlier), draft.article.seen)
-    } else {
-      place(edit @ledger, edit matcher, draft.article, keywords[at], run)
+    match kinds[at] {
+      :reprint(copied) =>
+        matcher.touch(@ledger.add_reprint(draft.article, run, copied), draft.article.seen)
+      :original(same_form) =>
+        place(edit @ledger, edit matcher, draft.article, keywords[at], same_form, run)
     }
   }
 
   @topics = matcher.into_topics()
 }
 
-// Returns the earlier article that each draft reprints, if any. Only another outlet's counts, since
-// one outlet's articles may share a long notice or a template and still be about different things.
-fn Archive.find_reprints(edit self, drafts: [Draft]) -> List<ArticleNumber?> {
+// Returns the kind of each draft.
+fn Archive.find_reprints(edit self, drafts: [Draft]) -> List<Kind> {
   first = @ledger.entries.size
   for draft in drafts {
     headline = words.split(@letters, draft.article.headline)
     @fingerprints.push(Fingerprint.of(headline, words.split(@letters, draft.body)))
   }
 
-  sources = @ledger.entries.map(entry => entry.article.source[..])
-    + drafts.map(draft => draft.article.source[..])
+  bylines = @ledger.entries.map(entry => byline_of(entry.article))
+    + drafts.map(draft => byline_of(draft.article))
   var finder = Finder.new(@fingerprints[first..], @fingerprints[..first])
-  var copied = List<ArticleNumber?>()
+  var kinds = List<Kind>()
   for number in first..@fingerprints.size {
-    copies = finder.copies(@fingerprints[number], @fingerprints)
-    copied.push(copies.first_where(earlier => sources[earlier] != sources[number]))
+    lookalikes = finder.lookalikes(@fingerprints[number], @fingerprints)
+    kinds.push(kind_of(bylines[number], lookalikes, bylines))
     finder.remember(number, @fingerprints[number])
   }
 
-  copied
+  kinds
+}
+
+data Byline { source: Str, published: Moment }
+
+fn byline_of(article: Article) -> Byline {
+  Byline { source: article.source, published: article.published }
+}
+
+// Only another outlet's article can be reprinted, since one outlet's articles may share a long
+// notice or a template and still be about different things.
+fn kind_of(article: Byline, lookalikes: [Lookalike], bylines: [Byline]) -> Kind {
+  var same_form = List<ArticleNumber>()
+  for lookalike in lookalikes {
+    earlier = bylines[lookalike.number]
+    if not reprints.is_same_copy(lookalike.overlap, earlier.published, article.published) {
+      same_form.push(lookalike.number)
+    } else if earlier.source != article.source {
+      return :reprint(lookalike.number)
+    }
+  }
+
+  :original(same_form)
 }
 
 // The whole batch is counted before any of it is weighed. Reprints aren't counted and get no
 // keywords, or a widely carried dispatch would make its own rare words look common.
-fn Archive.weigh(edit self, drafts: [Draft], copied: [ArticleNumber?]) -> List<Keywords> {
+fn Archive.weigh(edit self, drafts: [Draft], kinds: [Kind]) -> List<Keywords> {
   stemmer = Stemmer.new(@letters)
   var mentions = List.filled(drafts.size, Mentions())
   for at, draft in drafts {
-    if copied[at] is not none { continue }
+    if kinds[at] is :reprint(_) { continue }
     headline = stemmer.stems(words.split(@letters, draft.article.headline))
     mentions[at] = @vocabulary.learn(headline, stemmer.stems(words.split(@letters, draft.body)))
   }
@@ -195,13 +220,27 @@ fn place(
   edit matcher: Matcher,
   article: Article,
   keywords: Keywords,
+  same_form: [ArticleNumber],
   run: RunNumber,
 ) {
   claim ledger.entries.size == (old ledger).entries.size + 1
   claim ledger.entries[..(old ledger).entries.size] == (old ledger).entries
   claim ledger.entries[(old ledger).entries.size].article == article
 
-  matches = matcher.matches(keywords, article.seen)
+  // Other news in an old article's form isn't filed under that article's faded story, and no merge
+  // brings anything into that story or takes anything out.
+  claim every earlier in same_form {
+    spec story = (old ledger).story_of(earlier)
+    if (old matcher).has_faded(story, article.seen) {
+      ledger.entries[(old ledger).entries.size].filed_under != story
+        and is_left_alone(story, old ledger, ledger)
+    }
+  }
+
+  // A form's own words would be enough to bring a story back, whatever the news.
+  in_form = Set.of(same_form.map(earlier => ledger.story_of(earlier)))
+  var matches = matcher.matches(keywords, article.seen)
+  matches.retain(story => not (in_form.has(story) and matcher.has_faded(story, article.seen)))
   if matches.is_empty() {
     _ = ledger.start_story(article, run)
     return matcher.start(keywords, article.seen)
@@ -212,8 +251,20 @@ fn place(
   ledger.join_story(article, run, story)
   matcher.grow(story, keywords, article.seen)
   for other in converged {
+    invariant matches.has(story)
+    invariant every bystander in 0..(old ledger).stories.size {
+      if not matches.has(bystander) { is_left_alone(bystander, old ledger, ledger) }
+    }
+
     survivor = ledger.merge(story, other, run)
     matcher.merge(survivor, absorbed: if survivor == story { other } else { story })
     story = survivor
+  }
+}
+
+// The same identifiers lead to the story as before.
+spec fn is_left_alone(story: Int, before: Ledger, after: Ledger) -> Bool {
+  every number in 0..before.stories.size {
+    (after.stories[number].leads_to == story) == (before.stories[number].leads_to == story)
   }
 }

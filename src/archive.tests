@@ -52,6 +52,49 @@ test "a faded story returns under its identifier" {
   expect archive.stories() == [0, 0]
 }
 
+// A text in a form of 26 words. With six words of `news`, two of them share four fifths.
+fn notice(news: Str) -> Text { "{news}abcdefghijklmnopqrstuvwxyz" }
+
+fn Archive.reprints(self) -> List<ArticleNumber?> { @ledger.entries.map(entry => entry.reprint_of) }
+
+test "other news in the same form joins a running story as a source, but not a faded one" {
+  (outlet, quiet) = (each("a", "b"), each(72, 73))
+  archive = filed([
+    article("a", 0, notice("ABCDEF")),
+    article("a", 50, "ABCDEFzyxwvutsrq"),
+    article(outlet, 50 + quiet, notice("GHIJKL")),
+  ])
+  expect archive.stories() == [0, 0, if quiet == 72 { 0 } else { 1 }]
+  expect archive.reprints() == [none, none, none]
+}
+
+test "other news in the same form joins a running story, and doesn't merge a faded one with it" {
+  earlier = [article("a", 0, notice("ABCDEF")), article("b", 200, "GHIJKLMNOPQRzyxwvutsrq")]
+  expect filed(earlier + [article("c", 201, notice("GHIJKL"))]).stories() == [0, 1, 1]
+
+  // The same words in another order aren't in that form.
+  shuffled = article("c", 201, "GHIJKLacegikmoqsuwybdfhjlnprtvxz")
+  expect filed(earlier + [shuffled]).stories() == [0, 0, 0]
+}
+
+test "an old article's form is followed into the story that absorbed its own" {
+  var archive = filed([article("a", 0, "ABCDEF012345"), article("b", 1, notice("GHIJKL"))])
+  for hour in 2..6 {
+    _ = archive.file([article("c", hour, "ABCDEF012345GHIJKLzyxwvutsrqponm")], now)
+  }
+
+  expect archive.ledger.entries[1].filed_under == 1 and archive.ledger.story_of(1) == 0
+  _ = archive.file([article("d", 200, notice("MNOPQR"))], now)
+  expect archive.ledger.story_of(6) == 2
+}
+
+test "a late reprint returns to its story, though another outlet's edited copy is there too" {
+  (first, edited) = (notice("ABCDEF"), notice("GHIJKL"))
+  archive =
+    filed([article("a", 0, first), article("b", 1, edited), article("c", 600, each(first, edited))])
+  expect archive.reprints() == [none, 0, 0]
+}
+
 test "a date in the future doesn't keep a story from fading" {
   var archive = filed([article("a", 90_000, "abcdefghi")])
   _ = archive.file([article("b", 800, "abcDEFGHI")], now + 80h)

@@ -10,6 +10,14 @@ const sample_size = 128
 // strikes southern Iran". So a shorter text is only a reprint if it's the same.
 const fewest_phrases = 20
 
+// Agency copy does its rounds within this time. After it, a text that's much like an earlier one is
+// more likely to be another event that's written to the same formula.
+const news_cycle = 72h
+
+pub fn in_same_cycle(one: Moment, other: Moment) -> Bool {
+  max(one, other) - min(one, other) <= news_cycle
+}
+
 // `sample` has the smallest hashes of the text's phrases, in order. Two texts that share phrases
 // keep the same ones, so their samples show how much they share.
 pub data Fingerprint { phrases: Size, sample: List<u32> }
@@ -36,13 +44,26 @@ fn phrase_hashes(words: [Text]) -> List<u32> {
   hashes
 }
 
+// How many of the shorter text's phrases are in the longer one, at the least.
+pub type Overlap = two_thirds | nine_tenths
+
+pub data Lookalike { number: ArticleNumber, overlap: Overlap }
+
+// Returns false if it's other news in the same form.
+pub fn is_same_copy(overlap: Overlap, one: Moment, other: Moment) -> Bool {
+  overlap == :nine_tenths or in_same_cycle(one, other)
+}
+
 // A reprint may be trimmed, credited and lightly edited. So two thirds of the shorter text's
-// phrases have to be in the longer one, which is at most three times as long. `shared` is the
-// number of hashes that are in both samples.
-fn is_same_copy(one: Fingerprint, other: Fingerprint, shared: Int) -> Bool {
-  if one.phrases > other.phrases { return is_same_copy(other, one, shared) }
-  if one.phrases < fewest_phrases { return one == other }
-  if other.phrases > 3 * one.phrases { return false }
+// phrases have to be in the longer one, which is at most three times as long, or this is none.
+// `shared` is the number of hashes that are in both samples.
+fn overlap_of(one: Fingerprint, other: Fingerprint, shared: Int) -> Overlap? {
+  if one.phrases > other.phrases { return overlap_of(other, one, shared) }
+  if one.phrases < fewest_phrases {
+    return if one == other { :nine_tenths } else { none }
+  }
+
+  if other.phrases > 3 * one.phrases { return none }
 
   // The longer text's sample says nothing about hashes above those that it kept.
   comparable = if other.phrases > other.sample.size and other.sample.last() is some(highest) {
@@ -51,7 +72,9 @@ fn is_same_copy(one: Fingerprint, other: Fingerprint, shared: Int) -> Bool {
     one.sample.size
   }
 
-  3 * shared >= 2 * comparable
+  if 10 * shared >= 9 * comparable { return :nine_tenths }
+  if 3 * shared >= 2 * comparable { return :two_thirds }
+  none
 }
 
 // Finds earlier texts for one batch. It only indexes the phrases that the batch has.
@@ -73,22 +96,23 @@ pub fn Finder.remember(edit self, number: ArticleNumber, fingerprint: Fingerprin
   }
 }
 
-// Returns the remembered articles that have the same copy, earliest first.
-pub fn Finder.copies(
+// Returns the remembered articles that have much the same text, earliest first.
+pub fn Finder.lookalikes(
   edit self,
   fingerprint: Fingerprint,
   filed: [Fingerprint],
-) -> List<ArticleNumber> {
+) -> List<Lookalike> {
   for hash in fingerprint.sample {
     articles = @articles_with.get(hash) else panic("the fingerprint is one of the batch's")
     for number in articles { @tally.add(number) }
   }
 
   // Stock phrases are everywhere, and a copy shares many more than that.
-  var copies = List<ArticleNumber>()
+  var lookalikes = List<Lookalike>()
   for score in @tally.drain(min(fingerprint.sample.size, fewest_phrases / 2)) {
-    if is_same_copy(fingerprint, filed[score.number], score.hits) { copies.push(score.number) }
+    overlap = overlap_of(fingerprint, filed[score.number], score.hits) else continue
+    lookalikes.push(Lookalike { number: score.number, overlap })
   }
 
-  copies
+  lookalikes
 }

@@ -5,9 +5,10 @@ fn passage(first: Int, end: Int) -> List<Text> {
 
 fn body(words: [Text]) -> Fingerprint { Fingerprint.of([], words) }
 
-fn is_reprint(earlier: Fingerprint, later: Fingerprint) -> Bool {
+fn is_reprint(earlier: Fingerprint, later: Fingerprint, after: Duration = 1h) -> Bool {
   var finder = Finder.new([later], [earlier])
-  finder.copies(later, [earlier]) == [0]
+  [lookalike] = finder.lookalikes(later, [earlier]) else return false
+  lookalike.number == 0 and is_same_copy(lookalike.overlap, Moment.epoch(), Moment.epoch() + after)
 }
 
 test "copy is spotted under another headline, with a credit and a footer" {
@@ -29,6 +30,17 @@ test "copy is spotted when one word in twenty is changed" {
   expect is_reprint(body(passage(0, length)), body(edited))
 }
 
+test "after 72 hours, trimmed and credited copy is still spotted, but edited copy isn't" {
+  length = each(60, 300, 5000)
+  whole = body(passage(0, length))
+  expect is_reprint(whole, body(passage(9000, 9003) + passage(0, length / 2)), after: 9000h)
+
+  var edited = passage(0, length)
+  for at in 0..length by 15 { edited[at] = "changed{at}" }
+  expect is_reprint(whole, body(edited), after: each(72h, -72h))
+  expect not is_reprint(whole, body(edited), after: each(72h + 1ms, -72h - 1ms))
+}
+
 test "a quotation doesn't make a reprint" {
   length = each(90, 300, 3000)
   expect not is_reprint(body(passage(0, length)), body(passage(length * 2 / 3, length * 5 / 3)))
@@ -37,7 +49,7 @@ test "a quotation doesn't make a reprint" {
 
 test "a short text is only a reprint if it's the same, headline and all" {
   flash = Fingerprint.of(passage(0, 12), [])
-  expect is_reprint(flash, flash)
+  expect is_reprint(flash, flash, after: each(1h, 9000h))
   expect not is_reprint(flash, Fingerprint.of(passage(0, 11) + passage(50, 51), []))
   expect not is_reprint(Fingerprint.of(["a"], passage(0, 9)), Fingerprint.of(["b"], passage(0, 9)))
   expect is_reprint(Fingerprint.of(["a"], []), Fingerprint.of(["a"], []))
@@ -55,6 +67,8 @@ test "for texts that fit in the sample, the rule is exact" (
   (one_length, other_length) = (22 + one, 22 + other)
   shared = max(min(one_length, start + other_length) - start - 2, 0)
   (shorter, longer) = (min(one_length, other_length) - 2, max(one_length, other_length) - 2)
-  expect is_reprint(body(passage(0, one_length)), body(passage(start, start + other_length)))
-    == (3 * shared >= 2 * shorter and longer <= 3 * shorter)
+  (earlier, later) = (body(passage(0, one_length)), body(passage(start, start + other_length)))
+  expect is_reprint(earlier, later) == (3 * shared >= 2 * shorter and longer <= 3 * shorter)
+  expect is_reprint(earlier, later, after: 73h)
+    == (10 * shared >= 9 * shorter and longer <= 3 * shorter)
 }

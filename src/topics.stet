@@ -57,6 +57,10 @@ fn likeness_needed(topic: Topic, seen: Moment) -> F64 {
   if has_faded(topic.last_seen, seen) { likeness_to_return } else { likeness_to_join }
 }
 
+pub fn Matcher.has_faded(self, story: StoryNumber, seen: Moment) -> Bool {
+  has_faded(@topics[story].last_seen, seen)
+}
+
 // Remembers the next story, which has only this article.
 pub fn Matcher.start(edit self, article: Keywords, seen: Moment) {
   @topics.push(Topic { keywords: article, last_seen: seen })
