@@ -9,6 +9,7 @@ const now = Moment.from_seconds(1_800_000_000)
 type Outlet = one | two | three
 type Event = iran | japan | chile
 type Details = Int where 0 <= it <= 16
+type Credit = Int where 0 <= it <= 6
 
 table Date     | after: Duration {
   start        | 0s
@@ -21,12 +22,33 @@ table Date     | after: Duration {
   winter       | 8000h
 }
 
-// A form of 42 words, whose first `details` words are about the event.
-data Notice { outlet: Outlet, date: Date, event: Event, details: Details }
+// Even the longest has few enough phrases that nothing is estimated.
+table Length | words: Int {
+  usual      | 42
+  long       | 120
+  paragraph  | 24
+  flash      | 17
+  shortest   | 12
+  too_short  | 11
+}
+
+// The start of a form, whose first `details` words are about the event, after the outlet's credit.
+data Notice {
+  outlet: Outlet,
+  date: Date,
+  event: Event,
+  details: Details,
+  length: Length,
+  credit: Credit,
+}
 
 fn Notice.words(self) -> List<Text> {
-  List.filled_by(42, at => if at < @details { "{@event.name}{at}" } else { "form{at}" })
+  numbered(@outlet.name, @credit) + List.filled_by(@length.words, at => {
+    if at < @details { "{@event.name}{at}" } else { "form{at}" }
+  })
 }
+
+fn numbered(word: Str, count: Int) -> List<Text> { List.filled_by(count, at => "{word}{at}") }
 
 fn Notice.sent_as(self, id: Int) -> Incoming {
   Incoming {
@@ -39,13 +61,27 @@ fn Notice.sent_as(self, id: Int) -> Incoming {
 }
 
 fn Notice.phrases(self) -> Set<Text> {
-  words = @words()
+  var words = @words()
+  if words.size < 22 { words.insert(0, @event.name) }
   Set.of(List.filled_by(words.size - 2, at => words[at..at + 3].join(" ")))
 }
 
 fn shares(one: Notice, other: Notice, parts: Int, of: Int) -> Bool {
   (mine, theirs) = (one.phrases(), other.phrases())
-  of * mine.intersection(theirs).size >= parts * min(mine.size, theirs.size)
+  (shorter, longer) = (min(mine.size, theirs.size), max(mine.size, theirs.size))
+  if shorter < 20 { return mine == theirs }
+  longer <= 3 * shorter and of * mine.intersection(theirs).size >= parts * shorter
+}
+
+fn opens(part: [Text], whole: [Text]) -> Bool {
+  for skipped in 0..=5 {
+    rest = part[skipped..]
+    for start in 0..=5 {
+      if rest.size >= 12 and whole[start..].first_items(rest.size) == rest { return true }
+    }
+  }
+
+  false
 }
 
 fn are_far_apart(one: Notice, other: Notice) -> Bool {
@@ -53,8 +89,9 @@ fn are_far_apart(one: Notice, other: Notice) -> Bool {
 }
 
 fn is_reprint(one: Notice, other: Notice) -> Bool {
-  one.outlet != other.outlet
-    and if are_far_apart(one, other) { shares(one, other, 9, 10) } else { shares(one, other, 2, 3) }
+  if one.outlet == other.outlet { return false }
+  if are_far_apart(one, other) { return shares(one, other, 9, 10) }
+  shares(one, other, 2, 3) or opens(one.words(), other.words()) or opens(other.words(), one.words())
 }
 
 fn is_other_news(one: Notice, other: Notice) -> Bool {
@@ -97,4 +134,36 @@ test "other news in an old article's form never brings its faded story back" (hi
       }
     }
   }
+}
+
+type OpeningWords = Int where 12 <= it <= 400
+type FurtherWords = Int where 0 <= it <= 3000
+type Skipped = Int where 0 <= it <= 5
+type Minutes = Int where -72 * 60 <= it <= 72 * 60
+type Arrival = together | dispatch_first | opening_first
+
+fn post(outlet: Str, published: Moment, words: [Text]) -> Incoming {
+  Incoming { id: "1", outlet, published, headline: outlet, body: words.join(" ") }
+}
+
+test "the opening of another outlet's copy adds no source, however long either is" (
+  kept: OpeningWords,
+  further: FurtherWords,
+  dateline: Skipped,
+  credit: Skipped,
+  apart: Minutes,
+  arrival: Arrival,
+) {
+  sent = now - 9000h
+  dispatch = post("wire", sent, numbered("date", dateline) + numbered("word", kept + further))
+  opening = post("feed", sent + 1m * apart, numbered("credit", credit) + numbered("word", kept))
+  batches: List<List<Incoming>> = match arrival {
+    :together => [[dispatch, opening]]
+    :dispatch_first => [[dispatch], [opening]]
+    :opening_first => [[opening], [dispatch]]
+  }
+
+  var archive = Archive.new(Letters.standard())
+  for batch in batches { _ = archive.file(batch, now) }
+  expect archive.ledger.sources().map(sources => sources.size) == [1]
 }
