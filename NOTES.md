@@ -17,6 +17,8 @@
 5. Vowel marks, stretching and letter variants never change how articles are grouped.
 6. A batch is filed whole or not at all, even after a crash or beside another run.
 7. Other news in an old article's form never brings that article's faded story back.
+8. An article that only repeats the opening of another outlet's copy, as below, adds no independent
+   source, however long that copy is.
 
 ## Other rules
 - An article is known by its outlet and its id. Outlet names are compared in normalized form.
@@ -34,6 +36,10 @@
   longer, which is at most three times as long. If they were published over 72 hours apart, it takes
   nine tenths. For long bodies that's estimated from a sample. A body of under 22 words is compared
   together with its headline, and if the two are still that short they have to be the same.
+- Two texts that were published at most 72 hours apart are also the same copy if one body is, word
+  for word, the opening or the whole of the other, whatever their headlines. Up to five words at the
+  start of each may be passed over. What's left must be 12 words or more, and all of it must match.
+  This rule doesn't find articles that were filed by a version without it.
 - Over 72 hours apart, two thirds but not nine tenths is other news in the same form, even from the
   same outlet. Unless it's a reprint of a third article, it's filed as if the other text's story
   weren't there, if that has faded. If that's still running, it's matched as usual.

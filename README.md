@@ -41,13 +41,19 @@ A batch has one JSON object on each line, with the strings `id`, `outlet`, `publ
 twice is harmless. The table of letter variants is src/letters.txt, and `--letters` takes another in
 the same format. NOTES.md has the rules for matching.
 
-Each run reads and saves the whole archive, which grows by about 0.8 KB an article. With 150,000
-articles in it, a batch of 5,000 took 2 seconds and 620 MB of memory.
+Each run reads and saves the whole archive, which grows by about 2 KB for an article of 270 words.
+With 150,000 articles in it, a batch of 5,000 took 3 seconds and 1.3 GB of memory.
 
 ## Limits of spotting reprints
 - Over 72 hours apart, a reprint has to share nine tenths of the shorter text's phrases, so that the
   next earthquake notice or official cable isn't taken for the last. Within 72 hours two thirds is
   enough, so news that's written to a formula can still be taken for a reprint.
+- The opening of another outlet's copy is a reprint if it's word for word, has 12 words or more and
+  was published within 72 hours of it. An opening that's shorter, edited or later can still count as
+  a source.
+
+An archive from before these rules still opens, and nothing in it is refiled. The second rule only
+finds articles that were filed since. Once it's been added to, an older version can't read it.
 
 ## What's proved
 - Once a batch is filed, the archive has every article in it, or an earlier version with the same
@@ -65,6 +71,7 @@ articles in it, a batch of 5,000 took 2 seconds and 620 MB of memory.
 
 ## What's only tested
 - Normalizing, and which articles and stories are judged to belong together.
+- Spotting reprints, openings and other news in the same form, which is compared with a plain model.
 - That an article which is sent again isn't filed twice.
 - Reading batches and printing reports, including that a headline is shown with every character.
 - That a batch is saved whole or not at all, through crashes, power cuts and runs at the same time.

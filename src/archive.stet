@@ -6,6 +6,7 @@ import ./batch { Incoming }
 import ./keywords { Keywords, Mentions, Vocabulary }
 import ./ledger { Article, ArticleNumber, Ledger, RunNumber }
 import ./letters { Letters }
+import ./openings { Wording }
 import ./reprints { Finder, Fingerprint, Lookalike }
 import ./topics { Matcher, Topic }
 import ./words { Stemmer }
@@ -18,6 +19,7 @@ pub type Archive {
   vocabulary: Vocabulary = Vocabulary.new(),
   fingerprints: List<Fingerprint> = [],  // one for each article
   topics: List<Topic> = [],              // one for each story
+  wordings: List<Wording> = [],          // one for each article, but an older archive has none
 }
 
 pub Archive is Bytes { is_saved = true }
@@ -158,18 +160,28 @@ fn Archive.file_drafts(edit self, drafts: [Draft]) {
 // Returns the kind of each draft.
 fn Archive.find_reprints(edit self, drafts: [Draft]) -> List<Kind> {
   first = @ledger.entries.size
+  @wordings.grow_to(first, Wording {})
   for draft in drafts {
     headline = words.split(@letters, draft.article.headline)
-    @fingerprints.push(Fingerprint.of(headline, words.split(@letters, draft.body)))
+    body = words.split(@letters, draft.body)
+    @fingerprints.push(Fingerprint.of(headline, body))
+    @wordings.push(Wording.of(body))
   }
 
   bylines = @ledger.entries.map(entry => byline_of(entry.article))
     + drafts.map(draft => byline_of(draft.article))
   var finder = Finder.new(@fingerprints[first..], @fingerprints[..first])
+  index = openings.Index.new(@wordings, first)
   var kinds = List<Kind>()
   for number in first..@fingerprints.size {
     lookalikes = finder.lookalikes(@fingerprints[number], @fingerprints)
-    kinds.push(kind_of(bylines[number], lookalikes, bylines))
+    kind = kind_of(bylines[number], lookalikes, bylines)
+
+    // Whichever way it's spotted, a reprint goes with the first article that it copies.
+    before = if kind is :reprint(copied) { copied } else { number }
+    opened =
+      index.first_copy(number, before, earlier => may_open(bylines[earlier], bylines[number]))
+    kinds.push(if opened is some(copied) { :reprint(copied) } else { kind })
     finder.remember(number, @fingerprints[number])
   }
 
@@ -180,6 +192,10 @@ data Byline { source: Str, published: Moment }
 
 fn byline_of(article: Article) -> Byline {
   Byline { source: article.source, published: article.published }
+}
+
+fn may_open(one: Byline, other: Byline) -> Bool {
+  reprints.in_same_cycle(one.published, other.published) and one.source != other.source
 }
 
 // Only another outlet's article can be reprinted, since one outlet's articles may share a long
