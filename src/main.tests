@@ -489,3 +489,25 @@ test "a flash is one source under any headline, and so is the dispatch that foll
       """
   })
 }
+
+// The version that kept no wordings saved this, with `iran` as S1 and `ghana` as S2.
+const older_archive: [u8] = embed "without_wordings.archive"
+
+test "an older archive opens, and both rules work in it" with scenarios {
+  with_tool(() => {
+    write_file("news", older_archive)
+    expect run_command("story news S1").stdout.starts_with("S1: 1 article, 1 independent source\n")
+
+    august = "2025-08-11T19:00:00+04:00"
+    _ = added([
+      line("1", "a", "زلزال بقوة 7 درجات يضرب اليابان", august, japan),
+      line("2", "a", "تهنئة", august, ghana),
+      line("3", "a", "عاصفة", august, flash_in_full),
+    ])
+
+    _ = added([line("1", "b", "عاجل", august, flash)])
+    stories = json.decode<List<Summary>>(run_command("stories news --all --json").stdout)
+    expect stories.map(story => "{story.story}: {story.articles} from {story.sources}")
+      == ["S1: 1 from 1", "S2: 2 from 1", "S3: 1 from 1", "S4: 2 from 1"]
+  })
+}
