@@ -39,7 +39,8 @@ for day in range(days):
             if originals and rng.random() < 0.4:
                 topic, first_outlet, body = rng.choice(originals)
                 outlet = rng.choice([other for other in outlets if other != first_outlet])
-                kept = body[: int(len(body) * rng.uniform(0.6, 1))]
+                trimmed, opening = int(len(body) * rng.uniform(0.6, 1)), rng.randint(12, 40)
+                kept = body[: opening if rng.random() < 0.25 else trimmed]
                 body = ["وكالات"] + [word[0] + "َـ" + word[1:] for word in kept]
                 reprints.add(id)
             else:
