@@ -1,6 +1,9 @@
 # Notes
 
 ## Open questions
+- **Should two stories that were kept apart by their form be allowed to merge later?** Only an article
+  in the form is kept out of the faded story. A report of Japan's earthquake in an outlet's own words
+  can still match both Japan's story and Iran's, and merge them, since the form makes them alike.
 - **What if an article is a true reprint of one text in a faded story, and falls short of nine tenths
   of another there?** That's common, since outlets edit the same dispatch differently. It's filed as
   a reprint and the story returns, because rule 3 keeps a reprint with the text that it copies.

@@ -47,7 +47,8 @@ With 150,000 articles in it, a batch of 5,000 took 3 seconds and 1.3 GB of memor
 ## Limits of spotting reprints
 - Over 72 hours apart, a reprint has to share nine tenths of the shorter text's phrases, so that the
   next earthquake notice or official cable isn't taken for the last. Within 72 hours two thirds is
-  enough, so news that's written to a formula can still be taken for a reprint.
+  enough, so news that's written to a formula can still be taken for a reprint. A later article
+  in its own words can also still merge the new event's story with the old one.
 - The opening of another outlet's copy is a reprint if it's word for word, has 12 words or more and
   was published within 72 hours of it. An opening that's shorter, edited or later can still count as
   a source.
@@ -66,8 +67,8 @@ finds articles that were filed since. Once it's been added to, an older version 
 - An article that's taken for a reprint stays in its original's story, and adds no source to any
   story. Spotting reprints is only tested.
 - An article that's taken for other news in an old article's form isn't filed under that article's
-  story if it has faded, and doesn't merge it with another. Spotting such news, and keeping track of
-  when a story fades, are only tested.
+  story if it has faded, and doesn't merge it with another. Spotting such news, keeping track of when
+  a story fades, and never matching a story that has been absorbed are only tested.
 
 ## What's only tested
 - Normalizing, and which articles and stories are judged to belong together.

@@ -194,6 +194,7 @@ fn byline_of(article: Article) -> Byline {
   Byline { source: article.source, published: article.published }
 }
 
+// An opening only counts between two outlets, and within one news cycle.
 fn may_open(one: Byline, other: Byline) -> Bool {
   reprints.in_same_cycle(one.published, other.published) and one.source != other.source
 }
