@@ -1,15 +1,7 @@
 # Notes
 
 ## Open questions
-- **Should two stories that were kept apart by their form be allowed to merge later?** Only an article
-  in the form is kept out of the faded story. A report of Japan's earthquake in an outlet's own words
-  can still match both Japan's story and Iran's, and merge them, since the form makes them alike.
-- **What if an article is a true reprint of one text in a faded story, and falls short of nine tenths
-  of another there?** That's common, since outlets edit the same dispatch differently. It's filed as
-  a reprint and the story returns, because rule 3 keeps a reprint with the text that it copies.
-- **Should other news be kept apart when it arrives late?** Whether a story has faded is judged at
-  the article's own date, as in all matching. So if February's notice is filed after August's in the
-  same form, August's story counts as running, and it may join that.
+None.
 
 ## Rules that must always hold
 1. Every article belongs to exactly one story. None is lost, and none is filed twice.
@@ -46,6 +38,9 @@
 - Over 72 hours apart, two thirds but not nine tenths is other news in the same form, even from the
   same outlet. Unless it's a reprint of a third article, it's filed as if the other text's story
   weren't there, if that has faded. If that's still running, it's matched as usual.
+- A true reprint of one text in a faded story brings the story back, even if it's other news in the
+  form of another text there.
+- Whether a story has faded is judged at the date of the article that's being filed.
 - Words are compared without prefixes and endings, and weighed by how few articles have them. A
   headline's words count for more, and reprints don't count at all.
 - An article joins the story that it's most like, if they share three keywords and their likeness (a

@@ -49,6 +49,8 @@ With 150,000 articles in it, a batch of 5,000 took 3 seconds and 1.3 GB of memor
   next earthquake notice or official cable isn't taken for the last. Within 72 hours two thirds is
   enough, so news that's written to a formula can still be taken for a reprint. A later article
   in its own words can also still merge the new event's story with the old one.
+- Formula news that arrives late can join a newer story in the same form. If February's notice is
+  filed after August's, August's story counts as running at February's date.
 - The opening of another outlet's copy is a reprint if it's word for word, has 12 words or more and
   was published within 72 hours of it. An opening that's shorter, edited or later can still count as
   a source.
