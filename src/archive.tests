@@ -163,3 +163,113 @@ test "no history loses an article, splits a story or lets a reprint add a source
       <= min(texts.size, outlets.size)
   }
 }
+
+type Event = budget | storm
+
+// Several of these are twice another, or one word to either side of that.
+table Length | words: Int {
+  w12        | 12
+  w13        | 13
+  w24        | 24
+  w25        | 25
+  w50        | 50
+  w51        | 51
+  w103       | 103
+  w210       | 210
+}
+
+type Credit = Int where 0 <= it <= 2
+type Delay = Int where 0 <= it <= 80
+
+// The start of an event's dispatch, after the outlet's credit and under the outlet's own headline.
+data Cut { outlet: Outlet, event: Event, length: Length, credit: Credit = 0, hour: Delay = 0 }
+
+fn numbered(word: Str, count: Int) -> List<Text> { List.filled_by(count, at => "{word}{at}") }
+
+fn Cut.headline(self) -> List<Text> { numbered("{@event.name}by{@outlet.name}", 2) }
+
+fn Cut.body(self) -> List<Text> {
+  numbered(@outlet.name, @credit) + numbered(@event.name, @length.words)
+}
+
+fn post(id: Int, outlet: Str, hour: Int, headline: [Text], body: [Text]) -> Incoming {
+  Incoming {
+    ..article(outlet, hour, "x"),
+    id: "{id}",
+    headline: headline.join(" "),
+    body: body.join(" "),
+  }
+}
+
+fn Cut.sent_as(self, id: Int) -> Incoming { post(id, @outlet.name, @hour, @headline(), @body()) }
+
+// A plain model of which articles are weighed: each original, and each fuller copy of one.
+fn is_weighed(at: Int, cuts: [Cut], reprint_of: [ArticleNumber?]) -> Bool {
+  original = reprint_of[at] else return true
+  for earlier in 0..at {
+    is_too_long = cuts[at].body().size <= 2 * cuts[earlier].body().size
+    is_same_text = earlier == original or reprint_of[earlier] == original
+    if is_too_long and is_same_text and is_weighed(earlier, cuts, reprint_of) { return false }
+  }
+
+  true
+}
+
+type Cuts = List<Cut> where it.size <= 4
+type Runs = List<Cuts> where it.size <= 3
+
+test "rarity and what stories are about come from originals and fuller copies alone" (runs: Runs) {
+  var archive = Archive.new(Letters.standard()), sent = List<Cut>()
+  var vocabulary = Vocabulary.new(), about = Map<Int, Keywords>()
+  for run in runs {
+    first = sent.size
+    _ = archive.file(List.filled_by(run.size, at => run[at].sent_as(first + at)), now)
+    sent.extend(run)
+
+    entries = archive.ledger.entries
+    cuts = entries.map(entry => sent[entry.article.id.to_int() else panic("ids are numbers")])
+    var mentions = Map<Int, Mentions>()
+    for at in first..cuts.size {
+      if is_weighed(at, cuts, archive.reprints()) {
+        mentions[at] = vocabulary.learn(cuts[at].headline(), cuts[at].body())
+      }
+    }
+
+    for at, counts in mentions {
+      (story, weighed) = (archive.ledger.story_of(at), vocabulary.weigh(counts))
+      about[story] = about.get(story).map(known => known.plus(weighed)) else weighed
+    }
+
+    expect archive.vocabulary == vocabulary
+
+    // The model doesn't know when a merge happened, which changes the sums.
+    for story, keywords in about {
+      if archive.ledger.stories.count(other => other.leads_to == story) == 1 {
+        expect archive.topics[story].keywords == keywords
+      }
+    }
+  }
+}
+
+type FlashWords = Int where 12 <= it <= 20
+type DetailWords = Int where 21 <= it <= 38
+type Flashes = Int where 1 <= it <= 4
+
+test "a follow-up on a dispatch's details isn't new, whatever flashes came first" (
+  flash_words: FlashWords,
+  detail_words: DetailWords,
+  flashes: Flashes,
+  is_one_batch: Bool,
+) {
+  (flash, details) = (numbered("flash", flash_words), numbered("detail", detail_words))
+  var posts = List.filled_by(flashes, at => post(0, "wire {at}", at, ["urgent"], flash))
+  posts.push(post(0, "paper", 5, details[..2], flash + details))
+  posts.push(post(0, "weekly", 6, details[..2], details.reversed()))
+
+  var archive = Archive.new(Letters.standard())
+  for batch in posts.chunks(if is_one_batch { posts.size } else { 1 }) {
+    _ = archive.file(batch, now)
+  }
+
+  expect archive.ledger.sources().map(sources => sources.keys()) == [["wire 0", "weekly"]]
+}
