@@ -14,6 +14,8 @@ None.
 7. Other news in an old article's form never brings that article's faded story back.
 8. An article that only repeats the opening of another outlet's copy, as below, adds no independent
    source, however long that copy is.
+9. A fuller copy tells its story what the news is about, and never adds a source or moves an article.
+10. Further reprints of the same text never change what a story is about.
 
 ## Other rules
 - An article is known by its outlet and its id. Outlet names are compared in normalized form.
@@ -42,7 +44,13 @@ None.
   form of another text there.
 - Whether a story has faded is judged at the date of the article that's being filed.
 - Words are compared without prefixes and endings, and weighed by how few articles have them. A
-  headline's words count for more, and reprints don't count at all.
+  headline's words count for more. Of reprints, only fuller copies count.
+- A reprint is a fuller copy if its body has more than twice as many words as its original's body, and
+  as that of every fuller copy of that original that was filed before it. Words are counted as for
+  openings, with none passed over. An original that was filed by a version without this rule has no
+  fuller copies.
+- A fuller copy's headline and body are weighed like those of any article that joins a story. It's
+  still shown as a reprint, and merges nothing itself, though a later article may.
 - An article joins the story that it's most like, if they share three keywords and their likeness (a
   cosine) is at least 0.25. Otherwise it starts a story.
 - A story fades after 72 hours with no article, and then needs a likeness of 0.35 to return. Lists

@@ -54,9 +54,13 @@ With 150,000 articles in it, a batch of 5,000 took 3 seconds and 1.3 GB of memor
 - The opening of another outlet's copy is a reprint if it's word for word, has 12 words or more and
   was published within 72 hours of it. An opening that's shorter, edited or later can still count as
   a source.
+- A reprint only tells its story what the news is about if it's a fuller copy, such as the dispatch
+  after a flash. That takes a body with more than twice the words of its original's, and of every
+  earlier fuller copy of that original. Details that only a shorter reprint has aren't learned.
 
-An archive from before these rules still opens, and nothing in it is refiled. The second rule only
-finds articles that were filed since. Once it's been added to, an older version can't read it.
+An archive from before these rules still opens, and nothing in it is refiled or weighed again.
+Openings and fuller copies are only found for articles that were filed by a version with that rule.
+Once an archive has been added to, an older version can't read it.
 
 ## What's proved
 - Once a batch is filed, the archive has every article in it, or an earlier version with the same

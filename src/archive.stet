@@ -5,6 +5,7 @@ import xxh
 import ./batch { Incoming }
 import ./keywords { Keywords, Mentions, Vocabulary }
 import ./ledger { Article, ArticleNumber, Ledger, RunNumber }
+import ./lengths { Lengths }
 import ./letters { Letters }
 import ./openings { Wording }
 import ./reprints { Finder, Fingerprint, Lookalike }
@@ -20,6 +21,7 @@ pub type Archive {
   fingerprints: List<Fingerprint> = [],  // one for each article
   topics: List<Topic> = [],              // one for each story
   wordings: List<Wording> = [],          // one for each article, but an older archive has none
+  lengths: Lengths = Lengths.new(),
 }
 
 pub Archive is Bytes { is_saved = true }
@@ -143,12 +145,12 @@ fn Archive.file_drafts(edit self, drafts: [Draft]) {
 
   run = @ledger.runs()
   kinds = @find_reprints(drafts)
-  keywords = @weigh(drafts, kinds)
+  keywords = @weigh(drafts, @choose_weighed(kinds))
   var matcher = Matcher.new(replace(edit @topics, []), keywords)
   for at, draft in drafts {
     match kinds[at] {
       :reprint(copied) =>
-        matcher.touch(@ledger.add_reprint(draft.article, run, copied), draft.article.seen)
+        place_reprint(edit @ledger, edit matcher, draft.article, keywords[at], copied, run)
       :original(same_form) =>
         place(edit @ledger, edit matcher, draft.article, keywords[at], same_form, run)
     }
@@ -215,18 +217,56 @@ fn kind_of(article: Byline, lookalikes: [Lookalike], bylines: [Byline]) -> Kind 
   :original(same_form)
 }
 
-// The whole batch is counted before any of it is weighed. Reprints aren't counted and get no
-// keywords, or a widely carried dispatch would make its own rare words look common.
-fn Archive.weigh(edit self, drafts: [Draft], kinds: [Kind]) -> List<Keywords> {
+// Returns true for each original and each fuller copy. If other reprints were weighed, a widely
+// carried dispatch would make its own rare words look common.
+fn Archive.choose_weighed(edit self, kinds: [Kind]) -> List<Bool> {
+  var originals = List.filled_by(@ledger.entries.size, at => @ledger.entries[at].reprint_of else at)
+  var is_weighed = List<Bool>()
+  for kind in kinds {
+    number = originals.size
+    body_words = @wordings[number].hashes.size
+    if kind is :reprint(copied) {
+      originals.push(originals[copied])
+      is_weighed.push(@lengths.note_reprint(originals[number], body_words))
+    } else {
+      originals.push(number)
+      @lengths.note_original(number, body_words)
+      is_weighed.push(true)
+    }
+  }
+
+  is_weighed
+}
+
+// The whole batch is counted before any of it is weighed. A draft that's left out gets no keywords.
+fn Archive.weigh(edit self, drafts: [Draft], is_weighed: [Bool]) -> List<Keywords> {
   stemmer = Stemmer.new(@letters)
   var mentions = List.filled(drafts.size, Mentions())
   for at, draft in drafts {
-    if kinds[at] is :reprint(_) { continue }
+    if not is_weighed[at] { continue }
     headline = stemmer.stems(words.split(@letters, draft.article.headline))
     mentions[at] = @vocabulary.learn(headline, stemmer.stems(words.split(@letters, draft.body)))
   }
 
   mentions.map(counts => @vocabulary.weigh(counts))
+}
+
+// Files a reprint with the text that it copies. It isn't matched, so even a fuller copy, which has
+// keywords, merges nothing.
+fn place_reprint(
+  edit ledger: Ledger,
+  edit matcher: Matcher,
+  article: Article,
+  keywords: Keywords,
+  copied: ArticleNumber,
+  run: RunNumber,
+) {
+  story = ledger.add_reprint(article, run, copied)
+  if keywords.words.is_empty() {
+    matcher.touch(story, article.seen)
+  } else {
+    matcher.grow(story, keywords, article.seen)
+  }
 }
 
 // Files an article in the story that it matches best. Any other story that it matches is merged

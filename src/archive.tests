@@ -273,3 +273,69 @@ test "a follow-up on a dispatch's details isn't new, whatever flashes came first
 
   expect archive.ledger.sources().map(sources => sources.keys()) == [["wire 0", "weekly"]]
 }
+
+fn Archive.knowledge(self) -> (Vocabulary, List<Keywords>) {
+  (@vocabulary, @topics.map(topic => topic.keywords))
+}
+
+// Files a reprint by itself, and returns true if that changed how anything is weighed.
+fn Archive.learns_from(edit self, reprint: Incoming) -> Bool {
+  before = @knowledge()
+  _ = @file([reprint], now)
+  expect @ledger.entries[@ledger.entries.size - 1].reprint_of is not none
+  @knowledge() != before
+}
+
+// Each length is carried by an outlet of its own.
+fn first_words(count: Int, hour: Int = 0) -> Incoming {
+  post(hour, "outlet {count}", hour, ["news"], numbered("word", count))
+}
+
+test "a fuller copy is over twice as long as the original, and as every fuller copy before it" {
+  var archive = filed([first_words(12)])
+  weighed = [24, 25, 26, 50, 13, 51, 102, 103].filter(n => archive.learns_from(first_words(n)))
+  expect weighed == [25, 51, 103]
+}
+
+test "credits and words that say nothing count toward a fuller copy, and a headline doesn't" {
+  var archive = filed([first_words(12)])
+  body = ["في", "من"] + numbered("word", 22)
+  expect not archive.learns_from(post(0, "a", 1, numbered("headline", 30), body))
+  expect archive.learns_from(post(0, "b", 1, ["news"], body + ["على"]))
+}
+
+test "a late reprint that's found by its phrases can be a fuller copy, even of no body at all" {
+  var archive = filed([first_words(30), article("a", 0, notice("ABCDEF"))])
+  expect archive.learns_from(first_words(61, hour: 600))
+
+  repeated = article("b", 600, notice("ABCDEF"))
+  expect not archive.learns_from(repeated)
+  expect archive.learns_from(Incoming { ..repeated, outlet: "c", body: repeated.headline })
+}
+
+test "a fuller copy of a reprint is measured against the original, which may be its own outlet's" {
+  (count, is_one_batch) = (each(24, 25), each(true, false))
+  posts = [
+    first_words(12),
+    first_words(20, hour: 1),
+    Incoming { ..first_words(count, hour: 2), outlet: "outlet 12" },
+  ]
+  var archive = Archive.new(Letters.standard())
+  for batch in posts.chunks(if is_one_batch { 3 } else { 1 }) { _ = archive.file(batch, now) }
+  expect archive.reprints() == [none, 0, 0]
+  expect (archive.knowledge() != filed(posts[..1]).knowledge()) == (count == 25)
+}
+
+test "a fuller copy tells the story that absorbed its original's" {
+  flash = numbered("word", 12)
+  var archive = filed([post(0, "a", 0, ["news"], numbered("other", 12)), first_words(12, hour: 1)])
+  for hour in 2..6 {
+    both = numbered("other", 12).reversed() + flash.reversed()
+    _ = archive.file([post(hour, "a", hour, ["news"], both)], now)
+  }
+
+  expect archive.ledger.entries[1].filed_under == 1 and archive.ledger.story_of(1) == 0
+  known = archive.topics[0].keywords.words.size
+  expect archive.learns_from(first_words(40, hour: 6))
+  expect archive.topics.map(topic => topic.keywords.words.size) == [known + 28, 0]
+}
