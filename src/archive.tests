@@ -339,3 +339,32 @@ test "a fuller copy tells the story that absorbed its original's" {
   expect archive.learns_from(first_words(40, hour: 6))
   expect archive.topics.map(topic => topic.keywords.words.size) == [known + 28, 0]
 }
+
+// The version that kept no lengths saved this, with `first_words` of 12 and then of 40.
+const without_lengths: [u8] = embed "without_lengths.archive"
+
+// The version before that saved this, whose first article is a notice of an earthquake.
+const without_wordings: [u8] = embed "without_wordings.archive"
+
+const earthquake = """
+  سجلت محطات الشبكة الوطنية لرصد الزلازل التابعة للمركز الوطني للأرصاد زلزالا بقوة 5 درجات
+  على مقياس ريختر في جنوب إيران عند الساعة 08:10 حسب التوقيت المحلي لدولة الإمارات. وأكد
+  المركز أن الزلزال لم يشعر به السكان وليس له أي تأثير في الدولة.
+  """
+
+// Skips the file's signature and checksum.
+fn opened(file: [u8]) -> Archive {
+  bytes.try_decode<Archive>(file["news threads\n".size + 8..]) else panic("it still opens")
+}
+
+test "an older archive's texts aren't weighed again, and new ones in it have fuller copies" {
+  (file, reprint) = each(
+    (without_lengths, first_words(40)),
+    (without_wordings, post(0, "a", 0, ["زلزال"], [earthquake])),
+  )
+  var archive = opened(file)
+  expect not archive.learns_from(reprint)
+
+  _ = archive.file([post(1, "a", 1, ["urgent"], numbered("other", 12))], now)
+  expect archive.learns_from(post(1, "b", 2, ["in full"], numbered("other", 25)))
+}
