@@ -72,6 +72,9 @@ Once an archive has been added to, an older version can't read it.
   moves no others.
 - An article that's taken for a reprint stays in its original's story, and adds no source to any
   story. Spotting reprints is only tested.
+- Filing a reprint, even a fuller copy, starts and merges no story. It can only change what its
+  original's story is about, and changes nothing of that unless it was given keywords. That just the
+  fuller copies are given them is only tested.
 - An article that's taken for other news in an old article's form isn't filed under that article's
   story if it has faded, and doesn't merge it with another. Spotting such news, keeping track of when
   a story fades, and never matching a story that has been absorbed are only tested.
@@ -79,6 +82,8 @@ Once an archive has been added to, an older version can't read it.
 ## What's only tested
 - Normalizing, and which articles and stories are judged to belong together.
 - Spotting reprints, openings and other news in the same form, which is compared with a plain model.
+- That originals and fuller copies are weighed and no other reprints are, which is also compared with
+  a plain model.
 - That an article which is sent again isn't filed twice.
 - Reading batches and printing reports, including that a headline is shown with every character.
 - That a batch is saved whole or not at all, through crashes, power cuts and runs at the same time.

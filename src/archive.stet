@@ -261,6 +261,18 @@ fn place_reprint(
   copied: ArticleNumber,
   run: RunNumber,
 ) {
+  // No story is started or merged, and none gains a source.
+  claim ledger.stories == (old ledger).stories
+  claim every number in 0..ledger.stories.size {
+    every source: Text {
+      ledger.has_source(number, source) == (old ledger).has_source(number, source)
+    }
+  }
+
+  // It can only change what its original's story is about, and only if it was weighed.
+  claim topics.keeps_keywords(old matcher, matcher, changed: (old ledger).story_of(copied))
+  claim if keywords.words.is_empty() { topics.keeps_keywords(old matcher, matcher, changed: none) }
+
   story = ledger.add_reprint(article, run, copied)
   if keywords.words.is_empty() {
     matcher.touch(story, article.seen)

@@ -182,7 +182,7 @@ pub fn Ledger.members(self) -> List<List<ArticleNumber>> {
 }
 
 // An outlet is a source of a story if one of its articles there isn't a reprint.
-spec fn Ledger.has_source(self, story: Int, source: Text) -> Bool {
+pub spec fn Ledger.has_source(self, story: Int, source: Text) -> Bool {
   any at in 0..@entries.size { @is_from(@entries[at], story, source) }
 }
 

@@ -16,6 +16,14 @@ pub fn Lengths.note_original(edit self, original: ArticleNumber, words: Size) {
 
 // Returns true if the reprint is a fuller copy.
 pub fn Lengths.note_reprint(edit self, original: ArticleNumber, words: Size) -> Bool {
+  claim result == ((old @words).get(original) is some(before) and words > 2 * before)
+
+  // It's the one to beat if it's a fuller copy, and nothing else changes.
+  claim every number: ArticleNumber {
+    @words.get(number)
+      == if result and number == original { words } else { (old @words).get(number) }
+  }
+
   edit known = @words.get(original) else return false
   if words <= 2 * known { return false }
   known = words

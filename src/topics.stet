@@ -61,6 +61,13 @@ pub fn Matcher.has_faded(self, story: StoryNumber, seen: Moment) -> Bool {
   has_faded(@topics[story].last_seen, seen)
 }
 
+// Every story but `changed` is about the same things as before.
+pub spec fn keeps_keywords(before: Matcher, after: Matcher, changed: StoryNumber?) -> Bool {
+  after.topics.size == before.topics.size and every story in 0..before.topics.size {
+    changed == story or identical(after.topics[story].keywords, before.topics[story].keywords)
+  }
+}
+
 // Remembers the next story, which has only this article.
 pub fn Matcher.start(edit self, article: Keywords, seen: Moment) {
   @topics.push(Topic { keywords: article, last_seen: seen })
