@@ -1,7 +1,12 @@
 # Notes
 
 ## Open questions
-None.
+- **Should a text be weighed again when it's a fuller copy of another original?** "Further reprints
+  of the same text" is read as reprints of the same original, since that's how a fuller copy is
+  defined. A wire can't reprint itself, so its flash and its own dispatch are two originals. The
+  first outlet to carry that dispatch is then a fuller copy of the flash, and the text is weighed a
+  second time. A late reprint that goes with another of the wire's short versions can be weighed
+  too. It happens at most once for each original.
 
 ## Rules that must always hold
 1. Every article belongs to exactly one story. None is lost, and none is filed twice.
@@ -15,7 +20,8 @@ None.
 8. An article that only repeats the opening of another outlet's copy, as below, adds no independent
    source, however long that copy is.
 9. A fuller copy tells its story what the news is about, and never adds a source or moves an article.
-10. Further reprints of the same text never change what a story is about.
+10. Once a text has been weighed for an original, further reprints of it with that original never
+    change what a story is about.
 
 ## Other rules
 - An article is known by its outlet and its id. Outlet names are compared in normalized form.

@@ -368,3 +368,33 @@ test "an older archive's texts aren't weighed again, and new ones in it have ful
   _ = archive.file([post(1, "a", 1, ["urgent"], numbered("other", 12))], now)
   expect archive.learns_from(post(1, "b", 2, ["in full"], numbered("other", 25)))
 }
+
+test "however often and late a text is carried again, it tells its original's story nothing more" (
+  earlier: Cuts,
+  text: Cut,
+  hours: List<Delay>,
+) {
+  var archive = filed(List.filled_by(earlier.size, at => earlier[at].sent_as(at)))
+  _ = archive.file([text.sent_as(earlier.size)], now)
+  var told = Set.of([archive.reprints()[earlier.size] else earlier.size])
+  for at, hour in hours.first_items(6) {
+    before = archive.knowledge()
+    _ = archive.file([post(0, "outlet {at}", hour, text.headline(), text.body())], now)
+    original = archive.reprints()[earlier.size + 1 + at] else panic("it's the same text")
+    if told.has(original) { expect archive.knowledge() == before }
+    told.add(original)
+  }
+}
+
+// An outlet can't reprint itself, so each of the wire's versions is an original.
+test "each original has fuller copies of its own, even of a text that has been weighed" {
+  versions = [
+    Cut { outlet: :one, event: :storm, length: :w12 },
+    Cut { outlet: :one, event: :storm, length: :w50, hour: 1 },
+  ]
+  dispatch = Cut { outlet: :two, event: :storm, length: :w103, hour: 2 }
+  var archive = filed([versions[0].sent_as(0), versions[1].sent_as(1)])
+  expect archive.learns_from(dispatch.sent_as(2))
+  expect archive.learns_from(Cut { ..dispatch, outlet: :three, hour: 80 }.sent_as(3))
+  expect archive.reprints() == [none, none, 0, 1]
+}
