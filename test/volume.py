@@ -29,14 +29,17 @@ def run(*arguments):
     return output.stdout
 
 
-topics, truth, headlines, reprints = [], {}, {}, set()
+topics, truth, headlines, reprints, begun = [], {}, {}, set(), set()
 run("init", "news")
 for day in range(days):
-    originals = []
+    originals, dispatch = [], None
     with open("batch", "w", encoding="utf-8") as batch:
         for number in range(per_day):
             id = f"{day}-{number}"
-            if originals and rng.random() < 0.4:
+            if dispatch:
+                (topic, outlet, body), dispatch = dispatch, None
+                reprints.add(id)
+            elif originals and rng.random() < 0.4:
                 topic, first_outlet, body = rng.choice(originals)
                 outlet = rng.choice([other for other in outlets if other != first_outlet])
                 trimmed, opening = int(len(body) * rng.uniform(0.6, 1)), rng.randint(12, 40)
@@ -49,6 +52,10 @@ for day in range(days):
                 topic = rng.randrange(max(0, len(topics) - 500), len(topics))
                 outlet, body = rng.choice(outlets), write(topics[topic], rng.randint(100, 500))
                 originals.append((topic, outlet, body))
+                if topic not in begun and rng.random() < 0.3:
+                    # The story begins with a wire's flash, and the dispatch is the next article.
+                    dispatch, outlet, body = originals[-1], "وكالة", body[: rng.randint(12, 20)]
+                begun.add(topic)
             truth[id], headlines[id] = topic, " ".join(rng.sample(topics[topic], 6))
             published = datetime.datetime(2020, 1, 1) + datetime.timedelta(days=day + number / per_day)
             article = dict(id=id, outlet=outlet, published=published.isoformat() + "Z",
@@ -74,4 +81,4 @@ precision = pairs(placed) / pairs(story for story, _ in placed)
 recall = pairs(placed) / pairs(topic for _, topic in placed)
 print(f"{len(items)} articles, {len(stories)} stories, {os.path.getsize('news') >> 20} MB")
 print(f"of pairs of articles, precision is {precision:.4f} and recall is {recall:.4f}")
-assert precision > 0.98 and recall > 0.98
+assert precision > 0.98 and recall > 0.995
