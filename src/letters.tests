@@ -40,13 +40,44 @@ test "a vowel mark or stretching changes nothing, wherever it is" (before: Text,
   }
 }
 
-test "every Arabic character is normalized in one pass" {
-  letters = Letters.standard()
+fn arabic_characters() -> List<Char> {
+  var characters = List<Char>()
   for (first, last) in [(0x600, 0x6ff), (0x750, 0x77f), (0x870, 0x8ff), (0xfb50, 0xfeff)] {
     for code in first..=last {
-      c = Char.of(u32(code)) else panic("it's not a surrogate")
-      once = letters.normalize("ب{c}ت")
-      expect letters.normalize(once) == once
+      characters.push(Char.of(u32(code)) else panic("it's not a surrogate"))
+    }
+  }
+
+  characters
+}
+
+test "every Arabic character is normalized in one pass" {
+  letters = Letters.standard()
+  for c in arabic_characters() {
+    once = letters.normalize("ب{c}ت")
+    expect letters.normalize(once) == once
+  }
+}
+
+// A madda or a hamza may be typed after its letter, which joins some pairs into a third letter.
+const joiners: List<Text> = ["", "\u{653}", "\u{654}", "\u{655}"]
+
+test "a variant is compared as its letter, even with a hamza or a madda typed after it" {
+  letters = Letters.standard()
+  for variant, letter in letters.variants {
+    for joiner in joiners {
+      expect letters.normalize("ب{variant}{joiner}ت") == letters.normalize("ب{letter}{joiner}ت")
+    }
+  }
+}
+
+test "no Arabic mark changes a letter, even if it comes before the letter's hamza" {
+  letters = Letters.standard()
+  marks = arabic_characters().filter(c => unicode.category(c) is :nonspacing_mark)
+  for letter in "اويىهةەہےبل".chars {
+    for joiner in joiners {
+      plain = letters.normalize("{letter}{joiner}")
+      for mark in marks { expect letters.normalize("{letter}{mark}{joiner}") == plain }
     }
   }
 }

@@ -1,8 +1,8 @@
 # Each line has a letter, and then the variants that are compared as that letter.
 ا أ إ آ ٱ ٲ ٳ
-ي ى ئ ی ې ے
+ي ى ئ ی ې ے ۓ
 و ؤ
-ه ة ۀ ہ ھ ە
+ه ة ۀ ہ ھ ە ۂ
 ك ک ڪ
 
 # Letters that some outlets use to spell foreign names.
