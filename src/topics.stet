@@ -1,5 +1,5 @@
 // Decides which remembered story an article continues, and when two stories have become one.
-import ./keywords { Keywords, WordNumber }
+import ./keywords { Keyword, Keywords, WordNumber }
 import ./ledger { StoryNumber }
 import ./tally { Tally }
 
@@ -19,30 +19,84 @@ pub fn has_faded(last_seen: Moment, now: Moment) -> Bool { now - last_seen > qui
 // A word's weight in a story whose keywords are scaled to a length of 1.
 data Posting { story: StoryNumber, weight: F32 }
 
+type Index = Map<WordNumber, List<Posting>>
+
 // The topics, indexed for one batch. Only the batch's words are in the index.
 pub type Matcher {
-  topics: List<Topic>,
-  stories_with: Map<WordNumber, List<Posting>> = Map(),
+  pub readonly topics: List<Topic>,
+  stories_with: Index,
   tally: Tally = Tally.new(),
+}
+  // The index lists a story under its own keywords, and under no others.
+  claim is_index_of(@stories_with, @topics)
+  // Nothing is left over from the last search.
+  claim @tally.met.is_empty()
+
+spec fn is_index_of(index: Index, topics: [Topic]) -> Bool {
+  every word, postings in index {
+    every story: StoryNumber {
+      times_listed(postings, story)
+        == if story < topics.size { times_used(topics[story].keywords.words, word) } else { 0 }
+    }
+  }
+}
+
+spec fn times_listed(postings: [Posting], story: Int) -> Int {
+  postings.count(posting => posting.story == story)
+}
+
+spec fn times_used(keywords: [Keyword], word: WordNumber) -> Int {
+  keywords.count(keyword => keyword.word == word)
 }
 
 pub fn Matcher.new(take topics: List<Topic>, batch: [Keywords]) -> Matcher {
-  var matcher = Matcher { topics }
+  claim identical(result.topics, old topics)
+
+  var stories_with = Index()
   for article in batch {
-    for keyword in article.words { matcher.stories_with[keyword.word] = [] }
+    invariant every _, postings in stories_with { postings.is_empty() }
+
+    for keyword in article.words {
+      invariant every _, postings in stories_with { postings.is_empty() }
+
+      stories_with[keyword.word] = []
+    }
   }
 
-  for story in 0..matcher.topics.size { matcher.index(story) }
-  matcher
+  for story, topic in topics {
+    invariant is_index_of(stories_with, topics[..story])
+
+    add_postings(edit stories_with, story, topic.keywords)
+  }
+
+  Matcher { topics, stories_with }
 }
 
 pub fn Matcher.into_topics(take self) -> List<Topic> { take @topics }
 
 // Returns the stories that an article could continue, best first. In a tie, the older is better.
 pub fn Matcher.matches(edit self, article: Keywords, seen: Moment) -> List<StoryNumber> {
+  claim identical(@topics, old @topics)
+
+  // A story with no keywords is never matched, and none is matched twice.
+  claim every story in result {
+    story < @topics.size and not @topics[story].keywords.words.is_empty()
+  }
+
+  claim result.all_distinct(story => story)
+
   for keyword in article.words {
+    invariant every story in @tally.met {
+      story < @topics.size and not @topics[story].keywords.words.is_empty()
+    }
+
     postings = @stories_with.get(keyword.word) else panic("the article is one of the batch's")
+    prove every posting in postings { times_listed(postings, posting.story) > 0 }
     for posting in postings {
+      invariant every story in @tally.met {
+        story < @topics.size and not @topics[story].keywords.words.is_empty()
+      }
+
       @tally.add(posting.story, F64(keyword.weight) * F64(posting.weight))
     }
   }
@@ -70,8 +124,8 @@ pub spec fn keeps_keywords(before: Matcher, after: Matcher, changed: StoryNumber
 
 // Remembers the next story, which has only this article.
 pub fn Matcher.start(edit self, article: Keywords, seen: Moment) {
+  add_postings(edit @stories_with, @topics.size, article)
   @topics.push(Topic { keywords: article, last_seen: seen })
-  @index(@topics.size - 1)
 }
 
 pub fn Matcher.grow(edit self, story: StoryNumber, article: Keywords, seen: Moment) {
@@ -95,22 +149,50 @@ pub fn Matcher.merge(edit self, survivor: StoryNumber, absorbed: StoryNumber) {
 }
 
 fn Matcher.set_keywords(edit self, story: StoryNumber, take keywords: Keywords) {
-  for keyword in @topics[story].keywords.words {
-    edit postings = @stories_with.get(keyword.word) else continue
-
-    // The stories that are in the news were changed last, so they're near the end.
-    at = postings.find_last_where(posting => posting.story == story) else panic("it was indexed")
-    _ = postings.remove(at)
-  }
-
+  remove_postings(edit @stories_with, story, @topics[story].keywords)
+  add_postings(edit @stories_with, story, keywords)
   @topics[story].keywords = keywords
-  @index(story)
 }
 
-fn Matcher.index(edit self, story: StoryNumber) {
-  length = @topics[story].keywords.length()
-  for keyword in @topics[story].keywords.words {
-    edit postings = @stories_with.get(keyword.word) else continue
+// Only `story` is listed any differently: `change` more times for each of these keywords.
+spec fn has_relisted(
+  before: Index,
+  after: Index,
+  story: Int,
+  keywords: [Keyword],
+  change: Int,
+) -> Bool {
+  every word, postings in after {
+    before.has(word) and every other: StoryNumber {
+      times_listed(postings, other)
+        == times_listed(before[word], other)
+          + if other == story { change * times_used(keywords, word) } else { 0 }
+    }
+  }
+}
+
+fn add_postings(edit index: Index, story: StoryNumber, keywords: Keywords) {
+  claim has_relisted(old index, index, story, keywords.words, 1)
+
+  length = keywords.length()
+  for at, keyword in keywords.words {
+    invariant has_relisted(old index, index, story, keywords.words[..at], 1)
+
+    edit postings = index.get(keyword.word) else continue
     postings.push(Posting { story, weight: F32(F64(keyword.weight) / length) })
+  }
+}
+
+fn remove_postings(edit index: Index, story: StoryNumber, keywords: Keywords) {
+  claim has_relisted(old index, index, story, keywords.words, -1)
+
+  for at, keyword in keywords.words {
+    invariant has_relisted(old index, index, story, keywords.words[..at], -1)
+
+    edit postings = index.get(keyword.word) else continue
+
+    // The stories that are in the news were changed last, so they're near the end.
+    last = postings.find_last_where(posting => posting.story == story) else panic("it was indexed")
+    _ = postings.remove(last)
   }
 }
