@@ -48,13 +48,21 @@ pub fn Archive.file(edit self, batch: [Incoming], now: Moment) -> Receipt {
     any incoming in batch { is_as_sent(@ledger.entries[at].article, incoming) }
   }
 
-  var receipt = Receipt {}
-  var drafts = @sift(batch, now, edit receipt)
+  // No article is filed twice.
+  claim every at in (old @ledger).entries.size..@ledger.entries.size {
+    every earlier in 0..at {
+      key_of(@ledger.entries[earlier].article) != key_of(@ledger.entries[at].article)
+    }
+  }
 
-  // The earliest carrier of a text is its source, whatever order the feed lists them in.
-  drafts.sort_by(draft => (draft.article.published, draft.article.source[..], draft.article.id[..]))
+  // Earlier articles and identifiers are kept, and so is the table that they were compared by.
+  claim @ledger.continues(old @ledger) and identical(@letters, old @letters)
+
+  sent = batch.map(incoming => article_of(incoming, @letters, now))
+  order = filing_order(bylines_in(@ledger), sent.map(article => byline_of(article)))
+  drafts = order.map(at => Draft { article: sent[at], body: body_of(batch[at]) })
   @file_drafts(drafts)
-  receipt
+  receipt_for(sent, drafts.size, @ledger)
 }
 
 spec fn is_as_sent(article: Article, incoming: Incoming) -> Bool {
@@ -63,41 +71,71 @@ spec fn is_as_sent(article: Article, incoming: Incoming) -> Bool {
     and article.headline == incoming.headline
 }
 
-// Returns the articles that haven't been seen before, and notes the others on the receipt.
-fn Archive.sift(self, batch: [Incoming], now: Moment, edit receipt: Receipt) -> List<Draft> {
-  from batch
-  claim every incoming in batch {
-    spec key = (source_of(incoming.outlet, @letters), incoming.id)
-    (any entry in @ledger.entries { key_of(entry.article) == key })
-      or any draft in result { key_of(draft.article) == key }
+data Byline { source: Str, id: Str, published: Moment }
+
+fn byline_of(article: Article) -> Byline {
+  Byline { source: article.source, id: article.id, published: article.published }
+}
+
+fn bylines_in(ledger: Ledger) -> List<Byline> {
+  ledger.entries.map(entry => byline_of(entry.article))
+}
+
+spec fn is_same_article(one: Byline, other: Byline) -> Bool {
+  one.source == other.source and one.id == other.id
+}
+
+// Returns the positions in the batch of the articles that haven't been seen before.
+fn filing_order(filed: [Byline], batch: [Byline]) -> List<Size> {
+  claim every at in result { at < batch.size }
+
+  // Each article of the batch is either filed already or chosen, and never both or chosen twice.
+  claim every byline in batch {
+    (any earlier in filed { is_same_article(earlier, byline) })
+      or any at in result { is_same_article(batch[at], byline) }
   }
 
-  claim every draft in result {
-    any incoming in batch { is_as_sent(draft.article, incoming) }
+  claim every at in result {
+    every earlier in filed { not is_same_article(earlier, batch[at]) }
   }
 
-  var drafts = List<Draft>()
-  var digests = Map.of(@ledger.entries, entry => (key_of(entry.article), entry.article.digest))
-  for at, incoming in batch {
-    invariant every key, _ in digests {
-      (any entry in @ledger.entries { key_of(entry.article) == key })
-        or any draft in drafts { key_of(draft.article) == key }
+  claim result.all_distinct(at => (batch[at].source, batch[at].id))
+
+  var known = Set<(Text, Text)>(), order = List<Size>()
+  for byline in filed { known.add((byline.source, byline.id)) }
+  for at, byline in batch {
+    invariant every chosen in order { chosen < at }
+    invariant every key in known {
+      (any earlier in filed { key.0 == earlier.source and key.1 == earlier.id })
+        or any chosen in order { key.0 == batch[chosen].source and key.1 == batch[chosen].id }
     }
 
-    invariant every done in batch[..at] { digests.has((source_of(done.outlet, @letters), done.id)) }
+    invariant every earlier in filed { known.has((earlier.source, earlier.id)) }
+    invariant every done in batch[..at] { known.has((done.source, done.id)) }
+    invariant every chosen in order {
+      every earlier in filed { not is_same_article(earlier, batch[chosen]) }
+    }
 
-    draft = draft_of(incoming, @letters, now)
-    match digests.get(key_of(draft.article)) {
-      some(digest) if digest == draft.article.digest => receipt.repeats += 1
-      some(_) => receipt.revisions.push(draft.article)
-      none => {
-        digests[key_of(draft.article)] = draft.article.digest
-        drafts.push(draft)
-      }
+    invariant order.all_distinct(chosen => (batch[chosen].source, batch[chosen].id))
+
+    if not known.has((byline.source, byline.id)) {
+      known.add((byline.source, byline.id))
+      order.push(at)
     }
   }
 
-  drafts
+  // The earliest carrier of a text is its source, whatever order the feed lists them in.
+  order.sort_by(at => (batch[at].published, batch[at].source, batch[at].id))
+  order
+}
+
+// The ledger has the first version of each article that was sent, and `added` of them are new.
+fn receipt_for(sent: [Article], added: Size, ledger: Ledger) -> Receipt {
+  if added == sent.size { return Receipt {} }
+
+  digests = Map.of(ledger.entries, entry => (key_of(entry.article), entry.article.digest))
+  revisions = sent.filter(article => digests[key_of(article)] != article.digest)
+  Receipt { repeats: sent.size - added - revisions.size, revisions }
 }
 
 // Outlets number their own articles, so an id alone may not be unique.
@@ -112,23 +150,22 @@ pub fn Archive.find(self, outlet: Str, id: Str) -> ArticleNumber? {
   @ledger.entries.find_where(entry => entry.article.id == id and entry.article.source == source)
 }
 
-fn draft_of(incoming: Incoming, letters: Letters, now: Moment) -> Draft {
-  from incoming
-  claim is_as_sent(result.article, incoming)
-    and result.article.source == source_of(incoming.outlet, letters)
+fn body_of(incoming: Incoming) -> Str {
+  if incoming.body is some(text) { text[..] } else { "" }
+}
 
-  body = if incoming.body is some(text) { text[..] } else { "" }
-  article = Article {
+fn article_of(incoming: Incoming, letters: Letters, now: Moment) -> Article {
+  claim is_as_sent(result, incoming) and result.source == source_of(incoming.outlet, letters)
+
+  Article {
     id: incoming.id,
     outlet: incoming.outlet,
     source: source_of(incoming.outlet, letters),
     headline: incoming.headline,
     published: incoming.published,
     seen: min(incoming.published, now),
-    digest: xxh.xxh64(body, xxh.xxh64(incoming.headline)),
+    digest: xxh.xxh64(body_of(incoming), xxh.xxh64(incoming.headline)),
   }
-
-  Draft { article, body }
 }
 
 spec fn has_added(before: Ledger, after: Ledger, drafts: [Draft]) -> Bool {
@@ -142,12 +179,15 @@ spec fn has_added(before: Ledger, after: Ledger, drafts: [Draft]) -> Bool {
 fn Archive.file_drafts(edit self, drafts: [Draft]) {
   // Whatever the matching decides, each article is filed once, just as it came.
   claim has_added(old @ledger, @ledger, drafts)
+  claim @ledger.continues(old @ledger)
 
   run = @ledger.runs()
   kinds = @find_reprints(drafts)
   keywords = @weigh(drafts, @choose_weighed(kinds))
   var matcher = Matcher.new(replace(edit @topics, []), keywords)
   for at, draft in drafts {
+    invariant @ledger.continues(old @ledger)
+
     match kinds[at] {
       :reprint(copied) =>
         place_reprint(edit @ledger, edit matcher, draft.article, keywords[at], copied, run)
@@ -170,8 +210,7 @@ fn Archive.find_reprints(edit self, drafts: [Draft]) -> List<Kind> {
     @wordings.push(Wording.of(body))
   }
 
-  bylines = @ledger.entries.map(entry => byline_of(entry.article))
-    + drafts.map(draft => byline_of(draft.article))
+  bylines = bylines_in(@ledger) + drafts.map(draft => byline_of(draft.article))
   var finder = Finder.new(@fingerprints[first..], @fingerprints[..first])
   index = openings.Index.new(@wordings, first)
   var kinds = List<Kind>()
@@ -188,12 +227,6 @@ fn Archive.find_reprints(edit self, drafts: [Draft]) -> List<Kind> {
   }
 
   kinds
-}
-
-data Byline { source: Str, published: Moment }
-
-fn byline_of(article: Article) -> Byline {
-  Byline { source: article.source, published: article.published }
 }
 
 // An opening only counts between two outlets, and within one news cycle.
@@ -293,7 +326,7 @@ fn place(
   run: RunNumber,
 ) {
   claim ledger.entries.size == (old ledger).entries.size + 1
-  claim ledger.entries[..(old ledger).entries.size] == (old ledger).entries
+  claim ledger.continues(old ledger)
   claim ledger.entries[(old ledger).entries.size].article == article
 
   // Other news in an old article's form isn't filed under that article's faded story, and no merge
@@ -320,7 +353,7 @@ fn place(
   ledger.join_story(article, run, story)
   matcher.grow(story, keywords, article.seen)
   for other in converged {
-    invariant matches.has(story)
+    invariant matches.has(story) and ledger.continues(old ledger)
     invariant every bystander in 0..(old ledger).stories.size {
       if not matches.has(bystander) { is_left_alone(bystander, old ledger, ledger) }
     }

@@ -120,6 +120,37 @@ test "a repeat or a revision isn't filed again, but another outlet's article wit
   expect archive.stories() == [0, 1]
 }
 
+type Version = first | second
+type Id = Int where 0 <= it <= 2
+data Delivery { outlet: Outlet, id: Id, version: Version }
+
+test "the first version of an article is filed, and each later one is on the receipt" (
+  runs: List<List<Delivery>>,
+) {
+  var archive = Archive.new(Letters.standard()), kept = List<Delivery>()
+  for run in runs.first_items(3) {
+    var repeats = 0, revisions = List<Text>()
+    for sent in run {
+      match kept.find_where(earlier => earlier.outlet == sent.outlet and earlier.id == sent.id) {
+        none => kept.push(sent)
+        some(at) if kept[at] == sent => repeats += 1
+        some(_) => revisions.push(sent.version.name)
+      }
+    }
+
+    receipt = archive.file(
+      run.map(sent => post(sent.id, sent.outlet.name, 0, [sent.version.name], [])),
+      now,
+    )
+    expect receipt.repeats == repeats
+      and receipt.revisions.map(revised => revised.headline) == revisions
+    expect archive.ledger.entries
+        .map(entry => "{entry.article.outlet} {entry.article.id} {entry.article.headline}")
+        .sorted()
+      == kept.map(sent => "{sent.outlet.name} {sent.id} {sent.version.name}").sorted()
+  }
+}
+
 type Word = a | b | c | d | e | f | g | h | i | j | k | l | m | n
 type Outlet = one | two | three
 type Step = write(Outlet, List<Word>) | reprint(Outlet, of: u8) | resend(u8) | wait(hours: u8) | run

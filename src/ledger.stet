@@ -65,6 +65,17 @@ pub type Ledger { pub readonly entries: List<Entry> = [], pub readonly stories: 
 
 pub Ledger is Bytes
 
+// The two rules above, over any number of changes.
+pub spec fn Ledger.continues(self, before: Ledger) -> Bool {
+  @entries.size >= before.entries.size
+    and @stories.size >= before.stories.size
+    and (every at in 0..before.entries.size { @entries[at] == before.entries[at] })
+    and every number in 0..before.stories.size {
+      @stories[number].first_article == before.stories[number].first_article
+        and @stories[number].leads_to == @stories[before.stories[number].leads_to].leads_to
+    }
+}
+
 pub fn Ledger.new() -> Ledger { Ledger {} }
 
 // A run that files nothing isn't counted.
