@@ -4,12 +4,13 @@ import unicode
 import xxh
 import ./batch { Incoming }
 import ./keywords { Keywords, Mentions, Vocabulary }
-import ./ledger { Article, ArticleNumber, Ledger, RunNumber }
+import ./ledger { Article, ArticleNumber, Ledger }
 import ./lengths { Lengths }
 import ./letters { Letters }
 import ./openings { Wording }
+import ./placing { Kind }
 import ./reprints { Finder, Fingerprint, Lookalike }
-import ./topics { Matcher, Topic }
+import ./topics { Topic }
 import ./words { Stemmer }
 
 // Bodies aren't kept, only what's needed to compare later articles with them. That was made with
@@ -31,10 +32,8 @@ pub fn Archive.new(take letters: Letters) -> Archive { Archive { letters } }
 // The articles of a batch that weren't filed. `revisions` came with a known id and another text.
 pub data Receipt { repeats: Int = 0, revisions: List<Article> = [] }
 
-data Draft { article: Article, body: Str }
-
-// An original may still be other news in the same form as some earlier articles.
-type Kind = reprint(copied: ArticleNumber) | original(same_form: List<ArticleNumber>)
+// An article's text in normalized form, which is all that the grouping gets to see of it.
+data Comparable { headline: Text, body: Text }
 
 pub fn Archive.file(edit self, batch: [Incoming], now: Moment) -> Receipt {
   // Every article of the batch is in the ledger afterward.
@@ -60,9 +59,8 @@ pub fn Archive.file(edit self, batch: [Incoming], now: Moment) -> Receipt {
 
   sent = batch.map(incoming => article_of(incoming, @letters, now))
   order = filing_order(bylines_in(@ledger), sent.map(article => byline_of(article)))
-  drafts = order.map(at => Draft { article: sent[at], body: body_of(batch[at]) })
-  @file_drafts(drafts)
-  receipt_for(sent, drafts.size, @ledger)
+  @file_new(order.map(at => sent[at]), order.map(at => comparable(batch[at], @letters)))
+  receipt_for(sent, order.size, @ledger)
 }
 
 spec fn is_as_sent(article: Article, incoming: Incoming) -> Bool {
@@ -154,6 +152,13 @@ fn body_of(incoming: Incoming) -> Str {
   if incoming.body is some(text) { text[..] } else { "" }
 }
 
+fn comparable(incoming: Incoming, letters: Letters) -> Comparable {
+  Comparable {
+    headline: letters.normalize(incoming.headline),
+    body: letters.normalize(body_of(incoming)),
+  }
+}
+
 fn article_of(incoming: Incoming, letters: Letters, now: Moment) -> Article {
   claim is_as_sent(result, incoming) and result.source == source_of(incoming.outlet, letters)
 
@@ -168,54 +173,44 @@ fn article_of(incoming: Incoming, letters: Letters, now: Moment) -> Article {
   }
 }
 
-spec fn has_added(before: Ledger, after: Ledger, drafts: [Draft]) -> Bool {
-  after.entries.size == before.entries.size + drafts.size
-    and every at in 0..before.entries.size { after.entries[at] == before.entries[at] }
-    and every at in 0..drafts.size {
-      after.entries[before.entries.size + at].article == drafts[at].article
-    }
-}
-
-fn Archive.file_drafts(edit self, drafts: [Draft]) {
+fn Archive.file_new(edit self, articles: [Article], texts: [Comparable]) {
   // Whatever the matching decides, each article is filed once, just as it came.
-  claim has_added(old @ledger, @ledger, drafts)
-  claim @ledger.continues(old @ledger)
+  claim placing.has_added(old @ledger, @ledger, articles)
 
-  run = @ledger.runs()
-  kinds = @find_reprints(drafts)
-  keywords = @weigh(drafts, @choose_weighed(kinds))
-  var matcher = Matcher.new(replace(edit @topics, []), keywords)
-  for at, draft in drafts {
-    invariant @ledger.continues(old @ledger)
-
-    match kinds[at] {
-      :reprint(copied) =>
-        place_reprint(edit @ledger, edit matcher, draft.article, keywords[at], copied, run)
-      :original(same_form) =>
-        place(edit @ledger, edit matcher, draft.article, keywords[at], same_form, run)
-    }
-  }
-
-  @topics = matcher.into_topics()
+  first = @ledger.entries.size
+  remember(edit @fingerprints, edit @wordings, texts)
+  bylines = bylines_in(@ledger) + articles.map(article => byline_of(article))
+  kinds = find_reprints(bylines, @fingerprints, @wordings, first)
+  is_weighed = choose_weighed(edit @lengths, @ledger.originals(), @wordings, kinds)
+  keywords = weigh(edit @vocabulary, @letters, texts, is_weighed)
+  placing.place_all(edit @ledger, edit @topics, articles, kinds, keywords)
 }
 
-// Returns the kind of each draft.
-fn Archive.find_reprints(edit self, drafts: [Draft]) -> List<Kind> {
-  first = @ledger.entries.size
-  @wordings.grow_to(first, Wording {})
-  for draft in drafts {
-    headline = words.split(@letters, draft.article.headline)
-    body = words.split(@letters, draft.body)
-    @fingerprints.push(Fingerprint.of(headline, body))
-    @wordings.push(Wording.of(body))
+fn remember(
+  edit fingerprints: List<Fingerprint>,
+  edit wordings: List<Wording>,
+  texts: [Comparable],
+) {
+  wordings.grow_to(fingerprints.size, Wording {})
+  for text in texts {
+    body = words.of_normal(text.body)
+    fingerprints.push(Fingerprint.of(words.of_normal(text.headline), body))
+    wordings.push(Wording.of(body))
   }
+}
 
-  bylines = bylines_in(@ledger) + drafts.map(draft => byline_of(draft.article))
-  var finder = Finder.new(@fingerprints[first..], @fingerprints[..first])
-  index = openings.Index.new(@wordings, first)
+// Returns the kind of each article from `first` on.
+fn find_reprints(
+  bylines: [Byline],
+  fingerprints: [Fingerprint],
+  wordings: [Wording],
+  first: ArticleNumber,
+) -> List<Kind> {
+  var finder = Finder.new(fingerprints[first..], fingerprints[..first])
+  index = openings.Index.new(wordings, first)
   var kinds = List<Kind>()
-  for number in first..@fingerprints.size {
-    lookalikes = finder.lookalikes(@fingerprints[number], @fingerprints)
+  for number in first..fingerprints.size {
+    lookalikes = finder.lookalikes(fingerprints[number], fingerprints)
     kind = kind_of(bylines[number], lookalikes, bylines)
 
     // Whichever way it's spotted, a reprint goes with the first article that it copies.
@@ -223,7 +218,7 @@ fn Archive.find_reprints(edit self, drafts: [Draft]) -> List<Kind> {
     opened =
       index.first_copy(number, before, earlier => may_open(bylines[earlier], bylines[number]))
     kinds.push(if opened is some(copied) { :reprint(copied) } else { kind })
-    finder.remember(number, @fingerprints[number])
+    finder.remember(number, fingerprints[number])
   }
 
   kinds
@@ -252,18 +247,22 @@ fn kind_of(article: Byline, lookalikes: [Lookalike], bylines: [Byline]) -> Kind 
 
 // Returns true for each original and each fuller copy. If other reprints were weighed, a widely
 // carried dispatch would make its own rare words look common.
-fn Archive.choose_weighed(edit self, kinds: [Kind]) -> List<Bool> {
-  var originals = List.filled_by(@ledger.entries.size, at => @ledger.entries[at].reprint_of else at)
+fn choose_weighed(
+  edit lengths: Lengths,
+  take originals: List<ArticleNumber>,
+  wordings: [Wording],
+  kinds: [Kind],
+) -> List<Bool> {
   var is_weighed = List<Bool>()
   for kind in kinds {
     number = originals.size
-    body_words = @wordings[number].hashes.size
+    body_words = wordings[number].hashes.size
     if kind is :reprint(copied) {
       originals.push(originals[copied])
-      is_weighed.push(@lengths.note_reprint(originals[number], body_words))
+      is_weighed.push(lengths.note_reprint(originals[number], body_words))
     } else {
       originals.push(number)
-      @lengths.note_original(number, body_words)
+      lengths.note_original(number, body_words)
       is_weighed.push(true)
     }
   }
@@ -271,102 +270,20 @@ fn Archive.choose_weighed(edit self, kinds: [Kind]) -> List<Bool> {
   is_weighed
 }
 
-// The whole batch is counted before any of it is weighed. A draft that's left out gets no keywords.
-fn Archive.weigh(edit self, drafts: [Draft], is_weighed: [Bool]) -> List<Keywords> {
-  stemmer = Stemmer.new(@letters)
-  var mentions = List.filled(drafts.size, Mentions())
-  for at, draft in drafts {
+// The whole batch is counted before any of it is weighed. A text that's left out gets no keywords.
+fn weigh(
+  edit vocabulary: Vocabulary,
+  letters: Letters,
+  texts: [Comparable],
+  is_weighed: [Bool],
+) -> List<Keywords> {
+  stemmer = Stemmer.new(letters)
+  var mentions = List.filled(texts.size, Mentions())
+  for at, text in texts {
     if not is_weighed[at] { continue }
-    headline = stemmer.stems(words.split(@letters, draft.article.headline))
-    mentions[at] = @vocabulary.learn(headline, stemmer.stems(words.split(@letters, draft.body)))
+    headline = stemmer.stems(words.of_normal(text.headline))
+    mentions[at] = vocabulary.learn(headline, stemmer.stems(words.of_normal(text.body)))
   }
 
-  mentions.map(counts => @vocabulary.weigh(counts))
-}
-
-// Files a reprint with the text that it copies. It isn't matched, so even a fuller copy, which has
-// keywords, merges nothing.
-fn place_reprint(
-  edit ledger: Ledger,
-  edit matcher: Matcher,
-  article: Article,
-  keywords: Keywords,
-  copied: ArticleNumber,
-  run: RunNumber,
-) {
-  // No story is started or merged, and none gains a source.
-  claim ledger.stories == (old ledger).stories
-  claim every number in 0..ledger.stories.size {
-    every source: Text {
-      ledger.has_source(number, source) == (old ledger).has_source(number, source)
-    }
-  }
-
-  // It can only change what its original's story is about, and only if it was weighed.
-  claim topics.keeps_keywords(old matcher, matcher, changed: (old ledger).story_of(copied))
-  claim if keywords.words.is_empty() { topics.keeps_keywords(old matcher, matcher, changed: none) }
-
-  story = ledger.add_reprint(article, run, copied)
-  if keywords.words.is_empty() {
-    matcher.touch(story, article.seen)
-  } else {
-    matcher.grow(story, keywords, article.seen)
-  }
-}
-
-// Files an article in the story that it matches best. Any other story that it matches is merged
-// with that one, if the two were already alike. A merge can't be undone, so the article itself
-// isn't counted as evidence: it may be a roundup of unrelated news.
-fn place(
-  edit ledger: Ledger,
-  edit matcher: Matcher,
-  article: Article,
-  keywords: Keywords,
-  same_form: [ArticleNumber],
-  run: RunNumber,
-) {
-  claim ledger.entries.size == (old ledger).entries.size + 1
-  claim ledger.continues(old ledger)
-  claim ledger.entries[(old ledger).entries.size].article == article
-
-  // Other news in an old article's form isn't filed under that article's faded story, and no merge
-  // brings anything into that story or takes anything out.
-  claim every earlier in same_form {
-    spec story = (old ledger).story_of(earlier)
-    if (old matcher).has_faded(story, article.seen) {
-      ledger.entries[(old ledger).entries.size].filed_under != story
-        and is_left_alone(story, old ledger, ledger)
-    }
-  }
-
-  // A form's own words would be enough to bring a story back, whatever the news.
-  in_form = Set.of(same_form.map(earlier => ledger.story_of(earlier)))
-  var matches = matcher.matches(keywords, article.seen)
-  matches.retain(story => not (in_form.has(story) and matcher.has_faded(story, article.seen)))
-  if matches.is_empty() {
-    _ = ledger.start_story(article, run)
-    return matcher.start(keywords, article.seen)
-  }
-
-  var story = matches[0]
-  converged = matches[1..].filter(other => matcher.have_converged(story, other))
-  ledger.join_story(article, run, story)
-  matcher.grow(story, keywords, article.seen)
-  for other in converged {
-    invariant matches.has(story) and ledger.continues(old ledger)
-    invariant every bystander in 0..(old ledger).stories.size {
-      if not matches.has(bystander) { is_left_alone(bystander, old ledger, ledger) }
-    }
-
-    survivor = ledger.merge(story, other, run)
-    matcher.merge(survivor, absorbed: if survivor == story { other } else { story })
-    story = survivor
-  }
-}
-
-// The same identifiers lead to the story as before.
-spec fn is_left_alone(story: Int, before: Ledger, after: Ledger) -> Bool {
-  every number in 0..before.stories.size {
-    (after.stories[number].leads_to == story) == (before.stories[number].leads_to == story)
-  }
+  mentions.map(counts => vocabulary.weigh(counts))
 }

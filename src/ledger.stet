@@ -96,6 +96,11 @@ pub fn Ledger.story_of(self, article: ArticleNumber) -> StoryNumber {
   @successor(@entries[article].filed_under)
 }
 
+// Returns the original of each article, which is the article itself unless it's a reprint.
+pub fn Ledger.originals(self) -> List<ArticleNumber> {
+  List.filled_by(@entries.size, at => @entries[at].reprint_of else at)
+}
+
 pub fn Ledger.start_story(edit self, take article: Article, run: RunNumber) -> StoryNumber {
   // The identifier has never been used, and no other story changes.
   claim result == (old @stories).size and @stories.size == result + 1

@@ -3,9 +3,12 @@ import unicode
 import ./letters { Letters }
 
 // Returns the normalized words of a text, in order.
-pub fn split(letters: Letters, text: Str) -> List<Text> {
+pub fn split(letters: Letters, text: Str) -> List<Text> { of_normal(letters.normalize(text)) }
+
+// The same, for a text that's normalized already.
+pub fn of_normal(text: Str) -> List<Text> {
   var words = List<Text>()
-  for word in unicode.split_where(letters.normalize(text), c => not is_in_word(c)) {
+  for word in unicode.split_where(text, c => not is_in_word(c)) {
     if not word.is_empty() { words.push(word) }
   }
 

@@ -1,0 +1,128 @@
+// Puts each new article in a story, in the ledger and in the topics alike.
+import ./keywords { Keywords }
+import ./ledger { Article, ArticleNumber, Ledger, RunNumber }
+import ./topics { Matcher, Topic }
+
+// An original may still be other news in the same form as some earlier articles.
+pub type Kind = reprint(copied: ArticleNumber) | original(same_form: List<ArticleNumber>)
+
+pub spec fn has_added(before: Ledger, after: Ledger, articles: [Article]) -> Bool {
+  after.continues(before)
+    and after.entries.size == before.entries.size + articles.size
+    and every at in 0..articles.size {
+      after.entries[before.entries.size + at].article == articles[at]
+    }
+}
+
+// Files the articles as one run. Each has its kind and its keywords at the same position.
+pub fn place_all(
+  edit ledger: Ledger,
+  edit topics: List<Topic>,
+  articles: [Article],
+  kinds: [Kind],
+  keywords: [Keywords],
+) {
+  claim has_added(old ledger, ledger, articles)
+
+  run = ledger.runs()
+  var matcher = Matcher.new(replace(edit topics, []), keywords)
+  for at, article in articles {
+    invariant has_added(old ledger, ledger, articles[..at])
+
+    match kinds[at] {
+      :reprint(copied) =>
+        place_reprint(edit ledger, edit matcher, article, keywords[at], copied, run)
+      :original(same_form) =>
+        place(edit ledger, edit matcher, article, keywords[at], same_form, run)
+    }
+  }
+
+  topics = matcher.into_topics()
+}
+
+// Files a reprint with the text that it copies. It isn't matched, so even a fuller copy, which has
+// keywords, merges nothing.
+fn place_reprint(
+  edit ledger: Ledger,
+  edit matcher: Matcher,
+  article: Article,
+  keywords: Keywords,
+  copied: ArticleNumber,
+  run: RunNumber,
+) {
+  // No story is started or merged, and none gains a source.
+  claim ledger.stories == (old ledger).stories
+  claim every number in 0..ledger.stories.size {
+    every source: Text {
+      ledger.has_source(number, source) == (old ledger).has_source(number, source)
+    }
+  }
+
+  // It can only change what its original's story is about, and only if it was weighed.
+  claim topics.keeps_keywords(old matcher, matcher, changed: (old ledger).story_of(copied))
+  claim if keywords.words.is_empty() { topics.keeps_keywords(old matcher, matcher, changed: none) }
+
+  story = ledger.add_reprint(article, run, copied)
+  if keywords.words.is_empty() {
+    matcher.touch(story, article.seen)
+  } else {
+    matcher.grow(story, keywords, article.seen)
+  }
+}
+
+// Files an article in the story that it matches best. Any other story that it matches is merged
+// with that one, if the two were already alike. A merge can't be undone, so the article itself
+// isn't counted as evidence: it may be a roundup of unrelated news.
+fn place(
+  edit ledger: Ledger,
+  edit matcher: Matcher,
+  article: Article,
+  keywords: Keywords,
+  same_form: [ArticleNumber],
+  run: RunNumber,
+) {
+  claim ledger.entries.size == (old ledger).entries.size + 1
+  claim ledger.continues(old ledger)
+  claim ledger.entries[(old ledger).entries.size].article == article
+
+  // Other news in an old article's form isn't filed under that article's faded story, and no merge
+  // brings anything into that story or takes anything out.
+  claim every earlier in same_form {
+    spec story = (old ledger).story_of(earlier)
+    if (old matcher).has_faded(story, article.seen) {
+      ledger.entries[(old ledger).entries.size].filed_under != story
+        and is_left_alone(story, old ledger, ledger)
+    }
+  }
+
+  // A form's own words would be enough to bring a story back, whatever the news.
+  in_form = Set.of(same_form.map(earlier => ledger.story_of(earlier)))
+  var matches = matcher.matches(keywords, article.seen)
+  matches.retain(story => not (in_form.has(story) and matcher.has_faded(story, article.seen)))
+  if matches.is_empty() {
+    _ = ledger.start_story(article, run)
+    return matcher.start(keywords, article.seen)
+  }
+
+  var story = matches[0]
+  converged = matches[1..].filter(other => matcher.have_converged(story, other))
+  ledger.join_story(article, run, story)
+  matcher.grow(story, keywords, article.seen)
+  for other in converged {
+    invariant matches.has(story) and ledger.continues(old ledger)
+    invariant every bystander in 0..(old ledger).stories.size {
+      if not matches.has(bystander) { is_left_alone(bystander, old ledger, ledger) }
+    }
+
+    survivor = ledger.merge(story, other, run)
+    matcher.merge(survivor, absorbed: if survivor == story { other } else { story })
+    story = survivor
+  }
+}
+
+// The same identifiers lead to the story as before.
+spec fn is_left_alone(story: Int, before: Ledger, after: Ledger) -> Bool {
+  every number in 0..before.stories.size {
+    (after.stories[number].leads_to == story) == (before.stories[number].leads_to == story)
+  }
+}
