@@ -19,11 +19,16 @@ pub type Archive {
   pub readonly letters: Letters,
   pub readonly ledger: Ledger = Ledger.new(),
   vocabulary: Vocabulary = Vocabulary.new(),
-  fingerprints: List<Fingerprint> = [],  // one for each article
-  topics: List<Topic> = [],              // one for each story
-  wordings: List<Wording> = [],          // one for each article, but an older archive has none
+  fingerprints: List<Fingerprint> = [],
+  topics: List<Topic> = [],
+  wordings: List<Wording> = [],
   lengths: Lengths = Lengths.new(),
 }
+  // Each article has a fingerprint, and a wording too, though an older archive has none of those.
+  claim @fingerprints.size == @ledger.entries.size
+  claim @wordings.size == @ledger.entries.size or @wordings.is_empty()
+  // Each story has a topic, which is empty if the story has been absorbed.
+  claim placing.are_in_step(@ledger, @topics)
 
 pub Archive is Bytes { is_saved = true }
 
@@ -175,6 +180,7 @@ fn article_of(incoming: Incoming, letters: Letters, now: Moment) -> Article {
 
 fn Archive.file_new(edit self, articles: [Article], texts: [Comparable]) {
   // Whatever the matching decides, each article is filed once, just as it came.
+  proved require texts.size == articles.size
   claim placing.has_added(old @ledger, @ledger, articles)
 
   first = @ledger.entries.size
@@ -191,6 +197,10 @@ fn remember(
   edit wordings: List<Wording>,
   texts: [Comparable],
 ) {
+  proved require wordings.size <= fingerprints.size
+  claim fingerprints.size == (old fingerprints).size + texts.size
+    and wordings.size == fingerprints.size
+
   wordings.grow_to(fingerprints.size, Wording {})
   for text in texts {
     body = words.of_normal(text.body)

@@ -83,6 +83,11 @@ pub fn Ledger.runs(self) -> Size {
   if @entries.last() is some(entry) { entry.run + 1 } else { 0 }
 }
 
+// The identifier has been given out, and its story hasn't been absorbed.
+pub spec fn Ledger.is_live(self, story: Int) -> Bool {
+  0 <= story < @stories.size and @stories[story].leads_to == story
+}
+
 pub fn Ledger.successor(self, story: StoryNumber) -> StoryNumber {
   require story < @stories.size
 
@@ -116,6 +121,7 @@ pub fn Ledger.start_story(edit self, take article: Article, run: RunNumber) -> S
 
 pub fn Ledger.join_story(edit self, take article: Article, run: RunNumber, story: StoryNumber) {
   require story < @stories.size
+  proved require @is_live(story)
   claim @stories == old @stories
   claim @entries
     == old @entries + [Entry { article: old article, run, filed_under: story, reprint_of: none }]
@@ -157,6 +163,7 @@ pub fn Ledger.merge(
 ) -> StoryNumber {
   require one < @stories.size, other < @stories.size, one != other
   require @stories[one].leads_to == one, @stories[other].leads_to == other
+  proved require @is_live(one) and @is_live(other) and one != other
   claim result == min(one, other)
   claim @entries == old @entries and @stories.size == (old @stories).size
 

@@ -14,6 +14,14 @@ pub spec fn has_added(before: Ledger, after: Ledger, articles: [Article]) -> Boo
     }
 }
 
+// There's one topic for each story, and one that has been absorbed has no keywords to be matched
+// by.
+pub spec fn are_in_step(ledger: Ledger, topics: [Topic]) -> Bool {
+  topics.size == ledger.stories.size and every story in 0..topics.size {
+    ledger.is_live(story) or topics[story].keywords.words.is_empty()
+  }
+}
+
 // Files the articles as one run. Each has its kind and its keywords at the same position.
 pub fn place_all(
   edit ledger: Ledger,
@@ -22,11 +30,14 @@ pub fn place_all(
   kinds: [Kind],
   keywords: [Keywords],
 ) {
+  proved require are_in_step(ledger, topics)
+  claim are_in_step(ledger, topics)
   claim has_added(old ledger, ledger, articles)
 
   run = ledger.runs()
   var matcher = Matcher.new(replace(edit topics, []), keywords)
   for at, article in articles {
+    invariant are_in_step(ledger, matcher.topics)
     invariant has_added(old ledger, ledger, articles[..at])
 
     match kinds[at] {
@@ -50,6 +61,9 @@ fn place_reprint(
   copied: ArticleNumber,
   run: RunNumber,
 ) {
+  proved require are_in_step(ledger, matcher.topics)
+  claim are_in_step(ledger, matcher.topics)
+
   // No story is started or merged, and none gains a source.
   claim ledger.stories == (old ledger).stories
   claim every number in 0..ledger.stories.size {
@@ -81,6 +95,8 @@ fn place(
   same_form: [ArticleNumber],
   run: RunNumber,
 ) {
+  proved require are_in_step(ledger, matcher.topics)
+  claim are_in_step(ledger, matcher.topics)
   claim ledger.entries.size == (old ledger).entries.size + 1
   claim ledger.continues(old ledger)
   claim ledger.entries[(old ledger).entries.size].article == article
@@ -106,9 +122,13 @@ fn place(
 
   var story = matches[0]
   converged = matches[1..].filter(other => matcher.have_converged(story, other))
+  prove converged.all_distinct(other => other)
   ledger.join_story(article, run, story)
   matcher.grow(story, keywords, article.seen)
-  for other in converged {
+  for at, other in converged {
+    invariant are_in_step(ledger, matcher.topics)
+    invariant ledger.is_live(story)
+    invariant every later in converged[at..] { ledger.is_live(later) and later != story }
     invariant matches.has(story) and ledger.continues(old ledger)
     invariant every bystander in 0..(old ledger).stories.size {
       if not matches.has(bystander) { is_left_alone(bystander, old ledger, ledger) }

@@ -143,6 +143,12 @@ pub fn Matcher.have_converged(self, one: StoryNumber, other: StoryNumber) -> Boo
 }
 
 pub fn Matcher.merge(edit self, survivor: StoryNumber, absorbed: StoryNumber) {
+  claim @topics.size == (old @topics).size
+  claim if survivor != absorbed { @topics[absorbed].keywords.words.is_empty() }
+  claim every story in 0..@topics.size {
+    story == survivor or story == absorbed or identical(@topics[story], (old @topics)[story])
+  }
+
   topic = @topics[absorbed]
   @set_keywords(absorbed, Keywords.empty())
   @grow(survivor, topic.keywords, topic.last_seen)
