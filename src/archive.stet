@@ -62,10 +62,21 @@ pub fn Archive.file(edit self, batch: [Incoming], now: Moment) -> Receipt {
   // Earlier articles and identifiers are kept, and so is the table that they were compared by.
   claim @ledger.continues(old @ledger) and identical(@letters, old @letters)
 
+  // Just the articles that are spotted as copies are filed as reprints, each in its original's
+  // story.
+  claim placing.are_filed_as(@ledger, @spotted((old @ledger).entries.size))
+
   sent = batch.map(incoming => article_of(incoming, @letters, now))
   order = filing_order(bylines_in(@ledger), sent.map(article => byline_of(article)))
   @file_new(order.map(at => sent[at]), order.map(at => comparable(batch[at], @letters)))
   receipt_for(sent, order.size, @ledger)
+}
+
+// Returns what the search for copies makes of each article from `first` on.
+fn Archive.spotted(self, first: ArticleNumber) -> List<Kind> {
+  claim result.size == @ledger.entries.size - first
+
+  find_reprints(bylines_in(@ledger), @fingerprints, @wordings, first)
 }
 
 spec fn is_as_sent(article: Article, incoming: Incoming) -> Bool {
@@ -182,14 +193,17 @@ fn Archive.file_new(edit self, articles: [Article], texts: [Comparable]) {
   // Whatever the matching decides, each article is filed once, just as it came.
   proved require texts.size == articles.size
   claim placing.has_added(old @ledger, @ledger, articles)
+  claim placing.are_filed_as(@ledger, @spotted((old @ledger).entries.size))
 
   first = @ledger.entries.size
   remember(edit @fingerprints, edit @wordings, texts)
   bylines = bylines_in(@ledger) + articles.map(article => byline_of(article))
+  spec spotted_by = bylines
   kinds = find_reprints(bylines, @fingerprints, @wordings, first)
   is_weighed = choose_weighed(edit @lengths, @ledger.originals(), @wordings, kinds)
   keywords = weigh(edit @vocabulary, @letters, texts, is_weighed)
   placing.place_all(edit @ledger, edit @topics, articles, kinds, keywords)
+  prove spotted_by == bylines_in(@ledger)
 }
 
 fn remember(

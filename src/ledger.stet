@@ -139,6 +139,7 @@ pub fn Ledger.add_reprint(
   require copied < @entries.size
   claim @stories == old @stories and @entries.size == (old @entries).size + 1
   claim @entries[@entries.size - 1].article == old article
+  claim @entries[@entries.size - 1].reprint_of == (@entries[copied].reprint_of else copied)
   claim result == @story_of(copied) and result == @story_of(@entries.size - 1)
 
   // No story gains or loses a source.

@@ -22,6 +22,24 @@ pub spec fn are_in_step(ledger: Ledger, topics: [Topic]) -> Bool {
   }
 }
 
+// The ledger's latest articles were filed as these kinds.
+pub spec fn are_filed_as(ledger: Ledger, kinds: [Kind]) -> Bool {
+  every at, kind in kinds {
+    is_filed_as(ledger, ledger.entries.size - kinds.size + at, kind)
+  }
+}
+
+// A copy is a reprint of the first text in its chain, and in the same story. Nothing else is one.
+spec fn is_filed_as(ledger: Ledger, article: Int, kind: Kind) -> Bool {
+  spec entries = ledger.entries
+  0 <= article < entries.size and match kind {
+    :reprint(copied) => copied < article
+      and entries[article].reprint_of == (entries[copied].reprint_of else copied)
+      and entries[article].filed_under == entries[copied].filed_under
+    :original(_) => entries[article].reprint_of is none
+  }
+}
+
 // Files the articles as one run. Each has its kind and its keywords at the same position.
 pub fn place_all(
   edit ledger: Ledger,
@@ -30,15 +48,19 @@ pub fn place_all(
   kinds: [Kind],
   keywords: [Keywords],
 ) {
-  proved require are_in_step(ledger, topics)
+  proved require are_in_step(ledger, topics), kinds.size == articles.size
   claim are_in_step(ledger, topics)
   claim has_added(old ledger, ledger, articles)
+  claim are_filed_as(ledger, kinds)
 
   run = ledger.runs()
   var matcher = Matcher.new(replace(edit topics, []), keywords)
   for at, article in articles {
     invariant are_in_step(ledger, matcher.topics)
     invariant has_added(old ledger, ledger, articles[..at])
+    invariant every done in 0..at {
+      is_filed_as(ledger, (old ledger).entries.size + done, kinds[done])
+    }
 
     match kinds[at] {
       :reprint(copied) =>
@@ -63,6 +85,8 @@ fn place_reprint(
 ) {
   proved require are_in_step(ledger, matcher.topics)
   claim are_in_step(ledger, matcher.topics)
+  claim has_added(old ledger, ledger, [article])
+  claim is_filed_as(ledger, (old ledger).entries.size, :reprint(copied))
 
   // No story is started or merged, and none gains a source.
   claim ledger.stories == (old ledger).stories
@@ -97,9 +121,8 @@ fn place(
 ) {
   proved require are_in_step(ledger, matcher.topics)
   claim are_in_step(ledger, matcher.topics)
-  claim ledger.entries.size == (old ledger).entries.size + 1
-  claim ledger.continues(old ledger)
-  claim ledger.entries[(old ledger).entries.size].article == article
+  claim has_added(old ledger, ledger, [article])
+  claim ledger.entries[(old ledger).entries.size].reprint_of is none
 
   // Other news in an old article's form isn't filed under that article's faded story, and no merge
   // brings anything into that story or takes anything out.
