@@ -66,6 +66,9 @@ pub fn Archive.file(edit self, batch: [Incoming], now: Moment) -> Receipt {
   // story.
   claim placing.are_filed_as(@ledger, @spotted((old @ledger).entries.size))
 
+  // The batch is the next run, and each story that it merges has one of its articles.
+  claim placing.is_one_run(old @ledger, @ledger, (old @ledger).runs())
+
   sent = batch.map(incoming => article_of(incoming, @letters, now))
   order = filing_order(bylines_in(@ledger), sent.map(article => byline_of(article)))
   @file_new(order.map(at => sent[at]), order.map(at => comparable(batch[at], @letters)))
@@ -193,6 +196,7 @@ fn Archive.file_new(edit self, articles: [Article], texts: [Comparable]) {
   // Whatever the matching decides, each article is filed once, just as it came.
   proved require texts.size == articles.size
   claim placing.has_added(old @ledger, @ledger, articles)
+  claim placing.is_one_run(old @ledger, @ledger, (old @ledger).runs())
   claim placing.are_filed_as(@ledger, @spotted((old @ledger).entries.size))
 
   first = @ledger.entries.size

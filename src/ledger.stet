@@ -51,6 +51,8 @@ pub type Ledger { pub readonly entries: List<Entry> = [], pub readonly stories: 
         and @entries[original].filed_under == @entries[at].filed_under
     }
   }
+  // Articles are in the order of their runs.
+  claim every at in 1..@entries.size { @entries[at - 1].run <= @entries[at].run }
   // A filed article is never changed or removed.
   claim every method {
     @entries.size >= (old @entries).size
@@ -80,7 +82,21 @@ pub fn Ledger.new() -> Ledger { Ledger {} }
 
 // A run that files nothing isn't counted.
 pub fn Ledger.runs(self) -> Size {
+  claim every entry in @entries { entry.run < result }
+
+  proof runs_are_in_order(self)
   if @entries.last() is some(entry) { entry.run + 1 } else { 0 }
+}
+
+// Nothing has been filed in a later run.
+pub spec fn Ledger.is_current(self, run: Int) -> Bool {
+  every entry in @entries { entry.run <= run }
+}
+
+pub proof fn runs_are_in_order(ledger: Ledger) {
+  claim every later in 0..ledger.entries.size {
+    every at in 0..later { ledger.entries[at].run <= ledger.entries[later].run }
+  }
 }
 
 // The identifier has been given out, and its story hasn't been absorbed.
@@ -107,6 +123,8 @@ pub fn Ledger.originals(self) -> List<ArticleNumber> {
 }
 
 pub fn Ledger.start_story(edit self, take article: Article, run: RunNumber) -> StoryNumber {
+  proved require @is_current(run)
+
   // The identifier has never been used, and no other story changes.
   claim result == (old @stories).size and @stories.size == result + 1
   claim @stories[..result] == old @stories and @stories[result].leads_to == result
@@ -121,7 +139,7 @@ pub fn Ledger.start_story(edit self, take article: Article, run: RunNumber) -> S
 
 pub fn Ledger.join_story(edit self, take article: Article, run: RunNumber, story: StoryNumber) {
   require story < @stories.size
-  proved require @is_live(story)
+  proved require @is_live(story), @is_current(run)
   claim @stories == old @stories
   claim @entries
     == old @entries + [Entry { article: old article, run, filed_under: story, reprint_of: none }]
@@ -137,8 +155,10 @@ pub fn Ledger.add_reprint(
   copied: ArticleNumber,
 ) -> StoryNumber {
   require copied < @entries.size
+  proved require @is_current(run)
   claim @stories == old @stories and @entries.size == (old @entries).size + 1
   claim @entries[@entries.size - 1].article == old article
+    and @entries[@entries.size - 1].run == run
   claim @entries[@entries.size - 1].reprint_of == (@entries[copied].reprint_of else copied)
   claim result == @story_of(copied) and result == @story_of(@entries.size - 1)
 
@@ -172,6 +192,12 @@ pub fn Ledger.merge(
   claim every number in 0..@stories.size {
     spec before = (old @stories)[number].leads_to
     @stories[number].leads_to == if before == one or before == other { result } else { before }
+  }
+
+  // The absorbed story notes when that happened.
+  claim every number in 0..@stories.size {
+    @stories[number].merged_in
+      == if number == max(one, other) { run } else { (old @stories)[number].merged_in }
   }
 
   survivor = min(one, other)

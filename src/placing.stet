@@ -14,6 +14,24 @@ pub spec fn has_added(before: Ledger, after: Ledger, articles: [Article]) -> Boo
     }
 }
 
+// What has changed is marked with this run, so that a report can find it. Each story that has been
+// absorbed leads to one with an article of the run.
+pub spec fn is_one_run(before: Ledger, after: Ledger, run: Int) -> Bool {
+  (every at in before.entries.size..after.entries.size { after.entries[at].run == run })
+    and every number, story in after.stories {
+      if number < before.stories.size and before.is_live(number) == after.is_live(number) {
+        story.merged_in == before.stories[number].merged_in
+      } else {
+        after.is_live(number)
+          or (story.merged_in is some(merged_in)
+            and merged_in == run
+            and any at in before.entries.size..after.entries.size {
+              after.stories[after.entries[at].filed_under].leads_to == story.leads_to
+            })
+      }
+    }
+}
+
 // There's one topic for each story, and one that has been absorbed has no keywords to be matched
 // by.
 pub spec fn are_in_step(ledger: Ledger, topics: [Topic]) -> Bool {
@@ -52,12 +70,14 @@ pub fn place_all(
   claim are_in_step(ledger, topics)
   claim has_added(old ledger, ledger, articles)
   claim are_filed_as(ledger, kinds)
+  claim is_one_run(old ledger, ledger, (old ledger).runs())
 
   run = ledger.runs()
   var matcher = Matcher.new(replace(edit topics, []), keywords)
   for at, article in articles {
     invariant are_in_step(ledger, matcher.topics)
     invariant has_added(old ledger, ledger, articles[..at])
+    invariant is_one_run(old ledger, ledger, run) and ledger.is_current(run)
     invariant every done in 0..at {
       is_filed_as(ledger, (old ledger).entries.size + done, kinds[done])
     }
@@ -83,9 +103,9 @@ fn place_reprint(
   copied: ArticleNumber,
   run: RunNumber,
 ) {
-  proved require are_in_step(ledger, matcher.topics)
+  proved require are_in_step(ledger, matcher.topics), ledger.is_current(run)
   claim are_in_step(ledger, matcher.topics)
-  claim has_added(old ledger, ledger, [article])
+  claim has_added(old ledger, ledger, [article]) and is_one_run(old ledger, ledger, run)
   claim is_filed_as(ledger, (old ledger).entries.size, :reprint(copied))
 
   // No story is started or merged, and none gains a source.
@@ -119,9 +139,9 @@ fn place(
   same_form: [ArticleNumber],
   run: RunNumber,
 ) {
-  proved require are_in_step(ledger, matcher.topics)
+  proved require are_in_step(ledger, matcher.topics), ledger.is_current(run)
   claim are_in_step(ledger, matcher.topics)
-  claim has_added(old ledger, ledger, [article])
+  claim has_added(old ledger, ledger, [article]) and is_one_run(old ledger, ledger, run)
   claim ledger.entries[(old ledger).entries.size].reprint_of is none
 
   // Other news in an old article's form isn't filed under that article's faded story, and no merge
@@ -150,7 +170,8 @@ fn place(
   matcher.grow(story, keywords, article.seen)
   for at, other in converged {
     invariant are_in_step(ledger, matcher.topics)
-    invariant ledger.is_live(story)
+    invariant ledger.is_live(story) and ledger.story_of((old ledger).entries.size) == story
+    invariant is_one_run(old ledger, ledger, run)
     invariant every later in converged[at..] { ledger.is_live(later) and later != story }
     invariant matches.has(story) and ledger.continues(old ledger)
     invariant every bystander in 0..(old ledger).stories.size {
