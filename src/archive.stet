@@ -163,6 +163,12 @@ fn source_of(outlet: Str, letters: Letters) -> Text {
 }
 
 pub fn Archive.find(self, outlet: Str, id: Str) -> ArticleNumber? {
+  spec key = (source_of(outlet, @letters), id)
+  claim (result is none) == every entry in @ledger.entries { key_of(entry.article) != key }
+  claim if result is some(at) {
+    at < @ledger.entries.size and key_of(@ledger.entries[at].article) == key
+  }
+
   source = source_of(outlet, @letters)
   @ledger.entries.find_where(entry => entry.article.id == id and entry.article.source == source)
 }

@@ -210,9 +210,14 @@ pub fn Ledger.merge(
   survivor
 }
 
+pub spec fn Ledger.articles_of(self, story: Int) -> [Int] {
+  range_list(0, @entries.size).filter(at => @stories[@entries[at].filed_under].leads_to == story)
+}
+
 // Returns the articles of each story, in the order that they were filed. A merged story has none.
 pub fn Ledger.members(self) -> List<List<ArticleNumber>> {
   claim result.size == @stories.size
+  claim every story in 0..result.size { result[story] == @articles_of(story) }
 
   // Every article is listed under its own story, and under no other.
   claim every story in 0..result.size {
@@ -227,7 +232,16 @@ pub fn Ledger.members(self) -> List<List<ArticleNumber>> {
   }
 
   var members = List.filled(@stories.size, List<ArticleNumber>())
-  for article in 0..@entries.size { members[@story_of(article)].push(article) }
+  for article in 0..@entries.size {
+    invariant members.size == @stories.size
+    invariant every story in 0..members.size {
+      members[story]
+        == range_list(0, article).filter(at => @stories[@entries[at].filed_under].leads_to == story)
+    }
+
+    members[@story_of(article)].push(article)
+  }
+
   members
 }
 

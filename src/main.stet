@@ -92,6 +92,14 @@ fn report_since(path: Path, since: Run?) -> Changes {
 }
 
 fn find_story(archive: Archive, identifier: Str) -> Summary {
+  // Any identifier that was ever given out is found, and gives its successor.
+  claim succeeds
+    == (report.parse_identifier(identifier) is some(number)
+      and number < archive.ledger.stories.size)
+  claim if succeeds and report.parse_identifier(identifier) is some(number) {
+    report.is_whole_story(result, archive.ledger, archive.ledger.stories[number].leads_to)
+  }
+
   number = report.parse_identifier(identifier)
     else fail Refused { message: "a story's identifier looks like S12" }
   Overview.of(archive.ledger).story(number)
@@ -99,6 +107,12 @@ fn find_story(archive: Archive, identifier: Str) -> Summary {
 }
 
 fn find_article(archive: Archive, outlet: Str, id: Str) -> Summary {
+  // An article that's found gives the story that it's in now.
+  claim succeeds == (archive.find(outlet, id) is not none)
+  claim if succeeds and archive.find(outlet, id) is some(article) {
+    report.is_whole_story(result, archive.ledger, archive.ledger.story_of(article))
+  }
+
   article = archive.find(outlet, id)
     else fail Refused { message: "there's no article {id} from {outlet}" }
   Overview.of(archive.ledger).story(archive.ledger.story_of(article))

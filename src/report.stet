@@ -36,6 +36,10 @@ pub Changes is Json
 
 pub fn identifier(story: StoryNumber) -> Text { "S{story + 1}" }
 
+pub proof fn identifier_reads_back(story: StoryNumber) {
+  claim parse_identifier(identifier(story)) == story
+}
+
 pub fn parse_identifier(text: Str) -> StoryNumber? {
   number = try (try text.upper_ascii().strip_prefix("S")).parse_digits(10)
   StoryNumber.of(number - 1)
@@ -50,10 +54,87 @@ pub type Overview {
   // Stories fade by the news and not by the clock, so an old archive reads as it did.
   newest: Moment,
 }
+  claim @members.size == @ledger.stories.size
+    and every story, members in @members { members == @ledger.articles_of(story) }
+  claim @sources.size == @ledger.stories.size
+    and every story, sources in @sources { are_sources(sources, @ledger, story) }
+  claim @absorbed.size == @ledger.stories.size
+    and every story, absorbed in @absorbed { absorbed == absorbed_by(@ledger, story) }
+
+spec fn absorbed_by(ledger: Ledger, story: Int) -> [Int] {
+  range_list(0, ledger.stories.size)
+    .filter(other => other != story and ledger.stories[other].leads_to == story)
+}
+
+spec fn is_identifier(text: Text, story: Int) -> Bool { text == "S{story + 1}" }
+
+spec fn is_first_headline(headline: Text, ledger: Ledger, story: Int) -> Bool {
+  ledger.stories.get(story) is some(it)
+    and headline == ledger.entries[it.first_article].article.headline
+}
+
+spec fn counts_sources(count: Int, ledger: Ledger, story: Int) -> Bool {
+  any sources: Set<Text> {
+    sources.size == count and are_sources(sources, ledger, story)
+  }
+}
+
+spec fn are_sources(sources: Set<Text>, ledger: Ledger, story: Int) -> Bool {
+  every source: Text { sources.has(source) == ledger.has_source(story, source) }
+}
+
+// The item has the article's own headline, and says whose reprint it is.
+spec fn is_item_for(item: Item, ledger: Ledger, number: Int) -> Bool {
+  entry = ledger.entries.get(number) else return false
+  item.id == entry.article.id
+    and item.outlet == entry.article.outlet
+    and item.published == entry.article.published
+    and item.headline == entry.article.headline
+    and match entry.reprint_of {
+      none => item.reprint_of is none
+      some(original) => item.reprint_of is some(origin)
+        and origin.outlet == ledger.entries[original].article.outlet
+        and origin.id == ledger.entries[original].article.id
+    }
+}
+
+// The summary has the story's identifier, first headline and counts, and lists just these absorbed
+// stories and articles.
+spec fn is_summary(
+  summary: Summary,
+  ledger: Ledger,
+  story: Int,
+  absorbed: [Int],
+  articles: [Int],
+) -> Bool {
+  ledger.is_live(story)
+    and is_identifier(summary.story, story)
+    and is_first_headline(summary.first_headline, ledger, story)
+    and summary.articles == ledger.articles_of(story).size
+    and counts_sources(summary.sources, ledger, story)
+    and summary.absorbed.size == absorbed.size
+    and (every at, shown in summary.absorbed {
+      is_identifier(shown.story, absorbed[at])
+        and is_first_headline(shown.first_headline, ledger, absorbed[at])
+    })
+    and summary.items.size == articles.size
+    and every at, item in summary.items { is_item_for(item, ledger, articles[at]) }
+}
+
+pub spec fn is_whole_story(summary: Summary, ledger: Ledger, story: Int) -> Bool {
+  is_summary(summary, ledger, story, absorbed_by(ledger, story), ledger.articles_of(story))
+}
 
 pub fn Overview.of(ledger: Ledger) -> Overview {
+  claim identical(result.ledger, ledger)
+
   var absorbed = List.filled(ledger.stories.size, List<StoryNumber>())
   for number, story in ledger.stories {
+    invariant absorbed.size == ledger.stories.size and every survivor, so_far in absorbed {
+      so_far == range_list(0, number)
+        .filter(other => other != survivor and ledger.stories[other].leads_to == survivor)
+    }
+
     if story.leads_to != number { absorbed[story.leads_to].push(number) }
   }
 
@@ -63,6 +144,11 @@ pub fn Overview.of(ledger: Ledger) -> Overview {
 
 // Returns the whole of the story that an identifier leads to, or none if it was never given out.
 pub fn Overview.story(self, number: StoryNumber) -> Summary? {
+  claim (result is none) == (number >= @ledger.stories.size)
+  claim if result is some(summary) {
+    is_whole_story(summary, @ledger, @ledger.stories[number].leads_to)
+  }
+
   if number >= @ledger.stories.size { return none }
   story = @ledger.successor(number)
   @summary(story, @absorbed[story], @members[story])
@@ -134,6 +220,9 @@ fn Overview.summary(
   absorbed: [StoryNumber],
   articles: [ArticleNumber],
 ) -> Summary {
+  proved require @ledger.is_live(story)
+  claim is_summary(result, @ledger, story, absorbed, articles)
+
   Summary {
     story: identifier(story),
     first_headline: @first_headline(story),
