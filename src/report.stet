@@ -1,6 +1,8 @@
 // What editors are told about stories. It's written as JSON, or as text by src/layout.stet.
+part report_rules
+
 import json { Json }
-import ./ledger { ArticleNumber, Ledger, RunNumber, StoryNumber }
+import ./ledger { ArticleNumber, Ledger, RunNumber, StoryNumber, runs_are_in_order }
 import ./topics
 
 // Where an article came from.
@@ -31,6 +33,8 @@ pub data Changes {
   merged: List<Summary> = [],
 }
 
+type Section = new | growing | merged
+
 pub Summary is Json
 pub Changes is Json
 
@@ -60,70 +64,6 @@ pub type Overview {
     and every story, sources in @sources { are_sources(sources, @ledger, story) }
   claim @absorbed.size == @ledger.stories.size
     and every story, absorbed in @absorbed { absorbed == absorbed_by(@ledger, story) }
-
-spec fn absorbed_by(ledger: Ledger, story: Int) -> [Int] {
-  range_list(0, ledger.stories.size)
-    .filter(other => other != story and ledger.stories[other].leads_to == story)
-}
-
-spec fn is_identifier(text: Text, story: Int) -> Bool { text == "S{story + 1}" }
-
-spec fn is_first_headline(headline: Text, ledger: Ledger, story: Int) -> Bool {
-  ledger.stories.get(story) is some(it)
-    and headline == ledger.entries[it.first_article].article.headline
-}
-
-spec fn counts_sources(count: Int, ledger: Ledger, story: Int) -> Bool {
-  any sources: Set<Text> {
-    sources.size == count and are_sources(sources, ledger, story)
-  }
-}
-
-spec fn are_sources(sources: Set<Text>, ledger: Ledger, story: Int) -> Bool {
-  every source: Text { sources.has(source) == ledger.has_source(story, source) }
-}
-
-// The item has the article's own headline, and says whose reprint it is.
-spec fn is_item_for(item: Item, ledger: Ledger, number: Int) -> Bool {
-  entry = ledger.entries.get(number) else return false
-  item.id == entry.article.id
-    and item.outlet == entry.article.outlet
-    and item.published == entry.article.published
-    and item.headline == entry.article.headline
-    and match entry.reprint_of {
-      none => item.reprint_of is none
-      some(original) => item.reprint_of is some(origin)
-        and origin.outlet == ledger.entries[original].article.outlet
-        and origin.id == ledger.entries[original].article.id
-    }
-}
-
-// The summary has the story's identifier, first headline and counts, and lists just these absorbed
-// stories and articles.
-spec fn is_summary(
-  summary: Summary,
-  ledger: Ledger,
-  story: Int,
-  absorbed: [Int],
-  articles: [Int],
-) -> Bool {
-  ledger.is_live(story)
-    and is_identifier(summary.story, story)
-    and is_first_headline(summary.first_headline, ledger, story)
-    and summary.articles == ledger.articles_of(story).size
-    and counts_sources(summary.sources, ledger, story)
-    and summary.absorbed.size == absorbed.size
-    and (every at, shown in summary.absorbed {
-      is_identifier(shown.story, absorbed[at])
-        and is_first_headline(shown.first_headline, ledger, absorbed[at])
-    })
-    and summary.items.size == articles.size
-    and every at, item in summary.items { is_item_for(item, ledger, articles[at]) }
-}
-
-pub spec fn is_whole_story(summary: Summary, ledger: Ledger, story: Int) -> Bool {
-  is_summary(summary, ledger, story, absorbed_by(ledger, story), ledger.articles_of(story))
-}
 
 pub fn Overview.of(ledger: Ledger) -> Overview {
   claim identical(result.ledger, ledger)
@@ -169,31 +109,82 @@ pub fn Overview.stories(self, with_faded: Bool) -> List<Summary> {
 
 // Returns what has happened in run `since` and those after it.
 pub fn Overview.changes(self, since: RunNumber) -> Changes {
-  var changes = Changes { latest_run: @ledger.runs() }
-  for story, members in @members {
-    first_recent = members.partition_point(article => @ledger.entries[article].run < since)
-    if first_recent == members.size { continue }
+  // Each section has just the stories that belong there, with their counts and recent headlines.
+  claim has_sections(result, @ledger, since, @ledger.stories.size)
 
-    // A story that began and was merged within these runs is one that the editors never saw.
-    absorbed = @absorbed[story].filter(other => @was_live(other, since))
-    summary = Summary {
-      ..@summary(story, absorbed, members[first_recent..]),
-      returned: @has_returned(members[..first_recent], members[first_recent..]),
-    }
-
-    if first_recent == 0 {
-      changes.new.push(summary)
-    } else if absorbed.is_empty() {
-      changes.growing.push(summary)
-    } else {
-      changes.merged.push(summary)
-    }
+  // A story with a recent article is in exactly one section, and no other story is in any.
+  claim every story in 0..@ledger.stories.size {
+    times_reported(result, story) == if has_changed(@ledger, story, since) { 1 } else { 0 }
   }
 
+  var changes = Changes { latest_run: @ledger.runs() }
+  for story in 0..@members.size {
+    invariant has_sections(changes, @ledger, since, story)
+
+    spec before = changes
+    news = @news(story, since)
+    match take news {
+      none => {}
+      some((:new, summary)) => changes.new.push(summary)
+      some((:growing, summary)) => changes.growing.push(summary)
+      some((:merged, summary)) => changes.merged.push(summary)
+    }
+
+    proof section_grows(before.new, changes.new, :new, @ledger, since, story)
+    proof section_grows(before.growing, changes.growing, :growing, @ledger, since, story)
+    proof section_grows(before.merged, changes.merged, :merged, @ledger, since, story)
+  }
+
+  spec unranked = changes
   rank(edit changes.new)
   rank(edit changes.growing)
   rank(edit changes.merged)
+  proof order_is_free(unranked.new, changes.new, :new, @ledger, since)
+  proof order_is_free(unranked.growing, changes.growing, :growing, @ledger, since)
+  proof order_is_free(unranked.merged, changes.merged, :merged, @ledger, since)
+  prove every story in 0..@ledger.stories.size {
+    has_changed(@ledger, story, since) == (section_of(@ledger, story, since) is not none)
+  } by {
+    changed_has_section(@ledger, story, since)
+  }
+
   changes
+}
+
+// Returns none if the story hasn't changed.
+fn Overview.news(self, story: StoryNumber, since: RunNumber) -> (Section, Summary)? {
+  claim match result {
+    none => section_of(@ledger, story, since) is none
+    some((section, summary)) =>
+      section_of(@ledger, story, since) == section and is_news(summary, @ledger, story, since)
+  }
+
+  members = @members[story]
+  first_recent = members.partition_point(article => @ledger.entries[article].run < since)
+  prove members[first_recent..] == recent_articles(@ledger, story, since) by {
+    recent_come_last(@ledger, story, since, first_recent)
+  }
+
+  if first_recent == members.size { return none }
+
+  // A story that began and was merged within these runs is one that the editors never saw.
+  prove @ledger.story_of(members[0]) == story
+  absorbed = @absorbed[story].filter(other => @was_live(other, since))
+  prove absorbed == recently_absorbed(@ledger, story, since)
+  summary = Summary {
+    ..@summary(story, absorbed, members[first_recent..]),
+    returned: @has_returned(members[..first_recent], members[first_recent..]),
+  }
+
+  section: Section = if first_recent == 0 {
+    :new
+  } else if absorbed.is_empty() {
+    :growing
+  } else {
+    :merged
+  }
+
+  (section, summary)
 }
 
 // Returns true if the story had begun, and hadn't been merged, when that run started.
@@ -212,7 +203,11 @@ fn Overview.times(self, articles: [ArticleNumber]) -> List<Moment> {
   articles.map(article => @ledger.entries[article].article.seen)
 }
 
-fn rank(edit summaries: List<Summary>) { summaries.sort_by_int(summary => -summary.sources) }
+fn rank(edit summaries: List<Summary>) {
+  claim is_permutation(summaries, old summaries)
+
+  summaries.sort_by_int(summary => -summary.sources)
+}
 
 fn Overview.summary(
   self,

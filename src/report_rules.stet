@@ -1,0 +1,227 @@
+// What a report has to say about a ledger, for the claims in src/report.stet. None of it is built.
+part of report
+
+spec fn absorbed_by(ledger: Ledger, story: Int) -> [Int] {
+  range_list(0, ledger.stories.size)
+    .filter(other => other != story and ledger.stories[other].leads_to == story)
+}
+
+spec fn is_identifier(text: Text, story: Int) -> Bool { text == "S{story + 1}" }
+
+spec fn is_first_headline(headline: Text, ledger: Ledger, story: Int) -> Bool {
+  ledger.stories.get(story) is some(it)
+    and headline == ledger.entries[it.first_article].article.headline
+}
+
+spec fn counts_sources(count: Int, ledger: Ledger, story: Int) -> Bool {
+  any sources: Set<Text> {
+    sources.size == count and are_sources(sources, ledger, story)
+  }
+}
+
+spec fn are_sources(sources: Set<Text>, ledger: Ledger, story: Int) -> Bool {
+  every source: Text { sources.has(source) == ledger.has_source(story, source) }
+}
+
+// The item has the article's own headline, and says whose reprint it is.
+spec fn is_item_for(item: Item, ledger: Ledger, number: Int) -> Bool {
+  entry = ledger.entries.get(number) else return false
+  item.id == entry.article.id
+    and item.outlet == entry.article.outlet
+    and item.published == entry.article.published
+    and item.headline == entry.article.headline
+    and match entry.reprint_of {
+      none => item.reprint_of is none
+      some(original) => item.reprint_of is some(origin)
+        and origin.outlet == ledger.entries[original].article.outlet
+        and origin.id == ledger.entries[original].article.id
+    }
+}
+
+// The summary has the story's identifier, first headline and counts, and lists just these absorbed
+// stories and articles.
+spec fn is_summary(
+  summary: Summary,
+  ledger: Ledger,
+  story: Int,
+  absorbed: [Int],
+  articles: [Int],
+) -> Bool {
+  ledger.is_live(story)
+    and is_identifier(summary.story, story)
+    and is_first_headline(summary.first_headline, ledger, story)
+    and summary.articles == ledger.articles_of(story).size
+    and counts_sources(summary.sources, ledger, story)
+    and summary.absorbed.size == absorbed.size
+    and (every at, shown in summary.absorbed {
+      is_identifier(shown.story, absorbed[at])
+        and is_first_headline(shown.first_headline, ledger, absorbed[at])
+    })
+    and summary.items.size == articles.size
+    and every at, item in summary.items { is_item_for(item, ledger, articles[at]) }
+}
+
+pub spec fn is_whole_story(summary: Summary, ledger: Ledger, story: Int) -> Bool {
+  is_summary(summary, ledger, story, absorbed_by(ledger, story), ledger.articles_of(story))
+}
+
+spec fn recent_articles(ledger: Ledger, story: Int, since: Int) -> [Int] {
+  ledger.articles_of(story).filter(at => ledger.entries[at].run >= since)
+}
+
+// The stories that were still apart from this one when that run started, and are now part of it.
+spec fn recently_absorbed(ledger: Ledger, story: Int, since: Int) -> [Int] {
+  absorbed_by(ledger, story).filter(other => was_apart(ledger, other, since))
+}
+
+spec fn was_apart(ledger: Ledger, number: Int, since: Int) -> Bool {
+  story = ledger.stories.get(number) else return false
+  ledger.entries[story.first_article].run < since
+    and not (story.merged_in is some(run) and run < since)
+}
+
+spec fn section_of(ledger: Ledger, story: Int, since: Int) -> Section? {
+  recent = recent_articles(ledger, story, since)
+  if recent.size == 0 { return none }
+  if recent.size == ledger.articles_of(story).size { return :new }
+  if recently_absorbed(ledger, story, since).size == 0 { :growing } else { :merged }
+}
+
+spec fn is_news(summary: Summary, ledger: Ledger, story: Int, since: Int) -> Bool {
+  opaque
+
+  is_summary(
+    summary,
+    ledger,
+    story,
+    recently_absorbed(ledger, story, since),
+    recent_articles(ledger, story, since),
+  )
+}
+
+spec fn times_listed(summaries: [Summary], story: Int) -> Int {
+  summaries.count(summary => is_identifier(summary.story, story))
+}
+
+// Of the first `stories` stories, it has each that belongs in the section, once, and nothing else.
+spec fn is_section(
+  summaries: [Summary],
+  section: Section,
+  ledger: Ledger,
+  since: Int,
+  stories: Int,
+) -> Bool {
+  (every summary in summaries {
+    any story in 0..stories { is_news(summary, ledger, story, since) }
+  })
+    and every story in 0..ledger.stories.size {
+      times_listed(summaries, story)
+        == if story < stories and section_of(ledger, story, since) == section { 1 } else { 0 }
+    }
+}
+
+spec fn has_sections(changes: Changes, ledger: Ledger, since: Int, stories: Int) -> Bool {
+  is_section(changes.new, :new, ledger, since, stories)
+    and is_section(changes.growing, :growing, ledger, since, stories)
+    and is_section(changes.merged, :merged, ledger, since, stories)
+}
+
+spec fn has_changed(ledger: Ledger, story: Int, since: Int) -> Bool {
+  any entry in ledger.entries {
+    entry.run >= since and ledger.stories[entry.filed_under].leads_to == story
+  }
+}
+
+spec fn times_reported(changes: Changes, story: Int) -> Int {
+  times_listed(changes.new, story)
+    + times_listed(changes.growing, story)
+    + times_listed(changes.merged, story)
+}
+
+// A story's articles are in the order of their runs, so one cut separates the recent ones.
+proof fn recent_come_last(ledger: Ledger, story: Int, since: Int, cut: Int) {
+  spec articles = ledger.articles_of(story)
+
+  require 0 <= cut <= articles.size
+  require cut == 0 or ledger.entries[articles[cut - 1]].run < since
+  require cut == articles.size or ledger.entries[articles[cut]].run >= since
+
+  claim articles[cut..] == recent_articles(ledger, story, since)
+
+  runs_are_in_order(ledger)
+  prove every later in 0..articles.size {
+    every at in 0..later { articles[at] < articles[later] }
+  }
+
+  prove every at in articles[..cut] { ledger.entries[at].run < since }
+  prove every at in articles[cut..] { ledger.entries[at].run >= since }
+  prove articles == articles[..cut] + articles[cut..]
+  prove articles[..cut].filter(at => ledger.entries[at].run >= since).size == 0
+  prove articles[cut..].filter(at => ledger.entries[at].run >= since) == articles[cut..]
+}
+
+proof fn section_grows(
+  before: [Summary],
+  after: [Summary],
+  section: Section,
+  ledger: Ledger,
+  since: Int,
+  story: Int,
+) {
+  require 0 <= story < ledger.stories.size, is_section(before, section, ledger, since, story)
+  require if section_of(ledger, story, since) == section {
+    after.size == before.size + 1
+      and identical(after[..before.size], before)
+      and is_news(after[before.size], ledger, story, since)
+  } else {
+    identical(after, before)
+  }
+
+  claim is_section(after, section, ledger, since, story + 1)
+
+  if section_of(ledger, story, since) == section {
+    spec last = after[before.size]
+    prove identical(after, before + [last])
+    prove every other in 0..ledger.stories.size {
+      is_identifier(last.story, other) == (other == story)
+    } by {
+      distinct_ints_print_differently(other + 1, story + 1)
+    }
+
+    prove every other in 0..ledger.stories.size {
+      times_listed(after, other) == times_listed(before, other) + if other == story { 1 } else { 0 }
+    }
+  }
+}
+
+proof fn order_is_free(
+  before: [Summary],
+  after: [Summary],
+  section: Section,
+  ledger: Ledger,
+  since: Int,
+) {
+  require is_permutation(after, before),
+    is_section(before, section, ledger, since, ledger.stories.size)
+  claim is_section(after, section, ledger, since, ledger.stories.size)
+
+  permutation_has_same_items(after, before)
+  prove every story in 0..ledger.stories.size {
+    times_listed(after, story) == times_listed(before, story)
+  }
+}
+
+proof fn changed_has_section(ledger: Ledger, story: Int, since: Int) {
+  claim has_changed(ledger, story, since) == (section_of(ledger, story, since) is not none)
+
+  spec recent = recent_articles(ledger, story, since)
+  prove every at in 0..ledger.entries.size {
+    recent.has(at)
+      == (ledger.entries[at].run >= since
+        and ledger.stories[ledger.entries[at].filed_under].leads_to == story)
+  }
+
+  prove if recent.size > 0 {
+    recent.has(recent[0]) and 0 <= recent[0] < ledger.entries.size
+  }
+}
