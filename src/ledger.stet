@@ -211,6 +211,12 @@ pub fn Ledger.merge(
 }
 
 pub spec fn Ledger.articles_of(self, story: Int) -> [Int] {
+  claim every at, entry in @entries {
+    if @stories[entry.filed_under].leads_to == story { result.has(at) }
+  }
+
+  prove every at in 0..@entries.size { range_list(0, @entries.size)[at] == at }
+
   range_list(0, @entries.size).filter(at => @stories[@entries[at].filed_under].leads_to == story)
 }
 

@@ -3,8 +3,8 @@ import cli
 import io
 import json { Json }
 import system
-import ./archive { Archive }
-import ./batch
+import ./archive { Archive, Receipt }
+import ./batch { Incoming }
 import ./layout
 import ./letters { Letters }
 import ./report { Changes, Overview, Summary }
@@ -56,6 +56,42 @@ fn read_letters(table: Table) -> Letters {
   }
 }
 
+fn file_batch(edit archive: Archive, articles: [Incoming], now: Moment) -> (Receipt, Changes) {
+  spec before = (old archive).ledger
+
+  // The report is of this batch alone, and shows each article that was filed under its story.
+  claim report.is_report_since(result.1, archive.ledger, before.runs())
+  claim every at in before.entries.size..archive.ledger.entries.size {
+    report.shows_article(result.1, archive.ledger, at)
+  }
+
+  // Editors are told of each story that they knew, and that the batch has merged into another.
+  claim every story in 0..before.stories.size {
+    if before.is_live(story) and not archive.ledger.is_live(story) {
+      report.shows_merge(result.1, archive.ledger, story)
+    }
+  }
+
+  this_run = archive.ledger.runs()
+  receipt = archive.file(articles, now)
+  changes = Overview.of(archive.ledger).changes(this_run)
+  prove every at in before.entries.size..archive.ledger.entries.size {
+    report.shows_article(changes, archive.ledger, at)
+  } by {
+    report.recent_article_is_shown(changes, archive.ledger, this_run, at)
+  }
+
+  prove every story in 0..before.stories.size {
+    if before.is_live(story) and not archive.ledger.is_live(story) {
+      report.shows_merge(changes, archive.ledger, story)
+    }
+  } by {
+    report.recent_merge_is_shown(changes, archive.ledger, this_run, story)
+  }
+
+  (receipt, changes)
+}
+
 fn add(path: Path, file: cli.File?) -> Changes {
   articles = batch.parse(read_input(file)) catch batch.BadLines(bad) {
     for message in bad.messages { warn(message) }
@@ -63,10 +99,7 @@ fn add(path: Path, file: cli.File?) -> Changes {
   }
 
   now = Clock.now()
-  (receipt, changes) = store.change(path, (edit archive) => {
-    this_run = archive.ledger.runs()
-    (archive.file(articles, now), Overview.of(archive.ledger).changes(this_run))
-  })
+  (receipt, changes) = store.change(path, (edit archive) => file_batch(edit archive, articles, now))
 
   if receipt.repeats > 0 {
     warn("skipped {receipt.repeats.with_noun("article", "articles")} already filed")

@@ -96,9 +96,29 @@ pub fn Overview.story(self, number: StoryNumber) -> Summary? {
 
 // Lists the stories without their articles, those with the most sources first.
 pub fn Overview.stories(self, with_faded: Bool) -> List<Summary> {
+  // Only stories that haven't been absorbed are listed, each with its own counts and first
+  // headline.
+  claim every summary in result {
+    any story in 0..@ledger.stories.size { is_listing(summary, @ledger, story) }
+  }
+
+  claim if with_faded {
+    result.size == range_list(0, @ledger.stories.size).count(story => @ledger.is_live(story))
+  }
+
   var summaries = List<Summary>()
   for story, members in @members {
+    invariant every summary in summaries {
+      any done in 0..story { is_listing(summary, @ledger, done) }
+    }
+
+    invariant if with_faded {
+      summaries.size == range_list(0, story).count(done => @ledger.is_live(done))
+    }
+
+    prove if @ledger.is_live(story) { members.has(@ledger.stories[story].first_article) }
     if members.is_empty() { continue }
+    prove @ledger.story_of(members[0]) == story
     summary = @summary(story, @absorbed[story], [])
     if with_faded or not summary.faded { summaries.push(summary) }
   }
@@ -110,7 +130,7 @@ pub fn Overview.stories(self, with_faded: Bool) -> List<Summary> {
 // Returns what has happened in run `since` and those after it.
 pub fn Overview.changes(self, since: RunNumber) -> Changes {
   // Each section has just the stories that belong there, with their counts and recent headlines.
-  claim has_sections(result, @ledger, since, @ledger.stories.size)
+  claim is_report_since(result, @ledger, since)
 
   // A story with a recent article is in exactly one section, and no other story is in any.
   claim every story in 0..@ledger.stories.size {

@@ -2,6 +2,12 @@
 part of report
 
 spec fn absorbed_by(ledger: Ledger, story: Int) -> [Int] {
+  claim every at, other in ledger.stories {
+    if at != story and other.leads_to == story { result.has(at) }
+  }
+
+  prove every at in 0..ledger.stories.size { range_list(0, ledger.stories.size)[at] == at }
+
   range_list(0, ledger.stories.size)
     .filter(other => other != story and ledger.stories[other].leads_to == story)
 }
@@ -65,6 +71,10 @@ pub spec fn is_whole_story(summary: Summary, ledger: Ledger, story: Int) -> Bool
   is_summary(summary, ledger, story, absorbed_by(ledger, story), ledger.articles_of(story))
 }
 
+spec fn is_listing(summary: Summary, ledger: Ledger, story: Int) -> Bool {
+  is_summary(summary, ledger, story, absorbed_by(ledger, story), [])
+}
+
 spec fn recent_articles(ledger: Ledger, story: Int, since: Int) -> [Int] {
   ledger.articles_of(story).filter(at => ledger.entries[at].run >= since)
 }
@@ -124,6 +134,29 @@ spec fn has_sections(changes: Changes, ledger: Ledger, since: Int, stories: Int)
   is_section(changes.new, :new, ledger, since, stories)
     and is_section(changes.growing, :growing, ledger, since, stories)
     and is_section(changes.merged, :merged, ledger, since, stories)
+}
+
+pub spec fn is_report_since(changes: Changes, ledger: Ledger, since: Int) -> Bool {
+  has_sections(changes, ledger, since, ledger.stories.size)
+}
+
+pub spec fn shows_article(changes: Changes, ledger: Ledger, article: Int) -> Bool {
+  any summary in changes.new + changes.growing + changes.merged {
+    lists_article(summary, ledger, article)
+  }
+}
+
+spec fn lists_article(summary: Summary, ledger: Ledger, article: Int) -> Bool {
+  ledger.entries.get(article) is some(entry)
+    and is_identifier(summary.story, ledger.stories[entry.filed_under].leads_to)
+    and any item in summary.items { is_item_for(item, ledger, article) }
+}
+
+pub spec fn shows_merge(changes: Changes, ledger: Ledger, absorbed: Int) -> Bool {
+  ledger.stories.get(absorbed) is some(story) and any summary in changes.merged {
+    is_identifier(summary.story, story.leads_to)
+      and any shown in summary.absorbed { is_identifier(shown.story, absorbed) }
+  }
 }
 
 spec fn has_changed(ledger: Ledger, story: Int, since: Int) -> Bool {
@@ -223,5 +256,72 @@ proof fn changed_has_section(ledger: Ledger, story: Int, since: Int) {
 
   prove if recent.size > 0 {
     recent.has(recent[0]) and 0 <= recent[0] < ledger.entries.size
+  }
+}
+
+proof fn section_has_news(
+  summaries: [Summary],
+  section: Section,
+  ledger: Ledger,
+  since: Int,
+  story: Int,
+) {
+  require 0 <= story < ledger.stories.size,
+    is_section(summaries, section, ledger, since, ledger.stories.size)
+  claim if section_of(ledger, story, since) == section {
+    any summary in summaries { is_news(summary, ledger, story, since) }
+  }
+
+  prove if section_of(ledger, story, since) == section {
+    any summary in summaries { is_identifier(summary.story, story) }
+  }
+
+  prove every summary in summaries {
+    every other in 0..ledger.stories.size {
+      if is_news(summary, ledger, other, since) and is_identifier(summary.story, story) {
+        other == story
+      }
+    }
+  }
+}
+
+pub proof fn recent_article_is_shown(changes: Changes, ledger: Ledger, since: Int, article: Int) {
+  require is_report_since(changes, ledger, since)
+  require 0 <= article < ledger.entries.size, ledger.entries[article].run >= since
+  claim shows_article(changes, ledger, article)
+
+  spec story = ledger.stories[ledger.entries[article].filed_under].leads_to
+  prove ledger.articles_of(story).has(article)
+  prove recent_articles(ledger, story, since).has(article)
+  section_has_news(changes.new, :new, ledger, since, story)
+  section_has_news(changes.growing, :growing, ledger, since, story)
+  section_has_news(changes.merged, :merged, ledger, since, story)
+  prove every summary in changes.new + changes.growing + changes.merged {
+    if is_news(summary, ledger, story, since) { lists_article(summary, ledger, article) }
+  }
+}
+
+pub proof fn recent_merge_is_shown(changes: Changes, ledger: Ledger, since: Int, absorbed: Int) {
+  require is_report_since(changes, ledger, since)
+  require 0 <= absorbed < ledger.stories.size,
+    not ledger.is_live(absorbed),
+    was_apart(ledger, absorbed, since)
+  require has_changed(ledger, ledger.stories[absorbed].leads_to, since)
+  claim shows_merge(changes, ledger, absorbed)
+
+  spec story = ledger.stories[absorbed].leads_to
+  spec first = ledger.stories[absorbed].first_article
+  changed_has_section(ledger, story, since)
+  prove ledger.articles_of(story).has(first)
+    and not recent_articles(ledger, story, since).has(first)
+  prove absorbed_by(ledger, story).has(absorbed)
+  prove recently_absorbed(ledger, story, since).has(absorbed)
+  prove section_of(ledger, story, since) == :merged
+  section_has_news(changes.merged, :merged, ledger, since, story)
+  prove every summary in changes.merged {
+    if is_news(summary, ledger, story, since) {
+      is_identifier(summary.story, story)
+        and any shown in summary.absorbed { is_identifier(shown.story, absorbed) }
+    }
   }
 }
