@@ -210,6 +210,59 @@ pub fn Ledger.merge(
   survivor
 }
 
+// Merges the story with each of the others.
+pub fn Ledger.merge_all(edit self, story: StoryNumber, others: [StoryNumber], run: RunNumber) {
+  proved require @is_live(story),
+    are_apart(story, others),
+    every other in others { @is_live(other) }
+  claim @entries == old @entries and has_merged(old self, self, story, others, run)
+
+  var survivor = story
+  for at, other in others {
+    invariant survivor == oldest(story, others[..at])
+    invariant @entries == old @entries and has_merged(old self, self, story, others[..at], run)
+
+    prove others[..at + 1][..at] == others[..at]
+    prove not others[..at].has(other)
+    survivor = @merge(survivor, other, run)
+  }
+}
+
+pub spec fn are_apart(story: Int, others: [StoryNumber]) -> Bool {
+  not others.has(story) and others.all_distinct(other => other)
+}
+
+pub spec fn oldest(story: Int, others: [StoryNumber]) -> Int {
+  claim result == story or others.has(result)
+  claim result <= story and every other in others { result <= other }
+
+  last = others.last() else return story
+  min(oldest(story, others[..others.size - 1]), last)
+}
+
+// Whatever led to one of the stories leads to the oldest, and nothing else moves.
+pub spec fn has_merged(
+  before: Ledger,
+  after: Ledger,
+  story: Int,
+  others: [StoryNumber],
+  run: Int,
+) -> Bool {
+  survivor = oldest(story, others)
+  after.stories.size == before.stories.size and every number, was in before.stories {
+    spec now = after.stories[number]
+    spec is_absorbed = number != survivor and (number == story or others.has(number))
+    now.first_article == was.first_article
+      and now.leads_to
+        == (if was.leads_to == story or others.has(was.leads_to) { survivor } else { was.leads_to })
+      and if is_absorbed {
+        now.merged_in is some(merged_in) and merged_in == run
+      } else {
+        now.merged_in == was.merged_in
+      }
+  }
+}
+
 pub spec fn Ledger.articles_of(self, story: Int) -> [Int] {
   claim every at, entry in @entries {
     if @stories[entry.filed_under].leads_to == story { result.has(at) }

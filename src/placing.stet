@@ -163,24 +163,24 @@ fn place(
     return matcher.start(keywords, article.seen)
   }
 
-  var story = matches[0]
-  converged = matches[1..].filter(other => matcher.have_converged(story, other))
+  best = matches[0]
+  converged = matches[1..].filter(other => matcher.have_converged(best, other))
   prove converged.all_distinct(other => other)
-  ledger.join_story(article, run, story)
-  matcher.grow(story, keywords, article.seen)
-  for at, other in converged {
-    invariant are_in_step(ledger, matcher.topics)
-    invariant ledger.is_live(story) and ledger.story_of((old ledger).entries.size) == story
-    invariant is_one_run(old ledger, ledger, run)
-    invariant every later in converged[at..] { ledger.is_live(later) and later != story }
-    invariant matches.has(story) and ledger.continues(old ledger)
-    invariant every bystander in 0..(old ledger).stories.size {
-      if not matches.has(bystander) { is_left_alone(bystander, old ledger, ledger) }
-    }
+  ledger.join_story(article, run, best)
+  ledger.merge_all(best, converged, run)
+  matcher.grow(best, keywords, article.seen)
+  spec grown = matcher.topics
+  prove are_in_step(old ledger, grown)
+  matcher.merge_all(best, converged)
 
-    survivor = ledger.merge(story, other, run)
-    matcher.merge(survivor, absorbed: if survivor == story { other } else { story })
-    story = survivor
+  // The stories that the ledger has absorbed are those that were left with no keywords.
+  prove every story in 0..grown.size {
+    if story == best or converged.has(story) {
+      ledger.is_live(story) or matcher.topics[story].keywords.words.is_empty()
+    } else {
+      ledger.is_live(story) == (old ledger).is_live(story)
+        and identical(matcher.topics[story], grown[story])
+    }
   }
 }
 

@@ -154,6 +154,34 @@ pub fn Matcher.merge(edit self, survivor: StoryNumber, absorbed: StoryNumber) {
   @grow(survivor, topic.keywords, topic.last_seen)
 }
 
+// Merges the story with each of the others. As in the ledger, the oldest survives.
+pub fn Matcher.merge_all(edit self, story: StoryNumber, others: [StoryNumber]) {
+  proved require ledger.are_apart(story, others)
+  claim has_merged(old @topics, @topics, story, others)
+
+  var survivor = story
+  for at, other in others {
+    invariant survivor == ledger.oldest(story, others[..at])
+    invariant has_merged(old @topics, @topics, story, others[..at])
+
+    prove others[..at + 1][..at] == others[..at]
+    prove not others[..at].has(other)
+    @merge(min(survivor, other), absorbed: max(survivor, other))
+    survivor = min(survivor, other)
+  }
+}
+
+// All of the stories but the oldest are left with no keywords, and no other story changes.
+pub spec fn has_merged(before: [Topic], after: [Topic], story: Int, others: [StoryNumber]) -> Bool {
+  after.size == before.size and every number, topic in after {
+    if number == story or others.has(number) {
+      number == ledger.oldest(story, others) or topic.keywords.words.is_empty()
+    } else {
+      identical(topic, before[number])
+    }
+  }
+}
+
 fn Matcher.set_keywords(edit self, story: StoryNumber, take keywords: Keywords) {
   remove_postings(edit @stories_with, story, @topics[story].keywords)
   add_postings(edit @stories_with, story, keywords)
