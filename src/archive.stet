@@ -1,4 +1,6 @@
 // All that's remembered from one run to the next, and how a batch is filed in it.
+part archive_spelling
+
 import bytes { Bytes }
 import unicode
 import xxh
@@ -69,10 +71,47 @@ pub fn Archive.file(edit self, batch: [Incoming], now: Moment) -> Receipt {
   // The batch is the next run, and each story that it merges has one of its articles.
   claim placing.is_one_run(old @ledger, @ledger, (old @ledger).runs())
 
-  sent = batch.map(incoming => article_of(incoming, @letters, now))
+  // This is what the proof in src/archive_spelling.stet follows.
+  claim is_filing(
+    old self,
+    (old self).sift(batch, now).articles,
+    (old self).sift(batch, now).texts,
+    self,
+  )
+
+  sifted = @sift(batch, now)
+  @file_new(sifted.articles, sifted.texts)
+  receipt_for(sifted.sent, sifted.articles.size, @ledger)
+}
+
+// All that was sent, and then the new articles and their texts in the order to file them.
+data Sifted { sent: List<Article>, articles: List<Article>, texts: List<Comparable> }
+
+fn Archive.sift(self, batch: [Incoming], now: Moment) -> Sifted {
+  claim result.texts.size == result.articles.size
+  claim result.articles.all_distinct(article => key_of(article))
+  claim every article in result.articles {
+    (any incoming in batch { is_as_sent(article, incoming) })
+      and every entry in @ledger.entries { key_of(entry.article) != key_of(article) }
+  }
+
+  claim every incoming in batch {
+    spec key = (source_of(incoming.outlet, @letters), incoming.id)
+    (any entry in @ledger.entries { key_of(entry.article) == key })
+      or any article in result.articles { key_of(article) == key }
+  }
+
+  sent = articles_of(batch, @letters, now)
   order = filing_order(bylines_in(@ledger), sent.map(article => byline_of(article)))
-  @file_new(order.map(at => sent[at]), order.map(at => comparable(batch[at], @letters)))
-  receipt_for(sent, order.size, @ledger)
+  Sifted {
+    articles: order.map(at => sent[at]),
+    texts: order.map(at => comparable(batch[at], @letters)),
+    sent,
+  }
+}
+
+fn articles_of(batch: [Incoming], letters: Letters, now: Moment) -> List<Article> {
+  batch.map(incoming => article_of(incoming, letters, now))
 }
 
 // Returns what the search for copies makes of each article from `first` on.
@@ -96,6 +135,11 @@ fn byline_of(article: Article) -> Byline {
 
 fn bylines_in(ledger: Ledger) -> List<Byline> {
   ledger.entries.map(entry => byline_of(entry.article))
+}
+
+// The bylines that the ledger will have once the articles are filed.
+fn bylines_with(ledger: Ledger, articles: [Article]) -> List<Byline> {
+  bylines_in(ledger) + articles.map(article => byline_of(article))
 }
 
 spec fn is_same_article(one: Byline, other: Byline) -> Bool {
@@ -204,10 +248,11 @@ fn Archive.file_new(edit self, articles: [Article], texts: [Comparable]) {
   claim placing.has_added(old @ledger, @ledger, articles)
   claim placing.is_one_run(old @ledger, @ledger, (old @ledger).runs())
   claim placing.are_filed_as(@ledger, @spotted((old @ledger).entries.size))
+  claim is_filing(old self, articles, texts, self)
 
   first = @ledger.entries.size
   remember(edit @fingerprints, edit @wordings, texts)
-  bylines = bylines_in(@ledger) + articles.map(article => byline_of(article))
+  bylines = bylines_with(@ledger, articles)
   spec spotted_by = bylines
   kinds = find_reprints(bylines, @fingerprints, @wordings, first)
   is_weighed = choose_weighed(edit @lengths, @ledger.originals(), @wordings, kinds)

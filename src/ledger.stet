@@ -78,6 +78,25 @@ pub spec fn Ledger.continues(self, before: Ledger) -> Bool {
     }
 }
 
+// The two have the same articles in the same stories, though those may be spelled differently.
+pub spec fn Ledger.is_grouped_like(self, other: Ledger) -> Bool {
+  @stories == other.stories
+    and @entries.size == other.entries.size
+    and every at, entry in @entries {
+      entry.article.is_like(other.entries[at].article)
+        and entry.run == other.entries[at].run
+        and entry.filed_under == other.entries[at].filed_under
+        and entry.reprint_of == other.entries[at].reprint_of
+    }
+}
+
+pub spec fn Article.is_like(self, other: Article) -> Bool {
+  @id == other.id
+    and @source == other.source
+    and @published == other.published
+    and @seen == other.seen
+}
+
 pub fn Ledger.new() -> Ledger { Ledger {} }
 
 // A run that files nothing isn't counted.
@@ -115,6 +134,10 @@ pub fn Ledger.story_of(self, article: ArticleNumber) -> StoryNumber {
   claim result == @stories[@entries[article].filed_under].leads_to
 
   @successor(@entries[article].filed_under)
+}
+
+pub fn Ledger.stories_of(self, articles: [ArticleNumber]) -> List<StoryNumber> {
+  articles.map(article => @story_of(article))
 }
 
 // Returns the original of each article, which is the article itself unless it's a reprint.
@@ -215,12 +238,13 @@ pub fn Ledger.merge_all(edit self, story: StoryNumber, others: [StoryNumber], ru
   proved require @is_live(story),
     are_apart(story, others),
     every other in others { @is_live(other) }
-  claim @entries == old @entries and has_merged(old self, self, story, others, run)
+  claim @entries == old @entries and has_merged(old @stories, @stories, story, others, run)
 
   var survivor = story
   for at, other in others {
     invariant survivor == oldest(story, others[..at])
-    invariant @entries == old @entries and has_merged(old self, self, story, others[..at], run)
+    invariant @entries == old @entries
+      and has_merged(old @stories, @stories, story, others[..at], run)
 
     prove others[..at + 1][..at] == others[..at]
     prove not others[..at].has(other)
@@ -242,15 +266,15 @@ pub spec fn oldest(story: Int, others: [StoryNumber]) -> Int {
 
 // Whatever led to one of the stories leads to the oldest, and nothing else moves.
 pub spec fn has_merged(
-  before: Ledger,
-  after: Ledger,
+  before: [Story],
+  after: [Story],
   story: Int,
   others: [StoryNumber],
   run: Int,
 ) -> Bool {
   survivor = oldest(story, others)
-  after.stories.size == before.stories.size and every number, was in before.stories {
-    spec now = after.stories[number]
+  after.size == before.size and every number, was in before {
+    spec now = after[number]
     spec is_absorbed = number != survivor and (number == story or others.has(number))
     now.first_article == was.first_article
       and now.leads_to
@@ -260,6 +284,21 @@ pub spec fn has_merged(
       } else {
         now.merged_in == was.merged_in
       }
+  }
+}
+
+pub proof fn merging_has_one_outcome(
+  before: [Story],
+  one: [Story],
+  other: [Story],
+  story: Int,
+  others: [StoryNumber],
+  run: Int,
+) {
+  about has_merged(before, one, story, others, run), has_merged(before, other, story, others, run)
+  claim if has_merged(before, one, story, others, run)
+      and has_merged(before, other, story, others, run) {
+    one == other
   }
 }
 

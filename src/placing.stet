@@ -1,6 +1,8 @@
 // Puts each new article in a story, in the ledger and in the topics alike.
+part placing_replay
+
 import ./keywords { Keywords }
-import ./ledger { Article, ArticleNumber, Ledger, RunNumber }
+import ./ledger { Article, ArticleNumber, Ledger, RunNumber, StoryNumber }
 import ./topics { Matcher, Topic }
 
 // An original may still be other news in the same form as some earlier articles.
@@ -71,10 +73,15 @@ pub fn place_all(
   claim has_added(old ledger, ledger, articles)
   claim are_filed_as(ledger, kinds)
   claim is_one_run(old ledger, ledger, (old ledger).runs())
+  claim is_placing(old ledger, old topics, articles, kinds, keywords, ledger, topics)
 
   run = ledger.runs()
   var matcher = Matcher.new(replace(edit topics, []), keywords)
   for at, article in articles {
+    invariant replay(old ledger, old topics, articles, kinds, keywords, at) is some(state)
+      and identical(state.ledger, ledger)
+      and identical(state.matcher, matcher)
+      and state.run == run
     invariant are_in_step(ledger, matcher.topics)
     invariant has_added(old ledger, ledger, articles[..at])
     invariant is_one_run(old ledger, ledger, run) and ledger.is_current(run)
@@ -82,15 +89,26 @@ pub fn place_all(
       is_filed_as(ledger, (old ledger).entries.size + done, kinds[done])
     }
 
-    match kinds[at] {
-      :reprint(copied) =>
-        place_reprint(edit ledger, edit matcher, article, keywords[at], copied, run)
-      :original(same_form) =>
-        place(edit ledger, edit matcher, article, keywords[at], same_form, run)
-    }
+    place_one(edit ledger, edit matcher, article, kinds[at], keywords[at], run)
   }
 
   topics = matcher.into_topics()
+}
+
+fn place_one(
+  edit ledger: Ledger,
+  edit matcher: Matcher,
+  article: Article,
+  kind: Kind,
+  keywords: Keywords,
+  run: RunNumber,
+) {
+  proved require are_in_step(ledger, matcher.topics), ledger.is_current(run)
+
+  match kind {
+    :reprint(copied) => place_reprint(edit ledger, edit matcher, article, keywords, copied, run)
+    :original(same_form) => place(edit ledger, edit matcher, article, keywords, same_form, run)
+  }
 }
 
 // Files a reprint with the text that it copies. It isn't matched, so even a fuller copy, which has
@@ -154,18 +172,13 @@ fn place(
     }
   }
 
-  // A form's own words would be enough to bring a story back, whatever the news.
-  in_form = Set.of(same_form.map(earlier => ledger.story_of(earlier)))
-  var matches = matcher.matches(keywords, article.seen)
-  matches.retain(story => not (in_form.has(story) and matcher.has_faded(story, article.seen)))
-  if matches.is_empty() {
+  chosen = choose_stories(edit matcher, keywords, article.seen, ledger.stories_of(same_form))
+  if chosen.is_empty() {
     _ = ledger.start_story(article, run)
     return matcher.start(keywords, article.seen)
   }
 
-  best = matches[0]
-  converged = matches[1..].filter(other => matcher.have_converged(best, other))
-  prove converged.all_distinct(other => other)
+  (best, converged) = (chosen[0], chosen[1..])
   ledger.join_story(article, run, best)
   ledger.merge_all(best, converged, run)
   matcher.grow(best, keywords, article.seen)
@@ -182,6 +195,28 @@ fn place(
         and identical(matcher.topics[story], grown[story])
     }
   }
+}
+
+// Returns the best match, if there is one, and then the others that have converged with it.
+fn choose_stories(
+  edit matcher: Matcher,
+  keywords: Keywords,
+  seen: Moment,
+  in_form: [StoryNumber],
+) -> List<StoryNumber> {
+  claim identical(matcher.topics, old matcher.topics) and result.all_distinct(story => story)
+  claim every story in result {
+    story < matcher.topics.size
+      and not matcher.topics[story].keywords.words.is_empty()
+      and not (in_form.has(story) and matcher.has_faded(story, seen))
+  }
+
+  // A form's own words would be enough to bring a story back, whatever the news.
+  formulaic = Set.of(in_form)
+  var matches = matcher.matches(keywords, seen)
+  matches.retain(story => not (formulaic.has(story) and matcher.has_faded(story, seen)))
+  best = matches.first() else return []
+  matches.filter(story => story == best or matcher.have_converged(best, story))
 }
 
 // The same identifiers lead to the story as before.

@@ -1,7 +1,7 @@
 // Files generated news twice, once in plain spelling and once with every letter respelled at
 // random.
 import random { Rng }
-import ./archive { Archive }
+import ./archive { Archive, is_respelling }
 import ./batch { Incoming }
 import ./letters { Letters }
 
@@ -127,6 +127,9 @@ test "however any news is spelled, it's grouped and counted alike" (steps: Steps
     })
 
     _ = varied.file(rewritten, now)
+
+    // The proof in src/archive_spelling.stet starts from this.
+    for at, incoming in batch { expect is_respelling(incoming, rewritten[at], plain.letters) }
 
     expect grouping(varied) == grouping(plain)
     expect varied.ledger.stories == plain.ledger.stories

@@ -1,0 +1,123 @@
+// Proves that spelling never changes how articles are grouped. Nothing calls this code.
+part of archive
+
+// The two archives differ only in how their articles were spelled.
+pub spec fn Archive.is_like(self, other: Archive) -> Bool {
+  @ledger.is_grouped_like(other.ledger)
+    and identical(@letters, other.letters)
+    and identical(@vocabulary, other.vocabulary)
+    and identical(@fingerprints, other.fingerprints)
+    and identical(@topics, other.topics)
+    and identical(@wordings, other.wordings)
+    and identical(@lengths, other.lengths)
+}
+
+// The same article, with texts that have the same normalized form.
+pub fn is_respelling(one: Incoming, other: Incoming, letters: Letters) -> Bool {
+  one.id == other.id
+    and one.published == other.published
+    and letters.normalize(one.outlet) == letters.normalize(other.outlet)
+    and letters.normalize(one.headline) == letters.normalize(other.headline)
+    and letters.normalize(body_of(one)) == letters.normalize(body_of(other))
+}
+
+// Archives that were alike still are once one has filed a batch, and the other a respelling of it.
+pub fn spelling_is_ignored(
+  edit one: Archive,
+  edit other: Archive,
+  batch: [Incoming],
+  respelled: [Incoming],
+  now: Moment,
+) -> ProofOnly<Bool> {
+  proved require one.is_like(other), batch.size == respelled.size
+  proved require every at, incoming in batch { is_respelling(incoming, respelled[at], one.letters) }
+  claim result
+
+  spec one_before = one
+  spec other_before = other
+  _ = one.file(batch, now)
+  _ = other.file(respelled, now)
+  spec mine = one_before.sift(batch, now)
+  spec theirs = other_before.sift(respelled, now)
+  prove articles_of(batch, one_before.letters, now).map(article => byline_of(article))
+    == articles_of(respelled, other_before.letters, now).map(article => byline_of(article))
+  prove bylines_in(one_before.ledger) == bylines_in(other_before.ledger)
+  prove identical(mine.texts, theirs.texts)
+  proof filings_agree(
+    one_before, other_before, mine.articles, theirs.articles, mine.texts, one, other,
+  )
+  proof_only(one.is_like(other))
+}
+
+// All that `file_new` works out before it places the articles.
+data Assessment {
+  fingerprints: List<Fingerprint>,
+  wordings: List<Wording>,
+  lengths: Lengths,
+  vocabulary: Vocabulary,
+  kinds: List<Kind>,
+  keywords: List<Keywords>,
+}
+
+fn assessed(archive: Archive, articles: [Article], texts: [Comparable]) -> Assessment? {
+  var fingerprints = copy archive.fingerprints, wordings = copy archive.wordings
+  var lengths = copy archive.lengths, vocabulary = copy archive.vocabulary
+  remember(edit fingerprints, edit wordings, texts)
+  kinds = find_reprints(
+    bylines_with(archive.ledger, articles),
+    fingerprints,
+    wordings,
+    archive.ledger.entries.size,
+  )
+  is_weighed = choose_weighed(edit lengths, archive.ledger.originals(), wordings, kinds)
+  keywords = weigh(edit vocabulary, archive.letters, texts, is_weighed)
+  Assessment { fingerprints, wordings, lengths, vocabulary, kinds, keywords }
+}
+
+spec fn is_filing(
+  before: Archive,
+  articles: List<Article>,
+  texts: List<Comparable>,
+  after: Archive,
+) -> Bool {
+  opaque
+
+  assessed(before, articles, texts) is some(found)
+    and identical(after.letters, before.letters)
+    and identical(after.fingerprints, found.fingerprints)
+    and identical(after.wordings, found.wordings)
+    and identical(after.lengths, found.lengths)
+    and identical(after.vocabulary, found.vocabulary)
+    and placing.is_placing(
+      before.ledger, before.topics, articles, found.kinds, found.keywords, after.ledger,
+      after.topics,
+    )
+}
+
+proof fn filings_agree(
+  one: Archive,
+  other: Archive,
+  articles: List<Article>,
+  respelled: List<Article>,
+  texts: List<Comparable>,
+  one_after: Archive,
+  other_after: Archive,
+) {
+  require one.is_like(other), articles.size == respelled.size
+  require every at, article in articles { article.is_like(respelled[at]) }
+  require is_filing(one, articles, texts, one_after),
+    is_filing(other, respelled, texts, other_after)
+  claim one_after.is_like(other_after)
+
+  if assessed(one, articles, texts) is some(mine)
+      and assessed(other, respelled, texts) is some(theirs) {
+    prove bylines_in(one.ledger) == bylines_in(other.ledger)
+    prove identical(one.ledger.originals(), other.ledger.originals())
+    prove identical(bylines_with(one.ledger, articles), bylines_with(other.ledger, respelled))
+    prove identical(mine, theirs)
+    placing.placings_agree(
+      one.ledger, other.ledger, one.topics, articles, respelled, mine.kinds, mine.keywords,
+      one_after.ledger, other_after.ledger, one_after.topics, other_after.topics,
+    )
+  }
+}

@@ -1,0 +1,189 @@
+// Replays `place_all` an article at a time, so that a proof can compare two runs of it.
+part of placing
+
+data State { ledger: Ledger, matcher: Matcher, run: RunNumber }
+
+// To a proof, these return none if the code that they call doesn't return.
+fn first_state(ledger: Ledger, topics: [Topic], keywords: [Keywords]) -> State? {
+  State { ledger, matcher: Matcher.new(copy topics, keywords), run: ledger.runs() }
+}
+
+fn next_state(state: State, article: Article, kind: Kind, keywords: Keywords) -> State? {
+  proved require is_ready(state)
+
+  var next = copy state
+  place_one(edit next.ledger, edit next.matcher, article, kind, keywords, state.run)
+  next
+}
+
+fn choice(
+  state: State,
+  seen: Moment,
+  keywords: Keywords,
+  same_form: [ArticleNumber],
+) -> List<StoryNumber>? {
+  var matcher = copy state.matcher
+  choose_stories(edit matcher, keywords, seen, state.ledger.stories_of(same_form))
+}
+
+spec fn is_ready(state: State) -> Bool {
+  are_in_step(state.ledger, state.matcher.topics) and state.ledger.is_current(state.run)
+}
+
+// The state after the first `count` articles.
+spec fn replay(
+  ledger: Ledger,
+  topics: List<Topic>,
+  articles: List<Article>,
+  kinds: List<Kind>,
+  keywords: List<Keywords>,
+  count: Int,
+) -> State? {
+  decreases max(count, 0)
+
+  if count <= 0 { return first_state(ledger, topics, keywords) }
+  before = try replay(ledger, topics, articles, kinds, keywords, count - 1)
+  if not is_ready(before) { return none }
+  next_state(
+    before,
+    try articles.get(count - 1),
+    try kinds.get(count - 1),
+    try keywords.get(count - 1),
+  )
+}
+
+pub spec fn is_placing(
+  ledger: Ledger,
+  topics: List<Topic>,
+  articles: List<Article>,
+  kinds: List<Kind>,
+  keywords: List<Keywords>,
+  ledger_after: Ledger,
+  topics_after: [Topic],
+) -> Bool {
+  opaque
+
+  replay(ledger, topics, articles, kinds, keywords, articles.size) is some(state)
+    and identical(state.ledger, ledger_after)
+    and identical(state.matcher.topics, topics_after)
+}
+
+spec fn are_alike(one: State, other: State) -> Bool {
+  one.ledger.is_grouped_like(other.ledger)
+    and identical(one.matcher, other.matcher)
+    and one.run == other.run
+}
+
+proof fn steps_agree(
+  one: State,
+  other: State,
+  article: Article,
+  respelled: Article,
+  kind: Kind,
+  keywords: Keywords,
+) {
+  require is_ready(one), is_ready(other), are_alike(one, other), article.is_like(respelled)
+  claim if next_state(one, article, kind, keywords) is some(mine)
+      and next_state(other, respelled, kind, keywords) is some(theirs) {
+    are_alike(mine, theirs)
+  }
+
+  if next_state(one, article, kind, keywords) is some(mine)
+      and next_state(other, respelled, kind, keywords) is some(theirs) {
+    match kind {
+      :reprint(_) => { prove are_alike(mine, theirs) }
+      :original(same_form) => {
+        prove every earlier in same_form { earlier < one.ledger.entries.size }
+        prove one.ledger.stories_of(same_form) == other.ledger.stories_of(same_form)
+        prove identical(mine.matcher, theirs.matcher)
+        prove choice(one, article.seen, keywords, same_form) is not none
+        prove choice(one, article.seen, keywords, same_form)
+          == choice(other, respelled.seen, keywords, same_form)
+        if choice(one, article.seen, keywords, same_form) is some(chosen) and chosen.size > 0 {
+          prove ledger.has_merged(
+            one.ledger.stories,
+            mine.ledger.stories,
+            chosen[0],
+            chosen[1..],
+            one.run,
+          )
+          prove ledger.has_merged(
+            one.ledger.stories,
+            theirs.ledger.stories,
+            chosen[0],
+            chosen[1..],
+            one.run,
+          )
+          prove mine.ledger.stories == theirs.ledger.stories
+        }
+
+        prove mine.ledger.stories.size == theirs.ledger.stories.size
+        prove every number, story in mine.ledger.stories { story == theirs.ledger.stories[number] }
+        prove mine.ledger.is_grouped_like(theirs.ledger)
+      }
+    }
+  }
+}
+
+proof fn replays_agree(
+  one: Ledger,
+  other: Ledger,
+  topics: List<Topic>,
+  articles: List<Article>,
+  respelled: List<Article>,
+  kinds: List<Kind>,
+  keywords: List<Keywords>,
+  count: Int,
+) {
+  require one.is_grouped_like(other), articles.size == respelled.size
+  require every at, article in articles { article.is_like(respelled[at]) }
+  claim if replay(one, topics, articles, kinds, keywords, count) is some(mine)
+      and replay(other, topics, respelled, kinds, keywords, count) is some(theirs) {
+    are_alike(mine, theirs)
+  }
+
+  decreases max(count, 0)
+
+  if count > 0 {
+    replays_agree(one, other, topics, articles, respelled, kinds, keywords, count - 1)
+    if replay(one, topics, articles, kinds, keywords, count - 1) is some(mine)
+        and replay(other, topics, respelled, kinds, keywords, count - 1) is some(theirs)
+        and is_ready(mine)
+        and is_ready(theirs)
+        and count <= articles.size
+        and count <= kinds.size
+        and count <= keywords.size {
+      steps_agree(
+        mine,
+        theirs,
+        articles[count - 1],
+        respelled[count - 1],
+        kinds[count - 1],
+        keywords[count - 1],
+      )
+    }
+  }
+}
+
+pub proof fn placings_agree(
+  one: Ledger,
+  other: Ledger,
+  topics: List<Topic>,
+  articles: List<Article>,
+  respelled: List<Article>,
+  kinds: List<Kind>,
+  keywords: List<Keywords>,
+  one_after: Ledger,
+  other_after: Ledger,
+  my_topics: [Topic],
+  their_topics: [Topic],
+) {
+  require one.is_grouped_like(other), articles.size == respelled.size
+  require every at, article in articles { article.is_like(respelled[at]) }
+  require is_placing(one, topics, articles, kinds, keywords, one_after, my_topics),
+    is_placing(other, topics, respelled, kinds, keywords, other_after, their_topics)
+
+  claim one_after.is_grouped_like(other_after) and identical(my_topics, their_topics)
+
+  replays_agree(one, other, topics, articles, respelled, kinds, keywords, articles.size)
+}
