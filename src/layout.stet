@@ -65,12 +65,22 @@ fn add_headline(edit out: Text, label: Str, headline: Str) {
 // Keeps every character, including the direction marks that Arabic text needs. One that a terminal
 // would obey and not show, such as an escape or a line break, is spelled out.
 fn visible(text: Str) -> Text {
+  claim if is_printable(text) { result == text }
+
   var shown = ""
   for c in text.chars {
+    invariant if is_printable(text) {
+      is_printable(_rest) and shown.bytes + _rest.bytes == text.bytes
+    }
+
     if is_control(c) { shown.add("<U+{Int(c).hex(4).upper_ascii()}>") } else { shown.push_char(c) }
   }
 
   shown
+}
+
+spec fn is_printable(text: Str) -> Bool {
+  every c in text.chars { c == '\t' or (c >= ' ' and not ('\u{7f}' <= c <= '\u{9f}')) }
 }
 
 fn is_control(c: Char) -> Bool {

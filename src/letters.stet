@@ -54,11 +54,33 @@ fn parse_letter(cell: Str) -> Char {
 
 // Removes vowel marks, stretching and invisible characters, and unifies letter variants,
 // presentation forms, digits and Latin case.
-pub fn Letters.normalize(self, text: Str) -> Text {
-  var normal = ""
+pub fn Letters.normalize(self, text: Str) -> Text { @unify_all(composed(text)) }
 
-  // Decorations go first, since NFKC turns the stand-alone forms of vowel marks into spaces.
-  for c in unicode.nfkc(without(text, c => is_decoration(c))).chars {
+// Decorations go first, since NFKC turns the stand-alone forms of vowel marks into spaces.
+fn composed(text: Str) -> Text { unicode.nfkc(undecorated(text)) }
+
+fn undecorated(text: Str) -> Text {
+  claim result.bytes == spelled(text.chars.remaining().filter(c => not is_decoration(c)))
+
+  var kept = ""
+  for c in text.chars {
+    invariant kept.bytes + spelled(_rest.chars.remaining().filter(next => not is_decoration(next)))
+      == spelled(text.chars.remaining().filter(next => not is_decoration(next)))
+
+    if not is_decoration(c) { kept.push_char(c) }
+  }
+
+  kept
+}
+
+fn Letters.unify_all(self, text: Str) -> Text {
+  claim result.bytes == text.chars.remaining().flat_map(c => @compared_as(c))
+
+  var normal = ""
+  for c in text.chars {
+    invariant normal.bytes + _rest.chars.remaining().flat_map(next => @compared_as(next))
+      == text.chars.remaining().flat_map(next => @compared_as(next))
+
     // These are the marks that NFKC took out of a ligature, or couldn't join to a letter.
     if unicode.category(c) is :nonspacing_mark { continue }
     normal.push_char(@unify(c))
@@ -93,4 +115,57 @@ fn without(text: Str, is_unwanted: fn(Char) -> Bool) -> Text {
   }
 
   kept
+}
+
+spec fn spelled(text: [Char]) -> [u8] { text.flat_map(c => "{c}".bytes) }
+
+spec fn Letters.compared_as(self, c: Char) -> [u8] {
+  if unicode.category(c) is :nonspacing_mark { [] } else { "{@unify(c)}".bytes }
+}
+
+// The vowel marks from fathatan to sukun, the dagger alef, and the stretching character.
+pub spec fn is_mark_or_stretch(c: Char) -> Bool {
+  c is '\u{64b}'..='\u{652}' | '\u{670}' | '\u{640}'
+}
+
+// Any number of those, anywhere in a text, make no difference, whatever the table.
+pub proof fn marks_are_ignored(letters: Letters, one: Str, other: Str) {
+  require one.chars.remaining().filter(c => not is_mark_or_stretch(c))
+    == other.chars.remaining().filter(c => not is_mark_or_stretch(c))
+  claim letters.normalize(one) == letters.normalize(other)
+
+  marks_are_decorations(one.chars.remaining())
+  marks_are_decorations(other.chars.remaining())
+}
+
+proof fn marks_are_decorations(text: [Char]) {
+  claim text.filter(c => not is_mark_or_stretch(c)).filter(c => not is_decoration(c))
+    == text.filter(c => not is_decoration(c))
+}
+
+// The two are on one line of the table, and neither is a mark, a digit or a capital.
+pub fn Letters.are_variants(self, one: Char, other: Char) -> Bool {
+  is_plain(one)
+    and is_plain(other)
+    and (@variants.get(one) else one) == (@variants.get(other) else other)
+}
+
+fn is_plain(c: Char) -> Bool {
+  unicode.category(c) is not :nonspacing_mark
+    and unicode.digit_value(c) is none
+    and unicode.fold_char(c) == c
+}
+
+// Nor does any choice of variants. This is about the letters that NFKC leaves, so it's only tested
+// that variants join alike with a hamza or a madda that's typed after them.
+pub proof fn variants_are_ignored(letters: Letters, one: Str, other: Str) {
+  spec mine = composed(one).chars.remaining()
+  spec theirs = composed(other).chars.remaining()
+
+  require mine.size == theirs.size
+  require every at, c in mine { c == theirs[at] or letters.are_variants(c, theirs[at]) }
+
+  claim letters.normalize(one) == letters.normalize(other)
+
+  prove every at, c in mine { letters.compared_as(c) == letters.compared_as(theirs[at]) }
 }

@@ -65,6 +65,7 @@ const joiners: List<Text> = ["", "\u{653}", "\u{654}", "\u{655}"]
 test "a variant is compared as its letter, even with a hamza or a madda typed after it" {
   letters = Letters.standard()
   for variant, letter in letters.variants {
+    expect letters.are_variants(variant, letter)
     for joiner in joiners {
       expect letters.normalize("ب{variant}{joiner}ت") == letters.normalize("ب{letter}{joiner}ت")
     }
