@@ -5,24 +5,65 @@ import ./report { Changes, Item, Summary }
 
 const dubai_offset = 4h  // The UAE has no daylight saving time.
 
+// The text has the story's identifier and counts, and each of its articles' headlines.
+spec fn shows(text: [u8], summary: Summary) -> Bool {
+  has_part(
+    text,
+    "{summary.story}: {summary.articles.with_noun("article", "articles")}, {summary.sources.with_noun("independent source", "independent sources")}".bytes,
+  ) and every item in summary.items { shows_headline(text, item.headline) }
+}
+
+// The headline has a line to itself, with every character, unless one has to be spelled out.
+spec fn shows_headline(text: [u8], headline: Str) -> Bool {
+  if is_printable(headline) { has_part(text, "\n    ".bytes + headline.bytes + "\n".bytes) }
+}
+
+spec fn has_part(text: [u8], part: [u8]) -> Bool {
+  opaque
+
+  any at in 0..=text.size { appears_at(text, part, at) }
+}
+
+proof fn part_stays(text: [u8], longer: [u8], part: [u8]) {
+  about has_part(text, part), has_part(longer, part)
+  claim if has_part(text, part) and text.is_prefix_of(longer) { has_part(longer, part) }
+}
+
+proof fn part_is_there(before: [u8], part: [u8]) {
+  claim has_part(before + part, part)
+
+  prove appears_at(before + part, part, before.size)
+}
+
 pub fn changes(report: Changes) -> Text {
-  var out = ""
+  claim every summary in report.new + report.growing + report.merged {
+    shows(result.bytes, summary)
+  }
+
+  if report.new.is_empty() and report.growing.is_empty() and report.merged.is_empty() {
+    return "Nothing new.\n"
+  }
+
+  var out = "Up to run {report.latest_run}\n"
   add_section(edit out, "NEW", report.new)
   add_section(edit out, "GROWING", report.growing)
   add_section(edit out, "MERGED", report.merged)
-  if out.is_empty() { return "Nothing new.\n" }
-  "Up to run {report.latest_run}\n{out}"
+  out
 }
 
 pub fn stories(summaries: [Summary]) -> Text {
+  claim every summary in summaries { shows(result.bytes, summary) }
+
   if summaries.is_empty() { return "No stories.\n" }
 
   var out = ""
-  for summary in summaries { add_summary(edit out, summary) }
+  add_summaries(edit out, summaries)
   out
 }
 
 pub fn story(summary: Summary) -> Text {
+  claim shows(result.bytes, summary)
+
   var out = ""
   add_summary(edit out, summary)
   out
@@ -31,12 +72,32 @@ pub fn story(summary: Summary) -> Text {
 fn add_section(edit out: Text, title: Str, summaries: [Summary]) {
   if summaries.is_empty() { return }
   out.add("\n{title}\n")
-  for summary in summaries { add_summary(edit out, summary) }
+  add_summaries(edit out, summaries)
+}
+
+fn add_summaries(edit out: Text, summaries: [Summary]) {
+  claim (old out).bytes.is_prefix_of(out.bytes)
+    and every summary in summaries { shows(out.bytes, summary) }
+
+  for at, summary in summaries {
+    invariant (old out).bytes.is_prefix_of(out.bytes)
+      and every done in summaries[..at] { shows(out.bytes, done) }
+
+    add_summary(edit out, summary)
+  }
 }
 
 fn add_summary(edit out: Text, summary: Summary) {
+  claim (old out).bytes.is_prefix_of(out.bytes) and shows(out.bytes, summary)
+
   out.add("{summary.story}: {summary.articles.with_noun("article", "articles")}, ")
   out.add(summary.sources.with_noun("independent source", "independent sources"))
+  spec counted = out.bytes
+  proof part_is_there((old out).bytes, counted[(old out).size..])
+  prove has_part(
+    counted,
+    "{summary.story}: {summary.articles.with_noun("article", "articles")}, {summary.sources.with_noun("independent source", "independent sources")}".bytes,
+  )
   if summary.returned { out.add(", returned") }
   if summary.faded { out.add(", faded") }
   out.add("\n")
@@ -45,10 +106,17 @@ fn add_summary(edit out: Text, summary: Summary) {
   }
 
   for absorbed in summary.absorbed {
+    invariant counted.is_prefix_of(out.bytes)
+
     add_headline(edit out, "absorbed {absorbed.story}, which began as", absorbed.first_headline)
   }
 
-  for item in summary.items { add_headline(edit out, byline(item), item.headline) }
+  for at, item in summary.items {
+    invariant counted.is_prefix_of(out.bytes)
+      and every done in summary.items[..at] { shows_headline(out.bytes, done.headline) }
+
+    add_headline(edit out, byline(item), item.headline)
+  }
 }
 
 fn byline(item: Item) -> Text {
@@ -59,7 +127,11 @@ fn byline(item: Item) -> Text {
 }
 
 fn add_headline(edit out: Text, label: Str, headline: Str) {
-  out.add("  {label}\n    {visible(headline)}\n")
+  claim (old out).bytes.is_prefix_of(out.bytes) and shows_headline(out.bytes, headline)
+
+  out.add("  {label}")
+  proof part_is_there(out.bytes, "\n    ".bytes + headline.bytes + "\n".bytes)
+  out.add("\n    {visible(headline)}\n")
 }
 
 // Keeps every character, including the direction marks that Arabic text needs. One that a terminal
