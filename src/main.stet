@@ -44,6 +44,9 @@ Listing is cli.Cli
 Since is cli.Cli { since as "--since RUN" }
 Table is cli.Cli { letters as "--letters FILE" }
 
+// Only `add` can replace an archive, since `store.create` refuses a name that's taken.
+claim never uses files except [files.read, io.save_new, add]
+
 // The input was read, but can't be accepted.
 data Refused { message: Text }
 
@@ -58,6 +61,7 @@ fn read_letters(table: Table) -> Letters {
 
 fn file_batch(edit archive: Archive, articles: [Incoming], now: Moment) -> (Receipt, Changes) {
   spec before = (old archive).ledger
+  claim archive.ledger.continues(before)
 
   // The report is of this batch alone, and shows each article that was filed under its story.
   claim report.is_report_since(result.1, archive.ledger, before.runs())
@@ -93,6 +97,13 @@ fn file_batch(edit archive: Archive, articles: [Incoming], now: Moment) -> (Rece
 }
 
 fn add(path: Path, file: cli.File?) -> Changes {
+  // What's saved keeps all of the articles and identifiers that were just read from the file.
+  claim before store.encode(saved) {
+    last store.decode returned loaded and saved.ledger.continues(loaded.ledger)
+  }
+
+  claim never uses files except [files.read, store.change]
+
   articles = batch.parse(read_input(file)) catch batch.BadLines(bad) {
     for message in bad.messages { warn(message) }
     fail Refused { message: "nothing was filed" }
