@@ -192,6 +192,11 @@ test "no history loses an article, splits a story or lets a reprint add a source
     expect min(members.size, 1)
       <= archive.ledger.sources()[story].size
       <= min(texts.size, outlets.size)
+
+    // A story fades by its latest article, which may be a reprint or have come by a merge.
+    if members.map(at => entries[at].article.seen).max() is some(latest) {
+      expect archive.topics[story].last_seen == latest
+    }
   }
 }
 
@@ -398,6 +403,20 @@ test "an older archive's texts aren't weighed again, and new ones in it have ful
 
   _ = archive.file([post(1, "a", 1, ["urgent"], numbered("other", 12))], now)
   expect archive.learns_from(post(1, "b", 2, ["in full"], numbered("other", 25)))
+}
+
+test "an archive isn't read if its parts are out of step" {
+  var archive = filed([article("a", 0, "abcdef"), article("b", 1, "uvwxyz")])
+  expect bytes.try_decode<Archive>(bytes.encode(archive)) is not none
+
+  match each("fingerprint", "wording", "topic", "merge") {
+    "fingerprint" => _ = archive.fingerprints.pop()
+    "wording" => _ = archive.wordings.pop()
+    "topic" => _ = archive.topics.pop()
+    else => _ = archive.ledger.merge(0, 1, 0)
+  }
+
+  expect bytes.try_decode<Archive>(bytes.encode(archive)) is none
 }
 
 test "however often and late a text is carried again, it tells its original's story nothing more" (

@@ -57,3 +57,105 @@ test "a story has returned if it was quiet for over three days" {
   ledger.join_story(article("j", hour), 2, 3)
   expect Overview.of(ledger).changes(2).growing[0].returned == (hour == 73)
 }
+
+type Outlet = a | b | c
+
+// The gaps between these are on both sides of three days.
+table Date     | hour: Int {
+  start        | 0
+  next         | 1
+  at_the_limit | 72
+  just_past    | 73
+  later        | 146
+}
+
+// A story is started or joined, or is joined and then merged with another. A number picks among the
+// articles so far, and stands for that article's story.
+type Act = start | join(u8) | reprint(u8) | merge(u8, u8)
+data Step { act: Act, outlet: Outlet, date: Date, begins_run: Bool }
+type Steps = List<Step> where it.size <= 14
+
+fn ledger_after(steps: [Step]) -> Ledger {
+  var ledger = Ledger.new(), run = 0
+  for at, step in steps {
+    filed = article(step.outlet.name, step.date.hour)
+    if at > 0 and step.begins_run { run += 1 }
+    match if at == 0 { Act.start } else { step.act } {
+      :start => _ = ledger.start_story(filed, run)
+      :join(which) => ledger.join_story(filed, run, ledger.story_of(Int(which) % at))
+      :reprint(which) => _ = ledger.add_reprint(filed, run, Int(which) % at)
+      :merge(one, other) => {
+        (mine, theirs) = (ledger.story_of(Int(one) % at), ledger.story_of(Int(other) % at))
+        ledger.join_story(filed, run, mine)
+        if mine != theirs { _ = ledger.merge(mine, theirs, run) }
+      }
+    }
+  }
+
+  ledger
+}
+
+// The hours of a story's articles.
+fn hours_of(story: Str, steps: [Step], ledger: Ledger) -> List<Int> {
+  var hours = List<Int>()
+  for at, step in steps {
+    if "S{ledger.story_of(at) + 1}" == story { hours.push(step.date.hour) }
+  }
+
+  hours
+}
+
+fn is_ranked(summaries: [Summary]) -> Bool {
+  summaries.map(summary => (-summary.sources, parse_identifier(summary.story) else 0)).is_sorted()
+}
+
+test "a story is listed as faded just when the news has moved on by over three days" (
+  steps: Steps,
+) {
+  ledger = ledger_after(steps)
+  all = Overview.of(ledger).stories(true)
+  expect is_ranked(all) and all.sum(summary => summary.articles) == steps.size
+  expect Overview.of(ledger).stories(false) == all.filter(summary => not summary.faded)
+  for summary in all {
+    hours = hours_of(summary.story, steps, ledger)
+    expect summary.faded == steps.any(step => hours.all(hour => step.date.hour - hour > 72))
+  }
+}
+
+// The model keeps the ledger as it was when the runs began, and compares the two.
+test "a report since any run is the difference from what editors knew then" (steps: Steps) {
+  ledger = ledger_after(steps)
+  for since in 0..=ledger.runs() {
+    earlier = ledger.entries.count(entry => entry.run < since)
+    known = ledger_after(steps[..earlier])
+    changes = Overview.of(ledger).changes(since)
+    expect changes.latest_run == ledger.runs()
+
+    sections = [changes.new, changes.growing, changes.merged]
+    expect sections.sum(section => section.sum(summary => summary.items.size))
+      == steps.size - earlier
+    for position, section in sections {
+      expect is_ranked(section)
+      for summary in section {
+        var parts = List<Text>()
+        for number, story in known.stories {
+          if story.leads_to == number and identifier(ledger.successor(number)) == summary.story {
+            parts.push(identifier(number))
+          }
+        }
+
+        expect position == min(parts.size, 2)
+        expect summary.absorbed.map(other => other.story)
+          == parts.filter(part => part != summary.story)
+
+        before = hours_of(summary.story, steps[..earlier], ledger)
+        later = hours_of(summary.story, steps, ledger)
+          .filter(hour => before.all(known_hour => hour > known_hour))
+        is_back = before.size > 0
+          and later.size > 0
+          and later.all(hour => before.all(known_hour => hour - known_hour > 72))
+        expect summary.returned == is_back
+      }
+    }
+  }
+}
