@@ -1,5 +1,6 @@
 // These tests run the real main on a simulated machine.
 import unicode
+import xxh
 import server/scenarios {
   CommandResult, check_all_or_nothing, check_concurrent, read_file_bytes, run_command, write_file,
 }
@@ -75,6 +76,23 @@ test "an archive is never started by accident, or overwritten" with scenarios {
     write_file("news", saved)
     expect run_command("add news") == refusal(2, "the archive is damaged")
     expect read_file_bytes("news") == saved
+  })
+}
+
+test "no command uses an archive that's missing, cut short or unreadable" with scenarios {
+  command = each("add news", "report news", "stories news", "story news S1", "article news a 1")
+  with_tool(() => {
+    expect run_command(command)
+      == refusal(2, "there's no such archive, so make one with `threads init`")
+
+    write_file("news", "news threads\nabc")
+    expect run_command(command) == refusal(2, "the archive is damaged")
+
+    unknown = concat(["news threads\n", xxh.xxh64([0xff]).le_bytes(), [0xff]])
+    write_file("news", unknown)
+    expect run_command(command)
+      == refusal(2, "the archive was saved by another version of this program")
+    expect read_file_bytes("news") == unknown
   })
 }
 
