@@ -102,7 +102,7 @@ fn Archive.sift(self, batch: [Incoming], now: Moment) -> Sifted {
   }
 
   sent = articles_of(batch, @letters, now)
-  order = filing_order(bylines_in(@ledger), sent.map(article => byline_of(article)))
+  order = filing_order(bylines_in(@ledger), bylines_of(sent))
   Sifted {
     articles: order.map(at => sent[at]),
     texts: order.map(at => comparable(batch[at], @letters)),
@@ -133,13 +133,15 @@ fn byline_of(article: Article) -> Byline {
   Byline { source: article.source, id: article.id, published: article.published }
 }
 
+fn bylines_of(articles: [Article]) -> List<Byline> { articles.map(article => byline_of(article)) }
+
 fn bylines_in(ledger: Ledger) -> List<Byline> {
   ledger.entries.map(entry => byline_of(entry.article))
 }
 
 // The bylines that the ledger will have once the articles are filed.
 fn bylines_with(ledger: Ledger, articles: [Article]) -> List<Byline> {
-  bylines_in(ledger) + articles.map(article => byline_of(article))
+  bylines_in(ledger) + bylines_of(articles)
 }
 
 spec fn is_same_article(one: Byline, other: Byline) -> Bool {

@@ -39,14 +39,36 @@ pub fn spelling_is_ignored(
   _ = other.file(respelled, now)
   spec mine = one_before.sift(batch, now)
   spec theirs = other_before.sift(respelled, now)
-  prove articles_of(batch, one_before.letters, now).map(article => byline_of(article))
-    == articles_of(respelled, other_before.letters, now).map(article => byline_of(article))
-  prove bylines_in(one_before.ledger) == bylines_in(other_before.ledger)
-  prove identical(mine.texts, theirs.texts)
+  proof siftings_agree(one_before, other_before, batch, respelled, now)
   proof filings_agree(
     one_before, other_before, mine.articles, theirs.articles, mine.texts, one, other,
   )
   proof_only(one.is_like(other))
+}
+
+proof fn siftings_agree(
+  one: Archive,
+  other: Archive,
+  batch: [Incoming],
+  respelled: [Incoming],
+  now: Moment,
+) {
+  require one.is_like(other), batch.size == respelled.size
+  require every at, incoming in batch { is_respelling(incoming, respelled[at], one.letters) }
+
+  spec mine = one.sift(batch, now)
+  spec theirs = other.sift(respelled, now)
+  claim identical(mine.texts, theirs.texts) and mine.articles.size == theirs.articles.size
+  claim every at, article in mine.articles { article.is_like(theirs.articles[at]) }
+
+  // The order of filing is chosen from the same bylines.
+  prove every at, article in mine.sent { article.is_like(theirs.sent[at]) }
+  prove identical(bylines_of(mine.sent), bylines_of(theirs.sent))
+  prove identical(bylines_in(one.ledger), bylines_in(other.ledger))
+  prove identical(
+    filing_order(bylines_in(one.ledger), bylines_of(mine.sent)),
+    filing_order(bylines_in(other.ledger), bylines_of(theirs.sent)),
+  )
 }
 
 // All that `file_new` works out before it places the articles.
