@@ -174,12 +174,6 @@ fn filing_order(filed: [Byline], batch: [Byline]) -> List<Size> {
     }
 
     invariant every earlier in filed { known.has((earlier.source, earlier.id)) }
-    invariant every done in batch[..at] { known.has((done.source, done.id)) }
-    invariant every chosen in order {
-      every earlier in filed { not is_same_article(earlier, batch[chosen]) }
-    }
-
-    invariant order.all_distinct(chosen => (batch[chosen].source, batch[chosen].id))
 
     if not known.has((byline.source, byline.id)) {
       known.add((byline.source, byline.id))
@@ -245,8 +239,9 @@ fn article_of(incoming: Incoming, letters: Letters, now: Moment) -> Article {
 }
 
 fn Archive.file_new(edit self, articles: [Article], texts: [Comparable]) {
-  // Whatever the matching decides, each article is filed once, just as it came.
   proved require texts.size == articles.size
+
+  // Whatever the matching decides, each article is filed once, just as it came.
   claim placing.has_added(old @ledger, @ledger, articles)
   claim placing.is_one_run(old @ledger, @ledger, (old @ledger).runs())
   claim placing.are_filed_as(@ledger, @spotted((old @ledger).entries.size))

@@ -65,13 +65,10 @@ proof fn siftings_agree(
   prove every at, article in mine.sent { article.is_like(theirs.sent[at]) }
   prove identical(bylines_of(mine.sent), bylines_of(theirs.sent))
   prove identical(bylines_in(one.ledger), bylines_in(other.ledger))
-  prove identical(
-    filing_order(bylines_in(one.ledger), bylines_of(mine.sent)),
-    filing_order(bylines_in(other.ledger), bylines_of(theirs.sent)),
-  )
 }
 
-// All that `file_new` works out before it places the articles.
+// All that `file_new` works out before it places the articles. A claim can only name the outcome of
+// those steps by repeating them, and `file_new` is proved to agree with this copy.
 data Assessment {
   fingerprints: List<Fingerprint>,
   wordings: List<Wording>,
@@ -133,10 +130,8 @@ proof fn filings_agree(
 
   if assessed(one, articles, texts) is some(mine)
       and assessed(other, respelled, texts) is some(theirs) {
-    prove bylines_in(one.ledger) == bylines_in(other.ledger)
     prove identical(one.ledger.originals(), other.ledger.originals())
     prove identical(bylines_with(one.ledger, articles), bylines_with(other.ledger, respelled))
-    prove identical(mine, theirs)
     placing.placings_agree(
       one.ledger, other.ledger, one.topics, articles, respelled, mine.kinds, mine.keywords,
       one_after.ledger, other_after.ledger, one_after.topics, other_after.topics,

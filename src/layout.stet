@@ -79,12 +79,7 @@ fn add_summaries(edit out: Text, summaries: [Summary]) {
   claim (old out).bytes.is_prefix_of(out.bytes)
     and every summary in summaries { shows(out.bytes, summary) }
 
-  for at, summary in summaries {
-    invariant (old out).bytes.is_prefix_of(out.bytes)
-      and every done in summaries[..at] { shows(out.bytes, done) }
-
-    add_summary(edit out, summary)
-  }
+  for summary in summaries { add_summary(edit out, summary) }
 }
 
 fn add_summary(edit out: Text, summary: Summary) {
@@ -111,12 +106,7 @@ fn add_summary(edit out: Text, summary: Summary) {
     add_headline(edit out, "absorbed {absorbed.story}, which began as", absorbed.first_headline)
   }
 
-  for at, item in summary.items {
-    invariant counted.is_prefix_of(out.bytes)
-      and every done in summary.items[..at] { shows_headline(out.bytes, done.headline) }
-
-    add_headline(edit out, byline(item), item.headline)
-  }
+  for item in summary.items { add_headline(edit out, byline(item), item.headline) }
 }
 
 fn byline(item: Item) -> Text {

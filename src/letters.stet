@@ -135,6 +135,8 @@ pub proof fn marks_are_ignored(letters: Letters, one: Str, other: Str) {
   claim letters.normalize(one) == letters.normalize(other)
 
   marks_are_decorations(one.chars.remaining())
+
+  // The same goes for the other text, so NFKC is given the same one for both.
   marks_are_decorations(other.chars.remaining())
 }
 

@@ -139,6 +139,7 @@ pub fn Overview.changes(self, since: RunNumber) -> Changes {
 
   var changes = Changes { latest_run: @ledger.runs() }
   for story in 0..@members.size {
+    // The sections are right for all of the stories so far.
     invariant has_sections(changes, @ledger, since, story)
 
     spec before = changes
@@ -159,8 +160,14 @@ pub fn Overview.changes(self, since: RunNumber) -> Changes {
   rank(edit changes.new)
   rank(edit changes.growing)
   rank(edit changes.merged)
+
+  // Ranking keeps the stories in `new`.
   proof order_is_free(unranked.new, changes.new, :new, @ledger, since)
+
+  // It keeps those in `growing`.
   proof order_is_free(unranked.growing, changes.growing, :growing, @ledger, since)
+
+  // It keeps those in `merged`.
   proof order_is_free(unranked.merged, changes.merged, :merged, @ledger, since)
   prove every story in 0..@ledger.stories.size {
     has_changed(@ledger, story, since) == (section_of(@ledger, story, since) is not none)

@@ -211,20 +211,6 @@ proof fn section_grows(
   }
 
   claim is_section(after, section, ledger, since, story + 1)
-
-  if section_of(ledger, story, since) == section {
-    spec last = after[before.size]
-    prove identical(after, before + [last])
-    prove every other in 0..ledger.stories.size {
-      is_identifier(last.story, other) == (other == story)
-    } by {
-      distinct_ints_print_differently(other + 1, story + 1)
-    }
-
-    prove every other in 0..ledger.stories.size {
-      times_listed(after, other) == times_listed(before, other) + if other == story { 1 } else { 0 }
-    }
-  }
 }
 
 proof fn order_is_free(
@@ -237,11 +223,6 @@ proof fn order_is_free(
   require is_permutation(after, before),
     is_section(before, section, ledger, since, ledger.stories.size)
   claim is_section(after, section, ledger, since, ledger.stories.size)
-
-  permutation_has_same_items(after, before)
-  prove every story in 0..ledger.stories.size {
-    times_listed(after, story) == times_listed(before, story)
-  }
 }
 
 proof fn changed_has_section(ledger: Ledger, story: Int, since: Int) {

@@ -29,7 +29,6 @@ pub fn Tally.drain(edit self, fewest_hits: Int) -> List<Score> {
   var scores = List<Score>()
   for at, number in @met {
     invariant every score in scores { @met[..at].has(score.number) }
-    invariant scores.all_distinct(score => score.number)
 
     cell = replace(edit @cells[number], Cell {})
     if cell.hits >= fewest_hits {

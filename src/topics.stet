@@ -54,13 +54,7 @@ pub fn Matcher.new(take topics: List<Topic>, batch: [Keywords]) -> Matcher {
 
   var stories_with = Index()
   for article in batch {
-    invariant every _, postings in stories_with { postings.is_empty() }
-
-    for keyword in article.words {
-      invariant every _, postings in stories_with { postings.is_empty() }
-
-      stories_with[keyword.word] = []
-    }
+    for keyword in article.words { stories_with[keyword.word] = [] }
   }
 
   for story, topic in topics {
@@ -91,12 +85,7 @@ pub fn Matcher.matches(edit self, article: Keywords, seen: Moment) -> List<Story
     }
 
     postings = @stories_with.get(keyword.word) else panic("the article is one of the batch's")
-    prove every posting in postings { times_listed(postings, posting.story) > 0 }
     for posting in postings {
-      invariant every story in @tally.met {
-        story < @topics.size and not @topics[story].keywords.words.is_empty()
-      }
-
       @tally.add(posting.story, F64(keyword.weight) * F64(posting.weight))
     }
   }
@@ -162,10 +151,7 @@ pub fn Matcher.merge_all(edit self, story: StoryNumber, others: [StoryNumber]) {
   var survivor = story
   for at, other in others {
     invariant survivor == ledger.oldest(story, others[..at])
-    invariant has_merged(old @topics, @topics, story, others[..at])
 
-    prove others[..at + 1][..at] == others[..at]
-    prove not others[..at].has(other)
     @merge(min(survivor, other), absorbed: max(survivor, other))
     survivor = min(survivor, other)
   }
