@@ -7,6 +7,10 @@
   first outlet to carry that dispatch is then a fuller copy of the flash, and the text is weighed a
   second time. A late reprint that goes with another of the wire's short versions can be weighed
   too. It happens at most once for each original.
+- **Should an existing archive get the two letters that the standard table lacked?** ے and ہ with a
+  hamza typed after them become ۓ and ۂ, which are now compared as ي and ه. An archive keeps its
+  table, since what it remembers was made with it, so an older one still tells those two apart.
+  They're Urdu letters, and rare in Arabic news.
 
 ## Rules that must always hold
 1. Every article belongs to exactly one story. None is lost, and none is filed twice.
@@ -33,6 +37,8 @@
 - A batch is filed in order of publication. One with nothing new doesn't count as a run.
 - Normalizing also unifies presentation forms, digits and Latin case, and drops invisible characters.
 - An archive keeps the table of letters that it was made with.
+- An archive whose parts don't fit together is refused, with the message for one that was saved by
+  another version.
 - A reprint comes from another outlet than the text that it copies, and is the one filed later. If
   it copies several, it goes with the one that was filed first.
 - Two texts are the same copy if two thirds of the shorter body's three-word phrases are in the

@@ -63,29 +63,63 @@ Openings and fuller copies are only found for articles that were filed by a vers
 Once an archive has been added to, an older version can't read it.
 
 ## What's proved
+The proofs are about calls that return, so they don't rule out a panic.
+
+**Filing**
 - Once a batch is filed, the archive has every article in it, or an earlier version with the same
-  outlet and id. Each one that's added has the headline that was read for it, and a filed article is
-  never changed or removed.
+  outlet and id. No article is filed twice. Each one that's added has the headline that was read for
+  it, and a filed article is never changed or removed.
 - Every article belongs to exactly one story.
 - An identifier is never withdrawn or given out again, and always leads to a story that hasn't been
   merged. A merge keeps the older identifier, brings along all of the other story's articles, and
   moves no others.
-- An article that's taken for a reprint stays in its original's story, and adds no source to any
-  story. Spotting reprints is only tested.
+- Only `add` replaces an archive, and the one that it saves keeps all the articles and identifiers
+  of the one that it read. Turning that into a file, and back, is only tested.
+- An archive has one fingerprint for each article and one topic for each story. Matching never picks
+  a story that has been absorbed, or picks one twice.
+
+**Reprints**
+- Just the articles that are spotted as copies are filed as reprints. Each stays in its original's
+  story, and adds no source to any story. Spotting them is only tested.
 - Filing a reprint, even a fuller copy, starts and merges no story. It can only change what its
   original's story is about, and changes nothing of that unless it was given keywords. That just the
   fuller copies are given them is only tested.
 - An article that's taken for other news in an old article's form isn't filed under that article's
-  story if it has faded, and doesn't merge it with another. Spotting such news, keeping track of when
-  a story fades, and never matching a story that has been absorbed are only tested.
+  story if it has faded, and doesn't merge it with another. Spotting such news and keeping track of
+  when a story fades are only tested.
+
+**Spelling**
+- Articles are filed in the same order, stories and merges, with the same reprints and sources,
+  however they're spelled, so long as their outlets, headlines and bodies have the same normalized
+  form. That holds over any number of batches.
+- The everyday vowel marks (U+064B to U+0652, and U+0670) and stretching never change a text's
+  normalized form, with any table. Rarer marks are only tested.
+- Nor does swapping letters that the table treats as one, in a text that has been through Unicode's
+  NFKC. Reading the table, and what NFKC makes of presentation forms and of a hamza that's typed
+  after its letter, are only tested.
+
+**What editors read**
+- A report has each story with a recent article in exactly one section, and no other story. It's new
+  if all of its articles are recent, merged if it has absorbed a story that editors knew, and
+  otherwise growing.
+- A batch's report has every article that it filed, and every known story that it merged away.
+- Wherever a story is shown, it has its true numbers of articles and of independent sources, and
+  each headline is the one that was filed.
+- Looking up any identifier that was given out, or any filed article, gives the whole story that it
+  leads to now.
+- A text report has each story's counts, and each listed article's headline on a line of its own,
+  with every character, unless it has a control character. Where in the text those come, and the
+  headlines after "began as", are only tested.
 
 ## What's only tested
-- Normalizing, and which articles and stories are judged to belong together.
-- Spotting reprints, openings and other news in the same form, which is compared with a plain model.
-- That originals and fuller copies are weighed and no other reprints are, which is also compared with
-  a plain model.
-- That an article which is sent again isn't filed twice.
-- Reading batches and printing reports, including that a headline is shown with every character.
+- Which articles and stories are judged to belong together.
+- Spotting reprints, openings and other news in the same form, and that originals and fuller copies
+  are weighed and no other reprints are. Both are compared with a plain model.
+- The order of stories, which have faded or returned, and the warnings about repeats and revisions,
+  which are also compared with plain models.
+- Reading the command line and batches, writing JSON, and spelling out control characters.
 - That a batch is saved whole or not at all, through crashes, power cuts and runs at the same time.
 
-A checksum on the archive is checked at every run.
+## What's checked at every run
+An archive is refused if its checksum is wrong, or if its articles, stories, fingerprints and topics
+don't fit together as the proofs assume. That check doesn't look for an article that's there twice.
