@@ -49,9 +49,14 @@ pub fn Archive.file(edit self, batch: [Incoming], now: Moment) -> Receipt {
     any entry in @ledger.entries { key_of(entry.article) == key }
   }
 
-  // Whatever was added came from the batch, with its headline untouched.
+  // Whatever was added came from the batch, with its headline and its date untouched.
   claim every at in (old @ledger).entries.size..@ledger.entries.size {
     any incoming in batch { is_as_sent(@ledger.entries[at].article, incoming) }
+  }
+
+  // A revision is never filed in place of an earlier version that came with it.
+  claim every at in (old @ledger).entries.size..@ledger.entries.size {
+    is_first_version(@ledger.entries[at].article, batch, @letters)
   }
 
   // No article is filed twice.
@@ -125,6 +130,15 @@ spec fn is_as_sent(article: Article, incoming: Incoming) -> Bool {
   article.id == incoming.id
     and article.outlet == incoming.outlet
     and article.headline == incoming.headline
+    and article.published == incoming.published
+}
+
+spec fn is_first_version(article: Article, batch: [Incoming], letters: Letters) -> Bool {
+  every incoming in batch {
+    if key_of(article) == (source_of(incoming.outlet, letters), incoming.id) {
+      article.published <= incoming.published
+    }
+  }
 }
 
 data Byline { source: Str, id: Str, published: Moment }

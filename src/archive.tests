@@ -1,3 +1,5 @@
+import random
+
 const now = Moment.from_seconds(1_800_000_000)
 
 // Each letter of `text` stands for a word. The article is published `hour` hours into the month.
@@ -149,6 +151,21 @@ test "the first version of an article is filed, and each later one is on the rec
         .sorted()
       == kept.map(sent => "{sent.outlet.name} {sent.id} {sent.version.name}").sorted()
   }
+}
+
+test "the order in which a batch is listed changes nothing" (
+  deliveries: List<Delivery>,
+  seed: u64,
+) {
+  // Each version has its own date, and has the same text at every outlet.
+  var batch = deliveries.map(sent => {
+    post(sent.id, sent.outlet.name, Int(sent.version), [sent.version.name], ["{sent.id}"])
+  })
+
+  as_listed = filed(batch)
+  var rng = random.new(seed)
+  rng.shuffle(edit batch)
+  expect filed(batch) == as_listed
 }
 
 type Word = a | b | c | d | e | f | g | h | i | j | k | l | m | n
