@@ -32,6 +32,7 @@
 - An independent source is an outlet that was the first to carry some text in the story, so it counts
   once however much it writes. Agency credits aren't read.
 - If an outlet revises an article, the first version stays, and the run warns about the revision.
+  Of versions in one batch, that's the one that was published first, or in a tie, listed first.
 - Nothing is forgotten, so that any story can return.
 - One bad line refuses the whole batch, and every bad line is named. Unknown fields are ignored.
 - A batch is filed in order of publication. One with nothing new doesn't count as a run.

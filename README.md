@@ -66,8 +66,9 @@ Once an archive has been added to, an older version can't read it.
 The proofs are about calls that return, so they don't rule out a panic.
 
 **Filing**
-- Once a batch is filed, the archive has every article in it, or an earlier version with the same
-  outlet and id. No article is filed twice. Each one that's added has the headline that was read for
+- Once a batch is filed, the archive has one version of every article in it: the one that it had
+  already, or else one with the batch's earliest date for that outlet and id.
+- No article is filed twice. Each one that's added has the headline and the date that were read for
   it, and a filed article is never changed or removed.
 - Every article belongs to exactly one story.
 - An identifier is never withdrawn or given out again, and always leads to a story that hasn't been

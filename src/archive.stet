@@ -95,6 +95,7 @@ data Sifted { sent: List<Article>, articles: List<Article>, texts: List<Comparab
 fn Archive.sift(self, batch: [Incoming], now: Moment) -> Sifted {
   claim result.texts.size == result.articles.size
   claim result.articles.all_distinct(article => key_of(article))
+  claim every article in result.articles { is_first_version(article, batch, @letters) }
   claim every article in result.articles {
     (any incoming in batch { is_as_sent(article, incoming) })
       and every entry in @ledger.entries { key_of(entry.article) != key_of(article) }
@@ -178,10 +179,22 @@ fn filing_order(filed: [Byline], batch: [Byline]) -> List<Size> {
 
   claim result.all_distinct(at => (batch[at].source, batch[at].id))
 
+  // Of an article's versions, the one that was published first is chosen.
+  claim every at in result {
+    every byline in batch {
+      if is_same_article(batch[at], byline) { batch[at].published <= byline.published }
+    }
+  }
+
+  // The earliest carrier of a text is its source, and an article's earliest version is its first,
+  // whatever order the feed lists them in.
+  var by_date = List.filled_by(batch.size, at => Size(at))
+  by_date.sort_by(at => (batch[at].published, batch[at].source, batch[at].id))
+
   var known = Set<(Text, Text)>(), order = List<Size>()
   for byline in filed { known.add((byline.source, byline.id)) }
-  for at, byline in batch {
-    invariant every chosen in order { chosen < at }
+  for done, at in by_date {
+    invariant every chosen in order { by_date[..done].has(chosen) }
     invariant every key in known {
       (any earlier in filed { key.0 == earlier.source and key.1 == earlier.id })
         or any chosen in order { key.0 == batch[chosen].source and key.1 == batch[chosen].id }
@@ -189,14 +202,13 @@ fn filing_order(filed: [Byline], batch: [Byline]) -> List<Size> {
 
     invariant every earlier in filed { known.has((earlier.source, earlier.id)) }
 
+    byline = batch[at]
     if not known.has((byline.source, byline.id)) {
       known.add((byline.source, byline.id))
       order.push(at)
     }
   }
 
-  // The earliest carrier of a text is its source, whatever order the feed lists them in.
-  order.sort_by(at => (batch[at].published, batch[at].source, batch[at].id))
   order
 }
 
