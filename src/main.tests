@@ -288,6 +288,17 @@ test "an archive goes on using the table that it was made with" with scenarios {
   })
 }
 
+test "a table may begin its line of alefs with any of them" with scenarios {
+  with_tool(() => {
+    write_file("alefs", each("ا أ إ آ\n", "أ ا إ آ\n"))
+    _ = run_command("init news --letters alefs")
+    expect added([
+      line("1", "a", "حريق ناقلة نفط"),
+      line("1", "b", "إخماد الحريق في الناقلة وتسرب النفط"),
+    ]).contains("S1: 2 articles")
+  })
+}
+
 // Files the lines as one batch, and returns the report.
 fn added(lines: [Text]) -> Text {
   outcome = run_command("add news", input: lines.join(""))
