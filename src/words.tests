@@ -27,3 +27,30 @@ test "different words keep different stems" {
 test "words that say nothing about a topic are left out" {
   expect stems("وقال إنّه في 5 من ذلك اليوم زلزال") == ["زلزال"]
 }
+
+const alphabet = "ابتثجحخدذرزسشصضطظعغفقكلمنهويةىأإآ"
+
+// Each word has every prefix and ending in turn, and every single letter in their place.
+fn inflections() -> Text {
+  others = alphabet.char_list().map(c => "{c}")
+  var text = ""
+  for word in ["مطار", "وزير", "حج", "في", "قال"] {
+    for before in prefixes.map(prefix => copy prefix.0) + others + ["", "وبال"] {
+      for after in suffix_list.words().map(suffix => "{suffix}") + others + [""] {
+        text.add("{before}{word}{after} ")
+      }
+    }
+  }
+
+  text
+}
+
+test "words have the same stems, whichever letter the table compares theirs as" {
+  (plain, text) = (Letters.parse(""), inflections())
+  expected = Stemmer.new(plain).stems(split(plain, text))
+  for letter in alphabet.chars {
+    renaming = Letters.parse("ڭ {letter}")
+    expect Stemmer.new(renaming).stems(split(renaming, text))
+      == expected.map(stem => renaming.normalize(stem))
+  }
+}
