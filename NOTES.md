@@ -37,7 +37,8 @@
 - One bad line refuses the whole batch, and every bad line is named. Unknown fields are ignored.
 - A batch is filed in order of publication. One with nothing new doesn't count as a run.
 - Normalizing also unifies presentation forms, digits and Latin case, and drops invisible characters.
-- An archive keeps the table of letters that it was made with.
+- An archive keeps the table of letters that it was made with. Prefixes are recognized in that table's
+  spelling, except in an archive that was made by a version without this rule.
 - An archive whose parts don't fit together is refused, with the message for one that was saved by
   another version.
 - A reprint comes from another outlet than the text that it copies, and is the one filed later. If

@@ -3,7 +3,10 @@ import bytes { Bytes }
 import unicode
 
 // The table of letter variants, which maps each variant to the letter that it's compared as.
-pub type Letters { variants: Map<Char, Char> }
+pub type Letters {
+  variants: Map<Char, Char>,
+  applies_to_prefixes: Bool = false,  // false in an archive from before it did
+}
 
 pub Letters is Bytes
 
@@ -42,7 +45,7 @@ pub fn Letters.parse(text: Str) -> Letters {
     for at in 1..row.size { variants[row[at]] = row[0] }
   }
 
-  Letters { variants }
+  Letters { variants, applies_to_prefixes: true }
 }
 
 fn parse_letter(cell: Str) -> Char {
@@ -55,6 +58,12 @@ fn parse_letter(cell: Str) -> Char {
 // Removes vowel marks, stretching and invisible characters, and unifies letter variants,
 // presentation forms, digits and Latin case.
 pub fn Letters.normalize(self, text: Str) -> Text { @unify_all(composed(text)) }
+
+// An older archive's stems were made with the prefixes as they're written, and new ones have to
+// match those.
+pub fn Letters.normalize_prefix(self, prefix: Str) -> Text {
+  if @applies_to_prefixes { @normalize(prefix) } else { prefix }
+}
 
 // Decorations go first, since NFKC turns the stand-alone forms of vowel marks into spaces.
 fn composed(text: Str) -> Text { unicode.nfkc(undecorated(text)) }

@@ -299,6 +299,19 @@ test "a table may begin its line of alefs with any of them" with scenarios {
   })
 }
 
+// The version that never normalized prefixes saved this, with a table that compares every alef as
+// أ. Its one article is "الحريق يلتهم الناقلة قرب الميناء".
+const with_plain_prefixes: [u8] = embed "with_plain_prefixes.archive"
+
+test "an older archive goes on stemming words as it did, so its stories still grow" with scenarios {
+  with_tool(() => {
+    write_file("news", with_plain_prefixes)
+    expect added([line("1", "b", "إخماد الحريق في الناقلة خارج الميناء")])
+      .contains("S1: 2 articles")
+    expect added([line("1", "c", "سحب الناقلة إلى الميناء بعد الحريق")]).contains("S1: 3 articles")
+  })
+}
+
 // Files the lines as one batch, and returns the report.
 fn added(lines: [Text]) -> Text {
   outcome = run_command("add news", input: lines.join(""))

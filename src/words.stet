@@ -19,7 +19,12 @@ fn is_in_word(c: Char) -> Bool { unicode.is_letter(c) or c.is_digit() }
 
 // Arabic joins articles, conjunctions, prepositions and endings to a word, so that the same word
 // rarely has the same spelling twice. The lists are normalized by the same table as the text.
-pub type Stemmer { stop_words: Set<Text>, suffixes: List<Text> }
+pub type Stemmer {
+  stop_words: Set<Text>,
+  conjunction: Text,
+  prefixes: List<(Text, Int)>,
+  suffixes: List<Text>,
+}
 
 const stop_word_list: [u8] = embed "stop_words.txt"
 const suffix_list = "ها ان ات ون ين ية ة ه ي ا"
@@ -40,6 +45,10 @@ const shortest_stem = 3
 pub fn Stemmer.new(letters: Letters) -> Stemmer {
   Stemmer {
     stop_words: Set.of(split(letters, stop_word_list.utf8_lossy())),
+    conjunction: letters.normalize_prefix("و"),
+    prefixes: prefixes.map(
+      ((prefix, fewest_left)) => (letters.normalize_prefix(prefix), fewest_left)
+    ),
     suffixes: split(letters, suffix_list),
   }
 }
@@ -60,7 +69,7 @@ fn Stemmer.stem(self, word: Str) -> Str? {
   // A word's own first letter may look like a prefix, as in وزير. Stripping until none is left
   // takes that letter too, so the word has one stem whatever was joined to it.
   var stem = word
-  while without_prefix(stem) is some(rest) { stem = rest }
+  while @without_prefix(stem) is some(rest) { stem = rest }
   for suffix in @suffixes {
     if stem.strip_suffix(suffix) is some(rest) and has_letters(rest, shortest_stem) { stem = rest }
   }
@@ -69,11 +78,11 @@ fn Stemmer.stem(self, word: Str) -> Str? {
 }
 
 fn Stemmer.is_stop_word(self, word: Str) -> Bool {
-  @stop_words.has(word) or @stop_words.has(word.trim_prefix("و"))
+  @stop_words.has(word) or @stop_words.has(word.trim_prefix(@conjunction))
 }
 
-fn without_prefix(word: Str) -> Str? {
-  for (prefix, fewest_left) in prefixes {
+fn Stemmer.without_prefix(self, word: Str) -> Str? {
+  for (prefix, fewest_left) in @prefixes {
     if word.strip_prefix(prefix) is some(rest) and has_letters(rest, fewest_left) { return rest }
   }
 
