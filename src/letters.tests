@@ -25,6 +25,12 @@ test "another table replaces the standard one" {
   expect letters.normalize("ا\u{654}") == "أ"
 }
 
+test "a Quranic sukun is ignored like the everyday one, by a table that keeps ئ" {
+  letters = Letters.parse("ا أ إ آ")
+  sukun = each("", "\u{652}", "\u{6e1}")
+  expect letters.normalize("شي{sukun}\u{640}\u{654}ا") == "شئا"
+}
+
 test "a table that could be misread is refused" {
   expect Letters.parse("ا أإ") fails BadLine { line_number: 1, problem: :not_one_letter }
   expect Letters.parse("ا ـ") fails BadLine { line_number: 1, problem: :not_one_letter }
