@@ -132,9 +132,12 @@ spec fn Letters.compared_as(self, c: Char) -> [u8] {
   if unicode.category(c) is :nonspacing_mark { [] } else { "{@unify(c)}".bytes }
 }
 
-// The vowel marks from fathatan to sukun, the dagger alef, and the stretching character.
+// The stretching character, the everyday vowel marks, and all else that Unicode calls a mark in its
+// Arabic blocks, apart from the hamza and the madda that are part of a letter.
 pub spec fn is_mark_or_stretch(c: Char) -> Bool {
-  c is '\u{64b}'..='\u{652}' | '\u{670}' | '\u{640}'
+  c is '\u{640}' | '\u{64b}'..='\u{652}' | '\u{670}'
+    or (c is '\u{600}'..='\u{652}' | '\u{656}'..='\u{6ff}' | '\u{870}'..='\u{8ff}'
+      and unicode.category(c) is :nonspacing_mark)
 }
 
 // Any number of those, anywhere in a text, make no difference, whatever the table.
