@@ -93,8 +93,8 @@ The proofs are about calls that return, so they don't rule out a panic.
 - Articles are filed in the same order, stories and merges, with the same reprints and sources,
   however they're spelled, so long as their outlets, headlines and bodies have the same normalized
   form. That holds over any number of batches.
-- The everyday vowel marks (U+064B to U+0652, and U+0670) and stretching never change a text's
-  normalized form, with any table. Rarer marks are only tested.
+- Vowel marks, Quranic marks and stretching never change a text's normalized form, with any table.
+  A hamza or a madda isn't such a mark, but part of its letter.
 - Nor does swapping letters that the table treats as one, in a text that has been through Unicode's
   NFKC. Reading the table, and what NFKC makes of presentation forms and of a hamza that's typed
   after its letter, are only tested.

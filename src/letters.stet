@@ -111,8 +111,11 @@ fn is_decoration(c: Char) -> Bool {
     '\u{640}' => true  // tatweel, the stretching character
     '\u{64b}'..='\u{652}' | '\u{656}'..='\u{65f}' | '\u{670}' => true  // vowel marks
     '\u{6e5}' | '\u{6e6}' => true  // the small vowel letters of Quranic text
-    // their forms
+    // the presentation forms of vowel marks
     '\u{fc5e}'..='\u{fc63}' | '\u{fcf2}'..='\u{fcf4}' | '\u{fe70}'..='\u{fe7f}' => true
+    // Left in, a rarer mark would keep a letter from being joined to its hamza.
+    '\u{600}'..='\u{652}' | '\u{656}'..='\u{6ff}' | '\u{870}'..='\u{8ff}'
+      if unicode.category(c) is :nonspacing_mark => true
     else => unicode.is_default_ignorable(c)
   }
 }

@@ -79,11 +79,14 @@ test "a variant is compared as its letter, even with a hamza or a madda typed af
 }
 
 test "no Arabic mark changes a letter, even if it comes before the letter's hamza" {
-  // The standard table would hide a lost hamza, and an empty one hides nothing.
-  letters = each(Letters.standard(), Letters.parse(""))
-  marks = arabic_characters()
-    .filter(c => unicode.category(c) is :nonspacing_mark)
-    .filter(c => letters == Letters.standard() or not joiners.has("{c}"))
+  all = arabic_characters().filter(c => unicode.category(c) is :nonspacing_mark)
+
+  // The standard table would hide a lost hamza, and an empty one hides nothing. The marks from
+  // U+FE20 only lie between two Arabic blocks, and are Latin and Cyrillic.
+  (letters, marks) = each(
+    (Letters.standard(), all),
+    (Letters.parse(""), all.filter(c => not joiners.has("{c}") and c < '\u{fe20}')),
+  )
   for letter in "اويىهةەہےبل".chars {
     for joiner in joiners {
       plain = letters.normalize("{letter}{joiner}")
