@@ -26,6 +26,11 @@ test "blank lines, a byte-order mark and other fields are skipped" {
   expect parse("").is_empty()
 }
 
+test "a byte-order mark doesn't make a bad line of a blank one" {
+  expect parse("\u{feff}").is_empty()
+  expect parse("\u{feff}\r\n{line}\r\n").size == 1
+}
+
 test "every bad line is named" {
   lines = [
     line.replace(" خَبَـر ", "\u{a0}"),
