@@ -31,6 +31,28 @@ test "a byte-order mark doesn't make a bad line of a blank one" {
   expect parse("\u{feff}\r\n{line}\r\n").size == 1
 }
 
+table Content | text: Str {
+  article     | line
+  empty       | ""
+  spaces      | " \t"
+}
+
+data Export { has_mark: Bool, is_crlf: Bool, lines: List<Content> }
+
+test "however its files were written and joined, a batch has just their articles" (
+  files: List<Export>,
+) {
+  var input = ""
+  for file in files {
+    if file.has_mark { input.add("\u{feff}") }
+    for content in file.lines {
+      input.add("{content.text}{if file.is_crlf { "\r\n" } else { "\n" }}")
+    }
+  }
+
+  expect parse(input).size == files.sum(file => file.lines.count(content => content == :article))
+}
+
 test "every bad line is named" {
   lines = [
     line.replace(" خَبَـر ", "\u{a0}"),
