@@ -34,7 +34,8 @@
 - If an outlet revises an article, the first version stays, and the run warns about the revision.
   Of versions in one batch, that's the one that was published first, or in a tie, listed first.
 - Nothing is forgotten, so that any story can return.
-- One bad line refuses the whole batch, and every bad line is named. Unknown fields are ignored.
+- One bad line refuses the whole batch, and every bad line is named. Unknown fields, blank lines
+  and byte-order marks are ignored.
 - A batch is filed in order of publication. One with nothing new doesn't count as a run.
 - Normalizing also unifies presentation forms, digits and Latin case, and drops invisible characters.
 - An archive keeps the table of letters that it was made with. Prefixes are recognized in that table's

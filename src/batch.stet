@@ -12,8 +12,9 @@ pub data BadLines { messages: List<Text> }
 
 pub fn parse(input: [u8]) -> List<Incoming> {
   var articles = List<Incoming>(), messages = List<Text>(), line_number = 0
-  for line in input.split('\n') {
+  for marked in input.split('\n') {
     line_number += 1
+    line = without_byte_order_marks(marked)
     if line.trim().is_empty() { continue }
     article = json.decode<Incoming>(line) catch e {
       messages.push("line {line_number}: {e}")
@@ -25,4 +26,11 @@ pub fn parse(input: [u8]) -> List<Incoming> {
 
   if not messages.is_empty() { fail BadLines { messages } }
   articles
+}
+
+// A batch may be several files joined together, each with its own mark, and some of them empty.
+fn without_byte_order_marks(line: [u8]) -> [u8] {
+  var rest = line
+  while rest.strip_prefix("\u{feff}") is some(after) { rest = after }
+  rest
 }
