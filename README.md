@@ -74,8 +74,9 @@ The proofs are about calls that return, so they don't rule out a panic.
 - An identifier is never withdrawn or given out again, and always leads to a story that hasn't been
   merged. A merge keeps the older identifier, brings along all of the other story's articles, and
   moves no others.
-- Only `add` replaces an archive, and the one that it saves keeps all the articles and identifiers
-  of the one that it read. Turning that into a file, and back, is only tested.
+- Only `add` replaces an archive. The one that it saves has every article that was read from the
+  batch, and keeps all the articles and identifiers of the one that it read. Turning that into a
+  file, and back, is only tested.
 - An archive has one fingerprint for each article and one topic for each story. Matching never picks
   a story that has been absorbed, or picks one twice.
 

@@ -44,10 +44,7 @@ data Comparable { headline: Text, body: Text }
 
 pub fn Archive.file(edit self, batch: [Incoming], now: Moment) -> Receipt {
   // Every article of the batch is in the ledger afterward.
-  claim every incoming in batch {
-    spec key = (source_of(incoming.outlet, @letters), incoming.id)
-    any entry in @ledger.entries { key_of(entry.article) == key }
-  }
+  claim @has_all(batch)
 
   // Whatever was added came from the batch, with its headline and its date untouched.
   claim every at in (old @ledger).entries.size..@ledger.entries.size {
@@ -87,6 +84,13 @@ pub fn Archive.file(edit self, batch: [Incoming], now: Moment) -> Receipt {
   sifted = @sift(batch, now)
   @file_new(sifted.articles, sifted.texts)
   receipt_for(sifted.sent, sifted.articles.size, @ledger)
+}
+
+pub spec fn Archive.has_all(self, batch: [Incoming]) -> Bool {
+  every incoming in batch {
+    spec key = (source_of(incoming.outlet, @letters), incoming.id)
+    any entry in @ledger.entries { key_of(entry.article) == key }
+  }
 }
 
 // All that was sent, and then the new articles and their texts in the order to file them.

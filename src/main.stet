@@ -61,7 +61,7 @@ fn read_letters(table: Table) -> Letters {
 
 fn file_batch(edit archive: Archive, articles: [Incoming], now: Moment) -> (Receipt, Changes) {
   spec before = (old archive).ledger
-  claim archive.ledger.continues(before)
+  claim archive.ledger.continues(before) and archive.has_all(articles)
 
   // The report is of this batch alone, and shows each article that was filed under its story.
   claim report.is_report_since(result.1, archive.ledger, before.runs())
@@ -102,6 +102,8 @@ fn add(path: Path, file: cli.File?) -> Changes {
     last store.decode returned loaded and saved.ledger.continues(loaded.ledger)
   }
 
+  // It also has every article that was read from the batch.
+  claim before store.encode(saved) { last batch.parse returned sent and saved.has_all(sent) }
   claim never uses files except [files.read, store.change]
 
   articles = batch.parse(read_input(file)) catch batch.BadLines(bad) {
