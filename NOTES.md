@@ -1,16 +1,34 @@
 # Notes
 
 ## Open questions
+- **Should a very big event stay one story?** Rarity is counted by articles, so once an event has
+  about a twentieth of the archive's originals, its own words stop looking rare, and each further
+  report can be NEW. In made-up news, 40 reports in one batch gave 40 stories beside 300 other
+  articles, and one beside 3,000. There, 160 gave 160. Beside 30,000, 160 gave one and 640 gave 24.
+  Counting a word once for each story may mend it, but would change every weight, and the thresholds
+  would need tuning again on real news. Until then, it helps to fill a new archive with old news.
+- **Should a wire's own dispatch always join the story of its flash?** An outlet can't reprint
+  itself, so the dispatch is matched by its words, and may start a second story. Other outlets'
+  copies of it go with the flash, which was filed first, so editors see one text in two stories. In
+  made-up news that happened to 29 of 400 events when the headline changed, and to none when it
+  didn't. An outlet's repeat of its own text of under three keywords is a second story too. The
+  alternative is to file an outlet's own opening or repeat with the earlier text, as an original.
+- **Should a teaser that's cut inside a word count as an opening?** All of an opening must match, so
+  one that a feed cut at a number of characters can count as a source. The alternative is to let
+  its last word be the start of the other's.
 - **Should a text be weighed again when it's a fuller copy of another original?** "Further reprints
   of the same text" is read as reprints of the same original, since that's how a fuller copy is
   defined. A wire can't reprint itself, so its flash and its own dispatch are two originals. The
   first outlet to carry that dispatch is then a fuller copy of the flash, and the text is weighed a
   second time. A late reprint that goes with another of the wire's short versions can be weighed
-  too. It happens at most once for each original.
+  too. It happens at most once for each original, and split no more stories in made-up news.
 - **Should an existing archive get the two letters that the standard table lacked?** ے and ہ with a
   hamza typed after them become ۓ and ۂ, which are now compared as ي and ه. An archive keeps its
   table, since what it remembers was made with it, so an older one still tells those two apart.
   They're Urdu letters, and rare in Arabic news.
+- **Should an existing archive whose own table replaces ا, ل, و, ب, ف or ك be made again?** It goes on
+  missing the prefixes with that letter, since its stories were remembered that way. If the letter is
+  ا or ل, many follow-ups are NEW. A new archive doesn't have that fault, but has new identifiers.
 
 ## Rules that must always hold
 1. Every article belongs to exactly one story. None is lost, and none is filed twice.

@@ -34,15 +34,25 @@ The first report begins:
 | `normalize [FILE] [--letters FILE]` | Prints a text in the form in which it's compared |
 
 `--json` prints reports and stories as JSON. The exit code is 1 if the input is refused, 2 for a
-wrong command line or a file that can't be used, and 3 if the output was lost.
+wrong command line or a file that can't be used, and 3 if the output was lost, or 141 if a pipe was
+closed early. After either of those, `add` has still filed its batch, and `report` prints it again.
 
 A batch has one JSON object on each line, with the strings `id`, `outlet`, `published` (RFC 3339),
 `headline` and, if there is one, `body`. Leave a site's own notices out of the body. Sending a batch
 twice is harmless. The table of letter variants is src/letters.txt, and `--letters` takes another in
-the same format. NOTES.md has the rules for matching.
+the same format. A line of it should also have the letters that its own make with a hamza, as the
+line for ي has ئ. NOTES.md has the rules for matching.
 
 Each run reads and saves the whole archive, which grows by about 2 KB for an article of 270 words.
 With 150,000 articles in it, a batch of 5,000 took 3 seconds and 1.3 GB of memory.
+
+## Limits of matching
+- An event that has about a twentieth of the archive's articles, not counting reprints, can fall apart
+  into many stories, since its words are no longer rare. That's likeliest in a new archive.
+- A wire's own dispatch can start a second story beside its flash, if it has another headline. Other
+  outlets' copies of the dispatch then go with the flash.
+- Stems are found by short lists of prefixes and endings, so سوريا doesn't match سورية, and the name
+  علي is left out with the word على.
 
 ## Limits of spotting reprints
 - Over 72 hours apart, a reprint has to share nine tenths of the shorter text's phrases, so that the
@@ -52,8 +62,8 @@ With 150,000 articles in it, a batch of 5,000 took 3 seconds and 1.3 GB of memor
 - Formula news that arrives late can join a newer story in the same form. If February's notice is
   filed after August's, August's story counts as running at February's date.
 - The opening of another outlet's copy is a reprint if it's word for word, has 12 words or more and
-  was published within 72 hours of it. An opening that's shorter, edited or later can still count as
-  a source.
+  was published within 72 hours of it. An opening that's shorter, edited, cut inside a word or later
+  can still count as a source.
 - A reprint only tells its story what the news is about if it's a fuller copy, such as the dispatch
   after a flash. That takes a body with more than twice the words of its original's, and of every
   earlier fuller copy of that original. Details that only a shorter reprint has aren't learned.
@@ -89,6 +99,8 @@ The proofs are about calls that return, so they don't rule out a panic.
 - An article that's taken for other news in an old article's form isn't filed under that article's
   story if it has faded, and doesn't merge it with another. Spotting such news and keeping track of
   when a story fades are only tested.
+- The last two rules are proved of the steps that file one article. That a batch hands each step what
+  was spotted, and merges nothing between them, is only tested.
 
 **Spelling**
 - Articles are filed in the same order, stories and merges, with the same reprints and sources,
@@ -117,6 +129,7 @@ The proofs are about calls that return, so they don't rule out a panic.
 - Which articles and stories are judged to belong together.
 - Spotting reprints, openings and other news in the same form, and that originals and fuller copies
   are weighed and no other reprints are. Both are compared with a plain model.
+- That `stories` lists each story once.
 - The order of stories, which have faded or returned, and the warnings about repeats and revisions,
   which are also compared with plain models.
 - Reading the command line and batches, writing JSON, and spelling out control characters.
