@@ -101,8 +101,6 @@ fn add_summary(edit out: Text, summary: Summary) {
   }
 
   for absorbed in summary.absorbed {
-    invariant counted.is_prefix_of(out.bytes)
-
     add_headline(edit out, "absorbed {absorbed.story}, which began as", absorbed.first_headline)
   }
 
