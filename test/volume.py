@@ -3,23 +3,12 @@
 
     volume.py [DAYS] [ARTICLES_PER_DAY]
 """
-import collections, datetime, itertools, json, os, random, subprocess, sys, time
+import datetime, json, os, subprocess, sys, time
+from made_up import Language, outlets, pairs
 
 days, per_day = [int(arg) for arg in sys.argv[1:]] or [3, 3000]
-rng = random.Random(1)
-letters = "تثجحخدذرزسشصضطظعغقكمن"
-vocabulary = ["".join(rng.choices(letters, k=rng.randint(4, 7))) for _ in range(200_000)]
-zipf = list(itertools.accumulate(1 / rank for rank in range(1, len(vocabulary) + 1)))
-stock_phrases = [rng.sample(vocabulary[:500], 6) for _ in range(20)]
-outlets = [f"صحيفة {number}" for number in range(60)]
-
-
-def write(topic, length):
-    """One word in seven is about the topic, and the rest are everyday words."""
-    words = rng.choices(vocabulary, cum_weights=zipf, k=length)
-    for at in range(0, length, 7):
-        words[at] = rng.choice(["", "ال", "وال", "بال"]) + rng.choice(topic)
-    return words + rng.choice(stock_phrases)
+language = Language(seed=1)
+rng = language.rng
 
 
 def run(*arguments):
@@ -48,15 +37,15 @@ for day in range(days):
                 reprints.add(id)
             else:
                 if not topics or rng.random() < 0.35:
-                    topics.append(rng.sample(vocabulary[1000:40_000], 25))
+                    topics.append(language.topic())
                 topic = rng.randrange(max(0, len(topics) - 500), len(topics))
-                outlet, body = rng.choice(outlets), write(topics[topic], rng.randint(100, 500))
+                outlet, body = rng.choice(outlets), language.body(topics[topic])
                 originals.append((topic, outlet, body))
                 if topic not in begun and rng.random() < 0.3:
                     # The story begins with a wire's flash, and the dispatch is the next article.
                     dispatch, outlet, body = originals[-1], "وكالة", body[: rng.randint(12, 20)]
                 begun.add(topic)
-            truth[id], headlines[id] = topic, " ".join(rng.sample(topics[topic], 6))
+            truth[id], headlines[id] = topic, " ".join(language.headline(topics[topic]))
             published = datetime.datetime(2020, 1, 1) + datetime.timedelta(days=day + number / per_day)
             article = dict(id=id, outlet=outlet, published=published.isoformat() + "Z",
                            headline=headlines[id], body=" ".join(body))
@@ -70,11 +59,6 @@ items = [item for story in stories for item in story["items"]]
 assert sorted(item["id"] for item in items) == sorted(truth), "each article is in exactly one story"
 assert all(item["headline"] == headlines[item["id"]] for item in items)
 assert {item["id"] for item in items if "reprint_of" in item} == reprints
-
-
-def pairs(groups):
-    return sum(size * (size - 1) // 2 for size in collections.Counter(groups).values())
-
 
 placed = [(story["story"], truth[item["id"]]) for story in stories for item in story["items"]]
 precision = pairs(placed) / pairs(story for story, _ in placed)
