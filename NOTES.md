@@ -1,12 +1,6 @@
 # Notes
 
 ## Open questions
-- **Should a very big event stay one story?** Rarity is counted by articles, so once an event has
-  about a twentieth of the archive's originals, its own words stop looking rare, and each further
-  report can be NEW. In made-up news, 40 reports in one batch gave 40 stories beside 300 other
-  articles, and one beside 3,000. There, 160 gave 160. Beside 30,000, 160 gave one and 640 gave 24.
-  Counting a word once for each story may mend it, but would change every weight, and the thresholds
-  would need tuning again on real news. Until then, it helps to fill a new archive with old news.
 - **Should a wire's own dispatch always join the story of its flash?** An outlet can't reprint
   itself, so the dispatch is matched by its words, and may start a second story. Other outlets'
   copies of it go with the flash, which was filed first, so editors see one text in two stories. In
@@ -78,6 +72,12 @@
 - Whether a story has faded is judged at the date of the article that's being filed.
 - Words are compared without prefixes and endings, and weighed by how few articles have them. A
   headline's words count for more. Of reprints, only fuller copies count.
+- So that a big event's reports don't make its words look common, an *echo* isn't counted for any
+  word of a recent headline, or in the total of articles. It's still counted for its other words,
+  and a word that's been counted 98 times more than that total has no weight.
+  - A recent headline is that of another outlet's original, filed earlier and published at most 72
+    hours before or after.
+  - An echo has three words of one such headline in its own, or two there and two more in its body.
 - A reprint is a fuller copy if its body has more than twice as many words as its original's body, and
   as that of every fuller copy of that original that was filed before it. Words are counted as for
   openings, with none passed over. An original that was filed by a version without this rule has no

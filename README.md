@@ -47,8 +47,14 @@ Each run reads and saves the whole archive, which grows by about 2 KB for an art
 With 150,000 articles in it, a batch of 5,000 took 3 seconds and 1.3 GB of memory.
 
 ## Limits of matching
-- An event that has about a twentieth of the archive's articles, not counting reprints, can fall apart
-  into many stories, since its words are no longer rare. That's likeliest in a new archive.
+- A big event is held together by the words that different outlets' headlines share. It can still
+  fall apart, once it has about a twentieth of the archive's originals, if its headlines have little
+  in common, if one outlet writes all of it, or if its reports are over 72 hours apart. A word that's
+  in its bodies and in no headline still comes to look common.
+- Different events that many outlets headline in the same three words can be taken for one big event.
+- Counts aren't redone. If an event fell apart under an earlier version, its words still look common.
+- A new archive doesn't know which words are everyday ones until it has about 20 articles, counting
+  a batch that's being filed. Before that, long articles on different things can run together.
 - A wire's own dispatch can start a second story beside its flash, if it has another headline. Other
   outlets' copies of the dispatch then go with the flash.
 - Stems are found by short lists of prefixes and endings, so سوريا doesn't match سورية, and the name
@@ -126,7 +132,9 @@ The proofs are about calls that return, so they don't rule out a panic.
   headlines after "began as", are only tested.
 
 ## What's only tested
-- Which articles and stories are judged to belong together.
+- Which articles and stories are judged to belong together. That includes keeping a big event in one
+  story, and other news out of it. Which articles are counted for rarity is compared with a plain
+  model.
 - Spotting reprints, openings and other news in the same form, and that originals and fuller copies
   are weighed and no other reprints are. Both are compared with a plain model.
 - That `stories` lists each story once.

@@ -71,12 +71,13 @@ test "other news in the same form joins a running story as a source, but not a f
 }
 
 test "other news in the same form joins a running story, and doesn't merge a faded one with it" {
-  earlier = [article("a", 0, notice("ABCDEF")), article("b", 200, "GHIJKLMNOPQRzyxwvutsrq")]
+  earlier = [article("a", 0, notice("ABCDEF")), article("b", 200, "GHIJKLMNOPQRSTUVzyxwvutsrq")]
   expect filed(earlier + [article("c", 201, notice("GHIJKL"))]).stories() == [0, 1, 1]
 
   // The same words in another order aren't in that form.
   shuffled = article("c", 201, "GHIJKLacegikmoqsuwybdfhjlnprtvxz")
-  expect filed(earlier + [shuffled]).stories() == [0, 0, 0]
+  merged = filed(earlier + [shuffled])
+  expect merged.stories() == [0, 0, 0] and merged.ledger.stories.size == 2
 }
 
 test "an old article's form is followed into the story that absorbed its own" {
@@ -464,4 +465,75 @@ test "each original has fuller copies of its own, even of a text that has been w
   expect archive.learns_from(dispatch.sent_as(2))
   expect archive.learns_from(Cut { ..dispatch, outlet: :three, hour: 80 }.sent_as(3))
   expect archive.reprints() == [none, none, 0, 1]
+}
+
+// Each bit of `headline` and `body` stands for a word. Agency copy is reprinted by other outlets.
+data Report { outlet: Outlet, day: Day, late: Bool, headline: u8, body: u8, is_agency_copy: Bool }
+type Day = Int where 0 <= it <= 6
+type Reports = List<Report> where it.size <= 6
+type Deliveries = List<Reports> where it.size <= 3
+
+fn chosen(bits: u8) -> List<Text> {
+  [0, 1, 2, 3, 4, 5, 6, 7].filter(bit => (bits >> bit) & 1 == 1).map(bit => "word{bit}")
+}
+
+fn Report.hour(self) -> Int {
+  24 * @day + if @late { 1 } else { 0 }
+}
+
+fn Report.texts(self, id: Int) -> (List<Text>, List<Text>) {
+  agency_copy = numbered("agency", if @is_agency_copy { 40 } else { 0 })
+  (chosen(@headline) + ["id{id}"], chosen(@body) + agency_copy)
+}
+
+// A plain model of the rule for echoes. Returns the words that the report isn't counted for.
+fn echoed_words(report: Report, originals: [Report]) -> Set<Text>? {
+  recent = originals.filter(earlier => {
+    earlier.outlet != report.outlet and (earlier.hour() - report.hour()).abs() <= 72
+  })
+
+  is_echo = recent.any(earlier => {
+    in_headline = chosen(earlier.headline & report.headline).size
+    in_body = chosen(earlier.headline & report.body & ~report.headline).size
+    in_headline >= 3 or (in_headline == 2 and in_body >= 2)
+  })
+
+  if not is_echo { return none }
+  Set.of(recent.flat_map(earlier => chosen(earlier.headline & (report.headline | report.body))))
+}
+
+test "just the echoes are left out of the counts, whichever batches they come in" (
+  runs: Deliveries,
+) {
+  var archive = Archive.new(Letters.standard()), sent = List<Report>()
+  for run in runs {
+    batch = List.filled_by(run.size, at => {
+      (headline, body) = run[at].texts(sent.size + at)
+      post(sent.size + at, run[at].outlet.name, run[at].hour(), headline, body)
+    })
+
+    _ = archive.file(batch, now)
+    sent.extend(run)
+  }
+
+  var vocabulary = Vocabulary.new(), originals = List<Report>()
+  for entry in archive.ledger.entries {
+    if entry.reprint_of is not none { continue }
+    id = entry.article.id.to_int() else panic("ids are numbers")
+    (headline, body) = sent[id].texts(id)
+    _ = vocabulary.learn(headline, body, echoed_words(sent[id], originals))
+    originals.push(sent[id])
+  }
+
+  expect archive.vocabulary == vocabulary
+}
+
+test "a wire's many cables don't run together, though papers reprint their headlines" {
+  var posts = List<Incoming>()
+  for at in 0..60 {
+    headline = numbered("greets", 4) + numbered("country{at}x", 2)
+    for outlet in ["wire", "paper"] { posts.push(post(at, outlet, at, headline, [])) }
+  }
+
+  expect filed(posts).ledger.members().map(members => members.size) == List.filled(60, 2)
 }

@@ -82,14 +82,12 @@ fn assessed(archive: Archive, articles: [Article], texts: [Comparable]) -> Asses
   var fingerprints = copy archive.fingerprints, wordings = copy archive.wordings
   var lengths = copy archive.lengths, vocabulary = copy archive.vocabulary
   remember(edit fingerprints, edit wordings, texts)
-  kinds = find_reprints(
-    bylines_with(archive.ledger, articles),
-    fingerprints,
-    wordings,
-    archive.ledger.entries.size,
-  )
+  first = archive.ledger.entries.size
+  bylines = bylines_with(archive.ledger, articles)
+  kinds = find_reprints(bylines, fingerprints, wordings, first)
   is_weighed = choose_weighed(edit lengths, archive.ledger.originals(), wordings, kinds)
-  keywords = weigh(edit vocabulary, archive.letters, texts, is_weighed)
+  headlines = headlines_near(bylines[first..], archive.ledger, archive.letters)
+  keywords = weigh(edit vocabulary, archive.letters, bylines, headlines, texts, kinds, is_weighed)
   Assessment { fingerprints, wordings, lengths, vocabulary, kinds, keywords }
 }
 

@@ -17,7 +17,7 @@ const assumed_articles = 100
 // How often an article uses each stem.
 pub type Mentions = Map<WordNumber, Int>
 
-// Every stem that has been seen, and how many articles have it.
+// Every stem that has been seen, and how many articles were counted for it.
 pub type Vocabulary {
   numbers: Map<Text, WordNumber> = Map(),
   articles_with: List<Size> = [],
@@ -28,8 +28,16 @@ pub Vocabulary is Bytes
 
 pub fn Vocabulary.new() -> Vocabulary { Vocabulary {} }
 
-// Counts one more article.
-pub fn Vocabulary.learn(edit self, headline: [Text], body: [Text]) -> Mentions {
+// Counts one more article. An echo comes with its stems that are in recent headlines, and isn't
+// counted for those, or a big event would make its own words look common. Nor does it add to the
+// total, which would make everyday words in headlines look rare. Its other stems are still counted,
+// since a new archive may have nothing else to learn everyday words from.
+pub fn Vocabulary.learn(
+  edit self,
+  headline: [Text],
+  body: [Text],
+  echoed: Set<Text>? = none,
+) -> Mentions {
   var mentions = Mentions()
   for stem in headline {
     mentions.get_or_insert(@number_of(stem), 0) += headline_emphasis
@@ -37,7 +45,11 @@ pub fn Vocabulary.learn(edit self, headline: [Text], body: [Text]) -> Mentions {
 
   for stem in body { mentions.get_or_insert(@number_of(stem), 0) += 1 }
   for word, _ in mentions { @articles_with[word] += 1 }
-  @articles += 1
+  match echoed {
+    some(stems) => for stem in stems { @articles_with[@numbers[stem]] -= 1 }
+    none => @articles += 1
+  }
+
   mentions
 }
 
@@ -55,6 +67,9 @@ pub fn Vocabulary.weigh(self, mentions: Mentions) -> Keywords {
   var weighted = List<Keyword>()
   for word, count in mentions {
     rarity = (F64(@articles + assumed_articles) / F64(@articles_with[word] + 2)).ln()
+
+    // Echoes can take a word's count past the total, and then it says nothing.
+    if rarity <= 0.0 { continue }
     weighted.push(Keyword { word, weight: F32((1.0 + F64(count).ln()) * rarity) })
   }
 

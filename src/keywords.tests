@@ -43,3 +43,19 @@ test "a long story still takes up new words" {
 
   expect story.likeness(vocabulary.read("trial captain court")) > 0.5
 }
+
+test "echoes don't make their headlines' words common, or any word rare" {
+  var vocabulary = Vocabulary.new()
+  for _ in 0..50 { _ = vocabulary.read("dubai") }
+  mentions = vocabulary.learn([], stems("dubai storm school"))
+  before = vocabulary.weigh(mentions)
+  for _ in 0..500 {
+    _ = vocabulary.learn(stems("storm"), stems("dubai said"), Set.of(stems("dubai storm")))
+  }
+
+  expect vocabulary.weigh(mentions) == before
+
+  // They're counted for their other words, until those have no weight left.
+  expect vocabulary.read("said").words.is_empty()
+  expect vocabulary.read("said storm") == vocabulary.read("storm")
+}
