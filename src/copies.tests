@@ -167,3 +167,93 @@ test "the opening of another outlet's copy adds no source, however long either i
   for batch in batches { _ = archive.file(batch, now) }
   expect archive.ledger.sources().map(sources => sources.size) == [1]
 }
+
+// The start of an event's dispatch, under one of a few headlines. Neither has a word that's
+// weighed, but for a `telling` headline, so a repeat is never kept in its story by luck.
+data Wire {
+  outlet: Outlet,
+  date: Date,
+  event: Event,
+  body: BodyLength,
+  credit: Credit,
+  headline: Heading,
+}
+
+type Heading = plain | longer | telling | first_word | very_long
+
+table BodyLength | words: Int {
+  flash          | 12
+  dispatch       | 60
+  too_short      | 11
+  empty          | 0
+  one_word       | 1
+  line           | 17
+}
+
+// A word of one letter says nothing about a topic.
+fn idle(first: Int, count: Int) -> List<Text> {
+  List.filled_by(count, at => "{Char.of(u32(0x4e00 + first + at)) else panic("it's a letter")}")
+}
+
+fn Wire.headline_words(self) -> List<Text> {
+  match @headline {
+    :plain => idle(900, 2)
+    :longer => idle(900, 3)
+    :telling => numbered("news", 5)
+    :first_word => idle(900, 2) + idle(100 * Int(@event), 1)
+    :very_long => idle(900, 30)
+  }
+}
+
+fn Wire.body_words(self) -> List<Text> {
+  if @body == :empty { return [] }
+  idle(800, @credit) + idle(100 * Int(@event), @body.words)
+}
+
+fn repeats(one: Wire, other: Wire) -> Bool {
+  if one.outlet != other.outlet { return false }
+  if one.date.after - other.date.after > 72h or other.date.after - one.date.after > 72h {
+    return false
+  }
+
+  (mine, theirs) = (one.body_words(), other.body_words())
+  if mine.size < 12 and theirs.size < 12 {
+    return one.headline_words() + mine == other.headline_words() + theirs
+  }
+
+  mine.size >= 12 and theirs.size >= 12 and (opens(mine, theirs) or opens(theirs, mine))
+}
+
+type Wires = List<Wire> where it.size <= 6
+type WireBatches = List<Wires> where it.size <= 4
+
+test "an outlet's repeat is in the story of the first text that it repeats" (batches: WireBatches) {
+  var archive = Archive.new(Letters.standard()), sent = List<Wire>()
+  for batch in batches {
+    articles = List.filled_by(batch.size, at => Incoming {
+      id: "{sent.size + at}",
+      outlet: batch[at].outlet.name,
+      published: now - 9000h + batch[at].date.after,
+      headline: batch[at].headline_words().join(" "),
+      body: batch[at].body_words().join(" "),
+    })
+
+    _ = archive.file(articles, now)
+    sent.extend(batch)
+  }
+
+  ledger = archive.ledger
+  filed = ledger.entries.map(entry => {
+    sent[entry.article.id.to_int() else panic("ids are numbers")]
+  })
+
+  for at, wire in filed {
+    if ledger.entries[at].reprint_of is not none { continue }
+    if filed[..at].find_where(earlier => repeats(wire, earlier)) is some(first) {
+      expect ledger.story_of(at) == ledger.story_of(first)
+    } else if wire.headline != :telling {
+      // Nothing else is taken for a repeat, however many phrases it shares.
+      expect ledger.stories[ledger.entries[at].filed_under].first_article == at
+    }
+  }
+}
