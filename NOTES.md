@@ -1,12 +1,10 @@
 # Notes
 
 ## Open questions
-- **Should a wire's own dispatch always join the story of its flash?** An outlet can't reprint
-  itself, so the dispatch is matched by its words, and may start a second story. Other outlets'
-  copies of it go with the flash, which was filed first, so editors see one text in two stories. In
-  made-up news that happened to 29 of 400 events when the headline changed, and to none when it
-  didn't. An outlet's repeat of its own text of under three keywords is a second story too. The
-  alternative is to file an outlet's own opening or repeat with the earlier text, as an original.
+- **Should a repeat bring back a faded story, if it's also other news in the form of an article
+  there?** Rules 7 and 11 clash on that, and rule 7 wins, so the article is matched by its words
+  against the other stories. It can only happen if the text that it repeats was dated in the future,
+  since its story is otherwise still running.
 - **Should a teaser that's cut inside a word count as an opening?** All of an opening must match, so
   one that a feed cut at a number of characters can count as a source. The alternative is to let
   its last word be the start of the other's.
@@ -38,6 +36,8 @@
 9. A fuller copy tells its story what the news is about, and never adds a source or moves an article.
 10. Once a text has been weighed for an original, further reprints of it with that original never
     change what a story is about.
+11. An article that repeats its own outlet's text, and isn't a reprint, is in the same story as the
+    first text that it repeats, unless that would break rule 7.
 
 ## Other rules
 - An article is known by its outlet and its id. Outlet names are compared in normalized form.
@@ -64,6 +64,12 @@
   for word, the opening or the whole of the other, whatever their headlines. Up to five words at the
   start of each may be passed over. What's left must be 12 words or more, and all of it must match.
   This rule doesn't find articles that were filed by a version without it.
+- An article *repeats* an earlier-filed one from the same outlet, published at most 72 hours apart, if
+  one body is the opening or the whole of the other, as above. If both bodies have under 12 words,
+  the headline and body together must have the same three-word phrases, and at least one word.
+  Sharing two thirds of the phrases isn't repeating.
+- A repeat is an original. The story of the first article that it repeats takes the place of its best
+  match, and needn't match it by words to be merged with another that does.
 - Over 72 hours apart, two thirds but not nine tenths is other news in the same form, even from the
   same outlet. Unless it's a reprint of a third article, it's filed as if the other text's story
   weren't there, if that has faded. If that's still running, it's matched as usual.

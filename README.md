@@ -55,8 +55,10 @@ With 150,000 articles in it, a batch of 5,000 took 3 seconds and 1.3 GB of memor
 - Counts aren't redone. If an event fell apart under an earlier version, its words still look common.
 - A new archive doesn't know which words are everyday ones until it has about 20 articles, counting
   a batch that's being filed. Before that, long articles on different things can run together.
-- A wire's own dispatch can start a second story beside its flash, if it has another headline. Other
-  outlets' copies of the dispatch then go with the flash.
+- A wire's dispatch joins its own flash if it opens with it word for word, the flash has 12 words or
+  more, and they're within 72 hours. Otherwise it's matched by its words, and can start a second
+  story. Two of an outlet's articles are also joined if one's whole body is a notice that the other
+  begins with.
 - Stems are found by short lists of prefixes and endings, so سوريا doesn't match سورية, and the name
   علي is left out with the word على.
 
@@ -76,6 +78,7 @@ With 150,000 articles in it, a batch of 5,000 took 3 seconds and 1.3 GB of memor
 
 An archive from before these rules still opens, and nothing in it is refiled or weighed again.
 Openings and fuller copies are only found for articles that were filed by a version with that rule.
+That goes for an outlet's own openings too, if the article was filed before any were looked for.
 Once an archive has been added to, an older version can't read it.
 
 ## What's proved
@@ -135,8 +138,8 @@ The proofs are about calls that return, so they don't rule out a panic.
 - Which articles and stories are judged to belong together. That includes keeping a big event in one
   story, and other news out of it. Which articles are counted for rarity is compared with a plain
   model.
-- Spotting reprints, openings and other news in the same form, and that originals and fuller copies
-  are weighed and no other reprints are. Both are compared with a plain model.
+- Spotting reprints, openings, repeats and other news in the same form, and that originals and fuller
+  copies are weighed and no other reprints are. Both are compared with a plain model.
 - That `stories` lists each story once.
 - The order of stories, which have faded or returned, and the warnings about repeats and revisions,
   which are also compared with plain models.

@@ -319,7 +319,8 @@ fn find_reprints(
   var kinds = List<Kind>()
   for number in first..fingerprints.size {
     lookalikes = finder.lookalikes(fingerprints[number], fingerprints)
-    kind = kind_of(bylines[number], lookalikes, bylines)
+    repeated = first_repeated(number, lookalikes, index, bylines, fingerprints, wordings)
+    kind = kind_of(bylines[number], lookalikes, repeated, bylines)
 
     // Whichever way it's spotted, a reprint goes with the first article that it copies.
     before = if kind is :reprint(copied) { copied } else { number }
@@ -332,14 +333,48 @@ fn find_reprints(
   kinds
 }
 
-// An opening only counts between two outlets, and within one news cycle.
+// An opening only makes a reprint between two outlets, and within one news cycle.
 fn may_open(one: Byline, other: Byline) -> Bool {
   reprints.in_same_cycle(one.published, other.published) and one.source != other.source
 }
 
+// Returns the first of its own outlet's articles that this one repeats.
+fn first_repeated(
+  number: ArticleNumber,
+  lookalikes: [Lookalike],
+  index: openings.Index,
+  bylines: [Byline],
+  fingerprints: [Fingerprint],
+  wordings: [Wording],
+) -> ArticleNumber? {
+  if wordings[number].can_open() {
+    return index.first_copy(
+      number,
+      number,
+      earlier => may_repeat(bylines[earlier], bylines[number]),
+    )
+  }
+
+  // A body this short is fingerprinted together with its headline.
+  lookalikes.map(lookalike => lookalike.number).first_where(earlier => {
+    may_repeat(bylines[earlier], bylines[number])
+      and not wordings[earlier].can_open()
+      and fingerprints[earlier] == fingerprints[number]
+  })
+}
+
+fn may_repeat(one: Byline, other: Byline) -> Bool {
+  reprints.in_same_cycle(one.published, other.published) and one.source == other.source
+}
+
 // Only another outlet's article can be reprinted, since one outlet's articles may share a long
 // notice or a template and still be about different things.
-fn kind_of(article: Byline, lookalikes: [Lookalike], bylines: [Byline]) -> Kind {
+fn kind_of(
+  article: Byline,
+  lookalikes: [Lookalike],
+  repeated: ArticleNumber?,
+  bylines: [Byline],
+) -> Kind {
   var same_form = List<ArticleNumber>()
   for lookalike in lookalikes {
     earlier = bylines[lookalike.number]
@@ -350,7 +385,7 @@ fn kind_of(article: Byline, lookalikes: [Lookalike], bylines: [Byline]) -> Kind 
     }
   }
 
-  :original(same_form)
+  :original(same_form, repeated)
 }
 
 // Returns true for each original and each fuller copy. If other reprints were weighed, a widely
@@ -421,7 +456,7 @@ fn weigh(
     body = stemmer.stems(words.of_normal(text.body))
     headline = headline_of(bylines[filed_headlines.size + at], stems)
     mentions[at] = vocabulary.learn(stems, body, earlier.echoed_by(headline, body))
-    if kinds[at] is :original(_) { earlier.add(headline) }
+    if kinds[at] is :original(_, _) { earlier.add(headline) }
   }
 
   mentions.map(counts => vocabulary.weigh(counts))

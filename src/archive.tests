@@ -2,13 +2,16 @@ import random
 
 const now = Moment.from_seconds(1_800_000_000)
 
-// Each letter of `text` stands for a word. The article is published `hour` hours into the month.
+// Each letter of `text` stands for a word.
+fn lettered(text: Str) -> List<Text> { text.char_list().map(c => "x{Int(c)}") }
+
+// The article is published `hour` hours into the month.
 fn article(outlet: Str, hour: Int, text: Str) -> Incoming {
   Incoming {
     id: "{hour}",
     outlet,
     published: now - 720h + 1h * hour,
-    headline: text.char_list().map(c => "x{Int(c)}").join(" "),
+    headline: lettered(text).join(" "),
     body: none,
   }
 }
@@ -536,4 +539,56 @@ test "a wire's many cables don't run together, though papers reprint their headl
   }
 
   expect filed(posts).ledger.members().map(members => members.size) == List.filled(60, 2)
+}
+
+// The flash has words of one letter, which aren't weighed.
+fn from_wire(id: Int, hour: Int, headline: Str, more: Str = "") -> Incoming {
+  flash = "abcdefghijkl".char_list().map(c => "{c}")
+  post(id, "wire", hour, lettered(headline), flash + lettered(more))
+}
+
+test "a repeat goes with its flash and not its best match, and merges the two once they're alike" {
+  var archive = filed([from_wire(0, 0, "01"), article("b", 1, "UVWXYZ"), from_wire(1, 2, "UVWXYZ")])
+  expect archive.stories() == [0, 1, 0]
+
+  // A repeat that doesn't match the other story merges nothing.
+  _ = archive.file([from_wire(2, 3, "2")], now)
+  expect archive.stories() == [0, 1, 0, 0]
+  _ = archive.file([from_wire(3, 4, "ZYXWVU")], now)
+  expect archive.stories() == [0, 0, 0, 0, 0]
+}
+
+test "a repeat is weighed, so a follow-up on its details joins the story" {
+  posts = [from_wire(0, 0, "01"), from_wire(1, 1, "2", more: "UVWXYZ"), article("b", 2, "ZYXWVU")]
+  expect filed(posts).stories() == [0, 0, 0]
+}
+
+test "an outlet's text is a repeat for 72 hours, before or after" {
+  apart = each(-73, -72, 72, 73)
+  var archive = filed([from_wire(0, 100, "01")])
+  _ = archive.file([from_wire(1, 100 + apart, "23")], now)
+  expect archive.stories() == [0, if apart.abs() == 72 { 0 } else { 1 }]
+}
+
+test "texts with no words aren't repeats" {
+  expect filed([post(0, "a", 0, ["!"], []), post(1, "a", 0, ["?"], [])]).stories() == [0, 1]
+}
+
+// A date in the future counts as the time of filing, so its story can fade before it's repeated.
+test "a repeat brings a faded story back, unless it's other news in the form of an article there" {
+  is_in_form = each(true, false)
+  first = if is_in_form { lettered(notice("ABCDEF")) } else { lettered("GHIJKLzyxwvutsrqponm") }
+  text = lettered(notice("GHIJKL"))
+  var archive = filed([post(0, "a", 700, ["news"], first), post(0, "b", 900, ["news"], text)])
+  _ = archive.file([post(1, "b", 901, ["news"], text)], now + 181h)
+  expect archive.stories() == [0, 0, if is_in_form { 1 } else { 0 }]
+}
+
+test "a wire's dispatch joins a flash that an older version filed" {
+  var archive = opened(without_lengths)
+  _ = archive.file(
+    [post(9, "wire", 2, ["other"], numbered("word", 12) + numbered("more", 99))],
+    now,
+  )
+  expect archive.stories() == [0, 0, 0] and archive.reprints() == [none, 0, none]
 }

@@ -12,6 +12,8 @@ pub data Wording { hashes: List<u32> = [] }
 
 pub fn Wording.of(body: [Text]) -> Wording { Wording { hashes: body.map(word => xxh.xxh32(word)) } }
 
+pub fn Wording.can_open(self) -> Bool { @hashes.size >= fewest_words }
+
 // The number of places where a match may start, since it needs enough words after it.
 fn Wording.starts(self) -> Size { (@hashes.size - fewest_words + 1).clamp(0, most_skipped + 1) }
 

@@ -5,8 +5,11 @@ import ./keywords { Keywords }
 import ./ledger { Article, ArticleNumber, Ledger, RunNumber, StoryNumber }
 import ./topics { Matcher, Topic }
 
-// An original may still be other news in the same form as some earlier articles.
-pub type Kind = reprint(copied: ArticleNumber) | original(same_form: List<ArticleNumber>)
+// An original may still be other news in the same form as some earlier articles, and may repeat one
+// of its own outlet's.
+pub type Kind =
+  | reprint(copied: ArticleNumber)
+  | original(same_form: List<ArticleNumber>, repeated: ArticleNumber?)
 
 pub spec fn has_added(before: Ledger, after: Ledger, articles: [Article]) -> Bool {
   after.continues(before)
@@ -56,7 +59,7 @@ spec fn is_filed_as(ledger: Ledger, article: Int, kind: Kind) -> Bool {
     :reprint(copied) => copied < article
       and entries[article].reprint_of == (entries[copied].reprint_of else copied)
       and entries[article].filed_under == entries[copied].filed_under
-    :original(_) => entries[article].reprint_of is none
+    :original(_, _) => entries[article].reprint_of is none
   }
 }
 
@@ -107,7 +110,8 @@ fn place_one(
 
   match kind {
     :reprint(copied) => place_reprint(edit ledger, edit matcher, article, keywords, copied, run)
-    :original(same_form) => place(edit ledger, edit matcher, article, keywords, same_form, run)
+    :original(same_form, repeated) =>
+      place(edit ledger, edit matcher, article, keywords, same_form, repeated, run)
   }
 }
 
@@ -146,15 +150,17 @@ fn place_reprint(
   }
 }
 
-// Files an article in the story that it matches best. Any other story that it matches is merged
-// with that one, if the two were already alike. A merge can't be undone, so the article itself
-// isn't counted as evidence: it may be a roundup of unrelated news.
+// Files an article in the story of the text that it repeats, or else in the one that it matches
+// best. Any other story that it matches is merged with that one, if the two were already alike. A
+// merge can't be undone, so the article itself isn't counted as evidence: it may be a roundup of
+// unrelated news.
 fn place(
   edit ledger: Ledger,
   edit matcher: Matcher,
   article: Article,
   keywords: Keywords,
   same_form: [ArticleNumber],
+  repeated: ArticleNumber?,
   run: RunNumber,
 ) {
   proved require are_in_step(ledger, matcher.topics), ledger.is_current(run)
@@ -172,7 +178,8 @@ fn place(
     }
   }
 
-  chosen = choose_stories(edit matcher, keywords, article.seen, ledger.stories_of(same_form))
+  own = repeated.map(first => ledger.story_of(first))
+  chosen = choose_stories(edit matcher, keywords, article.seen, ledger.stories_of(same_form), own)
   if chosen.is_empty() {
     _ = ledger.start_story(article, run)
     return matcher.start(keywords, article.seen)
@@ -197,23 +204,30 @@ fn place(
   }
 }
 
-// Returns the best match, if there is one, and then the others that have converged with it.
+// Returns the best match, if there is one, and then the others that have converged with it. For a
+// repeat, the story of its `own` outlet's earlier text is the best, whatever its words.
 fn choose_stories(
   edit matcher: Matcher,
   keywords: Keywords,
   seen: Moment,
   in_form: [StoryNumber],
+  own: StoryNumber?,
 ) -> List<StoryNumber> {
   claim identical(matcher.topics, old matcher.topics) and result.all_distinct(story => story)
   claim every story in result {
-    story < matcher.topics.size
-      and not matcher.topics[story].keywords.words.is_empty()
+    (own == story
+        or (story < matcher.topics.size and not matcher.topics[story].keywords.words.is_empty()))
       and not (in_form.has(story) and matcher.has_faded(story, seen))
+  }
+
+  var matches = matcher.matches(keywords, seen)
+  if own is some(first) {
+    matches.retain(story => story != first)
+    matches.insert(0, first)
   }
 
   // A form's own words would be enough to bring a story back, whatever the news.
   formulaic = Set.of(in_form)
-  var matches = matcher.matches(keywords, seen)
   matches.retain(story => not (formulaic.has(story) and matcher.has_faded(story, seen)))
   best = matches.first() else return []
   matches.filter(story => story == best or matcher.have_converged(best, story))

@@ -21,9 +21,11 @@ fn choice(
   seen: Moment,
   keywords: Keywords,
   same_form: [ArticleNumber],
+  repeated: ArticleNumber?,
 ) -> List<StoryNumber>? {
   var matcher = copy state.matcher
-  choose_stories(edit matcher, keywords, seen, state.ledger.stories_of(same_form))
+  own = repeated.map(first => state.ledger.story_of(first))
+  choose_stories(edit matcher, keywords, seen, state.ledger.stories_of(same_form), own)
 }
 
 spec fn is_ready(state: State) -> Bool {
@@ -92,14 +94,15 @@ proof fn steps_agree(
       and next_state(other, respelled, kind, keywords) is some(theirs) {
     match kind {
       :reprint(_) => { prove are_alike(mine, theirs) }
-      :original(same_form) => {
+      :original(same_form, repeated) => {
         prove every earlier in same_form { earlier < one.ledger.entries.size }
         prove one.ledger.stories_of(same_form) == other.ledger.stories_of(same_form)
         prove identical(mine.matcher, theirs.matcher)
-        prove choice(one, article.seen, keywords, same_form) is not none
-        prove choice(one, article.seen, keywords, same_form)
-          == choice(other, respelled.seen, keywords, same_form)
-        if choice(one, article.seen, keywords, same_form) is some(chosen) and chosen.size > 0 {
+        prove choice(one, article.seen, keywords, same_form, repeated) is not none
+        prove choice(one, article.seen, keywords, same_form, repeated)
+          == choice(other, respelled.seen, keywords, same_form, repeated)
+        if choice(one, article.seen, keywords, same_form, repeated) is some(chosen)
+            and chosen.size > 0 {
           prove ledger.has_merged(
             one.ledger.stories,
             mine.ledger.stories,
