@@ -10,6 +10,16 @@ pub spec fn Archive.is_like(self, other: Archive) -> Bool {
     and identical(@topics, other.topics)
     and identical(@wordings, other.wordings)
     and identical(@lengths, other.lengths)
+    and every at, entry in @ledger.entries {
+      has_like_headline(entry.article, other.ledger.entries[at].article, @letters)
+    }
+}
+
+// Later articles are compared with the headlines in the ledger, to see if they're echoes.
+spec fn has_like_headline(one: Article, other: Article, letters: Letters) -> Bool {
+  opaque
+
+  letters.normalize(one.headline) == letters.normalize(other.headline)
 }
 
 // The same article, with texts that have the same normalized form.
@@ -60,9 +70,13 @@ proof fn siftings_agree(
   spec theirs = other.sift(respelled, now)
   claim identical(mine.texts, theirs.texts) and mine.articles.size == theirs.articles.size
   claim every at, article in mine.articles { article.is_like(theirs.articles[at]) }
+  claim every at, article in mine.articles {
+    has_like_headline(article, theirs.articles[at], one.letters)
+  }
 
   // The order of filing is chosen from the same bylines.
   prove every at, article in mine.sent { article.is_like(theirs.sent[at]) }
+  prove every at, article in mine.sent { has_like_headline(article, theirs.sent[at], one.letters) }
   prove identical(bylines_of(mine.sent), bylines_of(theirs.sent))
   prove identical(bylines_in(one.ledger), bylines_in(other.ledger))
 }
@@ -105,6 +119,7 @@ spec fn is_filing(
     and identical(after.wordings, found.wordings)
     and identical(after.lengths, found.lengths)
     and identical(after.vocabulary, found.vocabulary)
+    and placing.has_added(before.ledger, after.ledger, articles)
     and placing.is_placing(
       before.ledger, before.topics, articles, found.kinds, found.keywords, after.ledger,
       after.topics,
@@ -122,6 +137,7 @@ proof fn filings_agree(
 ) {
   require one.is_like(other), articles.size == respelled.size
   require every at, article in articles { article.is_like(respelled[at]) }
+  require every at, article in articles { has_like_headline(article, respelled[at], one.letters) }
   require is_filing(one, articles, texts, one_after),
     is_filing(other, respelled, texts, other_after)
   claim one_after.is_like(other_after)
@@ -130,6 +146,11 @@ proof fn filings_agree(
       and assessed(other, respelled, texts) is some(theirs) {
     prove identical(one.ledger.originals(), other.ledger.originals())
     prove identical(bylines_with(one.ledger, articles), bylines_with(other.ledger, respelled))
+    spec batch = bylines_with(one.ledger, articles)[one.ledger.entries.size..]
+    prove identical(
+      headlines_near(batch, one.ledger, one.letters),
+      headlines_near(batch, other.ledger, one.letters),
+    )
     placing.placings_agree(
       one.ledger, other.ledger, one.topics, articles, respelled, mine.kinds, mine.keywords,
       one_after.ledger, other_after.ledger, one_after.topics, other_after.topics,

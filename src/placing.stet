@@ -220,17 +220,17 @@ fn choose_stories(
       and not (in_form.has(story) and matcher.has_faded(story, seen))
   }
 
+  // A form's own words would be enough to bring a story back, whatever the news.
+  barred = Set.of(in_form.filter(story => matcher.has_faded(story, seen)))
   var matches = matcher.matches(keywords, seen)
-  if own is some(first) {
-    matches.retain(story => story != first)
-    matches.insert(0, first)
+  matches.retain(story => not barred.has(story))
+  best = if own is some(story) and not barred.has(story) {
+    story
+  } else {
+    matches.first() else return []
   }
 
-  // A form's own words would be enough to bring a story back, whatever the news.
-  formulaic = Set.of(in_form)
-  matches.retain(story => not (formulaic.has(story) and matcher.has_faded(story, seen)))
-  best = matches.first() else return []
-  matches.filter(story => story == best or matcher.have_converged(best, story))
+  [best] + matches.filter(story => story != best and matcher.have_converged(best, story))
 }
 
 // The same identifiers lead to the story as before.
