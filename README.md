@@ -108,8 +108,12 @@ The proofs are about calls that return, so they don't rule out a panic.
 - An article that's taken for other news in an old article's form isn't filed under that article's
   story if it has faded, and doesn't merge it with another. Spotting such news and keeping track of
   when a story fades are only tested.
-- The last two rules are proved of the steps that file one article. That a batch hands each step what
-  was spotted, and merges nothing between them, is only tested.
+- An article that's spotted as a repeat of its own outlet's text is in that text's story, unless it's
+  also taken for other news in the form of an article there. Even then it's filed there, if the story
+  is running. Spotting repeats, and what they merge, are only tested.
+- What's said above of filing a reprint, and of other news, is proved of the steps that file one
+  article. That a batch hands each step what was spotted, and merges nothing between them, is only
+  tested.
 
 **Spelling**
 - Articles are filed in the same order, stories and merges, with the same reprints and sources,

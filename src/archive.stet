@@ -68,7 +68,7 @@ pub fn Archive.file(edit self, batch: [Incoming], now: Moment) -> Receipt {
   claim @ledger.continues(old @ledger) and identical(@letters, old @letters)
 
   // Just the articles that are spotted as copies are filed as reprints, each in its original's
-  // story.
+  // story. Each one that's spotted as a repeat is in the story of the text that it repeats.
   claim placing.are_filed_as(@ledger, @spotted((old @ledger).entries.size))
 
   // The batch is the next run, and each story that it merges has one of its articles.

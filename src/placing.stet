@@ -52,15 +52,28 @@ pub spec fn are_filed_as(ledger: Ledger, kinds: [Kind]) -> Bool {
   }
 }
 
-// A copy is a reprint of the first text in its chain, and in the same story. Nothing else is one.
+// A copy is a reprint of the first text in its chain, and in the same story. Nothing else is one. A
+// repeat is in the story of the text that it repeats, unless it's other news in a form that's
+// there.
 spec fn is_filed_as(ledger: Ledger, article: Int, kind: Kind) -> Bool {
   spec entries = ledger.entries
   0 <= article < entries.size and match kind {
     :reprint(copied) => copied < article
       and entries[article].reprint_of == (entries[copied].reprint_of else copied)
       and entries[article].filed_under == entries[copied].filed_under
-    :original(_, _) => entries[article].reprint_of is none
+    :original(same_form, repeated) => entries[article].reprint_of is none
+      and if repeated is some(first) {
+        are_together(ledger, article, first)
+          or any earlier in same_form { are_together(ledger, earlier, first) }
+      }
   }
+}
+
+spec fn are_together(ledger: Ledger, one: Int, other: Int) -> Bool {
+  0 <= one < ledger.entries.size
+    and 0 <= other < ledger.entries.size
+    and ledger.stories[ledger.entries[one].filed_under].leads_to
+      == ledger.stories[ledger.entries[other].filed_under].leads_to
 }
 
 // Files the articles as one run. Each has its kind and its keywords at the same position.
@@ -166,7 +179,14 @@ fn place(
   proved require are_in_step(ledger, matcher.topics), ledger.is_current(run)
   claim are_in_step(ledger, matcher.topics)
   claim has_added(old ledger, ledger, [article]) and is_one_run(old ledger, ledger, run)
-  claim ledger.entries[(old ledger).entries.size].reprint_of is none
+  claim is_filed_as(ledger, (old ledger).entries.size, :original(same_form, repeated))
+
+  // Even other news in a form that's there goes with the text that it repeats, if that's running.
+  claim if repeated is some(first) {
+    spec story = (old ledger).story_of(first)
+    (old matcher).has_faded(story, article.seen)
+      or ledger.entries[(old ledger).entries.size].filed_under == story
+  }
 
   // Other news in an old article's form isn't filed under that article's faded story, and no merge
   // brings anything into that story or takes anything out.
@@ -218,6 +238,10 @@ fn choose_stories(
     (own == story
         or (story < matcher.topics.size and not matcher.topics[story].keywords.words.is_empty()))
       and not (in_form.has(story) and matcher.has_faded(story, seen))
+  }
+
+  claim if own is some(story) and not (in_form.has(story) and matcher.has_faded(story, seen)) {
+    result.first() == story
   }
 
   // A form's own words would be enough to bring a story back, whatever the news.
