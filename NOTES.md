@@ -83,7 +83,8 @@
   and a word that's been counted 98 times more than that total has no weight.
   - A recent headline is that of another outlet's original, filed earlier and published at most 72
     hours before or after.
-  - An echo has three words of one such headline in its own, or two there and two more in its body.
+  - An echo has at least half of the words of one such headline, and three or more. Two of them have
+    to be in its own headline.
 - A reprint is a fuller copy if its body has more than twice as many words as its original's body, and
   as that of every fuller copy of that original that was filed before it. Words are counted as for
   openings, with none passed over. An original that was filed by a version without this rule has no

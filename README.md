@@ -51,7 +51,9 @@ With 150,000 articles in it, a batch of 5,000 took 3 seconds and 1.3 GB of memor
   fall apart, once it has about a twentieth of the archive's originals, if its headlines have little
   in common, if one outlet writes all of it, or if its reports are over 72 hours apart. A word that's
   in its bodies and in no headline still comes to look common.
-- Different events that many outlets headline in the same three words can be taken for one big event.
+- Different events can be taken for one big event, and run together, if several outlets headline them
+  to one formula, which is half of a headline or more. That's likeliest if their bodies are short and
+  other news doesn't use the formula's words.
 - Counts aren't redone. If an event fell apart under an earlier version, its words still look common.
 - A new archive doesn't know which words are everyday ones until it has about 20 articles, counting
   a batch that's being filed. Before that, long articles on different things can run together.

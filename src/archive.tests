@@ -498,7 +498,8 @@ fn echoed_words(report: Report, originals: [Report]) -> Set<Text>? {
   is_echo = recent.any(earlier => {
     in_headline = chosen(earlier.headline & report.headline).size
     in_body = chosen(earlier.headline & report.body & ~report.headline).size
-    in_headline >= 3 or (in_headline == 2 and in_body >= 2)
+    size = earlier.texts(0).0.size
+    in_headline >= 2 and in_headline + in_body >= max(3, size.ceil_div(2))
   })
 
   if not is_echo { return none }

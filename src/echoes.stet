@@ -3,6 +3,10 @@
 import ./reprints
 import ./tally { Tally }
 
+// An echo has at least half of the earlier headline's stems, and at least this many of them.
+const fewest_in_article = 3
+const fewest_in_headline = 2
+
 pub data Headline { source: Text, published: Moment, stems: Set<Text> }
 
 // The headlines that the next article could echo.
@@ -26,14 +30,16 @@ pub fn Headlines.echoed_by(edit self, headline: Headline, body: [Text]) -> Set<T
     for number in numbers { @tally.add(number) }
   }
 
-  var alike = @tally.drain(2)
+  var alike = @tally.drain(fewest_in_headline)
   alike.retain(score => is_recent(@all[score.number], headline))
   if alike.is_empty() { return none }
 
-  // It takes three stems in both headlines, or two there and two more in the body.
+  // A few stock words at the start of both headlines aren't enough.
   stems = Set.of(body).union(headline.stems)
   is_echo = alike.any(score => {
-    score.hits >= 3 or @all[score.number].stems.count(stem => stems.has(stem)) >= 4
+    earlier = @all[score.number].stems
+    shared = earlier.count(stem => stems.has(stem))
+    shared >= fewest_in_article and 2 * shared >= earlier.size
   })
 
   if is_echo { stems.filter(stem => @has_recent(stem, headline)) } else { none }

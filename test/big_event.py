@@ -35,15 +35,15 @@ def among(reports, others):
     return truth
 
 
-def file(truth, batch_sizes, everyday_words=0):
+def file(truth, batch_sizes, more_headline=list):
     """Writes a day's articles on these topics, files them in a new archive, and returns their stories.
 
-    The last batch size is used until no articles are left.
+    The last batch size is used until no articles are left. `more_headline` adds words to a headline.
     """
     topics, lines = collections.defaultdict(language.topic), []
     for number, topic in enumerate(truth):
         published = datetime.datetime(2020, 1, 1) + datetime.timedelta(days=number / len(truth))
-        headline = language.headline(topics[topic]) + language.everyday(everyday_words)
+        headline = language.headline(topics[topic]) + more_headline()
         article = dict(id=str(number), outlet=rng.choice(outlets), published=published.isoformat() + "Z",
                        headline=" ".join(headline), body=" ".join(language.body(topics[topic])))
         lines.append(json.dumps(article, ensure_ascii=False))
@@ -68,8 +68,8 @@ def check(name, holds, figures):
         failures.append(name)
 
 
-def check_event(name, truth, batch_sizes, everyday_words=0):
-    placed = list(zip(file(truth, batch_sizes, everyday_words), truth))
+def check_event(name, truth, batch_sizes, more_headline=list):
+    placed = list(zip(file(truth, batch_sizes, more_headline), truth))
     stories = collections.Counter(story for story, topic in placed if topic == EVENT)
     [(main, together)] = stories.most_common(1)
     others = [(story, topic) for story, topic in placed if topic != EVENT]
@@ -92,7 +92,11 @@ for _ in range(3 * thoroughness):
     check_event("40 before 300", [EVENT] * 40 + other_news(300), [40, 20])
 
     # Real headlines have everyday words too, which the event mustn't make look rare.
-    check_event("640 beside 100, with everyday words in headlines", among(640, 100), [740], 2)
+    check_event("640 beside 100, with everyday words in headlines", among(640, 100), [740],
+                lambda: language.everyday(2))
+    stock_words = language.topic()[:3]
+    check_event("40 beside 300, with the same three words in every headline", among(40, 300), [340],
+                lambda: stock_words)
 
 for count in [20, 40, 300]:
     for _ in range(5 * thoroughness):
