@@ -5,22 +5,10 @@
   there?** Rules 7 and 11 clash on that, and rule 7 wins, so the article is matched by its words
   against the other stories. It can only happen if the text that it repeats was dated in the future,
   since its story is otherwise still running.
-- **Should a teaser that's cut inside a word count as an opening?** All of an opening must match, so
-  one that a feed cut at a number of characters can count as a source. The alternative is to let
-  its last word be the start of the other's.
-- **Should a text be weighed again when it's a fuller copy of another original?** "Further reprints
-  of the same text" is read as reprints of the same original, since that's how a fuller copy is
-  defined. A wire can't reprint itself, so its flash and its own dispatch are two originals. The
-  first outlet to carry that dispatch is then a fuller copy of the flash, and the text is weighed a
-  second time. A late reprint that goes with another of the wire's short versions can be weighed
-  too. It happens at most once for each original, and split no more stories in made-up news.
-- **Should an existing archive get the two letters that the standard table lacked?** ے and ہ with a
-  hamza typed after them become ۓ and ۂ, which are now compared as ي and ه. An archive keeps its
-  table, since what it remembers was made with it, so an older one still tells those two apart.
-  They're Urdu letters, and rare in Arabic news.
-- **Should an existing archive whose own table replaces ا, ل, و, ب, ف or ك be made again?** It goes on
-  missing the prefixes with that letter, since its stories were remembered that way. If the letter is
-  ا or ل, many follow-ups are NEW. A new archive doesn't have that fault, but has new identifiers.
+- **Does a first batch of under 15 articles have to be kept apart too?** A new archive can't yet tell
+  everyday words from rare ones. In made-up news like test/volume.py's, some unrelated articles shared
+  a story in 42 of 50 first batches of 5, in 12 of 50 batches of 10, and in none of 15 or 20. Echoes
+  don't change that. Mending it would change the weights in every small archive, so it's left.
 
 ## Rules that must always hold
 1. Every article belongs to exactly one story. None is lost, and none is filed twice.

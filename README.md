@@ -55,14 +55,17 @@ With 150,000 articles in it, a batch of 5,000 took 3 seconds and 1.3 GB of memor
   to one formula, which is half of a headline or more. That's likeliest if their bodies are short and
   other news doesn't use the formula's words.
 - Counts aren't redone. If an event fell apart under an earlier version, its words still look common.
-- A new archive doesn't know which words are everyday ones until it has about 20 articles, counting
-  a batch that's being filed. Before that, long articles on different things can run together.
+- A new archive doesn't know which words are everyday ones until it has about 15 articles, counting
+  the batch that's being filed. Before that, long articles on different things can run together.
 - A wire's dispatch joins its own flash if it opens with it word for word, the flash has 12 words or
   more, and they're within 72 hours. Otherwise it's matched by its words, and can start a second
   story. Two of an outlet's articles are also joined if one's whole body is a notice that the other
   begins with.
 - Stems are found by short lists of prefixes and endings, so سوريا doesn't match سورية, and the name
   علي is left out with the word على.
+- An archive keeps the table and the prefixes that it was made with, and isn't made again. So an older
+  one may tell the Urdu letters ۓ and ۂ from ي and ه. If its own table replaces ا, ل, و, ب, ف or ك,
+  it may miss the prefixes with that letter, and for ا or ل many follow-ups are then NEW.
 
 ## Limits of spotting reprints
 - Over 72 hours apart, a reprint has to share nine tenths of the shorter text's phrases, so that the
@@ -77,11 +80,13 @@ With 150,000 articles in it, a batch of 5,000 took 3 seconds and 1.3 GB of memor
 - A reprint only tells its story what the news is about if it's a fuller copy, such as the dispatch
   after a flash. That takes a body with more than twice the words of its original's, and of every
   earlier fuller copy of that original. Details that only a shorter reprint has aren't learned.
+- A text may be weighed once for each original. A wire's flash and its own dispatch are two
+  originals, so the first reprint of that dispatch is weighed again, as a fuller copy of the flash.
 
 An archive from before these rules still opens, and nothing in it is refiled or weighed again.
 Openings and fuller copies are only found for articles that were filed by a version with that rule.
-That goes for an outlet's own openings too, if the article was filed before any were looked for.
-Once an archive has been added to, an older version can't read it.
+An outlet's own openings are found wherever another outlet's would be. Once an archive has been added
+to, an older version may not be able to read it.
 
 ## What's proved
 The proofs are about calls that return, so they don't rule out a panic.
