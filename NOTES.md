@@ -57,7 +57,8 @@
   the headline and body together must have the same three-word phrases, and at least one word.
   Sharing two thirds of the phrases isn't repeating.
 - A repeat is an original. The story of the first article that it repeats takes the place of its best
-  match, and needn't match it by words to be merged with another that does.
+  match, whatever its words. Another story that it matches is merged with that one, if their own
+  likeness was already 0.25.
 - Over 72 hours apart, two thirds but not nine tenths is other news in the same form, even from the
   same outlet. Unless it's a reprint of a third article, it's filed as if the other text's story
   weren't there, if that has faded. If that's still running, it's matched as usual.

@@ -44,7 +44,9 @@ the same format. A line of it should also have the letters that its own make wit
 line for ي has ئ. NOTES.md has the rules for matching.
 
 Each run reads and saves the whole archive, which grows by about 2 KB for an article of 270 words.
-With 150,000 articles in it, a batch of 5,000 took 3 seconds and 1.3 GB of memory.
+With 150,000 articles in it, a batch of 5,000 took 3 seconds and 1.3 GB of memory. It can take
+half as long again if the batch has 10,000 reports of one event, or weeks of news whose headlines
+share everyday words.
 
 ## Limits of matching
 - A big event is held together by the words that different outlets' headlines share. It can still
