@@ -1,23 +1,20 @@
 # Notes
 
 ## Open questions
-- **Should a repeat bring back a faded story, if it's also other news in the form of an article
-  there?** Rules 7 and 11 clash on that, and rule 7 wins, so the article is matched by its words
-  against the other stories. It can only happen if the text that it repeats was dated in the future,
-  since its story is otherwise still running.
-- **Does a first batch of under 15 articles have to be kept apart too?** A new archive can't yet tell
-  everyday words from rare ones. In made-up news like test/volume.py's, some unrelated articles shared
-  a story in 42 of 50 first batches of 5, in 12 of 50 batches of 10, and in none of 15 or 20. Echoes
-  don't change that. Mending it would change the weights in every small archive, so it's left.
+- **Once an editor has parted a wire's dispatch from its flash, where does a later copy of the
+  dispatch go?** It copies both, so as before it goes with the one that was filed first, which is the
+  flash. Earlier reprints of the dispatch are the flash's too, and stay with it.
+- **What did an absorbed story begin as, once that article has been moved out of its successor?** It
+  keeps its headline, since it has no articles of its own to take another from.
 
 ## Rules that must always hold
-1. Every article belongs to exactly one story. None is lost, and none is filed twice.
+1. Every article belongs to exactly one story. None is lost or filed twice, and no story is empty.
 2. A story's identifier works forever. After a merge it leads to the successor, which has all of
-   its articles.
+   its articles until an editor moves them. A move never changes where it leads.
 3. A reprint is in the same story as the text that it copies, and never adds an independent source.
 4. A headline is shown with every character that it arrived with.
 5. Vowel marks, stretching and letter variants never change how articles are grouped.
-6. A batch is filed whole or not at all, even after a crash or beside another run.
+6. A batch or a correction is saved whole or not at all, even after a crash or beside another run.
 7. Other news in an old article's form never brings that article's faded story back.
 8. An article that only repeats the opening of another outlet's copy, as below, adds no independent
    source, however long that copy is.
@@ -25,7 +22,10 @@
 10. Once a text has been weighed for an original, further reprints of it with that original never
     change what a story is about.
 11. An article that repeats its own outlet's text, and isn't a reprint, is in the same story as the
-    first text that it repeats, unless that would break rule 7.
+    first text that it repeats, unless that would break rule 7 or an editor has moved one of them.
+12. Once an editor has parted two stories, no batch ever makes them one.
+13. A move changes the story of just the named articles, their originals and those originals'
+    reprints.
 
 ## Other rules
 - An article is known by its outlet and its id. Outlet names are compared in normalized form.
@@ -87,8 +87,28 @@
 - A date in the future is shown as it was sent, but for fading it counts as the time of filing. The
   72 hours between two copies are measured between the dates as they were sent.
 - Two stories merge when an article matches both, and their own likeness was already 0.25.
-- A report lists a story as merged only if both stories were known before the runs that it covers.
-  Within a section, the stories with the most independent sources come first.
+- Rule 7 is about how articles are filed. An editor may move any article to a faded story.
+- `merge` joins two stories as a batch would, whatever their likeness, and even if they were parted.
+- `move` takes an original together with all of its reprints, whichever of them is named. A repeat
+  moves only if it's named. Later reprints and repeats go where their text now is.
+- After a move, both stories are about the articles that they have, and fade by them, as if those had
+  joined one by one in order of filing, weighed as when they were filed.
+- A story "began as" the same headline until that article is moved out. Then, and for a story that a
+  move starts, it's that of its first-filed article.
+- A move parts the two stories, and a successor inherits its stories' partings. An article still joins
+  its best match. Its other matches are merged best first, passing over any that's parted from the
+  best or from one that has been taken already.
+- A correction is a run, unless its two stories are already one. That's so even if it names every
+  article of the story, but articles of different stories are always refused.
+- In a report, an article is *recent* if it was filed or moved in the runs that it covers. Articles are
+  listed in order of filing. A moved one names the story that it last left, by the identifier that
+  that had then. `story` and `article` don't mark moved articles.
+- A story is NEW if it began in those runs. Otherwise it's MERGED if it absorbed a story that was known
+  before them, or else GROWING if it has a recent article, or else SHRUNK if it lost one in those runs,
+  even one that it had gained in them. Within a section, those with the most independent sources come
+  first.
+- A story has *returned* if it had faded by the next of its recent articles, which may be a moved one.
 - Text reports give times in Dubai time, and JSON gives them in UTC.
 - Text reports spell out a control character in a headline, as `<U+001B>`, but not tabs or direction
-  marks. `--json` gives the exact headline.
+  marks. `--json` gives the exact headline. In an id, which has to be typed exactly, `--ids` spells
+  out tabs too.
