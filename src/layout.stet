@@ -35,7 +35,7 @@ proof fn part_is_there(before: [u8], part: [u8]) {
   prove appears_at(before + part, part, before.size)
 }
 
-pub fn changes(report: Changes) -> Text {
+pub fn changes(report: Changes, with_ids: Bool) -> Text {
   claim every summary in report.new + report.growing + report.merged {
     shows(result.bytes, summary)
   }
@@ -45,44 +45,44 @@ pub fn changes(report: Changes) -> Text {
   }
 
   var out = "Up to run {report.latest_run}\n"
-  add_section(edit out, "NEW", report.new)
-  add_section(edit out, "GROWING", report.growing)
-  add_section(edit out, "MERGED", report.merged)
+  add_section(edit out, "NEW", report.new, with_ids)
+  add_section(edit out, "GROWING", report.growing, with_ids)
+  add_section(edit out, "MERGED", report.merged, with_ids)
   out
 }
 
-pub fn stories(summaries: [Summary]) -> Text {
+pub fn stories(summaries: [Summary], with_ids: Bool) -> Text {
   claim every summary in summaries { shows(result.bytes, summary) }
 
   if summaries.is_empty() { return "No stories.\n" }
 
   var out = ""
-  add_summaries(edit out, summaries)
+  add_summaries(edit out, summaries, with_ids)
   out
 }
 
-pub fn story(summary: Summary) -> Text {
+pub fn story(summary: Summary, with_ids: Bool) -> Text {
   claim shows(result.bytes, summary)
 
   var out = ""
-  add_summary(edit out, summary)
+  add_summary(edit out, summary, with_ids)
   out
 }
 
-fn add_section(edit out: Text, title: Str, summaries: [Summary]) {
+fn add_section(edit out: Text, title: Str, summaries: [Summary], with_ids: Bool) {
   if summaries.is_empty() { return }
   out.add("\n{title}\n")
-  add_summaries(edit out, summaries)
+  add_summaries(edit out, summaries, with_ids)
 }
 
-fn add_summaries(edit out: Text, summaries: [Summary]) {
+fn add_summaries(edit out: Text, summaries: [Summary], with_ids: Bool) {
   claim (old out).bytes.is_prefix_of(out.bytes)
     and every summary in summaries { shows(out.bytes, summary) }
 
-  for summary in summaries { add_summary(edit out, summary) }
+  for summary in summaries { add_summary(edit out, summary, with_ids) }
 }
 
-fn add_summary(edit out: Text, summary: Summary) {
+fn add_summary(edit out: Text, summary: Summary, with_ids: Bool) {
   claim (old out).bytes.is_prefix_of(out.bytes) and shows(out.bytes, summary)
 
   out.add("{summary.story}: {summary.articles.with_noun("article", "articles")}, ")
@@ -104,14 +104,17 @@ fn add_summary(edit out: Text, summary: Summary) {
     add_headline(edit out, "absorbed {absorbed.story}, which began as", absorbed.first_headline)
   }
 
-  for item in summary.items { add_headline(edit out, byline(item), item.headline) }
+  for item in summary.items {
+    add_headline(edit out, byline(item, with_ids), item.headline)
+  }
 }
 
-fn byline(item: Item) -> Text {
+fn byline(item: Item, with_id: Bool) -> Text {
+  id = if with_id { "[{visible_id(item.id)}] " } else { "" }
   local = item.published + dubai_offset
   clock = time.time_of_day(local)
   kind = if item.reprint_of is none { "from" } else { "reprint in" }
-  "{time.date(local)} {clock.hour.zero_pad(2)}:{clock.minute.zero_pad(2)} {kind} {visible(item.outlet)}"
+  "{id}{time.date(local)} {clock.hour.zero_pad(2)}:{clock.minute.zero_pad(2)} {kind} {visible(item.outlet)}"
 }
 
 fn add_headline(edit out: Text, label: Str, headline: Str) {
@@ -138,6 +141,9 @@ fn visible(text: Str) -> Text {
 
   shown
 }
+
+// An editor has to type an id exactly, and couldn't tell a tab from spaces.
+fn visible_id(id: Str) -> Text { visible(id).replace("\t", "<U+0009>") }
 
 spec fn is_printable(text: Str) -> Bool {
   every c in text.chars { c == '\t' or (c >= ' ' and not ('\u{7f}' <= c <= '\u{9f}')) }

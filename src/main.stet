@@ -13,6 +13,7 @@ import ./store
 // Attaches batches of Arabic articles to continuing stories.
 data Options {
   json: Bool,  // print reports and stories as JSON
+  ids: Bool,   // show each article's id in text output
   command: Command,
 }
 
@@ -169,26 +170,28 @@ fn list_stories(archive: Archive, listing: Listing) -> List<Summary> {
   Overview.of(archive.ledger).stories(listing.all)
 }
 
-fn show<T: Json>(value: T, as_json: Bool, lay_out: fn(T) -> Text) -> Text {
-  if as_json { "{json.encode(value)}\n" } else { lay_out(value) }
+fn show<T: Json>(value: T, options: Options, lay_out: fn(T, Bool) -> Text) -> Text {
+  if options.json { "{json.encode(value)}\n" } else { lay_out(value, options.ids) }
 }
 
 // Returns what to print.
-fn run(command: Command, as_json: Bool) -> Text {
-  match command {
+fn run(options: Options) -> Text {
+  match options.command {
     :init(path, table) => {
       store.create(path.path(), Archive.new(read_letters(table)))
       ""
     }
-    :add(path, file) => show(add(path.path(), file), as_json, layout.changes)
-    :report(path, options) =>
-      show(report_since(path.path(), options.since), as_json, layout.changes)
-    :stories(path, listing) =>
-      show(list_stories(store.load(path.path()), listing), as_json, list => layout.stories(list))
+    :add(path, file) => show(add(path.path(), file), options, layout.changes)
+    :report(path, runs) => show(report_since(path.path(), runs.since), options, layout.changes)
+    :stories(path, listing) => show(
+      list_stories(store.load(path.path()), listing),
+      options,
+      (list, with_ids) => layout.stories(list, with_ids),
+    )
     :story(path, identifier) =>
-      show(find_story(store.load(path.path()), identifier), as_json, layout.story)
+      show(find_story(store.load(path.path()), identifier), options, layout.story)
     :article(path, outlet, id) =>
-      show(find_article(store.load(path.path()), outlet, id), as_json, layout.story)
+      show(find_article(store.load(path.path()), outlet, id), options, layout.story)
     :normalize(file, table) => {
       text = read_input(file).into_text() else fail Refused { message: "the text isn't UTF-8" }
       read_letters(table).normalize(text)
@@ -204,7 +207,7 @@ fn report_error(exit_code: u8, message: Str) -> u8 {
 
 fn main() -> u8 {
   options = cli.read<Options>("threads") catch e { return cli.report(e) }
-  output = run(options.command, options.json) catch e {
+  output = run(options) catch e {
     return match e {
       Refused(refused) => report_error(1, refused.message)
       store.Unreadable(reason) => report_error(2, reason.message)

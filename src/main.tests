@@ -250,6 +250,28 @@ test "a headline comes back with every character" (middle: Text) with scenarios 
   })
 }
 
+test "--ids begins each listed article with its id, and spells out control characters"
+    with scenarios {
+  with_archive(() => {
+    batch = line("7", "a", "خبر") + line("x\u{1b}\t\ny", "b", "خبر")
+    story = """
+      S1: 2 articles, 1 independent source
+        [7] 2020-01-05 08:00 from a
+          خبر
+        [x<U+001B><U+0009><U+000A>y] 2020-01-05 08:00 reprint in b
+          خبر
+
+      """
+    expect run_command("add news --ids", input: batch).stdout == "Up to run 1\n\nNEW\n{story}"
+    expect run_command("--ids report news").stdout == "Up to run 1\n\nNEW\n{story}"
+    expect run_command("story news S1 --ids").stdout == story
+    expect run_command("article news a 7 --ids").stdout == story
+    for command in ["stories news", "report news --json"] {
+      expect run_command("{command} --ids") == run_command(command)
+    }
+  })
+}
+
 fn with_two_batches(scene: fn()) {
   with_archive(() => {
     write_file("first", line("1", "a", "حريق ناقلة نفط") + line("2", "a", "أمطار غزيرة"))
