@@ -5,9 +5,10 @@ import bytes { Bytes }
 import unicode
 import xxh
 import ./batch { Incoming }
+import ./correcting
 import ./echoes { Headline, Headlines }
 import ./keywords { Keywords, Mentions, Vocabulary }
-import ./ledger { Article, ArticleNumber, Ledger }
+import ./ledger { Article, ArticleNumber, Ledger, StoryNumber }
 import ./lengths { Lengths }
 import ./letters { Letters }
 import ./openings { Wording }
@@ -242,6 +243,12 @@ pub fn Archive.find(self, outlet: Str, id: Str) -> ArticleNumber? {
 
   source = source_of(outlet, @letters)
   @ledger.entries.find_where(entry => entry.article.id == id and entry.article.source == source)
+}
+
+pub fn Archive.merge(edit self, one: StoryNumber, other: StoryNumber) {
+  claim @ledger.has_united(old @ledger, one, other)
+
+  correcting.merge(edit @ledger, edit @topics, one, other)
 }
 
 fn body_of(incoming: Incoming) -> Str {

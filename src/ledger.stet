@@ -78,6 +78,24 @@ pub spec fn Ledger.continues(self, before: Ledger) -> Bool {
     }
 }
 
+// Whatever led where either identifier did now leads to the older of those two stories, and nothing
+// else has moved.
+pub spec fn Ledger.has_united(self, before: Ledger, one: Int, other: Int) -> Bool {
+  if not (0 <= one < before.stories.size and 0 <= other < before.stories.size) { return false }
+  (mine, theirs) = (before.stories[one].leads_to, before.stories[other].leads_to)
+  @entries == before.entries
+    and @stories.size == before.stories.size
+    and every number, was in before.stories {
+      @stories[number].first_article == was.first_article
+        and @stories[number].leads_to
+          == if was.leads_to == mine or was.leads_to == theirs {
+            min(mine, theirs)
+          } else {
+            was.leads_to
+          }
+    }
+}
+
 // The two have the same articles in the same stories, though those may be spelled differently.
 pub spec fn Ledger.is_grouped_like(self, other: Ledger) -> Bool {
   @stories == other.stories
@@ -99,11 +117,22 @@ pub spec fn Article.is_like(self, other: Article) -> Bool {
 
 pub fn Ledger.new() -> Ledger { Ledger {} }
 
-// A run that files nothing isn't counted.
+// A run that changes nothing isn't counted.
 pub fn Ledger.runs(self) -> Size {
   claim every entry in @entries { entry.run < result }
+  claim every story in @stories {
+    if story.merged_in is some(run) { run < result }
+  }
 
-  if @entries.last() is some(entry) { entry.run + 1 } else { 0 }
+  max(runs_through(@entries.last()?.run), runs_with_merges(@stories))
+}
+
+fn runs_through(latest: RunNumber?) -> Size {
+  if latest is some(run) { run + 1 } else { 0 }
+}
+
+fn runs_with_merges(stories: [Story]) -> Size {
+  stories.map(story => runs_through(story.merged_in)).max() else 0
 }
 
 // Nothing has been filed in a later run.

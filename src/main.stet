@@ -6,6 +6,7 @@ import system
 import ./archive { Archive, Receipt }
 import ./batch { Incoming }
 import ./layout
+import ./ledger { Ledger, StoryNumber }
 import ./letters { Letters }
 import ./report { Changes, Overview, Summary }
 import ./store
@@ -20,6 +21,7 @@ data Options {
 type Command =
   | init(archive: cli.File, Table)  // make an empty archive
   | add(archive: cli.File, batch: cli.File?)  // file a batch of articles, given as JSON Lines
+  | merge(archive: cli.File, story: Text, other: Text)  // merge two stories by hand
   | report(archive: cli.File, Since)  // print the latest run's report again
   | stories(archive: cli.File, Listing)  // list the running stories
   | story(archive: cli.File, identifier: Text)  // print the story that an identifier leads to
@@ -45,8 +47,8 @@ Listing is cli.Cli
 Since is cli.Cli { since as "--since RUN" }
 Table is cli.Cli { letters as "--letters FILE" }
 
-// Only `add` can replace an archive, since `store.create` refuses a name that's taken.
-claim never uses files except [files.read, io.save_new, add]
+// Only `add` and `merge` can replace an archive, since `store.create` refuses a name that's taken.
+claim never uses files except [files.read, io.save_new, add, merge]
 
 // The input was read, but can't be accepted.
 data Refused { message: Text }
@@ -126,6 +128,18 @@ fn add(path: Path, file: cli.File?) -> Changes {
   changes
 }
 
+fn merge(path: Path, one: Str, other: Str) -> Changes {
+  claim never uses files except [store.change]
+
+  store.change(path, (edit archive) => merge_stories(edit archive, one, other))
+}
+
+fn merge_stories(edit archive: Archive, one: Str, other: Str) -> Changes {
+  this_run = archive.ledger.runs()
+  archive.merge(story_named(archive.ledger, one), story_named(archive.ledger, other))
+  Overview.of(archive.ledger).changes(this_run)
+}
+
 // People count runs from 1.
 fn report_since(path: Path, since: Run?) -> Changes {
   archive = store.load(path)
@@ -147,10 +161,15 @@ fn find_story(archive: Archive, identifier: Str) -> Summary {
     report.is_whole_story(result, archive.ledger, archive.ledger.stories[number].leads_to)
   }
 
+  Overview.of(archive.ledger).story(story_named(archive.ledger, identifier))
+    else panic("the identifier was given out")
+}
+
+fn story_named(ledger: Ledger, identifier: Str) -> StoryNumber {
   number = report.parse_identifier(identifier)
     else fail Refused { message: "a story's identifier looks like S12" }
-  Overview.of(archive.ledger).story(number)
-    else fail Refused { message: "there's no story {identifier}" }
+  if number >= ledger.stories.size { fail Refused { message: "there's no story {identifier}" } }
+  number
 }
 
 fn find_article(archive: Archive, outlet: Str, id: Str) -> Summary {
@@ -182,6 +201,7 @@ fn run(options: Options) -> Text {
       ""
     }
     :add(path, file) => show(add(path.path(), file), options, layout.changes)
+    :merge(path, one, other) => show(merge(path.path(), one, other), options, layout.changes)
     :report(path, runs) => show(report_since(path.path(), runs.since), options, layout.changes)
     :stories(path, listing) => show(
       list_stories(store.load(path.path()), listing),

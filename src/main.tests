@@ -101,7 +101,14 @@ test "an archive is never started by accident, or overwritten" with scenarios {
 }
 
 test "no command uses an archive that's missing, cut short or unreadable" with scenarios {
-  command = each("add news", "report news", "stories news", "story news S1", "article news a 1")
+  command = each(
+    "add news",
+    "merge news S1 S2",
+    "report news",
+    "stories news",
+    "story news S1",
+    "article news a 1",
+  )
   with_tool(() => {
     expect run_command(command)
       == refusal(2, "there's no such archive, so make one with `threads init`")
@@ -287,9 +294,17 @@ test "whatever fails, a batch is filed whole or not at all" with scenarios {
   })
 }
 
+test "whatever fails, a merge is saved whole or not at all" with scenarios {
+  with_two_batches(() => {
+    _ = run_command("add news first")
+    check_all_or_nothing("merge news S2 S1", reads: ["report news --since 2", "stories news"])
+  })
+}
+
 table Concurrent | arguments: Str {
   add_first      | "add news first"
   add_second     | "add news second"
+  merge          | "merge news S1 S2"
   read           | "stories news"
 }
 
@@ -987,5 +1002,58 @@ test "an outlet's own dispatch or repeat is in the story of its first text" with
           استقالة المحافظ
 
       """
+  })
+}
+
+// Three unrelated articles, which are S1 to S3.
+fn with_three_stories(scene: fn()) {
+  with_archive(() => {
+    _ = added([
+      line("1", "a", "حريق ناقلة ميناء"),
+      line("1", "b", "بقعة زيت شاطئ"),
+      line("1", "c", "معرض كتاب دولي"),
+    ])
+    scene()
+  })
+}
+
+test "merge keeps the older identifier, is a run, and brings both stories' follow-ups"
+    with scenarios {
+  with_three_stories(() => {
+    stdout = """
+      Up to run 2
+
+      MERGED
+      S2: 2 articles, 2 independent sources
+        began as
+          بقعة زيت شاطئ
+        absorbed S3, which began as
+          معرض كتاب دولي
+
+      """
+    expect run_command("merge news {each("S3 S2", "s2 S3")}") == CommandResult { stdout }
+    expect run_command("report news") == CommandResult { stdout }
+    expect added([line("2", "a", "افتتاح معرض كتاب دولي")])
+      .starts_with("Up to run 3\n\nGROWING\nS2: 3 articles")
+
+    // An absorbed story's identifier stands for its successor.
+    expect run_command("merge news S3 S1").stdout
+      .starts_with("Up to run 4\n\nMERGED\nS1: 4 articles")
+  })
+}
+
+test "merge changes nothing if the stories are already one, or one is unknown" with scenarios {
+  with_three_stories(() => {
+    _ = run_command("merge news S2 S3")
+    saved = read_file_bytes("news")
+    for stories in ["S1 S1", "S3 S2", "S3 S3"] {
+      expect run_command("merge news {stories}") == CommandResult { stdout: "Nothing new.\n" }
+    }
+
+    expect run_command("merge news S1 S4") == refusal(1, "there's no story S4")
+    expect run_command("merge news S4 S4") == refusal(1, "there's no story S4")
+    expect run_command("merge news 1 S2") == refusal(1, "a story's identifier looks like S12")
+    expect run_command("merge news S1").exit_code == 2
+    expect read_file_bytes("news") == saved
   })
 }

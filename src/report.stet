@@ -132,7 +132,7 @@ pub fn Overview.changes(self, since: RunNumber) -> Changes {
   // Each section has just the stories that belong there, with their counts and recent headlines.
   claim is_report_since(result, @ledger, since)
 
-  // A story with a recent article is in exactly one section, and no other story is in any.
+  // A story that has changed is in exactly one section, and no other story is in any.
   claim every story in 0..@ledger.stories.size {
     times_reported(result, story) == if has_changed(@ledger, story, since) { 1 } else { 0 }
   }
@@ -192,12 +192,11 @@ fn Overview.news(self, story: StoryNumber, since: RunNumber) -> (Section, Summar
     recent_come_last(@ledger, story, since, first_recent)
   }
 
-  if first_recent == members.size { return none }
-
   // A story that began and was merged within these runs is one that the editors never saw.
-  prove @ledger.story_of(members[0]) == story
   absorbed = @absorbed[story].filter(other => @was_live(other, since))
   prove absorbed == recently_absorbed(@ledger, story, since)
+  if first_recent == members.size and absorbed.is_empty() { return none }
+
   summary = Summary {
     ..@summary(story, absorbed, members[first_recent..]),
     returned: @has_returned(members[..first_recent], members[first_recent..]),

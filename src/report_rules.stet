@@ -92,7 +92,7 @@ spec fn was_apart(ledger: Ledger, number: Int, since: Int) -> Bool {
 
 spec fn section_of(ledger: Ledger, story: Int, since: Int) -> Section? {
   recent = recent_articles(ledger, story, since)
-  if recent.size == 0 { return none }
+  if recent.size == 0 and recently_absorbed(ledger, story, since).size == 0 { return none }
   if recent.size == ledger.articles_of(story).size { return :new }
   if recently_absorbed(ledger, story, since).size == 0 { :growing } else { :merged }
 }
@@ -160,9 +160,12 @@ pub spec fn shows_merge(changes: Changes, ledger: Ledger, absorbed: Int) -> Bool
 }
 
 spec fn has_changed(ledger: Ledger, story: Int, since: Int) -> Bool {
-  any entry in ledger.entries {
+  (any entry in ledger.entries {
     entry.run >= since and ledger.stories[entry.filed_under].leads_to == story
-  }
+  })
+    or any number, other in ledger.stories {
+      number != story and other.leads_to == story and was_apart(ledger, number, since)
+    }
 }
 
 spec fn times_reported(changes: Changes, story: Int) -> Int {

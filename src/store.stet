@@ -1,4 +1,4 @@
-// Keeps an archive in one file, which is replaced whole, so a batch is saved all or not at all.
+// Keeps an archive in one file, which is replaced whole, so a run is saved all or not at all.
 import bytes
 import io
 import xxh
@@ -23,7 +23,7 @@ pub fn load(path: Path) -> Archive {
 
 // Other runs wait their turn. A missing file isn't a new archive, since a mistyped name would then
 // give out the same identifiers again.
-pub fn change<T: Owned>(path: Path, apply: readonly fn(edit Archive) -> T) -> T {
+pub fn change<T: Owned, E>(path: Path, apply: readonly fn(edit Archive) -> T fails E) -> T {
   var outcome: T? = none
   io.update(path, contents => {
     var archive = decode(contents else fail Unreadable.missing)
