@@ -27,10 +27,12 @@ pub type Archive {
   topics: List<Topic> = [],
   wordings: List<Wording> = [],
   lengths: Lengths = Lengths.new(),
+  weights: List<Keywords> = [],  // of the latest articles, since older versions kept none
 }
   // Each article has a fingerprint, and a wording too, though an older archive has none of those.
   claim @fingerprints.size == @ledger.entries.size
   claim @wordings.size == @ledger.entries.size or @wordings.is_empty()
+  claim @weights.size <= @ledger.entries.size
   // Each story has a topic, which is empty if the story has been absorbed.
   claim placing.are_in_step(@ledger, @topics)
 
@@ -251,6 +253,23 @@ pub fn Archive.merge(edit self, one: StoryNumber, other: StoryNumber) {
   correcting.merge(edit @ledger, edit @topics, one, other)
 }
 
+// Returns the keywords that each of these articles was filed with. Where those weren't kept, an
+// original is weighed by its headline alone, and a reprint has none.
+fn Archive.weights_of(self, articles: [ArticleNumber]) -> List<Keywords> {
+  stemmer = Stemmer.new(@letters)
+  first_kept = @ledger.entries.size - @weights.size
+  articles.map(number => {
+    entry = @ledger.entries[number]
+    if number >= first_kept {
+      @weights[number - first_kept]
+    } else if entry.reprint_of is none {
+      @vocabulary.weigh_headline(stemmer.stems(words.split(@letters, entry.article.headline)))
+    } else {
+      Keywords.empty()
+    }
+  })
+}
+
 fn body_of(incoming: Incoming) -> Str {
   if incoming.body is some(text) { text[..] } else { "" }
 }
@@ -294,6 +313,7 @@ fn Archive.file_new(edit self, articles: [Article], texts: [Comparable]) {
   headlines = headlines_near(bylines[first..], @ledger, @letters)
   keywords = weigh(edit @vocabulary, @letters, bylines, headlines, texts, kinds, is_weighed)
   placing.place_all(edit @ledger, edit @topics, articles, kinds, keywords)
+  @weights.append(keywords)
   prove spotted_by == bylines_in(@ledger)
 }
 

@@ -294,10 +294,14 @@ test "rarity and what stories are about come from originals and fuller copies al
 
     for at, counts in mentions {
       (story, weighed) = (archive.ledger.story_of(at), vocabulary.weigh(counts))
+      expect archive.weights_of([at]) == [weighed]
       about[story] = about.get(story).map(known => known.plus(weighed)) else weighed
     }
 
     expect archive.vocabulary == vocabulary
+    for at in first..cuts.size {
+      if not mentions.has(at) { expect archive.weights_of([at]) == [Keywords.empty()] }
+    }
 
     // The model doesn't know when a merge happened, which changes the sums.
     for story, keywords in about {
@@ -426,13 +430,29 @@ test "an older archive's texts aren't weighed again, and new ones in it have ful
   expect archive.learns_from(post(1, "b", 2, ["in full"], numbered("other", 25)))
 }
 
+test "an article keeps the weights that it was filed with, as its words become common" {
+  var archive = filed([article("a", 0, "abcdef")])
+  as_filed = archive.topics[0].keywords
+  for hour in 1..9 { _ = archive.file([article("a", hour, "ab{hour}")], now) }
+  expect archive.weights_of([0]) == [as_filed]
+}
+
+test "where weights weren't kept, an original is weighed by its headline, and a reprint isn't" {
+  var archive = opened(without_lengths)
+  _ = archive.file([post(1, "a", 1, ["urgent"], numbered("other", 12))], now)
+  weights = archive.weights_of([0, 1, 2])
+  expect weights[0] == archive.vocabulary.weigh_headline(["news"])
+  expect weights.map(keywords => keywords.words.size) == [1, 0, 13]
+}
+
 test "an archive isn't read if its parts are out of step" {
   var archive = filed([article("a", 0, "abcdef"), article("b", 1, "uvwxyz")])
   expect bytes.try_decode<Archive>(bytes.encode(archive)) is not none
 
-  match each("fingerprint", "wording", "topic", "merge") {
+  match each("fingerprint", "wording", "weight", "topic", "merge") {
     "fingerprint" => _ = archive.fingerprints.pop()
     "wording" => _ = archive.wordings.pop()
+    "weight" => archive.weights.push(Keywords.empty())
     "topic" => _ = archive.topics.pop()
     else => _ = archive.ledger.merge(0, 1, 0)
   }

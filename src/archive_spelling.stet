@@ -10,6 +10,7 @@ pub spec fn Archive.is_like(self, other: Archive) -> Bool {
     and identical(@topics, other.topics)
     and identical(@wordings, other.wordings)
     and identical(@lengths, other.lengths)
+    and identical(@weights, other.weights)
     and every at, entry in @ledger.entries {
       has_like_headline(entry.article, other.ledger.entries[at].article, @letters)
     }
@@ -119,6 +120,7 @@ spec fn is_filing(
     and identical(after.wordings, found.wordings)
     and identical(after.lengths, found.lengths)
     and identical(after.vocabulary, found.vocabulary)
+    and identical(after.weights, before.weights + found.keywords)
     and placing.has_added(before.ledger, after.ledger, articles)
     and placing.is_placing(
       before.ledger, before.topics, articles, found.kinds, found.keywords, after.ledger,

@@ -76,6 +76,16 @@ pub fn Vocabulary.weigh(self, mentions: Mentions) -> Keywords {
   heaviest(weighted, article_keywords).scaled_to(1.0)
 }
 
+// Weighs a headline that was learned earlier, by today's counts, and doesn't count it again.
+pub fn Vocabulary.weigh_headline(self, headline: [Text]) -> Keywords {
+  var mentions = Mentions()
+  for stem in headline {
+    if @numbers.get(stem) is some(word) { mentions.get_or_insert(word, 0) += headline_emphasis }
+  }
+
+  @weigh(mentions)
+}
+
 pub data Keyword { word: WordNumber, weight: F32 }
 
 // What an article or a story is about, as a vector. Its words are in order of their numbers.

@@ -29,6 +29,13 @@ test "a headline's word counts for more than the body's" {
   expect article.likeness(vocabulary.read("fire")) > 2.0 * article.likeness(vocabulary.read("rain"))
 }
 
+test "a headline that's weighed again has the weights of an article with no body" {
+  var vocabulary = Vocabulary.new()
+  _ = vocabulary.read("fire rain")
+  weighed = vocabulary.read("", headline: "port fire port")
+  expect vocabulary.weigh_headline(stems("port fire port unknown")) == weighed
+}
+
 test "a long story still takes up new words" {
   var vocabulary = Vocabulary.new(), story = Keywords.empty()
   for day in 0..300 {
