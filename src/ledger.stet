@@ -1,11 +1,14 @@
 // The record of which article belongs to which story. It doesn't judge what belongs together, but
-// its claims hold whatever it's told to file or merge.
+// its claims hold whatever it's told to file, merge or move.
+part ledger_moves
+
 import bytes { Bytes }
 
-// Articles, stories and runs are numbered from 0 in the order that they came, and never removed.
+// These are numbered from 0 in the order that they came, and never removed.
 pub type ArticleNumber = Size
 pub type StoryNumber = Size
 pub type RunNumber = Size
+pub type MoveNumber = Size
 
 pub data Article {
   id: Text,
@@ -20,17 +23,26 @@ pub data Article {
 pub data Entry {
   article: Article,
   run: RunNumber,
-  filed_under: StoryNumber,  // which may have been merged since
+  filed_under: StoryNumber,  // or moved to, and which may have been merged since
   reprint_of: ArticleNumber?,
+  last_move: MoveNumber? = none,
 }
 
 pub data Story {
-  leads_to: StoryNumber,  // itself, until it's merged
-  first_article: ArticleNumber,
+  leads_to: StoryNumber,         // itself, until it's merged
+  first_article: ArticleNumber,  // what it "began as"
   merged_in: RunNumber?,
+  began_in: RunNumber? = none,  // if a move chose `first_article`, whose own run says nothing then
 }
 
-pub type Ledger { pub readonly entries: List<Entry> = [], pub readonly stories: List<Story> = [] }
+// An editor moved articles between these two stories, either of which may have been merged since.
+pub data Move { run: RunNumber, from: StoryNumber, to: StoryNumber }
+
+pub type Ledger {
+  pub readonly entries: List<Entry> = [],
+  pub readonly stories: List<Story> = [],
+  pub readonly moves: List<Move> = [],
+}
   // Every article has a story.
   claim every entry in @entries { entry.filed_under < @stories.size }
   // Every identifier leads in one step to a story that hasn't been merged.
@@ -38,10 +50,12 @@ pub type Ledger { pub readonly entries: List<Entry> = [], pub readonly stories: 
     @stories[number].leads_to <= number
       and @stories[@stories[number].leads_to].leads_to == @stories[number].leads_to
   }
-  // No story is empty.
+  // No story is empty, unless it has been absorbed.
   claim every number in 0..@stories.size {
     @stories[number].first_article < @entries.size
-      and @entries[@stories[number].first_article].filed_under == number
+      and if @stories[number].leads_to == number {
+        @stories[@entries[@stories[number].first_article].filed_under].leads_to == number
+      }
   }
   // A reprint is in the same story as its original, which isn't a reprint itself.
   claim every at in 0..@entries.size {
@@ -53,10 +67,18 @@ pub type Ledger { pub readonly entries: List<Entry> = [], pub readonly stories: 
   }
   // Articles are in the order of their runs.
   claim every at in 1..@entries.size { @entries[at - 1].run <= @entries[at].run }
-  // A filed article is never changed or removed.
+  // Moves are between stories that exist, and a moved article's is on record.
+  claim every move in @moves { move.from < @stories.size and move.to < @stories.size }
+  claim every entry in @entries {
+    if entry.last_move is some(move) { move < @moves.size }
+  }
+  // A filed article is never changed or removed, though it may be moved.
   claim every method {
-    @entries.size >= (old @entries).size
-      and every at in 0..(old @entries).size { @entries[at] == (old @entries)[at] }
+    @entries.size >= (old @entries).size and every at, was in old @entries {
+      @entries[at].article == was.article
+        and @entries[at].run == was.run
+        and @entries[at].reprint_of == was.reprint_of
+    }
   }
   // An identifier is never withdrawn, and always leads to the same story as its successor does.
   claim every method {
@@ -67,13 +89,15 @@ pub type Ledger { pub readonly entries: List<Entry> = [], pub readonly stories: 
 
 pub Ledger is Bytes
 
-// The two rules above, over any number of changes.
+// The two rules above, over any number of changes that aren't moves.
 pub spec fn Ledger.continues(self, before: Ledger) -> Bool {
   @entries.size >= before.entries.size
     and @stories.size >= before.stories.size
+    and @moves == before.moves
     and (every at in 0..before.entries.size { @entries[at] == before.entries[at] })
     and every number in 0..before.stories.size {
       @stories[number].first_article == before.stories[number].first_article
+        and @stories[number].began_in == before.stories[number].began_in
         and @stories[number].leads_to == @stories[before.stories[number].leads_to].leads_to
     }
 }
@@ -84,9 +108,11 @@ pub spec fn Ledger.has_united(self, before: Ledger, one: Int, other: Int) -> Boo
   if not (0 <= one < before.stories.size and 0 <= other < before.stories.size) { return false }
   (mine, theirs) = (before.stories[one].leads_to, before.stories[other].leads_to)
   @entries == before.entries
+    and @moves == before.moves
     and @stories.size == before.stories.size
     and every number, was in before.stories {
       @stories[number].first_article == was.first_article
+        and @stories[number].began_in == was.began_in
         and @stories[number].leads_to
           == if was.leads_to == mine or was.leads_to == theirs {
             min(mine, theirs)
@@ -99,12 +125,14 @@ pub spec fn Ledger.has_united(self, before: Ledger, one: Int, other: Int) -> Boo
 // The two have the same articles in the same stories, though those may be spelled differently.
 pub spec fn Ledger.is_grouped_like(self, other: Ledger) -> Bool {
   @stories == other.stories
+    and @moves == other.moves
     and @entries.size == other.entries.size
     and every at, entry in @entries {
       entry.article.is_like(other.entries[at].article)
         and entry.run == other.entries[at].run
         and entry.filed_under == other.entries[at].filed_under
         and entry.reprint_of == other.entries[at].reprint_of
+        and entry.last_move == other.entries[at].last_move
     }
 }
 
@@ -120,19 +148,26 @@ pub fn Ledger.new() -> Ledger { Ledger {} }
 // A run that changes nothing isn't counted.
 pub fn Ledger.runs(self) -> Size {
   claim every entry in @entries { entry.run < result }
+  claim every move in @moves { move.run < result }
   claim every story in @stories {
-    if story.merged_in is some(run) { run < result }
+    runs_through(story.began_in) <= result and runs_through(story.merged_in) <= result
   }
 
-  max(runs_through(@entries.last()?.run), runs_with_merges(@stories))
+  max(runs_through(@entries.last()?.run), runs_that_changed(@stories, @moves))
 }
 
 fn runs_through(latest: RunNumber?) -> Size {
   if latest is some(run) { run + 1 } else { 0 }
 }
 
-fn runs_with_merges(stories: [Story]) -> Size {
-  stories.map(story => runs_through(story.merged_in)).max() else 0
+fn runs_that_changed(stories: [Story], moves: [Move]) -> Size {
+  var runs = 0
+  for move in moves { runs = max(runs, move.run + 1) }
+  for story in stories {
+    runs = max(runs, max(runs_through(story.began_in), runs_through(story.merged_in)))
+  }
+
+  runs
 }
 
 // Nothing has been filed in a later run.
@@ -162,6 +197,12 @@ pub fn Ledger.story_of(self, article: ArticleNumber) -> StoryNumber {
   claim result == @stories[@entries[article].filed_under].leads_to
 
   @successor(@entries[article].filed_under)
+}
+
+pub fn Ledger.began_in(self, story: StoryNumber) -> RunNumber {
+  require story < @stories.size
+
+  @stories[story].began_in else @entries[@stories[story].first_article].run
 }
 
 pub fn Ledger.stories_of(self, articles: [ArticleNumber]) -> List<StoryNumber> {
@@ -208,6 +249,7 @@ pub fn Ledger.add_reprint(
   require copied < @entries.size
   proved require @is_current(run)
   claim @stories == old @stories and @entries.size == (old @entries).size + 1
+  claim @entries[..@entries.size - 1] == old @entries
   claim @entries[@entries.size - 1].article == old article
     and @entries[@entries.size - 1].run == run
   claim @entries[@entries.size - 1].reprint_of == (@entries[copied].reprint_of else copied)
@@ -304,6 +346,7 @@ pub spec fn has_merged(
     spec now = after[number]
     spec is_absorbed = number != survivor and (number == story or others.has(number))
     now.first_article == was.first_article
+      and now.began_in == was.began_in
       and now.leads_to
         == (if was.leads_to == story or others.has(was.leads_to) { survivor } else { was.leads_to })
       and if is_absorbed {

@@ -52,3 +52,50 @@ test "a reprint follows its original into a merged story" {
   expect ledger.add_reprint(article("b"), 1, 1) == 0
   expect ledger.sources().map(sources => sources.size) == [1, 0]
 }
+
+fn Ledger.first_articles(self) -> List<ArticleNumber> { @stories.map(story => story.first_article) }
+
+// The first story has articles 0, 2, 3 and 4, of which the last two are reprints of 2.
+fn ledger_with_reprints() -> Ledger {
+  var ledger = ledger_with_stories(2)
+  ledger.join_story(article("b"), 0, 0)
+  _ = ledger.add_reprint(article("c"), 0, 2)
+  _ = ledger.add_reprint(article("d"), 0, 3)
+  ledger
+}
+
+test "naming an original or any of its reprints moves them all, as a run" {
+  var ledger = ledger_with_reprints()
+  named: List<ArticleNumber> = each([2], [3], [4], [4, 2, 4])
+  expect ledger.move(named, none) == Move { run: 1, from: 0, to: 2 }
+  expect ledger.members() == [[0], [1], [2, 3, 4]] and ledger.runs() == 2
+  expect ledger.first_articles() == [0, 1, 2] and ledger.began_in(2) == 1
+  expect ledger.add_reprint(article("e"), 2, 4) == 2
+}
+
+test "a story begins as its first-filed article only once its first has left" {
+  var ledger = ledger_with_stories(2)
+  ledger.join_story(article("b"), 1, 0)
+  ledger.join_story(article("b"), 1, 1)
+  _ = ledger.move([0], 1)
+  expect ledger.first_articles() == [2, 1] and ledger.began_in(0) == 0
+  _ = ledger.move([1], 0)
+  expect ledger.first_articles() == [2, 0]
+}
+
+test "an absorbed story's identifier stays with its successor when its articles leave" {
+  var ledger = ledger_with_stories(3)
+  _ = ledger.merge(0, 1, 0)
+  expect ledger.move([1], 2) == Move { run: 1, from: 0, to: 2 }
+  expect ledger.members() == [[0], [], [1, 2]] and ledger.successor(1) == 0
+  expect ledger.move([2], 1) == Move { run: 2, from: 2, to: 0 }
+  expect bytes.try_decode<Ledger>(bytes.encode(ledger)) == ledger
+}
+
+test "a move that's refused, or has nothing to do, changes nothing" {
+  var ledger = ledger_with_reprints()
+  expect ledger.move([0, 1], each(none, 0, 1)) fails :different_stories
+  expect ledger.move([0, 3], each(none, 1)) fails :empties_story
+  expect ledger.move([0, 3], 0) is none
+  expect ledger == ledger_with_reprints()
+}

@@ -1,0 +1,129 @@
+// How an editor's move changes the ledger.
+part of ledger
+
+pub table BadMove   | message: Str {
+  different_stories | "the articles are in different stories"
+  empties_story     | "that would leave the story empty, so use `threads merge` instead"
+}
+
+// Moves the named articles and their copies to the story that `to` leads to, or else to a new one,
+// as the next run. Returns none, and changes nothing, if they're there already.
+pub fn Ledger.move(edit self, named: [ArticleNumber], to: StoryNumber?) -> Move? {
+  require not named.is_empty(), every article in named { article < @entries.size }
+  require if to is some(story) { story < @stories.size }
+
+  claim if fails { identical(self, old self) }
+  claim succeeds == (old self).can_move(named, to)
+  claim if succeeds { @has_moved(old self, named, to) }
+
+  from = @story_of(named[0])
+  if named.any(article => @story_of(article) != from) { fail BadMove.different_stories }
+  target = if to is some(story) { @successor(story) } else { @stories.size }
+  if target == from { return none }
+
+  is_taken = @with_copies(named)
+  stays = List.filled_by(@entries.size, at => @story_of(at) == from and not is_taken[at])
+  first_left = stays.find(true) else fail BadMove.empties_story
+  first_taken = is_taken.find(true) else panic("an article is named")
+  move = Move { run: @runs(), from, to: target }
+  if is_taken[@stories[from].first_article] {
+    @stories[from] = Story {
+      ..@stories[from],
+      first_article: first_left,
+      began_in: @began_in(from),
+    }
+  }
+
+  if to is none {
+    @stories.push(Story {
+      leads_to: target,
+      first_article: first_taken,
+      merged_in: none,
+      began_in: move.run,
+    })
+  }
+
+  for at, edit entry in @entries {
+    if is_taken[at] {
+      entry.filed_under = target
+      entry.last_move = @moves.size
+    }
+  }
+
+  @moves.push(move)
+  move
+}
+
+// Returns true for each article that's named, or has the same original as one that is.
+fn Ledger.with_copies(self, named: [ArticleNumber]) -> List<Bool> {
+  claim result.size == @entries.size
+  claim every at, is_taken in result { is_taken == @is_taken(at, named) }
+
+  originals = @originals()
+  chosen = Set.of(named.map(article => originals[article]))
+  originals.map(original => chosen.has(original))
+}
+
+// The article is named, or is the original or a reprint of one that is, or another reprint of that
+// original.
+pub spec fn Ledger.is_taken(self, article: Int, named: [ArticleNumber]) -> Bool {
+  any other in named {
+    0 <= article < @entries.size
+      and other < @entries.size
+      and (@entries[article].reprint_of else article) == (@entries[other].reprint_of else other)
+  }
+}
+
+// The article is in that story now.
+pub spec fn Ledger.is_in(self, article: Int, story: Int) -> Bool {
+  0 <= article < @entries.size and @stories[@entries[article].filed_under].leads_to == story
+}
+
+// The story that a move is to. With no `to`, that's the next to be started.
+pub spec fn Ledger.target_of(self, to: StoryNumber?) -> Int {
+  if to is some(number) and number < @stories.size {
+    @stories[number].leads_to
+  } else {
+    @stories.size
+  }
+}
+
+// The articles are of one story, which is either the target, or has another that would stay.
+pub spec fn Ledger.can_move(self, named: [ArticleNumber], to: StoryNumber?) -> Bool {
+  any from in 0..@stories.size {
+    (every article in named { @is_in(article, from) })
+      and (from == @target_of(to)
+        or any at in 0..@entries.size { @is_in(at, from) and not @is_taken(at, named) })
+  }
+}
+
+pub spec fn Ledger.has_moved(
+  self,
+  before: Ledger,
+  named: [ArticleNumber],
+  to: StoryNumber?,
+) -> Bool {
+  target = before.target_of(to)
+  if every article in named { before.is_in(article, target) } { return self == before }
+
+  // Just those articles change, and only in where they are.
+  @entries.size == before.entries.size
+    and (every at, was in before.entries {
+      spec now = @entries[at]
+      if before.is_taken(at, named) {
+        @is_in(at, target)
+          and now.last_move == before.moves.size
+          and now == Entry { ..was, filed_under: now.filed_under, last_move: now.last_move }
+      } else {
+        now == was
+      }
+    })
+    // Every identifier leads where it did, and a new story gets the next.
+    and @stories.size == before.stories.size + (if to is none { 1 } else { 0 })
+    and (every number, was in before.stories { @stories[number].leads_to == was.leads_to })
+    // The move is on record, after all of the earlier ones.
+    and @moves.size == before.moves.size + 1
+    and @moves[..before.moves.size] == before.moves
+    and @moves[before.moves.size].to == target
+    and every article in named { before.is_in(article, @moves[before.moves.size].from) }
+}
