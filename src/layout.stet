@@ -36,11 +36,14 @@ proof fn part_is_there(before: [u8], part: [u8]) {
 }
 
 pub fn changes(report: Changes, with_ids: Bool) -> Text {
-  claim every summary in report.new + report.growing + report.merged {
+  claim every summary in report.new + report.growing + report.merged + report.shrunk {
     shows(result.bytes, summary)
   }
 
-  if report.new.is_empty() and report.growing.is_empty() and report.merged.is_empty() {
+  if report.new.is_empty()
+      and report.growing.is_empty()
+      and report.merged.is_empty()
+      and report.shrunk.is_empty() {
     return "Nothing new.\n"
   }
 
@@ -48,6 +51,7 @@ pub fn changes(report: Changes, with_ids: Bool) -> Text {
   add_section(edit out, "NEW", report.new, with_ids)
   add_section(edit out, "GROWING", report.growing, with_ids)
   add_section(edit out, "MERGED", report.merged, with_ids)
+  add_section(edit out, "SHRUNK", report.shrunk, with_ids)
   out
 }
 
@@ -111,10 +115,11 @@ fn add_summary(edit out: Text, summary: Summary, with_ids: Bool) {
 
 fn byline(item: Item, with_id: Bool) -> Text {
   id = if with_id { "[{visible_id(item.id)}] " } else { "" }
+  moved = if item.moved_from is some(story) { "moved from {story}: " } else { "" }
   local = item.published + dubai_offset
   clock = time.time_of_day(local)
   kind = if item.reprint_of is none { "from" } else { "reprint in" }
-  "{id}{time.date(local)} {clock.hour.zero_pad(2)}:{clock.minute.zero_pad(2)} {kind} {visible(item.outlet)}"
+  "{id}{moved}{time.date(local)} {clock.hour.zero_pad(2)}:{clock.minute.zero_pad(2)} {kind} {visible(item.outlet)}"
 }
 
 fn add_headline(edit out: Text, label: Str, headline: Str) {

@@ -175,12 +175,6 @@ pub spec fn Ledger.is_current(self, run: Int) -> Bool {
   every entry in @entries { entry.run <= run }
 }
 
-pub proof fn runs_are_in_order(ledger: Ledger) {
-  claim every later in 0..ledger.entries.size {
-    every at in 0..later { ledger.entries[at].run <= ledger.entries[later].run }
-  }
-}
-
 // The identifier has been given out, and its story hasn't been absorbed.
 pub spec fn Ledger.is_live(self, story: Int) -> Bool {
   0 <= story < @stories.size and @stories[story].leads_to == story

@@ -69,7 +69,7 @@ fn file_batch(edit archive: Archive, articles: [Incoming], now: Moment) -> (Rece
   // The report is of this batch alone, and shows each article that was filed under its story.
   claim report.is_report_since(result.1, archive.ledger, before.runs())
   claim every at in before.entries.size..archive.ledger.entries.size {
-    report.shows_article(result.1, archive.ledger, at)
+    report.shows_article(result.1, archive.ledger, at, before.runs())
   }
 
   // Editors are told of each story that they knew, and that the batch has merged into another.
@@ -83,7 +83,7 @@ fn file_batch(edit archive: Archive, articles: [Incoming], now: Moment) -> (Rece
   receipt = archive.file(articles, now)
   changes = Overview.of(archive.ledger).changes(this_run)
   prove every at in before.entries.size..archive.ledger.entries.size {
-    report.shows_article(changes, archive.ledger, at)
+    report.shows_article(changes, archive.ledger, at, this_run)
   } by {
     report.recent_article_is_shown(changes, archive.ledger, this_run, at)
   }

@@ -233,7 +233,8 @@ test "--json prints the same reports for other programs" with scenarios {
       + `,"headline":"خبر"},{"id":"2","outlet":"b",`
       + time
       + `,"headline":"خَبر","reprint_of":{"outlet":"a","id":"1"}}]}`
-    expect added.stdout == `{"latest_run":1,"new":[` + story + `],"growing":[],"merged":[]}` + "\n"
+    expect added.stdout
+      == `{"latest_run":1,"new":[` + story + `],"growing":[],"merged":[],"shrunk":[]}` + "\n"
     expect run_command("--json report news") == added
     expect run_command("story news S1 --json").stdout == "{story}\n"
     expect json.decode<List<Summary>>(run_command("stories news --json").stdout).size == 1

@@ -2,13 +2,20 @@
 part report_rules
 
 import json { Json }
-import ./ledger { ArticleNumber, Ledger, RunNumber, StoryNumber, runs_are_in_order }
+import ./ledger { ArticleNumber, Ledger, RunNumber, StoryNumber }
 import ./topics
 
 // Where an article came from.
 pub data Origin { outlet: Text, id: Text }
 
-pub data Item { id: Text, outlet: Text, published: Moment, headline: Text, reprint_of: Origin? }
+pub data Item {
+  id: Text,
+  outlet: Text,
+  published: Moment,
+  headline: Text,
+  reprint_of: Origin?,
+  moved_from: Text?,  // the story that it last left, if the report covers that move
+}
 
 // A story that has been merged into another.
 pub data Absorbed { story: Text, first_headline: Text }
@@ -31,9 +38,10 @@ pub data Changes {
   new: List<Summary> = [],
   growing: List<Summary> = [],
   merged: List<Summary> = [],
+  shrunk: List<Summary> = [],
 }
 
-type Section = new | growing | merged
+type Section = new | growing | merged | shrunk
 
 pub Summary is Json
 pub Changes is Json
@@ -55,6 +63,7 @@ pub type Overview {
   members: List<List<ArticleNumber>>,
   sources: List<Set<Text>>,
   absorbed: List<List<StoryNumber>>,
+  losses: List<List<RunNumber>>,  // the runs in which articles were moved out
   // Stories fade by the news and not by the clock, so an old archive reads as it did.
   newest: Moment,
 }
@@ -64,6 +73,7 @@ pub type Overview {
     and every story, sources in @sources { are_sources(sources, @ledger, story) }
   claim @absorbed.size == @ledger.stories.size
     and every story, absorbed in @absorbed { absorbed == absorbed_by(@ledger, story) }
+  claim are_losses(@losses, @ledger)
 
 pub fn Overview.of(ledger: Ledger) -> Overview {
   claim identical(result.ledger, ledger)
@@ -79,7 +89,22 @@ pub fn Overview.of(ledger: Ledger) -> Overview {
   }
 
   newest = ledger.entries.map(entry => entry.article.seen).max() else Moment.epoch()
-  Overview { ledger, members: ledger.members(), sources: ledger.sources(), absorbed, newest }
+  Overview {
+    ledger,
+    members: ledger.members(),
+    sources: ledger.sources(),
+    absorbed,
+    losses: losses_in(ledger),
+    newest,
+  }
+}
+
+fn losses_in(ledger: Ledger) -> List<List<RunNumber>> {
+  claim are_losses(result, ledger)
+
+  var losses = List.filled(ledger.stories.size, List<RunNumber>())
+  for move in ledger.moves { losses[ledger.successor(move.from)].push(move.run) }
+  losses
 }
 
 // Returns the whole of the story that an identifier leads to, or none if it was never given out.
@@ -91,7 +116,7 @@ pub fn Overview.story(self, number: StoryNumber) -> Summary? {
 
   if number >= @ledger.stories.size { return none }
   story = @ledger.successor(number)
-  @summary(story, @absorbed[story], @members[story])
+  @summary(story, @absorbed[story], @members[story], since: none)
 }
 
 // Lists the stories without their articles, those with the most sources first.
@@ -119,7 +144,7 @@ pub fn Overview.stories(self, with_faded: Bool) -> List<Summary> {
     prove if @ledger.is_live(story) { members.has(@ledger.stories[story].first_article) }
     if members.is_empty() { continue }
     prove @ledger.story_of(members[0]) == story
-    summary = @summary(story, @absorbed[story], [])
+    summary = @summary(story, @absorbed[story], [], since: none)
     if with_faded or not summary.faded { summaries.push(summary) }
   }
 
@@ -149,17 +174,20 @@ pub fn Overview.changes(self, since: RunNumber) -> Changes {
       some((:new, summary)) => changes.new.push(summary)
       some((:growing, summary)) => changes.growing.push(summary)
       some((:merged, summary)) => changes.merged.push(summary)
+      some((:shrunk, summary)) => changes.shrunk.push(summary)
     }
 
     proof section_grows(before.new, changes.new, :new, @ledger, since, story)
     proof section_grows(before.growing, changes.growing, :growing, @ledger, since, story)
     proof section_grows(before.merged, changes.merged, :merged, @ledger, since, story)
+    proof section_grows(before.shrunk, changes.shrunk, :shrunk, @ledger, since, story)
   }
 
   spec unranked = changes
   rank(edit changes.new)
   rank(edit changes.growing)
   rank(edit changes.merged)
+  rank(edit changes.shrunk)
 
   // Ranking keeps the stories in `new`.
   proof order_is_free(unranked.new, changes.new, :new, @ledger, since)
@@ -169,6 +197,9 @@ pub fn Overview.changes(self, since: RunNumber) -> Changes {
 
   // It keeps those in `merged`.
   proof order_is_free(unranked.merged, changes.merged, :merged, @ledger, since)
+
+  // It keeps those in `shrunk`.
+  proof order_is_free(unranked.shrunk, changes.shrunk, :shrunk, @ledger, since)
   prove every story in 0..@ledger.stories.size {
     has_changed(@ledger, story, since) == (section_of(@ledger, story, since) is not none)
   } by {
@@ -186,28 +217,30 @@ fn Overview.news(self, story: StoryNumber, since: RunNumber) -> (Section, Summar
       section_of(@ledger, story, since) == section and is_news(summary, @ledger, story, since)
   }
 
-  members = @members[story]
-  first_recent = members.partition_point(article => @ledger.entries[article].run < since)
-  prove members[first_recent..] == recent_articles(@ledger, story, since) by {
-    recent_come_last(@ledger, story, since, first_recent)
-  }
+  if @ledger.successor(story) != story { return none }
+
+  recent = @members[story].filter(article => @is_recent(article, since))
+  prove recent == recent_articles(@ledger, story, since)
 
   // A story that began and was merged within these runs is one that the editors never saw.
   absorbed = @absorbed[story].filter(other => @was_live(other, since))
   prove absorbed == recently_absorbed(@ledger, story, since)
-  if first_recent == members.size and absorbed.is_empty() { return none }
-
-  summary = Summary {
-    ..@summary(story, absorbed, members[first_recent..]),
-    returned: @has_returned(members[..first_recent], members[first_recent..]),
+  section: Section = if @ledger.began_in(story) >= since {
+    :new
+  } else if not absorbed.is_empty() {
+    :merged
+  } else if not recent.is_empty() {
+    :growing
+  } else if @losses[story].any(run => run >= since) {
+    :shrunk
+  } else {
+    return none
   }
 
-  section: Section = if first_recent == 0 {
-    :new
-  } else if absorbed.is_empty() {
-    :growing
-  } else {
-    :merged
+  earlier = @members[story].filter(article => not @is_recent(article, since))
+  summary = Summary {
+    ..@summary(story, absorbed, recent, since),
+    returned: @has_returned(earlier, recent),
   }
 
   (section, summary)
@@ -216,7 +249,17 @@ fn Overview.news(self, story: StoryNumber, since: RunNumber) -> (Section, Summar
 // Returns true if the story had begun, and hadn't been merged, when that run started.
 fn Overview.was_live(self, number: StoryNumber, run: RunNumber) -> Bool {
   story = @ledger.stories[number]
-  @ledger.entries[story.first_article].run < run and (story.merged_in else run) >= run
+  @ledger.began_in(number) < run and (story.merged_in else run) >= run
+}
+
+// Returns true if the article was filed or moved in that run or a later one.
+fn Overview.is_recent(self, article: ArticleNumber, since: RunNumber) -> Bool {
+  @ledger.entries[article].run >= since or @moved_from(article, since) is not none
+}
+
+fn Overview.moved_from(self, article: ArticleNumber, since: RunNumber?) -> StoryNumber? {
+  move = @ledger.moves[try @ledger.entries[article].last_move]
+  if move.run >= try since { move.from } else { none }
 }
 
 fn Overview.has_returned(self, earlier: [ArticleNumber], recent: [ArticleNumber]) -> Bool {
@@ -240,9 +283,10 @@ fn Overview.summary(
   story: StoryNumber,
   absorbed: [StoryNumber],
   articles: [ArticleNumber],
+  since: RunNumber?,
 ) -> Summary {
   proved require @ledger.is_live(story)
-  claim is_summary(result, @ledger, story, absorbed, articles)
+  claim is_summary(result, @ledger, story, absorbed, articles, since)
 
   Summary {
     story: identifier(story),
@@ -254,7 +298,7 @@ fn Overview.summary(
       story: identifier(other),
       first_headline: @first_headline(other),
     }),
-    items: articles.map(article => @item(article)),
+    items: articles.map(article => @item(article, since)),
   }
 }
 
@@ -262,7 +306,7 @@ fn Overview.first_headline(self, story: StoryNumber) -> Text {
   @ledger.entries[@ledger.stories[story].first_article].article.headline
 }
 
-fn Overview.item(self, number: ArticleNumber) -> Item {
+fn Overview.item(self, number: ArticleNumber, since: RunNumber?) -> Item {
   entry = @ledger.entries[number]
   Item {
     id: entry.article.id,
@@ -270,6 +314,7 @@ fn Overview.item(self, number: ArticleNumber) -> Item {
     published: entry.article.published,
     headline: entry.article.headline,
     reprint_of: entry.reprint_of.map(original => @origin(original)),
+    moved_from: @moved_from(number, since).map(story => identifier(story)),
   }
 }
 

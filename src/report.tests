@@ -58,6 +58,33 @@ test "a story has returned if it was quiet for over three days" {
   expect Overview.of(ledger).changes(2).growing[0].returned == (hour == 73)
 }
 
+fn moved_from(summary: Summary) -> List<Text?> { summary.items.map(item => item.moved_from) }
+
+test "a moved article names the story that it last left, in reports that cover the move" {
+  var ledger = two_runs()
+  _ = ledger.move([1], 3)
+  _ = ledger.move([1], none)
+  ledger.join_story(article("j"), 4, 6)
+
+  overview = Overview.of(ledger)
+  both = overview.changes(2)
+  expect ids(both.new) == ["S7"] and moved_from(both.new[0]) == ["S4", none]
+  expect ids(both.shrunk) == ["S1", "S4"] and both.growing.is_empty()
+  expect moved_from(overview.changes(4).growing[0]) == [none]
+  expect overview.story(6).map(summary => moved_from(summary)) == [none, none]
+}
+
+test "a known story isn't new, even if all of its articles are recent" {
+  var ledger = two_runs()
+  ledger.join_story(article("j"), 2, 3)
+  _ = ledger.move([3], 2)
+  changes = Overview.of(ledger).changes(2)
+  expect ids(changes.growing) == ["S3", "S4"]
+    and changes.new.is_empty()
+    and changes.shrunk.is_empty()
+  expect changes.growing[1].first_headline == "by j"
+}
+
 type Outlet = a | b | c
 
 // The gaps between these are on both sides of three days.
@@ -69,40 +96,56 @@ table Date     | hour: Int {
   later        | 146
 }
 
-// A story is started or joined, or is joined and then merged with another. A number picks among the
-// articles so far, and stands for that article's story.
-type Act = start | join(u8) | reprint(u8) | merge(u8, u8)
+// A story is started or joined, or is joined and then merged with another, or an editor corrects
+// it. A number picks among the articles so far, and stands for that article or its story.
+type Act =
+  | start
+  | join(u8)
+  | reprint(u8)
+  | merge(u8, u8)
+  | merge_by_hand(u8, u8)
+  | move(u8, to: u8?)
+
 data Step { act: Act, outlet: Outlet, date: Date, begins_run: Bool }
 type Steps = List<Step> where it.size <= 14
 
-fn ledger_after(steps: [Step]) -> Ledger {
-  var ledger = Ledger.new(), run = 0
-  for at, step in steps {
-    filed = article(step.outlet.name, step.date.hour)
-    if at > 0 and step.begins_run { run += 1 }
-    match if at == 0 { Act.start } else { step.act } {
+// Returns the ledger as it was before each run, and then as it is after the last.
+fn history(steps: [Step]) -> List<Ledger> {
+  var ledger = Ledger.new(), ledgers = List<Ledger>(), is_in_batch = false
+  for step in steps {
+    (filed, size) = (article(step.outlet.name, step.date.hour), ledger.entries.size)
+    act = if size == 0 { Act.start } else { step.act }
+    is_by_hand = act is :merge_by_hand(_, _) | :move(_, _)
+    run = ledger.runs() - if is_in_batch and not step.begins_run and not is_by_hand { 1 } else { 0 }
+    before = copy ledger
+    match act {
       :start => _ = ledger.start_story(filed, run)
-      :join(which) => ledger.join_story(filed, run, ledger.story_of(Int(which) % at))
-      :reprint(which) => _ = ledger.add_reprint(filed, run, Int(which) % at)
-      :merge(one, other) => {
-        (mine, theirs) = (ledger.story_of(Int(one) % at), ledger.story_of(Int(other) % at))
-        ledger.join_story(filed, run, mine)
+      :join(which) => ledger.join_story(filed, run, ledger.story_of(Int(which) % size))
+      :reprint(which) => _ = ledger.add_reprint(filed, run, Int(which) % size)
+      :merge(one, other) | :merge_by_hand(one, other) => {
+        (mine, theirs) = (ledger.story_of(Int(one) % size), ledger.story_of(Int(other) % size))
+        if not is_by_hand { ledger.join_story(filed, run, mine) }
         if mine != theirs { _ = ledger.merge(mine, theirs, run) }
       }
+      :move(which, to) => {
+        target = to.map(other => ledger.story_of(Int(other) % size))
+        _ = ledger.move([Int(which) % size], target) catch :empties_story { none }
+      }
     }
+
+    if ledger != before and run == ledgers.size { ledgers.push(before) }
+    is_in_batch = not is_by_hand
   }
 
-  ledger
+  ledgers + [ledger]
 }
 
-// The hours of a story's articles.
-fn hours_of(story: Str, steps: [Step], ledger: Ledger) -> List<Int> {
-  var hours = List<Int>()
-  for at, step in steps {
-    if "S{ledger.story_of(at) + 1}" == story { hours.push(step.date.hour) }
-  }
+fn hour_of(article: Int, ledger: Ledger) -> Int {
+  (ledger.entries[article].article.seen - Moment.epoch()).seconds() / 3600
+}
 
-  hours
+fn articles_in(story: Str, ledger: Ledger) -> List<Int> {
+  List.filled_by(ledger.entries.size, at => at).filter(at => "S{ledger.story_of(at) + 1}" == story)
 }
 
 fn is_ranked(summaries: [Summary]) -> Bool {
@@ -112,44 +155,72 @@ fn is_ranked(summaries: [Summary]) -> Bool {
 test "a story is listed as faded just when the news has moved on by over three days" (
   steps: Steps,
 ) {
-  ledger = ledger_after(steps)
+  ledger = history(steps).last() else panic("there's always one")
+  every_hour = List.filled_by(ledger.entries.size, at => hour_of(at, ledger))
   all = Overview.of(ledger).stories(true)
-  expect is_ranked(all) and all.sum(summary => summary.articles) == steps.size
+  expect is_ranked(all) and all.sum(summary => summary.articles) == ledger.entries.size
   expect Overview.of(ledger).stories(false) == all.filter(summary => not summary.faded)
   for summary in all {
-    hours = hours_of(summary.story, steps, ledger)
-    expect summary.faded == steps.any(step => hours.all(hour => step.date.hour - hour > 72))
+    hours = articles_in(summary.story, ledger).map(at => hour_of(at, ledger))
+    expect summary.faded == every_hour.any(newer => hours.all(hour => newer - hour > 72))
   }
 }
 
-// The model keeps the ledger as it was when the runs began, and compares the two.
+// Returns each article that changed its story other than by a merge, and the story that it left.
+fn departures(ledgers: [Ledger]) -> List<(Int, StoryNumber)> {
+  var found = List<(Int, StoryNumber)>()
+  for run in 1..ledgers.size {
+    (before, after) = (ledgers[run - 1], ledgers[run])
+    for at in 0..before.entries.size {
+      story = before.story_of(at)
+      if after.story_of(at) != after.successor(story) { found.push((at, story)) }
+    }
+  }
+
+  found
+}
+
+// The model keeps the ledger as it was when each run began, and compares those.
 test "a report since any run is the difference from what editors knew then" (steps: Steps) {
-  ledger = ledger_after(steps)
-  for since in 0..=ledger.runs() {
-    earlier = ledger.entries.count(entry => entry.run < since)
-    known = ledger_after(steps[..earlier])
+  ledgers = history(steps)
+  ledger = ledgers[ledgers.size - 1]
+  for since, known in ledgers {
     changes = Overview.of(ledger).changes(since)
-    expect changes.latest_run == ledger.runs()
+    expect changes.latest_run == ledgers.size - 1
 
-    sections = [changes.new, changes.growing, changes.merged]
-    expect sections.sum(section => section.sum(summary => summary.items.size))
-      == steps.size - earlier
-    for position, section in sections {
-      expect is_ranked(section)
-      for summary in section {
-        var parts = List<Text>()
-        for number, story in known.stories {
-          if story.leads_to == number and identifier(ledger.successor(number)) == summary.story {
-            parts.push(identifier(number))
-          }
+    sections = [changes.new, changes.growing, changes.merged, changes.shrunk]
+    expect sections.all(section => is_ranked(section))
+    left = departures(ledgers[since..])
+    last_left = Map.of_pairs(left)
+    for story in 0..ledger.stories.size {
+      name = identifier(story)
+      members = articles_in(name, ledger)
+      recent = members.filter(at => at >= known.entries.size or last_left.has(at))
+      var parts = List<Text>()
+      for number, was in known.stories {
+        if was.leads_to == number and ledger.successor(number) == story {
+          parts.push(identifier(number))
         }
+      }
 
-        expect position == min(parts.size, 2)
-        expect summary.absorbed.map(other => other.story)
-          == parts.filter(part => part != summary.story)
+      belongs = [
+        parts.is_empty() and not members.is_empty(),
+        parts.size == 1 and not recent.is_empty(),
+        parts.size > 1,
+        parts.size == 1
+          and recent.is_empty()
+          and left.any(((_, from)) => ledger.successor(from) == story),
+      ]
+      for position, section in sections {
+        expect ids(section).count(id => id == name) == if belongs[position] { 1 } else { 0 }
+        summary = section.first_where(listed => listed.story == name) else continue
+        expect summary.absorbed.map(other => other.story) == parts.filter(part => part != name)
+        expect moved_from(summary)
+          == recent.map(at => last_left.get(at).map(from => identifier(from)))
 
-        before = hours_of(summary.story, steps[..earlier], ledger)
-        later = hours_of(summary.story, steps, ledger)
+        before = members.filter(at => not recent.has(at)).map(at => hour_of(at, ledger))
+        later = recent
+          .map(at => hour_of(at, ledger))
           .filter(hour => before.all(known_hour => hour > known_hour))
         is_back = before.size > 0
           and later.size > 0

@@ -12,6 +12,16 @@ spec fn absorbed_by(ledger: Ledger, story: Int) -> [Int] {
     .filter(other => other != story and ledger.stories[other].leads_to == story)
 }
 
+spec fn are_losses(losses: [List<RunNumber>], ledger: Ledger) -> Bool {
+  losses.size == ledger.stories.size and every story, runs in losses {
+    every run: RunNumber {
+      runs.has(run) == any move in ledger.moves {
+        move.run == run and ledger.stories[move.from].leads_to == story
+      }
+    }
+  }
+}
+
 spec fn is_identifier(text: Text, story: Int) -> Bool { text == "S{story + 1}" }
 
 spec fn is_first_headline(headline: Text, ledger: Ledger, story: Int) -> Bool {
@@ -29,8 +39,9 @@ spec fn are_sources(sources: Set<Text>, ledger: Ledger, story: Int) -> Bool {
   every source: Text { sources.has(source) == ledger.has_source(story, source) }
 }
 
-// The item has the article's own headline, and says whose reprint it is.
-spec fn is_item_for(item: Item, ledger: Ledger, number: Int) -> Bool {
+// The item has the article's own headline, and says whose reprint it is. In a report that covers
+// its last move, it names the story that it left.
+spec fn is_item_for(item: Item, ledger: Ledger, number: Int, since: Int?) -> Bool {
   entry = ledger.entries.get(number) else return false
   item.id == entry.article.id
     and item.outlet == entry.article.outlet
@@ -42,6 +53,11 @@ spec fn is_item_for(item: Item, ledger: Ledger, number: Int) -> Bool {
         and origin.outlet == ledger.entries[original].article.outlet
         and origin.id == ledger.entries[original].article.id
     }
+    and if since is some(run) and entry.last_move is some(move) and ledger.moves[move].run >= run {
+      item.moved_from is some(left) and is_identifier(left, ledger.moves[move].from)
+    } else {
+      item.moved_from is none
+    }
 }
 
 // The summary has the story's identifier, first headline and counts, and lists just these absorbed
@@ -52,6 +68,7 @@ spec fn is_summary(
   story: Int,
   absorbed: [Int],
   articles: [Int],
+  since: Int?,
 ) -> Bool {
   ledger.is_live(story)
     and is_identifier(summary.story, story)
@@ -64,19 +81,35 @@ spec fn is_summary(
         and is_first_headline(shown.first_headline, ledger, absorbed[at])
     })
     and summary.items.size == articles.size
-    and every at, item in summary.items { is_item_for(item, ledger, articles[at]) }
+    and every at, item in summary.items { is_item_for(item, ledger, articles[at], since) }
 }
 
 pub spec fn is_whole_story(summary: Summary, ledger: Ledger, story: Int) -> Bool {
-  is_summary(summary, ledger, story, absorbed_by(ledger, story), ledger.articles_of(story))
+  is_summary(summary, ledger, story, absorbed_by(ledger, story), ledger.articles_of(story), none)
 }
 
 spec fn is_listing(summary: Summary, ledger: Ledger, story: Int) -> Bool {
-  is_summary(summary, ledger, story, absorbed_by(ledger, story), [])
+  is_summary(summary, ledger, story, absorbed_by(ledger, story), [], none)
 }
 
 spec fn recent_articles(ledger: Ledger, story: Int, since: Int) -> [Int] {
-  ledger.articles_of(story).filter(at => ledger.entries[at].run >= since)
+  ledger.articles_of(story).filter(at => is_recent(ledger, at, since))
+}
+
+spec fn is_recent(ledger: Ledger, article: Int, since: Int) -> Bool {
+  entry = ledger.entries.get(article) else return false
+  entry.run >= since or (entry.last_move is some(move) and ledger.moves[move].run >= since)
+}
+
+spec fn has_lost(ledger: Ledger, story: Int, since: Int) -> Bool {
+  any move in ledger.moves {
+    move.run >= since and ledger.stories[move.from].leads_to == story
+  }
+}
+
+spec fn is_known(ledger: Ledger, number: Int, since: Int) -> Bool {
+  story = ledger.stories.get(number) else return false
+  (story.began_in else ledger.entries[story.first_article].run) < since
 }
 
 // The stories that were still apart from this one when that run started, and are now part of it.
@@ -86,15 +119,15 @@ spec fn recently_absorbed(ledger: Ledger, story: Int, since: Int) -> [Int] {
 
 spec fn was_apart(ledger: Ledger, number: Int, since: Int) -> Bool {
   story = ledger.stories.get(number) else return false
-  ledger.entries[story.first_article].run < since
-    and not (story.merged_in is some(run) and run < since)
+  is_known(ledger, number, since) and not (story.merged_in is some(run) and run < since)
 }
 
 spec fn section_of(ledger: Ledger, story: Int, since: Int) -> Section? {
-  recent = recent_articles(ledger, story, since)
-  if recent.size == 0 and recently_absorbed(ledger, story, since).size == 0 { return none }
-  if recent.size == ledger.articles_of(story).size { return :new }
-  if recently_absorbed(ledger, story, since).size == 0 { :growing } else { :merged }
+  if not ledger.is_live(story) { return none }
+  if not is_known(ledger, story, since) { return :new }
+  if recently_absorbed(ledger, story, since).size > 0 { return :merged }
+  if recent_articles(ledger, story, since).size > 0 { return :growing }
+  if has_lost(ledger, story, since) { :shrunk } else { none }
 }
 
 spec fn is_news(summary: Summary, ledger: Ledger, story: Int, since: Int) -> Bool {
@@ -106,6 +139,7 @@ spec fn is_news(summary: Summary, ledger: Ledger, story: Int, since: Int) -> Boo
     story,
     recently_absorbed(ledger, story, since),
     recent_articles(ledger, story, since),
+    since,
   )
 }
 
@@ -134,22 +168,23 @@ spec fn has_sections(changes: Changes, ledger: Ledger, since: Int, stories: Int)
   is_section(changes.new, :new, ledger, since, stories)
     and is_section(changes.growing, :growing, ledger, since, stories)
     and is_section(changes.merged, :merged, ledger, since, stories)
+    and is_section(changes.shrunk, :shrunk, ledger, since, stories)
 }
 
 pub spec fn is_report_since(changes: Changes, ledger: Ledger, since: Int) -> Bool {
   has_sections(changes, ledger, since, ledger.stories.size)
 }
 
-pub spec fn shows_article(changes: Changes, ledger: Ledger, article: Int) -> Bool {
+pub spec fn shows_article(changes: Changes, ledger: Ledger, article: Int, since: Int) -> Bool {
   any summary in changes.new + changes.growing + changes.merged {
-    lists_article(summary, ledger, article)
+    lists_article(summary, ledger, article, since)
   }
 }
 
-spec fn lists_article(summary: Summary, ledger: Ledger, article: Int) -> Bool {
+spec fn lists_article(summary: Summary, ledger: Ledger, article: Int, since: Int) -> Bool {
   ledger.entries.get(article) is some(entry)
     and is_identifier(summary.story, ledger.stories[entry.filed_under].leads_to)
-    and any item in summary.items { is_item_for(item, ledger, article) }
+    and any item in summary.items { is_item_for(item, ledger, article, since) }
 }
 
 pub spec fn shows_merge(changes: Changes, ledger: Ledger, absorbed: Int) -> Bool {
@@ -159,10 +194,13 @@ pub spec fn shows_merge(changes: Changes, ledger: Ledger, absorbed: Int) -> Bool
   }
 }
 
+// The story has begun, gained or lost an article, or absorbed a story that editors knew.
 spec fn has_changed(ledger: Ledger, story: Int, since: Int) -> Bool {
-  (any entry in ledger.entries {
-    entry.run >= since and ledger.stories[entry.filed_under].leads_to == story
-  })
+  (ledger.is_live(story) and not is_known(ledger, story, since))
+    or (any at in 0..ledger.entries.size {
+      is_recent(ledger, at, since) and ledger.is_in(at, story)
+    })
+    or has_lost(ledger, story, since)
     or any number, other in ledger.stories {
       number != story and other.leads_to == story and was_apart(ledger, number, since)
     }
@@ -172,28 +210,7 @@ spec fn times_reported(changes: Changes, story: Int) -> Int {
   times_listed(changes.new, story)
     + times_listed(changes.growing, story)
     + times_listed(changes.merged, story)
-}
-
-// A story's articles are in the order of their runs, so one cut separates the recent ones.
-proof fn recent_come_last(ledger: Ledger, story: Int, since: Int, cut: Int) {
-  spec articles = ledger.articles_of(story)
-
-  require 0 <= cut <= articles.size
-  require cut == 0 or ledger.entries[articles[cut - 1]].run < since
-  require cut == articles.size or ledger.entries[articles[cut]].run >= since
-
-  claim articles[cut..] == recent_articles(ledger, story, since)
-
-  runs_are_in_order(ledger)
-  prove every later in 0..articles.size {
-    every at in 0..later { articles[at] < articles[later] }
-  }
-
-  prove every at in articles[..cut] { ledger.entries[at].run < since }
-  prove every at in articles[cut..] { ledger.entries[at].run >= since }
-  prove articles == articles[..cut] + articles[cut..]
-  prove articles[..cut].filter(at => ledger.entries[at].run >= since).size == 0
-  prove articles[cut..].filter(at => ledger.entries[at].run >= since) == articles[cut..]
+    + times_listed(changes.shrunk, story)
 }
 
 proof fn section_grows(
@@ -233,9 +250,7 @@ proof fn changed_has_section(ledger: Ledger, story: Int, since: Int) {
 
   spec recent = recent_articles(ledger, story, since)
   prove every at in 0..ledger.entries.size {
-    recent.has(at)
-      == (ledger.entries[at].run >= since
-        and ledger.stories[ledger.entries[at].filed_under].leads_to == story)
+    recent.has(at) == (is_recent(ledger, at, since) and ledger.is_in(at, story))
   }
 
   prove if recent.size > 0 {
@@ -271,8 +286,8 @@ proof fn section_has_news(
 
 pub proof fn recent_article_is_shown(changes: Changes, ledger: Ledger, since: Int, article: Int) {
   require is_report_since(changes, ledger, since)
-  require 0 <= article < ledger.entries.size, ledger.entries[article].run >= since
-  claim shows_article(changes, ledger, article)
+  require 0 <= article < ledger.entries.size, is_recent(ledger, article, since)
+  claim shows_article(changes, ledger, article, since)
 
   spec story = ledger.stories[ledger.entries[article].filed_under].leads_to
   prove ledger.articles_of(story).has(article)
@@ -281,7 +296,7 @@ pub proof fn recent_article_is_shown(changes: Changes, ledger: Ledger, since: In
   section_has_news(changes.growing, :growing, ledger, since, story)
   section_has_news(changes.merged, :merged, ledger, since, story)
   prove every summary in changes.new + changes.growing + changes.merged {
-    if is_news(summary, ledger, story, since) { lists_article(summary, ledger, article) }
+    if is_news(summary, ledger, story, since) { lists_article(summary, ledger, article, since) }
   }
 }
 
@@ -290,14 +305,10 @@ pub proof fn recent_merge_is_shown(changes: Changes, ledger: Ledger, since: Int,
   require 0 <= absorbed < ledger.stories.size,
     not ledger.is_live(absorbed),
     was_apart(ledger, absorbed, since)
-  require has_changed(ledger, ledger.stories[absorbed].leads_to, since)
+  require is_known(ledger, ledger.stories[absorbed].leads_to, since)
   claim shows_merge(changes, ledger, absorbed)
 
   spec story = ledger.stories[absorbed].leads_to
-  spec first = ledger.stories[absorbed].first_article
-  changed_has_section(ledger, story, since)
-  prove ledger.articles_of(story).has(first)
-    and not recent_articles(ledger, story, since).has(first)
   prove absorbed_by(ledger, story).has(absorbed)
   prove recently_absorbed(ledger, story, since).has(absorbed)
   prove section_of(ledger, story, since) == :merged
