@@ -70,6 +70,9 @@ pub fn Archive.file(edit self, batch: [Incoming], now: Moment) -> Receipt {
   // Earlier articles and identifiers are kept, and so is the table that they were compared by.
   claim @ledger.continues(old @ledger) and identical(@letters, old @letters)
 
+  // Stories that an editor has parted are never made one.
+  claim @ledger.keeps_partings(old @ledger)
+
   // Just the articles that are spotted as copies are filed as reprints, each in its original's
   // story. Each one that's spotted as a repeat is in the story of the text that it repeats.
   claim placing.are_filed_as(@ledger, @spotted((old @ledger).entries.size))

@@ -99,3 +99,26 @@ test "a move that's refused, or has nothing to do, changes nothing" {
   expect ledger.move([0, 3], 0) is none
   expect ledger == ledger_with_reprints()
 }
+
+// The second and third stories are parted.
+fn ledger_with_parting() -> Ledger {
+  var ledger = ledger_with_stories(4)
+  ledger.join_story(article("b"), 0, 1)
+  _ = ledger.move([4], 2)
+  ledger
+}
+
+test "of two parted stories, the later candidate is passed over" {
+  ledger = ledger_with_parting()
+  expect ledger.without_parted([1, 2, 3]) == [1, 3]
+  expect ledger.without_parted([0, 2, 1, 3]) == [0, 2, 3]
+  expect ledger.without_parted([3, 0, 1]) == [3, 0, 1]
+}
+
+test "a successor inherits its stories' partings, until an editor unites the two" {
+  var ledger = ledger_with_parting()
+  _ = ledger.merge(0, 2, 2)
+  expect ledger.without_parted([1, 0, 3]) == [1, 3]
+  _ = ledger.merge(0, 1, 3)
+  expect ledger.without_parted([3, 0]) == [3, 0]
+}

@@ -1,4 +1,4 @@
-// How an editor's move changes the ledger.
+// How an editor's move changes the ledger, and which stories it keeps apart afterward.
 part of ledger
 
 pub table BadMove   | message: Str {
@@ -126,4 +126,47 @@ pub spec fn Ledger.has_moved(
     and @moves[..before.moves.size] == before.moves
     and @moves[before.moves.size].to == target
     and every article in named { before.is_in(article, @moves[before.moves.size].from) }
+}
+
+// Keeps each of the stories in turn, unless it has been parted from one that's kept already.
+pub fn Ledger.without_parted(self, candidates: [StoryNumber]) -> List<StoryNumber> {
+  keep_unparted(@stories, @moves, candidates)
+}
+
+fn keep_unparted(stories: [Story], moves: [Move], candidates: [StoryNumber]) -> List<StoryNumber> {
+  claim result.first() == candidates.first() and every story in result { candidates.has(story) }
+  claim if candidates.all_distinct(story => story) { result.all_distinct(story => story) }
+
+  // No two of them have been parted, and none is passed over for any other reason.
+  claim every one in result {
+    every other in result { one == other or not are_parted(stories, moves, one, other) }
+  }
+
+  claim every story in candidates {
+    result.has(story) or any other in result { are_parted(stories, moves, story, other) }
+  }
+
+  var kept = List<StoryNumber>()
+  for story in candidates {
+    if not kept.any(other => are_parted(stories, moves, story, other)) { kept.push(story) }
+  }
+
+  kept
+}
+
+// A move parts its two stories, and whichever they have been merged into since.
+fn are_parted(stories: [Story], moves: [Move], one: StoryNumber, other: StoryNumber) -> Bool {
+  moves.any(move => {
+    (from, to) = (stories[move.from].leads_to, stories[move.to].leads_to)
+    (from == one and to == other) or (from == other and to == one)
+  })
+}
+
+// The two stories of each move are still apart, unless an editor had already made them one.
+pub spec fn Ledger.keeps_partings(self, before: Ledger) -> Bool {
+  @stories.size >= before.stories.size and every move in before.moves {
+    if before.stories[move.from].leads_to != before.stories[move.to].leads_to {
+      @stories[move.from].leads_to != @stories[move.to].leads_to
+    }
+  }
 }

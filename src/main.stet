@@ -65,6 +65,7 @@ fn read_letters(table: Table) -> Letters {
 fn file_batch(edit archive: Archive, articles: [Incoming], now: Moment) -> (Receipt, Changes) {
   spec before = (old archive).ledger
   claim archive.ledger.continues(before) and archive.has_all(articles)
+  claim archive.ledger.keeps_partings(before)
 
   // The report is of this batch alone, and shows each article that was filed under its story.
   claim report.is_report_since(result.1, archive.ledger, before.runs())
@@ -103,6 +104,11 @@ fn add(path: Path, file: cli.File?) -> Changes {
   // What's saved keeps all of the articles and identifiers that were just read from the file.
   claim before store.encode(saved) {
     last store.decode returned loaded and saved.ledger.continues(loaded.ledger)
+  }
+
+  // It never makes two stories one if they had been parted in the file.
+  claim before store.encode(saved) {
+    last store.decode returned loaded and saved.ledger.keeps_partings(loaded.ledger)
   }
 
   // It also has every article that was read from the batch.

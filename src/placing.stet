@@ -13,6 +13,7 @@ pub type Kind =
 
 pub spec fn has_added(before: Ledger, after: Ledger, articles: [Article]) -> Bool {
   after.continues(before)
+    and after.keeps_partings(before)
     and after.entries.size == before.entries.size + articles.size
     and every at in 0..articles.size {
       after.entries[before.entries.size + at].article == articles[at]
@@ -164,9 +165,9 @@ fn place_reprint(
 }
 
 // Files an article in the story of the text that it repeats, or else in the one that it matches
-// best. Any other story that it matches is merged with that one, if the two were already alike. A
-// merge can't be undone, so the article itself isn't counted as evidence: it may be a roundup of
-// unrelated news.
+// best. Any other story that it matches is merged with that one, if the two were already alike and
+// that unites none that an editor has parted. The article itself isn't counted as evidence for a
+// merge, since it may be a roundup of unrelated news.
 fn place(
   edit ledger: Ledger,
   edit matcher: Matcher,
@@ -199,7 +200,8 @@ fn place(
   }
 
   own = repeated.map(first => ledger.story_of(first))
-  chosen = choose_stories(edit matcher, keywords, article.seen, ledger.stories_of(same_form), own)
+  alike = choose_stories(edit matcher, keywords, article.seen, ledger.stories_of(same_form), own)
+  chosen = ledger.without_parted(alike)
   if chosen.is_empty() {
     _ = ledger.start_story(article, run)
     return matcher.start(keywords, article.seen)

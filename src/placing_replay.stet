@@ -25,7 +25,8 @@ fn choice(
 ) -> List<StoryNumber>? {
   var matcher = copy state.matcher
   own = repeated.map(first => state.ledger.story_of(first))
-  choose_stories(edit matcher, keywords, seen, state.ledger.stories_of(same_form), own)
+  alike = choose_stories(edit matcher, keywords, seen, state.ledger.stories_of(same_form), own)
+  state.ledger.without_parted(alike)
 }
 
 spec fn is_ready(state: State) -> Bool {
