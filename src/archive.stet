@@ -256,17 +256,38 @@ pub fn Archive.merge(edit self, one: StoryNumber, other: StoryNumber) {
   correcting.merge(edit @ledger, edit @topics, one, other)
 }
 
+// Moves articles as `Ledger.move` does, and makes both stories about those that they then have.
+pub fn Archive.move(edit self, named: [ArticleNumber], to: StoryNumber?) {
+  claim if fails { identical(self, old self) }
+  claim succeeds == (old @ledger).can_move(named, to)
+  claim if succeeds { @ledger.has_moved(old @ledger, named, to) }
+
+  move = @ledger.move(named, to) else return
+  members = @ledger.members()
+  for story in [move.from, move.to] {
+    weights = weights_of(members[story], @ledger, @weights, @vocabulary, @letters)
+    topic = correcting.topic_of(@ledger, members[story], weights)
+    if story == @topics.size { @topics.push(topic) } else { @topics[story] = topic }
+  }
+}
+
 // Returns the keywords that each of these articles was filed with. Where those weren't kept, an
 // original is weighed by its headline alone, and a reprint has none.
-fn Archive.weights_of(self, articles: [ArticleNumber]) -> List<Keywords> {
-  stemmer = Stemmer.new(@letters)
-  first_kept = @ledger.entries.size - @weights.size
+fn weights_of(
+  articles: [ArticleNumber],
+  ledger: Ledger,
+  kept: [Keywords],
+  vocabulary: Vocabulary,
+  letters: Letters,
+) -> List<Keywords> {
+  stemmer = Stemmer.new(letters)
+  first_kept = ledger.entries.size - kept.size
   articles.map(number => {
-    entry = @ledger.entries[number]
+    entry = ledger.entries[number]
     if number >= first_kept {
-      @weights[number - first_kept]
+      kept[number - first_kept]
     } else if entry.reprint_of is none {
-      @vocabulary.weigh_headline(stemmer.stems(words.split(@letters, entry.article.headline)))
+      vocabulary.weigh_headline(stemmer.stems(words.split(letters, entry.article.headline)))
     } else {
       Keywords.empty()
     }

@@ -60,6 +60,10 @@ test "a faded story returns under its identifier" {
 // A text in a form of 26 words. With six words of `news`, two of them share four fifths.
 fn notice(news: Str) -> Text { "{news}abcdefghijklmnopqrstuvwxyz" }
 
+fn Archive.weights_of(self, articles: [ArticleNumber]) -> List<Keywords> {
+  weights_of(articles, @ledger, @weights, @vocabulary, @letters)
+}
+
 fn Archive.reprints(self) -> List<ArticleNumber?> { @ledger.entries.map(entry => entry.reprint_of) }
 
 test "other news in the same form joins a running story as a source, but not a faded one" {
@@ -612,4 +616,61 @@ test "a wire's dispatch joins a flash that an older version filed" {
     now,
   )
   expect archive.stories() == [0, 0, 0] and archive.reprints() == [none, 0, none]
+}
+
+test "after a move, follow-ups find the story that has their news" {
+  var archive = filed([article("a", 0, "abcdefUVW"), article("b", 1, "abcdefXYZ")])
+  archive.move([1], none)
+  _ = archive.file([article("c", 2, "ZYX"), article("c", 3, "WVU")], now)
+  expect archive.stories() == [0, 1, 1, 0]
+}
+
+test "a story fades by the articles that it has left" {
+  var archive = filed([article("a", 0, "abcdefghi"), article("b", 70, "abcdefghiUVWXYZ")])
+  is_moved = each(true, false)
+  if is_moved { archive.move([1], none) }
+  expect archive.topics[0].last_seen == article("a", if is_moved { 0 } else { 70 }, "x").published
+}
+
+test "no batch merges parted stories, even through a third, though an editor may" {
+  var archive =
+    filed([from_wire(0, 0, "123"), article("a", 1, "abcdefUV"), article("b", 2, "badcfeWX")])
+  archive.move([2], none)
+
+  // The wire's story comes to be like both, and is merged with the better match alone.
+  (news, stories) = each(("fedcbaVU", [0, 0, 2, 0, 0]), ("fedcbaXW", [0, 1, 0, 0, 0]))
+  _ = archive.file([from_wire(1, 3, "fedcba"), from_wire(2, 4, news)], now)
+  expect archive.stories() == stories
+
+  // It inherits that one's parting.
+  _ = archive.file([article("c", 5, "abcdefUVWX"), from_wire(3, 6, "acebdf")], now)
+  expect archive.stories()[..5] == stories
+
+  archive.merge(1, 2)
+  expect archive.stories().all(story => story == 0)
+}
+
+test "a repeat moves only if it's named, and later copies go where their text is" {
+  var archive = filed([from_wire(0, 0, "01"), from_wire(1, 1, "23")])
+  archive.move([0], none)
+  expect archive.stories() == [1, 0]
+  _ = archive.file([from_wire(2, 2, "23"), Incoming { ..from_wire(3, 3, "23"), outlet: "b" }], now)
+  expect archive.stories() == [1, 0, 1, 1] and archive.reprints() == [none, none, none, 0]
+}
+
+test "a fuller copy takes what it told a story along with it" {
+  var archive = filed([first_words(12), first_words(40, hour: 1), article("a", 2, "xyz")])
+  known = archive.topics[0]
+  archive.merge(0, 1)
+  archive.move([0], none)
+  expect archive.topics[2] == known and archive.topics[0].keywords.words.size == 3
+}
+
+test "an older archive's articles can be moved, and are then found by their headlines" {
+  var archive = opened(without_wordings)
+  headline = copy archive.ledger.entries[1].article.headline
+  archive.merge(0, 1)
+  archive.move([1], none)
+  _ = archive.file([post(1, "a", 0, [headline, "اليوم"], [])], now)
+  expect archive.stories() == [0, 2, 2]
 }

@@ -1,5 +1,6 @@
 // Carries out an editor's corrections, in the ledger and in the topics alike. Each is a run.
-import ./ledger { Ledger, StoryNumber }
+import ./keywords { Keywords }
+import ./ledger { ArticleNumber, Ledger, StoryNumber }
 import ./placing
 import ./topics { Matcher, Topic }
 
@@ -16,4 +17,17 @@ pub fn merge(edit ledger: Ledger, edit topics: List<Topic>, one: StoryNumber, ot
   var matcher = Matcher.new(replace(edit topics, []), [])
   matcher.merge(survivor, absorbed: max(mine, theirs))
   topics = matcher.into_topics()
+}
+
+// Returns the topic of a story that these articles have joined one by one. Each has its keywords at
+// the same position. As in a batch, a reprint that has none only keeps the story from fading.
+pub fn topic_of(ledger: Ledger, articles: [ArticleNumber], weights: [Keywords]) -> Topic {
+  var keywords = Keywords.empty()
+  for at, weighed in weights {
+    is_original = ledger.entries[articles[at]].reprint_of is none
+    if is_original or not weighed.words.is_empty() { keywords = keywords.plus(weighed) }
+  }
+
+  times = articles.map(article => ledger.entries[article].article.seen)
+  Topic { keywords, last_seen: times.max() else panic("no story is empty") }
 }
