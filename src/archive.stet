@@ -250,6 +250,23 @@ pub fn Archive.find(self, outlet: Str, id: Str) -> ArticleNumber? {
   @ledger.entries.find_where(entry => entry.article.id == id and entry.article.source == source)
 }
 
+// The same for many, by outlet and id, with one pass through the archive.
+pub fn Archive.find_all(self, names: [(Text, Text)]) -> List<ArticleNumber?> {
+  claim result.size == names.size
+  claim every at, found in result {
+    spec key = (source_of(names[at].0, @letters), names[at].1)
+    match found {
+      some(number) =>
+        number < @ledger.entries.size and key_of(@ledger.entries[number].article) == key
+      none => every entry in @ledger.entries { key_of(entry.article) != key }
+    }
+  }
+
+  var numbers = Map<(Text, Text), ArticleNumber>()
+  for number, entry in @ledger.entries { numbers[key_of(entry.article)] = number }
+  names.map(((outlet, id)) => numbers.get((source_of(outlet, @letters), id)))
+}
+
 pub fn Archive.merge(edit self, one: StoryNumber, other: StoryNumber) {
   claim @ledger.has_united(old @ledger, one, other)
 

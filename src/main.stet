@@ -6,7 +6,7 @@ import system
 import ./archive { Archive, Receipt }
 import ./batch { Incoming }
 import ./layout
-import ./ledger { Ledger, StoryNumber }
+import ./ledger { ArticleNumber, BadMove, Ledger, StoryNumber }
 import ./letters { Letters }
 import ./report { Changes, Overview, Summary }
 import ./store
@@ -22,6 +22,7 @@ type Command =
   | init(archive: cli.File, Table)  // make an empty archive
   | add(archive: cli.File, batch: cli.File?)  // file a batch of articles, given as JSON Lines
   | merge(archive: cli.File, story: Text, other: Text)  // merge two stories by hand
+  | move(archive: cli.File, outlet_and_id: Names, Target)  // move articles to another story by hand
   | report(archive: cli.File, Since)  // print the latest run's report again
   | stories(archive: cli.File, Listing)  // list the running stories
   | story(archive: cli.File, identifier: Text)  // print the story that an identifier leads to
@@ -30,6 +31,12 @@ type Command =
 
 data Table {
   letters: cli.File?,  // a table of letter variants, in place of the standard one
+}
+
+type Names = List<Text> where it.size > 0 and it.size % 2 == 0, "needs an id after each outlet"
+
+data Target {
+  to: Text?,  // the story to move them to, in place of a new one
 }
 
 data Since {
@@ -45,10 +52,11 @@ type Run = Int where it >= 1
 Options is cli.Cli { command as "COMMAND" }
 Listing is cli.Cli
 Since is cli.Cli { since as "--since RUN" }
+Target is cli.Cli { to as "--to STORY" }
 Table is cli.Cli { letters as "--letters FILE" }
 
-// Only `add` and `merge` can replace an archive, since `store.create` refuses a name that's taken.
-claim never uses files except [files.read, io.save_new, add, merge]
+// Only these three can replace an archive, since `store.create` refuses a name that's taken.
+claim never uses files except [files.read, io.save_new, add, merge, move]
 
 // The input was read, but can't be accepted.
 data Refused { message: Text }
@@ -146,6 +154,30 @@ fn merge_stories(edit archive: Archive, one: Str, other: Str) -> Changes {
   Overview.of(archive.ledger).changes(this_run)
 }
 
+fn move(path: Path, words: Names, target: Target) -> Changes {
+  claim never uses files except [store.change]
+
+  names = words.chunks(2).map(pair => (copy pair[0], copy pair[1]))
+  store.change(path, (edit archive) => move_articles(edit archive, names, target))
+}
+
+fn move_articles(edit archive: Archive, names: [(Text, Text)], target: Target) -> Changes {
+  var named = List<ArticleNumber>()
+  for at, found in archive.find_all(names) {
+    named.push(found else fail no_such_article(names[at].0, names[at].1))
+  }
+
+  to: StoryNumber? = if target.to is some(identifier) {
+    story_named(archive.ledger, identifier)
+  } else {
+    none
+  }
+
+  this_run = archive.ledger.runs()
+  archive.move(named, to) catch BadMove(reason) { fail Refused { message: reason.message } }
+  Overview.of(archive.ledger).changes(this_run)
+}
+
 // People count runs from 1.
 fn report_since(path: Path, since: Run?) -> Changes {
   archive = store.load(path)
@@ -185,10 +217,13 @@ fn find_article(archive: Archive, outlet: Str, id: Str) -> Summary {
     report.is_whole_story(result, archive.ledger, archive.ledger.story_of(article))
   }
 
-  article = archive.find(outlet, id)
-    else fail Refused { message: "there's no article {id} from {outlet}" }
+  article = archive.find(outlet, id) else fail no_such_article(outlet, id)
   Overview.of(archive.ledger).story(archive.ledger.story_of(article))
     else panic("every article has a story")
+}
+
+fn no_such_article(outlet: Str, id: Str) -> Refused {
+  Refused { message: "there's no article {id} from {outlet}" }
 }
 
 fn list_stories(archive: Archive, listing: Listing) -> List<Summary> {
@@ -208,6 +243,7 @@ fn run(options: Options) -> Text {
     }
     :add(path, file) => show(add(path.path(), file), options, layout.changes)
     :merge(path, one, other) => show(merge(path.path(), one, other), options, layout.changes)
+    :move(path, names, target) => show(move(path.path(), names, target), options, layout.changes)
     :report(path, runs) => show(report_since(path.path(), runs.since), options, layout.changes)
     :stories(path, listing) => show(
       list_stories(store.load(path.path()), listing),
