@@ -674,3 +674,103 @@ test "an older archive's articles can be moved, and are then found by their head
   _ = archive.file([post(1, "a", 0, [headline, "اليوم"], [])], now)
   expect archive.stories() == [0, 2, 2]
 }
+
+// With so few words, stories are often alike enough to merge. A number picks among the articles or
+// the identifiers so far.
+type Edit =
+  | write(words: u8)
+  | reprint(of: u8)
+  | move(one: u8, other: u8, to: u8?)
+  | merge(one: u8, other: u8)
+
+type Edits = List<Edit> where it.size <= 24
+
+// What a batch would make of a story that had only these articles.
+fn Archive.topic_after_joining(self, articles: [ArticleNumber]) -> Topic {
+  var matcher = topics.Matcher.new([], [])
+  for at, number in articles {
+    (entry, keywords) = (@ledger.entries[number], @weights[number])
+    if at == 0 {
+      matcher.start(keywords, entry.article.seen)
+    } else if entry.reprint_of is not none and keywords.words.is_empty() {
+      matcher.touch(0, entry.article.seen)
+    } else {
+      matcher.grow(0, keywords, entry.article.seen)
+    }
+  }
+
+  matcher.topics[0]
+}
+
+// Tries the move, and compares it with a plain model. Returns the stories that it parted.
+fn Archive.checked_move(edit self, named: [ArticleNumber], to: StoryNumber?) -> (Size, Size)? {
+  (before, stories, originals) = (copy self, @stories(), @ledger.originals())
+  from = stories[named[0]]
+  target = to.map(story => @ledger.successor(story)) else @ledger.stories.size
+  expected = List.filled_by(stories.size, at => {
+    if named.any(article => originals[article] == originals[at]) { target } else { stories[at] }
+  })
+
+  is_refused = named.any(article => stories[article] != from) or not expected.has(from)
+  @move(named, to) catch _ {
+    expect is_refused and self == before
+    return none
+  }
+
+  expect not is_refused and @stories() == expected
+  if from == target {
+    expect self == before
+    return none
+  }
+
+  expect @ledger.runs() == before.ledger.runs() + 1 and @vocabulary == before.vocabulary
+  for story, members in @ledger.members() {
+    first = before.ledger.stories.get(story)?.first_article
+    if story == from or story == target {
+      expect @topics[story] == @topic_after_joining(members)
+      expect @ledger.stories[story].first_article
+        == if first is some(article) and members.has(article) { article } else { members[0] }
+    } else {
+      expect @topics[story] == before.topics[story]
+      expect @ledger.stories[story] == before.ledger.stories[story]
+    }
+  }
+
+  (from, target)
+}
+
+test "whatever editors correct, moves are exact and no batch undoes a parting" (edits: Edits) {
+  var sent: List<Incoming> = [
+    article("a", 0, "abcdef"),
+    article("b", 1, "badcfe"),
+    article("c", 2, "fedcba"),
+  ]
+  var archive = filed(sent), parted = List<(Size, Size)>()
+  for hour, step in edits {
+    (articles, stories) = (archive.ledger.entries.size, archive.ledger.stories.size)
+    match step {
+      :write(bits) => sent.push(
+        post(hour, "outlet {hour}", 9 * hour, ["id{hour}"], chosen(bits) + lettered("abc"))
+      )
+      :reprint(of) => sent.push(Incoming { ..sent[Int(of) % sent.size], outlet: "outlet {hour}" })
+      :move(one, other, to) => {
+        named: List<Size> = [
+          Int(one) % articles,
+          Int(if other < 200 { one } else { other }) % articles,
+        ]
+        if archive.checked_move(named, to.map(story => Int(story) % stories)) is some(pair) {
+          parted.push(pair)
+        }
+      }
+      :merge(one, other) => {
+        archive.merge(Int(one) % stories, Int(other) % stories)
+        parted.retain(pair => archive.ledger.successor(pair.0) != archive.ledger.successor(pair.1))
+      }
+    }
+
+    _ = archive.file(sent, now)
+    expect parted.all(pair => archive.ledger.successor(pair.0) != archive.ledger.successor(pair.1))
+  }
+
+  expect bytes.try_decode<Archive>(bytes.encode(archive)) == archive
+}

@@ -114,7 +114,11 @@ fn grouping(archive: Archive) -> List<(Text, Size, Size?)> {
   })
 }
 
-test "however any news is spelled, it's grouped and counted alike" (steps: Steps, seed: u64) {
+test "however any news is spelled, it's grouped and counted alike" (
+  steps: Steps,
+  seed: u64,
+  is_corrected: Bool,
+) {
   var rng = random.new(seed)
   var plain = Archive.new(Letters.standard()), varied = Archive.new(Letters.standard())
   for batch in batches_of(steps, edit rng) {
@@ -130,6 +134,13 @@ test "however any news is spelled, it's grouped and counted alike" (steps: Steps
 
     // The proof in src/archive_spelling.stet starts from this.
     for at, incoming in batch { expect is_respelling(incoming, rewritten[at], plain.letters) }
+
+    // An editor then moves an article, if that's allowed.
+    if not plain.ledger.entries.is_empty() and is_corrected {
+      named = rng.below(plain.ledger.entries.size)
+      plain.move([named], none) catch :empties_story {}
+      varied.move([named], none) catch :empties_story {}
+    }
 
     expect grouping(varied) == grouping(plain)
     expect varied.ledger.stories == plain.ledger.stories

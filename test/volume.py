@@ -1,5 +1,6 @@
 #!/usr/bin/env python3
 """Files days of made-up news through $PROGRAM, and compares its stories with the true ones.
+Then merges two stories by hand, and moves one's articles out again.
 
     volume.py [DAYS] [ARTICLES_PER_DAY]
 """
@@ -66,3 +67,13 @@ recall = pairs(placed) / pairs(topic for _, topic in placed)
 print(f"{len(items)} articles, {len(stories)} stories, {os.path.getsize('news') >> 20} MB")
 print(f"of pairs of articles, precision is {precision:.4f} and recall is {recall:.4f}")
 assert precision > 0.98 and recall > 0.995
+
+one, other = sorted(stories[:2], key=lambda story: int(story["story"][1:]))
+[merged] = json.loads(run("merge", "news", other["story"], one["story"], "--json"))["merged"]
+assert (merged["story"], merged["articles"]) == (one["story"], one["articles"] + other["articles"])
+
+names = [name for item in other["items"] if "reprint_of" not in item for name in (item["outlet"], item["id"])]
+changes = json.loads(run("move", "news", *names, "--json"))
+[moved], [left] = changes["new"], changes["shrunk"]
+assert moved["items"] == [dict(item, moved_from=one["story"]) for item in other["items"]]
+assert (left["story"], left["articles"], left["sources"]) == (one["story"], one["articles"], one["sources"])
