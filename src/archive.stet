@@ -280,31 +280,31 @@ pub fn Archive.move(edit self, named: [ArticleNumber], to: StoryNumber?) {
   claim if succeeds { @ledger.has_moved(old @ledger, named, to) }
 
   move = @ledger.move(named, to) else return
+  @topics.grow_to(@ledger.stories.size, Topic {
+    keywords: Keywords.empty(),
+    last_seen: Moment.epoch(),
+  })
+
   members = @ledger.members()
-  for story in [move.from, move.to] {
-    weights = weights_of(members[story], @ledger, @weights, @vocabulary, @letters)
-    topic = correcting.topic_of(@ledger, members[story], weights)
-    if story == @topics.size { @topics.push(topic) } else { @topics[story] = topic }
-  }
+  @topics[move.from] = @topic_of(members[move.from])
+  @topics[move.to] = @topic_of(members[move.to])
+}
+
+fn Archive.topic_of(self, articles: [ArticleNumber]) -> Topic {
+  correcting.topic_of(@ledger, articles, @weights_of(articles))
 }
 
 // Returns the keywords that each of these articles was filed with. Where those weren't kept, an
 // original is weighed by its headline alone, and a reprint has none.
-fn weights_of(
-  articles: [ArticleNumber],
-  ledger: Ledger,
-  kept: [Keywords],
-  vocabulary: Vocabulary,
-  letters: Letters,
-) -> List<Keywords> {
-  stemmer = Stemmer.new(letters)
-  first_kept = ledger.entries.size - kept.size
+fn Archive.weights_of(self, articles: [ArticleNumber]) -> List<Keywords> {
+  stemmer = Stemmer.new(@letters)
+  first_kept = @ledger.entries.size - @weights.size
   articles.map(number => {
-    entry = ledger.entries[number]
+    entry = @ledger.entries[number]
     if number >= first_kept {
-      kept[number - first_kept]
+      @weights[number - first_kept]
     } else if entry.reprint_of is none {
-      vocabulary.weigh_headline(stemmer.stems(words.split(letters, entry.article.headline)))
+      @vocabulary.weigh_headline(stemmer.stems(words.split(@letters, entry.article.headline)))
     } else {
       Keywords.empty()
     }

@@ -60,10 +60,6 @@ test "a faded story returns under its identifier" {
 // A text in a form of 26 words. With six words of `news`, two of them share four fifths.
 fn notice(news: Str) -> Text { "{news}abcdefghijklmnopqrstuvwxyz" }
 
-fn Archive.weights_of(self, articles: [ArticleNumber]) -> List<Keywords> {
-  weights_of(articles, @ledger, @weights, @vocabulary, @letters)
-}
-
 fn Archive.reprints(self) -> List<ArticleNumber?> { @ledger.entries.map(entry => entry.reprint_of) }
 
 test "other news in the same form joins a running story as a source, but not a faded one" {

@@ -150,7 +150,7 @@ pub fn Ledger.runs(self) -> Size {
   claim every entry in @entries { entry.run < result }
   claim every move in @moves { move.run < result }
   claim every story in @stories {
-    runs_through(story.began_in) <= result and runs_through(story.merged_in) <= result
+    (story.began_in else -1) < result and (story.merged_in else -1) < result
   }
 
   max(runs_through(@entries.last()?.run), runs_that_changed(@stories, @moves))

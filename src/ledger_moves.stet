@@ -15,6 +15,12 @@ pub fn Ledger.move(edit self, named: [ArticleNumber], to: StoryNumber?) -> Move?
   claim if fails { identical(self, old self) }
   claim succeeds == (old self).can_move(named, to)
   claim if succeeds { @has_moved(old self, named, to) }
+  claim if succeeds {
+    match result {
+      none => identical(self, old self)
+      some(move) => (old self).is_live(move.from) and @is_live(move.to)
+    }
+  }
 
   from = @story_of(named[0])
   if named.any(article => @story_of(article) != from) { fail BadMove.different_stories }
@@ -90,11 +96,12 @@ pub spec fn Ledger.target_of(self, to: StoryNumber?) -> Int {
 
 // The articles are of one story, which is either the target, or has another that would stay.
 pub spec fn Ledger.can_move(self, named: [ArticleNumber], to: StoryNumber?) -> Bool {
-  any from in 0..@stories.size {
-    (every article in named { @is_in(article, from) })
-      and (from == @target_of(to)
-        or any at in 0..@entries.size { @is_in(at, from) and not @is_taken(at, named) })
-  }
+  first = named.first() else return false
+  entry = @entries.get(first) else return false
+  from = @stories[entry.filed_under].leads_to
+  (every article in named { @is_in(article, from) })
+    and (from == @target_of(to)
+      or any at in 0..@entries.size { @is_in(at, from) and not @is_taken(at, named) })
 }
 
 pub spec fn Ledger.has_moved(
@@ -138,10 +145,7 @@ fn keep_unparted(stories: [Story], moves: [Move], candidates: [StoryNumber]) -> 
   claim if candidates.all_distinct(story => story) { result.all_distinct(story => story) }
 
   // No two of them have been parted, and none is passed over for any other reason.
-  claim every one in result {
-    every other in result { one == other or not are_parted(stories, moves, one, other) }
-  }
-
+  claim are_unparted(stories, moves, result)
   claim every story in candidates {
     result.has(story) or any other in result { are_parted(stories, moves, story, other) }
   }
@@ -152,6 +156,16 @@ fn keep_unparted(stories: [Story], moves: [Move], candidates: [StoryNumber]) -> 
   }
 
   kept
+}
+
+// No move was between two of these stories, or between any that they have absorbed.
+spec fn are_unparted(stories: [Story], moves: [Move], group: [StoryNumber]) -> Bool {
+  every move in moves {
+    if move.from < stories.size and move.to < stories.size {
+      spec (from, to) = (stories[move.from].leads_to, stories[move.to].leads_to)
+      from == to or not (group.has(from) and group.has(to))
+    }
+  }
 }
 
 // A move parts its two stories, and whichever they have been merged into since.
@@ -168,5 +182,20 @@ pub spec fn Ledger.keeps_partings(self, before: Ledger) -> Bool {
     if before.stories[move.from].leads_to != before.stories[move.to].leads_to {
       @stories[move.from].leads_to != @stories[move.to].leads_to
     }
+  }
+}
+
+pub proof fn merging_keeps_partings(
+  before: Ledger,
+  after: Ledger,
+  chosen: [StoryNumber],
+  run: Int,
+) {
+  require chosen.size > 0, are_unparted(before.stories, before.moves, chosen)
+  require has_merged(before.stories, after.stories, chosen[0], chosen[1..], run)
+  claim after.keeps_partings(before)
+
+  prove every story in 0..before.stories.size {
+    chosen.has(story) == (story == chosen[0] or chosen[1..].has(story))
   }
 }

@@ -2,7 +2,9 @@
 part placing_replay
 
 import ./keywords { Keywords }
-import ./ledger { Article, ArticleNumber, Ledger, RunNumber, StoryNumber }
+import ./ledger {
+  Article, ArticleNumber, Ledger, RunNumber, Story, StoryNumber, merging_keeps_partings,
+}
 import ./topics { Matcher, Topic }
 
 // An original may still be other news in the same form as some earlier articles, and may repeat one
@@ -210,6 +212,7 @@ fn place(
   (best, converged) = (chosen[0], chosen[1..])
   ledger.join_story(article, run, best)
   ledger.merge_all(best, converged, run)
+  proof merging_keeps_partings(old ledger, ledger, chosen, run)
   matcher.grow(best, keywords, article.seen)
   spec grown = matcher.topics
   prove are_in_step(old ledger, grown)

@@ -77,6 +77,56 @@ spec fn are_alike(one: State, other: State) -> Bool {
     and one.run == other.run
 }
 
+// The ledger has an original as its latest article, in the first of the chosen stories, which has
+// been merged with the others. If none was chosen, it has started a story.
+spec fn is_filed_in(
+  before: Ledger,
+  after: Ledger,
+  article: Article,
+  chosen: [StoryNumber],
+  run: RunNumber,
+) -> Bool {
+  number = before.entries.size
+  if after.entries.size != number + 1 or after.entries[..number] != before.entries { return false }
+
+  entry = after.entries[number]
+  after.moves == before.moves
+    and entry.article == article
+    and entry.run == run
+    and entry.reprint_of is none
+    and entry.last_move is none
+    and if chosen.size > 0 {
+      entry.filed_under == chosen[0]
+        and ledger.has_merged(before.stories, after.stories, chosen[0], chosen[1..], run)
+    } else {
+      entry.filed_under == before.stories.size
+        and has_started(before.stories, after.stories, number)
+    }
+}
+
+spec fn has_started(before: [Story], after: [Story], article: Int) -> Bool {
+  after.size == before.size + 1
+    and after[..before.size] == before
+    and after[before.size].leads_to == before.size
+    and after[before.size].first_article == article
+    and after[before.size].merged_in is none
+    and after[before.size].began_in is none
+}
+
+proof fn step_follows_choice(
+  state: State,
+  article: Article,
+  keywords: Keywords,
+  same_form: List<ArticleNumber>,
+  repeated: ArticleNumber?,
+) {
+  require is_ready(state)
+  claim if next_state(state, article, :original(same_form, repeated), keywords) is some(next) {
+    choice(state, article.seen, keywords, same_form, repeated) is some(chosen)
+      and is_filed_in(state.ledger, next.ledger, article, chosen, state.run)
+  }
+}
+
 proof fn steps_agree(
   one: State,
   other: State,
@@ -99,28 +149,10 @@ proof fn steps_agree(
         prove every earlier in same_form { earlier < one.ledger.entries.size }
         prove one.ledger.stories_of(same_form) == other.ledger.stories_of(same_form)
         prove identical(mine.matcher, theirs.matcher)
-        prove choice(one, article.seen, keywords, same_form, repeated) is not none
+        step_follows_choice(one, article, keywords, same_form, repeated)
+        step_follows_choice(other, respelled, keywords, same_form, repeated)
         prove choice(one, article.seen, keywords, same_form, repeated)
           == choice(other, respelled.seen, keywords, same_form, repeated)
-        if choice(one, article.seen, keywords, same_form, repeated) is some(chosen)
-            and chosen.size > 0 {
-          prove ledger.has_merged(
-            one.ledger.stories,
-            mine.ledger.stories,
-            chosen[0],
-            chosen[1..],
-            one.run,
-          )
-          prove ledger.has_merged(
-            one.ledger.stories,
-            theirs.ledger.stories,
-            chosen[0],
-            chosen[1..],
-            one.run,
-          )
-          prove mine.ledger.stories == theirs.ledger.stories
-        }
-
         prove mine.ledger.stories.size == theirs.ledger.stories.size
         prove every number, story in mine.ledger.stories { story == theirs.ledger.stories[number] }
         prove mine.ledger.is_grouped_like(theirs.ledger)
