@@ -113,6 +113,12 @@ pub spec fn Ledger.has_united(self, before: Ledger, one: Int, other: Int) -> Boo
     and every number, was in before.stories {
       @stories[number].first_article == was.first_article
         and @stories[number].began_in == was.began_in
+        and @stories[number].merged_in
+          == (if mine != theirs and number == max(mine, theirs) {
+            before.runs()
+          } else {
+            was.merged_in
+          })
         and @stories[number].leads_to
           == if was.leads_to == mine or was.leads_to == theirs {
             min(mine, theirs)

@@ -127,10 +127,23 @@ pub spec fn Ledger.has_moved(
     })
     // Every identifier leads where it did, and a new story gets the next.
     and @stories.size == before.stories.size + (if to is none { 1 } else { 0 })
-    and (every number, was in before.stories { @stories[number].leads_to == was.leads_to })
-    // The move is on record, after all of the earlier ones.
+    and (every number, was in before.stories {
+      @stories[number].leads_to == was.leads_to and @stories[number].merged_in == was.merged_in
+    })
+    // A story began as the same article unless that has left it, and otherwise as its first-filed.
+    and (every number, story in @stories {
+      if before.stories.get(number) is some(was)
+          and not (was.leads_to == number and before.is_taken(was.first_article, named)) {
+        story.first_article == was.first_article
+      } else {
+        @is_in(story.first_article, number)
+          and every at in 0..story.first_article { not @is_in(at, number) }
+      }
+    })
+    // The move is on record as the next run, after all of the earlier moves.
     and @moves.size == before.moves.size + 1
     and @moves[..before.moves.size] == before.moves
+    and @moves[before.moves.size].run == before.runs()
     and @moves[before.moves.size].to == target
     and every article in named { before.is_in(article, @moves[before.moves.size].from) }
 }

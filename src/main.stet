@@ -143,39 +143,113 @@ fn add(path: Path, file: cli.File?) -> Changes {
 }
 
 fn merge(path: Path, one: Str, other: Str) -> Changes {
+  // What's saved is what was just read from the file, with these two stories united.
+  claim before store.encode(saved) {
+    last store.decode returned loaded
+      and report.parse_identifier(one) is some(mine)
+      and report.parse_identifier(other) is some(theirs)
+      and saved.ledger.has_united(loaded.ledger, mine, theirs)
+  }
+
   claim never uses files except [store.change]
 
-  store.change(path, (edit archive) => merge_stories(edit archive, one, other))
+  store.change(path, (edit archive) => {
+    (mine, theirs) = (story_named(archive.ledger, one), story_named(archive.ledger, other))
+    merge_stories(edit archive, mine, theirs)
+  })
 }
 
-fn merge_stories(edit archive: Archive, one: Str, other: Str) -> Changes {
+fn merge_stories(edit archive: Archive, one: StoryNumber, other: StoryNumber) -> Changes {
+  require one < archive.ledger.stories.size, other < archive.ledger.stories.size
+
+  spec before = (old archive).ledger
+  claim archive.ledger.has_united(before, one, other)
+
+  // The report is of this merge alone, and tells of the story that it absorbed.
+  claim report.is_report_since(result, archive.ledger, before.runs())
+  claim if before.successor(one) != before.successor(other) {
+    report.shows_merge(result, archive.ledger, max(before.successor(one), before.successor(other)))
+  }
+
   this_run = archive.ledger.runs()
-  archive.merge(story_named(archive.ledger, one), story_named(archive.ledger, other))
-  Overview.of(archive.ledger).changes(this_run)
+  archive.merge(one, other)
+  changes = Overview.of(archive.ledger).changes(this_run)
+  prove if before.successor(one) != before.successor(other) {
+    report.shows_merge(changes, archive.ledger, max(before.successor(one), before.successor(other)))
+  } by {
+    report.recent_merge_is_shown(
+      changes,
+      archive.ledger,
+      this_run,
+      max(before.successor(one), before.successor(other)),
+    )
+  }
+
+  changes
 }
 
 fn move(path: Path, words: Names, target: Target) -> Changes {
+  // What's saved is what was just read from the file, with just the articles that were found moved.
+  claim before store.encode(saved) {
+    last store.decode returned loaded
+      and last articles_named returned named
+      and last story_wanted returned to
+      and saved.ledger.has_moved(loaded.ledger, named, to)
+  }
+
   claim never uses files except [store.change]
 
   names = words.chunks(2).map(pair => (copy pair[0], copy pair[1]))
-  store.change(path, (edit archive) => move_articles(edit archive, names, target))
+  store.change(path, (edit archive) => {
+    named = articles_named(archive, names)
+    move_articles(edit archive, named, story_wanted(archive.ledger, target))
+  })
 }
 
-fn move_articles(edit archive: Archive, names: [(Text, Text)], target: Target) -> Changes {
+fn articles_named(archive: Archive, names: [(Text, Text)]) -> List<ArticleNumber> {
   var named = List<ArticleNumber>()
   for at, found in archive.find_all(names) {
     named.push(found else fail no_such_article(names[at].0, names[at].1))
   }
 
-  to: StoryNumber? = if target.to is some(identifier) {
-    story_named(archive.ledger, identifier)
-  } else {
-    none
+  named
+}
+
+// Returns none for a new story.
+fn story_wanted(ledger: Ledger, target: Target) -> StoryNumber? {
+  story_named(ledger, try target.to)
+}
+
+fn move_articles(edit archive: Archive, named: [ArticleNumber], to: StoryNumber?) -> Changes {
+  spec before = (old archive).ledger
+  claim succeeds == before.can_move(named, to)
+  claim if succeeds { archive.ledger.has_moved(before, named, to) }
+
+  // The report is of this move alone, and shows each article that it moved under its new story.
+  claim if succeeds {
+    report.is_report_since(result, archive.ledger, before.runs())
+  }
+
+  claim if succeeds and archive.ledger != before {
+    every at in 0..before.entries.size {
+      if before.is_taken(at, named) {
+        report.shows_article(result, archive.ledger, at, before.runs())
+      }
+    }
   }
 
   this_run = archive.ledger.runs()
   archive.move(named, to) catch BadMove(reason) { fail Refused { message: reason.message } }
-  Overview.of(archive.ledger).changes(this_run)
+  changes = Overview.of(archive.ledger).changes(this_run)
+  prove every at in 0..before.entries.size {
+    if archive.ledger != before and before.is_taken(at, named) {
+      report.shows_article(changes, archive.ledger, at, this_run)
+    }
+  } by {
+    report.recent_article_is_shown(changes, archive.ledger, this_run, at)
+  }
+
+  changes
 }
 
 // People count runs from 1.
