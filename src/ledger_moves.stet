@@ -207,8 +207,4 @@ pub proof fn merging_keeps_partings(
   require chosen.size > 0, are_unparted(before.stories, before.moves, chosen)
   require has_merged(before.stories, after.stories, chosen[0], chosen[1..], run)
   claim after.keeps_partings(before)
-
-  prove every story in 0..before.stories.size {
-    chosen.has(story) == (story == chosen[0] or chosen[1..].has(story))
-  }
 }

@@ -146,15 +146,10 @@ proof fn steps_agree(
     match kind {
       :reprint(_) => { prove are_alike(mine, theirs) }
       :original(same_form, repeated) => {
-        prove every earlier in same_form { earlier < one.ledger.entries.size }
         prove one.ledger.stories_of(same_form) == other.ledger.stories_of(same_form)
         prove identical(mine.matcher, theirs.matcher)
         step_follows_choice(one, article, keywords, same_form, repeated)
         step_follows_choice(other, respelled, keywords, same_form, repeated)
-        prove choice(one, article.seen, keywords, same_form, repeated)
-          == choice(other, respelled.seen, keywords, same_form, repeated)
-        prove mine.ledger.stories.size == theirs.ledger.stories.size
-        prove every number, story in mine.ledger.stories { story == theirs.ledger.stories[number] }
         prove mine.ledger.is_grouped_like(theirs.ledger)
       }
     }

@@ -231,7 +231,7 @@ fn Overview.news(self, story: StoryNumber, since: RunNumber) -> (Section, Summar
     :merged
   } else if not recent.is_empty() {
     :growing
-  } else if @losses[story].any(run => run >= since) {
+  } else if @has_lost(story, since) {
     :shrunk
   } else {
     return none
@@ -248,13 +248,23 @@ fn Overview.news(self, story: StoryNumber, since: RunNumber) -> (Section, Summar
 
 // Returns true if the story had begun, and hadn't been merged, when that run started.
 fn Overview.was_live(self, number: StoryNumber, run: RunNumber) -> Bool {
+  claim result == was_apart(@ledger, number, run)
+
   story = @ledger.stories[number]
   @ledger.began_in(number) < run and (story.merged_in else run) >= run
 }
 
 // Returns true if the article was filed or moved in that run or a later one.
 fn Overview.is_recent(self, article: ArticleNumber, since: RunNumber) -> Bool {
+  claim result == is_recent(@ledger, article, since)
+
   @ledger.entries[article].run >= since or @moved_from(article, since) is not none
+}
+
+fn Overview.has_lost(self, story: StoryNumber, since: RunNumber) -> Bool {
+  claim result == has_lost(@ledger, story, since)
+
+  @losses[story].any(run => run >= since)
 }
 
 fn Overview.moved_from(self, article: ArticleNumber, since: RunNumber?) -> StoryNumber? {

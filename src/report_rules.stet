@@ -271,10 +271,6 @@ proof fn section_has_news(
     any summary in summaries { is_news(summary, ledger, story, since) }
   }
 
-  prove if section_of(ledger, story, since) == section {
-    any summary in summaries { is_identifier(summary.story, story) }
-  }
-
   prove every summary in summaries {
     every other in 0..ledger.stories.size {
       if is_news(summary, ledger, other, since) and is_identifier(summary.story, story) {
@@ -290,7 +286,6 @@ pub proof fn recent_article_is_shown(changes: Changes, ledger: Ledger, since: In
   claim shows_article(changes, ledger, article, since)
 
   spec story = ledger.stories[ledger.entries[article].filed_under].leads_to
-  prove ledger.articles_of(story).has(article)
   prove recent_articles(ledger, story, since).has(article)
   section_has_news(changes.new, :new, ledger, since, story)
   section_has_news(changes.growing, :growing, ledger, since, story)
