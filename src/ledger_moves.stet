@@ -18,7 +18,7 @@ pub fn Ledger.move(edit self, named: [ArticleNumber], to: StoryNumber?) -> Move?
   claim if succeeds {
     match result {
       none => identical(self, old self)
-      some(move) => (old self).is_live(move.from) and @is_live(move.to)
+      some(move) => self != old self and (old self).is_live(move.from) and @is_live(move.to)
     }
   }
 
@@ -139,6 +139,11 @@ pub spec fn Ledger.has_moved(
         @is_in(story.first_article, number)
           and every at in 0..story.first_article { not @is_in(at, number) }
       }
+    })
+    // Only a new story has begun in this run.
+    and (every number in 0..@stories.size {
+      @began_in(number)
+        == if number < before.stories.size { before.began_in(number) } else { before.runs() }
     })
     // The move is on record as the next run, after all of the earlier moves.
     and @moves.size == before.moves.size + 1
