@@ -86,7 +86,7 @@
   measure that from the newest article in the archive, and not from the clock.
 - A date in the future is shown as it was sent, but for fading it counts as the time of filing. The
   72 hours between two copies are measured between the dates as they were sent.
-- Two stories merge when an article matches both, and their own likeness was already 0.25.
+- A batch merges two stories when an article matches both, and their own likeness was already 0.25.
 - Rule 7 is about how articles are filed. An editor may move any article to a faded story.
 - `merge` joins two stories as a batch would, whatever their likeness, and even if they were parted.
 - `move` takes an original together with all of its reprints, whichever of them is named. A repeat

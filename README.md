@@ -2,7 +2,8 @@
 
 `threads` attaches each new batch of Arabic articles to continuing stories, spots reprinted agency
 copy, and tells editors which stories are new, growing or merged. A story keeps its identifier when
-it fades and returns, and after a merge the identifier leads to its successor.
+it fades and returns, and after a merge the identifier leads to its successor. Editors can also move
+articles and merge stories by hand.
 
 Build it with `stet release -o out/threads`, and try it on the made-up news in samples/:
 
@@ -27,15 +28,18 @@ The first report begins:
 |-|-|
 | `init ARCHIVE [--letters FILE]` | Makes an empty archive, which is one file |
 | `add ARCHIVE [BATCH]` | Files a batch, from standard input if none is named, and prints the report |
+| `merge ARCHIVE S3 S2` | Merges two stories by hand, and prints the report |
+| `move ARCHIVE OUTLET ID [OUTLET ID]... [--to S4]` | Moves articles of one story to another, or without `--to` to a new one, and prints the report |
 | `report ARCHIVE [--since RUN]` | Prints the latest report again, or one for that run and all after it |
 | `stories ARCHIVE [--all]` | Lists the running stories, and with `--all` the faded ones too |
 | `story ARCHIVE S3` | Prints the story that an identifier leads to |
 | `article ARCHIVE OUTLET ID` | Prints the story that an article is in |
 | `normalize [FILE] [--letters FILE]` | Prints a text in the form in which it's compared |
 
-`--json` prints reports and stories as JSON. The exit code is 1 if the input is refused, 2 for a
-wrong command line or a file that can't be used, and 3 if the output was lost, or 141 if a pipe was
-closed early. After either of those, `add` has still filed its batch, and `report` prints it again.
+`--json` prints reports and stories as JSON, and `--ids` shows each article's id in text. The exit
+code is 1 if the input is refused, 2 for a wrong command line or a file that can't be used, and 3 if
+the output was lost, or 141 if a pipe was closed early. After either of those, the batch or the
+correction has still been saved, and `report` prints it again.
 
 A batch has one JSON object on each line, with the strings `id`, `outlet`, `published` (RFC 3339),
 `headline` and, if there is one, `body`. Leave a site's own notices out of the body. Sending a batch
@@ -44,9 +48,31 @@ the same format. A line of it should also have the letters that its own make wit
 line for ي has ئ. NOTES.md has the rules for matching.
 
 Each run reads and saves the whole archive, which grows by about 2 KB for an article of 270 words.
-With 150,000 articles in it, a batch of 5,000 took 3 seconds and 1.3 GB of memory. It can take
+With 150,000 articles in it, a batch of 5,000 took 3 seconds and 1.4 GB of memory. It can take
 half as long again if the batch has 10,000 reports of one event, or weeks of news whose headlines
 share everyday words.
+
+## Corrections
+Each `merge` or `move` is a run. If its two stories are already one, it prints "Nothing new." instead.
+
+- `merge` keeps the older identifier, as a batch does.
+- `move` takes an original together with all of its reprints, whichever of them is named. An outlet's
+  own repeat moves only if it's named. Put `--` before the names if an id begins with a dash.
+- Afterward both stories are about the articles that they have, and no batch merges them, even through
+  a third story. `merge` still can.
+- A move is refused if its articles are in different stories, or if it would leave a story empty.
+- In a report, a moved article has `moved from S1: ` before its date, or `moved_from` in JSON. A story
+  that only lost articles is in a last section, SHRUNK, or `shrunk` in JSON.
+
+With 150,000 articles in the archive, a correction took 1 to 1.6 seconds. A move out of a story of
+60,000 took half as long as a batch of 5,000.
+
+**Articles that were filed before there was a `move`** have no saved weights. When a move works out
+what its two stories are about, such an original is weighed by its headline alone, with the words'
+rarity at the time of the move, and such a reprint isn't weighed, even if it was a fuller copy. So both
+stories forget what those bodies said, and a follow-up that shares little with their headlines can be
+NEW. In made-up news, 77 of 100 follow-ups then found a story of one article, against 99 with saved
+weights, and 99 of 100 found a story of three. `merge` forgets nothing.
 
 ## Limits of matching
 - A big event is held together by the words that different outlets' headlines share. It can still
@@ -87,8 +113,8 @@ share everyday words.
 
 An archive from before these rules still opens, and nothing in it is refiled or weighed again.
 Openings and fuller copies are only found for articles that were filed by a version with that rule.
-An outlet's own openings are found wherever another outlet's would be. Once an archive has been added
-to, an older version may not be able to read it.
+An outlet's own openings are found wherever another outlet's would be. Once this version has saved an
+archive, an older version may not be able to read it.
 
 ## What's proved
 The proofs are about calls that return, so they don't rule out a panic.
@@ -98,15 +124,27 @@ The proofs are about calls that return, so they don't rule out a panic.
   already, or else one with the batch's earliest date for that outlet and id.
 - No article is filed twice. Each one that's added has the headline and the date that were read for
   it, and a filed article is never changed or removed.
-- Every article belongs to exactly one story.
+- Every article belongs to exactly one story, and no story is empty unless it has been absorbed.
 - An identifier is never withdrawn or given out again, and always leads to a story that hasn't been
   merged. A merge keeps the older identifier, brings along all of the other story's articles, and
   moves no others.
-- Only `add` replaces an archive. The one that it saves has every article that was read from the
-  batch, and keeps all the articles and identifiers of the one that it read. Turning that into a
-  file, and back, is only tested.
+- Only `add`, `merge` and `move` replace an archive. The one that `add` saves has every article that
+  was read from the batch, and keeps all the articles and identifiers of the one that it read.
+  Turning that into a file, and back, is only tested.
 - An archive has one fingerprint for each article and one topic for each story. Matching never picks
   a story that has been absorbed, or picks one twice.
+
+**Corrections**
+- Once a move has parted two stories, no batch makes them or their successors one, unless `merge` has.
+- The archive that `merge` saves is the one that it read, with the two stories united and every other
+  article and identifier where it was.
+- In the one that `move` saves, just the named articles, their originals and those originals' reprints
+  have changed story. Every identifier leads where it did, and a new story has the next. Which articles
+  and target the command line names is only tested.
+- A move of known articles to a known or new story is refused just if they're in different stories, or
+  it would empty one. It then changes nothing, and nor does a move to the story that they're in.
+- A story "began as" the same article unless a move takes that out of it. Then, and for a new story,
+  it's the first-filed.
 
 **Reprints**
 - Just the articles that are spotted as copies are filed as reprints. Each stays in its original's
@@ -117,9 +155,9 @@ The proofs are about calls that return, so they don't rule out a panic.
 - An article that's taken for other news in an old article's form isn't filed under that article's
   story if it has faded, and doesn't merge it with another. Spotting such news and keeping track of
   when a story fades are only tested.
-- An article that's spotted as a repeat of its own outlet's text is in that text's story, unless it's
-  also taken for other news in the form of an article there. Even then it's filed there, if the story
-  is running. Spotting repeats, and what they merge, are only tested.
+- A batch leaves an article that's spotted as a repeat of its own outlet's text in that text's story,
+  unless it's also taken for other news in the form of an article there. Even then it's filed there,
+  if the story is running. Spotting repeats, and what they merge, are only tested.
 - What's said above of filing a reprint, and of other news, is proved of the steps that file one
   article. That a batch hands each step what was spotted, and merges nothing between them, is only
   tested.
@@ -127,7 +165,7 @@ The proofs are about calls that return, so they don't rule out a panic.
 **Spelling**
 - Articles are filed in the same order, stories and merges, with the same reprints and sources,
   however they're spelled, so long as their outlets, headlines and bodies have the same normalized
-  form. That holds over any number of batches.
+  form. That holds over any number of batches. That it holds after a move is only tested.
 - Vowel marks, Quranic marks and stretching never change a text's normalized form, with any table.
   A hamza or a madda isn't such a mark, but part of its letter.
 - Nor does swapping letters that the table treats as one, in a text that has been through Unicode's
@@ -135,17 +173,18 @@ The proofs are about calls that return, so they don't rule out a panic.
   after its letter, are only tested.
 
 **What editors read**
-- A report has each story with a recent article in exactly one section, and no other story. It's new
-  if all of its articles are recent, merged if it has absorbed a story that editors knew, and
-  otherwise growing.
-- A batch's report has every article that it filed, and every known story that it merged away.
+- A report has each story that has changed in exactly one section, and no other story. It's new if
+  it began in the report's runs, or else merged if it absorbed a story that editors knew, growing if
+  an article of it was filed or moved in them, or shrunk if it lost one.
+- A run's report has every article that it filed or moved, and every known story that it merged away.
+  An article names the story that it last left just if the report covers that move.
 - Wherever a story is shown, it has its true numbers of articles and of independent sources, and
   each headline is the one that was filed.
 - Looking up any identifier that was given out, or any filed article, gives the whole story that it
   leads to now.
 - A text report has each story's counts, and each listed article's headline on a line of its own,
-  with every character, unless it has a control character. Where in the text those come, and the
-  headlines after "began as", are only tested.
+  with every character, unless it has a control character. Where in the text those come, the
+  headlines after "began as", and the ids and "moved from" before a date, are only tested.
 
 ## What's only tested
 - Which articles and stories are judged to belong together. That includes keeping a big event in one
@@ -153,12 +192,17 @@ The proofs are about calls that return, so they don't rule out a panic.
   model.
 - Spotting reprints, openings, repeats and other news in the same form, and that originals and fuller
   copies are weighed and no other reprints are. Both are compared with a plain model.
+- What stories are about after a correction, and when they fade. For a move, that's compared with
+  having the articles join one by one.
+- That a batch still merges the matches that aren't parted, best first.
 - That `stories` lists each story once.
 - The order of stories, which have faded or returned, and the warnings about repeats and revisions,
   which are also compared with plain models.
 - Reading the command line and batches, writing JSON, and spelling out control characters.
-- That a batch is saved whole or not at all, through crashes, power cuts and runs at the same time.
+- That a batch or a correction is saved whole or not at all, through crashes, power cuts and runs at
+  the same time.
 
 ## What's checked at every run
-An archive is refused if its checksum is wrong, or if its articles, stories, fingerprints and topics
-don't fit together as the proofs assume. That check doesn't look for an article that's there twice.
+An archive is refused if its checksum is wrong, or if its articles, stories, moves, fingerprints,
+weights and topics don't fit together as the proofs assume. That check doesn't look for an article
+that's there twice.
