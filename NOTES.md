@@ -1,16 +1,19 @@
 # Notes
 
 ## Open questions
-- **Once an editor has parted a wire's dispatch from its flash, where does a later copy of the
-  dispatch go?** It copies both, so as before it goes with the one that was filed first, which is the
-  flash. Earlier reprints of the dispatch are the flash's too, and stay with it.
-- **What did an absorbed story begin as, once that article has been moved out of its successor?** It
-  keeps its headline, since it has no articles of its own to take another from.
+- **What if an undo takes all of a story's articles, as when the move started that story?** No story
+  may be empty, so the undo also merges the two, and the older identifier stays. If another move has
+  parted the same two, that would lift its parting, so the undo is refused with exit 1.
+- **Does an outlet's own repeat that has joined since go back with the text that it repeats?** It
+  stays, since a move only takes a repeat that's named. Later reprints do go back, by rule 3.
+- **Has an article been "moved again" if that later move has been undone?** Yes, since an undo is
+  like a move. So undoing two moves of one article, latest first, takes it back only one step.
 
 ## Rules that must always hold
 1. Every article belongs to exactly one story. None is lost or filed twice, and no story is empty.
 2. A story's identifier works forever. After a merge it leads to the successor, which has all of
-   its articles until an editor moves them. A move never changes where it leads.
+   its articles until an editor moves them. A move never changes where it leads, and nor does an
+   undo, unless it empties a story.
 3. A reprint is in the same story as the text that it copies, and never adds an independent source.
 4. A headline is shown with every character that it arrived with.
 5. Vowel marks, stretching and letter variants never change how articles are grouped.
@@ -23,9 +26,10 @@
     change what a story is about.
 11. An article that repeats its own outlet's text, and isn't a reprint, is in the same story as the
     first text that it repeats, unless that would break rule 7 or an editor has moved one of them.
-12. Once an editor has parted two stories, no batch ever makes them one.
+12. Once a move has parted two stories, no batch ever makes them one, unless that move is undone.
 13. A move changes the story of just the named articles, their originals and those originals'
     reprints.
+14. An undo lifts only its own move's parting.
 
 ## Other rules
 - An article is known by its outlet and its id. Outlet names are compared in normalized form.
@@ -94,12 +98,17 @@
 - After a move, both stories are about the articles that they have, and fade by them, as if those had
   joined one by one in order of filing, weighed as when they were filed.
 - A story "began as" the same headline until that article is moved out. Then, and for a story that a
-  move starts, it's that of its first-filed article.
+  move starts or an undo returns articles to, it's that of its first-filed article. An absorbed story
+  keeps its headline, even if that article is moved out of its successor.
 - A move parts the two stories, and a successor inherits its stories' partings. An article still joins
   its best match. Its other matches are merged best first, passing over any that's parted from the
   best or from one that has been taken already.
 - A correction is a run, unless its two stories are already one. That's so even if it names every
   article of the story, but articles of different stories are always refused.
+- `undo` takes back the articles that a move was the last to move, with all of their reprints, to the
+  story that they left or its successor. That move then parts nothing, and nor does the undo. In all
+  else, what's said here of a move holds for an undo.
+- An undo with no article left to take back isn't a run, and leaves the move's parting in place.
 - In a report, an article is *recent* if it was filed or moved in the runs that it covers. Articles are
   listed in order of filing. A moved one names the story that it last left, by the identifier that
   that had then. `story` and `article` don't mark moved articles.

@@ -108,6 +108,9 @@ weights, and 99 of 100 found a story of three. `merge` forgets nothing.
 - A reprint only tells its story what the news is about if it's a fuller copy, such as the dispatch
   after a flash. That takes a body with more than twice the words of its original's, and of every
   earlier fuller copy of that original. Details that only a shorter reprint has aren't learned.
+- Once an editor has parted a wire's dispatch from its flash, a later copy of the dispatch copies both,
+  and goes with the flash, which was filed first. Earlier reprints of the dispatch are the flash's too,
+  and stay with it.
 - A text may be weighed once for each original. A wire's flash and its own dispatch are two
   originals, so the first reprint of that dispatch is weighed again, as a fuller copy of the flash.
 
