@@ -28,18 +28,10 @@ pub fn Ledger.move(edit self, named: [ArticleNumber], to: StoryNumber?) -> Move?
   if target == from { return none }
 
   is_taken = @with_copies(named)
-  stays = List.filled_by(@entries.size, at => @story_of(at) == from and not is_taken[at])
-  first_left = stays.find(true) else fail BadMove.empties_story
+  first_left = @first_left(from, is_taken) else fail BadMove.empties_story
   first_taken = is_taken.find(true) else panic("an article is named")
   move = Move { run: @runs(), from, to: target }
-  if is_taken[@stories[from].first_article] {
-    @stories[from] = Story {
-      ..@stories[from],
-      first_article: first_left,
-      began_in: @began_in(from),
-    }
-  }
-
+  if is_taken[@stories[from].first_article] { @begin_as(from, first_left) }
   if to is none {
     @stories.push(Story {
       leads_to: target,
@@ -49,15 +41,31 @@ pub fn Ledger.move(edit self, named: [ArticleNumber], to: StoryNumber?) -> Move?
     })
   }
 
-  for at, edit entry in @entries {
+  carry_out(move, is_taken, edit @entries, edit @moves)
+  move
+}
+
+// Returns the first-filed of the story's articles that aren't taken.
+fn Ledger.first_left(self, story: StoryNumber, is_taken: [Bool]) -> ArticleNumber? {
+  List.filled_by(@entries.size, at => @story_of(at) == story and not is_taken[at]).find(true)
+}
+
+// Changes what the story "began as", but not the run that it began in.
+fn Ledger.begin_as(edit self, story: StoryNumber, article: ArticleNumber) {
+  proved require @is_in(article, story)
+
+  @stories[story] = Story { ..@stories[story], first_article: article, began_in: @began_in(story) }
+}
+
+fn carry_out(move: Move, is_taken: [Bool], edit entries: List<Entry>, edit moves: List<Move>) {
+  for at, edit entry in entries {
     if is_taken[at] {
-      entry.filed_under = target
-      entry.last_move = @moves.size
+      entry.filed_under = move.to
+      entry.last_move = moves.size
     }
   }
 
-  @moves.push(move)
-  move
+  moves.push(move)
 }
 
 // Returns true for each article that's named, or has the same original as one that is.
