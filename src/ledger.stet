@@ -36,7 +36,10 @@ pub data Story {
 }
 
 // An editor moved articles between these two stories, either of which may have been merged since.
-pub data Move { run: RunNumber, from: StoryNumber, to: StoryNumber }
+pub data Move { run: RunNumber, from: StoryNumber, to: StoryNumber, kind: MoveKind = :standing }
+
+// Only a standing move parts its stories. An undo is on record as a move back.
+pub type MoveKind = standing | undone | undo
 
 pub type Ledger {
   pub readonly entries: List<Entry> = [],

@@ -122,3 +122,78 @@ test "a successor inherits its stories' partings, until an editor unites the two
   _ = ledger.merge(0, 1, 3)
   expect ledger.without_parted([3, 0]) == [3, 0]
 }
+
+test "an undo takes back later reprints too, but not follow-ups or what has moved again" {
+  var ledger = ledger_with_reprints()
+  ledger.join_story(article("e"), 0, 0)
+  _ = ledger.move([0, 2], 1)
+  _ = ledger.add_reprint(article("f"), 2, 0)
+  ledger.join_story(article("g"), 2, 1)
+  _ = ledger.move([2], none)
+  expect ledger.first_articles() == [5, 1, 2]
+
+  expect ledger.undo(1) == Move { run: 4, from: 1, to: 0, kind: :undo }
+  expect ledger.members() == [[0, 5, 6], [1, 7], [2, 3, 4]] and ledger.runs() == 5
+  expect ledger.first_articles() == [0, 1, 2] and ledger.began_in(0) == 0
+  expect bytes.try_decode<Ledger>(bytes.encode(ledger)) == ledger
+}
+
+test "an undo goes between the successors, and the one that gains begins as its first-filed" {
+  var ledger = ledger_with_stories(4)
+  ledger.join_story(article("b"), 0, 2)
+  ledger.join_story(article("c"), 0, 1)
+  _ = ledger.move([4], 3)
+  _ = ledger.merge(1, 2, 2)
+  _ = ledger.merge(0, 3, 3)
+  _ = ledger.move([0], 1)
+  expect ledger.first_articles()[..2] == [3, 1]
+
+  expect ledger.undo(1) == Move { run: 5, from: 0, to: 1, kind: :undo }
+  expect ledger.members() == [[3], [0, 1, 2, 4, 5], [], []]
+  expect ledger.first_articles() == [3, 0, 2, 3]
+}
+
+test "a story that began as an article that goes back then begins as its first-filed" {
+  var ledger = ledger_with_reprints()
+  _ = ledger.move([2], none)
+  ledger.join_story(article("e"), 2, 2)
+  _ = ledger.undo(1)
+  expect ledger.first_articles() == [0, 1, 5] and ledger.began_in(2) == 1
+}
+
+test "an undo lifts its own move's parting, and no other" {
+  var ledger = ledger_with_parting()
+  ledger.join_story(article("c"), 2, 1)
+  _ = ledger.move([5], 2)
+  (one, other) = each((1, 3), (3, 1))
+  _ = ledger.undo(one)
+  expect ledger.without_parted([1, 2]) == [1]
+  _ = ledger.undo(other)
+  expect ledger.without_parted([1, 2]) == [1, 2]
+}
+
+test "an undo changes nothing once the stories are one, or no article is left to go back" {
+  var ledger = ledger_with_parting()
+  match each(0..4) {
+    0 => _ = ledger.merge(1, 2, 2)
+    1 => _ = ledger.undo(1)
+    2 => _ = ledger.move([4], each(1, 3))
+    else => {
+      _ = ledger.move([4], 3)
+      _ = ledger.undo(2)
+    }
+  }
+
+  before = copy ledger
+  expect ledger.undo(1) is none and ledger == before
+}
+
+test "only a move can be undone" {
+  var ledger = ledger_with_parting()
+  _ = ledger.undo(1)
+  _ = ledger.merge(0, 3, 3)
+  before = copy ledger
+  expect ledger.undo(each(0, 2, 3)) fails :not_a_move
+  expect ledger.undo(each(-1, 4)) fails :no_such_run
+  expect ledger == before
+}

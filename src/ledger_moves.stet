@@ -1,9 +1,15 @@
-// How an editor's move changes the ledger, and which stories it keeps apart afterward.
+// How an editor's move or undo changes the ledger, and which stories it keeps apart afterward.
 part of ledger
 
 pub table BadMove   | message: Str {
   different_stories | "the articles are in different stories"
   empties_story     | "that would leave the story empty, so use `threads merge` instead"
+}
+
+pub table BadUndo | message: Str {
+  no_such_run     | "there's no such run, and only a move can be undone"
+  not_a_move      | "that run wasn't a move, and only a move can be undone"
+  empties_story   | "that would leave a story empty, so use `threads merge` instead"
 }
 
 // Moves the named articles and their copies to the story that `to` leads to, or else to a new one,
@@ -45,6 +51,27 @@ pub fn Ledger.move(edit self, named: [ArticleNumber], to: StoryNumber?) -> Move?
   move
 }
 
+// Takes back the move that was made in that run, as the next run. Returns none, and changes
+// nothing, if its two stories are one by now, or if all of its articles have been moved again.
+pub fn Ledger.undo(edit self, run: Int) -> Move? {
+  if not (0 <= run < @runs()) { fail BadUndo.no_such_run }
+  number =
+    @moves.find_where(move => move.run == run and move.kind != :undo) else fail BadUndo.not_a_move
+  (from, to) = (@successor(@moves[number].to), @successor(@moves[number].from))
+
+  // A reprint goes with its original, even if it was filed after the move.
+  is_taken = @originals().map(original => @entries[original].last_move == number)
+  if from == to or not is_taken.has(true) { return none }
+
+  undo = Move { run: @runs(), from, to, kind: :undo }
+  first_left = @first_left(from, is_taken) else fail BadUndo.empties_story
+  if is_taken[@stories[from].first_article] { @begin_as(from, first_left) }
+  @moves[number].kind = :undone
+  carry_out(undo, is_taken, edit @entries, edit @moves)
+  @begin_as_first_filed(to)
+  undo
+}
+
 // Returns the first-filed of the story's articles that aren't taken.
 fn Ledger.first_left(self, story: StoryNumber, is_taken: [Bool]) -> ArticleNumber? {
   List.filled_by(@entries.size, at => @story_of(at) == story and not is_taken[at]).find(true)
@@ -55,6 +82,11 @@ fn Ledger.begin_as(edit self, story: StoryNumber, article: ArticleNumber) {
   proved require @is_in(article, story)
 
   @stories[story] = Story { ..@stories[story], first_article: article, began_in: @began_in(story) }
+}
+
+fn Ledger.begin_as_first_filed(edit self, story: StoryNumber) {
+  first = @entries.find_where(entry => @successor(entry.filed_under) == story)
+  @begin_as(story, first else panic("no story is empty"))
 }
 
 fn carry_out(move: Move, is_taken: [Bool], edit entries: List<Entry>, edit moves: List<Move>) {
@@ -158,6 +190,7 @@ pub spec fn Ledger.has_moved(
     and @moves[..before.moves.size] == before.moves
     and @moves[before.moves.size].run == before.runs()
     and @moves[before.moves.size].to == target
+    and @moves[before.moves.size].kind == :standing
     and every article in named { before.is_in(article, @moves[before.moves.size].from) }
 }
 
@@ -184,28 +217,30 @@ fn keep_unparted(stories: [Story], moves: [Move], candidates: [StoryNumber]) -> 
   kept
 }
 
-// No move was between two of these stories, or between any that they have absorbed.
+// No standing move was between two of these stories, or between any that they have absorbed.
 spec fn are_unparted(stories: [Story], moves: [Move], group: [StoryNumber]) -> Bool {
   every move in moves {
-    if move.from < stories.size and move.to < stories.size {
+    if move.kind == :standing and move.from < stories.size and move.to < stories.size {
       spec (from, to) = (stories[move.from].leads_to, stories[move.to].leads_to)
       from == to or not (group.has(from) and group.has(to))
     }
   }
 }
 
-// A move parts its two stories, and whichever they have been merged into since.
+// A standing move parts its two stories, and whichever they have been merged into since.
 fn are_parted(stories: [Story], moves: [Move], one: StoryNumber, other: StoryNumber) -> Bool {
   moves.any(move => {
     (from, to) = (stories[move.from].leads_to, stories[move.to].leads_to)
-    (from == one and to == other) or (from == other and to == one)
+    move.kind == :standing and ((from == one and to == other) or (from == other and to == one))
   })
 }
 
-// The two stories of each move are still apart, unless an editor had already made them one.
+// The two stories of each standing move are still apart, unless an editor had already made them
+// one.
 pub spec fn Ledger.keeps_partings(self, before: Ledger) -> Bool {
   @stories.size >= before.stories.size and every move in before.moves {
-    if before.stories[move.from].leads_to != before.stories[move.to].leads_to {
+    if move.kind == :standing
+        and before.stories[move.from].leads_to != before.stories[move.to].leads_to {
       @stories[move.from].leads_to != @stories[move.to].leads_to
     }
   }
