@@ -197,3 +197,35 @@ test "only a move can be undone" {
   expect ledger.undo(each(-1, 4)) fails :no_such_run
   expect ledger == before
 }
+
+test "an undo that empties a story merges the two, and the successor inherits its other partings" {
+  var ledger = ledger_with_reprints()
+  ledger.join_story(article("e"), 0, 0)
+  _ = ledger.move([0, 2], none)
+  _ = ledger.move([2], 1)
+  expect ledger.undo(1) == Move { run: 3, from: 2, to: 0, kind: :undo }
+  expect ledger.members() == [[0, 5], [1, 2, 3, 4], []] and ledger.first_articles() == [0, 1, 0]
+  expect ledger.successor(2) == 0 and ledger.stories[2].merged_in == 3 and ledger.runs() == 4
+  expect ledger.without_parted([0, 1]) == [0]
+}
+
+test "the older identifier stays, even if it's that of the story that an undo empties" {
+  var ledger = ledger_with_stories(2)
+  ledger.join_story(article("b"), 0, 1)
+  _ = ledger.move([2], 0)
+  _ = ledger.move([0], none)
+  _ = ledger.undo(1)
+  expect ledger.members() == [[1, 2], [], [0]] and ledger.first_articles() == [1, 1, 0]
+  expect ledger.successor(1) == 0
+  expect bytes.try_decode<Ledger>(bytes.encode(ledger)) == ledger
+}
+
+test "an undo is refused if it would unite two stories that another move has parted" {
+  var ledger = ledger_with_reprints()
+  ledger.join_story(article("e"), 0, 0)
+  _ = ledger.move([0, 2], none)
+  _ = ledger.move([2], 0)
+  before = copy ledger
+  expect ledger.undo(1) fails :unites_parted
+  expect ledger == before
+}

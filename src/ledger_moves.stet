@@ -9,7 +9,7 @@ pub table BadMove   | message: Str {
 pub table BadUndo | message: Str {
   no_such_run     | "there's no such run, and only a move can be undone"
   not_a_move      | "that run wasn't a move, and only a move can be undone"
-  empties_story   | "that would leave a story empty, so use `threads merge` instead"
+  unites_parted   | "that would empty a story that another move has parted, so use `threads merge`"
 }
 
 // Moves the named articles and their copies to the story that `to` leads to, or else to a new one,
@@ -64,11 +64,18 @@ pub fn Ledger.undo(edit self, run: Int) -> Move? {
   if from == to or not is_taken.has(true) { return none }
 
   undo = Move { run: @runs(), from, to, kind: :undo }
-  first_left = @first_left(from, is_taken) else fail BadUndo.empties_story
-  if is_taken[@stories[from].first_article] { @begin_as(from, first_left) }
+  if @first_left(from, is_taken) is some(first_left) {
+    if is_taken[@stories[from].first_article] { @begin_as(from, first_left) }
+  } else {
+    // No story may be left empty, so the two become one, but not against another move's parting.
+    others = @moves[..number] + @moves[number + 1..]
+    if are_parted(@stories, others, from, to) { fail BadUndo.unites_parted }
+    _ = @merge(from, to, undo.run)
+  }
+
   @moves[number].kind = :undone
   carry_out(undo, is_taken, edit @entries, edit @moves)
-  @begin_as_first_filed(to)
+  @begin_as_first_filed(@successor(to))
   undo
 }
 
