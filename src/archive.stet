@@ -8,7 +8,7 @@ import ./batch { Incoming }
 import ./correcting
 import ./echoes { Headline, Headlines }
 import ./keywords { Keywords, Mentions, Vocabulary }
-import ./ledger { Article, ArticleNumber, Ledger, StoryNumber }
+import ./ledger { Article, ArticleNumber, Ledger, Move, StoryNumber }
 import ./lengths { Lengths }
 import ./letters { Letters }
 import ./openings { Wording }
@@ -280,14 +280,25 @@ pub fn Archive.move(edit self, named: [ArticleNumber], to: StoryNumber?) {
   claim if succeeds { @ledger.has_moved(old @ledger, named, to) }
 
   move = @ledger.move(named, to) else return
-  @topics.grow_to(@ledger.stories.size, Topic {
-    keywords: Keywords.empty(),
-    last_seen: Moment.epoch(),
-  })
+  @topics.grow_to(@ledger.stories.size, Topic.empty())
+  @renew_topics(move)
+}
 
+// The same for `Ledger.undo`.
+pub fn Archive.undo(edit self, run: Int) {
+  undo = @ledger.undo(run) else return
+
+  // If that has merged the two, the one that's absorbed is left with no keywords.
+  @topics[undo.from] = Topic.empty()
+  @topics[undo.to] = Topic.empty()
+  @renew_topics(undo)
+}
+
+fn Archive.renew_topics(edit self, move: Move) {
   members = @ledger.members()
-  @topics[move.from] = @topic_of(members[move.from])
-  @topics[move.to] = @topic_of(members[move.to])
+  for story in [move.from, move.to] {
+    if @ledger.successor(story) == story { @topics[story] = @topic_of(members[story]) }
+  }
 }
 
 fn Archive.topic_of(self, articles: [ArticleNumber]) -> Topic {

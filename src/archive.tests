@@ -671,6 +671,28 @@ test "an older archive's articles can be moved, and are then found by their head
   expect archive.stories() == [0, 2, 2]
 }
 
+test "after an undo, both stories are about what they were before the move" {
+  var archive =
+    filed([article("a", 0, "abcdefUVW"), article("b", 1, "abcdefXYZ"), article("c", 2, "klmno")])
+  known = copy archive.topics
+  to: StoryNumber? = each(1, none)
+  archive.move([1], to)
+  archive.undo(1)
+  expect archive.topics[..2] == known and archive.topics[2..].all(topic => topic == Topic.empty())
+  _ = archive.file([article("d", 3, "ZYX")], now)
+  expect archive.stories() == [0, 0, 1, 0]
+}
+
+test "an undo takes back later reprints, and leaves a later repeat as a move would" {
+  var archive = filed([from_wire(0, 0, "01"), article("a", 1, "uvwxyz")])
+  archive.merge(0, 1)
+  archive.move([0], none)
+  _ = archive.file([from_wire(1, 2, "23"), Incoming { ..from_wire(2, 3, "45"), outlet: "b" }], now)
+  expect archive.stories() == [2, 0, 2, 2]
+  archive.undo(2)
+  expect archive.stories() == [0, 0, 2, 0]
+}
+
 // With so few words, stories are often alike enough to merge. A number picks among the articles or
 // the identifiers so far.
 type Edit =

@@ -14,6 +14,10 @@ const likeness_to_merge = 0.25
 // What's remembered of a story. One that has been merged has no keywords, so nothing matches it.
 pub data Topic { keywords: Keywords, last_seen: Moment }
 
+pub fn Topic.empty() -> Topic {
+  Topic { keywords: Keywords.empty(), last_seen: Moment.epoch() }
+}
+
 pub fn has_faded(last_seen: Moment, now: Moment) -> Bool { now - last_seen > quiet_limit }
 
 // A word's weight in a story whose keywords are scaled to a length of 1.
