@@ -6,7 +6,7 @@ import system
 import ./archive { Archive, Receipt }
 import ./batch { Incoming }
 import ./layout
-import ./ledger { ArticleNumber, BadMove, Ledger, StoryNumber }
+import ./ledger { ArticleNumber, BadMove, BadUndo, Ledger, StoryNumber }
 import ./letters { Letters }
 import ./report { Changes, Overview, Summary }
 import ./store
@@ -23,6 +23,7 @@ type Command =
   | add(archive: cli.File, batch: cli.File?)  // file a batch of articles, given as JSON Lines
   | merge(archive: cli.File, story: Text, other: Text)  // merge two stories by hand
   | move(archive: cli.File, outlet_and_id: Names, Target)  // move articles to another story by hand
+  | undo(archive: cli.File, run: RunDigits)  // take back the move that was made in that run
   | report(archive: cli.File, Since)  // print the latest run's report again
   | stories(archive: cli.File, Listing)  // list the running stories
   | story(archive: cli.File, identifier: Text)  // print the story that an identifier leads to
@@ -49,14 +50,19 @@ data Listing {
 
 type Run = Int where it >= 1
 
+// A run that's too large for an Int is still a whole number, and so not a wrong command line.
+type RunDigits = Text
+  where it.bytes.all(c => c.is_digit()) and it.bytes.any(c => c != '0'),
+    "must be a whole number from 1 up"
+
 Options is cli.Cli { command as "COMMAND" }
 Listing is cli.Cli
 Since is cli.Cli { since as "--since RUN" }
 Target is cli.Cli { to as "--to STORY" }
 Table is cli.Cli { letters as "--letters FILE" }
 
-// Only these three can replace an archive, since `store.create` refuses a name that's taken.
-claim never uses files except [files.read, io.save_new, add, merge, move]
+// Only these four can replace an archive, since `store.create` refuses a name that's taken.
+claim never uses files except [files.read, io.save_new, add, merge, move, undo]
 
 // The input was read, but can't be accepted.
 data Refused { message: Text }
@@ -252,6 +258,23 @@ fn move_articles(edit archive: Archive, named: [ArticleNumber], to: StoryNumber?
   changes
 }
 
+fn undo(path: Path, digits: RunDigits) -> Changes {
+  claim never uses files except [store.change]
+
+  store.change(path, (edit archive) => undo_move(edit archive, run_named(digits)))
+}
+
+// People count runs from 1.
+fn run_named(digits: RunDigits) -> Int {
+  (digits.to_int() else fail Refused { message: BadUndo.no_such_run.message }) - 1
+}
+
+fn undo_move(edit archive: Archive, run: Int) -> Changes {
+  this_run = archive.ledger.runs()
+  archive.undo(run) catch BadUndo(reason) { fail Refused { message: reason.message } }
+  Overview.of(archive.ledger).changes(this_run)
+}
+
 // People count runs from 1.
 fn report_since(path: Path, since: Run?) -> Changes {
   archive = store.load(path)
@@ -318,6 +341,7 @@ fn run(options: Options) -> Text {
     :add(path, file) => show(add(path.path(), file), options, layout.changes)
     :merge(path, one, other) => show(merge(path.path(), one, other), options, layout.changes)
     :move(path, names, target) => show(move(path.path(), names, target), options, layout.changes)
+    :undo(path, digits) => show(undo(path.path(), digits), options, layout.changes)
     :report(path, runs) => show(report_since(path.path(), runs.since), options, layout.changes)
     :stories(path, listing) => show(
       list_stories(store.load(path.path()), listing),
