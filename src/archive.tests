@@ -693,13 +693,26 @@ test "an undo takes back later reprints, and leaves a later repeat as a move wou
   expect archive.stories() == [0, 0, 2, 0]
 }
 
-// With so few words, stories are often alike enough to merge. A number picks among the articles or
-// the identifiers so far.
+// The version that had no undo saved this. In its second run, the first of S1's two articles was
+// moved to S2.
+const without_undo: [u8] = embed "without_undo.archive"
+
+test "a move in an older archive parts its stories until it's undone" {
+  var archive = opened(without_undo)
+  expect archive.stories() == [1, 0, 1] and archive.ledger.without_parted([0, 1]) == [0]
+  archive.undo(1)
+  expect archive.stories() == [0, 0, 1] and archive.ledger.without_parted([0, 1]) == [0, 1]
+  expect archive.ledger.stories[0].first_article == 0
+}
+
+// With so few words, stories are often alike enough to merge. A number picks among the articles,
+// the identifiers or the moves so far.
 type Edit =
   | write(words: u8)
   | reprint(of: u8)
   | move(one: u8, other: u8, to: u8?)
   | merge(one: u8, other: u8)
+  | undo(move: u8)
 
 type Edits = List<Edit> where it.size <= 24
 
@@ -757,13 +770,69 @@ fn Archive.checked_move(edit self, named: [ArticleNumber], to: StoryNumber?) -> 
   (from, target)
 }
 
-test "whatever editors correct, moves are exact and no batch undoes a parting" (edits: Edits) {
+// What the model remembers of a move. `articles` has those that haven't been moved again.
+data Made { run: Size, from: Size, to: Size, articles: List<Size>, parts: Bool = true }
+
+fn Archive.are_one(self, move: Made) -> Bool {
+  @ledger.successor(move.from) == @ledger.successor(move.to)
+}
+
+// Tries to undo one of the moves, and compares that with a plain model.
+fn Archive.checked_undo(edit self, edit made: List<Made>, which: Size) {
+  (before, stories, move) = (copy self, @stories(), copy made[which])
+  (home, away) = (@ledger.successor(move.from), @ledger.successor(move.to))
+  if home == away or move.articles.is_empty() {
+    @undo(move.run)
+    expect self == before
+    return
+  }
+
+  returned = List.filled_by(stories.size, at => {
+    is_reprint = @ledger.entries[at].reprint_of is some(original) and move.articles.has(original)
+    if move.articles.has(at) or is_reprint { home } else { stories[at] }
+  })
+
+  is_emptied = not returned.has(away)
+  is_refused = is_emptied and made.any(other => {
+    pair = [@ledger.successor(other.from), @ledger.successor(other.to)]
+    other.run != move.run and other.parts and pair.has(home) and pair.has(away)
+  })
+
+  @undo(move.run) catch _ {
+    expect is_refused and self == before
+    return
+  }
+
+  gainer = if is_emptied { min(home, away) } else { home }
+  expect not is_refused
+    and @stories() == returned.map(story => if story == home { gainer } else { story })
+  expect @ledger.runs() == before.ledger.runs() + 1 and @vocabulary == before.vocabulary
+  for story, members in @ledger.members() {
+    was = before.ledger.stories[story]
+    is_united = is_emptied and (was.leads_to == home or was.leads_to == away)
+    expect @ledger.successor(story) == if is_united { gainer } else { was.leads_to }
+    is_kept = members.is_empty() or (story != gainer and members.has(was.first_article))
+    expect @ledger.stories[story].first_article
+      == if is_kept { was.first_article } else { members[0] }
+    if story != home and story != away {
+      expect @topics[story] == before.topics[story]
+    } else if not members.is_empty() {
+      expect @topics[story] == @topic_after_joining(members)
+    }
+  }
+
+  made[which] = Made { ..move, articles: [], parts: false }
+}
+
+test "whatever editors correct, moves and undos are exact, and just standing moves part stories" (
+  edits: Edits,
+) {
   var sent: List<Incoming> = [
     article("a", 0, "abcdef"),
     article("b", 1, "badcfe"),
     article("c", 2, "fedcba"),
   ]
-  var archive = filed(sent), parted = List<(Size, Size)>()
+  var archive = filed(sent), made = List<Made>()
   for hour, step in edits {
     (articles, stories) = (archive.ledger.entries.size, archive.ledger.stories.size)
     match step {
@@ -776,18 +845,37 @@ test "whatever editors correct, moves are exact and no batch undoes a parting" (
           Int(one) % articles,
           Int(if other < 200 { one } else { other }) % articles,
         ]
-        if archive.checked_move(named, to.map(story => Int(story) % stories)) is some(pair) {
-          parted.push(pair)
+        (run, before) = (archive.ledger.runs(), archive.stories())
+        if archive.checked_move(named, to.map(story => Int(story) % stories))
+            is some((from, target)) {
+          moved = List
+            .filled_by(articles, at => Size(at))
+            .filter(at => archive.ledger.story_of(at) != before[at])
+          for edit earlier in made { earlier.articles.retain(at => not moved.has(at)) }
+          made.push(Made { run, from, to: target, articles: moved })
         }
       }
       :merge(one, other) => {
         archive.merge(Int(one) % stories, Int(other) % stories)
-        parted.retain(pair => archive.ledger.successor(pair.0) != archive.ledger.successor(pair.1))
+        for edit move in made { move.parts = move.parts and not archive.are_one(move) }
+      }
+      :undo(move) => if not made.is_empty() {
+        archive.checked_undo(edit made, Int(move) % made.size)
       }
     }
 
     _ = archive.file(sent, now)
-    expect parted.all(pair => archive.ledger.successor(pair.0) != archive.ledger.successor(pair.1))
+    expect made.all(move => not (move.parts and archive.are_one(move)))
+
+    // A batch would pass over a move's two stories just if a standing move has parted them.
+    pairs = made.map(move => Set.of([
+      archive.ledger.successor(move.from),
+      archive.ledger.successor(move.to),
+    ]))
+    standing = List.filled_by(made.size, at => at).filter(at => made[at].parts).map(at => pairs[at])
+    expect pairs.all(
+      pair => (archive.ledger.without_parted(pair.keys()).size < pair.size) == standing.has(pair)
+    )
   }
 
   expect bytes.try_decode<Archive>(bytes.encode(archive)) == archive

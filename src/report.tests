@@ -97,7 +97,8 @@ table Date     | hour: Int {
 }
 
 // A story is started or joined, or is joined and then merged with another, or an editor corrects
-// it. A number picks among the articles so far, and stands for that article or its story.
+// it. A number picks among the articles so far, and stands for that article or its story. An undo's
+// picks among the moves.
 type Act =
   | start
   | join(u8)
@@ -105,6 +106,7 @@ type Act =
   | merge(u8, u8)
   | merge_by_hand(u8, u8)
   | move(u8, to: u8?)
+  | undo(u8)
 
 data Step { act: Act, outlet: Outlet, date: Date, begins_run: Bool }
 type Steps = List<Step> where it.size <= 14
@@ -115,7 +117,7 @@ fn history(steps: [Step]) -> List<Ledger> {
   for step in steps {
     (filed, size) = (article(step.outlet.name, step.date.hour), ledger.entries.size)
     act = if size == 0 { Act.start } else { step.act }
-    is_by_hand = act is :merge_by_hand(_, _) | :move(_, _)
+    is_by_hand = act is :merge_by_hand(_, _) | :move(_, _) | :undo(_)
     run = ledger.runs() - if is_in_batch and not step.begins_run and not is_by_hand { 1 } else { 0 }
     before = copy ledger
     match act {
@@ -130,6 +132,10 @@ fn history(steps: [Step]) -> List<Ledger> {
       :move(which, to) => {
         target = to.map(other => ledger.story_of(Int(other) % size))
         _ = ledger.move([Int(which) % size], target) catch :empties_story { none }
+      }
+      :undo(which) => if not ledger.moves.is_empty() {
+        undone = ledger.moves[Int(which) % ledger.moves.size].run
+        _ = ledger.undo(undone) catch :not_a_move | :unites_parted { none }
       }
     }
 
@@ -166,14 +172,19 @@ test "a story is listed as faded just when the news has moved on by over three d
   }
 }
 
-// Returns each article that changed its story other than by a merge, and the story that it left.
+// Returns each article that changed its story other than by a merge, and the story that it left. An
+// undo that merges its stories has moved all of one's articles.
 fn departures(ledgers: [Ledger]) -> List<(Int, StoryNumber)> {
   var found = List<(Int, StoryNumber)>()
   for run in 1..ledgers.size {
     (before, after) = (ledgers[run - 1], ledgers[run])
     for at in 0..before.entries.size {
       story = before.story_of(at)
-      if after.story_of(at) != after.successor(story) { found.push((at, story)) }
+      is_emptied = after.moves[before.moves.size..].any(move => {
+        move.from == story and after.successor(move.to) == after.successor(story)
+      })
+
+      if is_emptied or after.story_of(at) != after.successor(story) { found.push((at, story)) }
     }
   }
 

@@ -1,6 +1,6 @@
 #!/usr/bin/env python3
 """Files days of made-up news through $PROGRAM, and compares its stories with the true ones.
-Then merges two stories by hand, and moves one's articles out again.
+Then merges two stories by hand, moves one's articles out again, and undoes that.
 
     volume.py [DAYS] [ARTICLES_PER_DAY]
 """
@@ -77,3 +77,9 @@ changes = json.loads(run("move", "news", *names, "--json"))
 [moved], [left] = changes["new"], changes["shrunk"]
 assert moved["items"] == [dict(item, moved_from=one["story"]) for item in other["items"]]
 assert (left["story"], left["articles"], left["sources"]) == (one["story"], one["articles"], one["sources"])
+
+undone = json.loads(run("undo", "news", str(changes["latest_run"]), "--json"))
+[back] = undone["merged"]
+assert back["items"] == [dict(item, moved_from=moved["story"]) for item in other["items"]]
+assert (back["story"], back["articles"], back["sources"]) == (merged["story"], merged["articles"], merged["sources"])
+assert [story["story"] for story in back["absorbed"]] == [moved["story"]]
