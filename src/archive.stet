@@ -286,6 +286,11 @@ pub fn Archive.move(edit self, named: [ArticleNumber], to: StoryNumber?) {
 
 // The same for `Ledger.undo`.
 pub fn Archive.undo(edit self, run: Int) {
+  claim if fails or @ledger == old @ledger { identical(self, old self) }
+  claim succeeds == (old @ledger).can_undo(run)
+  claim if succeeds { @ledger.has_undone(old @ledger, run) }
+  claim @ledger.keeps_other_partings(old @ledger, run)
+
   undo = @ledger.undo(run) else return
 
   // If that has merged the two, the one that's absorbed is left with no keywords.

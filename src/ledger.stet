@@ -70,10 +70,10 @@ pub type Ledger {
   }
   // Articles are in the order of their runs.
   claim every at in 1..@entries.size { @entries[at - 1].run <= @entries[at].run }
-  // Moves are between stories that exist, and a moved article's is on record.
+  // Moves are between stories that exist, and a moved article is where its last move put it.
   claim every move in @moves { move.from < @stories.size and move.to < @stories.size }
   claim every entry in @entries {
-    if entry.last_move is some(move) { move < @moves.size }
+    if entry.last_move is some(move) { move < @moves.size and @moves[move].to == entry.filed_under }
   }
   // A filed article is never changed or removed, though it may be moved.
   claim every method {

@@ -54,6 +54,17 @@ pub fn Ledger.move(edit self, named: [ArticleNumber], to: StoryNumber?) -> Move?
 // Takes back the move that was made in that run, as the next run. Returns none, and changes
 // nothing, if its two stories are one by now, or if all of its articles have been moved again.
 pub fn Ledger.undo(edit self, run: Int) -> Move? {
+  claim if fails { identical(self, old self) }
+  claim succeeds == (old self).can_undo(run)
+  claim if succeeds { @has_undone(old self, run) }
+  claim @keeps_other_partings(old self, run)
+  claim if succeeds {
+    match result {
+      none => identical(self, old self)
+      some(undo) => self != old self and @moves.last() == undo
+    }
+  }
+
   if not (0 <= run < @runs()) { fail BadUndo.no_such_run }
   number =
     @moves.find_where(move => move.run == run and move.kind != :undo) else fail BadUndo.not_a_move
@@ -61,42 +72,106 @@ pub fn Ledger.undo(edit self, run: Int) -> Move? {
 
   // A reprint goes with its original, even if it was filed after the move.
   is_taken = @originals().map(original => @entries[original].last_move == number)
+  prove is_taken.size == @entries.size and every at in 0..@entries.size {
+    is_taken[at] == @goes_back(at, number) and if is_taken[at] { @is_in(at, from) }
+  }
+
+  prove @move_in(run) == number
   if from == to or not is_taken.has(true) { return none }
 
   undo = Move { run: @runs(), from, to, kind: :undo }
+  prove @ends_of(number) == (to, from) and not @is_spent(number)
   if @first_left(from, is_taken) is some(first_left) {
+    prove not @is_emptied_by_undoing(number)
     if is_taken[@stories[from].first_article] { @begin_as(from, first_left) }
   } else {
     // No story may be left empty, so the two become one, but not against another move's parting.
+    prove @is_emptied_by_undoing(number)
     others = @moves[..number] + @moves[number + 1..]
     if are_parted(@stories, others, from, to) { fail BadUndo.unites_parted }
     _ = @merge(from, to, undo.run)
   }
 
+  prove @has_successors_after_undoing(old self, number)
   @moves[number].kind = :undone
   carry_out(undo, is_taken, edit @entries, edit @moves)
+  prove @successor(to) == (old self).gainer_of(number)
+  prove every story in 0..@stories.size {
+    if story != @successor(to)
+        and @is_live(story)
+        and is_taken[(old @stories)[story].first_article] {
+      story == from and @is_first_filed(@stories[story].first_article, story)
+    }
+  }
+
   @begin_as_first_filed(@successor(to))
+  prove @is_first_filed(@stories[@successor(to)].first_article, @successor(to))
+  prove every story in 0..@stories.size {
+    if story != @successor(to)
+        and @is_live(story)
+        and is_taken[(old @stories)[story].first_article] {
+      story == from and @is_first_filed(@stories[story].first_article, story)
+    }
+  }
+
+  prove @has_successors_after_undoing(old self, number)
+  prove @has_first_articles_after_undoing(old self, number)
+  prove @has_undone(old self, run)
+  prove (old self).can_undo(run)
+  proof undoing_keeps_other_partings(old self, self, run)
   undo
 }
 
 // Returns the first-filed of the story's articles that aren't taken.
 fn Ledger.first_left(self, story: StoryNumber, is_taken: [Bool]) -> ArticleNumber? {
+  claim if result is some(first) { @is_in(first, story) and not is_taken[first] }
+  claim every at in 0..(result else @entries.size) {
+    if @is_in(at, story) { is_taken[at] }
+  }
+
   List.filled_by(@entries.size, at => @story_of(at) == story and not is_taken[at]).find(true)
 }
 
 // Changes what the story "began as", but not the run that it began in.
 fn Ledger.begin_as(edit self, story: StoryNumber, article: ArticleNumber) {
   proved require @is_in(article, story)
+  claim @has_begun_as(old self, story, article)
 
   @stories[story] = Story { ..@stories[story], first_article: article, began_in: @began_in(story) }
 }
 
 fn Ledger.begin_as_first_filed(edit self, story: StoryNumber) {
+  claim story < @stories.size and @has_begun_as(old self, story, @stories[story].first_article)
+  claim @is_first_filed(@stories[story].first_article, story)
+
   first = @entries.find_where(entry => @successor(entry.filed_under) == story)
   @begin_as(story, first else panic("no story is empty"))
 }
 
+spec fn Ledger.has_begun_as(self, before: Ledger, story: Int, article: Int) -> Bool {
+  @entries == before.entries
+    and @moves == before.moves
+    and @stories.size == before.stories.size
+    and every number, was in before.stories {
+      spec now = @stories[number]
+      now.leads_to == was.leads_to
+        and now.merged_in == was.merged_in
+        and @began_in(number) == before.began_in(number)
+        and now.first_article == if number == story { article } else { was.first_article }
+    }
+}
+
 fn carry_out(move: Move, is_taken: [Bool], edit entries: List<Entry>, edit moves: List<Move>) {
+  claim moves == old moves + [move] and entries.size == (old entries).size
+  claim every at, was in old entries {
+    entries[at]
+      == if is_taken[at] {
+        Entry { ..was, filed_under: move.to, last_move: (old moves).size }
+      } else {
+        was
+      }
+  }
+
   for at, edit entry in entries {
     if is_taken[at] {
       entry.filed_under = move.to
@@ -130,6 +205,10 @@ pub spec fn Ledger.is_taken(self, article: Int, named: [ArticleNumber]) -> Bool 
 // The article is in that story now.
 pub spec fn Ledger.is_in(self, article: Int, story: Int) -> Bool {
   0 <= article < @entries.size and @stories[@entries[article].filed_under].leads_to == story
+}
+
+spec fn Ledger.is_first_filed(self, article: Int, story: Int) -> Bool {
+  @is_in(article, story) and every at in 0..article { not @is_in(at, story) }
 }
 
 // The story that a move is to. With no `to`, that's the next to be started.
@@ -199,6 +278,124 @@ pub spec fn Ledger.has_moved(
     and @moves[before.moves.size].to == target
     and @moves[before.moves.size].kind == :standing
     and every article in named { before.is_in(article, @moves[before.moves.size].from) }
+}
+
+// The move that was made in that run, unless it was a batch, a merge or an undo.
+pub spec fn Ledger.move_in(self, run: Int) -> Int? {
+  @moves.find_where(move => move.run == run and move.kind is :standing | :undone)
+}
+
+// That move was the last to move the article, or the original that it's a reprint of.
+pub spec fn Ledger.goes_back(self, article: Int, move: Int) -> Bool {
+  entry = @entries.get(article) else return false
+  @entries[entry.reprint_of else article].last_move is some(last) and last == move
+}
+
+// What the story that the move's articles left is now, and then the story that they went to.
+spec fn Ledger.ends_of(self, number: Int) -> (Int, Int) {
+  move = @moves.get(number) else return (0, 0)
+  (@stories[move.from].leads_to, @stories[move.to].leads_to)
+}
+
+// The move's stories are already one, or none of its articles is left to go back.
+spec fn Ledger.is_spent(self, move: Int) -> Bool {
+  (home, away) = @ends_of(move)
+  home == away or every at in 0..@entries.size { not @goes_back(at, move) }
+}
+
+spec fn Ledger.is_emptied_by_undoing(self, move: Int) -> Bool {
+  every at in 0..@entries.size {
+    if @is_in(at, @ends_of(move).1) { @goes_back(at, move) }
+  }
+}
+
+// The story that has the move's articles once it's undone.
+spec fn Ledger.gainer_of(self, move: Int) -> Int {
+  (home, away) = @ends_of(move)
+  if @is_emptied_by_undoing(move) { min(home, away) } else { home }
+}
+
+// The run was a move, and undoing it wouldn't unite two stories that another move has parted.
+pub spec fn Ledger.can_undo(self, run: Int) -> Bool {
+  move = @move_in(run) else return false
+  (home, away) = @ends_of(move)
+  @is_spent(move) or not @is_emptied_by_undoing(move) or every at, other in @moves {
+    if at != move and other.kind == :standing {
+      @ends_of(at) != (home, away) and @ends_of(at) != (away, home)
+    }
+  }
+}
+
+pub spec fn Ledger.has_undone(self, before: Ledger, run: Int) -> Bool {
+  move = before.move_in(run) else return false
+  if before.is_spent(move) { return self == before }
+
+  (home, away) = before.ends_of(move)
+
+  // Just those articles change, and only in where they are.
+  @entries.size == before.entries.size
+    and (every at, was in before.entries {
+      spec now = @entries[at]
+      if before.goes_back(at, move) {
+        @is_in(at, before.gainer_of(move))
+          and now.last_move == before.moves.size
+          and now == Entry { ..was, filed_under: now.filed_under, last_move: now.last_move }
+      } else {
+        now == was
+      }
+    })
+    and @has_successors_after_undoing(before, move)
+    and @has_first_articles_after_undoing(before, move)
+    // Just that move has been undone, and the undo is on record as the next run.
+    and @moves.size == before.moves.size + 1
+    and (every at, was in before.moves {
+      @moves[at] == if at == move { Move { ..was, kind: :undone } } else { was }
+    })
+    and @moves[before.moves.size].run == before.runs()
+    and @moves[before.moves.size].from == away
+    and @moves[before.moves.size].to == home
+    and @moves[before.moves.size].kind == :undo
+}
+
+// Every identifier leads where it did, unless a story was emptied, which merges the two.
+spec fn Ledger.has_successors_after_undoing(self, before: Ledger, move: Int) -> Bool {
+  (home, away) = before.ends_of(move)
+  is_emptied = before.is_emptied_by_undoing(move)
+  @stories.size == before.stories.size and every number, was in before.stories {
+    spec is_united = is_emptied and (was.leads_to == home or was.leads_to == away)
+    @stories[number].leads_to == (if is_united { min(home, away) } else { was.leads_to })
+      and @stories[number].merged_in
+        == (if is_emptied and number == max(home, away) { before.runs() } else { was.merged_in })
+      and @began_in(number) == before.began_in(number)
+  }
+}
+
+// The story that gains begins as its first-filed article, as does one whose first has left.
+spec fn Ledger.has_first_articles_after_undoing(self, before: Ledger, move: Int) -> Bool {
+  @stories.size == before.stories.size and every number, was in before.stories {
+    spec first = @stories[number].first_article
+    if number == before.gainer_of(move)
+        or (@is_live(number) and before.goes_back(was.first_article, move)) {
+      @is_first_filed(first, number)
+    } else {
+      first == was.first_article
+    }
+  }
+}
+
+// The standing moves of all other runs still stand, and their stories haven't been made one.
+pub spec fn Ledger.keeps_other_partings(self, before: Ledger, run: Int) -> Bool {
+  @moves.size >= before.moves.size and every at, move in before.moves {
+    if move.kind == :standing and move.run != run {
+      @moves[at] == move
+        and if before.ends_of(at).0 != before.ends_of(at).1 { @ends_of(at).0 != @ends_of(at).1 }
+    }
+  }
+}
+
+proof fn undoing_keeps_other_partings(before: Ledger, after: Ledger, run: Int) {
+  require before.can_undo(run), after.has_undone(before, run)
+  claim after.keeps_other_partings(before, run)
 }
 
 // Keeps each of the stories in turn, unless it has been parted from one that's kept already.

@@ -259,6 +259,15 @@ fn move_articles(edit archive: Archive, named: [ArticleNumber], to: StoryNumber?
 }
 
 fn undo(path: Path, digits: RunDigits) -> Changes {
+  // What's saved is what was just read from the file, with that run's move undone and every other
+  // move's parting kept.
+  claim before store.encode(saved) {
+    last store.decode returned loaded
+      and last run_named returned run
+      and saved.ledger.has_undone(loaded.ledger, run)
+      and saved.ledger.keeps_other_partings(loaded.ledger, run)
+  }
+
   claim never uses files except [store.change]
 
   store.change(path, (edit archive) => undo_move(edit archive, run_named(digits)))
@@ -270,9 +279,38 @@ fn run_named(digits: RunDigits) -> Int {
 }
 
 fn undo_move(edit archive: Archive, run: Int) -> Changes {
+  spec before = (old archive).ledger
+  claim succeeds == before.can_undo(run)
+  claim if succeeds { archive.ledger.has_undone(before, run) }
+  claim archive.ledger.keeps_other_partings(before, run)
+
+  // The report is of this undo alone, and shows each article that went back under its story.
+  claim if succeeds {
+    report.is_report_since(result, archive.ledger, before.runs())
+  }
+
+  claim if succeeds and archive.ledger != before and before.move_in(run) is some(move) {
+    every at in 0..before.entries.size {
+      if before.goes_back(at, move) {
+        report.shows_article(result, archive.ledger, at, before.runs())
+      }
+    }
+  }
+
   this_run = archive.ledger.runs()
   archive.undo(run) catch BadUndo(reason) { fail Refused { message: reason.message } }
-  Overview.of(archive.ledger).changes(this_run)
+  changes = Overview.of(archive.ledger).changes(this_run)
+  prove every at in 0..before.entries.size {
+    if archive.ledger != before
+        and before.move_in(run) is some(move)
+        and before.goes_back(at, move) {
+      report.shows_article(changes, archive.ledger, at, this_run)
+    }
+  } by {
+    report.recent_article_is_shown(changes, archive.ledger, this_run, at)
+  }
+
+  changes
 }
 
 // People count runs from 1.
