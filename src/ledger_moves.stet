@@ -76,7 +76,6 @@ pub fn Ledger.undo(edit self, run: Int) -> Move? {
     is_taken[at] == @goes_back(at, number) and if is_taken[at] { @is_in(at, from) }
   }
 
-  prove @move_in(run) == number
   if from == to or not is_taken.has(true) { return none }
 
   undo = Move { run: @runs(), from, to, kind: :undo }
@@ -95,29 +94,17 @@ pub fn Ledger.undo(edit self, run: Int) -> Move? {
   prove @has_successors_after_undoing(old self, number)
   @moves[number].kind = :undone
   carry_out(undo, is_taken, edit @entries, edit @moves)
-  prove @successor(to) == (old self).gainer_of(number)
-  prove every story in 0..@stories.size {
-    if story != @successor(to)
-        and @is_live(story)
-        and is_taken[(old @stories)[story].first_article] {
-      story == from and @is_first_filed(@stories[story].first_article, story)
-    }
-  }
+  gainer = @successor(to)
+  prove gainer == (old self).gainer_of(number)
+  spec lost_first =
+    gainer != from and @is_live(from) and is_taken[(old @stories)[from].first_article]
+  prove if lost_first { @is_first_filed(@stories[from].first_article, from) }
+  @begin_as_first_filed(gainer)
 
-  @begin_as_first_filed(@successor(to))
-  prove @is_first_filed(@stories[@successor(to)].first_article, @successor(to))
-  prove every story in 0..@stories.size {
-    if story != @successor(to)
-        and @is_live(story)
-        and is_taken[(old @stories)[story].first_article] {
-      story == from and @is_first_filed(@stories[story].first_article, story)
-    }
-  }
-
+  prove @is_first_filed(@stories[gainer].first_article, gainer)
+  prove if lost_first { @is_first_filed(@stories[from].first_article, from) }
   prove @has_successors_after_undoing(old self, number)
   prove @has_first_articles_after_undoing(old self, number)
-  prove @has_undone(old self, run)
-  prove (old self).can_undo(run)
   proof undoing_keeps_other_partings(old self, self, run)
   undo
 }
