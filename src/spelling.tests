@@ -142,6 +142,13 @@ test "however any news is spelled, it's grouped and counted alike" (
       varied.move([named], none) catch :empties_story {}
     }
 
+    // Now and then, one of the runs so far is undone, if it was a move.
+    if is_corrected and rng.chance(0.3) {
+      run = rng.below(plain.ledger.runs() + 1)
+      plain.undo(run) catch _ {}
+      varied.undo(run) catch _ {}
+    }
+
     expect grouping(varied) == grouping(plain)
     expect varied.ledger.stories == plain.ledger.stories
     expect varied.ledger.sources() == plain.ledger.sources()
