@@ -3,7 +3,7 @@
 `threads` attaches each new batch of Arabic articles to continuing stories, spots reprinted agency
 copy, and tells editors which stories are new, growing or merged. A story keeps its identifier when
 it fades and returns, and after a merge the identifier leads to its successor. Editors can also move
-articles and merge stories by hand.
+articles and merge stories by hand, and take a move back.
 
 Build it with `stet release -o out/threads`, and try it on the made-up news in samples/:
 
@@ -30,6 +30,7 @@ The first report begins:
 | `add ARCHIVE [BATCH]` | Files a batch, from standard input if none is named, and prints the report |
 | `merge ARCHIVE S3 S2` | Merges two stories by hand, and prints the report |
 | `move ARCHIVE OUTLET ID [OUTLET ID]... [--to S4]` | Moves articles of one story to another, or without `--to` to a new one, and prints the report |
+| `undo ARCHIVE RUN` | Takes back the move that was made in that run, and prints the report |
 | `report ARCHIVE [--since RUN]` | Prints the latest report again, or one for that run and all after it |
 | `stories ARCHIVE [--all]` | Lists the running stories, and with `--all` the faded ones too |
 | `story ARCHIVE S3` | Prints the story that an identifier leads to |
@@ -53,23 +54,37 @@ half as long again if the batch has 10,000 reports of one event, or weeks of new
 share everyday words.
 
 ## Corrections
-Each `merge` or `move` is a run. If its two stories are already one, it prints "Nothing new." instead.
+Each `merge`, `move` or `undo` is a run. If its two stories are already one, it prints "Nothing new."
+instead.
 
 - `merge` keeps the older identifier, as a batch does.
 - `move` takes an original together with all of its reprints, whichever of them is named. An outlet's
   own repeat moves only if it's named. Put `--` before the names if an id begins with a dash.
 - Afterward both stories are about the articles that they have, and no batch merges them, even through
-  a third story. `merge` still can.
+  a third story, unless the move is undone. `merge` still can.
 - A move is refused if its articles are in different stories, or if it would leave a story empty.
 - In a report, a moved article has `moved from S1: ` before its date, or `moved_from` in JSON. A story
   that only lost articles is in a last section, SHRUNK, or `shrunk` in JSON.
 
+`undo` takes back a move, however many runs have followed. RUN is the number in that move's "Up to
+run", and any other kind of run is refused.
+
+- The move's articles go back to the story that they left, or its successor, with any reprints that
+  have come since. That story then "began as" its first-filed article.
+- Articles that have been moved again stay, even if that later move was undone. So do follow-ups and an
+  outlet's own repeats that have joined since. If none is left to go back, it prints "Nothing new." and
+  the stories stay parted.
+- That move no longer parts the two stories, and the undo doesn't either. Other moves' partings stay.
+- If that leaves a story with no articles, as when the move started it, the two are merged, and the
+  older identifier stays. If another move has parted the same two, the undo is refused instead.
+- Otherwise it's like a move, in its report and in what both stories are about afterward.
+
 With 150,000 articles in the archive, a correction took 1 to 1.6 seconds. A move out of a story of
 60,000 took half as long as a batch of 5,000.
 
-**Articles that were filed before there was a `move`** have no saved weights. When a move works out
-what its two stories are about, such an original is weighed by its headline alone, with the words'
-rarity at the time of the move, and such a reprint isn't weighed, even if it was a fuller copy. So both
+**Articles that were filed before there was a `move`** have no saved weights. When a move or an undo
+works out what its two stories are about, such an original is weighed by its headline alone, with the
+words' rarity at that time, and such a reprint isn't weighed, even if it was a fuller copy. So both
 stories forget what those bodies said, and a follow-up that shares little with their headlines can be
 NEW. In made-up news, 77 of 100 follow-ups then found a story of one article, against 99 with saved
 weights, and 99 of 100 found a story of three. `merge` forgets nothing.
@@ -131,14 +146,15 @@ The proofs are about calls that return, so they don't rule out a panic.
 - An identifier is never withdrawn or given out again, and always leads to a story that hasn't been
   merged. A merge keeps the older identifier, brings along all of the other story's articles, and
   moves no others.
-- Only `add`, `merge` and `move` replace an archive. The one that `add` saves has every article that
-  was read from the batch, and keeps all the articles and identifiers of the one that it read.
+- Only `add`, `merge`, `move` and `undo` replace an archive. The one that `add` saves has every article
+  that was read from the batch, and keeps all the articles and identifiers of the one that it read.
   Turning that into a file, and back, is only tested.
 - An archive has one fingerprint for each article and one topic for each story. Matching never picks
   a story that has been absorbed, or picks one twice.
 
 **Corrections**
-- Once a move has parted two stories, no batch makes them or their successors one, unless `merge` has.
+- Once a move has parted two stories, no batch makes them or their successors one, unless `merge` has
+  or that move has been undone.
 - The archive that `merge` saves is the one that it read, with the two stories united and every other
   article and identifier where it was.
 - In the one that `move` saves, just the named articles, their originals and those originals' reprints
@@ -147,7 +163,13 @@ The proofs are about calls that return, so they don't rule out a panic.
 - A move of known articles to a known or new story is refused just if they're in different stories, or
   it would empty one. It then changes nothing, and nor does a move to the story that they're in.
 - A story "began as" the same article unless a move takes that out of it. Then, and for a new story,
-  it's the first-filed.
+  it's the first-filed. An undo does the same, and also gives the story that gains its first-filed.
+- In the archive that `undo` saves, just the articles that the move was the last to move, and their
+  reprints, have gone back. Every identifier leads where it did, unless a story was emptied, which
+  unites the two. Which run the command line names is only tested.
+- An undo marks just its own move as undone, and never unites two stories that another move has parted.
+- An undo is refused just if the run wasn't a move, or it would unite two such stories. It then changes
+  nothing, and nor does one whose stories are already one, or that has no article to take back.
 
 **Reprints**
 - Just the articles that are spotted as copies are filed as reprints. Each stays in its original's
@@ -168,7 +190,7 @@ The proofs are about calls that return, so they don't rule out a panic.
 **Spelling**
 - Articles are filed in the same order, stories and merges, with the same reprints and sources,
   however they're spelled, so long as their outlets, headlines and bodies have the same normalized
-  form. That holds over any number of batches. That it holds after a move is only tested.
+  form. That holds over any number of batches. That it holds after a move or an undo is only tested.
 - Vowel marks, Quranic marks and stretching never change a text's normalized form, with any table.
   A hamza or a madda isn't such a mark, but part of its letter.
 - Nor does swapping letters that the table treats as one, in a text that has been through Unicode's
@@ -195,9 +217,10 @@ The proofs are about calls that return, so they don't rule out a panic.
   model.
 - Spotting reprints, openings, repeats and other news in the same form, and that originals and fuller
   copies are weighed and no other reprints are. Both are compared with a plain model.
-- What stories are about after a correction, and when they fade. For a move, that's compared with
-  having the articles join one by one.
-- That a batch still merges the matches that aren't parted, best first.
+- What stories are about after a correction, and when they fade. For a move or an undo, that's compared
+  with having the articles join one by one.
+- That a batch still merges the matches that aren't parted, best first, including the two stories of a
+  move that has been undone.
 - That `stories` lists each story once.
 - The order of stories, which have faded or returned, and the warnings about repeats and revisions,
   which are also compared with plain models.
