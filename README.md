@@ -135,7 +135,8 @@ An outlet's own openings are found wherever another outlet's would be. Once this
 archive, an older version may not be able to read it.
 
 ## What's proved
-The proofs are about calls that return, so they don't rule out a panic.
+The proofs are about calls that return, so they don't rule out a panic. They take as given the jobs
+under "What's only tested", such as spotting reprints, reading the command line and writing the file.
 
 **Filing**
 - Once a batch is filed, the archive has one version of every article in it: the one that it had
@@ -146,70 +147,67 @@ The proofs are about calls that return, so they don't rule out a panic.
 - An identifier is never withdrawn or given out again, and always leads to a story that hasn't been
   merged. A merge keeps the older identifier, brings along all of the other story's articles, and
   moves no others.
-- Only `add`, `merge`, `move` and `undo` replace an archive. The one that `add` saves has every article
-  that was read from the batch, and keeps all the articles and identifiers of the one that it read.
-  Turning that into a file, and back, is only tested.
-- An archive has one fingerprint for each article and one topic for each story. Matching never picks
-  a story that has been absorbed, or picks one twice.
+- Only `add`, `merge`, `move` and `undo` replace an archive. What `add` saves has every article that
+  was read from the batch, and all the articles and identifiers that were there before.
+- An article is never matched with a story that has been absorbed.
 
 **Corrections**
-- Once a move has parted two stories, no batch makes them or their successors one, unless `merge` has
-  or that move has been undone.
-- The archive that `merge` saves is the one that it read, with the two stories united and every other
-  article and identifier where it was.
-- In the one that `move` saves, just the named articles, their originals and those originals' reprints
-  have changed story. Every identifier leads where it did, and a new story has the next. Which articles
-  and target the command line names is only tested.
-- A move of known articles to a known or new story is refused just if they're in different stories, or
-  it would empty one. It then changes nothing, and nor does a move to the story that they're in.
-- A story "began as" the same article unless a move takes that out of it. Then, and for a new story,
-  it's the first-filed. An undo does the same, and also gives the story that gains its first-filed.
-- In the archive that `undo` saves, just the articles that the move was the last to move, and their
-  reprints, have gone back. Every identifier leads where it did, unless a story was emptied, which
-  unites the two. Which run the command line names is only tested.
-- An undo marks just its own move as undone, and never unites two stories that another move has parted.
-- An undo is refused just if the run wasn't a move, or it would unite two such stories. It then changes
-  nothing, and nor does one whose stories are already one, or that has no article to take back.
+- Once a move has parted two stories, no batch makes them or their successors one, unless that move
+  has been undone.
+- `merge` unites the two stories, and leaves every other article and identifier where it was.
+- `move` changes the story of just the named articles, their originals and those originals' reprints.
+  Every identifier leads where it did, and a new story gets the next one.
+- Given articles and a target that exist, a move is refused just if the articles are in different
+  stories, or it would leave a story empty.
+- `undo` takes back just the articles that the move took and that no move or undo has taken since,
+  with their reprints. Every identifier leads where it did, unless the undo empties a story, which
+  unites the two.
+- An undo lifts only its own move's parting, and never unites two stories that another move has parted.
+  It's refused just if it would have to, or if the run wasn't a move.
+- A move or an undo changes nothing if it's refused, or if its two stories are already one. Nor does
+  an undo with no article to take back.
+- A story keeps its "began as" headline until a move or an undo takes that article out, and then has
+  that of its first-filed article. A story that a move starts, or that an undo returns articles to,
+  also begins as its first-filed.
 
 **Reprints**
 - Just the articles that are spotted as copies are filed as reprints. Each stays in its original's
-  story, and adds no source to any story. Spotting them is only tested.
-- Filing a reprint, even a fuller copy, starts and merges no story. It can only change what its
-  original's story is about, and changes nothing of that unless it was given keywords. That just the
-  fuller copies are given them is only tested.
-- An article that's taken for other news in an old article's form isn't filed under that article's
-  story if it has faded, and doesn't merge it with another. Spotting such news and keeping track of
-  when a story fades are only tested.
+  story, and adds no source to any story.
+- A copy of a reprint gets that reprint's original. It isn't proved that the two share any text, and
+  after a roundup of several pieces they may not (see REVIEWS.md).
 - A batch leaves an article that's spotted as a repeat of its own outlet's text in that text's story,
-  unless it's also taken for other news in the form of an article there. Even then it's filed there,
-  if the story is running. Spotting repeats, and what they merge, are only tested.
-- What's said above of filing a reprint, and of other news, is proved of the steps that file one
-  article. That a batch hands each step what was spotted, and merges nothing between them, is only
-  tested.
+  unless it's also taken for other news in the form of an article there.
+
+These three are proved of filing one article. That a whole batch keeps them is only tested.
+- A reprint, even a fuller copy, starts and merges no story, and can only change what its original's
+  story is about. That just the fuller copies change it is only tested.
+- An article that's taken for other news in an old article's form isn't filed under that article's
+  story if it has faded, and doesn't merge it with another.
+- A repeat always joins the story of the text that it repeats, if that story is still running.
 
 **Spelling**
 - Articles are filed in the same order, stories and merges, with the same reprints and sources,
   however they're spelled, so long as their outlets, headlines and bodies have the same normalized
-  form. That holds over any number of batches. That it holds after a move or an undo is only tested.
-- Vowel marks, Quranic marks and stretching never change a text's normalized form, with any table.
-  A hamza or a madda isn't such a mark, but part of its letter.
-- Nor does swapping letters that the table treats as one, in a text that has been through Unicode's
-  NFKC. Reading the table, and what NFKC makes of presentation forms and of a hamza that's typed
+  form. That's proved over any number of batches, but not past a correction. It's tested after a
+  `move` or an `undo`, and not after a `merge`.
+- Vowel marks, Quranic marks above or below a letter, and stretching never change a text's normalized
+  form, with any table. A hamza or a madda isn't such a mark, but part of its letter.
+- Nor does swapping letters that the table treats as one. Presentation forms, and a hamza that's typed
   after its letter, are only tested.
 
 **What editors read**
 - A report has each story that has changed in exactly one section, and no other story. It's new if
   it began in the report's runs, or else merged if it absorbed a story that editors knew, growing if
   an article of it was filed or moved in them, or shrunk if it lost one.
-- A run's report has every article that it filed or moved, and every known story that it merged away.
-  An article names the story that it last left just if the report covers that move.
-- Wherever a story is shown, it has its true numbers of articles and of independent sources, and
-  each headline is the one that was filed.
+- A run's own report has every article that it filed or moved, and every known story that it merged
+  away. An article names the story that it last left just if the report covers that move.
+- Wherever a story is shown, its counts agree with the archive, and each headline is the one that was
+  filed. Its sources are the outlets with an article there that wasn't filed as a reprint.
 - Looking up any identifier that was given out, or any filed article, gives the whole story that it
   leads to now.
 - A text report has each story's counts, and each listed article's headline on a line of its own,
-  with every character, unless it has a control character. Where in the text those come, the
-  headlines after "began as", and the ids and "moved from" before a date, are only tested.
+  with every character, unless it has a control character. The rest of the layout is only tested,
+  including the order, the headlines after "began as", the ids and "moved from".
 
 ## What's only tested
 - Which articles and stories are judged to belong together. That includes keeping a big event in one
@@ -217,14 +215,19 @@ The proofs are about calls that return, so they don't rule out a panic.
   model.
 - Spotting reprints, openings, repeats and other news in the same form, and that originals and fuller
   copies are weighed and no other reprints are. Both are compared with a plain model.
-- What stories are about after a correction, and when they fade. For a move or an undo, that's compared
+- Which spellings of an outlet's name are one outlet. That decides which articles are the same, and
+  how many sources a story has.
+- When a story fades, and what it's about after a correction. For a move or an undo, that's compared
   with having the articles join one by one.
 - That a batch still merges the matches that aren't parted, best first, including the two stories of a
   move that has been undone.
 - That `stories` lists each story once.
 - The order of stories, which have faded or returned, and the warnings about repeats and revisions,
   which are also compared with plain models.
-- Reading the command line and batches, writing JSON, and spelling out control characters.
+- Reading the command line, including which articles, stories and runs it names, and which runs
+  `report` covers.
+- Reading batches and tables of letters, writing JSON, and spelling out control characters.
+- Turning an archive into a file, and back.
 - That a batch or a correction is saved whole or not at all, through crashes, power cuts and runs at
   the same time.
 
