@@ -260,6 +260,16 @@ test "a headline comes back with every character" (middle: Text) with scenarios 
   })
 }
 
+test "a date is shown in Dubai time, even past the year 9999 or before the year 0" with scenarios {
+  (published, shown) = each(
+    ("9999-12-31T23:59:59Z", "10000-01-01 03:59"),
+    ("0000-01-01T00:00:00+14:00", "-0001-12-31 14:00"),
+  )
+  with_archive(() => {
+    expect added([line("1", "a", "خبر", published)]).contains("\n  {shown} from a\n")
+  })
+}
+
 test "--ids begins each listed article with its id, and spells out control characters"
     with scenarios {
   with_archive(() => {
