@@ -166,3 +166,16 @@ test "a headline keeps its marks, stretching, spaces and direction marks" {
 test "a headline can't move the cursor or forge a line" {
   expect visible("a\u{1b}[2J\nS9\u{9b}") == "a<U+001B>[2J<U+000A>S9<U+009B>"
 }
+
+type Seconds = Int where -500_000_000_000 <= it <= 500_000_000_000  // over 15,000 years each way
+
+// A Moment prints itself in any year, as in +010000-01-01T03:59:59.000Z.
+test "any date is shown four hours ahead of UTC" (seconds: Seconds) {
+  published = Moment.from_seconds(seconds)
+  item = Item { id: "1", outlet: "a", published, headline: "", reprint_of: none, moved_from: none }
+  exact = "{published + 4h}"
+  (year, rest) = (exact[..exact.size - 20], exact[exact.size - 20..exact.size - 8])
+  digits = year.trim_chars(ascii_set("+-")).to_int() else panic("a year is a number")
+  sign = if year.starts_with("-") { "-" } else { "" }
+  expect byline(item, with_id: false) == "{sign}{digits.zero_pad(4)}{rest.replace("T", " ")} from a"
+}
