@@ -117,7 +117,8 @@
   even one that it had gained in them. Within a section, those with the most independent sources come
   first.
 - A story has *returned* if it had faded by the next of its recent articles, which may be a moved one.
-- Text reports give times in Dubai time, and JSON gives them in UTC.
+- Text reports give times in Dubai time, and JSON gives them in UTC. In text, a year has as many
+  digits as it needs, and at least four, after a minus sign if it's before the year 0.
 - Text reports spell out a control character in a headline, as `<U+001B>`, but not tabs or direction
   marks. `--json` gives the exact headline. In an id, which has to be typed exactly, `--ids` spells
   out tabs too.

@@ -3,7 +3,8 @@
 import time
 import ./report { Changes, Item, Summary }
 
-const dubai_offset = 4h  // The UAE has no daylight saving time.
+const dubai_offset = 4h               // The UAE has no daylight saving time.
+const calendar_cycle = 24h * 146_097  // Dates repeat every 400 years.
 
 // The text has the story's identifier and counts, and each of its articles' headlines.
 spec fn shows(text: [u8], summary: Summary) -> Bool {
@@ -116,10 +117,19 @@ fn add_summary(edit out: Text, summary: Summary, with_ids: Bool) {
 fn byline(item: Item, with_id: Bool) -> Text {
   id = if with_id { "[{visible_id(item.id)}] " } else { "" }
   moved = if item.moved_from is some(story) { "moved from {story}: " } else { "" }
-  local = item.published + dubai_offset
-  clock = time.time_of_day(local)
   kind = if item.reprint_of is none { "from" } else { "reprint in" }
-  "{id}{moved}{time.date(local)} {clock.hour.zero_pad(2)}:{clock.minute.zero_pad(2)} {kind} {visible(item.outlet)}"
+  "{id}{moved}{dubai_time(item.published)} {kind} {visible(item.outlet)}"
+}
+
+// std/time only has the years 0 to 9999, so the date is found in the 400 years from 1970.
+fn dubai_time(moment: Moment) -> Text {
+  cycles = moment.seconds().floor_div(calendar_cycle.seconds())
+  local = moment - calendar_cycle * cycles + dubai_offset
+  (date, clock) = (time.date(local), time.time_of_day(local))
+  year = date.year + 400 * cycles
+  width = if year < 0 { 5 } else { 4 }
+  day = "{year.zero_pad(width)}-{date.month.zero_pad(2)}-{date.day.zero_pad(2)}"
+  "{day} {clock.hour.zero_pad(2)}:{clock.minute.zero_pad(2)}"
 }
 
 fn add_headline(edit out: Text, label: Str, headline: Str) {
