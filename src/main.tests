@@ -1535,3 +1535,50 @@ test "an undo beside another run acts as if one ran after the other" with scenar
     check_concurrent(first, second, reads: ["report news --since 3"])
   })
 }
+
+const metro = """
+  بدأت هيئة الطرق والمواصلات في دبي التشغيل التجريبي لخط المترو الجديد الذي يضم 14 محطة
+  ويربط المطار بالمدينة الجامعية، ويتوقع أن ينقل 200 ألف راكب يومياً عند افتتاحه.
+  """
+
+const ajman_fire = """
+  سيطر الدفاع المدني في عجمان على حريق اندلع في مستودع للأثاث بالمنطقة الصناعية دون إصابات.
+  وأخلت الشرطة المباني المجاورة، ورجحت أن يكون تماس كهربائي سبب النيران.
+  """
+
+// A line that's published at that time on 14 December 2026, in Dubai.
+fn line_at(clock: Str, id: Str, outlet: Str, headline: Str, body: Str) -> Text {
+  line(id, outlet, headline, "2026-12-14T{clock}:00+04:00", body)
+}
+
+fn roundup_and_fire() -> List<Text> {
+  [
+    line_at("18:30", "roundup", "البيان", "أبرز أخبار اليوم", "{metro} {ajman_fire}"),
+    line_at("18:40", "fire", "الاتحاد", "حريق في مستودع أثاث بعجمان", ajman_fire),
+    line_at("18:50", "fire-copy", "الخليج", "النيران تلتهم مستودعاً في عجمان", ajman_fire),
+  ]
+}
+
+test "a roundup doesn't hide the story of its second piece" with scenarios {
+  with_archive(() => {
+    _ = added(lines_of(morning, [4]))
+    expect added(roundup_and_fire()) == """
+      Up to run 2
+
+      NEW
+      S2: 2 articles, 1 independent source
+        2026-12-14 18:40 from الاتحاد
+          حريق في مستودع أثاث بعجمان
+        2026-12-14 18:50 reprint in الخليج
+          النيران تلتهم مستودعاً في عجمان
+
+      GROWING
+      S1: 2 articles, 1 independent source
+        began as
+          دبي تبدأ التشغيل التجريبي لخط المترو الجديد
+        2026-12-14 18:30 reprint in البيان
+          أبرز أخبار اليوم
+
+      """
+  })
+}
