@@ -257,3 +257,33 @@ test "an outlet's repeat is in the story of the first text that it repeats" (bat
     }
   }
 }
+
+// Passages have no word in common.
+table Passage | words: Int {
+  title       | 13
+  lead        | 24
+  metro       | 26
+  fire        | 40
+  essay       | 300
+}
+
+type Passages = List<Passage> where 1 <= it.size <= 3
+
+// A text that's pasted together, such as a roundup, one of its pieces or a teaser.
+data Paste { outlet: Outlet, date: Date, passages: Passages }
+
+fn Paste.words(self) -> List<Text> {
+  @passages.flat_map(passage => numbered(passage.name, passage.words))
+}
+
+type Pastes = List<Paste> where it.size <= 10
+
+test "a reprint has text in common with its own original" (pastes: Pastes) {
+  var archive = Archive.new(Letters.standard())
+  for at, paste in pastes {
+    incoming = post(paste.outlet.name, now - 9000h + paste.date.after, paste.words())
+    _ = archive.file([Incoming { ..incoming, id: "{at}" }], now)
+    original = archive.ledger.entries[at].reprint_of else continue
+    expect paste.passages.any(passage => pastes[original].passages.has(passage))
+  }
+}
