@@ -20,7 +20,8 @@
 6. A batch or a correction is saved whole or not at all, even after a crash or beside another run.
 7. Other news in an old article's form never brings that article's faded story back.
 8. An article that only repeats the opening of another outlet's copy, as below, adds no independent
-   source, however long that copy is.
+   source, however long that copy is. If that copy is a reprint, the article also has to copy its
+   original, or share a quarter with it.
 9. A fuller copy tells its story what the news is about, and never adds a source or moves an article.
 10. Once a text has been weighed for an original, further reprints of it with that original never
     change what a story is about.
@@ -30,6 +31,7 @@
 13. A move changes the story of just the named articles, their originals and those originals'
     reprints.
 14. An undo lifts only its own move's parting.
+15. A new reprint has text in common with its own original.
 
 ## Other rules
 - An article is known by its outlet and its id. Outlet names are compared in normalized form.
@@ -47,7 +49,8 @@
 - An archive whose parts don't fit together is refused, with the message for one that was saved by
   another version.
 - A reprint comes from another outlet than the text that it copies, and is the one filed later. If
-  it copies several, it goes with the one that was filed first.
+  it copies several, it goes with the one that was filed first, passing over any match that doesn't
+  count.
 - Two texts are the same copy if two thirds of the shorter body's three-word phrases are in the
   longer, which is at most three times as long. If they were published over 72 hours apart, it takes
   nine tenths. For long bodies that's estimated from a sample. A body of under 22 words is compared
@@ -56,6 +59,10 @@
   for word, the opening or the whole of the other, whatever their headlines. Up to five words at the
   start of each may be passed over. What's left must be 12 words or more, and all of it must match.
   This rule doesn't find articles that were filed by a version without it.
+- Copying a reprint counts only if the article also copies its original, from whichever outlet, or
+  shares with that original a quarter of the shorter one's phrases. That's so for openings too. The
+  quarter is counted exactly, however long either text is, unless one is long and the other has no body
+  or was filed before openings were found. Beside a long text, only phrases in a body are shared.
 - An article *repeats* an earlier-filed one from the same outlet, published at most 72 hours apart, if
   one body is the opening or the whole of the other, as above. If both bodies have under 12 words,
   the headline and body together must have the same three-word phrases, and at least one word.

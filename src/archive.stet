@@ -75,7 +75,7 @@ pub fn Archive.file(edit self, batch: [Incoming], now: Moment) -> Receipt {
 
   // Just the articles that are spotted as copies are filed as reprints, each in its original's
   // story. Each one that's spotted as a repeat is in the story of the text that it repeats.
-  claim placing.are_filed_as(@ledger, @spotted((old @ledger).entries.size))
+  claim placing.are_filed_as(@ledger, @spotted(old self))
 
   // The batch is the next run, and each story that it merges has one of its articles.
   claim placing.is_one_run(old @ledger, @ledger, (old @ledger).runs())
@@ -131,11 +131,11 @@ fn articles_of(batch: [Incoming], letters: Letters, now: Moment) -> List<Article
   batch.map(incoming => article_of(incoming, letters, now))
 }
 
-// Returns what the search for copies makes of each article from `first` on.
-fn Archive.spotted(self, first: ArticleNumber) -> List<Kind> {
-  claim result.size == @ledger.entries.size - first
+// Returns what the search for copies makes of each article that has been filed since `before`.
+fn Archive.spotted(self, before: Archive) -> List<Kind> {
+  claim result.size == @ledger.entries.size - before.ledger.entries.size
 
-  find_reprints(bylines_in(@ledger), @fingerprints, @wordings, first)
+  find_reprints(bylines_in(@ledger), @fingerprints, @wordings, before.ledger.originals())
 }
 
 spec fn is_as_sent(article: Article, incoming: Incoming) -> Bool {
@@ -358,14 +358,14 @@ fn Archive.file_new(edit self, articles: [Article], texts: [Comparable]) {
   // Whatever the matching decides, each article is filed once, just as it came.
   claim placing.has_added(old @ledger, @ledger, articles)
   claim placing.is_one_run(old @ledger, @ledger, (old @ledger).runs())
-  claim placing.are_filed_as(@ledger, @spotted((old @ledger).entries.size))
+  claim placing.are_filed_as(@ledger, @spotted(old self))
   claim is_filing(old self, articles, texts, self)
 
   first = @ledger.entries.size
   remember(edit @fingerprints, edit @wordings, texts)
   bylines = bylines_with(@ledger, articles)
   spec spotted_by = bylines
-  kinds = find_reprints(bylines, @fingerprints, @wordings, first)
+  kinds = find_reprints(bylines, @fingerprints, @wordings, @ledger.originals())
   is_weighed = choose_weighed(edit @lengths, @ledger.originals(), @wordings, kinds)
   headlines = headlines_near(bylines[first..], @ledger, @letters)
   keywords = weigh(edit @vocabulary, @letters, bylines, headlines, texts, kinds, is_weighed)

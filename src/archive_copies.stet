@@ -1,30 +1,95 @@
 // Finds which of a batch's articles are reprints, repeats or other news in an old form.
 part of archive
 
-// Returns the kind of each article from `first` on.
+// Returns the kind of each article of the batch. `originals` has that of each article before it.
 fn find_reprints(
   bylines: [Byline],
   fingerprints: [Fingerprint],
   wordings: [Wording],
-  first: ArticleNumber,
+  take originals: List<ArticleNumber>,
 ) -> List<Kind> {
+  first = originals.size
   var finder = Finder.new(fingerprints[first..], fingerprints[..first])
   index = openings.Index.new(wordings, first)
   var kinds = List<Kind>()
   for number in first..fingerprints.size {
     lookalikes = finder.lookalikes(fingerprints[number], fingerprints)
-    repeated = first_repeated(number, lookalikes, index, bylines, fingerprints, wordings)
-    kind = kind_of(bylines[number], lookalikes, repeated, bylines)
-
-    // Whichever way it's spotted, a reprint goes with the first article that it copies.
-    before = if kind is :reprint(copied) { copied } else { number }
-    opened =
-      index.first_copy(number, before, earlier => may_open(bylines[earlier], bylines[number]))
-    kinds.push(if opened is some(copied) { :reprint(copied) } else { kind })
+    var search = Search { number, lookalikes, bylines, fingerprints, wordings, originals }
+    kind = search.kind(index)
+    originals.push(if kind is :reprint(copied) { originals[copied] } else { number })
+    kinds.push(kind)
     finder.remember(number, fingerprints[number])
   }
 
   kinds
+}
+
+// Compares one article with those that were filed before it.
+type Search {
+  number: ArticleNumber,
+  lookalikes: [Lookalike],
+  bylines: [Byline],
+  fingerprints: [Fingerprint],
+  wordings: [Wording],
+  originals: [ArticleNumber],
+  is_close_to: Map<ArticleNumber, Bool> = Map(),  // by original, which may have many reprints
+}
+
+// Only another outlet's article can be reprinted, since one outlet's articles may share a long
+// notice or a template and still be about different things.
+fn Search.kind(edit self, index: openings.Index) -> Kind {
+  (number, lookalikes, bylines) = (@number, @lookalikes, @bylines)
+  by_phrases = lookalikes.first_where(lookalike => {
+    @is_same_copy(lookalike)
+      and bylines[lookalike.number].source != bylines[number].source
+      and @counts(lookalike.number)
+  })?.number
+
+  // Whichever way it's spotted, a reprint goes with the first article that it copies.
+  by_opening = index.first_copy(
+    number,
+    before: by_phrases else number,
+    is_eligible: earlier => may_open(bylines[earlier], bylines[number]),
+    counts: earlier => @counts(earlier),
+  )
+  if (by_opening else by_phrases) is some(copied) { return :reprint(copied) }
+
+  same_form = lookalikes.filter(lookalike => not @is_same_copy(lookalike))
+  :original(same_form.map(lookalike => lookalike.number), @first_repeated(index))
+}
+
+fn Search.is_same_copy(self, lookalike: Lookalike) -> Bool {
+  (mine, theirs) = (@bylines[@number], @bylines[lookalike.number])
+  reprints.is_same_copy(lookalike.overlap, mine.published, theirs.published)
+}
+
+// Returns true if the article copies that one in either way, whichever outlets they're from.
+fn Search.copies(self, earlier: ArticleNumber) -> Bool {
+  at = @lookalikes.partition_point(lookalike => lookalike.number < earlier)
+  if @lookalikes.get(at) is some(found) and found.number == earlier and @is_same_copy(found) {
+    return true
+  }
+
+  reprints.in_same_cycle(@bylines[@number].published, @bylines[earlier].published)
+    and @wordings[@number].opens_alike(@wordings[earlier])
+}
+
+// Returns true if copying that text makes the article a reprint. If the text is a reprint, it may
+// have other news besides its original's, as a roundup does.
+fn Search.counts(edit self, copied: ArticleNumber) -> Bool {
+  original = @originals[copied]
+  if original == copied { return true }
+  if @is_close_to.get(original) is some(known) { return known }
+
+  is_close = @copies(original)
+    or reprints.share_a_quarter(
+      @fingerprints[@number],
+      @fingerprints[original],
+      @wordings[@number],
+      @wordings[original],
+    )
+  @is_close_to[original] = is_close
+  is_close
 }
 
 // An opening only makes a reprint between two outlets, and within one news cycle.
@@ -33,51 +98,24 @@ fn may_open(one: Byline, other: Byline) -> Bool {
 }
 
 // Returns the first of its own outlet's articles that this one repeats.
-fn first_repeated(
-  number: ArticleNumber,
-  lookalikes: [Lookalike],
-  index: openings.Index,
-  bylines: [Byline],
-  fingerprints: [Fingerprint],
-  wordings: [Wording],
-) -> ArticleNumber? {
-  if wordings[number].can_open() {
+fn Search.first_repeated(self, index: openings.Index) -> ArticleNumber? {
+  if @wordings[@number].can_open() {
     return index.first_copy(
-      number,
-      number,
-      earlier => may_repeat(bylines[earlier], bylines[number]),
+      @number,
+      before: @number,
+      is_eligible: earlier => may_repeat(@bylines[earlier], @bylines[@number]),
+      counts: _ => true,
     )
   }
 
   // A body this short is fingerprinted together with its headline.
-  lookalikes.map(lookalike => lookalike.number).first_where(earlier => {
-    may_repeat(bylines[earlier], bylines[number])
-      and not wordings[earlier].can_open()
-      and fingerprints[earlier] == fingerprints[number]
+  @lookalikes.map(lookalike => lookalike.number).first_where(earlier => {
+    may_repeat(@bylines[earlier], @bylines[@number])
+      and not @wordings[earlier].can_open()
+      and @fingerprints[earlier] == @fingerprints[@number]
   })
 }
 
 fn may_repeat(one: Byline, other: Byline) -> Bool {
   reprints.in_same_cycle(one.published, other.published) and one.source == other.source
-}
-
-// Only another outlet's article can be reprinted, since one outlet's articles may share a long
-// notice or a template and still be about different things.
-fn kind_of(
-  article: Byline,
-  lookalikes: [Lookalike],
-  repeated: ArticleNumber?,
-  bylines: [Byline],
-) -> Kind {
-  var same_form = List<ArticleNumber>()
-  for lookalike in lookalikes {
-    earlier = bylines[lookalike.number]
-    if not reprints.is_same_copy(lookalike.overlap, earlier.published, article.published) {
-      same_form.push(lookalike.number)
-    } else if earlier.source != article.source {
-      return :reprint(lookalike.number)
-    }
-  }
-
-  :original(same_form, repeated)
 }

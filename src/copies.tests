@@ -50,23 +50,33 @@ fn Notice.words(self) -> List<Text> {
 
 fn numbered(word: Str, count: Int) -> List<Text> { List.filled_by(count, at => "{word}{at}") }
 
-fn Notice.sent_as(self, id: Int) -> Incoming {
+// What the model sees of an article.
+data Sent { outlet: Outlet, date: Date, headline: Text, words: List<Text> }
+
+fn Notice.sent(self) -> Sent {
+  Sent { outlet: @outlet, date: @date, headline: @event.name, words: @words() }
+}
+
+fn Sent.with_id(self, id: Int) -> Incoming {
   Incoming {
     id: "{id}",
     outlet: @outlet.name,
     published: now - 9000h + @date.after,
-    headline: @event.name,
-    body: @words().join(" "),
+    headline: @headline,
+    body: @words.join(" "),
   }
 }
 
-fn Notice.phrases(self) -> Set<Text> {
-  var words = @words()
-  if words.size < 22 { words.insert(0, @event.name) }
+fn phrases_in(words: [Text]) -> Set<Text> {
   Set.of(List.filled_by(words.size - 2, at => words[at..at + 3].join(" ")))
 }
 
-fn shares(one: Notice, other: Notice, parts: Int, of: Int) -> Bool {
+fn Sent.phrases(self) -> Set<Text> {
+  in_body = phrases_in(@words)
+  if in_body.size < 20 { phrases_in([@headline] + @words) } else { in_body }
+}
+
+fn shares(one: Sent, other: Sent, parts: Int, of: Int) -> Bool {
   (mine, theirs) = (one.phrases(), other.phrases())
   (shorter, longer) = (min(mine.size, theirs.size), max(mine.size, theirs.size))
   if shorter < 20 { return mine == theirs }
@@ -84,48 +94,74 @@ fn opens(part: [Text], whole: [Text]) -> Bool {
   false
 }
 
-fn are_far_apart(one: Notice, other: Notice) -> Bool {
+fn are_far_apart(one: Sent, other: Sent) -> Bool {
   one.date.after - other.date.after > 72h or other.date.after - one.date.after > 72h
 }
 
-fn is_reprint(one: Notice, other: Notice) -> Bool {
-  if one.outlet == other.outlet { return false }
+fn copies(one: Sent, other: Sent) -> Bool {
   if are_far_apart(one, other) { return shares(one, other, 9, 10) }
-  shares(one, other, 2, 3) or opens(one.words(), other.words()) or opens(other.words(), one.words())
+  shares(one, other, 2, 3) or opens(one.words, other.words) or opens(other.words, one.words)
 }
 
-fn is_other_news(one: Notice, other: Notice) -> Bool {
+fn shares_a_quarter(one: Sent, other: Sent) -> Bool {
+  (mine, theirs) = (one.phrases(), other.phrases())
+  4 * mine.intersection(theirs).size >= min(mine.size, theirs.size)
+}
+
+// Returns the original of each article, which is the article itself unless it's a reprint.
+fn originals_of(filed: [Sent]) -> List<Size> {
+  var originals = List<Size>()
+  for at, article in filed {
+    copied = List.filled_by(at, earlier => earlier).find_where(earlier => {
+      (text, original) = (filed[earlier], filed[originals[earlier]])
+      text.outlet != article.outlet
+        and copies(article, text)
+        and (copies(article, original) or shares_a_quarter(article, original))
+    })
+
+    originals.push(copied.map(first => originals[first]) else at)
+  }
+
+  originals
+}
+
+fn is_other_news(one: Sent, other: Sent) -> Bool {
   are_far_apart(one, other) and shares(one, other, 2, 3) and not shares(one, other, 9, 10)
 }
 
 type Batch = List<Notice> where it.size <= 5
 type Batches = List<Batch> where it.size <= 4
 
-test "an article is a reprint just when the rules say so, and of the first that it copies" (
-  batches: Batches,
-) {
-  var archive = Archive.new(Letters.standard()), sent = List<Notice>()
+fn check_reprints(batches: [List<Sent>]) {
+  var archive = Archive.new(Letters.standard()), sent = List<Sent>()
   for batch in batches {
-    _ = archive.file(List.filled_by(batch.size, at => batch[at].sent_as(sent.size + at)), now)
+    _ = archive.file(List.filled_by(batch.size, at => batch[at].with_id(sent.size + at)), now)
     sent.extend(batch)
   }
 
   entries = archive.ledger.entries
   filed = entries.map(entry => sent[entry.article.id.to_int() else panic("ids are numbers")])
-  for at, notice in filed {
-    copied = filed[..at].find_where(earlier => is_reprint(notice, earlier))
-    expect entries[at].reprint_of == copied.map(first => entries[first].reprint_of else first)
+  for at, original in originals_of(filed) {
+    expect entries[at].reprint_of == if original == at { none } else { original }
   }
+}
+
+test "an article is a reprint just when the rules say so, and of the first that it copies" (
+  batches: Batches,
+) {
+  check_reprints(batches.map(batch => batch.map(notice => notice.sent())))
 }
 
 type History = List<Notice> where it.size <= 12
 
-test "other news in an old article's form never brings its faded story back" (history: History) {
+test "other news in an old article's form never brings its faded story back" (notices: History) {
+  history = notices.map(notice => notice.sent())
+  originals = originals_of(history)
   var archive = Archive.new(Letters.standard())
   for at, notice in history {
     before = archive.ledger.members()
-    _ = archive.file([notice.sent_as(at)], now)
-    if history[..at].any(earlier => is_reprint(notice, earlier)) { continue }
+    _ = archive.file([notice.with_id(at)], now)
+    if originals[at] != at { continue }
 
     for story, members in before {
       has_faded = members.all(member => notice.date.after - history[member].date.after > 72h)
@@ -272,8 +308,9 @@ type Passages = List<Passage> where 1 <= it.size <= 3
 // A text that's pasted together, such as a roundup, one of its pieces or a teaser.
 data Paste { outlet: Outlet, date: Date, passages: Passages }
 
-fn Paste.words(self) -> List<Text> {
-  @passages.flat_map(passage => numbered(passage.name, passage.words))
+fn Paste.sent(self) -> Sent {
+  words = @passages.flat_map(passage => numbered(passage.name, passage.words))
+  Sent { outlet: @outlet, date: @date, headline: @outlet.name, words }
 }
 
 type Pastes = List<Paste> where it.size <= 10
@@ -281,9 +318,34 @@ type Pastes = List<Paste> where it.size <= 10
 test "a reprint has text in common with its own original" (pastes: Pastes) {
   var archive = Archive.new(Letters.standard())
   for at, paste in pastes {
-    incoming = post(paste.outlet.name, now - 9000h + paste.date.after, paste.words())
-    _ = archive.file([Incoming { ..incoming, id: "{at}" }], now)
+    _ = archive.file([paste.sent().with_id(at)], now)
     original = archive.ledger.entries[at].reprint_of else continue
     expect paste.passages.any(passage => pastes[original].passages.has(passage))
   }
+}
+
+// Without the essay, nothing is estimated.
+type ShortPaste = Paste where not it.passages.has(:essay)
+type ShortPastes = List<ShortPaste> where it.size <= 5
+type PasteBatches = List<ShortPastes> where it.size <= 4
+
+test "a pasted text is also a reprint just when the rules say so" (batches: PasteBatches) {
+  check_reprints(batches.map(batch => batch.map(paste => paste.sent())))
+}
+
+// The paper begins the dispatch at its 101st word, after some words of its own.
+test "a reprint's opening needs a quarter of its phrases in the original, however long that is" {
+  (length, own) = (each(400, 5000), each(31, 32))
+  dispatch = numbered("word", length)
+  edited = numbered("own", own) + dispatch[100..]
+  var archive = Archive.new(Letters.standard())
+  _ = archive.file(
+    [
+      post("wire", now - 3h, dispatch),
+      post("paper", now - 2h, edited),
+      post("feed", now - 1h, edited[..44]),
+    ],
+    now,
+  )
+  expect archive.ledger.originals() == [0, 0, if own == 31 { 0 } else { 2 }]
 }

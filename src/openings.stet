@@ -19,6 +19,17 @@ fn Wording.starts(self) -> Size { (@hashes.size - fewest_words + 1).clamp(0, mos
 
 fn Wording.lead(self, skipped: Size) -> [u32] { @hashes[skipped..skipped + fewest_words] }
 
+// Returns true if this body opens the other, or the other opens it.
+pub fn Wording.opens_alike(self, other: Wording) -> Bool {
+  for mine in 0..@starts() {
+    for theirs in 0..other.starts() {
+      if one_opens_the_other(@hashes[mine..], other.hashes[theirs..]) { return true }
+    }
+  }
+
+  false
+}
+
 data Start { article: ArticleNumber, skipped: Size }
 
 // Finds earlier bodies for one batch. It only indexes the leads that the batch has, and lists the
@@ -43,11 +54,13 @@ pub fn Index.new(wordings: [Wording], first: ArticleNumber) -> Index {
 }
 
 // Returns the first eligible article below `before` that opens this one, or that this one opens.
+// A match is passed over unless it `counts`, which is slower to tell, and so is asked last.
 pub fn Index.first_copy(
   self,
   article: ArticleNumber,
   before: ArticleNumber,
   is_eligible: fn(ArticleNumber) -> Bool,
+  counts: fn(ArticleNumber) -> Bool,
 ) -> ArticleNumber? {
   wording = @wordings[article]
   var first = before
@@ -56,7 +69,9 @@ pub fn Index.first_copy(
     for start in starts {
       if start.article >= first { break }
       other = @wordings[start.article].hashes[start.skipped..]
-      if is_eligible(start.article) and one_opens_the_other(wording.hashes[skipped..], other) {
+      if is_eligible(start.article)
+          and one_opens_the_other(wording.hashes[skipped..], other)
+          and counts(start.article) {
         first = start.article
       }
     }
@@ -65,7 +80,7 @@ pub fn Index.first_copy(
   if first < before { first } else { none }
 }
 
-// The two are known to begin alike, so the last word is the likeliest to differ.
+// Bodies that are compared often begin alike, so the last word is the likeliest to differ.
 fn one_opens_the_other(one: [u32], other: [u32]) -> Bool {
   last = min(one.size, other.size) - 1
   one[last] == other[last] and one[..last] == other[..last]

@@ -4,7 +4,8 @@ fn numbered(word: Str, count: Int) -> List<Text> { List.filled_by(count, at => "
 fn copied_by_last(bodies: [List<Text>]) -> ArticleNumber? {
   wordings = bodies.map(body => Wording.of(body))
   last = bodies.size - 1
-  Index.new(wordings, last).first_copy(last, before: last, is_eligible: _ => true)
+  Index.new(wordings, last)
+    .first_copy(last, before: last, is_eligible: _ => true, counts: _ => true)
 }
 
 test "five words of each body may be passed over, and twelve have to be left" {

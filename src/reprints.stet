@@ -1,6 +1,7 @@
 // Spots reprinted copy, by the three-word phrases that two texts share.
 import xxh
 import ./ledger { ArticleNumber }
+import ./openings { Wording }
 import ./tally { Tally }
 
 const phrase_words = 3
@@ -32,6 +33,8 @@ pub fn Fingerprint.of(headline: [Text], body: [Text]) -> Fingerprint {
 
   Fingerprint { phrases: hashes.size, sample: copy hashes.first_items(sample_size) }
 }
+
+fn Fingerprint.is_sampled(self) -> Bool { @phrases > @sample.size }
 
 fn phrase_hashes(words: [Text]) -> List<u32> {
   if words.is_empty() { return [] }
@@ -65,16 +68,42 @@ fn overlap_of(one: Fingerprint, other: Fingerprint, shared: Int) -> Overlap? {
 
   if other.phrases > 3 * one.phrases { return none }
 
-  // The longer text's sample says nothing about hashes above those that it kept.
-  comparable = if other.phrases > other.sample.size and other.sample.last() is some(highest) {
-    one.sample.partition_point(hash => hash <= highest)
-  } else {
-    one.sample.size
-  }
-
+  comparable = comparable_hashes(one, other)
   if 10 * shared >= 9 * comparable { return :nine_tenths }
   if 3 * shared >= 2 * comparable { return :two_thirds }
   none
+}
+
+// The longer text's sample says nothing about hashes above those that it kept.
+fn comparable_hashes(shorter: Fingerprint, longer: Fingerprint) -> Size {
+  if longer.is_sampled() and longer.sample.last() is some(highest) {
+    shorter.sample.partition_point(hash => hash <= highest)
+  } else {
+    shorter.sample.size
+  }
+}
+
+// Returns true if a quarter of the shorter text's phrases are in the other, however long that is. A
+// long text's sample may have none of a short one's phrases, so where the bodies' words were kept,
+// those are compared instead.
+pub fn share_a_quarter(
+  one: Fingerprint,
+  other: Fingerprint,
+  one_body: Wording,
+  other_body: Wording,
+) -> Bool {
+  if one.phrases > other.phrases { return share_a_quarter(other, one, other_body, one_body) }
+  if other.is_sampled() and not one_body.hashes.is_empty() and not other_body.hashes.is_empty() {
+    return 4 * phrases_of(one_body).intersection(phrases_of(other_body)).size >= one.phrases
+  }
+
+  shared = Set.of(one.sample).intersection(Set.of(other.sample)).size
+  shared > 0 and 4 * shared >= comparable_hashes(one, other)
+}
+
+fn phrases_of(body: Wording) -> Set<(u32, u32, u32)> {
+  words = body.hashes
+  Set.of(List.filled_by(max(words.size - 2, 0), at => (words[at], words[at + 1], words[at + 2])))
 }
 
 // Finds earlier texts for one batch. It only indexes the phrases that the batch has.
