@@ -1582,3 +1582,53 @@ test "a roundup doesn't hide the story of its second piece" with scenarios {
       """
   })
 }
+
+const ruler = """
+  صاحب السمو الشيخ محمد بن راشد آل مكتوم نائب رئيس الدولة رئيس مجلس الوزراء حاكم دبي رعاه
+  الله
+  """
+
+const hospital = """
+  مستشفى لعلاج سرطان الأطفال يتسع لمئتي سرير ويضم وحدة لزراعة النخاع ومختبراً للجينات
+  وصيدلية آلية. ويعمل في المستشفى تسعون طبيباً وثلاثمئة ممرضة، ويقدم العلاج الكيميائي
+  والإشعاعي مجاناً للأسر المحتاجة. وتفقد سموه غرف العمليات وقسم الطوارئ وحديقة الألعاب،
+  وتحدث إلى أطفال تعافوا من المرض، وشكر المتبرعين الذين مولوا البناء على مدى أربع سنوات.
+  """
+
+const camels = """
+  الشوط الختامي لسباق الهجن في ميدان المرموم بمشاركة خمسمئة مطية من السعودية وعمان وقطر.
+  وفازت الناقة «شواهين» بالسيف الذهبي بعدما قطعت ثمانية كيلومترات في اثنتي عشرة دقيقة، وحلت
+  «غزلان» ثانية بفارق ضئيل. وامتلأت المدرجات بالملاك والمضمرين وعشاق الهجن، وأعلنت اللجنة
+  المنظمة مضاعفة جوائز الموسم المقبل وإضافة أشواط للناشئين ومزاد للسلالات الأصيلة.
+  """
+
+fn hospital_opens(clock: Str) -> Text {
+  headline = "افتتاح مستشفى جديد لعلاج سرطان الأطفال"
+  line_at(clock, "hospital", "وام", headline, "افتتح {ruler} {hospital}")
+}
+
+fn teaser_and_camels() -> List<Text> {
+  [
+    line_at("18:10", "teaser", "الرؤية", "مستشفى جديد للأطفال", "افتتح {ruler}..."),
+    line_at(
+      "18:20",
+      "camels",
+      "الخليج",
+      "ختام سباق الهجن في ميدان المرموم",
+      "شهد {ruler} {camels}",
+    ),
+  ]
+}
+
+test "a teaser doesn't make a reprint of other news with the same title" with scenarios {
+  with_archive(() => {
+    _ = added([hospital_opens(each("10:00", "18:15"))] + teaser_and_camels())
+    expect printed("story news S1").starts_with("S1: 2 articles, 1 independent source\n")
+    expect printed("story news S2") == """
+      S2: 1 article, 1 independent source
+        2026-12-14 18:20 from الخليج
+          ختام سباق الهجن في ميدان المرموم
+
+      """
+  })
+}
