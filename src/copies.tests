@@ -349,3 +349,41 @@ test "a reprint's opening needs a quarter of its phrases in the original, howeve
   )
   expect archive.ledger.originals() == [0, 0, if own == 31 { 0 } else { 2 }]
 }
+
+type StockWords = Int where 12 <= it <= 60
+type MoreWords = Int where 0 <= it <= 300
+type Teaser { left_out: u8, is_early: Bool }
+type Teasers = List<Teaser> where it.size <= 3
+
+// Both articles are under half stock words. The second may be from the first one's outlet. Each
+// teaser has at least half of those words, since one that's over twice another may be its full
+// text.
+test "teasers of one article never make a reprint of another that opens with the same stock words" (
+  stock_words: StockWords,
+  teasers: Teasers,
+  more: (MoreWords, MoreWords),
+  outlet: Outlet,
+  is_one_batch: Bool,
+) {
+  stock = numbered("stock", stock_words)
+  whole = stock + numbered("hospital", stock_words + 1 + more.0)
+  other = stock + numbered("camels", stock_words + 1 + more.1)
+  var posts: List<Incoming> = [post("one", now - 5h, whole), post("weekly", now - 2h, whole)]
+  for at, teaser in teasers {
+    published = now - if teaser.is_early { 6h } else { 4h }
+    kept = max(stock_words - Int(teaser.left_out) % (stock_words / 2 + 1), 12)
+    posts.push(post("feed {at}", published, stock[..kept]))
+  }
+
+  posts.push(Incoming { ..post(outlet.name, now - 3h, other), id: "other" })
+  posts.sort_by(incoming => incoming.published)
+  var archive = Archive.new(Letters.standard())
+  for batch in posts.chunks(if is_one_batch { posts.size } else { 1 }) {
+    _ = archive.file(batch, now)
+  }
+
+  // All the rest are one text, with one source.
+  for at, entry in archive.ledger.entries {
+    expect entry.reprint_of == if at == 0 or entry.article.id == "other" { none } else { 0 }
+  }
+}
