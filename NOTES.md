@@ -63,6 +63,10 @@
   shares with that original a quarter of the shorter one's phrases. That's so for openings too. The
   quarter is counted exactly, however long either text is, unless one is long and the other has no body
   or was filed before openings were found. Beside a long text, only phrases in a body are shared.
+- Among an original and its reprints, a text's *full texts* are the original and any fuller copies, if
+  they have over twice its words. Once it has one, copying it makes an article of over twice its words
+  a reprint only if that article copies a full text too, from whichever outlet.
+- The words of a body that was filed before openings were found are estimated from its phrases.
 - An article *repeats* an earlier-filed one from the same outlet, published at most 72 hours apart, if
   one body is the opening or the whole of the other, as above. If both bodies have under 12 words,
   the headline and body together must have the same three-word phrases, and at least one word.

@@ -7,6 +7,7 @@ import xxh
 import ./batch { Incoming }
 import ./correcting
 import ./echoes { Headline, Headlines }
+import ./families { Families }
 import ./keywords { Keywords, Mentions, Vocabulary }
 import ./ledger { Article, ArticleNumber, Ledger, Move, StoryNumber }
 import ./lengths { Lengths }
@@ -135,7 +136,13 @@ fn articles_of(batch: [Incoming], letters: Letters, now: Moment) -> List<Article
 fn Archive.spotted(self, before: Archive) -> List<Kind> {
   claim result.size == @ledger.entries.size - before.ledger.entries.size
 
-  find_reprints(bylines_in(@ledger), @fingerprints, @wordings, before.ledger.originals())
+  find_reprints(
+    bylines_in(@ledger),
+    @fingerprints,
+    @wordings,
+    before.ledger.originals(),
+    before.lengths,
+  )
 }
 
 spec fn is_as_sent(article: Article, incoming: Incoming) -> Bool {
@@ -365,7 +372,7 @@ fn Archive.file_new(edit self, articles: [Article], texts: [Comparable]) {
   remember(edit @fingerprints, edit @wordings, texts)
   bylines = bylines_with(@ledger, articles)
   spec spotted_by = bylines
-  kinds = find_reprints(bylines, @fingerprints, @wordings, @ledger.originals())
+  kinds = find_reprints(bylines, @fingerprints, @wordings, @ledger.originals(), @lengths)
   is_weighed = choose_weighed(edit @lengths, @ledger.originals(), @wordings, kinds)
   headlines = headlines_near(bylines[first..], @ledger, @letters)
   keywords = weigh(edit @vocabulary, @letters, bylines, headlines, texts, kinds, is_weighed)

@@ -430,6 +430,20 @@ test "an older archive's texts aren't weighed again, and new ones in it have ful
   expect archive.learns_from(post(1, "b", 2, ["in full"], numbered("other", 25)))
 }
 
+// The teaser is found as the opening of a trimmed copy, which is found by its phrases.
+test "an original whose words weren't kept is still a teaser's full text" {
+  var archive = opened(without_wordings)
+  published = archive.ledger.entries[0].article.published
+  whole = earthquake.words().map(word => Text(word))
+  posts = [
+    post(0, "a", 0, ["news"], whole[..24]),
+    post(0, "b", 0, ["news"], whole[..15]),
+    post(0, "c", 0, ["news"], whole[..15] + numbered("other", 30)),
+  ]
+  _ = archive.file(posts.map(incoming => Incoming { ..incoming, published }), now)
+  expect archive.reprints()[2..] == [0, 0, none]
+}
+
 test "an article keeps the weights that it was filed with, as its words become common" {
   var archive = filed([article("a", 0, "abcdef")])
   as_filed = archive.topics[0].keywords

@@ -1,22 +1,50 @@
 // Finds which of a batch's articles are reprints, repeats or other news in an old form.
 part of archive
 
-// Returns the kind of each article of the batch. `originals` has that of each article before it.
+// Returns the families of the filed articles, each of which has its original in `originals`.
+fn families_of(
+  originals: [ArticleNumber],
+  lengths: Lengths,
+  fingerprints: [Fingerprint],
+  wordings: [Wording],
+) -> Families {
+  var families = Families.new()
+  for number, original in originals {
+    // A body with no wording is empty, unless it's from the version that kept none.
+    is_known = not wordings[number].hashes.is_empty() or lengths.were_kept_for(number)
+    body_words = if is_known { wordings[number].hashes.size } else { fingerprints[number].words() }
+    if original == number {
+      families.note_original(body_words, has_length: lengths.has(number))
+    } else {
+      families.note_reprint(body_words, original)
+    }
+  }
+
+  families
+}
+
+// Returns the kind of each article of the batch. `originals` and `lengths` are from before it.
 fn find_reprints(
   bylines: [Byline],
   fingerprints: [Fingerprint],
   wordings: [Wording],
-  take originals: List<ArticleNumber>,
+  originals: [ArticleNumber],
+  lengths: Lengths,
 ) -> List<Kind> {
   first = originals.size
+  var families = families_of(originals, lengths, fingerprints, wordings)
   var finder = Finder.new(fingerprints[first..], fingerprints[..first])
   index = openings.Index.new(wordings, first)
   var kinds = List<Kind>()
   for number in first..fingerprints.size {
     lookalikes = finder.lookalikes(fingerprints[number], fingerprints)
-    var search = Search { number, lookalikes, bylines, fingerprints, wordings, originals }
+    var search = Search { number, lookalikes, bylines, fingerprints, wordings, families }
     kind = search.kind(index)
-    originals.push(if kind is :reprint(copied) { originals[copied] } else { number })
+    match kind {
+      :reprint(copied) => families.note_reprint(wordings[number].hashes.size, copied)
+      :original(_, _) => families.note_original(wordings[number].hashes.size)
+    }
+
     kinds.push(kind)
     finder.remember(number, fingerprints[number])
   }
@@ -31,7 +59,7 @@ type Search {
   bylines: [Byline],
   fingerprints: [Fingerprint],
   wordings: [Wording],
-  originals: [ArticleNumber],
+  families: read Families,
   is_close_to: Map<ArticleNumber, Bool> = Map(),  // by original, which may have many reprints
 }
 
@@ -74,10 +102,21 @@ fn Search.copies(self, earlier: ArticleNumber) -> Bool {
     and @wordings[@number].opens_alike(@wordings[earlier])
 }
 
-// Returns true if copying that text makes the article a reprint. If the text is a reprint, it may
-// have other news besides its original's, as a roundup does.
+// Returns true if copying that text makes the article a reprint.
 fn Search.counts(edit self, copied: ArticleNumber) -> Bool {
-  original = @originals[copied]
+  not @goes_on_differently(copied) and @is_close_to_original(copied)
+}
+
+// A teaser may be all stock words, such as a title, which other news opens with too.
+fn Search.goes_on_differently(self, copied: ArticleNumber) -> Bool {
+  if @wordings[@number].hashes.size <= 2 * @families.words[copied] { return false }
+  full_texts = @families.full_texts(copied)
+  not full_texts.is_empty() and not full_texts.any(text => @copies(text))
+}
+
+// A reprint may have other news besides its original's, as a roundup does.
+fn Search.is_close_to_original(edit self, copied: ArticleNumber) -> Bool {
+  original = @families.originals[copied]
   if original == copied { return true }
   if @is_close_to.get(original) is some(known) { return known }
 

@@ -99,7 +99,7 @@ fn assessed(archive: Archive, articles: [Article], texts: [Comparable]) -> Asses
   remember(edit fingerprints, edit wordings, texts)
   first = archive.ledger.entries.size
   bylines = bylines_with(archive.ledger, articles)
-  kinds = find_reprints(bylines, fingerprints, wordings, archive.ledger.originals())
+  kinds = find_reprints(bylines, fingerprints, wordings, archive.ledger.originals(), lengths)
   is_weighed = choose_weighed(edit lengths, archive.ledger.originals(), wordings, kinds)
   headlines = headlines_near(bylines[first..], archive.ledger, archive.letters)
   keywords = weigh(edit vocabulary, archive.letters, bylines, headlines, texts, kinds, is_weighed)

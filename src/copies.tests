@@ -108,15 +108,33 @@ fn shares_a_quarter(one: Sent, other: Sent) -> Bool {
   4 * mine.intersection(theirs).size >= min(mine.size, theirs.size)
 }
 
+// `originals` has that of each article so far.
+fn full_texts(text: Int, filed: [Sent], originals: [Size]) -> List<Sent> {
+  var weighed: List<Sent> = [filed[originals[text]]]
+  for at, original in originals {
+    if original == originals[text] and weighed.all(other => is_over_twice(filed[at], other)) {
+      weighed.push(filed[at])
+    }
+  }
+
+  weighed.filter(other => is_over_twice(other, filed[text]))
+}
+
+fn is_over_twice(one: Sent, other: Sent) -> Bool { one.words.size > 2 * other.words.size }
+
 // Returns the original of each article, which is the article itself unless it's a reprint.
 fn originals_of(filed: [Sent]) -> List<Size> {
   var originals = List<Size>()
   for at, article in filed {
     copied = List.filled_by(at, earlier => earlier).find_where(earlier => {
       (text, original) = (filed[earlier], filed[originals[earlier]])
+      full = full_texts(earlier, filed, originals)
       text.outlet != article.outlet
         and copies(article, text)
         and (copies(article, original) or shares_a_quarter(article, original))
+        and (full.is_empty()
+          or not is_over_twice(article, text)
+          or full.any(other => copies(article, other)))
     })
 
     originals.push(copied.map(first => originals[first]) else at)

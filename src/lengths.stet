@@ -10,6 +10,14 @@ pub Lengths is Bytes
 
 pub fn Lengths.new() -> Lengths { Lengths {} }
 
+pub fn Lengths.has(self, original: ArticleNumber) -> Bool { @words.has(original) }
+
+// Returns true if the article was filed by a version that kept lengths, as far as can be told.
+pub fn Lengths.were_kept_for(self, article: ArticleNumber) -> Bool {
+  for first, _ in @words { return first <= article }
+  false
+}
+
 pub fn Lengths.note_original(edit self, original: ArticleNumber, words: Size) {
   @words[original] = words
 }

@@ -34,6 +34,9 @@ pub fn Fingerprint.of(headline: [Text], body: [Text]) -> Fingerprint {
   Fingerprint { phrases: hashes.size, sample: copy hashes.first_items(sample_size) }
 }
 
+// About how many words the text has, for one whose words weren't kept.
+pub fn Fingerprint.words(self) -> Size { @phrases + phrase_words - 1 }
+
 fn Fingerprint.is_sampled(self) -> Bool { @phrases > @sample.size }
 
 fn phrase_hashes(words: [Text]) -> List<u32> {
