@@ -1632,3 +1632,32 @@ test "a teaser doesn't make a reprint of other news with the same title" with sc
       """
   })
 }
+
+const quake_form = """
+  أعلن المركز الوطني للأرصاد في بيان صدر عنه صباح اليوم أن محطات الشبكة الوطنية لرصد الزلازل
+  التابعة له في مختلف مناطق الدولة سجلت زلزالاً
+  """
+
+const in_iran = "بقوة 5 درجات في جنوب إيران قرب شيراز، ولم يشعر به السكان وليس له أي تأثير."
+const in_japan = "بقوة 7 درجات في غرب اليابان قرب أوساكا، ولم يشعر به السكان وليس له أي تأثير."
+
+fn february_quake() -> Text {
+  line("iran", "وام", "زلزال في إيران", "2026-02-01T08:00:00+04:00", "{quake_form} {in_iran}")
+}
+
+fn december_quake(teaser_at: Str) -> List<Text> {
+  [
+    line_at(teaser_at, "japan-teaser", "الرؤية", "زلزال في اليابان", "{quake_form}..."),
+    line_at("19:00", "japan", "وام", "زلزال في اليابان", "{quake_form} {in_japan}"),
+  ]
+}
+
+test "a teaser that's cut off before the place doesn't bring back an old earthquake"
+    with scenarios {
+  with_archive(() => {
+    _ = added([february_quake()])
+    expect added(december_quake(teaser_at: each("18:55", "20:00")))
+      .starts_with("Up to run 2\n\nNEW\nS2: 2 articles, 1 independent source\n")
+    expect printed("story news S1").starts_with("S1: 1 article, 1 independent source, faded\n")
+  })
+}
