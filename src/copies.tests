@@ -405,3 +405,26 @@ test "teasers of one article never make a reprint of another that opens with the
     expect entry.reprint_of == if at == 0 or entry.article.id == "other" { none } else { 0 }
   }
 }
+
+type FormWords = Int where 24 <= it <= 59
+
+// The news is over ten words and at most a third of each notice. The teaser is long enough to be
+// compared with them by its phrases.
+test "a new event's teaser and notice are one new story, wherever in the form the teaser is cut" (
+  form_words: FormWords,
+  more_news: u8,
+  left_out: u8,
+  teaser_date: Minutes,
+  outlet: Outlet,
+) {
+  form = numbered("form", form_words)
+  news_words = 11 + Int(more_news) % (form_words / 2 - 11)
+  shortest = max(22, form_words / 2 + 2)
+  kept = form_words - Int(left_out) % (form_words - shortest + 1)
+  today = now - 100h
+  var archive = Archive.new(Letters.standard())
+  _ = archive.file([post("one", now - 9000h, form + numbered("iran", news_words))], now)
+  notice = Incoming { ..post(outlet.name, today, form + numbered("japan", news_words)), id: "2" }
+  _ = archive.file([notice, post("feed", today + 1m * teaser_date, form[..kept])], now)
+  expect archive.ledger.members() == [[0], [1, 2]]
+}
