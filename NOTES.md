@@ -1,6 +1,12 @@
 # Notes
 
 ## Open questions
+- **Is a late teaser other news in the same form if it's very short, or under a third of the old text?**
+  No. "Share two thirds" is read as in the rule for copies, which needs 22 words and a text that's at
+  most three times as long. Such a teaser is matched by its words, and so can bring a faded story back.
+- **Can a teaser be a shorter teaser's full text?** Yes, as the rule is written, if it's over twice as
+  long and is the original or a fuller copy. If both are all stock words, other news that opens with
+  those is then still a reprint. Asking for a copy of the longest full text would stop that.
 - **What if an undo takes all of a story's articles, as when the move started that story?** No story
   may be empty, so the undo also merges the two, and the older identifier stays. If another move has
   parted the same two, that would lift its parting, so the undo is refused with exit 1.
@@ -55,6 +61,7 @@
   longer, which is at most three times as long. If they were published over 72 hours apart, it takes
   nine tenths. For long bodies that's estimated from a sample. A body of under 22 words is compared
   together with its headline, and if the two are still that short they have to be the same.
+- Over 72 hours apart, a body of under 60 words is never the same copy as one with over ten words more.
 - Two texts that were published at most 72 hours apart are also the same copy if one body is, word
   for word, the opening or the whole of the other, whatever their headlines. Up to five words at the
   start of each may be passed over. What's left must be 12 words or more, and all of it must match.
@@ -74,9 +81,10 @@
 - A repeat is an original. The story of the first article that it repeats takes the place of its best
   match, whatever its words. Another story that it matches is merged with that one, if their own
   likeness was already 0.25.
-- Over 72 hours apart, two thirds but not nine tenths is other news in the same form, even from the
-  same outlet. Unless it's a reprint of a third article, it's filed as if the other text's story
-  weren't there, if that has faded. If that's still running, it's matched as usual.
+- Over 72 hours apart, two texts that share two thirds, as above, but aren't the same copy are other news
+  in the same form, even from the same outlet. Unless the later is a reprint of a third article, it's
+  filed as if the other text's story weren't there, if that has faded. If that's still running, it's
+  matched as usual.
 - A true reprint of one text in a faded story brings the story back, even if it's other news in the
   form of another text there.
 - Whether a story has faded is judged at the date of the article that's being filed.

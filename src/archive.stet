@@ -14,7 +14,7 @@ import ./lengths { Lengths }
 import ./letters { Letters }
 import ./openings { Wording }
 import ./placing { Kind }
-import ./reprints { Finder, Fingerprint, Lookalike }
+import ./reprints { Finder, Fingerprint, Lookalike, Printing }
 import ./topics { Topic }
 import ./words { Stemmer }
 

@@ -366,12 +366,20 @@ test "credits and words that say nothing count toward a fuller copy, and a headl
 }
 
 test "a late reprint that's found by its phrases can be a fuller copy, even of no body at all" {
-  var archive = filed([first_words(30), article("a", 0, notice("ABCDEF"))])
-  expect archive.learns_from(first_words(61, hour: 600))
+  var archive = filed([first_words(60), article("a", 0, notice("ABCDEF"))])
+  expect archive.learns_from(first_words(121, hour: 600))
 
   repeated = article("b", 600, notice("ABCDEF"))
   expect not archive.learns_from(repeated)
-  expect archive.learns_from(Incoming { ..repeated, outlet: "c", body: repeated.headline })
+  body = lettered("ABCDEFabcd").join(" ")
+  expect archive.learns_from(Incoming { ..repeated, outlet: "c", body })
+}
+
+test "a headline's words don't count as a body's, when a late copy is measured against it" {
+  (bare, hour) = (article("a", 0, notice("ABCDEF")), each(72, 73))
+  var archive = filed([bare])
+  _ = archive.file([Incoming { ..article("b", hour, "x"), body: bare.headline }], now)
+  expect (archive.reprints()[1] == 0) == (hour == 72)
 }
 
 test "a fuller copy of a reprint is measured against the original, which may be its own outlet's" {
@@ -444,6 +452,16 @@ test "an original whose words weren't kept is still a teaser's full text" {
   expect archive.reprints()[2..] == [0, 0, none]
 }
 
+test "a late teaser isn't a reprint of a notice whose words weren't kept, though a whole copy is" {
+  kept = each(24, 42)
+  var archive = opened(without_wordings)
+  _ = archive.file(
+    [post(0, "a", 0, ["news"], earthquake.words().map(word => Text(word)).first_items(kept))],
+    now,
+  )
+  expect archive.stories() == [0, 1, if kept == 42 { 0 } else { 2 }]
+}
+
 test "an article keeps the weights that it was filed with, as its words become common" {
   var archive = filed([article("a", 0, "abcdef")])
   as_filed = archive.topics[0].keywords
@@ -495,9 +513,9 @@ test "however often and late a text is carried again, it tells its original's st
 test "each original has fuller copies of its own, even of a text that has been weighed" {
   versions = [
     Cut { outlet: :one, event: :storm, length: :w12 },
-    Cut { outlet: :one, event: :storm, length: :w50, hour: 1 },
+    Cut { outlet: :one, event: :storm, length: :w103, hour: 1 },
   ]
-  dispatch = Cut { outlet: :two, event: :storm, length: :w103, hour: 2 }
+  dispatch = Cut { outlet: :two, event: :storm, length: :w210, hour: 2 }
   var archive = filed([versions[0].sent_as(0), versions[1].sent_as(1)])
   expect archive.learns_from(dispatch.sent_as(2))
   expect archive.learns_from(Cut { ..dispatch, outlet: :three, hour: 80 }.sent_as(3))

@@ -87,8 +87,12 @@ fn Search.kind(edit self, index: openings.Index) -> Kind {
 }
 
 fn Search.is_same_copy(self, lookalike: Lookalike) -> Bool {
-  (mine, theirs) = (@bylines[@number], @bylines[lookalike.number])
-  reprints.is_same_copy(lookalike.overlap, mine.published, theirs.published)
+  earlier = lookalike.number
+  reprints.is_same_copy(
+    lookalike.overlap,
+    Printing { published: @bylines[@number].published, words: @wordings[@number].hashes.size },
+    Printing { published: @bylines[earlier].published, words: @families.words[earlier] },
+  )
 }
 
 // Returns true if the article copies that one in either way, whichever outlets they're from.

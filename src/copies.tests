@@ -98,8 +98,15 @@ fn are_far_apart(one: Sent, other: Sent) -> Bool {
   one.date.after - other.date.after > 72h or other.date.after - one.date.after > 72h
 }
 
+fn is_cut_off(one: Sent, other: Sent) -> Bool {
+  one.words.size < 60 and other.words.size > one.words.size + 10
+}
+
 fn copies(one: Sent, other: Sent) -> Bool {
-  if are_far_apart(one, other) { return shares(one, other, 9, 10) }
+  if are_far_apart(one, other) {
+    return shares(one, other, 9, 10) and not is_cut_off(one, other) and not is_cut_off(other, one)
+  }
+
   shares(one, other, 2, 3) or opens(one.words, other.words) or opens(other.words, one.words)
 }
 
@@ -144,7 +151,7 @@ fn originals_of(filed: [Sent]) -> List<Size> {
 }
 
 fn is_other_news(one: Sent, other: Sent) -> Bool {
-  are_far_apart(one, other) and shares(one, other, 2, 3) and not shares(one, other, 9, 10)
+  are_far_apart(one, other) and shares(one, other, 2, 3) and not copies(one, other)
 }
 
 type Batch = List<Notice> where it.size <= 5

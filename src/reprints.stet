@@ -15,6 +15,11 @@ const fewest_phrases = 20
 // more likely to be another event that's written to the same formula.
 const news_cycle = 72h
 
+// A body with fewer words than this may be a form that's cut off before its news. So after the news
+// cycle, its copies can only be longer by as much as a credit and a footer.
+const short_body = 60
+const credit_words = 10
+
 pub fn in_same_cycle(one: Moment, other: Moment) -> Bool {
   max(one, other) - min(one, other) <= news_cycle
 }
@@ -55,9 +60,15 @@ pub type Overlap = two_thirds | nine_tenths
 
 pub data Lookalike { number: ArticleNumber, overlap: Overlap }
 
+// When a text was published, and how many words its body has.
+pub data Printing { published: Moment, words: Size }
+
 // Returns false if it's other news in the same form.
-pub fn is_same_copy(overlap: Overlap, one: Moment, other: Moment) -> Bool {
-  overlap == :nine_tenths or in_same_cycle(one, other)
+pub fn is_same_copy(overlap: Overlap, one: Printing, other: Printing) -> Bool {
+  (shorter, longer) = (min(one.words, other.words), max(one.words, other.words))
+  may_lack_the_news = shorter < short_body and longer - shorter > credit_words
+  in_same_cycle(one.published, other.published)
+    or (overlap == :nine_tenths and not may_lack_the_news)
 }
 
 // A reprint may be trimmed, credited and lightly edited. So two thirds of the shorter text's

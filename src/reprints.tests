@@ -8,7 +8,12 @@ fn body(words: [Text]) -> Fingerprint { Fingerprint.of([], words) }
 fn is_reprint(earlier: Fingerprint, later: Fingerprint, after: Duration = 1h) -> Bool {
   var finder = Finder.new([later], [earlier])
   [lookalike] = finder.lookalikes(later, [earlier]) else return false
-  lookalike.number == 0 and is_same_copy(lookalike.overlap, Moment.epoch(), Moment.epoch() + after)
+  lookalike.number == 0
+    and is_same_copy(
+      lookalike.overlap,
+      Printing { published: Moment.epoch(), words: earlier.words() },
+      Printing { published: Moment.epoch() + after, words: later.words() },
+    )
 }
 
 test "copy is spotted under another headline, with a credit and a footer" {
@@ -33,12 +38,20 @@ test "copy is spotted when one word in twenty is changed" {
 test "after 72 hours, trimmed and credited copy is still spotted, but edited copy isn't" {
   length = each(60, 300, 5000)
   whole = body(passage(0, length))
-  expect is_reprint(whole, body(passage(9000, 9003) + passage(0, length / 2)), after: 9000h)
+  kept = max(length / 2, 47)  // which is ten words short of 60, with the credit
+  expect is_reprint(whole, body(passage(9000, 9003) + passage(0, kept)), after: 9000h)
 
   var edited = passage(0, length)
   for at in 0..length by 15 { edited[at] = "changed{at}" }
   expect is_reprint(whole, body(edited), after: each(72h, -72h))
   expect not is_reprint(whole, body(edited), after: each(72h + 1ms, -72h - 1ms))
+}
+
+test "after 72 hours, a body of under 60 words isn't a copy of one with over ten words more" {
+  (short, more, after) = (each(59, 60), each(10, 11), each(72h, 72h + 1ms))
+  (cut, whole) = (body(passage(0, short)), body(passage(0, short + more)))
+  expected = short == 60 or more == 10 or after == 72h
+  expect is_reprint(cut, whole, after) == expected and is_reprint(whole, cut, after) == expected
 }
 
 test "a quotation doesn't make a reprint" {
@@ -69,6 +82,7 @@ test "for texts that fit in the sample, the rule is exact" (
   (shorter, longer) = (min(one_length, other_length) - 2, max(one_length, other_length) - 2)
   (earlier, later) = (body(passage(0, one_length)), body(passage(start, start + other_length)))
   expect is_reprint(earlier, later) == (3 * shared >= 2 * shorter and longer <= 3 * shorter)
+  is_cut_off = min(one_length, other_length) < 60 and (one_length - other_length).abs() > 10
   expect is_reprint(earlier, later, after: 73h)
-    == (10 * shared >= 9 * shorter and longer <= 3 * shorter)
+    == (10 * shared >= 9 * shorter and longer <= 3 * shorter and not is_cut_off)
 }
