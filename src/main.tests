@@ -1661,3 +1661,17 @@ test "a teaser that's cut off before the place doesn't bring back an old earthqu
     expect printed("story news S1").starts_with("S1: 1 article, 1 independent source, faded\n")
   })
 }
+
+fn oil_rises_again() -> Text {
+  body = "واصلت أسعار النفط ارتفاعها مع تراجع المخزونات، وصعد خام برنت قبل اجتماع أوبك."
+  line_at("20:00", "oil", "البيان", "أسعار النفط تواصل الارتفاع", body)
+}
+
+test "after a merge, a follow-up of the smaller story joins the successor" with scenarios {
+  with_archive(() => {
+    _ = added([morning.utf8_lossy()])
+    _ = added([evening.utf8_lossy()])
+    _ = printed("merge news S1 S6")
+    expect added([oil_rises_again()]).starts_with("Up to run 4\n\nGROWING\nS1: ")
+  })
+}
