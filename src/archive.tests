@@ -912,3 +912,49 @@ test "whatever editors correct, moves and undos are exact, and just standing mov
 
   expect bytes.try_decode<Archive>(bytes.encode(archive)) == archive
 }
+
+// One of a few events, each with words of its own. Each bit of `words` stands for one of those.
+type Subject = Int where 0 <= it <= 4
+data News { subject: Subject, words: u8, hours_later: Delay }
+
+fn News.sent_as(self, id: Int, hour: Int) -> Incoming {
+  own = numbered("event{@subject}x", 2) + chosen(@words).map(word => "event{@subject}{word}")
+  post(id, "outlet {id}", hour, ["id{id}"], own)
+}
+
+type Turn = report(News) | merge(one: u8, other: u8)
+type Turns = List<Turn> where it.size <= 24
+
+// Returns the story that the article would join, or none if it would be new.
+fn Archive.would_join(self, incoming: Incoming) -> StoryNumber? {
+  var tried = copy self
+  _ = tried.file([incoming], now)
+  story = tried.ledger.entries[@ledger.entries.size].filed_under
+  if story < @ledger.stories.size { story } else { none }
+}
+
+// These texts are too short to be other news in the same form, so rule 7 keeps none out.
+test "an article that would have joined a story just before a merge isn't new just after it" (
+  turns: Turns,
+  words: u8,
+  hours_later: Delay,
+) {
+  var archive = Archive.new(Letters.standard()), hour = -2000
+  for id, turn in turns {
+    stories = archive.ledger.stories.size
+    match turn {
+      :report(news) => {
+        hour += news.hours_later
+        _ = archive.file([news.sent_as(id, hour)], now)
+      }
+      :merge(one, other) => if stories > 0 {
+        before = copy archive
+        archive.merge(Int(one) % stories, Int(other) % stories)
+        for subject in 0..=4 {
+          next = News { subject, words, hours_later }.sent_as(id, hour + hours_later)
+          expect before.would_join(next) is none or archive.would_join(next) is not none
+        }
+      }
+    }
+  }
+}
