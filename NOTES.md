@@ -38,6 +38,8 @@
     reprints.
 14. An undo lifts only its own move's parting.
 15. A new reprint has text in common with its own original.
+16. An article that would have joined either story just before a `merge` isn't NEW just after it,
+    unless rule 7 keeps it out.
 
 ## Other rules
 - An article is known by its outlet and its id. Outlet names are compared in normalized form.
@@ -112,6 +114,11 @@
 - A batch merges two stories when an article matches both, and their own likeness was already 0.25.
 - Rule 7 is about how articles are filed. An editor may move any article to a faded story.
 - `merge` joins two stories as a batch would, whatever their likeness, and even if they were parted.
+- After a `merge`, an article's likeness to the successor is the best of three: to the successor, and to
+  each of the two stories as it was when merged. Each needs its own three shared keywords. That lasts
+  through later merges of either kind, until a move or an undo works the story out again. It doesn't
+  change the successor's fading or its likeness to other stories, and isn't so of a `merge` that was
+  made by a version without this rule.
 - `move` takes an original together with all of its reprints, whichever of them is named. A repeat
   moves only if it's named. Later reprints and repeats go where their text now is.
 - After a move, both stories are about the articles that they have, and fade by them, as if those had

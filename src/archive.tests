@@ -958,3 +958,53 @@ test "an article that would have joined a story just before a merge isn't new ju
     }
   }
 }
+
+// S2 is a story of five articles, and S3 one of a single article, which has been merged into it.
+fn with_small_story_merged() -> Archive {
+  large = List.filled_by(5, at => article("a", 1 + at, "abcdef{at}"))
+  var archive = filed([article("z", 0, "ABCDEFGH")] + large + [article("b", 6, "uvwxyz")])
+  archive.merge(1, 2)
+  archive
+}
+
+test "a merged story is still found through later merges, until a move or an undo" {
+  var archive = with_small_story_merged()
+  change = each("nothing", "merge", "batch", "move out", "move in", "undo")
+  match change {
+    "merge" => archive.merge(0, 1)
+    "batch" => {
+      both = List.filled_by(6, at => article("c", 7 + at, "abcdefABCDEFGH"))
+      _ = archive.file(both, now)
+      expect archive.ledger.successor(1) == 0
+    }
+    "move out" => archive.move([1], none)
+    "move in" => {
+      _ = archive.file([article("c", 7, "HGFEDCBA")], now)
+      archive.move([7], 1)
+    }
+    "undo" => {
+      archive.move([1], 0)
+      archive.undo(2)
+    }
+    else => {}
+  }
+
+  expected: StoryNumber? = match change {
+    "nothing" | "merge" | "batch" => archive.ledger.successor(2)
+    else => none
+  }
+
+  expect archive.would_join(article("d", 20, "zyxwvuKLM")) == expected
+}
+
+test "a merged story needs three shared keywords of its own, and fades with its successor" {
+  var archive = with_small_story_merged()
+  expect archive.would_join(article("c", 7, "uvK")) is none
+
+  // This is alike enough to join a running story, and not to bring one back.
+  loose = "uvwKLMNOPQR"
+  expect archive.would_join(article("c", 6 + 72, loose)) == 1
+  expect archive.would_join(article("c", 6 + 73, loose)) is none
+  _ = archive.file([article("a", 70, "fedcba")], now)
+  expect archive.would_join(article("c", 6 + 73, loose)) == 1
+}

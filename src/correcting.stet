@@ -4,7 +4,8 @@ import ./ledger { ArticleNumber, Ledger, StoryNumber }
 import ./placing
 import ./topics { Matcher, Topic }
 
-// Merges the stories that the two identifiers lead to, unless they're already one.
+// Merges the stories that the two identifiers lead to, unless they're already one. Each
+// becomes a part of the successor, so that its follow-ups still find it.
 pub fn merge(edit ledger: Ledger, edit topics: List<Topic>, one: StoryNumber, other: StoryNumber) {
   proved require placing.are_in_step(ledger, topics)
   claim placing.are_in_step(ledger, topics)
@@ -14,6 +15,8 @@ pub fn merge(edit ledger: Ledger, edit topics: List<Topic>, one: StoryNumber, ot
   if mine == theirs { return }
 
   survivor = ledger.merge(mine, theirs, ledger.runs())
+  topics[mine].parts.push(topics[mine].keywords)
+  topics[theirs].parts.push(topics[theirs].keywords)
   var matcher = Matcher.new(replace(edit topics, []), [])
   matcher.merge(survivor, absorbed: max(mine, theirs))
   topics = matcher.into_topics()

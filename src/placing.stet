@@ -40,12 +40,10 @@ pub spec fn is_one_run(before: Ledger, after: Ledger, run: Int) -> Bool {
     }
 }
 
-// There's one topic for each story, and one that has been absorbed has no keywords to be matched
-// by.
+// There's one topic for each story, and one that has been absorbed has nothing to be matched by.
 pub spec fn are_in_step(ledger: Ledger, topics: [Topic]) -> Bool {
-  topics.size == ledger.stories.size and every story in 0..topics.size {
-    ledger.is_live(story) or topics[story].keywords.words.is_empty()
-  }
+  topics.size == ledger.stories.size
+    and every story in 0..topics.size { ledger.is_live(story) or topics[story].is_blank() }
 }
 
 // The ledger's latest articles were filed as these kinds.
@@ -218,10 +216,10 @@ fn place(
   prove are_in_step(old ledger, grown)
   matcher.merge_all(best, converged)
 
-  // The stories that the ledger has absorbed are those that were left with no keywords.
+  // The stories that the ledger has absorbed are those that were left blank.
   prove every story in 0..grown.size {
     if story == best or converged.has(story) {
-      ledger.is_live(story) or matcher.topics[story].keywords.words.is_empty()
+      ledger.is_live(story) or matcher.topics[story].is_blank()
     } else {
       ledger.is_live(story) == (old ledger).is_live(story)
         and identical(matcher.topics[story], grown[story])
@@ -240,8 +238,7 @@ fn choose_stories(
 ) -> List<StoryNumber> {
   claim identical(matcher.topics, old matcher.topics) and result.all_distinct(story => story)
   claim every story in result {
-    (own == story
-        or (story < matcher.topics.size and not matcher.topics[story].keywords.words.is_empty()))
+    (own == story or (story < matcher.topics.size and not matcher.topics[story].is_blank()))
       and not (in_form.has(story) and matcher.has_faded(story, seen))
   }
 

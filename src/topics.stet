@@ -1,7 +1,7 @@
 // Decides which remembered story an article continues, and when two stories have become one.
 import ./keywords { Keyword, Keywords, WordNumber }
 import ./ledger { StoryNumber }
-import ./tally { Tally }
+import ./tally { Score, Tally }
 
 const quiet_limit = 72h
 const fewest_shared_words = 3
@@ -11,8 +11,12 @@ const likeness_to_join = 0.25
 const likeness_to_return = 0.35
 const likeness_to_merge = 0.25
 
-// What's remembered of a story. One that has been merged has no keywords, so nothing matches it.
-pub data Topic { keywords: Keywords, last_seen: Moment }
+// What's remembered of a story. `parts` has the keywords of each story that an editor has merged
+// into it, as they were then, since a small story's words are lost among a large one's.
+pub data Topic { keywords: Keywords, last_seen: Moment, parts: List<Keywords> = [] }
+
+// A story that has been absorbed is left like this, so nothing matches it.
+pub spec fn Topic.is_blank(self) -> Bool { @keywords.words.is_empty() and @parts.is_empty() }
 
 pub fn Topic.empty() -> Topic {
   Topic { keywords: Keywords.empty(), last_seen: Moment.epoch() }
@@ -29,10 +33,13 @@ type Index = Map<WordNumber, List<Posting>>
 pub type Matcher {
   pub readonly topics: List<Topic>,
   stories_with: Index,
+  parts_with: Index,          // has each part's number in place of a story's
+  owners: List<StoryNumber>,  // of each part
   tally: Tally = Tally.new(),
 }
   // The index lists a story under its own keywords, and under no others.
   claim is_index_of(@stories_with, @topics)
+  claim every story in @owners { story < @topics.size and not @topics[story].parts.is_empty() }
   // Nothing is left over from the last search.
   claim @tally.met.is_empty()
 
@@ -61,43 +68,61 @@ pub fn Matcher.new(take topics: List<Topic>, batch: [Keywords]) -> Matcher {
     for keyword in article.words { stories_with[keyword.word] = [] }
   }
 
+  var parts_with = copy stories_with, owners = List<StoryNumber>()
   for story, topic in topics {
     invariant is_index_of(stories_with, topics[..story])
 
     add_postings(edit stories_with, story, topic.keywords)
+    for part in topic.parts {
+      add_postings(edit parts_with, owners.size, part)
+      owners.push(story)
+    }
   }
 
-  Matcher { topics, stories_with }
+  Matcher { topics, stories_with, parts_with, owners }
 }
 
 pub fn Matcher.into_topics(take self) -> List<Topic> { take @topics }
 
-// Returns the stories that an article could continue, best first. In a tie, the older is better.
+// Returns the stories that an article could continue, best first. In a tie, the older is better. A
+// story's likeness is the best of its own and its parts'.
 pub fn Matcher.matches(edit self, article: Keywords, seen: Moment) -> List<StoryNumber> {
   claim identical(@topics, old @topics)
 
-  // A story with no keywords is never matched, and none is matched twice.
-  claim every story in result {
-    story < @topics.size and not @topics[story].keywords.words.is_empty()
-  }
-
+  // A blank story is never matched, and none is matched twice.
+  claim every story in result { story < @topics.size and not @topics[story].is_blank() }
   claim result.all_distinct(story => story)
 
-  for keyword in article.words {
-    invariant every story in @tally.met {
-      story < @topics.size and not @topics[story].keywords.words.is_empty()
-    }
+  var scores = likenesses(article, @stories_with, edit @tally)
+  for score in likenesses(article, @parts_with, edit @tally) {
+    scores.push(Score { ..score, number: @owners[score.number] })
+  }
 
-    postings = @stories_with.get(keyword.word) else panic("the article is one of the batch's")
+  scores.retain(score => score.total >= likeness_needed(@topics[score.number], seen))
+  scores.sort_by(score => (-score.total, score.number))
+  Set.of(scores.map(score => score.number)).keys()
+}
+
+// Returns the article's likeness to all in the index that share enough keywords with it.
+fn likenesses(article: Keywords, index: Index, edit tally: Tally) -> List<Score> {
+  proved require tally.met.is_empty()
+  claim tally.met.is_empty()
+  claim every score in result { is_listed(score.number, index) }
+
+  for keyword in article.words {
+    invariant every number in tally.met { is_listed(number, index) }
+
+    postings = index.get(keyword.word) else panic("the article is one of the batch's")
     for posting in postings {
-      @tally.add(posting.story, F64(keyword.weight) * F64(posting.weight))
+      tally.add(posting.story, F64(keyword.weight) * F64(posting.weight))
     }
   }
 
-  var scores = @tally.drain(fewest_shared_words)
-  scores.retain(score => score.total >= likeness_needed(@topics[score.number], seen))
-  scores.sort_by(score => -score.total)
-  scores.map(score => score.number)
+  tally.drain(fewest_shared_words)
+}
+
+spec fn is_listed(story: Int, index: Index) -> Bool {
+  any _, postings in index { times_listed(postings, story) > 0 }
 }
 
 fn likeness_needed(topic: Topic, seen: Moment) -> F64 {
@@ -111,7 +136,9 @@ pub fn Matcher.has_faded(self, story: StoryNumber, seen: Moment) -> Bool {
 // Every story but `changed` is about the same things as before.
 pub spec fn keeps_keywords(before: Matcher, after: Matcher, changed: StoryNumber?) -> Bool {
   after.topics.size == before.topics.size and every story in 0..before.topics.size {
-    changed == story or identical(after.topics[story].keywords, before.topics[story].keywords)
+    identical(after.topics[story].parts, before.topics[story].parts)
+      and (changed == story
+        or identical(after.topics[story].keywords, before.topics[story].keywords))
   }
 }
 
@@ -137,9 +164,24 @@ pub fn Matcher.have_converged(self, one: StoryNumber, other: StoryNumber) -> Boo
 
 pub fn Matcher.merge(edit self, survivor: StoryNumber, absorbed: StoryNumber) {
   claim @topics.size == (old @topics).size
-  claim if survivor != absorbed { @topics[absorbed].keywords.words.is_empty() }
+  claim if survivor != absorbed { @topics[absorbed].is_blank() }
+
+  // The survivor is still matched by the parts of both.
+  claim if survivor != absorbed {
+    identical(
+      @topics[survivor].parts,
+      (old @topics)[survivor].parts + (old @topics)[absorbed].parts,
+    )
+  }
+
   claim every story in 0..@topics.size {
     story == survivor or story == absorbed or identical(@topics[story], (old @topics)[story])
+  }
+
+  parts = replace(edit @topics[absorbed].parts, [])
+  @topics[survivor].parts.append(parts)
+  for edit owner in @owners {
+    if owner == absorbed { owner = survivor }
   }
 
   topic = @topics[absorbed]
@@ -161,11 +203,11 @@ pub fn Matcher.merge_all(edit self, story: StoryNumber, others: [StoryNumber]) {
   }
 }
 
-// All of the stories but the oldest are left with no keywords, and no other story changes.
+// All of the stories but the oldest are left blank, and no other story changes.
 pub spec fn has_merged(before: [Topic], after: [Topic], story: Int, others: [StoryNumber]) -> Bool {
   after.size == before.size and every number, topic in after {
     if number == story or others.has(number) {
-      number == ledger.oldest(story, others) or topic.keywords.words.is_empty()
+      number == ledger.oldest(story, others) or topic.is_blank()
     } else {
       identical(topic, before[number])
     }

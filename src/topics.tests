@@ -35,28 +35,59 @@ test "a story that has been quiet for over three days needs a closer match" {
 }
 
 type Word = a | b | c | d | e | f | g | h | i | j | k | l
-data Step { words: List<Word>, hours_later: u8, merges: Bool }
+data Step { words: List<Word>, hours_later: u8, merges: Bool, by_hand: u8? }
+
+// Returns none if they don't share three keywords.
+fn plain_likeness(article: Keywords, story: Keywords) -> F64? {
+  shared = article.words.count(mine => story.words.any(it => it.word == mine.word))
+  if shared >= 3 { article.likeness(story) } else { none }
+}
 
 test "the index finds what comparing with every story finds" (steps: List<Step>) {
   texts = steps.map(step => step.words.map(word => word.name).join(""))
   articles = weighed(texts.map(text => text[..]))
   var matcher = Matcher.new([], articles), now = start
+
+  // for each story, those that an editor has merged into it
+  var remembered = List<List<Keywords>>()
   for at, article in articles {
     now += 1h * Int(steps[at].hours_later)
     found = matcher.matches(article, now)
+    var likeness = Map<StoryNumber, F64>()
     for story, topic in matcher.topics {
-      shared = article.words.count(mine => topic.keywords.words.any(it => it.word == mine.word))
-      margin = article.likeness(topic.keywords)
-        - if now - topic.last_seen > 72h { 0.35 } else { 0.25 }
+      versions = remembered[story] + [topic.keywords]
+      likeness[story] =
+        versions.filter_map(keywords => plain_likeness(article, keywords)).max() else 0.0
+      margin = likeness[story] - if now - topic.last_seen > 72h { 0.35 } else { 0.25 }
 
       // The two round differently, so either answer is right on the line itself.
-      if margin.abs() > 0.00001 { expect found.has(story) == (shared >= 3 and margin > 0.0) }
+      if margin.abs() > 0.00001 { expect found.has(story) == (margin > 0.0) }
+    }
+
+    for next in 1..found.size {
+      expect likeness[found[next - 1]] > likeness[found[next]] - 0.00001
     }
 
     match found {
-      [one, other, ..] if steps[at].merges => matcher.merge(one, other)
+      [one, other, ..] if steps[at].merges => {
+        matcher.merge(one, other)
+        moved = replace(edit remembered[other], [])
+        remembered[one].append(moved)
+      }
       [best, ..] => matcher.grow(best, article, now)
-      [] => matcher.start(article, now)
+      [] => {
+        matcher.start(article, now)
+        remembered.push([])
+      }
+    }
+
+    // As if an editor had merged the story, between two batches.
+    if steps[at].by_hand is some(which) {
+      var topics = copy matcher.topics
+      story = Int(which) % topics.size
+      topics[story].parts.push(topics[story].keywords)
+      remembered[story].push(topics[story].keywords)
+      matcher = Matcher.new(topics, articles)
     }
   }
 }
