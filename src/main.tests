@@ -1675,3 +1675,15 @@ test "after a merge, a follow-up of the smaller story joins the successor" with 
     expect added([oil_rises_again()]).starts_with("Up to run 4\n\nGROWING\nS1: ")
   })
 }
+
+test "two moves of one article can both be undone, latest first" with scenarios {
+  with_three_stories(() => {
+    _ = added([line("2", "d", "إخماد حريق ناقلة ميناء")])
+    before = printed("stories news")
+    _ = printed("move news d 2 --to S2")
+    _ = printed("move news d 2 --to S3")
+    _ = printed("undo news 4")
+    expect printed("undo news 3").contains("moved from S2: ")
+    expect printed("stories news") == before
+  })
+}
