@@ -1008,3 +1008,37 @@ test "a merged story needs three shared keywords of its own, and fades with its 
   _ = archive.file([article("a", 70, "fedcba")], now)
   expect archive.would_join(article("c", 6 + 73, loose)) == 1
 }
+
+type Picks = List<u8> where 1 <= it.size <= 3
+data Slip { articles: Picks, to: u8? }
+type Slips = List<Slip> where it.size <= 8
+
+// Three stories of two originals each. The first also has a reprint.
+fn with_three_stories() -> Archive {
+  texts = ["abcdef", "badcfe", "klmnop", "lknmpo", "uvwxyz", "vuxwzy", "abcdef"]
+  filed(List.filled_by(texts.size, at => article("outlet {at}", at, texts[at])))
+}
+
+// Moves those of the articles that are in the first one's story. Returns the run, if it was one.
+fn Archive.slip(edit self, slip: Slip) -> Size? {
+  (run, stories) = (@ledger.runs(), @stories())
+  picked = slip.articles.map(pick => Size(Int(pick) % stories.size))
+  named = picked.filter(article => stories[article] == stories[picked[0]])
+  @move(named, slip.to.map(story => Int(story) % @ledger.stories.size)) catch :empties_story {}
+  if @ledger.runs() > run { run } else { none }
+}
+
+test "undoing a row of moves, latest first, puts every article back" (slips: Slips) {
+  var archive = with_three_stories(), row = List<(Size, List<Size>)>()
+  for slip in slips {
+    before = archive.stories()
+    if archive.slip(slip) is some(run) { row.push((run, before)) }
+  }
+
+  for (run, before) in reverse row {
+    archive.undo(run)
+    expect archive.stories() == before
+  }
+
+  expect archive.ledger.without_parted([0, 1, 2]) == [0, 1, 2]
+}
