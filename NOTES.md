@@ -12,8 +12,6 @@
   parted the same two, that would lift its parting, so the undo is refused with exit 1.
 - **Does an outlet's own repeat that has joined since go back with the text that it repeats?** It
   stays, since a move only takes a repeat that's named. Later reprints do go back, by rule 3.
-- **Has an article been "moved again" if that later move has been undone?** Yes, since an undo is
-  like a move. So undoing two moves of one article, latest first, takes it back only one step.
 
 ## Rules that must always hold
 1. Every article belongs to exactly one story. None is lost or filed twice, and no story is empty.
@@ -40,6 +38,7 @@
 15. A new reprint has text in common with its own original.
 16. An article that would have joined either story just before a `merge` isn't NEW just after it,
     unless rule 7 keeps it out.
+17. Undoing a row of moves, latest first, puts every article back.
 
 ## Other rules
 - An article is known by its outlet and its id. Outlet names are compared in normalized form.
@@ -134,6 +133,9 @@
 - `undo` takes back the articles that a move was the last to move, with all of their reprints, to the
   story that they left or its successor. That move then parts nothing, and nor does the undo. In all
   else, what's said here of a move holds for an undo.
+- An article that an undo has taken back no longer counts as moved by that move, nor by the undo. So an
+  earlier move can then take it back, even one whose other articles have gone back already. Of the moves
+  that a version without this rule made of an article, only the last is known.
 - An undo with no article left to take back isn't a run, and leaves the move's parting in place.
 - In a report, an article is *recent* if it was filed or moved in the runs that it covers. Articles are
   listed in order of filing. A moved one names the story that it last left, by the identifier that

@@ -737,6 +737,14 @@ test "a move in an older archive parts its stories until it's undone" {
   expect archive.ledger.stories[0].first_article == 0
 }
 
+test "an older archive's move can still be undone after a later move of its article has been" {
+  var archive = opened(without_undo)
+  archive.move([0], none)
+  archive.undo(2)
+  archive.undo(1)
+  expect archive.stories() == [0, 0, 1]
+}
+
 // With so few words, stories are often alike enough to merge. A number picks among the articles,
 // the identifiers or the moves so far.
 type Edit =
@@ -802,7 +810,7 @@ fn Archive.checked_move(edit self, named: [ArticleNumber], to: StoryNumber?) -> 
   (from, target)
 }
 
-// What the model remembers of a move. `articles` has those that haven't been moved again.
+// What the model remembers of a move. `articles` has those that no undo of it has taken back.
 data Made { run: Size, from: Size, to: Size, articles: List<Size>, parts: Bool = true }
 
 fn Archive.are_one(self, move: Made) -> Bool {
@@ -813,15 +821,16 @@ fn Archive.are_one(self, move: Made) -> Bool {
 fn Archive.checked_undo(edit self, edit made: List<Made>, which: Size) {
   (before, stories, move) = (copy self, @stories(), copy made[which])
   (home, away) = (@ledger.successor(move.from), @ledger.successor(move.to))
-  if home == away or move.articles.is_empty() {
+  due = move.articles.filter(at => made[which + 1..].all(later => not later.articles.has(at)))
+  if home == away or due.is_empty() {
     @undo(move.run)
     expect self == before
     return
   }
 
   returned = List.filled_by(stories.size, at => {
-    is_reprint = @ledger.entries[at].reprint_of is some(original) and move.articles.has(original)
-    if move.articles.has(at) or is_reprint { home } else { stories[at] }
+    is_reprint = @ledger.entries[at].reprint_of is some(original) and due.has(original)
+    if due.has(at) or is_reprint { home } else { stories[at] }
   })
 
   is_emptied = not returned.has(away)
@@ -853,7 +862,7 @@ fn Archive.checked_undo(edit self, edit made: List<Made>, which: Size) {
     }
   }
 
-  made[which] = Made { ..move, articles: [], parts: false }
+  made[which] = Made { ..move, articles: move.articles.filter(at => not due.has(at)), parts: false }
 }
 
 test "whatever editors correct, moves and undos are exact, and just standing moves part stories" (
@@ -883,7 +892,6 @@ test "whatever editors correct, moves and undos are exact, and just standing mov
           moved = List
             .filled_by(articles, at => Size(at))
             .filter(at => archive.ledger.story_of(at) != before[at])
-          for edit earlier in made { earlier.articles.retain(at => not moved.has(at)) }
           made.push(Made { run, from, to: target, articles: moved })
         }
       }

@@ -25,7 +25,8 @@ pub data Entry {
   run: RunNumber,
   filed_under: StoryNumber,  // or moved to, and which may have been merged since
   reprint_of: ArticleNumber?,
-  last_move: MoveNumber? = none,
+  last_move: MoveNumber? = none,         // which may be an undo
+  earlier_moves: List<MoveNumber> = [],  // except for undos, and moves that it was taken back from
 }
 
 pub data Story {
@@ -142,6 +143,7 @@ pub spec fn Ledger.is_grouped_like(self, other: Ledger) -> Bool {
         and entry.filed_under == other.entries[at].filed_under
         and entry.reprint_of == other.entries[at].reprint_of
         and entry.last_move == other.entries[at].last_move
+        and entry.earlier_moves == other.entries[at].earlier_moves
     }
 }
 

@@ -174,18 +174,26 @@ test "an undo lifts its own move's parting, and no other" {
 
 test "an undo changes nothing once the stories are one, or no article is left to go back" {
   var ledger = ledger_with_parting()
-  match each(0..4) {
+  match each(0..3) {
     0 => _ = ledger.merge(1, 2, 2)
     1 => _ = ledger.undo(1)
-    2 => _ = ledger.move([4], each(1, 3))
-    else => {
-      _ = ledger.move([4], 3)
-      _ = ledger.undo(2)
-    }
+    else => _ = ledger.move([4], each(1, 3))
   }
 
   before = copy ledger
   expect ledger.undo(1) is none and ledger == before
+}
+
+test "an article that an undo takes back counts as moved by the move before, even an undone one" {
+  var ledger = ledger_with_reprints()
+  ledger.join_story(article("e"), 0, 0)
+  _ = ledger.move([0, 2], 1)
+  _ = ledger.move([2], none)
+  if each(true, false) { _ = ledger.undo(1) }
+  _ = ledger.undo(2)
+  expect ledger.story_of(2) == 1
+  _ = ledger.undo(1)
+  expect ledger.members() == [[0, 2, 3, 4, 5], [1], []] and ledger.without_parted([0, 1]) == [0, 1]
 }
 
 test "only a move can be undone" {

@@ -47,12 +47,12 @@ pub fn Ledger.move(edit self, named: [ArticleNumber], to: StoryNumber?) -> Move?
     })
   }
 
-  carry_out(move, is_taken, edit @entries, edit @moves)
+  carry_out(move, undone: none, is_taken, edit @entries, edit @moves)
   move
 }
 
 // Takes back the move that was made in that run, as the next run. Returns none, and changes
-// nothing, if its two stories are one by now, or if all of its articles have been moved again.
+// nothing, if its two stories are one by now, or if none of its articles is left to go back.
 pub fn Ledger.undo(edit self, run: Int) -> Move? {
   claim if fails { identical(self, old self) }
   claim succeeds == (old self).can_undo(run)
@@ -69,13 +69,7 @@ pub fn Ledger.undo(edit self, run: Int) -> Move? {
   number =
     @moves.find_where(move => move.run == run and move.kind != :undo) else fail BadUndo.not_a_move
   (from, to) = (@successor(@moves[number].to), @successor(@moves[number].from))
-
-  // A reprint goes with its original, even if it was filed after the move.
-  is_taken = @originals().map(original => @entries[original].last_move == number)
-  prove is_taken.size == @entries.size and every at in 0..@entries.size {
-    is_taken[at] == @goes_back(at, number) and if is_taken[at] { @is_in(at, from) }
-  }
-
+  is_taken = @going_back(number)
   if from == to or not is_taken.has(true) { return none }
 
   undo = Move { run: @runs(), from, to, kind: :undo }
@@ -93,7 +87,7 @@ pub fn Ledger.undo(edit self, run: Int) -> Move? {
 
   prove @has_successors_after_undoing(old self, number)
   @moves[number].kind = :undone
-  carry_out(undo, is_taken, edit @entries, edit @moves)
+  carry_out(undo, undone: number, is_taken, edit @entries, edit @moves)
   gainer = @successor(to)
   prove gainer == (old self).gainer_of(number)
   spec lost_first =
@@ -107,6 +101,29 @@ pub fn Ledger.undo(edit self, run: Int) -> Move? {
   prove @has_first_articles_after_undoing(old self, number)
   proof undoing_keeps_other_partings(old self, self, run)
   undo
+}
+
+// Returns true for each article that undoing the move takes back.
+fn Ledger.going_back(self, move: MoveNumber) -> List<Bool> {
+  require move < @moves.size
+  claim result.size == @entries.size
+  claim every at, is_taken in result {
+    is_taken == @goes_back(at, move) and if is_taken { @is_in(at, @ends_of(move).1) }
+  }
+
+  away = @successor(@moves[move].to)
+  @originals().map(original => {
+    @story_of(original) == away and moves_of(@entries[original], @moves).last() == move
+  })
+}
+
+// Returns the moves that the article counts as moved by, in order.
+fn moves_of(entry: Entry, moves: [Move]) -> List<MoveNumber> {
+  claim result == moved_by(entry, moves)
+
+  var numbers = copy entry.earlier_moves
+  if entry.last_move is some(last) and moves[last].kind != :undo { numbers.push(last) }
+  numbers
 }
 
 // Returns the first-filed of the story's articles that aren't taken.
@@ -148,22 +165,33 @@ spec fn Ledger.has_begun_as(self, before: Ledger, story: Int, article: Int) -> B
     }
 }
 
-fn carry_out(move: Move, is_taken: [Bool], edit entries: List<Entry>, edit moves: List<Move>) {
+// If the move is an undo, `undone` is the one that it takes back.
+fn carry_out(
+  move: Move,
+  undone: MoveNumber?,
+  is_taken: [Bool],
+  edit entries: List<Entry>,
+  edit moves: List<Move>,
+) {
   claim moves == old moves + [move] and entries.size == (old entries).size
   claim every at, was in old entries {
-    entries[at]
-      == if is_taken[at] {
-        Entry { ..was, filed_under: move.to, last_move: (old moves).size }
-      } else {
-        was
-      }
+    spec now = entries[at]
+    if is_taken[at] {
+      is_only_moved(was, now, (old moves).size)
+        and now.filed_under == move.to
+        and now.earlier_moves == without_latest(moved_by(was, old moves), undone)
+    } else {
+      now == was
+    }
   }
 
   for at, edit entry in entries {
-    if is_taken[at] {
-      entry.filed_under = move.to
-      entry.last_move = moves.size
-    }
+    if not is_taken[at] { continue }
+    var earlier = moves_of(entry, moves)
+    if earlier.last() == undone { _ = earlier.pop() }
+    entry.earlier_moves = earlier
+    entry.filed_under = move.to
+    entry.last_move = moves.size
   }
 
   moves.push(move)
@@ -217,6 +245,31 @@ pub spec fn Ledger.can_move(self, named: [ArticleNumber], to: StoryNumber?) -> B
       or any at in 0..@entries.size { @is_in(at, from) and not @is_taken(at, named) })
 }
 
+// The entry differs only in where it is and in its moves, the last of which is that one.
+spec fn is_only_moved(was: Entry, now: Entry, move: Int) -> Bool {
+  now.last_move is some(last)
+    and last == move
+    and now == Entry {
+      ..was,
+      filed_under: now.filed_under,
+      last_move: last,
+      earlier_moves: now.earlier_moves,
+    }
+}
+
+// The moves that have taken the article, and that no undo has taken it back from, in order.
+spec fn moved_by(entry: Entry, moves: [Move]) -> [Int] {
+  if entry.last_move is some(last) and moves.get(last) is some(move) and move.kind != :undo {
+    entry.earlier_moves + [last]
+  } else {
+    entry.earlier_moves
+  }
+}
+
+spec fn without_latest(moves: [Int], undone: Int?) -> [Int] {
+  if moves.size > 0 and moves.last() == undone { moves[..moves.size - 1] } else { moves }
+}
+
 pub spec fn Ledger.has_moved(
   self,
   before: Ledger,
@@ -232,8 +285,8 @@ pub spec fn Ledger.has_moved(
       spec now = @entries[at]
       if before.is_taken(at, named) {
         @is_in(at, target)
-          and now.last_move == before.moves.size
-          and now == Entry { ..was, filed_under: now.filed_under, last_move: now.last_move }
+          and is_only_moved(was, now, before.moves.size)
+          and now.earlier_moves == moved_by(was, before.moves)
       } else {
         now == was
       }
@@ -272,10 +325,12 @@ pub spec fn Ledger.move_in(self, run: Int) -> Int? {
   @moves.find_where(move => move.run == run and move.kind is :standing | :undone)
 }
 
-// That move was the last to move the article, or the original that it's a reprint of.
+// That move is the last that the article counts as moved by, and the article is where it put it. A
+// reprint goes with its original, even if it was filed after the move.
 pub spec fn Ledger.goes_back(self, article: Int, move: Int) -> Bool {
   entry = @entries.get(article) else return false
-  @entries[entry.reprint_of else article].last_move is some(last) and last == move
+  @is_in(article, @ends_of(move).1)
+    and moved_by(@entries[entry.reprint_of else article], @moves).last() == move
 }
 
 // What the story that the move's articles left is now, and then the story that they went to.
@@ -325,8 +380,8 @@ pub spec fn Ledger.has_undone(self, before: Ledger, run: Int) -> Bool {
       spec now = @entries[at]
       if before.goes_back(at, move) {
         @is_in(at, before.gainer_of(move))
-          and now.last_move == before.moves.size
-          and now == Entry { ..was, filed_under: now.filed_under, last_move: now.last_move }
+          and is_only_moved(was, now, before.moves.size)
+          and now.earlier_moves == without_latest(moved_by(was, before.moves), move)
       } else {
         now == was
       }

@@ -95,6 +95,7 @@ spec fn is_filed_in(
     and entry.run == run
     and entry.reprint_of is none
     and entry.last_move is none
+    and entry.earlier_moves.is_empty()
     and if chosen.size > 0 {
       entry.filed_under == chosen[0]
         and ledger.has_merged(before.stories, after.stories, chosen[0], chosen[1..], run)
