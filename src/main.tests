@@ -1687,3 +1687,12 @@ test "two moves of one article can both be undone, latest first" with scenarios 
     expect printed("stories news") == before
   })
 }
+
+test "an outlet's repeat that has joined since a move goes back with its text" with scenarios {
+  with_mistaken_move(() => {
+    _ = added([line("2", "a", "حريق ناقلة ميناء")])
+    expect printed("story news S4").starts_with("S4: 2 articles")
+    _ = printed("undo news 3")
+    expect printed("article news a 2") == printed("article news a 1")
+  })
+}
