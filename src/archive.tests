@@ -1050,3 +1050,33 @@ test "undoing a row of moves, latest first, puts every article back" (slips: Sli
 
   expect archive.ledger.without_parted([0, 1, 2]) == [0, 1, 2]
 }
+
+type Happening = slip(Slip) | again(of: u8, is_own_outlet: Bool)
+type Happenings = List<Happening> where it.size <= 12
+
+// No word here is weighed, so articles are only put together as copies, or by an editor. A copy
+// comes 50 hours after its text, so a repeat of a repeat is too late to repeat the first.
+test "once a row of moves is undone, every copy that came meanwhile is home with its text" (
+  happenings: Happenings,
+) {
+  var sent = List.filled_by(4, at => post(at, "outlet {at}", -1000, ["a"], List.filled(12, "{at}")))
+  var archive = filed(sent), homes: List<Size> = [0, 1, 0, 1], row = List<Size>()
+  archive.merge(0, 2)
+  archive.merge(1, 3)
+  for happening in happenings {
+    match happening {
+      :slip(slip) => if archive.slip(slip) is some(run) { row.push(run) }
+      :again(of, is_own_outlet) => {
+        (at, id) = (Int(of) % sent.size, "{sent.size}")
+        var again = Incoming { ..sent[at], id, published: sent[at].published + 50h }
+        if not is_own_outlet { again.outlet = "outlet {id}" }
+        _ = archive.file([again], now)
+        sent.push(again)
+        homes.push(homes[at])
+      }
+    }
+  }
+
+  for run in reverse row { archive.undo(run) }
+  expect archive.stories() == homes
+}
