@@ -7,11 +7,6 @@
 - **Can a teaser be a shorter teaser's full text?** Yes, as the rule is written, if it's over twice as
   long and is the original or a fuller copy. If both are all stock words, other news that opens with
   those is then still a reprint. Asking for a copy of the longest full text would stop that.
-- **What if an undo takes all of a story's articles, as when the move started that story?** No story
-  may be empty, so the undo also merges the two, and the older identifier stays. If another move has
-  parted the same two, that would lift its parting, so the undo is refused with exit 1.
-- **Does an outlet's own repeat that has joined since go back with the text that it repeats?** It
-  stays, since a move only takes a repeat that's named. Later reprints do go back, by rule 3.
 
 ## Rules that must always hold
 1. Every article belongs to exactly one story. None is lost or filed twice, and no story is empty.
@@ -136,6 +131,11 @@
 - An article that an undo has taken back no longer counts as moved by that move, nor by the undo. So an
   earlier move can then take it back, even one whose other articles have gone back already. Of the moves
   that a version without this rule made of an article, only the last is known.
+- A repeat that has joined since a move goes back with the text that it repeats, with its own reprints
+  and repeats, unless it has been moved away, even if it has since been moved or merged back. An undone
+  move doesn't count. A repeat that was filed by a version without this rule stays.
+- If an undo takes all of a story's articles, it also merges the two, and the older identifier stays. If
+  another move has parted the same two, it's refused instead, with exit 1.
 - An undo with no article left to take back isn't a run, and leaves the move's parting in place.
 - In a report, an article is *recent* if it was filed or moved in the runs that it covers. Articles are
   listed in order of filing. A moved one names the story that it last left, by the identifier that

@@ -715,14 +715,28 @@ test "after an undo, both stories are about what they were before the move" {
   expect archive.stories() == [0, 0, 1, 0]
 }
 
-test "an undo takes back later reprints, and leaves a later repeat as a move would" {
+test "an undo takes back later reprints and repeats" {
   var archive = filed([from_wire(0, 0, "01"), article("a", 1, "uvwxyz")])
   archive.merge(0, 1)
   archive.move([0], none)
   _ = archive.file([from_wire(1, 2, "23"), Incoming { ..from_wire(2, 3, "45"), outlet: "b" }], now)
   expect archive.stories() == [2, 0, 2, 2]
   archive.undo(2)
-  expect archive.stories() == [0, 0, 2, 0]
+  expect archive.stories() == [0, 0, 0, 0] and archive.ledger.successor(2) == 0
+}
+
+test "an undo leaves a repeat that was there before the move, or that has been moved away since" {
+  var archive = filed([from_wire(0, 0, "01"), article("a", 1, "uvwxyz"), article("a", 2, "klmnop")])
+  _ = archive.file([from_wire(1, 3, "23")], now)
+  archive.move([3], 1)
+  _ = archive.file([from_wire(2, 4, "45")], now)
+  archive.move([0], 1)
+  _ = archive.file([from_wire(3, 5, "67"), from_wire(4, 6, "89")], now)
+  archive.move([6], 2)
+  archive.merge(1, 2)
+  expect archive.stories() == [1, 1, 1, 1, 0, 1, 1]
+  archive.undo(4)
+  expect archive.stories() == [0, 1, 1, 1, 0, 0, 1]
 }
 
 // The version that had no undo saved this. In its second run, the first of S1's two articles was
@@ -750,6 +764,7 @@ test "an older archive's move can still be undone after a later move of its arti
 type Edit =
   | write(words: u8)
   | reprint(of: u8)
+  | repeat(of: u8)
   | move(one: u8, other: u8, to: u8?)
   | merge(one: u8, other: u8)
   | undo(move: u8)
@@ -828,11 +843,22 @@ fn Archive.checked_undo(edit self, edit made: List<Made>, which: Size) {
     return
   }
 
-  returned = List.filled_by(stories.size, at => {
-    is_reprint = @ledger.entries[at].reprint_of is some(original) and due.has(original)
-    if due.has(at) or is_reprint { home } else { stories[at] }
-  })
+  var goes_back = List<Bool>()
+  for at, entry in @ledger.entries {
+    text = @ledger.entries[..at].find_where(earlier => {
+      earlier.article.source == entry.article.source
+        and earlier.article.digest == entry.article.digest
+    })
 
+    is_unmoved = made.all(other => not other.articles.has(at))
+    goes_back.push(match (entry.reprint_of, text) {
+      (some(original), _) => goes_back[original]
+      (none, some(repeated)) if is_unmoved => entry.run > move.run and goes_back[repeated]
+      else => due.has(at)
+    })
+  }
+
+  returned = List.filled_by(stories.size, at => if goes_back[at] { home } else { stories[at] })
   is_emptied = not returned.has(away)
   is_refused = is_emptied and made.any(other => {
     pair = [@ledger.successor(other.from), @ledger.successor(other.to)]
@@ -881,6 +907,7 @@ test "whatever editors correct, moves and undos are exact, and just standing mov
         post(hour, "outlet {hour}", 9 * hour, ["id{hour}"], chosen(bits) + lettered("abc"))
       )
       :reprint(of) => sent.push(Incoming { ..sent[Int(of) % sent.size], outlet: "outlet {hour}" })
+      :repeat(of) => sent.push(Incoming { ..sent[Int(of) % sent.size], id: "again {hour}" })
       :move(one, other, to) => {
         named: List<Size> = [
           Int(one) % articles,

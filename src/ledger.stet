@@ -25,7 +25,8 @@ pub data Entry {
   run: RunNumber,
   filed_under: StoryNumber,  // or moved to, and which may have been merged since
   reprint_of: ArticleNumber?,
-  last_move: MoveNumber? = none,         // which may be an undo
+  repeats: ArticleNumber? = none,  // the first of its own outlet's texts that an original repeats
+  last_move: MoveNumber? = none,  // which may be an undo
   earlier_moves: List<MoveNumber> = [],  // except for undos, and moves that it was taken back from
 }
 
@@ -82,6 +83,7 @@ pub type Ledger {
       @entries[at].article == was.article
         and @entries[at].run == was.run
         and @entries[at].reprint_of == was.reprint_of
+        and @entries[at].repeats == was.repeats
     }
   }
   // An identifier is never withdrawn, and always leads to the same story as its successor does.
@@ -142,6 +144,7 @@ pub spec fn Ledger.is_grouped_like(self, other: Ledger) -> Bool {
         and entry.run == other.entries[at].run
         and entry.filed_under == other.entries[at].filed_under
         and entry.reprint_of == other.entries[at].reprint_of
+        and entry.repeats == other.entries[at].repeats
         and entry.last_move == other.entries[at].last_move
         and entry.earlier_moves == other.entries[at].earlier_moves
     }
@@ -219,7 +222,12 @@ pub fn Ledger.originals(self) -> List<ArticleNumber> {
   List.filled_by(@entries.size, at => @entries[at].reprint_of else at)
 }
 
-pub fn Ledger.start_story(edit self, take article: Article, run: RunNumber) -> StoryNumber {
+pub fn Ledger.start_story(
+  edit self,
+  take article: Article,
+  run: RunNumber,
+  repeats: ArticleNumber? = none,
+) -> StoryNumber {
   proved require @is_current(run)
 
   // The identifier has never been used, and no other story changes.
@@ -230,18 +238,25 @@ pub fn Ledger.start_story(edit self, take article: Article, run: RunNumber) -> S
 
   story = @stories.size
   @stories.push(Story { leads_to: story, first_article: @entries.size, merged_in: none })
-  @entries.push(Entry { article, run, filed_under: story, reprint_of: none })
+  @entries.push(Entry { article, run, filed_under: story, reprint_of: none, repeats })
   story
 }
 
-pub fn Ledger.join_story(edit self, take article: Article, run: RunNumber, story: StoryNumber) {
+pub fn Ledger.join_story(
+  edit self,
+  take article: Article,
+  run: RunNumber,
+  story: StoryNumber,
+  repeats: ArticleNumber? = none,
+) {
   require story < @stories.size
   proved require @is_live(story), @is_current(run)
   claim @stories == old @stories
   claim @entries
-    == old @entries + [Entry { article: old article, run, filed_under: story, reprint_of: none }]
+    == old @entries
+      + [Entry { article: old article, run, filed_under: story, reprint_of: none, repeats }]
 
-  @entries.push(Entry { article, run, filed_under: story, reprint_of: none })
+  @entries.push(Entry { article, run, filed_under: story, reprint_of: none, repeats })
 }
 
 // `copied` may be a reprint itself, in which case this is a reprint of the same original.

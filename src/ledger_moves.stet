@@ -107,14 +107,27 @@ pub fn Ledger.undo(edit self, run: Int) -> Move? {
 fn Ledger.going_back(self, move: MoveNumber) -> List<Bool> {
   require move < @moves.size
   claim result.size == @entries.size
-  claim every at, is_taken in result {
-    is_taken == @goes_back(at, move) and if is_taken { @is_in(at, @ends_of(move).1) }
-  }
+  claim every at in 0..result.size { result[at] == @goes_back(at, move) }
 
   away = @successor(@moves[move].to)
-  @originals().map(original => {
-    @story_of(original) == away and moves_of(@entries[original], @moves).last() == move
-  })
+  var is_taken = List<Bool>()
+  for at, entry in @entries {
+    invariant is_taken.size == at
+      and every done in 0..at { is_taken[done] == @goes_back(done, move) }
+
+    is_taken.push(
+      @story_of(at) == away
+        and if entry.reprint_of is some(original) {
+          is_taken[original]
+        } else if moves_of(entry, @moves).last() is some(last) {
+          last == move
+        } else {
+          entry.run > @moves[move].run and entry.repeats is some(text) and is_taken[text]
+        }
+    )
+  }
+
+  is_taken
 }
 
 // Returns the moves that the article counts as moved by, in order.
@@ -325,12 +338,19 @@ pub spec fn Ledger.move_in(self, run: Int) -> Int? {
   @moves.find_where(move => move.run == run and move.kind is :standing | :undone)
 }
 
-// That move is the last that the article counts as moved by, and the article is where it put it. A
-// reprint goes with its original, even if it was filed after the move.
+// The article is in the story that the move was to, and that's the last move that it counts as
+// moved by. Or else it's a reprint of one that goes back, or a repeat of one, which has been filed
+// since the move and counts as moved by none.
 pub spec fn Ledger.goes_back(self, article: Int, move: Int) -> Bool {
+  claim if result { @is_in(article, @ends_of(move).1) }
+  decreases max(article, 0)
+
   entry = @entries.get(article) else return false
-  @is_in(article, @ends_of(move).1)
-    and moved_by(@entries[entry.reprint_of else article], @moves).last() == move
+  made = @moves.get(move) else return false
+  if not @is_in(article, @ends_of(move).1) { return false }
+  if entry.reprint_of is some(original) { return original < article and @goes_back(original, move) }
+  if moved_by(entry, @moves).last() is some(last) { return last == move }
+  entry.run > made.run and entry.repeats is some(text) and text < article and @goes_back(text, move)
 }
 
 // What the story that the move's articles left is now, and then the story that they went to.

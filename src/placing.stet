@@ -63,6 +63,7 @@ spec fn is_filed_as(ledger: Ledger, article: Int, kind: Kind) -> Bool {
       and entries[article].reprint_of == (entries[copied].reprint_of else copied)
       and entries[article].filed_under == entries[copied].filed_under
     :original(same_form, repeated) => entries[article].reprint_of is none
+      and entries[article].repeats == repeated
       and if repeated is some(first) {
         are_together(ledger, article, first)
           or any earlier in same_form { are_together(ledger, earlier, first) }
@@ -203,12 +204,12 @@ fn place(
   alike = choose_stories(edit matcher, keywords, article.seen, ledger.stories_of(same_form), own)
   chosen = ledger.without_parted(alike)
   if chosen.is_empty() {
-    _ = ledger.start_story(article, run)
+    _ = ledger.start_story(article, run, repeated)
     return matcher.start(keywords, article.seen)
   }
 
   (best, converged) = (chosen[0], chosen[1..])
-  ledger.join_story(article, run, best)
+  ledger.join_story(article, run, best, repeated)
   ledger.merge_all(best, converged, run)
   proof merging_keeps_partings(old ledger, ledger, chosen, run)
   matcher.grow(best, keywords, article.seen)

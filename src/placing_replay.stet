@@ -83,6 +83,7 @@ spec fn is_filed_in(
   before: Ledger,
   after: Ledger,
   article: Article,
+  repeated: ArticleNumber?,
   chosen: [StoryNumber],
   run: RunNumber,
 ) -> Bool {
@@ -94,6 +95,7 @@ spec fn is_filed_in(
     and entry.article == article
     and entry.run == run
     and entry.reprint_of is none
+    and entry.repeats == repeated
     and entry.last_move is none
     and entry.earlier_moves.is_empty()
     and if chosen.size > 0 {
@@ -124,7 +126,7 @@ proof fn step_follows_choice(
   require is_ready(state)
   claim if next_state(state, article, :original(same_form, repeated), keywords) is some(next) {
     choice(state, article.seen, keywords, same_form, repeated) is some(chosen)
-      and is_filed_in(state.ledger, next.ledger, article, chosen, state.run)
+      and is_filed_in(state.ledger, next.ledger, article, repeated, chosen, state.run)
   }
 }
 
