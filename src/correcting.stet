@@ -11,6 +11,16 @@ pub fn merge(edit ledger: Ledger, edit topics: List<Topic>, one: StoryNumber, ot
   claim placing.are_in_step(ledger, topics)
   claim ledger.has_united(old ledger, one, other)
 
+  // The successor has each of the two stories as a part, just as it was, and all of their parts.
+  claim if ledger != old ledger {
+    spec older = (old topics)[min((old ledger).successor(one), (old ledger).successor(other))]
+    spec newer = (old topics)[max((old ledger).successor(one), (old ledger).successor(other))]
+    identical(
+      topics[ledger.successor(one)].parts,
+      older.parts + [older.keywords] + newer.parts + [newer.keywords],
+    )
+  }
+
   (mine, theirs) = (ledger.successor(one), ledger.successor(other))
   if mine == theirs { return }
 

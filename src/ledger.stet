@@ -234,7 +234,8 @@ pub fn Ledger.start_story(
   claim result == (old @stories).size and @stories.size == result + 1
   claim @stories[..result] == old @stories and @stories[result].leads_to == result
   claim @entries
-    == old @entries + [Entry { article: old article, run, filed_under: result, reprint_of: none }]
+    == old @entries
+      + [Entry { article: old article, run, filed_under: result, reprint_of: none, repeats }]
 
   story = @stories.size
   @stories.push(Story { leads_to: story, first_article: @entries.size, merged_in: none })

@@ -94,6 +94,10 @@ pub fn Matcher.matches(edit self, article: Keywords, seen: Moment) -> List<Story
   claim result.all_distinct(story => story)
 
   var scores = likenesses(article, @stories_with, edit @tally)
+  prove every score in scores {
+    score.number < @topics.size and not @topics[score.number].keywords.words.is_empty()
+  }
+
   for score in likenesses(article, @parts_with, edit @tally) {
     scores.push(Score { ..score, number: @owners[score.number] })
   }
