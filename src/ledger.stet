@@ -1,6 +1,6 @@
 // The record of which article belongs to which story. It doesn't judge what belongs together, but
 // its claims hold whatever it's told to file, merge or move.
-part ledger_moves
+part ledger_moves, ledger_undoing
 
 import bytes { Bytes }
 
@@ -76,6 +76,9 @@ pub type Ledger {
   claim every move in @moves { move.from < @stories.size and move.to < @stories.size }
   claim every entry in @entries {
     if entry.last_move is some(move) { move < @moves.size and @moves[move].to == entry.filed_under }
+  }
+  claim every entry in @entries {
+    every move in entry.earlier_moves { move < @moves.size }
   }
   // A filed article is never changed or removed, though it may be moved.
   claim every method {
