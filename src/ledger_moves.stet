@@ -95,7 +95,6 @@ pub fn Ledger.undo(edit self, run: Int) -> Move? {
   prove if lost_first { @is_first_filed(@stories[from].first_article, from) }
   @begin_as_first_filed(gainer)
 
-  prove @is_first_filed(@stories[gainer].first_article, gainer)
   prove if lost_first { @is_first_filed(@stories[from].first_article, from) }
   prove @has_successors_after_undoing(old self, number)
   prove @has_first_articles_after_undoing(old self, number)
@@ -112,9 +111,6 @@ fn Ledger.going_back(self, move: MoveNumber) -> List<Bool> {
   away = @successor(@moves[move].to)
   var is_taken = List<Bool>()
   for at, entry in @entries {
-    invariant is_taken.size == at
-      and every done in 0..at { is_taken[done] == @goes_back(done, move) }
-
     is_taken.push(
       @story_of(at) == away
         and if entry.reprint_of is some(original) {

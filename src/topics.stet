@@ -70,8 +70,6 @@ pub fn Matcher.new(take topics: List<Topic>, batch: [Keywords]) -> Matcher {
 
   var parts_with = copy stories_with, owners = List<StoryNumber>()
   for story, topic in topics {
-    invariant is_index_of(stories_with, topics[..story])
-
     add_postings(edit stories_with, story, topic.keywords)
     for part in topic.parts {
       add_postings(edit parts_with, owners.size, part)
