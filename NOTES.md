@@ -69,7 +69,8 @@
 - Among an original and its reprints, a text's *full texts* are the original and any fuller copies, if
   they have over twice its words. Once it has one, copying it makes an article of over twice its words
   a reprint only if that article copies a full text too, from whichever outlet.
-- The words of a body that was filed before openings were found are estimated from its phrases.
+- The words of a body that was filed before openings were found are estimated from its phrases, and so
+  are those of an article that's compared with it.
 - An article *repeats* an earlier-filed one from the same outlet, published at most 72 hours apart, if
   one body is the opening or the whole of the other, as above. If both bodies have under 12 words,
   the headline and body together must have the same three-word phrases, and at least one word.

@@ -462,6 +462,13 @@ test "a late teaser isn't a reprint of a notice whose words weren't kept, though
   expect archive.stories() == [0, 1, if kept == 42 { 0 } else { 2 }]
 }
 
+test "a late copy of a short text whose words weren't kept is a reprint, however long its headline" {
+  first = post(0, "a", 0, numbered("headline", each(1, 14, 30)), numbered("word", each(0, 15)))
+  var archive = Archive { ..filed([first]), wordings: [], lengths: Lengths.new(), weights: [] }
+  _ = archive.file([Incoming { ..first, outlet: "b", published: now }], now)
+  expect archive.reprints() == [none, 0]
+}
+
 test "an article keeps the weights that it was filed with, as its words become common" {
   var archive = filed([article("a", 0, "abcdef")])
   as_filed = archive.topics[0].keywords

@@ -87,11 +87,22 @@ fn Search.kind(edit self, index: openings.Index) -> Kind {
 }
 
 fn Search.is_same_copy(self, lookalike: Lookalike) -> Bool {
-  earlier = lookalike.number
+  (mine, theirs) = @words_beside(lookalike.number)
   reprints.is_same_copy(
     lookalike.overlap,
-    Printing { published: @bylines[@number].published, words: @wordings[@number].hashes.size },
-    Printing { published: @bylines[earlier].published, words: @families.words[earlier] },
+    Printing { published: @bylines[@number].published, words: mine },
+    Printing { published: @bylines[lookalike.number].published, words: theirs },
+  )
+}
+
+// Returns the words in the article's body, and in that one's. An estimate may count the headline,
+// so if the earlier one's is estimated, both are.
+fn Search.words_beside(self, earlier: ArticleNumber) -> (Size, Size) {
+  theirs = @families.words[earlier]
+  is_estimated = theirs != @wordings[earlier].hashes.size
+  (
+    if is_estimated { @fingerprints[@number].words() } else { @wordings[@number].hashes.size },
+    theirs,
   )
 }
 
@@ -113,7 +124,8 @@ fn Search.counts(edit self, copied: ArticleNumber) -> Bool {
 
 // A teaser may be all stock words, such as a title, which other news opens with too.
 fn Search.goes_on_differently(self, copied: ArticleNumber) -> Bool {
-  if @wordings[@number].hashes.size <= 2 * @families.words[copied] { return false }
+  (mine, theirs) = @words_beside(copied)
+  if mine <= 2 * theirs { return false }
   full_texts = @families.full_texts(copied)
   not full_texts.is_empty() and not full_texts.any(text => @copies(text))
 }
