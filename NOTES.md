@@ -2,11 +2,16 @@
 
 ## Open questions
 - **Is a late teaser other news in the same form if it's very short, or under a third of the old text?**
-  No. "Share two thirds" is read as in the rule for copies, which needs 22 words and a text that's at
-  most three times as long. Such a teaser is matched by its words, and so can bring a faded story back.
+  No. "Share two thirds" is read as in the rule for copies, which needs 22 words with the headline, and
+  another text that's at most three times as long. Without those, any follow-up that quotes a bare
+  headline would be kept from its faded story. So such a teaser is matched by its words, and can still
+  bring a faded story back, and its full notice with it.
 - **Can a teaser be a shorter teaser's full text?** Yes, as the rule is written, if it's over twice as
   long and is the original or a fuller copy. If both are all stock words, other news that opens with
   those is then still a reprint. Asking for a copy of the longest full text would stop that.
+- **Does rule 17 hold once an editor has merged the two stories of a later move?** No, a `merge` ends the
+  row. Undoing that move still prints "Nothing new.", so its articles still count as moved by it, and an
+  earlier move's undo leaves them.
 
 ## Rules that must always hold
 1. Every article belongs to exactly one story. None is lost or filed twice, and no story is empty.

@@ -57,7 +57,9 @@ share everyday words.
 Each `merge`, `move` or `undo` is a run. If its two stories are already one, it prints "Nothing new."
 instead.
 
-- `merge` keeps the older identifier, as a batch does.
+- `merge` keeps the older identifier, as a batch does. An article that would have joined either story
+  joins the successor, through later merges too, until a move or an undo changes that story. That isn't
+  so of a merge that an earlier version made.
 - `move` takes an original together with all of its reprints, whichever of them is named. An outlet's
   own repeat moves only if it's named. Put `--` before the names if an id begins with a dash.
 - Afterward both stories are about the articles that they have, and no batch merges them, even through
@@ -69,17 +71,20 @@ instead.
 `undo` takes back a move, however many runs have followed. RUN is the number in that move's "Up to
 run", and any other kind of run is refused.
 
-- The move's articles go back to the story that they left, or its successor, with any reprints that
-  have come since. That story then "began as" its first-filed article.
-- Articles that have been moved again stay, even if that later move was undone. So do follow-ups and an
-  outlet's own repeats that have joined since. If none is left to go back, it prints "Nothing new." and
+- The move's articles go back to the story that they left, or its successor, with any reprints and any
+  of their outlets' own repeats that have come since. That story then "began as" its first-filed article.
+- Follow-ups stay. So does an article or a repeat that has been moved since, unless that later move was
+  undone, so undo a row of moves latest first. If none is left to go back, it prints "Nothing new." and
   the stories stay parted.
+- A move whose two stories have been merged can't be undone, so it also stops an earlier move's undo
+  from taking its articles back.
 - That move no longer parts the two stories, and the undo doesn't either. Other moves' partings stay.
 - If that leaves a story with no articles, as when the move started it, the two are merged, and the
-  older identifier stays. If another move has parted the same two, the undo is refused instead.
+  older identifier stays. If another move has parted the same two, the undo is refused instead. So
+  undoing moves in another order than latest first can merge unrelated stories, as the report then says.
 - Otherwise it's like a move, in its report and in what both stories are about afterward.
 
-With 150,000 articles in the archive, a correction took 1 to 1.6 seconds. A move out of a story of
+With 150,000 articles in the archive, a correction took 1.2 to 2.3 seconds. A move out of a story of
 60,000 took half as long as a batch of 5,000.
 
 **Articles that were filed before there was a `move`** have no saved weights. When a move or an undo
@@ -87,7 +92,10 @@ works out what its two stories are about, such an original is weighed by its hea
 words' rarity at that time, and such a reprint isn't weighed, even if it was a fuller copy. So both
 stories forget what those bodies said, and a follow-up that shares little with their headlines can be
 NEW. In made-up news, 77 of 100 follow-ups then found a story of one article, against 99 with saved
-weights, and 99 of 100 found a story of three. `merge` forgets nothing.
+weights, and 99 of 100 found a story of three.
+
+An earlier version didn't record repeats, or any but the last move of an article. So a repeat that it
+filed stays behind, and of the moves that it made of one article, only the last can be undone.
 
 ## Limits of matching
 - A big event is held together by the words that different outlets' headlines share. It can still
@@ -104,6 +112,15 @@ weights, and 99 of 100 found a story of three. `merge` forgets nothing.
   more, and they're within 72 hours. Otherwise it's matched by its words, and can start a second
   story. Two of an outlet's articles are also joined if one's whole body is a notice that the other
   begins with.
+- An outlet's article is also joined to its own teaser of other news, if it opens with all of that.
+- Short notices in one form aren't told apart. With no bodies, a headline about an earthquake in Japan
+  can bring back the faded story of one in Iran.
+- The words that say nothing are only listed for Arabic, so English articles can run together.
+- A date in the future counts as the time of filing. In an archive of old news, one such article makes
+  every other story fade, and leave `stories`.
+- An outlet that uses an id again loses its new article, which is taken for a revision, with a warning
+  and exit code 0. So does one of two outlets whose names are normalized alike, as الرأي and الراي are,
+  if they use the same id. Those two also count as one source.
 - Stems are found by short lists of prefixes and endings, so سوريا doesn't match سورية, and the name
   علي is left out with the word على.
 - An archive keeps the table and the prefixes that it was made with, and isn't made again. So an older
@@ -111,15 +128,30 @@ weights, and 99 of 100 found a story of three. `merge` forgets nothing.
   it may miss the prefixes with that letter, and for ا or ل many follow-ups are then NEW.
 
 ## Limits of spotting reprints
+- A wrong "reprint" can't be corrected, since `move` never parts one from its original.
+- A roundup that's filed first takes its pieces as reprints. One that's filed after a piece is that
+  piece's reprint, and the other pieces are then matched by their words.
+- The first long article after a lone teaser is taken for its full text, even if it's other news with
+  the same stock opening. So is a longer teaser, if it has over twice the words and is filed before the
+  whole article. Other news that opens with all of that teaser is then still a reprint.
 - Over 72 hours apart, a reprint has to share nine tenths of the shorter text's phrases, so that the
   next earthquake notice or official cable isn't taken for the last. Within 72 hours two thirds is
   enough, so news that's written to a formula can still be taken for a reprint. A later article
   in its own words can also still merge the new event's story with the old one.
+- Over 72 hours apart, a body of under 60 words is never a reprint of one with over ten words more, or
+  the other way round. So a late extract that short is NEW if its story has faded. But one that has
+  under 22 words with its headline, or under a third of the old text's, is matched by its words. If it's
+  a teaser of other news in that form, it can bring the faded story back, and its full notice with it.
+- A paper that reprints a wire's articles can run them into one story, over any length of time, if they
+  are mostly one fixed text.
 - Formula news that arrives late can join a newer story in the same form. If February's notice is
   filed after August's, August's story counts as running at February's date.
 - The opening of another outlet's copy is a reprint if it's word for word, has 12 words or more and
-  was published within 72 hours of it. An opening that's shorter, edited, cut inside a word or later
-  can still count as a source.
+  was published within 72 hours of it. An opening that's shorter, edited, cut inside a word, ends with a
+  credit or is later can still count as a source. So can the opening of a reprint, if little of it is in
+  the original.
+- Two papers that each carry a different part of a dispatch can count as two sources, if they're filed
+  before it.
 - A reprint only tells its story what the news is about if it's a fuller copy, such as the dispatch
   after a flash. That takes a body with more than twice the words of its original's, and of every
   earlier fuller copy of that original. Details that only a shorter reprint has aren't learned.
@@ -154,14 +186,19 @@ under "What's only tested", such as spotting reprints, reading the command line 
 **Corrections**
 - Once a move has parted two stories, no batch makes them or their successors one, unless that move
   has been undone.
-- `merge` unites the two stories, and leaves every other article and identifier where it was.
+- `merge` unites the two stories, and leaves every other article and identifier where it was. The successor
+  remembers what each of the two was about. That follow-ups then find it is only tested.
 - `move` changes the story of just the named articles, their originals and those originals' reprints.
   Every identifier leads where it did, and a new story gets the next one.
 - Given articles and a target that exist, a move is refused just if the articles are in different
   stories, or it would leave a story empty.
-- `undo` takes back just the articles that the move took and that no move or undo has taken since,
-  with their reprints. Every identifier leads where it did, unless the undo empties a story, which
-  unites the two.
+- `undo` takes back just the articles that the move took and that are still in the story that it took them
+  to, unless a later move has taken them and no undo has taken them back from it. With them go their
+  reprints, and the unmoved repeats there that were filed since. Every identifier leads where it did,
+  unless the undo empties a story, which unites the two.
+- Each undo in a row of moves is allowed, latest first, and puts every article back where it was before
+  that move. That's proved if nothing else has been done since the first of them, and tested with
+  reprints and repeats arriving between them.
 - An undo lifts only its own move's parting, and never unites two stories that another move has parted.
   It's refused just if it would have to, or if the run wasn't a move.
 - A move or an undo changes nothing if it's refused, or if its two stories are already one. Nor does
@@ -173,8 +210,7 @@ under "What's only tested", such as spotting reprints, reading the command line 
 **Reprints**
 - Just the articles that are spotted as copies are filed as reprints. Each stays in its original's
   story, and adds no source to any story.
-- A copy of a reprint gets that reprint's original. It isn't proved that the two share any text, and
-  after a roundup of several pieces they may not (see REVIEWS.md).
+- A copy of a reprint gets that reprint's original. That the two have text in common is only tested.
 - A batch leaves an article that's spotted as a repeat of its own outlet's text in that text's story,
   unless it's also taken for other news in the form of an article there.
 
@@ -207,18 +243,19 @@ These three are proved of filing one article. That a whole batch keeps them is o
   leads to now.
 - A text report has each story's counts, and each listed article's headline on a line of its own,
   with every character, unless it has a control character. The rest of the layout is only tested,
-  including the order, the headlines after "began as", the ids and "moved from".
+  including the order, the dates, the headlines after "began as", the ids and "moved from".
 
 ## What's only tested
 - Which articles and stories are judged to belong together. That includes keeping a big event in one
   story, and other news out of it. Which articles are counted for rarity is compared with a plain
   model.
 - Spotting reprints, openings, repeats and other news in the same form, and that originals and fuller
-  copies are weighed and no other reprints are. Both are compared with a plain model.
+  copies are weighed and no other reprints are. Both are compared with a plain model, which has the
+  rules for teasers and roundups too.
 - Which spellings of an outlet's name are one outlet. That decides which articles are the same, and
   how many sources a story has.
 - When a story fades, and what it's about after a correction. For a move or an undo, that's compared
-  with having the articles join one by one.
+  with having the articles join one by one. For a `merge`, follow-ups are tried just before and after.
 - That a batch still merges the matches that aren't parted, best first, including the two stories of a
   move that has been undone.
 - That `stories` lists each story once.

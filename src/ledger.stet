@@ -77,6 +77,7 @@ pub type Ledger {
   claim every entry in @entries {
     if entry.last_move is some(move) { move < @moves.size and @moves[move].to == entry.filed_under }
   }
+  // An article's earlier moves exist too.
   claim every entry in @entries {
     every move in entry.earlier_moves { move < @moves.size }
   }

@@ -20,10 +20,11 @@ spec fn Ledger.is_back_to(self, before: Ledger) -> Bool {
     }
 }
 
-// A row begins like this,
+// Just after the last move of a row, the ledger is back to what that move left.
 pub proof fn is_back_to_itself(ledger: Ledger) { claim ledger.is_back_to(ledger) }
 
-// and then each undo is allowed, and goes back by one more move.
+// Once it's back to what a move left, that move can be undone, and it's then back to what came
+// before.
 pub proof fn undo_goes_back_one_move(
   before: Ledger,
   named: [ArticleNumber],
@@ -46,6 +47,7 @@ pub proof fn undo_goes_back_one_move(
       == moved_by(was, before.moves) + if before.is_taken(at, named) { [move] } else { [] }
   }
 
+  // Just the move's own articles go back, since nothing has been filed after it.
   prove every at in 0..before.entries.size {
     if before.entries[at].reprint_of is none {
       now.goes_back(at, move) == before.is_taken(at, named)
@@ -64,6 +66,7 @@ pub proof fn undo_goes_back_one_move(
     }
   }
 
+  // Only a story that the move started is emptied, and it's newer than the one that they left.
   if to is not none {
     spec first = before.stories[target].first_article
     prove before.is_in(first, target) and not before.is_taken(first, named)
