@@ -1866,3 +1866,135 @@ test "other news isn't hidden as reprints, and a merge and two undos hold" with 
       """
   })
 }
+
+const first_report_in_json: List<Text> = [
+  `{"latest_run":1,"new":[`,
+  `{"story":"S2","first_headline":"حريق في ناقلة نفط قبالة الفجيرة وإجلاء طاقمها",`,
+  `"articles":3,"sources":2,"faded":false,"returned":false,"absorbed":[],"items":[`,
+  `{"id":"101","outlet":"صوت المرفأ","published":"2026-12-14T02:10:00.000Z",`,
+  `"headline":"حريق في ناقلة نفط قبالة الفجيرة وإجلاء طاقمها"},`,
+  `{"id":"7731","outlet":"أخبار الساحل","published":"2026-12-14T02:25:00.000Z",`,
+  `"headline":"عـــاجل: إنقاذُ 24 بحّاراً من ناقلةٍ مشتعلة",`,
+  `"reprint_of":{"outlet":"صوت المرفأ","id":"101"}},`,
+  `{"id":"a-9","outlet":"صدى الكثبان","published":"2026-12-14T03:30:00.000Z",`,
+  `"headline":"بحارة «نجمة الشرق» يروون لحظات الحريق"}]},`,
+  `{"story":"S1","first_headline":"أَمْطارٌ غزيـــرة على  رأس الخيمة",`,
+  `"articles":1,"sources":1,"faded":true,"returned":false,"absorbed":[],"items":[`,
+  `{"id":"9","outlet":"الإمارات اليوم","published":"2026-12-01T22:30:00.000Z",`,
+  `"headline":"أَمْطارٌ غزيـــرة على  رأس الخيمة"}]},`,
+  `{"story":"S3","first_headline":"دبي تبدأ التشغيل التجريبي لخط المترو الجديد",`,
+  `"articles":1,"sources":1,"faded":false,"returned":false,"absorbed":[],"items":[`,
+  `{"id":"102","outlet":"صوت المرفأ","published":"2026-12-14T04:00:00.000Z",`,
+  `"headline":"دبي تبدأ التشغيل التجريبي لخط المترو الجديد"}]},`,
+  `{"story":"S4","first_headline":"بقعة زيت تغلق شاطئ كلباء",`,
+  `"articles":1,"sources":1,"faded":false,"returned":false,"absorbed":[],"items":[`,
+  `{"id":"300","outlet":"نبض المدينة","published":"2026-12-14T04:45:00.000Z",`,
+  `"headline":"بقعة زيت تغلق شاطئ كلباء"}]},`,
+  `{"story":"S5","first_headline":"معرض الشارقة للمخطوطات يفتح أبوابه",`,
+  `"articles":1,"sources":1,"faded":false,"returned":false,"absorbed":[],"items":[`,
+  `{"id":"56","outlet":"منبر الواحة","published":"2026-12-14T05:15:00.000Z",`,
+  `"headline":"معرض الشارقة للمخطوطات يفتح أبوابه"}]}],`,
+  `"growing":[],"merged":[],"shrunk":[]}`,
+]
+
+test "each way of reading a day's news shows its headlines as they were sent" with scenarios {
+  with_archive(() => {
+    rain = line("9", "الإمارات اليوم", "أَمْطارٌ غزيـــرة على  رأس الخيمة", "2026-12-01T22:30:00Z")
+    [tanker, trains] = lines_of(morning, [0, 4]) else panic("two were asked for")
+    untitled = tanker.replace("حريق في ناقلة نفط قبالة الفجيرة وإجلاء طاقمها", " ")
+    expect run_command("add news", input: rain + untitled + trains)
+      == refusal(1, "line 2: \"headline\": can't be blank\nthreads: nothing was filed")
+
+    write_file("first.jsonl", rain + lines_of(morning, [0, 1, 3, 4, 5, 6]).join(""))
+    expect printed("add news first.jsonl --json") == first_report_in_json.join("") + "\n"
+
+    revised = trains.replace(
+      "دبي تبدأ التشغيل التجريبي لخط المترو الجديد",
+      "تأجيل التشغيل التجريبي لخط المترو",
+    )
+    cup = line("10", "الإمارات اليوم", "الوصل\u{1b} يتوج بكأس السلة", "2026-12-14T17:00:00+04:00")
+    second = [revised] + lines_of(morning, [6]) + lines_of(evening, [0, 1, 2]) + [cup]
+    stdout = """
+      Up to run 2
+
+      NEW
+      S6: 1 article, 1 independent source
+        2026-12-14 17:00 from الإمارات اليوم
+          الوصل<U+001B> يتوج بكأس السلة
+
+      MERGED
+      S2: 7 articles, 4 independent sources
+        began as
+          حريق في ناقلة نفط قبالة الفجيرة وإجلاء طاقمها
+        absorbed S4, which began as
+          بقعة زيت تغلق شاطئ كلباء
+        2026-12-14 14:00 from أخبار الساحل
+          تسرب من الناقلة المحترقة وراء بقعة الزيت في كلباء
+        2026-12-14 15:20 from صدى الكثبان
+          إخماد حريق «نجمة الشرق» واستمرار تنظيف شاطئ كلباء
+        2026-12-14 15:50 from صوت المرفأ
+          احتجاز «نجمة الشرق» في الفجيرة بسبب تلوث كلباء
+
+      """
+    stderr = "threads: skipped 1 article already filed\n"
+      + "threads: kept the first version of revised article 102 from صوت المرفأ\n"
+    expect run_command("add news", input: second.join("")) == CommandResult { stdout, stderr }
+
+    expect printed("story news s4") == """
+      S2: 7 articles, 4 independent sources
+        absorbed S4, which began as
+          بقعة زيت تغلق شاطئ كلباء
+        2026-12-14 06:10 from صوت المرفأ
+          حريق في ناقلة نفط قبالة الفجيرة وإجلاء طاقمها
+        2026-12-14 06:25 reprint in أخبار الساحل
+          عـــاجل: إنقاذُ 24 بحّاراً من ناقلةٍ مشتعلة
+        2026-12-14 07:30 from صدى الكثبان
+          بحارة «نجمة الشرق» يروون لحظات الحريق
+        2026-12-14 08:45 from نبض المدينة
+          بقعة زيت تغلق شاطئ كلباء
+        2026-12-14 14:00 from أخبار الساحل
+          تسرب من الناقلة المحترقة وراء بقعة الزيت في كلباء
+        2026-12-14 15:20 from صدى الكثبان
+          إخماد حريق «نجمة الشرق» واستمرار تنظيف شاطئ كلباء
+        2026-12-14 15:50 from صوت المرفأ
+          احتجاز «نجمة الشرق» في الفجيرة بسبب تلوث كلباء
+
+      """
+
+    expect printed("stories news --all") == """
+      S2: 7 articles, 4 independent sources
+        began as
+          حريق في ناقلة نفط قبالة الفجيرة وإجلاء طاقمها
+        absorbed S4, which began as
+          بقعة زيت تغلق شاطئ كلباء
+      S1: 1 article, 1 independent source, faded
+        began as
+          أَمْطارٌ غزيـــرة على  رأس الخيمة
+      S3: 1 article, 1 independent source
+        began as
+          دبي تبدأ التشغيل التجريبي لخط المترو الجديد
+      S5: 1 article, 1 independent source
+        began as
+          معرض الشارقة للمخطوطات يفتح أبوابه
+      S6: 1 article, 1 independent source
+        began as
+          الوصل<U+001B> يتوج بكأس السلة
+
+      """
+
+    expect printed(`--ids article news "الامـارات اليوم" 9`) == """
+      S1: 1 article, 1 independent source, faded
+        [9] 2026-12-02 02:30 from الإمارات اليوم
+          أَمْطارٌ غزيـــرة على  رأس الخيمة
+
+      """
+  })
+}
+
+test "normalize unifies just a given table's letters, and still digits and case" with scenarios {
+  with_tool(() => {
+    write_file("alef.txt", "ا أ إ آ\n")
+    expect run_command("normalize --letters alef.txt", input: "الإمـــاراتُ على مدرسةٍ ٢٤ OPEC\n")
+      == CommandResult { stdout: "الامارات على مدرسة 24 opec\n" }
+  })
+}
