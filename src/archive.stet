@@ -10,7 +10,7 @@ import ./echoes { Headline, Headlines }
 import ./families { Families }
 import ./keywords { Keywords, Mentions, Vocabulary }
 import ./ledger { Article, ArticleNumber, Ledger, Move, StoryNumber }
-import ./lengths { Lengths }
+import ./lengths { Lengths, is_over_twice }
 import ./letters { Letters }
 import ./openings { Wording }
 import ./placing { Kind }
@@ -136,13 +136,13 @@ fn articles_of(batch: [Incoming], letters: Letters, now: Moment) -> List<Article
 fn Archive.spotted(self, before: Archive) -> List<Kind> {
   claim result.size == @ledger.entries.size - before.ledger.entries.size
 
-  find_reprints(
+  classify(
     bylines_in(@ledger),
     @fingerprints,
     @wordings,
     before.ledger.originals(),
     before.lengths,
-  )
+  ).kinds
 }
 
 spec fn is_as_sent(article: Article, incoming: Incoming) -> Bool {
@@ -372,8 +372,10 @@ fn Archive.file_new(edit self, articles: [Article], texts: [Comparable]) {
   remember(edit @fingerprints, edit @wordings, texts)
   bylines = bylines_with(@ledger, articles)
   spec spotted_by = bylines
-  kinds = find_reprints(bylines, @fingerprints, @wordings, @ledger.originals(), @lengths)
-  is_weighed = choose_weighed(edit @lengths, @ledger.originals(), @wordings, kinds)
+  known = replace(edit @lengths, Lengths.new())
+  Classified { kinds, is_weighed, lengths } =
+    classify(bylines, @fingerprints, @wordings, @ledger.originals(), known)
+  @lengths = lengths
   headlines = headlines_near(bylines[first..], @ledger, @letters)
   keywords = weigh(edit @vocabulary, @letters, bylines, headlines, texts, kinds, is_weighed)
   placing.place_all(edit @ledger, edit @topics, articles, kinds, keywords)
@@ -396,31 +398,6 @@ fn remember(
     fingerprints.push(Fingerprint.of(words.of_normal(text.headline), body))
     wordings.push(Wording.of(body))
   }
-}
-
-// Returns true for each original and each fuller copy. If other reprints were weighed, a widely
-// carried dispatch would make its own rare words look common.
-fn choose_weighed(
-  edit lengths: Lengths,
-  take originals: List<ArticleNumber>,
-  wordings: [Wording],
-  kinds: [Kind],
-) -> List<Bool> {
-  var is_weighed = List<Bool>()
-  for kind in kinds {
-    number = originals.size
-    body_words = wordings[number].hashes.size
-    if kind is :reprint(copied) {
-      originals.push(originals[copied])
-      is_weighed.push(lengths.note_reprint(originals[number], body_words))
-    } else {
-      originals.push(number)
-      lengths.note_original(number, body_words)
-      is_weighed.push(true)
-    }
-  }
-
-  is_weighed
 }
 
 // Returns the normalized headline of each filed article, if it's an original that the batch could

@@ -1,55 +1,53 @@
 // Finds which of a batch's articles are reprints, repeats or other news in an old form.
 part of archive
 
-// Returns the families of the filed articles, each of which has its original in `originals`.
-fn families_of(
-  originals: [ArticleNumber],
-  lengths: Lengths,
-  fingerprints: [Fingerprint],
-  wordings: [Wording],
-) -> Families {
-  var families = Families.new()
-  for number, original in originals {
+// Returns the number of words in the body of each filed article.
+fn body_sizes(fingerprints: [Fingerprint], wordings: [Wording], lengths: Lengths) -> List<Size> {
+  List.filled_by(fingerprints.size, number => {
     // A body with no wording is empty, unless it's from the version that kept none.
     is_known = not wordings[number].hashes.is_empty() or lengths.were_kept_for(number)
-    body_words = if is_known { wordings[number].hashes.size } else { fingerprints[number].words() }
-    if original == number {
-      families.note_original(body_words, has_length: lengths.has(number))
-    } else {
-      families.note_reprint(body_words, original)
-    }
-  }
-
-  families
+    if is_known { wordings[number].hashes.size } else { fingerprints[number].words() }
+  })
 }
 
-// Returns the kind of each article of the batch. `originals` and `lengths` are from before it.
-fn find_reprints(
+// What each article of a batch is, and the archive's lengths once it's filed. Originals and fuller
+// copies are weighed. If other reprints were, a widely carried dispatch would make its own rare
+// words look common.
+data Classified { kinds: List<Kind>, is_weighed: List<Bool>, lengths: Lengths }
+
+// The first three lists have the filed articles and then the batch. `originals` and `lengths` are
+// from before it.
+fn classify(
   bylines: [Byline],
   fingerprints: [Fingerprint],
   wordings: [Wording],
   originals: [ArticleNumber],
-  lengths: Lengths,
-) -> List<Kind> {
+  take lengths: Lengths,
+) -> Classified {
   first = originals.size
-  var families = families_of(originals, lengths, fingerprints, wordings)
+  sizes = body_sizes(fingerprints[..first], wordings[..first], lengths)
+  var families = Families.new(lengths, originals, sizes)
   var finder = Finder.new(fingerprints[first..], fingerprints[..first])
   index = openings.Index.new(wordings, first)
-  var kinds = List<Kind>()
+  var kinds = List<Kind>(), is_weighed = List<Bool>()
   for number in first..fingerprints.size {
     lookalikes = finder.lookalikes(fingerprints[number], fingerprints)
     var search = Search { number, lookalikes, bylines, fingerprints, wordings, families }
     kind = search.kind(index)
+    body_words = wordings[number].hashes.size
     match kind {
-      :reprint(copied) => families.note_reprint(wordings[number].hashes.size, copied)
-      :original(_, _) => families.note_original(wordings[number].hashes.size)
+      :reprint(copied) => is_weighed.push(families.note_reprint(body_words, copied))
+      :original(_, _) => {
+        families.note_original(body_words)
+        is_weighed.push(true)
+      }
     }
 
     kinds.push(kind)
     finder.remember(number, fingerprints[number])
   }
 
-  kinds
+  Classified { kinds, is_weighed, lengths: families.into_lengths() }
 }
 
 // Compares one article with those that were filed before it.
@@ -125,7 +123,7 @@ fn Search.counts(edit self, copied: ArticleNumber) -> Bool {
 // A teaser may be all stock words, such as a title, which other news opens with too.
 fn Search.goes_on_differently(self, copied: ArticleNumber) -> Bool {
   (mine, theirs) = @words_beside(copied)
-  if mine <= 2 * theirs { return false }
+  if not is_over_twice(mine, theirs) { return false }
   full_texts = @families.full_texts(copied)
   not full_texts.is_empty() and not full_texts.any(text => @copies(text))
 }

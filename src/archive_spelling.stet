@@ -95,12 +95,12 @@ data Assessment {
 
 fn assessed(archive: Archive, articles: [Article], texts: [Comparable]) -> Assessment? {
   var fingerprints = copy archive.fingerprints, wordings = copy archive.wordings
-  var lengths = copy archive.lengths, vocabulary = copy archive.vocabulary
+  var vocabulary = copy archive.vocabulary
   remember(edit fingerprints, edit wordings, texts)
   first = archive.ledger.entries.size
   bylines = bylines_with(archive.ledger, articles)
-  kinds = find_reprints(bylines, fingerprints, wordings, archive.ledger.originals(), lengths)
-  is_weighed = choose_weighed(edit lengths, archive.ledger.originals(), wordings, kinds)
+  Classified { kinds, is_weighed, lengths } =
+    classify(bylines, fingerprints, wordings, archive.ledger.originals(), archive.lengths)
   headlines = headlines_near(bylines[first..], archive.ledger, archive.letters)
   keywords = weigh(edit vocabulary, archive.letters, bylines, headlines, texts, kinds, is_weighed)
   Assessment { fingerprints, wordings, lengths, vocabulary, kinds, keywords }

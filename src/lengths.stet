@@ -8,6 +8,9 @@ pub type Lengths { words: Map<ArticleNumber, Size> = Map() }
 
 pub Lengths is Bytes
 
+// One body has to be this much longer than another to be its fuller copy or its full text.
+pub fn is_over_twice(words: Size, other: Size) -> Bool { words > 2 * other }
+
 pub fn Lengths.new() -> Lengths { Lengths {} }
 
 pub fn Lengths.has(self, original: ArticleNumber) -> Bool { @words.has(original) }
@@ -33,7 +36,7 @@ pub fn Lengths.note_reprint(edit self, original: ArticleNumber, words: Size) -> 
   }
 
   edit known = @words.get(original) else return false
-  if words <= 2 * known { return false }
+  if not is_over_twice(words, known) { return false }
   known = words
   true
 }
