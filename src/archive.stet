@@ -1,5 +1,5 @@
 // All that's remembered from one run to the next, and how a batch is filed in it.
-part archive_copies, archive_spelling
+part archive_copies, archive_older, archive_spelling
 
 import bytes { Bytes }
 import unicode
@@ -7,7 +7,7 @@ import xxh
 import ./batch { Incoming }
 import ./correcting
 import ./echoes { Headline, Headlines }
-import ./families { Families }
+import ./families { BodySize, Families }
 import ./keywords { Keywords, Mentions, Vocabulary }
 import ./ledger { Article, ArticleNumber, Ledger, Move, StoryNumber }
 import ./lengths { Lengths, is_over_twice }
@@ -317,23 +317,6 @@ fn Archive.topic_of(self, articles: [ArticleNumber]) -> Topic {
   correcting.topic_of(@ledger, articles, @weights_of(articles))
 }
 
-// Returns the keywords that each of these articles was filed with. Where those weren't kept, an
-// original is weighed by its headline alone, and a reprint has none.
-fn Archive.weights_of(self, articles: [ArticleNumber]) -> List<Keywords> {
-  stemmer = Stemmer.new(@letters)
-  first_kept = @ledger.entries.size - @weights.size
-  articles.map(number => {
-    entry = @ledger.entries[number]
-    if number >= first_kept {
-      @weights[number - first_kept]
-    } else if entry.reprint_of is none {
-      @vocabulary.weigh_headline(stemmer.stems(words.split(@letters, entry.article.headline)))
-    } else {
-      Keywords.empty()
-    }
-  })
-}
-
 fn body_of(incoming: Incoming) -> Str {
   if incoming.body is some(text) { text[..] } else { "" }
 }
@@ -392,7 +375,7 @@ fn remember(
   claim fingerprints.size == (old fingerprints).size + texts.size
     and wordings.size == fingerprints.size
 
-  wordings.grow_to(fingerprints.size, Wording {})
+  fill_in_wordings(edit wordings, fingerprints.size)
   for text in texts {
     body = words.of_normal(text.body)
     fingerprints.push(Fingerprint.of(words.of_normal(text.headline), body))

@@ -1,15 +1,6 @@
 // Finds which of a batch's articles are reprints, repeats or other news in an old form.
 part of archive
 
-// Returns the number of words in the body of each filed article.
-fn body_sizes(fingerprints: [Fingerprint], wordings: [Wording], lengths: Lengths) -> List<Size> {
-  List.filled_by(fingerprints.size, number => {
-    // A body with no wording is empty, unless it's from the version that kept none.
-    is_known = not wordings[number].hashes.is_empty() or lengths.were_kept_for(number)
-    if is_known { wordings[number].hashes.size } else { fingerprints[number].words() }
-  })
-}
-
 // What each article of a batch is, and the archive's lengths once it's filed. Originals and fuller
 // copies are weighed. If other reprints were, a widely carried dispatch would make its own rare
 // words look common.
@@ -34,11 +25,11 @@ fn classify(
     lookalikes = finder.lookalikes(fingerprints[number], fingerprints)
     var search = Search { number, lookalikes, bylines, fingerprints, wordings, families }
     kind = search.kind(index)
-    body_words = wordings[number].hashes.size
+    size = BodySize { words: wordings[number].hashes.size }
     match kind {
-      :reprint(copied) => is_weighed.push(families.note_reprint(body_words, copied))
+      :reprint(copied) => is_weighed.push(families.note_reprint(size, copied))
       :original(_, _) => {
-        families.note_original(body_words)
+        families.note_original(size)
         is_weighed.push(true)
       }
     }
@@ -96,12 +87,9 @@ fn Search.is_same_copy(self, lookalike: Lookalike) -> Bool {
 // Returns the words in the article's body, and in that one's. An estimate may count the headline,
 // so if the earlier one's is estimated, both are.
 fn Search.words_beside(self, earlier: ArticleNumber) -> (Size, Size) {
-  theirs = @families.words[earlier]
-  is_estimated = theirs != @wordings[earlier].hashes.size
-  (
-    if is_estimated { @fingerprints[@number].words() } else { @wordings[@number].hashes.size },
-    theirs,
-  )
+  theirs = @families.sizes[earlier]
+  if theirs.is_estimated { return (@fingerprints[@number].words(), theirs.words) }
+  (@wordings[@number].hashes.size, theirs.words)
 }
 
 // Returns true if the article copies that one in either way, whichever outlets they're from.

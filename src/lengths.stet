@@ -15,10 +15,9 @@ pub fn Lengths.new() -> Lengths { Lengths {} }
 
 pub fn Lengths.has(self, original: ArticleNumber) -> Bool { @words.has(original) }
 
-// Returns true if the article was filed by a version that kept lengths, as far as can be told.
-pub fn Lengths.were_kept_for(self, article: ArticleNumber) -> Bool {
-  for first, _ in @words { return first <= article }
-  false
+// Returns the first original that has a length. They're noted in order of filing.
+pub fn Lengths.first_original(self) -> ArticleNumber? {
+  if @words.is_empty() { none } else { @words.key_at(0) }
 }
 
 pub fn Lengths.note_original(edit self, original: ArticleNumber, words: Size) {
