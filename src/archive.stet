@@ -1,12 +1,11 @@
 // All that's remembered from one run to the next, and how a batch is filed in it.
-part archive_copies, archive_lookup, archive_older, archive_sifting, archive_spelling
-part archive_weighing
+part archive_copies, archive_corrections, archive_lookup, archive_older
+part archive_sifting, archive_spelling, archive_weighing
 
 import bytes { Bytes }
 import unicode
 import xxh
 import ./batch { Incoming }
-import ./correcting
 import ./echoes { Headline, Headlines }
 import ./families { BodySize, Families }
 import ./keywords { Keywords, Mentions, Vocabulary }
@@ -16,7 +15,7 @@ import ./letters { Letters }
 import ./openings { Wording }
 import ./placing { Kind }
 import ./reprints { Finder, Fingerprint, Lookalike, Printing }
-import ./topics { Topic }
+import ./topics { Matcher, Topic }
 import ./words { Stemmer }
 
 // Bodies aren't kept, only what's needed to compare later articles with them. That was made with
@@ -124,49 +123,6 @@ fn bylines_in(ledger: Ledger) -> List<Byline> {
 // The bylines that the ledger will have once the articles are filed.
 fn bylines_with(ledger: Ledger, articles: [Article]) -> List<Byline> {
   bylines_in(ledger) + bylines_of(articles)
-}
-
-pub fn Archive.merge(edit self, one: StoryNumber, other: StoryNumber) {
-  claim @ledger.has_united(old @ledger, one, other)
-
-  correcting.merge(edit @ledger, edit @topics, one, other)
-}
-
-// Moves articles as `Ledger.move` does, and makes both stories about those that they then have.
-pub fn Archive.move(edit self, named: [ArticleNumber], to: StoryNumber?) {
-  claim if fails or @ledger == old @ledger { identical(self, old self) }
-  claim succeeds == (old @ledger).can_move(named, to)
-  claim if succeeds { @ledger.has_moved(old @ledger, named, to) }
-
-  move = @ledger.move(named, to) else return
-  @topics.grow_to(@ledger.stories.size, Topic.empty())
-  @renew_topics(move)
-}
-
-// The same for `Ledger.undo`.
-pub fn Archive.undo(edit self, run: Int) {
-  claim if fails or @ledger == old @ledger { identical(self, old self) }
-  claim succeeds == (old @ledger).can_undo(run)
-  claim if succeeds { @ledger.has_undone(old @ledger, run) }
-  claim @ledger.keeps_other_partings(old @ledger, run)
-
-  undo = @ledger.undo(run) else return
-
-  // If that has merged the two, the one that's absorbed is left with no keywords.
-  @topics[undo.from] = Topic.empty()
-  @topics[undo.to] = Topic.empty()
-  @renew_topics(undo)
-}
-
-fn Archive.renew_topics(edit self, move: Move) {
-  members = @ledger.members()
-  for story in [move.from, move.to] {
-    if @ledger.successor(story) == story { @topics[story] = @topic_of(members[story]) }
-  }
-}
-
-fn Archive.topic_of(self, articles: [ArticleNumber]) -> Topic {
-  correcting.topic_of(@ledger, articles, @weights_of(articles))
 }
 
 fn Archive.file_new(edit self, articles: [Article], texts: [Comparable]) {
