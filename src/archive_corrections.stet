@@ -30,6 +30,7 @@ pub fn Archive.merge(edit self, one: StoryNumber, other: StoryNumber) {
 
 // Moves articles as `Ledger.move` does, and makes both stories about those that they then have.
 pub fn Archive.move(edit self, named: [ArticleNumber], to: StoryNumber?) {
+  proved require @ledger.has_articles(named)
   claim if fails or @ledger == old @ledger { identical(self, old self) }
   claim succeeds == (old @ledger).can_move(named, to)
   claim if succeeds { @ledger.has_moved(old @ledger, named, to) }

@@ -193,6 +193,10 @@ pub spec fn Ledger.is_current(self, run: Int) -> Bool {
   every entry in @entries { entry.run <= run }
 }
 
+pub spec fn Ledger.has_articles(self, articles: [ArticleNumber]) -> Bool {
+  every article in articles { article < @entries.size }
+}
+
 // The identifier has been given out, and its story hasn't been absorbed.
 pub spec fn Ledger.is_live(self, story: Int) -> Bool {
   0 <= story < @stories.size and @stories[story].leads_to == story

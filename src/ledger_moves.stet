@@ -15,8 +15,9 @@ pub table BadUndo | message: Str {
 // Moves the named articles and their copies to the story that `to` leads to, or else to a new one,
 // as the next run. Returns none, and changes nothing, if they're there already.
 pub fn Ledger.move(edit self, named: [ArticleNumber], to: StoryNumber?) -> Move? {
-  require not named.is_empty(), every article in named { article < @entries.size }
+  require not named.is_empty()
   require if to is some(story) { story < @stories.size }
+  proved require @has_articles(named)
 
   claim if fails { identical(self, old self) }
   claim succeeds == (old self).can_move(named, to)

@@ -213,6 +213,8 @@ fn move(path: Path, words: Names, target: Target) -> Changes {
 }
 
 fn articles_named(archive: Archive, names: [(Text, Text)]) -> List<ArticleNumber> {
+  claim if succeeds { archive.ledger.has_articles(result) }
+
   var named = List<ArticleNumber>()
   for at, found in archive.find_all(names) {
     named.push(found else fail no_such_article(names[at].0, names[at].1))
@@ -227,6 +229,8 @@ fn story_wanted(ledger: Ledger, target: Target) -> StoryNumber? {
 }
 
 fn move_articles(edit archive: Archive, named: [ArticleNumber], to: StoryNumber?) -> Changes {
+  proved require archive.ledger.has_articles(named)
+
   spec before = (old archive).ledger
   claim succeeds == before.can_move(named, to)
   claim if succeeds { archive.ledger.has_moved(before, named, to) }
