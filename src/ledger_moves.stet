@@ -1,4 +1,4 @@
-// How an editor's move or undo changes the ledger, and which stories it keeps apart afterward.
+// How an editor's move or undo changes the ledger.
 part of ledger
 
 pub table BadMove   | message: Str {
@@ -440,82 +440,4 @@ spec fn Ledger.has_first_articles_after_undoing(self, before: Ledger, move: Int)
       first == was.first_article
     }
   }
-}
-
-// The standing moves of all other runs still stand, and their stories haven't been made one.
-pub spec fn Ledger.keeps_other_partings(self, before: Ledger, run: Int) -> Bool {
-  @moves.size >= before.moves.size and every at, move in before.moves {
-    if move.kind == :standing and move.run != run {
-      @moves[at] == move
-        and if before.ends_of(at).0 != before.ends_of(at).1 { @ends_of(at).0 != @ends_of(at).1 }
-    }
-  }
-}
-
-proof fn undoing_keeps_other_partings(before: Ledger, after: Ledger, run: Int) {
-  require before.can_undo(run), after.has_undone(before, run)
-  claim after.keeps_other_partings(before, run)
-}
-
-// Keeps each of the stories in turn, unless it has been parted from one that's kept already.
-pub fn Ledger.without_parted(self, candidates: [StoryNumber]) -> List<StoryNumber> {
-  keep_unparted(@stories, @moves, candidates)
-}
-
-fn keep_unparted(stories: [Story], moves: [Move], candidates: [StoryNumber]) -> List<StoryNumber> {
-  claim result.first() == candidates.first() and every story in result { candidates.has(story) }
-  claim if candidates.all_distinct(story => story) { result.all_distinct(story => story) }
-
-  // No two of them have been parted, and none is passed over for any other reason.
-  claim are_unparted(stories, moves, result)
-  claim every story in candidates {
-    result.has(story) or any other in result { are_parted(stories, moves, story, other) }
-  }
-
-  var kept = List<StoryNumber>()
-  for story in candidates {
-    if not kept.any(other => are_parted(stories, moves, story, other)) { kept.push(story) }
-  }
-
-  kept
-}
-
-// No standing move was between two of these stories, or between any that they have absorbed.
-spec fn are_unparted(stories: [Story], moves: [Move], group: [StoryNumber]) -> Bool {
-  every move in moves {
-    if move.kind == :standing and move.from < stories.size and move.to < stories.size {
-      spec (from, to) = (stories[move.from].leads_to, stories[move.to].leads_to)
-      from == to or not (group.has(from) and group.has(to))
-    }
-  }
-}
-
-// A standing move parts its two stories, and whichever they have been merged into since.
-fn are_parted(stories: [Story], moves: [Move], one: StoryNumber, other: StoryNumber) -> Bool {
-  moves.any(move => {
-    (from, to) = (stories[move.from].leads_to, stories[move.to].leads_to)
-    move.kind == :standing and ((from == one and to == other) or (from == other and to == one))
-  })
-}
-
-// The two stories of each standing move are still apart, unless an editor had already made them
-// one.
-pub spec fn Ledger.keeps_partings(self, before: Ledger) -> Bool {
-  @stories.size >= before.stories.size and every move in before.moves {
-    if move.kind == :standing
-        and before.stories[move.from].leads_to != before.stories[move.to].leads_to {
-      @stories[move.from].leads_to != @stories[move.to].leads_to
-    }
-  }
-}
-
-pub proof fn merging_keeps_partings(
-  before: Ledger,
-  after: Ledger,
-  chosen: [StoryNumber],
-  run: Int,
-) {
-  require chosen.size > 0, are_unparted(before.stories, before.moves, chosen)
-  require has_merged(before.stories, after.stories, chosen[0], chosen[1..], run)
-  claim after.keeps_partings(before)
 }
