@@ -1,6 +1,6 @@
 // The record of which article belongs to which story. It doesn't judge what belongs together, but
 // its claims hold whatever it's told to file, merge or move.
-part ledger_moves, ledger_partings, ledger_partings_rules, ledger_undoing
+part ledger_moves, ledger_partings, ledger_partings_rules, ledger_undoing, ledger_undoing_rules
 
 import bytes { Bytes }
 

@@ -6,12 +6,6 @@ pub table BadMove   | message: Str {
   empties_story     | "that would leave the story empty, so use `threads merge` instead"
 }
 
-pub table BadUndo | message: Str {
-  no_such_run     | "there's no such run, and only a move can be undone"
-  not_a_move      | "that run wasn't a move, and only a move can be undone"
-  unites_parted   | "that would empty a story that another move has parted, so use `threads merge`"
-}
-
 // Moves the named articles and their copies to the story that `to` leads to, or else to a new one,
 // as the next run. Returns none, and changes nothing, if they're there already.
 pub fn Ledger.move(edit self, named: [ArticleNumber], to: StoryNumber?) -> Move? {
@@ -50,81 +44,6 @@ pub fn Ledger.move(edit self, named: [ArticleNumber], to: StoryNumber?) -> Move?
 
   carry_out(move, undone: none, is_taken, edit @entries, edit @moves)
   move
-}
-
-// Takes back the move that was made in that run, as the next run. Returns none, and changes
-// nothing, if its two stories are one by now, or if none of its articles is left to go back.
-pub fn Ledger.undo(edit self, run: Int) -> Move? {
-  claim if fails { identical(self, old self) }
-  claim succeeds == (old self).can_undo(run)
-  claim if succeeds { @has_undone(old self, run) }
-  claim @keeps_other_partings(old self, run)
-  claim if succeeds {
-    match result {
-      none => identical(self, old self)
-      some(undo) => self != old self and @moves.last() == undo
-    }
-  }
-
-  if not (0 <= run < @runs()) { fail BadUndo.no_such_run }
-  number =
-    @moves.find_where(move => move.run == run and move.kind != :undo) else fail BadUndo.not_a_move
-  (from, to) = (@successor(@moves[number].to), @successor(@moves[number].from))
-  is_taken = @going_back(number)
-  if from == to or not is_taken.has(true) { return none }
-
-  undo = Move { run: @runs(), from, to, kind: :undo }
-  prove @ends_of(number) == (to, from) and not @is_spent(number)
-  if @first_left(from, is_taken) is some(first_left) {
-    prove not @is_emptied_by_undoing(number)
-    if is_taken[@stories[from].first_article] { @begin_as(from, first_left) }
-  } else {
-    // No story may be left empty, so the two become one, but not against another move's parting.
-    prove @is_emptied_by_undoing(number)
-    others = @moves[..number] + @moves[number + 1..]
-    if are_parted(@stories, others, from, to) { fail BadUndo.unites_parted }
-    _ = @merge(from, to, undo.run)
-  }
-
-  prove @has_successors_after_undoing(old self, number)
-  @moves[number].kind = :undone
-  carry_out(undo, undone: number, is_taken, edit @entries, edit @moves)
-  gainer = @successor(to)
-  prove gainer == (old self).gainer_of(number)
-  spec lost_first =
-    gainer != from and @is_live(from) and is_taken[(old @stories)[from].first_article]
-  prove if lost_first { @is_first_filed(@stories[from].first_article, from) }
-  @begin_as_first_filed(gainer)
-
-  prove if lost_first { @is_first_filed(@stories[from].first_article, from) }
-  prove @has_successors_after_undoing(old self, number)
-  prove @has_first_articles_after_undoing(old self, number)
-  proof undoing_keeps_other_partings(old self, self, run)
-  undo
-}
-
-// Returns true for each article that undoing the move takes back.
-fn Ledger.going_back(self, move: MoveNumber) -> List<Bool> {
-  require move < @moves.size
-  claim result.size == @entries.size
-  claim every at in 0..result.size { result[at] == @goes_back(at, move) }
-
-  away = @successor(@moves[move].to)
-  var is_taken = List<Bool>()
-  for at, entry in @entries {
-    is_taken.push(
-      @story_of(at) == away
-        and if entry.reprint_of is some(original) {
-          is_taken[original]
-        } else if moves_of(entry, @moves).last() is some(last) {
-          last == move
-        } else {
-          entry.run > @moves[move].run and entry.repeats is some(text) and is_taken[text]
-        }
-    )
-  }
-
-  is_taken
 }
 
 // Returns the moves that the article counts as moved by, in order.
@@ -328,116 +247,4 @@ pub spec fn Ledger.has_moved(
     and @moves[before.moves.size].to == target
     and @moves[before.moves.size].kind == :standing
     and every article in named { before.is_in(article, @moves[before.moves.size].from) }
-}
-
-// The move that was made in that run, unless it was a batch, a merge or an undo.
-pub spec fn Ledger.move_in(self, run: Int) -> Int? {
-  @moves.find_where(move => move.run == run and move.kind is :standing | :undone)
-}
-
-// The article is in the story that the move was to, and that's the last move that it counts as
-// moved by. Or else it's a reprint of one that goes back, or a repeat of one, which has been filed
-// since the move and counts as moved by none.
-pub spec fn Ledger.goes_back(self, article: Int, move: Int) -> Bool {
-  claim if result { @is_in(article, @ends_of(move).1) }
-  decreases max(article, 0)
-
-  entry = @entries.get(article) else return false
-  made = @moves.get(move) else return false
-  if not @is_in(article, @ends_of(move).1) { return false }
-  if entry.reprint_of is some(original) { return original < article and @goes_back(original, move) }
-  if moved_by(entry, @moves).last() is some(last) { return last == move }
-  entry.run > made.run and entry.repeats is some(text) and text < article and @goes_back(text, move)
-}
-
-// What the story that the move's articles left is now, and then the story that they went to.
-spec fn Ledger.ends_of(self, number: Int) -> (Int, Int) {
-  move = @moves.get(number) else return (0, 0)
-  (@stories[move.from].leads_to, @stories[move.to].leads_to)
-}
-
-// The move's stories are already one, or none of its articles is left to go back.
-spec fn Ledger.is_spent(self, move: Int) -> Bool {
-  (home, away) = @ends_of(move)
-  home == away or every at in 0..@entries.size { not @goes_back(at, move) }
-}
-
-spec fn Ledger.is_emptied_by_undoing(self, move: Int) -> Bool {
-  every at in 0..@entries.size {
-    if @is_in(at, @ends_of(move).1) { @goes_back(at, move) }
-  }
-}
-
-// The story that has the move's articles once it's undone.
-spec fn Ledger.gainer_of(self, move: Int) -> Int {
-  (home, away) = @ends_of(move)
-  if @is_emptied_by_undoing(move) { min(home, away) } else { home }
-}
-
-// The run was a move, and undoing it wouldn't unite two stories that another move has parted.
-pub spec fn Ledger.can_undo(self, run: Int) -> Bool {
-  move = @move_in(run) else return false
-  (home, away) = @ends_of(move)
-  @is_spent(move) or not @is_emptied_by_undoing(move) or every at, other in @moves {
-    if at != move and other.kind == :standing {
-      @ends_of(at) != (home, away) and @ends_of(at) != (away, home)
-    }
-  }
-}
-
-pub spec fn Ledger.has_undone(self, before: Ledger, run: Int) -> Bool {
-  move = before.move_in(run) else return false
-  if before.is_spent(move) { return self == before }
-
-  (home, away) = before.ends_of(move)
-
-  // Just those articles change, and only in where they are.
-  @entries.size == before.entries.size
-    and (every at, was in before.entries {
-      spec now = @entries[at]
-      if before.goes_back(at, move) {
-        @is_in(at, before.gainer_of(move))
-          and is_only_moved(was, now, before.moves.size)
-          and now.earlier_moves == without_latest(moved_by(was, before.moves), move)
-      } else {
-        now == was
-      }
-    })
-    and @has_successors_after_undoing(before, move)
-    and @has_first_articles_after_undoing(before, move)
-    // Just that move has been undone, and the undo is on record as the next run.
-    and @moves.size == before.moves.size + 1
-    and (every at, was in before.moves {
-      @moves[at] == if at == move { Move { ..was, kind: :undone } } else { was }
-    })
-    and @moves[before.moves.size].run == before.runs()
-    and @moves[before.moves.size].from == away
-    and @moves[before.moves.size].to == home
-    and @moves[before.moves.size].kind == :undo
-}
-
-// Every identifier leads where it did, unless a story was emptied, which merges the two.
-spec fn Ledger.has_successors_after_undoing(self, before: Ledger, move: Int) -> Bool {
-  (home, away) = before.ends_of(move)
-  is_emptied = before.is_emptied_by_undoing(move)
-  @stories.size == before.stories.size and every number, was in before.stories {
-    spec is_united = is_emptied and (was.leads_to == home or was.leads_to == away)
-    @stories[number].leads_to == (if is_united { min(home, away) } else { was.leads_to })
-      and @stories[number].merged_in
-        == (if is_emptied and number == max(home, away) { before.runs() } else { was.merged_in })
-      and @began_in(number) == before.began_in(number)
-  }
-}
-
-// The story that gains begins as its first-filed article, as does one whose first has left.
-spec fn Ledger.has_first_articles_after_undoing(self, before: Ledger, move: Int) -> Bool {
-  @stories.size == before.stories.size and every number, was in before.stories {
-    spec first = @stories[number].first_article
-    if number == before.gainer_of(move)
-        or (@is_live(number) and before.goes_back(was.first_article, move)) {
-      @is_first_filed(first, number)
-    } else {
-      first == was.first_article
-    }
-  }
 }
