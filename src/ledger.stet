@@ -1,6 +1,8 @@
 // The record of which article belongs to which story. It doesn't judge what belongs together, but
 // its claims hold whatever it's told to file, merge or move.
-part ledger_moves, ledger_partings, ledger_partings_rules, ledger_undoing, ledger_undoing_rules
+part ledger_moves, ledger_moves_rules
+part ledger_partings, ledger_partings_rules
+part ledger_undoing, ledger_undoing_rules
 
 import bytes { Bytes }
 
@@ -20,6 +22,11 @@ pub data Article {
   digest: u64,   // of the headline and the body, to tell a revision from a repeat
 }
 
+// An article's moves are kept in two fields, because reports and undos ask different things. A
+// report says where the article last came from, even by an undo, and that's `last_move`. An undo
+// needs the moves that the article still counts as moved by, which `moves_of` gives:
+// `earlier_moves`, and then `last_move` unless that's an undo. Older archives have only
+// `last_move`, so they need no converting.
 pub data Entry {
   article: Article,
   run: RunNumber,
@@ -200,6 +207,11 @@ pub spec fn Ledger.has_articles(self, articles: [ArticleNumber]) -> Bool {
 // The identifier has been given out, and its story hasn't been absorbed.
 pub spec fn Ledger.is_live(self, story: Int) -> Bool {
   0 <= story < @stories.size and @stories[story].leads_to == story
+}
+
+// The article is in that story now.
+pub spec fn Ledger.is_in(self, article: Int, story: Int) -> Bool {
+  0 <= article < @entries.size and @stories[@entries[article].filed_under].leads_to == story
 }
 
 pub fn Ledger.successor(self, story: StoryNumber) -> StoryNumber {
