@@ -1,6 +1,6 @@
 // All that's remembered from one run to the next, and how a batch is filed in it.
 part archive_copies, archive_corrections, archive_lookup, archive_older
-part archive_sifting, archive_spelling, archive_weighing
+part archive_rules, archive_sifting, archive_spelling, archive_weighing
 
 import bytes { Bytes }
 import unicode
@@ -86,26 +86,6 @@ pub fn Archive.file(edit self, batch: [Incoming], now: Moment) -> Receipt {
   sifted = @sift(batch, now)
   @file_new(sifted.articles, sifted.texts)
   receipt_for(sifted.sent, sifted.articles.size, @ledger)
-}
-
-pub spec fn Archive.has_all(self, batch: [Incoming]) -> Bool {
-  every incoming in batch {
-    spec key = (source_of(incoming.outlet, @letters), incoming.id)
-    any entry in @ledger.entries { key_of(entry.article) == key }
-  }
-}
-
-// Returns what the search for copies makes of each article that has been filed since `before`.
-fn Archive.spotted(self, before: Archive) -> List<Kind> {
-  claim result.size == @ledger.entries.size - before.ledger.entries.size
-
-  classify(
-    bylines_in(@ledger),
-    @fingerprints,
-    @wordings,
-    before.ledger.originals(),
-    before.lengths,
-  ).kinds
 }
 
 data Byline { source: Str, id: Str, published: Moment }

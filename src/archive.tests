@@ -118,11 +118,11 @@ test "an outlet is one source, however its name is spelled" {
   expect archive.ledger.sources()[0].size == 1
 }
 
-test "a repeat or a revision isn't filed again, but another outlet's article with its id is" {
+test "a resent or revised article isn't filed again, but another outlet's with its id is" {
   first = article("a", 0, "abcde")
   var archive = filed([first, first])
   receipt = archive.file([first, Incoming { ..first, body: "more" }, article("b", 0, "vwxyz")], now)
-  expect receipt.repeats == 1 and receipt.revisions.size == 1
+  expect receipt.resent == 1 and receipt.revisions.size == 1
   expect archive.stories() == [0, 1]
 }
 
@@ -135,11 +135,11 @@ test "the first version of an article is filed, and each later one is on the rec
 ) {
   var archive = Archive.new(Letters.standard()), kept = List<Delivery>()
   for run in runs.first_items(3) {
-    var repeats = 0, revisions = List<Text>()
+    var resent = 0, revisions = List<Text>()
     for sent in run {
       match kept.find_where(earlier => earlier.outlet == sent.outlet and earlier.id == sent.id) {
         none => kept.push(sent)
-        some(at) if kept[at] == sent => repeats += 1
+        some(at) if kept[at] == sent => resent += 1
         some(_) => revisions.push(sent.version.name)
       }
     }
@@ -148,7 +148,7 @@ test "the first version of an article is filed, and each later one is on the rec
       run.map(sent => post(sent.id, sent.outlet.name, 0, [sent.version.name], [])),
       now,
     )
-    expect receipt.repeats == repeats
+    expect receipt.resent == resent
       and receipt.revisions.map(revised => revised.headline) == revisions
     expect archive.ledger.entries
         .map(entry => "{entry.article.outlet} {entry.article.id} {entry.article.headline}")

@@ -1,8 +1,9 @@
 // Picks out the articles of a batch that haven't been filed before, and puts them in order.
 part of archive
 
-// The articles of a batch that weren't filed. `revisions` came with a known id and another text.
-pub data Receipt { repeats: Int = 0, revisions: List<Article> = [] }
+// The articles of a batch that weren't filed, because their ids were known. `resent` counts those
+// that came with the same text again, and `revisions` has those that came with another.
+pub data Receipt { resent: Int = 0, revisions: List<Article> = [] }
 
 // An article's text in normalized form, which is all that the grouping gets to see of it.
 data Comparable { headline: Text, body: Text }
@@ -118,24 +119,5 @@ fn receipt_for(sent: [Article], added: Size, ledger: Ledger) -> Receipt {
 
   digests = Map.of(ledger.entries, entry => (key_of(entry.article), entry.article.digest))
   revisions = sent.filter(article => digests[key_of(article)] != article.digest)
-  Receipt { repeats: sent.size - added - revisions.size, revisions }
-}
-
-spec fn is_as_sent(article: Article, incoming: Incoming) -> Bool {
-  article.id == incoming.id
-    and article.outlet == incoming.outlet
-    and article.headline == incoming.headline
-    and article.published == incoming.published
-}
-
-spec fn is_first_version(article: Article, batch: [Incoming], letters: Letters) -> Bool {
-  every incoming in batch {
-    if key_of(article) == (source_of(incoming.outlet, letters), incoming.id) {
-      article.published <= incoming.published
-    }
-  }
-}
-
-spec fn is_same_article(one: Byline, other: Byline) -> Bool {
-  one.source == other.source and one.id == other.id
+  Receipt { resent: sent.size - added - revisions.size, revisions }
 }

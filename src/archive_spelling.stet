@@ -82,52 +82,6 @@ proof fn siftings_agree(
   prove identical(bylines_in(one.ledger), bylines_in(other.ledger))
 }
 
-// All that `file_new` works out before it places the articles. A claim can only name the outcome of
-// those steps by repeating them, and `file_new` is proved to agree with this copy.
-data Assessment {
-  fingerprints: List<Fingerprint>,
-  wordings: List<Wording>,
-  lengths: Lengths,
-  vocabulary: Vocabulary,
-  kinds: List<Kind>,
-  keywords: List<Keywords>,
-}
-
-fn assessed(archive: Archive, articles: [Article], texts: [Comparable]) -> Assessment? {
-  var fingerprints = copy archive.fingerprints, wordings = copy archive.wordings
-  var vocabulary = copy archive.vocabulary
-  remember(edit fingerprints, edit wordings, texts)
-  first = archive.ledger.entries.size
-  bylines = bylines_with(archive.ledger, articles)
-  Classified { kinds, is_weighed, lengths } =
-    classify(bylines, fingerprints, wordings, archive.ledger.originals(), archive.lengths)
-  headlines = headlines_near(bylines[first..], archive.ledger, archive.letters)
-  keywords = weigh(edit vocabulary, archive.letters, bylines, headlines, texts, kinds, is_weighed)
-  Assessment { fingerprints, wordings, lengths, vocabulary, kinds, keywords }
-}
-
-spec fn is_filing(
-  before: Archive,
-  articles: List<Article>,
-  texts: List<Comparable>,
-  after: Archive,
-) -> Bool {
-  opaque
-
-  assessed(before, articles, texts) is some(found)
-    and identical(after.letters, before.letters)
-    and identical(after.fingerprints, found.fingerprints)
-    and identical(after.wordings, found.wordings)
-    and identical(after.lengths, found.lengths)
-    and identical(after.vocabulary, found.vocabulary)
-    and identical(after.weights, before.weights + found.keywords)
-    and placing.has_added(before.ledger, after.ledger, articles)
-    and placing.is_placing(
-      before.ledger, before.topics, articles, found.kinds, found.keywords, after.ledger,
-      after.topics,
-    )
-}
-
 proof fn filings_agree(
   one: Archive,
   other: Archive,

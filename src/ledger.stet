@@ -19,7 +19,7 @@ pub data Article {
   headline: Text,
   published: Moment,
   seen: Moment,  // the same, unless the outlet's date was still in the future when it was filed
-  digest: u64,   // of the headline and the body, to tell a revision from a repeat
+  digest: u64,   // of the headline and the body, to tell a revision from a resent article
 }
 
 // An article's moves are kept in two fields, because reports and undos ask different things. A

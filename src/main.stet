@@ -137,8 +137,8 @@ fn add(path: Path, file: cli.File?) -> Changes {
   now = Clock.now()
   (receipt, changes) = store.change(path, (edit archive) => file_batch(edit archive, articles, now))
 
-  if receipt.repeats > 0 {
-    warn("skipped {receipt.repeats.with_noun("article", "articles")} already filed")
+  if receipt.resent > 0 {
+    warn("skipped {receipt.resent.with_noun("article", "articles")} already filed")
   }
 
   for article in receipt.revisions {
