@@ -2,18 +2,18 @@
 // run.
 part of archive
 
-// Merges the stories that the two identifiers lead to, unless they're already one. Each
-// becomes a part of the successor, so that its follow-ups still find it.
+// Merges the stories that the two identifiers lead to, unless they're already one. The successor
+// keeps a snapshot of each, so that the follow-ups of either still find it.
 pub fn Archive.merge(edit self, one: StoryNumber, other: StoryNumber) {
   claim @ledger.has_united(old @ledger, one, other)
 
-  // The successor has each of the two stories as a part, just as it was, and all of their parts.
+  // The successor has a snapshot of each of the two stories, and all of their earlier ones.
   claim if @ledger != old @ledger {
     spec older = (old @topics)[min((old @ledger).successor(one), (old @ledger).successor(other))]
     spec newer = (old @topics)[max((old @ledger).successor(one), (old @ledger).successor(other))]
     identical(
-      @topics[@ledger.successor(one)].parts,
-      older.parts + [older.keywords] + newer.parts + [newer.keywords],
+      @topics[@ledger.successor(one)].snapshots,
+      older.snapshots + [older.keywords] + newer.snapshots + [newer.keywords],
     )
   }
 
@@ -21,8 +21,8 @@ pub fn Archive.merge(edit self, one: StoryNumber, other: StoryNumber) {
   if mine == theirs { return }
 
   survivor = @ledger.merge(mine, theirs, @ledger.runs())
-  @topics[mine].parts.push(@topics[mine].keywords)
-  @topics[theirs].parts.push(@topics[theirs].keywords)
+  @topics[mine].snapshots.push(@topics[mine].keywords)
+  @topics[theirs].snapshots.push(@topics[theirs].keywords)
   var matcher = Matcher.new(replace(edit @topics, []), [])
   matcher.merge(survivor, absorbed: max(mine, theirs))
   @topics = matcher.into_topics()

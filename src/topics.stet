@@ -1,4 +1,5 @@
 // Decides which remembered story an article continues, and when two stories have become one.
+import bytes { Bytes }
 import ./keywords { Keyword, Keywords, WordNumber }
 import ./ledger { StoryNumber }
 import ./tally { Score, Tally }
@@ -11,12 +12,15 @@ const likeness_to_join = 0.25
 const likeness_to_return = 0.35
 const likeness_to_merge = 0.25
 
-// What's remembered of a story. `parts` has the keywords of each story that an editor has merged
-// into it, as they were then, since a small story's words are lost among a large one's.
-pub data Topic { keywords: Keywords, last_seen: Moment, parts: List<Keywords> = [] }
+// What's remembered of a story. `snapshots` has the keywords of both stories of each merge that an
+// editor made, as they were then, since a small story's words are lost among a large one's.
+pub data Topic { keywords: Keywords, last_seen: Moment, snapshots: List<Keywords> = [] }
+
+// Archives have the field under its earlier name.
+pub Topic is Bytes { snapshots as "parts" }
 
 // A story that has been absorbed is left like this, so nothing matches it.
-pub spec fn Topic.is_blank(self) -> Bool { @keywords.words.is_empty() and @parts.is_empty() }
+pub spec fn Topic.is_blank(self) -> Bool { @keywords.words.is_empty() and @snapshots.is_empty() }
 
 pub fn Topic.empty() -> Topic {
   Topic { keywords: Keywords.empty(), last_seen: Moment.epoch() }
@@ -24,8 +28,9 @@ pub fn Topic.empty() -> Topic {
 
 pub fn has_faded(last_seen: Moment, now: Moment) -> Bool { now - last_seen > quiet_limit }
 
-// A word's weight in a story whose keywords are scaled to a length of 1.
-data Posting { story: StoryNumber, weight: F32 }
+// A word's weight among keywords that are scaled to a length of 1. `number` is a story's in the
+// index of stories, and a snapshot's in the index of snapshots.
+data Posting { number: Size, weight: F32 }
 
 type Index = Map<WordNumber, List<Posting>>
 
@@ -33,13 +38,15 @@ type Index = Map<WordNumber, List<Posting>>
 pub type Matcher {
   pub readonly topics: List<Topic>,
   stories_with: Index,
-  parts_with: Index,          // has each part's number in place of a story's
-  owners: List<StoryNumber>,  // of each part
+  snapshots_with: Index,
+  owners: List<StoryNumber>,  // the story of each snapshot, by the snapshot's number
   tally: Tally = Tally.new(),
 }
   // The index lists a story under its own keywords, and under no others.
   claim is_index_of(@stories_with, @topics)
-  claim every story in @owners { story < @topics.size and not @topics[story].parts.is_empty() }
+  claim every story in @owners {
+    story < @topics.size and not @topics[story].snapshots.is_empty()
+  }
   // Nothing is left over from the last search.
   claim @tally.met.is_empty()
 
@@ -52,8 +59,8 @@ spec fn is_index_of(index: Index, topics: [Topic]) -> Bool {
   }
 }
 
-spec fn times_listed(postings: [Posting], story: Int) -> Int {
-  postings.count(posting => posting.story == story)
+spec fn times_listed(postings: [Posting], number: Int) -> Int {
+  postings.count(posting => posting.number == number)
 }
 
 spec fn times_used(keywords: [Keyword], word: WordNumber) -> Int {
@@ -68,22 +75,22 @@ pub fn Matcher.new(take topics: List<Topic>, batch: [Keywords]) -> Matcher {
     for keyword in article.words { stories_with[keyword.word] = [] }
   }
 
-  var parts_with = copy stories_with, owners = List<StoryNumber>()
+  var snapshots_with = copy stories_with, owners = List<StoryNumber>()
   for story, topic in topics {
     add_postings(edit stories_with, story, topic.keywords)
-    for part in topic.parts {
-      add_postings(edit parts_with, owners.size, part)
+    for snapshot in topic.snapshots {
+      add_postings(edit snapshots_with, owners.size, snapshot)
       owners.push(story)
     }
   }
 
-  Matcher { topics, stories_with, parts_with, owners }
+  Matcher { topics, stories_with, snapshots_with, owners }
 }
 
 pub fn Matcher.into_topics(take self) -> List<Topic> { take @topics }
 
 // Returns the stories that an article could continue, best first. In a tie, the older is better. A
-// story's likeness is the best of its own and its parts'.
+// story's likeness is the best of its own and its snapshots'.
 pub fn Matcher.matches(edit self, article: Keywords, seen: Moment) -> List<StoryNumber> {
   claim identical(@topics, old @topics)
 
@@ -96,7 +103,7 @@ pub fn Matcher.matches(edit self, article: Keywords, seen: Moment) -> List<Story
     score.number < @topics.size and not @topics[score.number].keywords.words.is_empty()
   }
 
-  for score in likenesses(article, @parts_with, edit @tally) {
+  for score in likenesses(article, @snapshots_with, edit @tally) {
     scores.push(Score { ..score, number: @owners[score.number] })
   }
 
@@ -116,15 +123,15 @@ fn likenesses(article: Keywords, index: Index, edit tally: Tally) -> List<Score>
 
     postings = index.get(keyword.word) else panic("the article is one of the batch's")
     for posting in postings {
-      tally.add(posting.story, F64(keyword.weight) * F64(posting.weight))
+      tally.add(posting.number, F64(keyword.weight) * F64(posting.weight))
     }
   }
 
   tally.drain(fewest_shared_words)
 }
 
-spec fn is_listed(story: Int, index: Index) -> Bool {
-  any _, postings in index { times_listed(postings, story) > 0 }
+spec fn is_listed(number: Int, index: Index) -> Bool {
+  any _, postings in index { times_listed(postings, number) > 0 }
 }
 
 fn likeness_needed(topic: Topic, seen: Moment) -> F64 {
@@ -138,7 +145,7 @@ pub fn Matcher.has_faded(self, story: StoryNumber, seen: Moment) -> Bool {
 // Every story but `changed` is about the same things as before.
 pub spec fn keeps_keywords(before: Matcher, after: Matcher, changed: StoryNumber?) -> Bool {
   after.topics.size == before.topics.size and every story in 0..before.topics.size {
-    identical(after.topics[story].parts, before.topics[story].parts)
+    identical(after.topics[story].snapshots, before.topics[story].snapshots)
       and (changed == story
         or identical(after.topics[story].keywords, before.topics[story].keywords))
   }
@@ -168,11 +175,11 @@ pub fn Matcher.merge(edit self, survivor: StoryNumber, absorbed: StoryNumber) {
   claim @topics.size == (old @topics).size
   claim if survivor != absorbed { @topics[absorbed].is_blank() }
 
-  // The survivor is still matched by the parts of both.
+  // The survivor is still matched by the snapshots of both.
   claim if survivor != absorbed {
     identical(
-      @topics[survivor].parts,
-      (old @topics)[survivor].parts + (old @topics)[absorbed].parts,
+      @topics[survivor].snapshots,
+      (old @topics)[survivor].snapshots + (old @topics)[absorbed].snapshots,
     )
   }
 
@@ -180,8 +187,8 @@ pub fn Matcher.merge(edit self, survivor: StoryNumber, absorbed: StoryNumber) {
     story == survivor or story == absorbed or identical(@topics[story], (old @topics)[story])
   }
 
-  parts = replace(edit @topics[absorbed].parts, [])
-  @topics[survivor].parts.append(parts)
+  snapshots = replace(edit @topics[absorbed].snapshots, [])
+  @topics[survivor].snapshots.append(snapshots)
   for edit owner in @owners {
     if owner == absorbed { owner = survivor }
   }
@@ -222,32 +229,32 @@ fn Matcher.set_keywords(edit self, story: StoryNumber, take keywords: Keywords) 
   @topics[story].keywords = keywords
 }
 
-// Only `story` is listed any differently: `change` more times for each of these keywords.
+// Only `number` is listed any differently: `change` more times for each of these keywords.
 spec fn has_relisted(
   before: Index,
   after: Index,
-  story: Int,
+  number: Int,
   keywords: [Keyword],
   change: Int,
 ) -> Bool {
   every word, postings in after {
-    before.has(word) and every other: StoryNumber {
+    before.has(word) and every other: Size {
       times_listed(postings, other)
         == times_listed(before[word], other)
-          + if other == story { change * times_used(keywords, word) } else { 0 }
+          + if other == number { change * times_used(keywords, word) } else { 0 }
     }
   }
 }
 
-fn add_postings(edit index: Index, story: StoryNumber, keywords: Keywords) {
-  claim has_relisted(old index, index, story, keywords.words, 1)
+fn add_postings(edit index: Index, number: Size, keywords: Keywords) {
+  claim has_relisted(old index, index, number, keywords.words, 1)
 
   length = keywords.length()
   for at, keyword in keywords.words {
-    invariant has_relisted(old index, index, story, keywords.words[..at], 1)
+    invariant has_relisted(old index, index, number, keywords.words[..at], 1)
 
     edit postings = index.get(keyword.word) else continue
-    postings.push(Posting { story, weight: F32(F64(keyword.weight) / length) })
+    postings.push(Posting { number, weight: F32(F64(keyword.weight) / length) })
   }
 }
 
@@ -260,7 +267,7 @@ fn remove_postings(edit index: Index, story: StoryNumber, keywords: Keywords) {
     edit postings = index.get(keyword.word) else continue
 
     // The stories that are in the news were changed last, so they're near the end.
-    last = postings.find_last_where(posting => posting.story == story) else panic("it was indexed")
+    last = postings.find_last_where(posting => posting.number == story) else panic("it was indexed")
     _ = postings.remove(last)
   }
 }

@@ -85,7 +85,7 @@ test "the index finds what comparing with every story finds" (steps: List<Step>)
     if steps[at].by_hand is some(which) {
       var topics = copy matcher.topics
       story = Int(which) % topics.size
-      topics[story].parts.push(topics[story].keywords)
+      topics[story].snapshots.push(topics[story].keywords)
       remembered[story].push(topics[story].keywords)
       matcher = Matcher.new(topics, articles)
     }
