@@ -9,6 +9,7 @@ import ./layout
 import ./ledger { ArticleNumber, BadMove, BadUndo, Ledger, StoryNumber }
 import ./letters { Letters }
 import ./report { Changes, Overview, Summary }
+import ./runs
 import ./store
 
 // Attaches batches of Arabic articles to continuing stories.
@@ -76,44 +77,6 @@ fn read_letters(table: Table) -> Letters {
   }
 }
 
-fn file_batch(edit archive: Archive, articles: [Incoming], now: Moment) -> (Receipt, Changes) {
-  spec before = (old archive).ledger
-  claim archive.ledger.continues(before) and archive.has_all(articles)
-  claim archive.ledger.keeps_partings(before)
-
-  // The report is of this batch alone, and shows each article that was filed under its story.
-  claim report.is_report_since(result.1, archive.ledger, before.runs())
-  claim every at in before.entries.size..archive.ledger.entries.size {
-    report.shows_article(result.1, archive.ledger, at, before.runs())
-  }
-
-  // Editors are told of each story that they knew, and that the batch has merged into another.
-  claim every story in 0..before.stories.size {
-    if before.is_live(story) and not archive.ledger.is_live(story) {
-      report.shows_merge(result.1, archive.ledger, story)
-    }
-  }
-
-  this_run = archive.ledger.runs()
-  receipt = archive.file(articles, now)
-  changes = Overview.of(archive.ledger).changes(this_run)
-  prove every at in before.entries.size..archive.ledger.entries.size {
-    report.shows_article(changes, archive.ledger, at, this_run)
-  } by {
-    report.recent_article_is_shown(changes, archive.ledger, this_run, at)
-  }
-
-  prove every story in 0..before.stories.size {
-    if before.is_live(story) and not archive.ledger.is_live(story) {
-      report.shows_merge(changes, archive.ledger, story)
-    }
-  } by {
-    report.recent_merge_is_shown(changes, archive.ledger, this_run, story)
-  }
-
-  (receipt, changes)
-}
-
 fn add(path: Path, file: cli.File?) -> Changes {
   // What's saved keeps all of the articles and identifiers that were just read from the file.
   claim before store.encode(saved) {
@@ -135,7 +98,8 @@ fn add(path: Path, file: cli.File?) -> Changes {
   }
 
   now = Clock.now()
-  (receipt, changes) = store.change(path, (edit archive) => file_batch(edit archive, articles, now))
+  (receipt, changes) =
+    store.change(path, (edit archive) => runs.file_batch(edit archive, articles, now))
 
   if receipt.resent > 0 {
     warn("skipped {receipt.resent.with_noun("article", "articles")} already filed")
@@ -161,37 +125,8 @@ fn merge(path: Path, one: Str, other: Str) -> Changes {
 
   store.change(path, (edit archive) => {
     (mine, theirs) = (story_named(archive.ledger, one), story_named(archive.ledger, other))
-    merge_stories(edit archive, mine, theirs)
+    runs.merge_stories(edit archive, mine, theirs)
   })
-}
-
-fn merge_stories(edit archive: Archive, one: StoryNumber, other: StoryNumber) -> Changes {
-  require one < archive.ledger.stories.size, other < archive.ledger.stories.size
-
-  spec before = (old archive).ledger
-  claim archive.ledger.has_united(before, one, other)
-
-  // The report is of this merge alone, and tells of the story that it absorbed.
-  claim report.is_report_since(result, archive.ledger, before.runs())
-  claim if before.successor(one) != before.successor(other) {
-    report.shows_merge(result, archive.ledger, max(before.successor(one), before.successor(other)))
-  }
-
-  this_run = archive.ledger.runs()
-  archive.merge(one, other)
-  changes = Overview.of(archive.ledger).changes(this_run)
-  prove if before.successor(one) != before.successor(other) {
-    report.shows_merge(changes, archive.ledger, max(before.successor(one), before.successor(other)))
-  } by {
-    report.recent_merge_is_shown(
-      changes,
-      archive.ledger,
-      this_run,
-      max(before.successor(one), before.successor(other)),
-    )
-  }
-
-  changes
 }
 
 fn move(path: Path, words: Names, target: Target) -> Changes {
@@ -208,7 +143,7 @@ fn move(path: Path, words: Names, target: Target) -> Changes {
   names = words.chunks(2).map(pair => (copy pair[0], copy pair[1]))
   store.change(path, (edit archive) => {
     named = articles_named(archive, names)
-    move_articles(edit archive, named, story_wanted(archive.ledger, target))
+    runs.move_articles(edit archive, named, story_wanted(archive.ledger, target))
   })
 }
 
@@ -228,40 +163,6 @@ fn story_wanted(ledger: Ledger, target: Target) -> StoryNumber? {
   story_named(ledger, try target.to)
 }
 
-fn move_articles(edit archive: Archive, named: [ArticleNumber], to: StoryNumber?) -> Changes {
-  proved require archive.ledger.has_articles(named)
-
-  spec before = (old archive).ledger
-  claim succeeds == before.can_move(named, to)
-  claim if succeeds { archive.ledger.has_moved(before, named, to) }
-
-  // The report is of this move alone, and shows each article that it moved under its new story.
-  claim if succeeds {
-    report.is_report_since(result, archive.ledger, before.runs())
-  }
-
-  claim if succeeds and archive.ledger != before {
-    every at in 0..before.entries.size {
-      if before.is_taken(at, named) {
-        report.shows_article(result, archive.ledger, at, before.runs())
-      }
-    }
-  }
-
-  this_run = archive.ledger.runs()
-  archive.move(named, to) catch BadMove(reason) { fail Refused { message: reason.message } }
-  changes = Overview.of(archive.ledger).changes(this_run)
-  prove every at in 0..before.entries.size {
-    if archive.ledger != before and before.is_taken(at, named) {
-      report.shows_article(changes, archive.ledger, at, this_run)
-    }
-  } by {
-    report.recent_article_is_shown(changes, archive.ledger, this_run, at)
-  }
-
-  changes
-}
-
 fn undo(path: Path, digits: RunDigits) -> Changes {
   // What's saved is what was just read from the file, with that run's move undone and every other
   // move's parting kept.
@@ -274,59 +175,22 @@ fn undo(path: Path, digits: RunDigits) -> Changes {
 
   claim never uses files except [store.change]
 
-  store.change(path, (edit archive) => undo_move(edit archive, run_named(digits)))
+  store.change(path, (edit archive) => runs.undo_move(edit archive, run_named(digits)))
 }
 
 // People count runs from 1.
-fn run_named(digits: RunDigits) -> Int {
-  (digits.to_int() else fail Refused { message: BadUndo.no_such_run.message }) - 1
-}
-
-fn undo_move(edit archive: Archive, run: Int) -> Changes {
-  spec before = (old archive).ledger
-  claim succeeds == before.can_undo(run)
-  claim if succeeds { archive.ledger.has_undone(before, run) }
-  claim archive.ledger.keeps_other_partings(before, run)
-
-  // The report is of this undo alone, and shows each article that went back under its story.
-  claim if succeeds {
-    report.is_report_since(result, archive.ledger, before.runs())
-  }
-
-  claim if succeeds and archive.ledger != before and before.move_in(run) is some(move) {
-    every at in 0..before.entries.size {
-      if before.goes_back(at, move) {
-        report.shows_article(result, archive.ledger, at, before.runs())
-      }
-    }
-  }
-
-  this_run = archive.ledger.runs()
-  archive.undo(run) catch BadUndo(reason) { fail Refused { message: reason.message } }
-  changes = Overview.of(archive.ledger).changes(this_run)
-  prove every at in 0..before.entries.size {
-    if archive.ledger != before
-        and before.move_in(run) is some(move)
-        and before.goes_back(at, move) {
-      report.shows_article(changes, archive.ledger, at, this_run)
-    }
-  } by {
-    report.recent_article_is_shown(changes, archive.ledger, this_run, at)
-  }
-
-  changes
-}
+fn run_named(digits: RunDigits) -> Int { (digits.to_int() else fail BadUndo.no_such_run) - 1 }
 
 // People count runs from 1.
 fn report_since(path: Path, since: Run?) -> Changes {
   archive = store.load(path)
-  runs = archive.ledger.runs()
-  first = since else max(runs, 1)
-  if first > runs + 1 {
-    fail Refused { message: "the archive has only {runs.with_noun("run", "runs")}" }
+  latest = archive.ledger.runs()
+  first = since else max(latest, 1)
+  if first > latest + 1 {
+    fail Refused { message: "the archive has only {latest.with_noun("run", "runs")}" }
   }
 
-  Overview.of(archive.ledger).changes(first - 1)
+  runs.changes_since(archive.ledger, first - 1)
 }
 
 fn find_story(archive: Archive, identifier: Str) -> Summary {
@@ -412,6 +276,8 @@ fn main() -> u8 {
   output = run(options) catch e {
     return match e {
       Refused(refused) => report_error(1, refused.message)
+      BadMove(reason) => report_error(1, reason.message)
+      BadUndo(reason) => report_error(1, reason.message)
       store.Unreadable(reason) => report_error(2, reason.message)
       io.Error(failure) => report_error(2, "{failure}")
     }

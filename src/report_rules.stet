@@ -96,7 +96,7 @@ spec fn recent_articles(ledger: Ledger, story: Int, since: Int) -> [Int] {
   ledger.articles_of(story).filter(at => is_recent(ledger, at, since))
 }
 
-spec fn is_recent(ledger: Ledger, article: Int, since: Int) -> Bool {
+pub spec fn is_recent(ledger: Ledger, article: Int, since: Int) -> Bool {
   entry = ledger.entries.get(article) else return false
   entry.run >= since or (entry.last_move is some(move) and ledger.moves[move].run >= since)
 }
@@ -120,6 +120,14 @@ spec fn recently_absorbed(ledger: Ledger, story: Int, since: Int) -> [Int] {
 spec fn was_apart(ledger: Ledger, number: Int, since: Int) -> Bool {
   story = ledger.stories.get(number) else return false
   is_known(ledger, number, since) and not (story.merged_in is some(run) and run < since)
+}
+
+// The story has been absorbed since that run started, when editors knew both it and its successor.
+pub spec fn is_recent_merge(ledger: Ledger, absorbed: Int, since: Int) -> Bool {
+  0 <= absorbed < ledger.stories.size
+    and not ledger.is_live(absorbed)
+    and was_apart(ledger, absorbed, since)
+    and is_known(ledger, ledger.stories[absorbed].leads_to, since)
 }
 
 spec fn section_of(ledger: Ledger, story: Int, since: Int) -> Section? {
@@ -297,10 +305,7 @@ pub proof fn recent_article_is_shown(changes: Changes, ledger: Ledger, since: In
 
 pub proof fn recent_merge_is_shown(changes: Changes, ledger: Ledger, since: Int, absorbed: Int) {
   require is_report_since(changes, ledger, since)
-  require 0 <= absorbed < ledger.stories.size,
-    not ledger.is_live(absorbed),
-    was_apart(ledger, absorbed, since)
-  require is_known(ledger, ledger.stories[absorbed].leads_to, since)
+  require is_recent_merge(ledger, absorbed, since)
   claim shows_merge(changes, ledger, absorbed)
 
   spec story = ledger.stories[absorbed].leads_to
