@@ -1,14 +1,16 @@
-// The command line: it reads the arguments and the input, and prints what the other modules make.
+// The commands. Each reads its arguments and its input, has the archive loaded or changed, and
+// prints what the other modules make.
 import cli
 import io
 import json { Json }
 import system
-import ./archive { Archive, Receipt }
-import ./batch { Incoming }
+import ./archive { Archive }
+import ./batch
 import ./layout
-import ./ledger { ArticleNumber, BadMove, BadUndo, Ledger, StoryNumber }
+import ./ledger { BadMove, BadUndo, Ledger, StoryNumber }
 import ./letters { Letters }
-import ./report { Changes, Overview, Summary }
+import ./lookups { Refused, articles_named, story_named }
+import ./report { Changes }
 import ./runs
 import ./store
 
@@ -24,7 +26,7 @@ type Command =
   | add(archive: cli.File, batch: cli.File?)  // file a batch of articles, given as JSON Lines
   | merge(archive: cli.File, story: Text, other: Text)  // merge two stories by hand
   | move(archive: cli.File, outlet_and_id: Names, Target)  // move articles to another story by hand
-  | undo(archive: cli.File, run: RunDigits)  // take back the move that was made in that run
+  | undo(archive: cli.File, run: Numeral)  // take back the move that was made in that run
   | report(archive: cli.File, Since)  // print the latest run's report again
   | stories(archive: cli.File, Listing)  // list the running stories
   | story(archive: cli.File, identifier: Text)  // print the story that an identifier leads to
@@ -42,17 +44,16 @@ data Target {
 }
 
 data Since {
-  since: Run?,  // cover this run and all those after it
+  since: runs.Run?,  // cover this run and all those after it
 }
 
 data Listing {
   all: Bool,  // include the stories that have faded
 }
 
-type Run = Int where it >= 1
-
-// A run that's too large for an Int is still a whole number, and so not a wrong command line.
-type RunDigits = Text
+// `undo` reads its Run from text, because a number that's too large for an Int is to be refused as
+// no such run, and not as a wrong command line.
+type Numeral = Text
   where it.bytes.all(c => c.is_digit()) and it.bytes.any(c => c != '0'),
     "must be a whole number from 1 up"
 
@@ -64,9 +65,6 @@ Table is cli.Cli { letters as "--letters FILE" }
 
 // Only these four can replace an archive, since `store.create` refuses a name that's taken.
 claim never uses files except [files.read, io.save_new, add, merge, move, undo]
-
-// The input was read, but can't be accepted.
-data Refused { message: Text }
 
 fn read_input(file: cli.File?) -> List<u8> { io.reader_or_stdin(file?.path()).read_all() }
 
@@ -147,23 +145,12 @@ fn move(path: Path, words: Names, target: Target) -> Changes {
   })
 }
 
-fn articles_named(archive: Archive, names: [(Text, Text)]) -> List<ArticleNumber> {
-  claim if succeeds { archive.ledger.has_articles(result) }
-
-  var named = List<ArticleNumber>()
-  for at, found in archive.find_all(names) {
-    named.push(found else fail no_such_article(names[at].0, names[at].1))
-  }
-
-  named
-}
-
 // Returns none for a new story.
 fn story_wanted(ledger: Ledger, target: Target) -> StoryNumber? {
   story_named(ledger, try target.to)
 }
 
-fn undo(path: Path, digits: RunDigits) -> Changes {
+fn undo(path: Path, digits: Numeral) -> Changes {
   // What's saved is what was just read from the file, with that run's move undone and every other
   // move's parting kept.
   claim before store.encode(saved) {
@@ -178,59 +165,8 @@ fn undo(path: Path, digits: RunDigits) -> Changes {
   store.change(path, (edit archive) => runs.undo_move(edit archive, run_named(digits)))
 }
 
-// People count runs from 1.
-fn run_named(digits: RunDigits) -> Int { (digits.to_int() else fail BadUndo.no_such_run) - 1 }
-
-// People count runs from 1.
-fn report_since(path: Path, since: Run?) -> Changes {
-  archive = store.load(path)
-  latest = archive.ledger.runs()
-  first = since else max(latest, 1)
-  if first > latest + 1 {
-    fail Refused { message: "the archive has only {latest.with_noun("run", "runs")}" }
-  }
-
-  runs.changes_since(archive.ledger, first - 1)
-}
-
-fn find_story(archive: Archive, identifier: Str) -> Summary {
-  // Any identifier that was ever given out is found, and gives its successor.
-  claim succeeds
-    == (report.parse_identifier(identifier) is some(number)
-      and number < archive.ledger.stories.size)
-  claim if succeeds and report.parse_identifier(identifier) is some(number) {
-    report.is_whole_story(result, archive.ledger, archive.ledger.stories[number].leads_to)
-  }
-
-  Overview.of(archive.ledger).story(story_named(archive.ledger, identifier))
-    else panic("the identifier was given out")
-}
-
-fn story_named(ledger: Ledger, identifier: Str) -> StoryNumber {
-  number = report.parse_identifier(identifier)
-    else fail Refused { message: "a story's identifier looks like S12" }
-  if number >= ledger.stories.size { fail Refused { message: "there's no story {identifier}" } }
-  number
-}
-
-fn find_article(archive: Archive, outlet: Str, id: Str) -> Summary {
-  // An article that's found gives the story that it's in now.
-  claim succeeds == (archive.find(outlet, id) is not none)
-  claim if succeeds and archive.find(outlet, id) is some(article) {
-    report.is_whole_story(result, archive.ledger, archive.ledger.story_of(article))
-  }
-
-  article = archive.find(outlet, id) else fail no_such_article(outlet, id)
-  Overview.of(archive.ledger).story(archive.ledger.story_of(article))
-    else panic("every article has a story")
-}
-
-fn no_such_article(outlet: Str, id: Str) -> Refused {
-  Refused { message: "there's no article {id} from {outlet}" }
-}
-
-fn list_stories(archive: Archive, listing: Listing) -> List<Summary> {
-  Overview.of(archive.ledger).stories(listing.all)
+fn run_named(digits: Numeral) -> Int {
+  runs.number_of(digits.to_int() else fail BadUndo.no_such_run)
 }
 
 fn show<T: Json>(value: T, options: Options, lay_out: fn(T, Bool) -> Text) -> Text {
@@ -248,16 +184,17 @@ fn run(options: Options) -> Text {
     :merge(path, one, other) => show(merge(path.path(), one, other), options, layout.changes)
     :move(path, names, target) => show(move(path.path(), names, target), options, layout.changes)
     :undo(path, digits) => show(undo(path.path(), digits), options, layout.changes)
-    :report(path, runs) => show(report_since(path.path(), runs.since), options, layout.changes)
+    :report(path, span) =>
+      show(lookups.report_since(store.load(path.path()), span.since), options, layout.changes)
     :stories(path, listing) => show(
-      list_stories(store.load(path.path()), listing),
+      lookups.list_stories(store.load(path.path()), listing.all),
       options,
       (list, with_ids) => layout.stories(list, with_ids),
     )
     :story(path, identifier) =>
-      show(find_story(store.load(path.path()), identifier), options, layout.story)
+      show(lookups.find_story(store.load(path.path()), identifier), options, layout.story)
     :article(path, outlet, id) =>
-      show(find_article(store.load(path.path()), outlet, id), options, layout.story)
+      show(lookups.find_article(store.load(path.path()), outlet, id), options, layout.story)
     :normalize(file, table) => {
       text = read_input(file).into_text() else fail Refused { message: "the text isn't UTF-8" }
       read_letters(table).normalize(text)

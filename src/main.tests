@@ -1,6 +1,7 @@
 // These tests run the real main on a simulated machine.
 import unicode
 import xxh
+import ./report { Summary }
 import server/scenarios {
   CommandResult, check_all_or_nothing, check_concurrent, read_file_bytes, run_command, write_file,
 }
