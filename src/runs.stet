@@ -10,9 +10,8 @@ pub type Run = Int where it >= 1
 // The ledger counts from 0.
 pub fn number_of(run: Run) -> Int { run - 1 }
 
-// Makes the change, which is the archive's next run, and reports on that run alone. It's inline so
-// that each caller's proof sees its own change.
-inline fn reported<E>(edit archive: Archive, change: fn(edit Archive) fails E) -> Changes {
+// Makes the change, which is the archive's next run, and reports on that run alone.
+fn reported<E>(edit archive: Archive, change: fn(edit Archive) fails E) -> Changes {
   this_run = archive.ledger.runs()
   change(edit archive)
   changes_since(archive.ledger, this_run)
