@@ -1,6 +1,5 @@
 import random
-
-const now = Moment.from_seconds(1_800_000_000)
+import ./fixtures { Outlet, iran, now, numbered, without_lengths, without_undo, without_wordings }
 
 // Each letter of `text` stands for a word.
 fn lettered(text: Str) -> List<Text> { text.char_list().map(c => "x{Int(c)}") }
@@ -173,7 +172,6 @@ test "the order in which a batch is listed changes nothing" (
 }
 
 type Word = a | b | c | d | e | f | g | h | i | j | k | l | m | n
-type Outlet = one | two | three
 type Step = write(Outlet, List<Word>) | reprint(Outlet, of: u8) | resend(u8) | wait(hours: u8) | run
 
 test "no history loses an article, splits a story or lets a reprint add a source" (
@@ -240,8 +238,6 @@ type Delay = Int where 0 <= it <= 80
 
 // The start of an event's dispatch, after the outlet's credit and under the outlet's own headline.
 data Cut { outlet: Outlet, event: Event, length: Length, credit: Credit = 0, hour: Delay = 0 }
-
-fn numbered(word: Str, count: Int) -> List<Text> { List.filled_by(count, at => "{word}{at}") }
 
 fn Cut.headline(self) -> List<Text> { numbered("{@event.name}by{@outlet.name}", 2) }
 
@@ -409,28 +405,14 @@ test "a fuller copy tells the story that absorbed its original's" {
   expect archive.topics.map(topic => topic.keywords.words.size) == [known + 28, 0]
 }
 
-// The version that kept no lengths saved this, with `first_words` of 12 and then of 40.
-const without_lengths: [u8] = embed "without_lengths.archive"
-
-// The version before that saved this, whose first article is a notice of an earthquake.
-const without_wordings: [u8] = embed "without_wordings.archive"
-
-const earthquake = """
-  سجلت محطات الشبكة الوطنية لرصد الزلازل التابعة للمركز الوطني للأرصاد زلزالا بقوة 5 درجات
-  على مقياس ريختر في جنوب إيران عند الساعة 08:10 حسب التوقيت المحلي لدولة الإمارات. وأكد
-  المركز أن الزلزال لم يشعر به السكان وليس له أي تأثير في الدولة.
-  """
-
 // Skips the file's signature and checksum.
 fn opened(file: [u8]) -> Archive {
   bytes.try_decode<Archive>(file["news threads\n".size + 8..]) else panic("it still opens")
 }
 
 test "an older archive's texts aren't weighed again, and new ones in it have fuller copies" {
-  (file, reprint) = each(
-    (without_lengths, first_words(40)),
-    (without_wordings, post(0, "a", 0, ["زلزال"], [earthquake])),
-  )
+  (file, reprint) =
+    each((without_lengths, first_words(40)), (without_wordings, post(0, "a", 0, ["زلزال"], [iran])))
   var archive = opened(file)
   expect not archive.learns_from(reprint)
 
@@ -442,7 +424,7 @@ test "an older archive's texts aren't weighed again, and new ones in it have ful
 test "an original whose words weren't kept is still a teaser's full text" {
   var archive = opened(without_wordings)
   published = archive.ledger.entries[0].article.published
-  whole = earthquake.words().map(word => Text(word))
+  whole = iran.words().map(word => Text(word))
   posts = [
     post(0, "a", 0, ["news"], whole[..24]),
     post(0, "b", 0, ["news"], whole[..15]),
@@ -456,7 +438,7 @@ test "a late teaser isn't a reprint of a notice whose words weren't kept, though
   kept = each(24, 42)
   var archive = opened(without_wordings)
   _ = archive.file(
-    [post(0, "a", 0, ["news"], earthquake.words().map(word => Text(word)).first_items(kept))],
+    [post(0, "a", 0, ["news"], iran.words().map(word => Text(word)).first_items(kept))],
     now,
   )
   expect archive.stories() == [0, 1, if kept == 42 { 0 } else { 2 }]
@@ -746,10 +728,6 @@ test "an undo leaves a repeat that was there before the move, or that has been m
   expect archive.stories() == [0, 1, 1, 1, 0, 0, 1]
 }
 
-// The version that had no undo saved this. In its second run, the first of S1's two articles was
-// moved to S2.
-const without_undo: [u8] = embed "without_undo.archive"
-
 test "a move in an older archive parts its stories until it's undone" {
   var archive = opened(without_undo)
   expect archive.stories() == [1, 0, 1] and archive.ledger.without_parted([0, 1]) == [0]
@@ -1002,7 +980,7 @@ test "an article that would have joined a story just before a merge isn't new ju
 }
 
 // S2 is a story of five articles, and S3 one of a single article, which has been merged into it.
-fn with_small_story_merged() -> Archive {
+fn small_story_merged() -> Archive {
   large = List.filled_by(5, at => article("a", 1 + at, "abcdef{at}"))
   var archive = filed([article("z", 0, "ABCDEFGH")] + large + [article("b", 6, "uvwxyz")])
   archive.merge(1, 2)
@@ -1010,7 +988,7 @@ fn with_small_story_merged() -> Archive {
 }
 
 test "a merged story is still found through later merges, until a move or an undo" {
-  var archive = with_small_story_merged()
+  var archive = small_story_merged()
   change = each("nothing", "merge", "batch", "move out", "move in", "undo")
   match change {
     "merge" => archive.merge(0, 1)
@@ -1040,7 +1018,7 @@ test "a merged story is still found through later merges, until a move or an und
 }
 
 test "a merged story needs three shared keywords of its own, and fades with its successor" {
-  var archive = with_small_story_merged()
+  var archive = small_story_merged()
   expect archive.would_join(article("c", 7, "uvK")) is none
 
   // This is alike enough to join a running story, and not to bring one back.
@@ -1056,7 +1034,7 @@ data Slip { articles: Picks, to: u8? }
 type Slips = List<Slip> where it.size <= 8
 
 // Three stories of two originals each. The first also has a reprint.
-fn with_three_stories() -> Archive {
+fn three_pairs() -> Archive {
   texts = ["abcdef", "badcfe", "klmnop", "lknmpo", "uvwxyz", "vuxwzy", "abcdef"]
   filed(List.filled_by(texts.size, at => article("outlet {at}", at, texts[at])))
 }
@@ -1071,7 +1049,7 @@ fn Archive.slip(edit self, slip: Slip) -> Size? {
 }
 
 test "undoing a row of moves, latest first, puts every article back" (slips: Slips) {
-  var archive = with_three_stories(), row = List<(Size, List<Size>)>()
+  var archive = three_pairs(), row = List<(Size, List<Size>)>()
   for slip in slips {
     before = archive.stories()
     if archive.slip(slip) is some(run) { row.push((run, before)) }

@@ -1,25 +1,14 @@
-fn article(source: Str) -> Article {
-  published = Moment.epoch()
-  Article {
-    id: "1",
-    outlet: source,
-    source,
-    headline: "خبر",
-    published,
-    seen: published,
-    digest: 0,
-  }
-}
+import ./fixtures { article_by }
 
 fn ledger_with_stories(count: Int) -> Ledger {
   var ledger = Ledger.new()
-  for _ in 0..count { _ = ledger.start_story(article("a"), 0) }
+  for _ in 0..count { _ = ledger.start_story(article_by("a"), 0) }
   ledger
 }
 
 test "an identifier leads through several merges to the oldest story" {
   var ledger = ledger_with_stories(4)
-  ledger.join_story(article("b"), 0, 3)
+  ledger.join_story(article_by("b"), 0, 3)
   expect ledger.merge(2, 3, 1) == 2
   expect ledger.merge(2, 0, 2) == 0
 
@@ -31,25 +20,25 @@ test "an identifier leads through several merges to the oldest story" {
 test "a merged story's identifier isn't given out again" {
   var ledger = ledger_with_stories(2)
   _ = ledger.merge(0, 1, 0)
-  expect ledger.start_story(article("a"), 1) == 2
+  expect ledger.start_story(article_by("a"), 1) == 2
 }
 
 test "reprints add no source, but an outlet's own article does" {
   var ledger = ledger_with_stories(1)
-  expect ledger.add_reprint(article("b"), 0, 0) == 0
-  expect ledger.add_reprint(article("c"), 0, 1) == 0
-  ledger.join_story(article("a"), 0, 0)
+  expect ledger.add_reprint(article_by("b"), 0, 0) == 0
+  expect ledger.add_reprint(article_by("c"), 0, 1) == 0
+  ledger.join_story(article_by("a"), 0, 0)
   expect ledger.entries.map(entry => entry.reprint_of) == [none, 0, 0, none]
   expect ledger.sources()[0].keys() == ["a"]
 
-  ledger.join_story(article("b"), 0, 0)
+  ledger.join_story(article_by("b"), 0, 0)
   expect ledger.sources()[0].keys() == ["a", "b"]
 }
 
 test "a reprint follows its original into a merged story" {
   var ledger = ledger_with_stories(2)
   _ = ledger.merge(0, 1, 0)
-  expect ledger.add_reprint(article("b"), 1, 1) == 0
+  expect ledger.add_reprint(article_by("b"), 1, 1) == 0
   expect ledger.sources().map(sources => sources.size) == [1, 0]
 }
 
@@ -58,9 +47,9 @@ fn Ledger.first_articles(self) -> List<ArticleNumber> { @stories.map(story => st
 // The first story has articles 0, 2, 3 and 4, of which the last two are reprints of 2.
 fn ledger_with_reprints() -> Ledger {
   var ledger = ledger_with_stories(2)
-  ledger.join_story(article("b"), 0, 0)
-  _ = ledger.add_reprint(article("c"), 0, 2)
-  _ = ledger.add_reprint(article("d"), 0, 3)
+  ledger.join_story(article_by("b"), 0, 0)
+  _ = ledger.add_reprint(article_by("c"), 0, 2)
+  _ = ledger.add_reprint(article_by("d"), 0, 3)
   ledger
 }
 
@@ -70,13 +59,13 @@ test "naming an original or any of its reprints moves them all, as a run" {
   expect ledger.move(named, none) == Move { run: 1, from: 0, to: 2 }
   expect ledger.members() == [[0], [1], [2, 3, 4]] and ledger.runs() == 2
   expect ledger.first_articles() == [0, 1, 2] and ledger.began_in(2) == 1
-  expect ledger.add_reprint(article("e"), 2, 4) == 2
+  expect ledger.add_reprint(article_by("e"), 2, 4) == 2
 }
 
 test "a story begins as its first-filed article only once its first has left" {
   var ledger = ledger_with_stories(2)
-  ledger.join_story(article("b"), 1, 0)
-  ledger.join_story(article("b"), 1, 1)
+  ledger.join_story(article_by("b"), 1, 0)
+  ledger.join_story(article_by("b"), 1, 1)
   _ = ledger.move([0], 1)
   expect ledger.first_articles() == [2, 1] and ledger.began_in(0) == 0
   _ = ledger.move([1], 0)
@@ -103,7 +92,7 @@ test "a move that's refused, or has nothing to do, changes nothing" {
 // The second and third stories are parted.
 fn ledger_with_parting() -> Ledger {
   var ledger = ledger_with_stories(4)
-  ledger.join_story(article("b"), 0, 1)
+  ledger.join_story(article_by("b"), 0, 1)
   _ = ledger.move([4], 2)
   ledger
 }
@@ -125,10 +114,10 @@ test "a successor inherits its stories' partings, until an editor unites the two
 
 test "an undo takes back later reprints too, but not follow-ups or what has moved again" {
   var ledger = ledger_with_reprints()
-  ledger.join_story(article("e"), 0, 0)
+  ledger.join_story(article_by("e"), 0, 0)
   _ = ledger.move([0, 2], 1)
-  _ = ledger.add_reprint(article("f"), 2, 0)
-  ledger.join_story(article("g"), 2, 1)
+  _ = ledger.add_reprint(article_by("f"), 2, 0)
+  ledger.join_story(article_by("g"), 2, 1)
   _ = ledger.move([2], none)
   expect ledger.first_articles() == [5, 1, 2]
 
@@ -140,8 +129,8 @@ test "an undo takes back later reprints too, but not follow-ups or what has move
 
 test "an undo goes between the successors, and the one that gains begins as its first-filed" {
   var ledger = ledger_with_stories(4)
-  ledger.join_story(article("b"), 0, 2)
-  ledger.join_story(article("c"), 0, 1)
+  ledger.join_story(article_by("b"), 0, 2)
+  ledger.join_story(article_by("c"), 0, 1)
   _ = ledger.move([4], 3)
   _ = ledger.merge(1, 2, 2)
   _ = ledger.merge(0, 3, 3)
@@ -156,14 +145,14 @@ test "an undo goes between the successors, and the one that gains begins as its 
 test "a story that began as an article that goes back then begins as its first-filed" {
   var ledger = ledger_with_reprints()
   _ = ledger.move([2], none)
-  ledger.join_story(article("e"), 2, 2)
+  ledger.join_story(article_by("e"), 2, 2)
   _ = ledger.undo(1)
   expect ledger.first_articles() == [0, 1, 5] and ledger.began_in(2) == 1
 }
 
 test "an undo lifts its own move's parting, and no other" {
   var ledger = ledger_with_parting()
-  ledger.join_story(article("c"), 2, 1)
+  ledger.join_story(article_by("c"), 2, 1)
   _ = ledger.move([5], 2)
   (one, other) = each((1, 3), (3, 1))
   _ = ledger.undo(one)
@@ -186,7 +175,7 @@ test "an undo changes nothing once the stories are one, or no article is left to
 
 test "an article that an undo takes back counts as moved by the move before, even an undone one" {
   var ledger = ledger_with_reprints()
-  ledger.join_story(article("e"), 0, 0)
+  ledger.join_story(article_by("e"), 0, 0)
   _ = ledger.move([0, 2], 1)
   _ = ledger.move([2], none)
   if each(true, false) { _ = ledger.undo(1) }
@@ -208,7 +197,7 @@ test "only a move can be undone" {
 
 test "an undo that empties a story merges the two, and the successor inherits its other partings" {
   var ledger = ledger_with_reprints()
-  ledger.join_story(article("e"), 0, 0)
+  ledger.join_story(article_by("e"), 0, 0)
   _ = ledger.move([0, 2], none)
   _ = ledger.move([2], 1)
   expect ledger.undo(1) == Move { run: 3, from: 2, to: 0, kind: :undo }
@@ -219,7 +208,7 @@ test "an undo that empties a story merges the two, and the successor inherits it
 
 test "the older identifier stays, even if it's that of the story that an undo empties" {
   var ledger = ledger_with_stories(2)
-  ledger.join_story(article("b"), 0, 1)
+  ledger.join_story(article_by("b"), 0, 1)
   _ = ledger.move([2], 0)
   _ = ledger.move([0], none)
   _ = ledger.undo(1)
@@ -230,7 +219,7 @@ test "the older identifier stays, even if it's that of the story that an undo em
 
 test "an undo is refused if it would unite two stories that another move has parted" {
   var ledger = ledger_with_reprints()
-  ledger.join_story(article("e"), 0, 0)
+  ledger.join_story(article_by("e"), 0, 0)
   _ = ledger.move([0, 2], none)
   _ = ledger.move([2], 0)
   before = copy ledger

@@ -1,6 +1,7 @@
 // These tests run the real main on a simulated machine.
 import unicode
 import xxh
+import ./fixtures { ghana, iran, with_plain_prefixes, without_wordings }
 import ./report { Summary }
 import server/scenarios {
   CommandResult, check_all_or_nothing, check_concurrent, read_file_bytes, run_command, write_file,
@@ -350,10 +351,6 @@ test "a table may begin its line of alefs with any of them" with scenarios {
   })
 }
 
-// The version that never normalized prefixes saved this, with a table that compares every alef as
-// أ. Its one article is "الحريق يلتهم الناقلة قرب الميناء".
-const with_plain_prefixes: [u8] = embed "with_plain_prefixes.archive"
-
 test "an older archive goes on stemming words as it did, so its stories still grow" with scenarios {
   with_tool(() => {
     write_file("news", with_plain_prefixes)
@@ -370,22 +367,10 @@ fn added(lines: [Text]) -> Text {
   outcome.stdout
 }
 
-const iran = """
-  سجلت محطات الشبكة الوطنية لرصد الزلازل التابعة للمركز الوطني للأرصاد زلزالا بقوة 5 درجات
-  على مقياس ريختر في جنوب إيران عند الساعة 08:10 حسب التوقيت المحلي لدولة الإمارات. وأكد
-  المركز أن الزلزال لم يشعر به السكان وليس له أي تأثير في الدولة.
-  """
-
 const japan = """
   سجلت محطات الشبكة الوطنية لرصد الزلازل التابعة للمركز الوطني للأرصاد زلزالا بقوة 7 درجات
   على مقياس ريختر في اليابان عند الساعة 18:22 حسب التوقيت المحلي لدولة الإمارات. وأكد المركز
   أن الزلزال لم يشعر به السكان وليس له أي تأثير في الدولة.
-  """
-
-const ghana = """
-  بعث صاحب السمو رئيس الدولة حفظه الله برقية تهنئة إلى رئيس غانا بمناسبة ذكرى استقلال بلاده.
-  كما بعث صاحب السمو نائب رئيس الدولة رئيس مجلس الوزراء حاكم دبي رعاه الله وسمو نائب رئيس
-  الدولة نائب رئيس مجلس الوزراء رئيس ديوان الرئاسة برقيتي تهنئة مماثلتين إلى رئيس غانا.
   """
 
 const nepal = """
@@ -604,12 +589,9 @@ test "a flash is one source under any headline, and so is the dispatch that foll
   })
 }
 
-// The version that kept no wordings saved this, with `iran` as S1 and `ghana` as S2.
-const older_archive: [u8] = embed "without_wordings.archive"
-
 test "an older archive opens, and both rules work in it" with scenarios {
   with_tool(() => {
-    write_file("news", older_archive)
+    write_file("news", without_wordings)
     expect run_command("story news S1").stdout.starts_with("S1: 1 article, 1 independent source\n")
 
     august = "2025-08-11T19:00:00+04:00"

@@ -1,4 +1,4 @@
-fn numbered(word: Str, count: Int) -> List<Text> { List.filled_by(count, at => "{word}{at}") }
+import ./fixtures { numbered }
 
 // Returns the first of the other bodies that the last one copies.
 fn copied_by_last(bodies: [List<Text>]) -> ArticleNumber? {

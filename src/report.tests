@@ -1,30 +1,17 @@
-import ./ledger { Article }
-
-fn article(source: Str, hour: Int = 0) -> Article {
-  seen = Moment.epoch() + 1h * hour
-  Article {
-    id: "{hour}",
-    outlet: source,
-    source,
-    headline: "by {source}",
-    published: seen,
-    seen,
-    digest: 0,
-  }
-}
+import ./fixtures { article_by }
 
 fn ids(summaries: [Summary]) -> List<Text> { summaries.map(summary => summary.story) }
 
 // Run 0 starts S1 to S4. Run 1 merges S2 into S1, adds to S3, and starts S5 and S6.
 fn two_runs() -> Ledger {
   var ledger = Ledger.new()
-  for source in ["a", "b", "c", "d"] { _ = ledger.start_story(article(source), 0) }
-  ledger.join_story(article("e"), 1, 1)
+  for source in ["a", "b", "c", "d"] { _ = ledger.start_story(article_by(source), 0) }
+  ledger.join_story(article_by("e"), 1, 1)
   _ = ledger.merge(0, 1, 1)
-  _ = ledger.add_reprint(article("f"), 1, 2)
-  _ = ledger.start_story(article("g"), 1)
-  _ = ledger.start_story(article("h"), 1)
-  ledger.join_story(article("i"), 1, 5)
+  _ = ledger.add_reprint(article_by("f"), 1, 2)
+  _ = ledger.start_story(article_by("g"), 1)
+  _ = ledger.start_story(article_by("h"), 1)
+  ledger.join_story(article_by("i"), 1, 5)
   ledger
 }
 
@@ -45,7 +32,7 @@ test "a merge is only news to editors who knew both stories apart" {
   from_start = Overview.of(ledger).changes(0)
   expect ids(from_start.new) == ["S1", "S6", "S3", "S4", "S5"] and from_start.merged.is_empty()
 
-  _ = ledger.merge(0, ledger.start_story(article("j"), 2), 2)
+  _ = ledger.merge(0, ledger.start_story(article_by("j"), 2), 2)
   latest = Overview.of(ledger).changes(2)
   expect ids(latest.growing) == ["S1"] and latest.new.is_empty() and latest.merged.is_empty()
 }
@@ -53,8 +40,8 @@ test "a merge is only news to editors who knew both stories apart" {
 test "a story has returned if it was quiet for over three days" {
   hour = each(72, 73)
   var ledger = two_runs()
-  ledger.join_story(article("late"), 2, 3)
-  ledger.join_story(article("j", hour), 2, 3)
+  ledger.join_story(article_by("late"), 2, 3)
+  ledger.join_story(article_by("j", hour), 2, 3)
   expect Overview.of(ledger).changes(2).growing[0].returned == (hour == 73)
 }
 
@@ -64,7 +51,7 @@ test "a moved article names the story that it last left, in reports that cover t
   var ledger = two_runs()
   _ = ledger.move([1], 3)
   _ = ledger.move([1], none)
-  ledger.join_story(article("j"), 4, 6)
+  ledger.join_story(article_by("j"), 4, 6)
 
   overview = Overview.of(ledger)
   both = overview.changes(2)
@@ -76,7 +63,7 @@ test "a moved article names the story that it last left, in reports that cover t
 
 test "a known story isn't new, even if all of its articles are recent" {
   var ledger = two_runs()
-  ledger.join_story(article("j"), 2, 3)
+  ledger.join_story(article_by("j"), 2, 3)
   _ = ledger.move([3], 2)
   changes = Overview.of(ledger).changes(2)
   expect ids(changes.growing) == ["S3", "S4"]
@@ -115,7 +102,7 @@ type Steps = List<Step> where it.size <= 14
 fn history(steps: [Step]) -> List<Ledger> {
   var ledger = Ledger.new(), ledgers = List<Ledger>(), is_in_batch = false
   for step in steps {
-    (filed, size) = (article(step.outlet.name, step.date.hour), ledger.entries.size)
+    (filed, size) = (article_by(step.outlet.name, step.date.hour), ledger.entries.size)
     act = if size == 0 { Act.start } else { step.act }
     is_by_hand = act is :merge_by_hand(_, _) | :move(_, _) | :undo(_)
     run = ledger.runs() - if is_in_batch and not step.begins_run and not is_by_hand { 1 } else { 0 }

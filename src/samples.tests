@@ -1,13 +1,13 @@
 // Runs the hand-written news in samples/, which the thresholds were chosen by.
 import ./archive { Archive }
 import ./batch { Incoming }
+import ./fixtures { now }
 import ./letters { Letters }
 
 const files = embed "../samples/"
-const now = Moment.from_seconds(1_800_000_000)
 
 // Files each sample as a run, and lists each article's story, with a star for a reprint.
-fn grouping(rewrite: fn(edit Incoming)) -> Text {
+fn story_labels(rewrite: fn(edit Incoming)) -> Text {
   var archive = Archive.new(Letters.standard())
   for (_, contents) in files {
     var articles = batch.parse(contents)
@@ -28,11 +28,11 @@ fn grouping(rewrite: fn(edit Incoming)) -> Text {
 const expected = "1 1* 1* 1 2 1 4 1 1 1 2 5 6 4 7"
 
 test "the samples are grouped as an editor would" {
-  expect grouping((edit _) => {}) == expected
+  expect story_labels((edit _) => {}) == expected
 }
 
 test "the fog doesn't join the metro story, even before that fades" {
-  expect grouping((edit article) => article.published = min(article.published, now - 750h))
+  expect story_labels((edit article) => article.published = min(article.published, now - 750h))
     == expected
 }
 
@@ -51,7 +51,7 @@ table Respelling | from: Str | to: Str {
 
 test "however each outlet spells, the grouping is the same" (respellings: List<Respelling>) {
   var turn = 0
-  respelled = grouping((edit article) => {
+  respelled = story_labels((edit article) => {
     for respelling in respellings {
       turn += 1
       if turn % 3 == 0 { continue }

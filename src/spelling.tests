@@ -3,9 +3,8 @@
 import random { Rng }
 import ./archive { Archive, is_respelling }
 import ./batch { Incoming }
+import ./fixtures { now }
 import ./letters { Letters }
-
-const now = Moment.from_seconds(1_800_000_000)
 
 // Each line has a letter and other ways to write it. This isn't read from the program's table, so a
 // variant that's dropped from there is noticed.

@@ -2,11 +2,9 @@
 // rules for copies. The model compares every pair of texts, and uses no hash, sample or index.
 import ./archive { Archive }
 import ./batch { Incoming }
+import ./fixtures { Outlet, now, numbered }
 import ./letters { Letters }
 
-const now = Moment.from_seconds(1_800_000_000)
-
-type Outlet = one | two | three
 type Event = iran | japan | chile
 type Details = Int where 0 <= it <= 16
 type Credit = Int where 0 <= it <= 6
@@ -47,8 +45,6 @@ fn Notice.words(self) -> List<Text> {
     if at < @details { "{@event.name}{at}" } else { "form{at}" }
   })
 }
-
-fn numbered(word: Str, count: Int) -> List<Text> { List.filled_by(count, at => "{word}{at}") }
 
 // What the model sees of an article.
 data Sent { outlet: Outlet, date: Date, headline: Text, words: List<Text> }
@@ -203,7 +199,7 @@ type Skipped = Int where 0 <= it <= 5
 type Minutes = Int where -72 * 60 <= it <= 72 * 60
 type Arrival = together | dispatch_first | opening_first
 
-fn post(outlet: Str, published: Moment, words: [Text]) -> Incoming {
+fn text_from(outlet: Str, published: Moment, words: [Text]) -> Incoming {
   Incoming { id: "1", outlet, published, headline: outlet, body: words.join(" ") }
 }
 
@@ -216,8 +212,9 @@ test "the opening of another outlet's copy adds no source, however long either i
   arrival: Arrival,
 ) {
   sent = now - 9000h
-  dispatch = post("wire", sent, numbered("date", dateline) + numbered("word", kept + further))
-  opening = post("feed", sent + 1m * apart, numbered("credit", credit) + numbered("word", kept))
+  dispatch = text_from("wire", sent, numbered("date", dateline) + numbered("word", kept + further))
+  opening =
+    text_from("feed", sent + 1m * apart, numbered("credit", credit) + numbered("word", kept))
   batches: List<List<Incoming>> = match arrival {
     :together => [[dispatch, opening]]
     :dispatch_first => [[dispatch], [opening]]
@@ -366,9 +363,9 @@ test "a reprint's opening needs a quarter of its phrases in the original, howeve
   var archive = Archive.new(Letters.standard())
   _ = archive.file(
     [
-      post("wire", now - 3h, dispatch),
-      post("paper", now - 2h, edited),
-      post("feed", now - 1h, edited[..44]),
+      text_from("wire", now - 3h, dispatch),
+      text_from("paper", now - 2h, edited),
+      text_from("feed", now - 1h, edited[..44]),
     ],
     now,
   )
@@ -393,14 +390,17 @@ test "teasers of one article never make a reprint of another that opens with the
   stock = numbered("stock", stock_words)
   whole = stock + numbered("hospital", stock_words + 1 + more.0)
   other = stock + numbered("camels", stock_words + 1 + more.1)
-  var posts: List<Incoming> = [post("one", now - 5h, whole), post("weekly", now - 2h, whole)]
+  var posts: List<Incoming> = [
+    text_from("one", now - 5h, whole),
+    text_from("weekly", now - 2h, whole),
+  ]
   for at, teaser in teasers {
     published = now - if teaser.is_early { 6h } else { 4h }
     kept = max(stock_words - Int(teaser.left_out) % (stock_words / 2 + 1), 12)
-    posts.push(post("feed {at}", published, stock[..kept]))
+    posts.push(text_from("feed {at}", published, stock[..kept]))
   }
 
-  posts.push(Incoming { ..post(outlet.name, now - 3h, other), id: "other" })
+  posts.push(Incoming { ..text_from(outlet.name, now - 3h, other), id: "other" })
   posts.sort_by(incoming => incoming.published)
   var archive = Archive.new(Letters.standard())
   for batch in posts.chunks(if is_one_batch { posts.size } else { 1 }) {
@@ -430,8 +430,12 @@ test "a new event's teaser and notice are one new story, wherever in the form th
   kept = form_words - Int(left_out) % (form_words - shortest + 1)
   today = now - 100h
   var archive = Archive.new(Letters.standard())
-  _ = archive.file([post("one", now - 9000h, form + numbered("iran", news_words))], now)
-  notice = Incoming { ..post(outlet.name, today, form + numbered("japan", news_words)), id: "2" }
-  _ = archive.file([notice, post("feed", today + 1m * teaser_date, form[..kept])], now)
+  _ = archive.file([text_from("one", now - 9000h, form + numbered("iran", news_words))], now)
+  notice = Incoming {
+    ..text_from(outlet.name, today, form + numbered("japan", news_words)),
+    id: "2",
+  }
+
+  _ = archive.file([notice, text_from("feed", today + 1m * teaser_date, form[..kept])], now)
   expect archive.ledger.members() == [[0], [1, 2]]
 }
