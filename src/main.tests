@@ -1,23 +1,48 @@
-// These tests run the real main on a simulated machine.
+// Runs the real main on a simulated machine, for the tests in src/commands/.
 import unicode
 import xxh
-import ./fixtures { ghana, iran, with_plain_prefixes, without_wordings }
-import ./report { Summary }
 import server/scenarios {
   CommandResult, check_all_or_nothing, check_concurrent, read_file_bytes, run_command, write_file,
 }
+import ./fixtures { ghana, iran, with_plain_prefixes, without_wordings }
+import ./report { Summary }
+import ./commands/news {
+  december_quake, evening, february_quake, hospital_opens, lines_of, morning, oil_rises_again,
+  roundup_and_fire, teaser_and_camels,
+}
 
-fn with_tool(scene: fn()) { scenarios.run(main, autostart: false, scene) }
+pub fn with_tool(scene: fn()) { scenarios.run(main, autostart: false, scene) }
 
-fn with_archive(scene: fn()) {
+pub fn with_archive(scene: fn()) {
   with_tool(() => {
     expect run_command("init news") == CommandResult {}
     scene()
   })
 }
 
+// Three unrelated articles, which are S1 to S3.
+pub fn with_three_stories(scene: fn()) {
+  with_archive(() => {
+    _ = added([
+      line("1", "a", "حريق ناقلة ميناء"),
+      line("1", "b", "بقعة زيت شاطئ"),
+      line("1", "c", "معرض كتاب دولي"),
+    ])
+    scene()
+  })
+}
+
+// Run 2 merges S2 into S1, and run 3 moves the article that S1 began as to a new story, S4.
+pub fn with_mistaken_move(scene: fn()) {
+  with_three_stories(() => {
+    _ = printed("merge news S1 S2")
+    _ = printed("move news a 1")
+    scene()
+  })
+}
+
 // A line of a batch. The simulated clock is later than its date.
-fn line(
+pub fn line(
   id: Str,
   outlet: Str,
   headline: Str,
@@ -29,7 +54,25 @@ fn line(
   "{fields.put("headline", headline).finish()}\n"
 }
 
-fn refusal(exit_code: u8, message: Str) -> CommandResult {
+// A line that's published at that time on 14 December 2026, in Dubai.
+pub fn line_at(clock: Str, id: Str, outlet: Str, headline: Str, body: Str) -> Text {
+  line(id, outlet, headline, "2026-12-14T{clock}:00+04:00", body)
+}
+
+// Files the lines as one batch, and returns the report.
+pub fn added(lines: [Text]) -> Text {
+  outcome = run_command("add news", input: lines.join(""))
+  expect outcome.exit_code == 0 and outcome.stderr == ""
+  outcome.stdout
+}
+
+pub fn printed(command: Str) -> Text {
+  outcome = run_command(command)
+  expect outcome.exit_code == 0 and outcome.stderr == ""
+  outcome.stdout
+}
+
+pub fn refusal(exit_code: u8, message: Str) -> CommandResult {
   CommandResult { exit_code, stderr: "threads: {message}\n" }
 }
 
@@ -229,7 +272,7 @@ test "a story leaves the list when it fades, and is back when it returns" with s
 
 test "--json prints the same reports for other programs" with scenarios {
   with_archive(() => {
-    added = run_command("add news --json", input: line("1", "a", "خبر") + line("2", "b", "خَبر"))
+    filed = run_command("add news --json", input: line("1", "a", "خبر") + line("2", "b", "خَبر"))
     time = `"published":"2020-01-05T04:00:00.000Z"`
     story = `{"story":"S1","first_headline":"خبر","articles":2,"sources":1,"faded":false,`
       + `"returned":false,"absorbed":[],"items":[{"id":"1","outlet":"a",`
@@ -237,9 +280,9 @@ test "--json prints the same reports for other programs" with scenarios {
       + `,"headline":"خبر"},{"id":"2","outlet":"b",`
       + time
       + `,"headline":"خَبر","reprint_of":{"outlet":"a","id":"1"}}]}`
-    expect added.stdout
+    expect filed.stdout
       == `{"latest_run":1,"new":[` + story + `],"growing":[],"merged":[],"shrunk":[]}` + "\n"
-    expect run_command("--json report news") == added
+    expect run_command("--json report news") == filed
     expect run_command("story news S1 --json").stdout == "{story}\n"
     expect json.decode<List<Summary>>(run_command("stories news --json").stdout).size == 1
   })
@@ -358,13 +401,6 @@ test "an older archive goes on stemming words as it did, so its stories still gr
       .contains("S1: 2 articles")
     expect added([line("1", "c", "سحب الناقلة إلى الميناء بعد الحريق")]).contains("S1: 3 articles")
   })
-}
-
-// Files the lines as one batch, and returns the report.
-fn added(lines: [Text]) -> Text {
-  outcome = run_command("add news", input: lines.join(""))
-  expect outcome.exit_code == 0 and outcome.stderr == ""
-  outcome.stdout
 }
 
 const japan = """
@@ -1001,18 +1037,6 @@ test "an outlet's own dispatch or repeat is in the story of its first text" with
   })
 }
 
-// Three unrelated articles, which are S1 to S3.
-fn with_three_stories(scene: fn()) {
-  with_archive(() => {
-    _ = added([
-      line("1", "a", "حريق ناقلة ميناء"),
-      line("1", "b", "بقعة زيت شاطئ"),
-      line("1", "c", "معرض كتاب دولي"),
-    ])
-    scene()
-  })
-}
-
 test "merge keeps the older identifier, is a run, and brings both stories' follow-ups"
     with scenarios {
   with_three_stories(() => {
@@ -1052,12 +1076,6 @@ test "merge changes nothing if the stories are already one, or one is unknown" w
     expect run_command("merge news S1").exit_code == 2
     expect read_file_bytes("news") == saved
   })
-}
-
-fn printed(command: Str) -> Text {
-  outcome = run_command(command)
-  expect outcome.exit_code == 0 and outcome.stderr == ""
-  outcome.stdout
 }
 
 const warehouse_fire = """
@@ -1308,15 +1326,6 @@ test "a move beside another run acts as if one ran after the other" with scenari
   })
 }
 
-const morning: [u8] = embed "../samples/1-morning.jsonl"
-const evening: [u8] = embed "../samples/2-evening.jsonl"
-
-// The lines of a sample at these positions.
-fn lines_of(sample: [u8], positions: [Size]) -> List<Text> {
-  lines = sample.utf8_lossy().lines().map(text => "{text}\n")
-  positions.map(at => lines[at])
-}
-
 const beach_cleanup = """
   شارك مئة متطوع في رفع الزيت عن رمال شاطئ كلباء، ونقلت هيئة البيئة ثلاث سلاحف إلى محمية
   القرم.
@@ -1444,15 +1453,6 @@ test "an editor takes back a mistyped move, and a batch then merges its two stor
   })
 }
 
-// Run 2 merges S2 into S1, and run 3 moves the article that S1 began as to a new story, S4.
-fn with_mistaken_move(scene: fn()) {
-  with_three_stories(() => {
-    _ = printed("merge news S1 S2")
-    _ = printed("move news a 1")
-    scene()
-  })
-}
-
 test "undoing the move that started a story leads its identifier back" with scenarios {
   with_mistaken_move(() => {
     stdout = """
@@ -1519,29 +1519,6 @@ test "an undo beside another run acts as if one ran after the other" with scenar
   })
 }
 
-const metro = """
-  بدأت هيئة الطرق والمواصلات في دبي التشغيل التجريبي لخط المترو الجديد الذي يضم 14 محطة
-  ويربط المطار بالمدينة الجامعية، ويتوقع أن ينقل 200 ألف راكب يومياً عند افتتاحه.
-  """
-
-const ajman_fire = """
-  سيطر الدفاع المدني في عجمان على حريق اندلع في مستودع للأثاث بالمنطقة الصناعية دون إصابات.
-  وأخلت الشرطة المباني المجاورة، ورجحت أن يكون تماس كهربائي سبب النيران.
-  """
-
-// A line that's published at that time on 14 December 2026, in Dubai.
-fn line_at(clock: Str, id: Str, outlet: Str, headline: Str, body: Str) -> Text {
-  line(id, outlet, headline, "2026-12-14T{clock}:00+04:00", body)
-}
-
-fn roundup_and_fire() -> List<Text> {
-  [
-    line_at("18:30", "roundup", "البيان", "أبرز أخبار اليوم", "{metro} {ajman_fire}"),
-    line_at("18:40", "fire", "الاتحاد", "حريق في مستودع أثاث بعجمان", ajman_fire),
-    line_at("18:50", "fire-copy", "الخليج", "النيران تلتهم مستودعاً في عجمان", ajman_fire),
-  ]
-}
-
 test "a roundup doesn't hide the story of its second piece" with scenarios {
   with_archive(() => {
     _ = added(lines_of(morning, [4]))
@@ -1566,43 +1543,6 @@ test "a roundup doesn't hide the story of its second piece" with scenarios {
   })
 }
 
-const ruler = """
-  صاحب السمو الشيخ محمد بن راشد آل مكتوم نائب رئيس الدولة رئيس مجلس الوزراء حاكم دبي رعاه
-  الله
-  """
-
-const hospital = """
-  مستشفى لعلاج سرطان الأطفال يتسع لمئتي سرير ويضم وحدة لزراعة النخاع ومختبراً للجينات
-  وصيدلية آلية. ويعمل في المستشفى تسعون طبيباً وثلاثمئة ممرضة، ويقدم العلاج الكيميائي
-  والإشعاعي مجاناً للأسر المحتاجة. وتفقد سموه غرف العمليات وقسم الطوارئ وحديقة الألعاب،
-  وتحدث إلى أطفال تعافوا من المرض، وشكر المتبرعين الذين مولوا البناء على مدى أربع سنوات.
-  """
-
-const camels = """
-  الشوط الختامي لسباق الهجن في ميدان المرموم بمشاركة خمسمئة مطية من السعودية وعمان وقطر.
-  وفازت الناقة «شواهين» بالسيف الذهبي بعدما قطعت ثمانية كيلومترات في اثنتي عشرة دقيقة، وحلت
-  «غزلان» ثانية بفارق ضئيل. وامتلأت المدرجات بالملاك والمضمرين وعشاق الهجن، وأعلنت اللجنة
-  المنظمة مضاعفة جوائز الموسم المقبل وإضافة أشواط للناشئين ومزاد للسلالات الأصيلة.
-  """
-
-fn hospital_opens(clock: Str) -> Text {
-  headline = "افتتاح مستشفى جديد لعلاج سرطان الأطفال"
-  line_at(clock, "hospital", "وام", headline, "افتتح {ruler} {hospital}")
-}
-
-fn teaser_and_camels() -> List<Text> {
-  [
-    line_at("18:10", "teaser", "الرؤية", "مستشفى جديد للأطفال", "افتتح {ruler}..."),
-    line_at(
-      "18:20",
-      "camels",
-      "الخليج",
-      "ختام سباق الهجن في ميدان المرموم",
-      "شهد {ruler} {camels}",
-    ),
-  ]
-}
-
 test "a teaser doesn't make a reprint of other news with the same title" with scenarios {
   with_archive(() => {
     _ = added([hospital_opens(each("10:00", "18:15"))] + teaser_and_camels())
@@ -1616,25 +1556,6 @@ test "a teaser doesn't make a reprint of other news with the same title" with sc
   })
 }
 
-const quake_form = """
-  أعلن المركز الوطني للأرصاد في بيان صدر عنه صباح اليوم أن محطات الشبكة الوطنية لرصد الزلازل
-  التابعة له في مختلف مناطق الدولة سجلت زلزالاً
-  """
-
-const in_iran = "بقوة 5 درجات في جنوب إيران قرب شيراز، ولم يشعر به السكان وليس له أي تأثير."
-const in_japan = "بقوة 7 درجات في غرب اليابان قرب أوساكا، ولم يشعر به السكان وليس له أي تأثير."
-
-fn february_quake() -> Text {
-  line("iran", "وام", "زلزال في إيران", "2026-02-01T08:00:00+04:00", "{quake_form} {in_iran}")
-}
-
-fn december_quake(teaser_at: Str) -> List<Text> {
-  [
-    line_at(teaser_at, "japan-teaser", "الرؤية", "زلزال في اليابان", "{quake_form}..."),
-    line_at("19:00", "japan", "وام", "زلزال في اليابان", "{quake_form} {in_japan}"),
-  ]
-}
-
 test "a teaser that's cut off before the place doesn't bring back an old earthquake"
     with scenarios {
   with_archive(() => {
@@ -1643,11 +1564,6 @@ test "a teaser that's cut off before the place doesn't bring back an old earthqu
       .starts_with("Up to run 2\n\nNEW\nS2: 2 articles, 1 independent source\n")
     expect printed("story news S1").starts_with("S1: 1 article, 1 independent source, faded\n")
   })
-}
-
-fn oil_rises_again() -> Text {
-  body = "واصلت أسعار النفط ارتفاعها مع تراجع المخزونات، وصعد خام برنت قبل اجتماع أوبك."
-  line_at("20:00", "oil", "البيان", "أسعار النفط تواصل الارتفاع", body)
 }
 
 test "after a merge, a follow-up of the smaller story joins the successor" with scenarios {
