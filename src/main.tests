@@ -1,14 +1,11 @@
 // Runs the real main on a simulated machine, for the tests in src/commands/.
 import unicode
-import xxh
-import server/scenarios {
-  CommandResult, check_all_or_nothing, check_concurrent, read_file_bytes, run_command, write_file,
-}
-import ./fixtures { ghana, iran, with_plain_prefixes, without_wordings }
+import server/scenarios { CommandResult, read_file_bytes, run_command, write_file }
+import ./fixtures { ghana, iran }
 import ./report { Summary }
 import ./commands/news {
-  december_quake, evening, february_quake, hospital_opens, lines_of, morning, oil_rises_again,
-  roundup_and_fire, teaser_and_camels,
+  december_quake, evening, february_quake, flash, flash_in_full, hospital_opens, japan, lines_of,
+  morning, oil_rises_again, roundup_and_fire, teaser_and_camels,
 }
 
 pub fn with_tool(scene: fn()) { scenarios.run(main, autostart: false, scene) }
@@ -74,111 +71,6 @@ pub fn printed(command: Str) -> Text {
 
 pub fn refusal(exit_code: u8, message: Str) -> CommandResult {
   CommandResult { exit_code, stderr: "threads: {message}\n" }
-}
-
-test "normalize prints the form that's compared" with scenarios {
-  with_tool(() => {
-    expect run_command("normalize", input: "الإمـــاراتُ\n")
-      == CommandResult { stdout: "الامارات\n" }
-    expect run_command("normalize", input: [0xff]) == refusal(1, "the text isn't UTF-8")
-    expect run_command("normalize x") == refusal(2, "\"x\": no such file or folder")
-  })
-}
-
-test "a batch that's sent again changes nothing" with scenarios {
-  with_archive(() => {
-    write_file("batch", line("1", "a", "حريق ناقلة نفط"))
-    expect run_command("add news batch").exit_code == 0
-    saved = read_file_bytes("news")
-
-    expect run_command("add news batch").stderr == "threads: skipped 1 article already filed\n"
-    expect run_command("add news", input: line("1", "a", "غرق ناقلة نفط")).stderr
-      == "threads: kept the first version of revised article 1 from a\n"
-    expect read_file_bytes("news") == saved
-  })
-}
-
-test "an article's first version is kept, though the feed lists its newest first" with scenarios {
-  with_archive(() => {
-    batch = line("1", "وام", "ارتفاع المصابين إلى خمسة", "2020-01-05T10:00:00+04:00")
-      + line("7", "البيان", "إصابة ثلاثة في حريق", "2020-01-05T09:20:00+04:00")
-      + line("1", "وام", "إصابة ثلاثة في حريق", "2020-01-05T09:00:00+04:00")
-    stdout = """
-      Up to run 1
-
-      NEW
-      S1: 2 articles, 1 independent source
-        2020-01-05 09:00 from وام
-          إصابة ثلاثة في حريق
-        2020-01-05 09:20 reprint in البيان
-          إصابة ثلاثة في حريق
-
-      """
-    stderr = "threads: kept the first version of revised article 1 from وام\n"
-    expect run_command("add news", input: batch) == CommandResult { stdout, stderr }
-  })
-}
-
-test "one bad line stops the whole batch" with scenarios {
-  with_archive(() => {
-    saved = read_file_bytes("news")
-    expect run_command("add news", input: line("1", "a", "خبر") + line("2", "a", " "))
-      == refusal(1, "line 2: \"headline\": can't be blank\nthreads: nothing was filed")
-    expect read_file_bytes("news") == saved
-  })
-}
-
-test "an archive is never started by accident, or overwritten" with scenarios {
-  with_archive(() => {
-    expect run_command("add typo")
-      == refusal(2, "there's no such archive, so make one with `threads init`")
-    expect run_command("init news").exit_code == 2
-
-    write_file("notes", "hello")
-    expect run_command("add notes") == refusal(2, "the file isn't an archive")
-
-    var saved = read_file_bytes("news") else panic("it was made")
-    saved[30] ^= 1
-    write_file("news", saved)
-    expect run_command("add news") == refusal(2, "the archive is damaged")
-    expect read_file_bytes("news") == saved
-  })
-}
-
-test "no command uses an archive that's missing, cut short or unreadable" with scenarios {
-  command = each(
-    "add news",
-    "merge news S1 S2",
-    "move news a 1",
-    "undo news 1",
-    "report news",
-    "stories news",
-    "story news S1",
-    "article news a 1",
-  )
-  with_tool(() => {
-    expect run_command(command)
-      == refusal(2, "there's no such archive, so make one with `threads init`")
-
-    write_file("news", "news threads\nabc")
-    expect run_command(command) == refusal(2, "the archive is damaged")
-
-    unknown = concat(["news threads\n", xxh.xxh64([0xff]).le_bytes(), [0xff]])
-    write_file("news", unknown)
-    expect run_command(command)
-      == refusal(2, "the archive was saved by another version of this program")
-    expect read_file_bytes("news") == unknown
-  })
-}
-
-test "a table of letters can be given, and is checked" with scenarios {
-  with_tool(() => {
-    write_file("alef", "ا إ\n")
-    expect run_command("normalize --letters alef", input: "إمارة").stdout == "امارة"
-    write_file("bad", "ا إ\nه\n")
-    expect run_command("init news --letters bad")
-      == refusal(1, "bad: line 2: expected a letter and then its variants")
-  })
 }
 
 test "add prints a report, and report prints it again" with scenarios {
@@ -337,78 +229,6 @@ test "--ids begins each listed article with its id, and spells out control chara
   })
 }
 
-fn with_two_batches(scene: fn()) {
-  with_archive(() => {
-    write_file("first", line("1", "a", "حريق ناقلة نفط") + line("2", "a", "أمطار غزيرة"))
-    write_file("second", line("1", "b", "حريق ناقلة نفط") + line("2", "b", "معرض كتاب"))
-    scene()
-  })
-}
-
-test "whatever fails, a batch is filed whole or not at all" with scenarios {
-  with_two_batches(() => {
-    _ = run_command("add news first")
-    check_all_or_nothing("add news second", reads: ["report news --since 1"])
-  })
-}
-
-test "whatever fails, a merge is saved whole or not at all" with scenarios {
-  with_two_batches(() => {
-    _ = run_command("add news first")
-    check_all_or_nothing("merge news S2 S1", reads: ["report news --since 2", "stories news"])
-  })
-}
-
-table Concurrent | arguments: Str {
-  add_first      | "add news first"
-  add_second     | "add news second"
-  merge          | "merge news S1 S2"
-  read           | "stories news"
-}
-
-test "two commands at once act as if one ran after the other" with scenarios {
-  (first, second) = (each(Concurrent.all), each(Concurrent.all))
-  with_two_batches(() => check_concurrent(first.arguments, second.arguments, reads: [
-    "report news --since 1",
-  ]))
-}
-
-test "an archive goes on using the table that it was made with" with scenarios {
-  with_archive(() => {
-    write_file("alef", "ا إ\n")
-    _ = run_command("init strict --letters alef")
-    write_file("batch", line("1", "a", "إمارة") + line("1", "b", "امارة") + line("1", "c", "اماره"))
-    expect run_command("add news batch").stdout.contains("S1: 3 articles")
-    expect run_command("add strict batch").stdout.contains("S1: 2 articles")
-  })
-}
-
-test "a table may begin its line of alefs with any of them" with scenarios {
-  with_tool(() => {
-    write_file("alefs", each("ا أ إ آ\n", "أ ا إ آ\n"))
-    _ = run_command("init news --letters alefs")
-    expect added([
-      line("1", "a", "حريق ناقلة نفط"),
-      line("1", "b", "إخماد الحريق في الناقلة وتسرب النفط"),
-    ]).contains("S1: 2 articles")
-  })
-}
-
-test "an older archive goes on stemming words as it did, so its stories still grow" with scenarios {
-  with_tool(() => {
-    write_file("news", with_plain_prefixes)
-    expect added([line("1", "b", "إخماد الحريق في الناقلة خارج الميناء")])
-      .contains("S1: 2 articles")
-    expect added([line("1", "c", "سحب الناقلة إلى الميناء بعد الحريق")]).contains("S1: 3 articles")
-  })
-}
-
-const japan = """
-  سجلت محطات الشبكة الوطنية لرصد الزلازل التابعة للمركز الوطني للأرصاد زلزالا بقوة 7 درجات
-  على مقياس ريختر في اليابان عند الساعة 18:22 حسب التوقيت المحلي لدولة الإمارات. وأكد المركز
-  أن الزلزال لم يشعر به السكان وليس له أي تأثير في الدولة.
-  """
-
 const nepal = """
   بعث صاحب السمو رئيس الدولة حفظه الله برقية تعزية إلى رئيس نيبال في ضحايا الفيضانات. كما
   بعث صاحب السمو نائب رئيس الدولة رئيس مجلس الوزراء حاكم دبي رعاه الله وسمو نائب رئيس الدولة
@@ -561,18 +381,6 @@ test "the openings of a dispatch add no source, nor does edited copy at 72 hours
   })
 }
 
-const flash = """
-  أعلنت مطارات دبي تعليق جميع الرحلات القادمة مؤقتا بسبب العاصفة الرعدية التي تضرب الإمارة
-  منذ الفجر
-  """
-
-const flash_in_full = """
-  دبي (وكالات) أعلنت مطارات دبي تعليق جميع الرحلات القادمة مؤقتا بسبب العاصفة الرعدية التي
-  تضرب الإمارة منذ الفجر. وحولت سبع وعشرون طائرة إلى مسقط والدوحة، بينما تواصل الطائرات
-  المغادرة إقلاعها بتأخير يصل إلى ساعتين. ونصحت الشركة المسافرين بعدم التوجه إلى المطار قبل
-  تأكيد الحجز، وباستخدام المترو لأن المياه غمرت الطرق المؤدية إلى المبنى الثالث.
-  """
-
 const flash_cut_short = "أعلنت مطارات دبي تعليق جميع الرحلات القادمة مؤقتا بسبب العاصفة الرعدية"
 
 test "a flash is one source under any headline, and so is the dispatch that follows"
@@ -622,25 +430,6 @@ test "a flash is one source under any headline, and so is the dispatch that foll
           مطارات دبي تعلق الرحلات بسبب العاصفة
 
       """
-  })
-}
-
-test "an older archive opens, and both rules work in it" with scenarios {
-  with_tool(() => {
-    write_file("news", without_wordings)
-    expect run_command("story news S1").stdout.starts_with("S1: 1 article, 1 independent source\n")
-
-    august = "2025-08-11T19:00:00+04:00"
-    _ = added([
-      line("1", "a", "زلزال بقوة 7 درجات يضرب اليابان", august, japan),
-      line("2", "a", "تهنئة", august, ghana),
-      line("3", "a", "عاصفة", august, flash_in_full),
-    ])
-
-    _ = added([line("1", "b", "عاجل", august, flash)])
-    stories = json.decode<List<Summary>>(run_command("stories news --all --json").stdout)
-    expect stories.map(story => "{story.story}: {story.articles} from {story.sources}")
-      == ["S1: 1 from 1", "S2: 2 from 1", "S3: 1 from 1", "S4: 2 from 1"]
   })
 }
 
@@ -1309,23 +1098,6 @@ test "--json has moved_from just where a report covers the move" with scenarios 
   })
 }
 
-test "whatever fails, a move is saved whole or not at all" with scenarios {
-  with_three_stories(() => {
-    _ = printed("merge news S1 S2")
-    check_all_or_nothing("move news b 1 --to S3", reads: ["report news --since 2", "stories news"])
-  })
-}
-
-test "a move beside another run acts as if one ran after the other" with scenarios {
-  other = each("add news batch", "merge news S1 S3", "move news a 1 --to S3", "move news b 1")
-  (first, second) = each(("move news b 1", other), (other, "move news b 1"))
-  with_three_stories(() => {
-    _ = printed("merge news S1 S2")
-    write_file("batch", line("2", "d", "بقعة زيت شاطئ"))
-    check_concurrent(first, second, reads: ["report news --since 2"])
-  })
-}
-
 const beach_cleanup = """
   شارك مئة متطوع في رفع الزيت عن رمال شاطئ كلباء، ونقلت هيئة البيئة ثلاث سلاحف إلى محمية
   القرم.
@@ -1501,21 +1273,6 @@ test "undo changes nothing if it's refused, or has nothing to take back" with sc
     }
 
     expect read_file_bytes("news") == saved
-  })
-}
-
-test "whatever fails, an undo is saved whole or not at all" with scenarios {
-  with_mistaken_move(() => {
-    check_all_or_nothing("undo news 3", reads: ["report news --since 3", "stories news"])
-  })
-}
-
-test "an undo beside another run acts as if one ran after the other" with scenarios {
-  other = each("add news batch", "merge news S3 S4", "move news b 1 --to S4", "undo news 3")
-  (first, second) = each(("undo news 3", other), (other, "undo news 3"))
-  with_mistaken_move(() => {
-    write_file("batch", line("2", "d", "إخماد حريق ناقلة ميناء"))
-    check_concurrent(first, second, reads: ["report news --since 3"])
   })
 }
 
@@ -1887,13 +1644,5 @@ test "each way of reading a day's news shows its headlines as they were sent" wi
           أَمْطارٌ غزيـــرة على  رأس الخيمة
 
       """
-  })
-}
-
-test "normalize unifies just a given table's letters, and still digits and case" with scenarios {
-  with_tool(() => {
-    write_file("alef.txt", "ا أ إ آ\n")
-    expect run_command("normalize --letters alef.txt", input: "الإمـــاراتُ على مدرسةٍ ٢٤ OPEC\n")
-      == CommandResult { stdout: "الامارات على مدرسة 24 opec\n" }
   })
 }

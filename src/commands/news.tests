@@ -1,4 +1,4 @@
-// The news that tests on more than one subject file.
+// The news that's used by the tests of more than one subject.
 import ../main { line, line_at }
 
 pub const morning: [u8] = embed "../../samples/1-morning.jsonl"
@@ -9,6 +9,24 @@ pub fn lines_of(sample: [u8], positions: [Size]) -> List<Text> {
   lines = sample.utf8_lossy().lines().map(text => "{text}\n")
   positions.map(at => lines[at])
 }
+
+pub const japan = """
+  سجلت محطات الشبكة الوطنية لرصد الزلازل التابعة للمركز الوطني للأرصاد زلزالا بقوة 7 درجات
+  على مقياس ريختر في اليابان عند الساعة 18:22 حسب التوقيت المحلي لدولة الإمارات. وأكد المركز
+  أن الزلزال لم يشعر به السكان وليس له أي تأثير في الدولة.
+  """
+
+pub const flash = """
+  أعلنت مطارات دبي تعليق جميع الرحلات القادمة مؤقتا بسبب العاصفة الرعدية التي تضرب الإمارة
+  منذ الفجر
+  """
+
+pub const flash_in_full = """
+  دبي (وكالات) أعلنت مطارات دبي تعليق جميع الرحلات القادمة مؤقتا بسبب العاصفة الرعدية التي
+  تضرب الإمارة منذ الفجر. وحولت سبع وعشرون طائرة إلى مسقط والدوحة، بينما تواصل الطائرات
+  المغادرة إقلاعها بتأخير يصل إلى ساعتين. ونصحت الشركة المسافرين بعدم التوجه إلى المطار قبل
+  تأكيد الحجز، وباستخدام المترو لأن المياه غمرت الطرق المؤدية إلى المبنى الثالث.
+  """
 
 const metro = """
   بدأت هيئة الطرق والمواصلات في دبي التشغيل التجريبي لخط المترو الجديد الذي يضم 14 محطة
