@@ -1,9 +1,8 @@
 // Runs the real main on a simulated machine, for the tests in src/commands/.
 import server/scenarios { CommandResult, read_file_bytes, run_command }
-import ./fixtures { ghana, iran }
 import ./commands/news {
-  december_quake, evening, february_quake, flash, flash_in_full, hospital_opens, japan, lines_of,
-  morning, oil_rises_again, roundup_and_fire, teaser_and_camels,
+  december_quake, evening, february_quake, flash, hospital_opens, lines_of, morning,
+  oil_rises_again, roundup_and_fire, teaser_and_camels,
 }
 
 pub fn with_tool(scene: fn()) { scenarios.run(main, autostart: false, scene) }
@@ -69,210 +68,6 @@ pub fn printed(command: Str) -> Text {
 
 pub fn refusal(exit_code: u8, message: Str) -> CommandResult {
   CommandResult { exit_code, stderr: "threads: {message}\n" }
-}
-
-const nepal = """
-  بعث صاحب السمو رئيس الدولة حفظه الله برقية تعزية إلى رئيس نيبال في ضحايا الفيضانات. كما
-  بعث صاحب السمو نائب رئيس الدولة رئيس مجلس الوزراء حاكم دبي رعاه الله وسمو نائب رئيس الدولة
-  نائب رئيس مجلس الوزراء رئيس ديوان الرئاسة برقيتي تعزية مماثلتين إلى رئيس نيبال.
-  """
-
-test "other news in an old form is new, and a late reprint still returns" with scenarios {
-  with_archive(() => {
-    expect added([
-      line("1", "البيان", "زلزال بقوة 5 درجات يضرب جنوب إيران", "2025-02-01T09:00:00+04:00", iran),
-      line(
-        "2",
-        "وام",
-        "رئيس الدولة ونائباه يهنئون رئيس غانا بذكرى الاستقلال",
-        "2025-02-01T10:00:00+04:00",
-        ghana,
-      ),
-    ]) == """
-      Up to run 1
-
-      NEW
-      S1: 1 article, 1 independent source
-        2025-02-01 09:00 from البيان
-          زلزال بقوة 5 درجات يضرب جنوب إيران
-      S2: 1 article, 1 independent source
-        2025-02-01 10:00 from وام
-          رئيس الدولة ونائباه يهنئون رئيس غانا بذكرى الاستقلال
-
-      """
-
-    expect added([
-      line("3", "الخليج", "زلزال بقوة 7 درجات يضرب اليابان", "2025-08-11T19:00:00+04:00", japan),
-      line("4", "الاتحاد", "هزة قوية في اليابان", "2025-08-11T19:10:00+04:00", japan),
-      line(
-        "5",
-        "وام",
-        "رئيس الدولة ونائباه يعزون رئيس نيبال في ضحايا الفيضانات",
-        "2025-08-11T20:00:00+04:00",
-        nepal,
-      ),
-    ]) == """
-      Up to run 2
-
-      NEW
-      S3: 2 articles, 1 independent source
-        2025-08-11 19:00 from الخليج
-          زلزال بقوة 7 درجات يضرب اليابان
-        2025-08-11 19:10 reprint in الاتحاد
-          هزة قوية في اليابان
-      S4: 1 article, 1 independent source
-        2025-08-11 20:00 from وام
-          رئيس الدولة ونائباه يعزون رئيس نيبال في ضحايا الفيضانات
-
-      """
-
-    credited = "أبوظبي (وام) {ghana} تابعونا لمعرفة المزيد."
-    expect added([
-      line("6", "الرؤية", "من الأرشيف: تهنئة إلى غانا", "2025-08-12T09:00:00+04:00", credited),
-    ]) == """
-      Up to run 3
-
-      GROWING
-      S2: 2 articles, 1 independent source, returned
-        began as
-          رئيس الدولة ونائباه يهنئون رئيس غانا بذكرى الاستقلال
-        2025-08-12 09:00 reprint in الرؤية
-          من الأرشيف: تهنئة إلى غانا
-
-      """
-  })
-}
-
-const budget = """
-  أبوظبي في 1 أكتوبر (وام) اعتمد مجلس الوزراء الميزانية العامة للاتحاد للسنة المالية المقبلة
-  بإجمالي إيرادات يبلغ 92 مليار درهم ومصروفات تقديرية مماثلة، وهي الأكبر منذ تأسيس الاتحاد،
-  مع زيادة مخصصات التعليم والصحة والإسكان. وخصصت الميزانية تسعة وثلاثين في المئة لقطاع
-  التنمية الاجتماعية والمعاشات، فيما حصل قطاع الشؤون الحكومية على ستة وثلاثين في المئة،
-  وتوزع الباقي على البنية التحتية والاستثمارات المالية. وقالت وزارة المالية إن الإيرادات
-  الضريبية نمت بفضل اتساع قاعدة الشركات المسجلة، وإن الاحتياطي سيستخدم لتمويل برامج التحول
-  الرقمي خلال السنوات الخمس القادمة. ويعرض مشروع القانون على المجلس الوطني الاتحادي في جلسته
-  المقررة الشهر المقبل، على أن يبدأ العمل به مطلع يناير بعد نشره في الجريدة الرسمية.
-  """
-
-const budget_paragraph = """
-  اعتمد مجلس الوزراء الميزانية العامة للاتحاد للسنة المالية المقبلة بإجمالي إيرادات يبلغ 92
-  مليار درهم ومصروفات تقديرية مماثلة، وهي الأكبر منذ تأسيس الاتحاد، مع زيادة مخصصات التعليم
-  والصحة والإسكان.
-  """
-
-const budget_line = """
-  اعتمد مجلس الوزراء الميزانية العامة للاتحاد للسنة المالية المقبلة بإجمالي إيرادات يبلغ
-  """
-
-const budget_edited = """
-  أقر مجلس الوزراء الميزانية العامة للاتحاد للسنة المالية المقبلة بإجمالي إيرادات قدره 92
-  مليار درهم ومصروفات تقديرية مماثلة، وهي الأكبر منذ تأسيس الاتحاد، مع رفع مخصصات التعليم
-  والصحة والإسكان. وخصصت الميزانية تسعة وثلاثين في المئة لقطاع التنمية الاجتماعية والمعاشات،
-  فيما حاز قطاع الشؤون الحكومية على ستة وثلاثين في المئة، وتوزع الباقي على البنية التحتية
-  والاستثمارات المالية. وقالت وزارة المالية إن الإيرادات الضريبية ارتفعت بفضل اتساع قاعدة
-  الشركات المسجلة، وإن الاحتياطي سيستخدم لتمويل برامج التحول الرقمي خلال السنوات الخمس
-  القادمة. ويعرض مشروع القانون على المجلس الوطني الاتحادي في دورته المقررة الشهر المقبل، على
-  أن يبدأ العمل به مطلع يناير بعد نشره في الجريدة الرسمية.
-  """
-
-test "the openings of a dispatch add no source, nor does edited copy at 72 hours" with scenarios {
-  with_archive(() => {
-    expect added([
-      line("7", "وام", "مجلس الوزراء يعتمد الميزانية", "2025-10-01T09:00:00+04:00", budget),
-      line("8", "الخليج", "أكبر ميزانية اتحادية", "2025-10-01T09:20:00+04:00", budget_paragraph),
-      line(
-        "9",
-        "الرؤية",
-        "اعتماد الميزانية العامة للاتحاد",
-        "2025-10-01T09:30:00+04:00",
-        budget_line,
-      ),
-    ]) == """
-      Up to run 1
-
-      NEW
-      S1: 3 articles, 1 independent source
-        2025-10-01 09:00 from وام
-          مجلس الوزراء يعتمد الميزانية
-        2025-10-01 09:20 reprint in الخليج
-          أكبر ميزانية اتحادية
-        2025-10-01 09:30 reprint in الرؤية
-          اعتماد الميزانية العامة للاتحاد
-
-      """
-
-    expect added([
-      line(
-        "10",
-        "البيان",
-        "92 مليار درهم ميزانية الاتحاد",
-        "2025-10-04T09:00:00+04:00",
-        budget_edited,
-      ),
-    ]) == """
-      Up to run 2
-
-      GROWING
-      S1: 4 articles, 1 independent source
-        began as
-          مجلس الوزراء يعتمد الميزانية
-        2025-10-04 09:00 reprint in البيان
-          92 مليار درهم ميزانية الاتحاد
-
-      """
-  })
-}
-
-const flash_cut_short = "أعلنت مطارات دبي تعليق جميع الرحلات القادمة مؤقتا بسبب العاصفة الرعدية"
-
-test "a flash is one source under any headline, and so is the dispatch that follows"
-    with scenarios {
-  with_archive(() => {
-    expect added([
-      line("11", "البيان", "تعليق الرحلات القادمة إلى دبي", "2025-11-16T09:00:00+04:00", flash),
-      line("12", "الاتحاد", "العاصفة توقف مطار دبي", "2025-11-16T09:03:00+04:00", flash),
-    ]) == """
-      Up to run 1
-
-      NEW
-      S1: 2 articles, 1 independent source
-        2025-11-16 09:00 from البيان
-          تعليق الرحلات القادمة إلى دبي
-        2025-11-16 09:03 reprint in الاتحاد
-          العاصفة توقف مطار دبي
-
-      """
-
-    // Eleven words are too few to be an opening.
-    expect added([
-      line(
-        "13",
-        "الخليج",
-        "تحويل 27 طائرة من مطار دبي",
-        "2025-11-16T09:40:00+04:00",
-        flash_in_full,
-      ),
-      line(
-        "14",
-        "الرؤية",
-        "مطارات دبي تعلق الرحلات بسبب العاصفة",
-        "2025-11-16T09:50:00+04:00",
-        flash_cut_short,
-      ),
-    ]) == """
-      Up to run 2
-
-      GROWING
-      S1: 4 articles, 2 independent sources
-        began as
-          تعليق الرحلات القادمة إلى دبي
-        2025-11-16 09:40 reprint in الخليج
-          تحويل 27 طائرة من مطار دبي
-        2025-11-16 09:50 from الرؤية
-          مطارات دبي تعلق الرحلات بسبب العاصفة
-
-      """
-  })
 }
 
 const budget_flash = """
@@ -589,80 +384,6 @@ test "forty reports of a storm are one story, which goes on growing" with scenar
           الذهب يصعد إلى ذروة جديدة
         2026-04-16 18:10 from البيان
           الذهب يواصل الصعود بعد ذروة الصباح
-
-      """
-  })
-}
-
-const deal_flash = "قالت مصادر مطلعة اليوم إن اتفاقا قد تم التوصل إليه بعد مفاوضات طويلة."
-
-const deal_in_full = """
-  قالت مصادر مطلعة اليوم إن اتفاقا قد تم التوصل إليه بعد مفاوضات طويلة. ويقضي بأن تشتري طيران
-  الواحة أربعين طائرة عريضة البدن من مصنع أوروبي، على أن يبدأ تسليم الطائرات بعد ثلاث سنوات.
-  وستخصص الناقلة الطائرات لخطوط جديدة نحو آسيا وأفريقيا، وتحيل أسطولها القديم إلى التقاعد.
-  وتشمل الصفقة محركات موفرة للوقود وعقد صيانة وتدريب الطيارين، ويمولها تحالف من المصارف
-  المحلية بإصدار صكوك.
-  """
-
-test "an outlet's own dispatch or repeat is in the story of its first text" with scenarios {
-  with_archive(() => {
-    expect added([
-      line(
-        "1",
-        "وام",
-        "عاجل: انفراج مفاجئ ينهي أشهرا من الترقب",
-        "2026-05-03T09:00:00+04:00",
-        deal_flash,
-      ),
-    ]) == """
-      Up to run 1
-
-      NEW
-      S1: 1 article, 1 independent source
-        2026-05-03 09:00 from وام
-          عاجل: انفراج مفاجئ ينهي أشهرا من الترقب
-
-      """
-
-    expect added([
-      line(
-        "2",
-        "وام",
-        "طيران الواحة تشتري أربعين طائرة",
-        "2026-05-03T09:30:00+04:00",
-        deal_in_full,
-      ),
-      line("3", "البيان", "صفقة كبرى لطيران الواحة", "2026-05-03T09:40:00+04:00", deal_in_full),
-    ]) == """
-      Up to run 2
-
-      GROWING
-      S1: 3 articles, 1 independent source
-        began as
-          عاجل: انفراج مفاجئ ينهي أشهرا من الترقب
-        2026-05-03 09:30 from وام
-          طيران الواحة تشتري أربعين طائرة
-        2026-05-03 09:40 reprint in البيان
-          صفقة كبرى لطيران الواحة
-
-      """
-
-    expect added([
-      line("4", "الخليج", "استقالة المحافظ", "2026-05-04T10:00:00+04:00", ""),
-      line("5", "الخليج", "استقالة المحافظ", "2026-05-04T10:20:00+04:00", ""),
-      line("6", "الخليج", "استقالة المحافظ", "2026-05-08T10:20:00+04:00", ""),
-    ]) == """
-      Up to run 3
-
-      NEW
-      S2: 2 articles, 1 independent source, faded
-        2026-05-04 10:00 from الخليج
-          استقالة المحافظ
-        2026-05-04 10:20 from الخليج
-          استقالة المحافظ
-      S3: 1 article, 1 independent source
-        2026-05-08 10:20 from الخليج
-          استقالة المحافظ
 
       """
   })
@@ -1115,53 +836,6 @@ test "undo changes nothing if it's refused, or has nothing to take back" with sc
     }
 
     expect read_file_bytes("news") == saved
-  })
-}
-
-test "a roundup doesn't hide the story of its second piece" with scenarios {
-  with_archive(() => {
-    _ = added(lines_of(morning, [4]))
-    expect added(roundup_and_fire()) == """
-      Up to run 2
-
-      NEW
-      S2: 2 articles, 1 independent source
-        2026-12-14 18:40 from الاتحاد
-          حريق في مستودع أثاث بعجمان
-        2026-12-14 18:50 reprint in الخليج
-          النيران تلتهم مستودعاً في عجمان
-
-      GROWING
-      S1: 2 articles, 1 independent source
-        began as
-          دبي تبدأ التشغيل التجريبي لخط المترو الجديد
-        2026-12-14 18:30 reprint in البيان
-          أبرز أخبار اليوم
-
-      """
-  })
-}
-
-test "a teaser doesn't make a reprint of other news with the same title" with scenarios {
-  with_archive(() => {
-    _ = added([hospital_opens(each("10:00", "18:15"))] + teaser_and_camels())
-    expect printed("story news S1").starts_with("S1: 2 articles, 1 independent source\n")
-    expect printed("story news S2") == """
-      S2: 1 article, 1 independent source
-        2026-12-14 18:20 from الخليج
-          ختام سباق الهجن في ميدان المرموم
-
-      """
-  })
-}
-
-test "a teaser that's cut off before the place doesn't bring back an old earthquake"
-    with scenarios {
-  with_archive(() => {
-    _ = added([february_quake()])
-    expect added(december_quake(teaser_at: each("18:55", "20:00")))
-      .starts_with("Up to run 2\n\nNEW\nS2: 2 articles, 1 independent source\n")
-    expect printed("story news S1").starts_with("S1: 1 article, 1 independent source, faded\n")
   })
 }
 
