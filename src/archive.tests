@@ -1,8 +1,17 @@
-import random
+// The helpers that the tests of the archive's parts share, and then how articles form stories.
 import ./fixtures { Outlet, iran, now, numbered, without_lengths, without_undo, without_wordings }
+
+type Delay = Int where 0 <= it <= 80  // in hours
 
 // Each letter of `text` stands for a word.
 fn lettered(text: Str) -> List<Text> { text.char_list().map(c => "x{Int(c)}") }
+
+fn chosen(bits: u8) -> List<Text> {
+  [0, 1, 2, 3, 4, 5, 6, 7].filter(bit => (bits >> bit) & 1 == 1).map(bit => "word{bit}")
+}
+
+// A text in a form of 26 words. With six words of `news`, two of them share four fifths.
+fn notice(news: Str) -> Text { "{news}abcdefghijklmnopqrstuvwxyz" }
 
 // The article is published `hour` hours into the month.
 fn article(outlet: Str, hour: Int, text: Str) -> Incoming {
@@ -15,6 +24,26 @@ fn article(outlet: Str, hour: Int, text: Str) -> Incoming {
   }
 }
 
+fn post(id: Int, outlet: Str, hour: Int, headline: [Text], body: [Text]) -> Incoming {
+  Incoming {
+    ..article(outlet, hour, "x"),
+    id: "{id}",
+    headline: headline.join(" "),
+    body: body.join(" "),
+  }
+}
+
+// Each length is carried by an outlet of its own.
+fn first_words(count: Int, hour: Int = 0) -> Incoming {
+  post(hour, "outlet {count}", hour, ["news"], numbered("word", count))
+}
+
+// The flash has words of one letter, which aren't weighed.
+fn from_wire(id: Int, hour: Int, headline: Str, more: Str = "") -> Incoming {
+  flash = "abcdefghijkl".char_list().map(c => "{c}")
+  post(id, "wire", hour, lettered(headline), flash + lettered(more))
+}
+
 fn filed(batch: [Incoming]) -> Archive {
   var archive = Archive.new(Letters.standard())
   _ = archive.file(batch, now)
@@ -23,6 +52,20 @@ fn filed(batch: [Incoming]) -> Archive {
 
 fn Archive.stories(self) -> List<Size> {
   List.filled_by(@ledger.entries.size, at => @ledger.story_of(at))
+}
+
+fn Archive.reprints(self) -> List<ArticleNumber?> { @ledger.entries.map(entry => entry.reprint_of) }
+
+fn Archive.knowledge(self) -> (Vocabulary, List<Keywords>) {
+  (@vocabulary, @topics.map(topic => topic.keywords))
+}
+
+// Files a reprint by itself, and returns true if that changed how anything is weighed.
+fn Archive.learns_from(edit self, reprint: Incoming) -> Bool {
+  before = @knowledge()
+  _ = @file([reprint], now)
+  expect @ledger.entries[@ledger.entries.size - 1].reprint_of is not none
+  @knowledge() != before
 }
 
 test "articles join the stories of earlier runs, or start their own" {
@@ -56,119 +99,15 @@ test "a faded story returns under its identifier" {
   expect archive.stories() == [0, 0]
 }
 
-// A text in a form of 26 words. With six words of `news`, two of them share four fifths.
-fn notice(news: Str) -> Text { "{news}abcdefghijklmnopqrstuvwxyz" }
-
-fn Archive.reprints(self) -> List<ArticleNumber?> { @ledger.entries.map(entry => entry.reprint_of) }
-
-test "other news in the same form joins a running story as a source, but not a faded one" {
-  (outlet, quiet) = (each("a", "b"), each(72, 73))
-  archive = filed([
-    article("a", 0, notice("ABCDEF")),
-    article("a", 50, "ABCDEFzyxwvutsrq"),
-    article(outlet, 50 + quiet, notice("GHIJKL")),
-  ])
-  expect archive.stories() == [0, 0, if quiet == 72 { 0 } else { 1 }]
-  expect archive.reprints() == [none, none, none]
-}
-
-test "other news in the same form joins a running story, and doesn't merge a faded one with it" {
-  earlier = [article("a", 0, notice("ABCDEF")), article("b", 200, "GHIJKLMNOPQRSTUVzyxwvutsrq")]
-  expect filed(earlier + [article("c", 201, notice("GHIJKL"))]).stories() == [0, 1, 1]
-
-  // The same words in another order aren't in that form.
-  shuffled = article("c", 201, "GHIJKLacegikmoqsuwybdfhjlnprtvxz")
-  merged = filed(earlier + [shuffled])
-  expect merged.stories() == [0, 0, 0] and merged.ledger.stories.size == 2
-}
-
-test "an old article's form is followed into the story that absorbed its own" {
-  var archive = filed([article("a", 0, "ABCDEF012345"), article("b", 1, notice("GHIJKL"))])
-  for hour in 2..6 {
-    _ = archive.file([article("c", hour, "ABCDEF012345GHIJKLzyxwvutsrqponm")], now)
-  }
-
-  expect archive.ledger.entries[1].filed_under == 1 and archive.ledger.story_of(1) == 0
-  _ = archive.file([article("d", 200, notice("MNOPQR"))], now)
-  expect archive.ledger.story_of(6) == 2
-}
-
-test "a late reprint returns to its story, though another outlet's edited copy is there too" {
-  (first, edited) = (notice("ABCDEF"), notice("GHIJKL"))
-  archive =
-    filed([article("a", 0, first), article("b", 1, edited), article("c", 600, each(first, edited))])
-  expect archive.reprints() == [none, 0, 0]
-}
-
 test "a date in the future doesn't keep a story from fading" {
   var archive = filed([article("a", 90_000, "abcdefghi")])
   _ = archive.file([article("b", 800, "abcDEFGHI")], now + 80h)
   expect archive.stories() == [0, 1]
 }
 
-test "the earliest carrier is the source of a text, whatever the order of the batch" {
-  archive = filed([article("c", 2, "abcde"), article("b", 1, "abcde"), article("a", 3, "abcde")])
-  expect archive.ledger.entries.map(entry => entry.reprint_of) == [none, 0, 0]
-  expect archive.ledger.sources()[0].keys() == ["b"]
-}
-
 test "an outlet is one source, however its name is spelled" {
   archive = filed([article("الإمارة  TV", 0, "abcde"), article(" الاماره tv", 1, "abcdf")])
   expect archive.ledger.sources()[0].size == 1
-}
-
-test "a resent or revised article isn't filed again, but another outlet's with its id is" {
-  first = article("a", 0, "abcde")
-  var archive = filed([first, first])
-  receipt = archive.file([first, Incoming { ..first, body: "more" }, article("b", 0, "vwxyz")], now)
-  expect receipt.resent == 1 and receipt.revisions.size == 1
-  expect archive.stories() == [0, 1]
-}
-
-type Version = first | second
-type Id = Int where 0 <= it <= 2
-data Delivery { outlet: Outlet, id: Id, version: Version }
-
-test "the first version of an article is filed, and each later one is on the receipt" (
-  runs: List<List<Delivery>>,
-) {
-  var archive = Archive.new(Letters.standard()), kept = List<Delivery>()
-  for run in runs.first_items(3) {
-    var resent = 0, revisions = List<Text>()
-    for sent in run {
-      match kept.find_where(earlier => earlier.outlet == sent.outlet and earlier.id == sent.id) {
-        none => kept.push(sent)
-        some(at) if kept[at] == sent => resent += 1
-        some(_) => revisions.push(sent.version.name)
-      }
-    }
-
-    receipt = archive.file(
-      run.map(sent => post(sent.id, sent.outlet.name, 0, [sent.version.name], [])),
-      now,
-    )
-    expect receipt.resent == resent
-      and receipt.revisions.map(revised => revised.headline) == revisions
-    expect archive.ledger.entries
-        .map(entry => "{entry.article.outlet} {entry.article.id} {entry.article.headline}")
-        .sorted()
-      == kept.map(sent => "{sent.outlet.name} {sent.id} {sent.version.name}").sorted()
-  }
-}
-
-test "the order in which a batch is listed changes nothing" (
-  deliveries: List<Delivery>,
-  seed: u64,
-) {
-  // Each version has its own date, and has the same text at every outlet.
-  var batch = deliveries.map(sent => {
-    post(sent.id, sent.outlet.name, Int(sent.version), [sent.version.name], ["{sent.id}"])
-  })
-
-  as_listed = filed(batch)
-  var rng = random.new(seed)
-  rng.shuffle(edit batch)
-  expect filed(batch) == as_listed
 }
 
 type Word = a | b | c | d | e | f | g | h | i | j | k | l | m | n
@@ -234,7 +173,6 @@ table Length | words: Int {
 }
 
 type Credit = Int where 0 <= it <= 2
-type Delay = Int where 0 <= it <= 80
 
 // The start of an event's dispatch, after the outlet's credit and under the outlet's own headline.
 data Cut { outlet: Outlet, event: Event, length: Length, credit: Credit = 0, hour: Delay = 0 }
@@ -243,15 +181,6 @@ fn Cut.headline(self) -> List<Text> { numbered("{@event.name}by{@outlet.name}", 
 
 fn Cut.body(self) -> List<Text> {
   numbered(@outlet.name, @credit) + numbered(@event.name, @length.words)
-}
-
-fn post(id: Int, outlet: Str, hour: Int, headline: [Text], body: [Text]) -> Incoming {
-  Incoming {
-    ..article(outlet, hour, "x"),
-    id: "{id}",
-    headline: headline.join(" "),
-    body: body.join(" "),
-  }
 }
 
 fn Cut.sent_as(self, id: Int) -> Incoming { post(id, @outlet.name, @hour, @headline(), @body()) }
@@ -331,23 +260,6 @@ test "a follow-up on a dispatch's details isn't new, whatever flashes came first
   expect archive.ledger.sources().map(sources => sources.keys()) == [["wire 0", "weekly"]]
 }
 
-fn Archive.knowledge(self) -> (Vocabulary, List<Keywords>) {
-  (@vocabulary, @topics.map(topic => topic.keywords))
-}
-
-// Files a reprint by itself, and returns true if that changed how anything is weighed.
-fn Archive.learns_from(edit self, reprint: Incoming) -> Bool {
-  before = @knowledge()
-  _ = @file([reprint], now)
-  expect @ledger.entries[@ledger.entries.size - 1].reprint_of is not none
-  @knowledge() != before
-}
-
-// Each length is carried by an outlet of its own.
-fn first_words(count: Int, hour: Int = 0) -> Incoming {
-  post(hour, "outlet {count}", hour, ["news"], numbered("word", count))
-}
-
 test "a fuller copy is over twice as long as the original, and as every fuller copy before it" {
   var archive = filed([first_words(12)])
   weighed = [24, 25, 26, 50, 13, 51, 102, 103].filter(n => archive.learns_from(first_words(n)))
@@ -369,13 +281,6 @@ test "a late reprint that's found by its phrases can be a fuller copy, even of n
   expect not archive.learns_from(repeated)
   body = lettered("ABCDEFabcd").join(" ")
   expect archive.learns_from(Incoming { ..repeated, outlet: "c", body })
-}
-
-test "a headline's words don't count as a body's, when a late copy is measured against it" {
-  (bare, hour) = (article("a", 0, notice("ABCDEF")), each(72, 73))
-  var archive = filed([bare])
-  _ = archive.file([Incoming { ..article("b", hour, "x"), body: bare.headline }], now)
-  expect (archive.reprints()[1] == 0) == (hour == 72)
 }
 
 test "a fuller copy of a reprint is measured against the original, which may be its own outlet's" {
@@ -517,10 +422,6 @@ type Day = Int where 0 <= it <= 6
 type Reports = List<Report> where it.size <= 6
 type Deliveries = List<Reports> where it.size <= 3
 
-fn chosen(bits: u8) -> List<Text> {
-  [0, 1, 2, 3, 4, 5, 6, 7].filter(bit => (bits >> bit) & 1 == 1).map(bit => "word{bit}")
-}
-
 fn Report.hour(self) -> Int {
   24 * @day + if @late { 1 } else { 0 }
 }
@@ -581,49 +482,6 @@ test "a wire's many cables don't run together, though papers reprint their headl
   }
 
   expect filed(posts).ledger.members().map(members => members.size) == List.filled(60, 2)
-}
-
-// The flash has words of one letter, which aren't weighed.
-fn from_wire(id: Int, hour: Int, headline: Str, more: Str = "") -> Incoming {
-  flash = "abcdefghijkl".char_list().map(c => "{c}")
-  post(id, "wire", hour, lettered(headline), flash + lettered(more))
-}
-
-test "a repeat goes with its flash and not its best match, and merges the two once they're alike" {
-  var archive = filed([from_wire(0, 0, "01"), article("b", 1, "UVWXYZ"), from_wire(1, 2, "UVWXYZ")])
-  expect archive.stories() == [0, 1, 0]
-
-  // A repeat that doesn't match the other story merges nothing.
-  _ = archive.file([from_wire(2, 3, "2")], now)
-  expect archive.stories() == [0, 1, 0, 0]
-  _ = archive.file([from_wire(3, 4, "ZYXWVU")], now)
-  expect archive.stories() == [0, 0, 0, 0, 0]
-}
-
-test "a repeat is weighed, so a follow-up on its details joins the story" {
-  posts = [from_wire(0, 0, "01"), from_wire(1, 1, "2", more: "UVWXYZ"), article("b", 2, "ZYXWVU")]
-  expect filed(posts).stories() == [0, 0, 0]
-}
-
-test "an outlet's text is a repeat for 72 hours, before or after" {
-  apart = each(-73, -72, 72, 73)
-  var archive = filed([from_wire(0, 100, "01")])
-  _ = archive.file([from_wire(1, 100 + apart, "23")], now)
-  expect archive.stories() == [0, if apart.abs() == 72 { 0 } else { 1 }]
-}
-
-test "texts with no words aren't repeats" {
-  expect filed([post(0, "a", 0, ["!"], []), post(1, "a", 0, ["?"], [])]).stories() == [0, 1]
-}
-
-// A date in the future counts as the time of filing, so its story can fade before it's repeated.
-test "a repeat brings a faded story back, unless it's other news in the form of an article there" {
-  is_in_form = each(true, false)
-  first = if is_in_form { lettered(notice("ABCDEF")) } else { lettered("GHIJKLzyxwvutsrqponm") }
-  text = lettered(notice("GHIJKL"))
-  var archive = filed([post(0, "a", 700, ["news"], first), post(0, "b", 900, ["news"], text)])
-  _ = archive.file([post(1, "b", 901, ["news"], text)], now + 181h)
-  expect archive.stories() == [0, 0, if is_in_form { 1 } else { 0 }]
 }
 
 test "a wire's dispatch joins a flash that an older version filed" {
