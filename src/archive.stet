@@ -88,6 +88,7 @@ pub fn Archive.file(edit self, batch: [Incoming], now: Moment) -> Receipt {
   receipt_for(sifted.sent, sifted.articles.size, @ledger)
 }
 
+// What sifting, finding copies and weighing need to know of an article, besides its text.
 data Byline { source: Str, id: Str, published: Moment }
 
 fn byline_of(article: Article) -> Byline {

@@ -71,7 +71,7 @@ fn Archive.would_join(self, incoming: Incoming) -> StoryNumber? {
   if story < @ledger.stories.size { story } else { none }
 }
 
-// These texts are too short to be other news in the same form, so rule 7 keeps none out.
+// These texts are too short to be other news in the same form, so NOTES.md's rule 7 keeps none out.
 test "an article that would have joined a story just before a merge isn't new just after it" (
   turns: Turns,
   words: u8,

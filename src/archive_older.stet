@@ -8,9 +8,9 @@ fn fill_in_wordings(edit wordings: List<Wording>, filed: Size) {
   wordings.grow_to(filed, Wording {})
 }
 
-// An empty wording is either that of an empty body, or one that was filled in. None was filled in
-// from the first original that has a length on. Before it the two look alike, so both are
-// estimated.
+// An empty wording is either that of an empty body, or one that was filled in. Lengths came after
+// wordings, so once an original has a length, all later wordings are real. Before that the two
+// can't be told apart, so both are estimated.
 fn body_sizes(
   fingerprints: [Fingerprint],
   wordings: [Wording],

@@ -5,7 +5,8 @@ import ./lengths { Lengths, is_over_twice }
 // How many words a body has. That's estimated for one whose wording wasn't kept.
 pub data BodySize { words: Size, is_estimated: Bool = false }
 
-// The families, for one batch. They hold the archive's lengths until it has been noted.
+// This is made for each batch. It takes the archive's lengths, and gives them back brought up to
+// date.
 pub type Families {
   pub readonly originals: List<ArticleNumber> = [],
   pub readonly sizes: List<BodySize> = [],

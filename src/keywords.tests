@@ -1,7 +1,7 @@
-fn stems(text: Str) -> List<Text> { text.words().map(word => copy word) }
+fn split_words(text: Str) -> List<Text> { text.words().map(word => copy word) }
 
 fn Vocabulary.read(edit self, body: Str, headline: Str = "") -> Keywords {
-  mentions = @learn(stems(headline), stems(body))
+  mentions = @learn(split_words(headline), split_words(body))
   @weigh(mentions)
 }
 
@@ -33,7 +33,7 @@ test "a headline that's weighed again has the weights of an article with no body
   var vocabulary = Vocabulary.new()
   _ = vocabulary.read("fire rain")
   weighed = vocabulary.read("", headline: "port fire port")
-  expect vocabulary.weigh_headline(stems("port fire port unknown")) == weighed
+  expect vocabulary.weigh_headline(split_words("port fire port unknown")) == weighed
 }
 
 test "a long story still takes up new words" {
@@ -54,10 +54,14 @@ test "a long story still takes up new words" {
 test "echoes don't make their headlines' words common, or any word rare" {
   var vocabulary = Vocabulary.new()
   for _ in 0..50 { _ = vocabulary.read("dubai") }
-  mentions = vocabulary.learn([], stems("dubai storm school"))
+  mentions = vocabulary.learn([], split_words("dubai storm school"))
   before = vocabulary.weigh(mentions)
   for _ in 0..500 {
-    _ = vocabulary.learn(stems("storm"), stems("dubai said"), Set.of(stems("dubai storm")))
+    _ = vocabulary.learn(
+      split_words("storm"),
+      split_words("dubai said"),
+      Set.of(split_words("dubai storm")),
+    )
   }
 
   expect vocabulary.weigh(mentions) == before
