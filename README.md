@@ -1,19 +1,20 @@
 # Running Arabic News Threads
 
-`threads` attaches each new batch of Arabic articles to continuing stories, spots reprinted agency
-copy, and tells editors which stories are new, growing or merged. A story keeps its identifier when
-it fades and returns, and after a merge the identifier leads to its successor. Editors can also move
-articles and merge stories by hand, and take a move back.
+`threads` is a command for editors who receive the same Arabic news from dozens of outlets all day.
+You give it each new batch of articles. It sorts them into continuing stories by the rare words that
+they share, spots reprinted agency copy, and reports which stories are new, growing or merged. It
+ignores vowel marks, stretching and letter variants when it compares texts, but shows every headline
+as it was sent. Where it gets a story wrong, an editor can correct it.
 
-Build it with `stet release -o out/threads`, and try it on the made-up news in samples/:
+## Try it
+Run these from the top of the project. They build the program, make an *archive*, which is the one file
+in which it remembers everything, and file a morning's made-up news there.
 
-    out/threads init news.archive
-    out/threads add news.archive samples/1-morning.jsonl
-    out/threads add news.archive samples/2-evening.jsonl    # S3 merges into S1
-    out/threads add news.archive samples/3-next-week.jsonl  # S4 returns
-    out/threads story news.archive S3                       # prints S1
+    stet build -o out/threads
+    out/threads init out/news.archive
+    out/threads add out/news.archive samples/1-morning.jsonl
 
-The first report begins:
+The report begins like this:
 
     Up to run 1
 
@@ -24,9 +25,55 @@ The first report begins:
       2026-12-14 06:25 reprint in أخبار الساحل
         عـــاجل: إنقاذُ 24 بحّاراً من ناقلةٍ مشتعلة
 
+S1 is the identifier of a story about a tanker fire. Four outlets have carried it, but two of them only
+reprinted the first one's text. The evening's news shows that the tanker caused the oil slick of story
+S3, so the two are merged, and asking for S3 prints S1. A week later, S4 returns.
+
+    out/threads add out/news.archive samples/2-evening.jsonl
+    out/threads story out/news.archive S3
+    out/threads add out/news.archive samples/3-next-week.jsonl
+
+## Batches
+A batch has one JSON object on each line, like this:
+
+    {"id":"341","outlet":"نبض المدينة","published":"2026-12-22T15:00:00+04:00","headline":"انقشاع الضباب وعودة رحلات مطار دبي","body":"عادت الرحلات في مطار دبي إلى مواعيدها بعد انقشاع الضباب الكثيف."}
+
+All five fields are strings, and only `body` may be left out. `published` is an RFC 3339 time. Leave a
+site's own notices out of the body.
+
+An article is known by its outlet and its id. One that's *resent* is skipped with a warning, so sending
+a batch twice is harmless. If it comes again with another text, that's a *revision*. The first version
+then stays, and there's a warning too.
+
+## Words used here
+- A **run** is one `add`, `merge`, `move` or `undo` that changes the archive. Runs are numbered from 1,
+  and a report begins with the latest number. A command that has nothing to change prints "Nothing
+  new.", and isn't a run.
+- A **reprint** is an article that copies a text that was filed earlier from another outlet. Every other
+  article is an **original**. A reprint is always in the same story as its original.
+- A **repeat** is an outlet's new article, under a new id, that carries its own earlier text. It counts
+  as an original.
+- An **independent source** is an outlet that has an original in the story. It counts once, however much
+  it writes.
+- An **opening** is the start of another article's body, word for word. A feed's **teaser** is one, and
+  so is the **flash** that a news agency, or wire, sends before its full **dispatch**. A **roundup** has
+  several pieces of news in one article.
+- A **fuller copy** is a reprint that's over twice as long as its original and any earlier fuller copy.
+- **Other news in the same form** is a later event that's written up in nearly the same words as an old
+  one, as earthquake notices are.
+- An article is **weighed** when its words are scored by their rarity, and added to what its story is
+  about.
+- A story has **faded** after 72 hours with no article, and until then it's **running**. A faded story
+  needs a closer match, and then it has **returned**, under the same identifier.
+- When two stories merge, the older identifier stays. That story is the **successor**, and the other has
+  been **absorbed**. An absorbed story's identifier leads to its successor.
+- Two stories are **parted** once an editor has moved articles from one to the other. No batch merges
+  parted stories.
+
+## Commands
 | Command | What it does |
 |-|-|
-| `init ARCHIVE [--letters FILE]` | Makes an empty archive, which is one file |
+| `init ARCHIVE [--letters FILE]` | Makes an empty archive |
 | `add ARCHIVE [BATCH]` | Files a batch, from standard input if none is named, and prints the report |
 | `merge ARCHIVE S3 S2` | Merges two stories by hand, and prints the report |
 | `move ARCHIVE OUTLET ID [OUTLET ID]... [--to S4]` | Moves articles of one story to another, or without `--to` to a new one, and prints the report |
@@ -37,33 +84,28 @@ The first report begins:
 | `article ARCHIVE OUTLET ID` | Prints the story that an article is in |
 | `normalize [FILE] [--letters FILE]` | Prints a text in the form in which it's compared |
 
-`--json` prints reports and stories as JSON, and `--ids` shows each article's id in text. The exit
-code is 1 if the input is refused, 2 for a wrong command line or a file that can't be used, and 3 if
-the output was lost, or 141 if a pipe was closed early. After either of those, the batch or the
-correction has still been saved, and `report` prints it again.
+`--json` prints reports and stories as JSON, and `--ids` shows each article's id in text.
 
-A batch has one JSON object on each line, with the strings `id`, `outlet`, `published` (RFC 3339),
-`headline` and, if there is one, `body`. Leave a site's own notices out of the body. Sending a batch
-twice is harmless. The table of letter variants is src/letters.txt, and `--letters` takes another in
-the same format. A line of it should also have the letters that its own make with a hamza, as the
-line for ي has ئ. NOTES.md has the rules for matching.
+The exit code is 1 if the input is refused, and 2 for a wrong command line or a file that can't be used.
+It's 3 if the output was lost, or 141 if a pipe was closed early. After either of those two, the batch
+or the correction has still been saved, and `report` prints it again.
 
-Each run reads and saves the whole archive, which grows by about 2 KB for an article of 270 words.
-With 150,000 articles in it, a batch of 5,000 took 3 seconds and 1.4 GB of memory. It can take
-half as long again if the batch has 10,000 reports of one event, or weeks of news whose headlines
-share everyday words.
+The table of letter variants is src/letters.txt, and `--letters` takes another in the same format. A
+line of it should also have the letters that its own make with a hamza, as the line for ي has ئ. An
+archive keeps the table that it was made with. NOTES.md has the exact rules for matching.
 
 ## Corrections
-Each `merge`, `move` or `undo` is a run. If its two stories are already one, it prints "Nothing new."
-instead.
+`merge` makes two stories one, however unlike they are, and even if they were parted. An article that
+would have joined either story then joins the successor. That lasts through later merges, until a move
+or an undo changes that story. If the two stories of any correction are already one, it prints "Nothing
+new.".
 
-- `merge` keeps the older identifier, as a batch does. An article that would have joined either story
-  joins the successor, through later merges too, until a move or an undo changes that story. That isn't
-  so of a merge that an earlier version made.
-- `move` takes an original together with all of its reprints, whichever of them is named. An outlet's
-  own repeat moves only if it's named. Put `--` before the names if an id begins with a dash.
+`move` takes articles out of their story, and parts it from the one that they go to.
+
+- It takes an original together with all of its reprints, whichever of them is named. A repeat moves
+  only if it's named. Put `--` before the names if an id begins with a dash.
 - Afterward both stories are about the articles that they have, and no batch merges them, even through
-  a third story, unless the move is undone. `merge` still can.
+  a third story, unless the move is undone.
 - A move is refused if its articles are in different stories, or if it would leave a story empty.
 - In a report, a moved article has `moved from S1: ` before its date, or `moved_from` in JSON. A story
   that only lost articles is in a last section, SHRUNK, or `shrunk` in JSON.
@@ -76,26 +118,22 @@ run", and any other kind of run is refused.
 - Follow-ups stay. So does an article or a repeat that has been moved since, unless that later move was
   undone, so undo a row of moves latest first. If none is left to go back, it prints "Nothing new." and
   the stories stay parted.
-- A move whose two stories have been merged can't be undone, so it also stops an earlier move's undo
-  from taking its articles back.
+- A move whose two stories have been merged can't be undone, and trying prints "Nothing new.". So it
+  also stops an earlier move's undo from taking its articles back.
 - That move no longer parts the two stories, and the undo doesn't either. Other moves' partings stay.
 - If that leaves a story with no articles, as when the move started it, the two are merged, and the
   older identifier stays. If another move has parted the same two, the undo is refused instead. So
   undoing moves in another order than latest first can merge unrelated stories, as the report then says.
 - Otherwise it's like a move, in its report and in what both stories are about afterward.
 
-With 150,000 articles in the archive, a correction took 1.2 to 2.3 seconds. A move out of a story of
-60,000 took half as long as a batch of 5,000.
+## Size and speed
+Each run reads and saves the whole archive, which grows by about 2 KB for an article of 270 words.
+With 150,000 articles in it, a batch of 5,000 took 3 seconds and 1.4 GB of memory. It can take
+half as long again if the batch has 10,000 reports of one event, or weeks of news whose headlines
+share everyday words.
 
-**Articles that were filed before there was a `move`** have no saved weights. When a move or an undo
-works out what its two stories are about, such an original is weighed by its headline alone, with the
-words' rarity at that time, and such a reprint isn't weighed, even if it was a fuller copy. So both
-stories forget what those bodies said, and a follow-up that shares little with their headlines can be
-NEW. In made-up news, 77 of 100 follow-ups then found a story of one article, against 99 with saved
-weights, and 99 of 100 found a story of three.
-
-An earlier version didn't record repeats, or any but the last move of an article. So a repeat that it
-filed stays behind, and of the moves that it made of one article, only the last can be undone.
+In an archive of that size, a correction took 1.2 to 2.3 seconds. A move out of a story of 60,000
+articles took half as long as a batch of 5,000.
 
 ## Limits of matching
 - A big event is held together by the words that different outlets' headlines share. It can still
@@ -105,7 +143,6 @@ filed stays behind, and of the moves that it made of one article, only the last 
 - Different events can be taken for one big event, and run together, if several outlets headline them
   to one formula, which is half of a headline or more. That's likeliest if their bodies are short and
   other news doesn't use the formula's words.
-- Counts aren't redone. If an event fell apart under an earlier version, its words still look common.
 - A new archive doesn't know which words are everyday ones until it has about 15 articles, counting
   the batch that's being filed. Before that, long articles on different things can run together.
 - A wire's dispatch joins its own flash if it opens with it word for word, the flash has 12 words or
@@ -123,9 +160,6 @@ filed stays behind, and of the moves that it made of one article, only the last 
   if they use the same id. Those two also count as one source.
 - Stems are found by short lists of prefixes and endings, so سوريا doesn't match سورية, and the name
   علي is left out with the word على.
-- An archive keeps the table and the prefixes that it was made with, and isn't made again. So an older
-  one may tell the Urdu letters ۓ and ۂ from ي and ه. If its own table replaces ا, ل, و, ب, ف or ك,
-  it may miss the prefixes with that letter, and for ا or ل many follow-ups are then NEW.
 
 ## Limits of spotting reprints
 - A wrong "reprint" can't be corrected, since `move` never parts one from its original.
@@ -161,14 +195,36 @@ filed stays behind, and of the moves that it made of one article, only the last 
 - A text may be weighed once for each original. A wire's flash and its own dispatch are two
   originals, so the first reprint of that dispatch is weighed again, as a fuller copy of the flash.
 
-An archive from before these rules still opens, and nothing in it is refiled or weighed again.
-Openings and fuller copies are only found for articles that were filed by a version with that rule.
-An outlet's own openings are found wherever another outlet's would be. Once this version has saved an
-archive, an older version may not be able to read it.
+## Archives from earlier versions
+An archive that an earlier version saved still opens, but nothing in it is refiled or weighed again.
+Once this version has saved it, an earlier one may not be able to read it. If this version made your
+archive, you can skip this section.
+
+- **Letters.** An archive keeps the table and the prefixes that it was made with, and isn't made again.
+  So an older one may tell the Urdu letters ۓ and ۂ from ي and ه. If its own table replaces ا, ل, و, ب,
+  ف or ك, it may miss the prefixes with that letter, and for ا or ل many follow-ups are then NEW.
+- **Big events.** Words aren't counted again. If an event fell apart under an earlier version, its words
+  still look common.
+- **Openings and fuller copies** are only found for articles that were filed by a version with that
+  rule. An outlet's own openings are found wherever another outlet's would be. The length of a body that
+  was filed before openings were found is estimated from its phrases, and so is that of an article
+  that's compared with it.
+- **Merges.** After a `merge` that an earlier version made, articles are matched with the successor
+  alone, so one that would have joined either story may not join it.
+- **Moves.** Articles that were filed before there was a `move` have no saved weights. When a move or an
+  undo works out what its two stories are about, such an original is weighed by its headline alone, with
+  the words' rarity at that time, and such a reprint isn't weighed, even if it was a fuller copy. So both
+  stories forget what those bodies said, and a follow-up that shares little with their headlines can be
+  NEW. In made-up news, 77 of 100 follow-ups then found a story of one article, against 99 with saved
+  weights, and 99 of 100 found a story of three.
+- **Undos.** An earlier version didn't record repeats, or any but the last move of an article. So a
+  repeat that it filed stays behind, and of the moves that it made of one article, only the last can be
+  undone.
 
 ## What's proved
-The proofs are about calls that return, so they don't rule out a panic. They take as given the jobs
-under "What's only tested", such as spotting reprints, reading the command line and writing the file.
+Stet's prover shows that the statements below hold for every input. They're about calls that return, so
+they don't rule out a crash. They take as given the jobs under "What's only tested", such as spotting
+reprints, reading the command line and writing the file.
 
 **Filing**
 - Once a batch is filed, the archive has one version of every article in it: the one that it had
@@ -246,29 +302,52 @@ These three are proved of filing one article. That a whole batch keeps them is o
   including the order, the dates, the headlines after "began as", the ids and "moved from".
 
 ## What's only tested
-- Which articles and stories are judged to belong together. That includes keeping a big event in one
+Tests try these on written and generated cases. A plain model is a slow, simple version of a rule,
+which a test compares the program with.
+
+- Which articles and stories belong together is only tested. That includes keeping a big event in one
   story, and other news out of it. Which articles are counted for rarity is compared with a plain
   model.
-- Spotting reprints, openings, repeats and other news in the same form, and that originals and fuller
-  copies are weighed and no other reprints are. Both are compared with a plain model, which has the
-  rules for teasers and roundups too.
-- Which spellings of an outlet's name are one outlet. That decides which articles are the same, and
-  how many sources a story has.
-- When a story fades, and what it's about after a correction. For a move or an undo, that's compared
-  with having the articles join one by one. For a `merge`, follow-ups are tried just before and after.
-- That a batch still merges the matches that aren't parted, best first, including the two stories of a
-  move that has been undone.
-- That `stories` lists each story once.
-- The order of stories, which have faded or returned, and the warnings about repeats and revisions,
-  which are also compared with plain models.
-- Reading the command line, including which articles, stories and runs it names, and which runs
-  `report` covers.
-- Reading batches and tables of letters, writing JSON, and spelling out control characters.
-- Turning an archive into a file, and back.
-- That a batch or a correction is saved whole or not at all, through crashes, power cuts and runs at
-  the same time.
+- Spotting reprints, openings, repeats and other news in the same form is compared with a plain model,
+  which has the rules for teasers and roundups too. So is the rule that originals and fuller copies
+  are weighed, and no other reprints are.
+- Which spellings of an outlet's name are one outlet is only tested. That decides which articles are
+  the same, and how many sources a story has.
+- Tests check when a story fades, and what it's about after a correction. For a move or an undo, that's
+  compared with having the articles join one by one. For a `merge`, follow-ups are tried just before
+  and after.
+- Tests check that a batch still merges the matches that aren't parted, best first, including the two
+  stories of a move that has been undone.
+- Tests check that `stories` lists each story once.
+- The order of stories, which of them have faded or returned, and the warnings about resent and revised
+  articles are compared with plain models.
+- Reading the command line is only tested, including which articles, stories and runs it names, and
+  which runs `report` covers.
+- So are reading batches and tables of letters, writing JSON, spelling out control characters, and
+  turning an archive into a file and back.
+- Simulated crashes, power cuts and runs at the same time test that a batch or a correction is saved
+  whole or not at all.
 
 ## What's checked at every run
 An archive is refused if its checksum is wrong, or if its articles, stories, moves, fingerprints,
 weights and topics don't fit together as the proofs assume. That check doesn't look for an article
 that's there twice.
+
+## Working on the code
+`stet test` runs the tests. A change has to pass `stet prove --thorough` and then
+`stet test --thorough --scripts`. NOTES.md lists the rules that must always hold.
+
+| Where | What's there |
+|-|-|
+| `src/main`, `runs`, `lookups` | The commands, the four kinds of run, and finding what a command names |
+| `src/archive`, `archive_*` | Filing a batch, by sifting it, finding its copies and weighing it. Corrections and older archives have a file each too |
+| `src/letters`, `words`, `keywords`, `echoes` | Normalizing, stems, and the weights of words |
+| `src/reprints`, `openings`, `families`, `lengths` | Comparing two texts, and telling fuller copies |
+| `src/topics`, `placing` | Choosing an article's story, and putting it there |
+| `src/ledger`, `ledger_*` | The record of which article is in which story, with its moves, undos and partings |
+| `src/report`, `layout` | What editors are told, and how it's printed |
+| `src/batch`, `store` | Reading a batch, and the archive's file |
+| `src/*_rules`, `archive_spelling`, `placing_replay` | What claims are stated in, and proofs. These are kept separate from the code that they check |
+| `src/*.tests` | Tests, mostly of the file with the same name. Shared helpers are in fixtures.tests and archive.tests |
+| `src/commands/` | Tests of whole commands, with a file for each subject. Their helpers are in src/main.tests |
+| `test/` | Scripts that run the built program, and archives that earlier versions saved |
