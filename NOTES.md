@@ -14,7 +14,7 @@ README.md says what the words here mean, and has the rules for corrections and f
 7. Other news in an old article's form never brings that article's faded story back.
 8. An article that only repeats the opening of another outlet's copy, as below, adds no independent
    source, however long that copy is. If that copy is a reprint, the article also has to copy its
-   original, or share a quarter with it.
+   original, or have a quarter in common with it.
 9. A fuller copy tells its story what the news is about, and never adds a source or moves an article.
 10. Once a text has been weighed for an original, further reprints of it with that original never
     change what a story is about.
@@ -38,6 +38,7 @@ README.md says what the words here mean, and has the rules for corrections and f
 - A batch is filed in order of publication. Of an article's versions with the same date, the one that's
   listed first is kept.
 - Normalizing also unifies presentation forms, digits and Latin case, and drops invisible characters.
+  Outlets' names are compared in normalized form, and prefixes are recognized in the table's spelling.
 - An archive whose parts don't fit together gets the message for one that was saved by another version.
 
 ### Reprints and repeats
@@ -60,7 +61,7 @@ README.md says what the words here mean, and has the rules for corrections and f
   - It has *full texts*, and the article has over twice its words but copies none of them, from whichever
     outlet. A text's full texts are its original and that one's fuller copies, if they have over twice
     its words.
-- Wherever two lengths are compared, every word of each body counts, with none passed over.
+- When a body's words are counted, none is passed over, not even a credit.
 - An article *repeats* an earlier-filed one from the same outlet, published at most 72 hours apart, if
   one opens the other. If both bodies have under 12 words, the headline and body together must have the
   same three-word phrases, and at least one word. Sharing two thirds isn't repeating.
@@ -111,6 +112,7 @@ README.md says what the words here mean, and has the rules for corrections and f
 - A story can be SHRUNK even if the article that it lost had come in the runs that the report covers.
 - A story is marked as returned if it had faded by the next of its articles that were filed or moved in
   those runs.
+- An absorbed story keeps its "began as" headline, even if that article is moved out of its successor.
 - A moved article names the story that it last left by the identifier that that had then. `story` and
   `article` don't mark moved articles.
 - Text reports give times in Dubai time, and JSON gives them in UTC. In text, a year has as many

@@ -58,7 +58,8 @@ then stays, and there's a warning too.
 - An **opening** is the start of another article's body, word for word. A feed's **teaser** is one, and
   so is the **flash** that a news agency, or wire, sends before its full **dispatch**. A **roundup** has
   several pieces of news in one article.
-- A **fuller copy** is a reprint that's over twice as long as its original and any earlier fuller copy.
+- A **fuller copy** is a reprint whose body has over twice the words of its original's, and of any
+  earlier fuller copy's.
 - **Other news in the same form** is a later event that's written up in nearly the same words as an old
   one, as earthquake notices are.
 - An article is **weighed** when its words are scored by their rarity, and added to what its story is
@@ -335,7 +336,8 @@ that's there twice.
 
 ## Working on the code
 `stet test` runs the tests. A change has to pass `stet prove --thorough` and then
-`stet test --thorough --scripts`. NOTES.md lists the rules that must always hold.
+`stet test --thorough --scripts`. `stet release -o out/threads` makes the build to ship. NOTES.md lists
+the rules that must always hold.
 
 | Where | What's there |
 |-|-|
